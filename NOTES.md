@@ -1,0 +1,46 @@
+# Notes
+
+## Open questions
+The brief doesn't settle these. Each has the answer that the app gives today.
+
+- **Does a leg start at the cutoff, or when the runners really left?** When they left. The cutoff only says how early a marshal may send them. If no send-off is recorded, the leg starts at the teammate's arrival.
+- **May a captain query a rival's time?** No, only their own team's arrivals, and any send-off.
+- **May a marshal mend their own slip?** Yes, at their own point, until a director has corrected that time.
+- **Are results public?** Yes. Anyone with the address sees teams, runners' names and times.
+- **May one person have two jobs,** such as captain and marshal? Yes, since teams often supply the volunteers. The log says who entered each time.
+
+## Rules that always hold
+
+### Who may see and do what
+| Who | Sees | Does |
+|-|-|-|
+| Anyone, even signed out | Races, courses, standings, each team's legs, and the reason for a correction | Creates an account |
+| A marshal | The same | Records arrivals and the send-off at their own point, and mends them |
+| A captain | Also their own team's queries | Names their runners, queries a time, and withdraws a query that's still open |
+| A director | Also every query, the log, and people's email addresses | Sets up any race, appoints marshals and captains, corrects times, answers queries, and makes results final |
+| An admin | The same as a director | Also appoints directors |
+
+### Scoring
+- The first leg starts with the race. Every other starts at the teammate's arrival or the group send-off, whichever came first.
+- A team's time is its runners' own times, added up.
+- A team's hidden deficit is how long after each send-off its incoming runner arrived, added up. So its time is its time at the finish line plus that deficit, and a send-off never gains or costs it a second.
+- A team with a missing time is shown as incomplete, and is never ranked above a complete one.
+- No leg counts as taking no time, or less.
+
+### Times
+- A marshal records times only at their own point.
+- Only a director corrects a time, and a marshal can't overwrite the correction.
+- A marshal can't send runners off before the point's cutoff.
+- No time is recorded before it has happened.
+- Every change to a time is kept, with who made it. Only deleting the whole race erases it.
+
+### Queries
+- Only a team's captain can raise its query, and only a director can answer it.
+- Nobody but that captain and the directors can read it.
+- An answered query never changes.
+
+### Races
+- Only a director sets up a race, its course and its teams. A captain changes only their own runners' names.
+- No two teams in a race have the same bib.
+- Once a race has a time, its points stay the same, in the same order.
+- Results can't be made final while a query is open. While they're final, nothing in the race changes.

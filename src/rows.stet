@@ -1,0 +1,14 @@
+// The rows that the server saves. A form shows the message that follows each `where`.
+
+pub type UserName = Text
+  where not it.is_blank() and it.char_count() <= 100, "Enter a name of up to 100 characters."
+
+pub type Name = Text
+  where not it.is_blank() and it.char_count() <= 60, "Enter a name of up to 60 characters."
+
+// ## Races
+
+pub type Unit = km | miles
+
+pub data RaceDetails { name: Name, starts: Moment, unit: Unit = :km }
+pub data Race { details: RaceDetails, is_final: Bool = false }

@@ -1,0 +1,63 @@
+// Puts teams in their true order, and in the order that a spectator would see on the road.
+import ./scoring { Handoff, Score, Seconds }
+
+// The furthest point that one of a team's runners has reached, counting from 1, and when.
+pub data Position { point: Size, at: Seconds }
+
+pub data Entrant { id: Text, score: Score, position: Position? }
+
+pub fn Entrant.new(id: Str, handoffs: [Handoff]) -> Entrant {
+  claim result.id == id and result.score == scoring.score(handoffs)
+
+  Entrant { id, score: scoring.score(handoffs), position: position_of(handoffs) }
+}
+
+fn position_of(handoffs: [Handoff]) -> Position? {
+  furthest = try handoffs.find_last_where(handoff => handoff.arrival is not none)
+  Position { point: furthest + 1, at: try handoffs[furthest].arrival }
+}
+
+// Complete teams come first. The rest go by how many legs they have times for, since fewer legs
+// would otherwise look faster.
+fn true_order(score: Score) -> (Bool, Int, Seconds) {
+  (not score.is_complete, if score.is_complete { 0 } else { -score.legs_timed }, score.total)
+}
+
+// Teams that tie share a place, and the next place is skipped.
+pub fn place(entrants: [Entrant], score: Score) -> Int {
+  claim if score.is_complete {
+    result == 1 + entrants.count(it => it.score.is_complete and it.score.total < score.total)
+  } else {
+    result > entrants.count(it => it.score.is_complete)
+  }
+
+  1 + entrants.count(other => true_order(other.score) < true_order(score))
+}
+
+// An incomplete team's place is always worse than a complete one's, and never shared with it.
+pub proof fn incomplete_is_placed_below(entrants: [Entrant], complete: Size, other: Score) {
+  require complete < entrants.size and entrants[complete].score.is_complete
+  require not other.is_complete
+  claim place(entrants, entrants[complete].score) < place(entrants, other)
+}
+
+pub fn road_place(entrants: [Entrant], position: Position) -> Int {
+  1 + entrants.count(other => {
+    other.position is some(theirs) and (-theirs.point, theirs.at) < (-position.point, position.at)
+  })
+}
+
+// Teams that tie stay in the order that they were given.
+pub fn in_true_order(entrants: [Entrant]) -> List<Entrant> {
+  claim is_permutation(result, entrants)
+  claim every later in 0..result.size {
+    every earlier in 0..later {
+      if result[later].score.is_complete {
+        result[earlier].score.is_complete
+          and result[earlier].score.total <= result[later].score.total
+      }
+    }
+  }
+
+  entrants.sorted_by(entrant => true_order(entrant.score))
+}

@@ -1,5 +1,8 @@
 // The races on this server.
+import calls { Edit }
 import server/backend { Staff, Tx }
+import ./access
+import ./course { CoursePoint }
 import ./rows { Race }
 import ./state { State }
 
@@ -18,8 +21,38 @@ export query list(db: State) -> List<ListedRace> by anyone {
   listed.sorted_by(race => race.details.starts).reversed()
 }
 
+pub data RaceView { id: Text, details: RaceDetails, is_final: Bool, points: List<CoursePoint> }
+
+export query get(db: State, race_id: Text) -> RaceView by anyone {
+  Race { details, is_final } = access.race(db, race_id)
+  RaceView { id: race_id, details, is_final, points: course.points_of(db, race_id) }
+}
+
 export mutation create(_: Staff, edit db: State, edit tx: Tx, details: RaceDetails) -> Text {
   id = tx.new_id()
   db.races.insert(id, Race { details })
   id
+}
+
+export mutation update(
+  _: Staff,
+  edit db: State,
+  race_id: Text,
+  change: Edit<RaceDetails>,
+) -> RaceDetails {
+  details = change.over(access.open_race(db, race_id).details)
+  check_start(db, race_id, details.starts)
+  db.races.put(race_id, Race { details })
+  details
+}
+
+fn check_start(db: State, race_id: Str, starts: Moment) {
+  for point in course.points_of(db, race_id) {
+    if point.details.cutoff is some(cutoff) and cutoff <= starts {
+      fail calls.invalid(
+        "The start has to be before the cutoff at {point.details.name}. Move that first.",
+        field: "starts",
+      )
+    }
+  }
 }

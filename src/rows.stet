@@ -12,3 +12,10 @@ pub type Unit = km | miles
 
 pub data RaceDetails { name: Name, starts: Moment, unit: Unit = :km }
 pub data Race { details: RaceDetails, is_final: Bool = false }
+
+pub type Hundredths = Decimal(2)
+pub type Distance = Hundredths where it > 0, "Enter a distance of more than 0."
+
+// Where a leg ends. Its distance is from the start.
+pub data PointDetails { name: Name, distance: Distance, cutoff: Moment? = none }
+pub data Point { details: PointDetails, marshal_ids: List<Text> = [] }

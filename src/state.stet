@@ -4,15 +4,22 @@ import server/members
 import server/saved_state
 import server/store
 import ./roles { Role }
-import ./rows { Race, UserName }
+import ./rows { Point, Race, UserName }
 
 pub type State {
   // By user id. Show these to others, and not email addresses.
   pub names: store.Table<Text, UserName> = store.Table(),
-  pub races: store.Table<Text, Race> = store.Table(),  // by id
+  pub races: store.Table<Text, Race> = store.Table(),            // by id
+  pub points: store.Table<(Text, Text), Point> = store.Table(),  // by race and id
 }
 
 pub State is store.Tables
+
+// The ids of a race's points, from the first handoff to the finish.
+pub fn State.course(self, race_id: Str) -> List<Text> {
+  points = @points.all().under(race_id).map(row => (row.value().details.distance, row.key().1))
+  points.sorted().map(((_, id)) => id)
+}
 
 pub const database = saved_state.Database<State>.new()
 
@@ -34,13 +41,14 @@ pub State is saved_state.Stored {
   // This runs after every change, whichever mutation, job or sign-up made it. If a rule is broken,
   // nothing is saved. state.tests breaks each of them on purpose.
   fn rules(before: State, after: State, edit tx: saved_state.Tx) {
-    State { names, races } = after
+    State { names, races, points } = after
     is_director = tx.role >= Role.director.rank()
 
     only_own_name = names.all_changes(before.names, (member_id, _, _) => member_id == tx.user_id)
     tx.guard_rule("only a director can set someone else's name", only_own_name or is_director)
 
     same_races = races.all_changes(before.races, (_, _, _) => false)
+      and points.all_changes(before.points, (_, _, _) => false)
     kept_races = tx.keeps_rule("only a director sets up a race", is_director or same_races)
     proved require kept_races
   }

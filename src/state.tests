@@ -1,12 +1,18 @@
 // These tests break each rule in `State.rules` on purpose. The mutations never do, so nothing else
 // would notice if a rule were weakened or removed.
-import ./rows { RaceDetails }
+import ./rows { PointDetails, RaceDetails }
 
 const start = Moment.epoch()
+
+fn staffed_point(name: rows.Name, distance: rows.Distance, marshal_id: Text) -> Point {
+  Point { details: PointDetails { name, distance, cutoff: start + 1h }, marshal_ids: [marshal_id] }
+}
 
 fn one_race() -> State {
   var db = State {}
   db.races.insert("race", Race { details: RaceDetails { name: "Relay", starts: start } })
+  db.points.insert(("race", "mill"), staffed_point("Mill", 10, "mo"))
+  db.points.insert(("race", "ford"), staffed_point("Ford", 20, "fay"))
   db
 }
 
@@ -30,4 +36,7 @@ test "only a director sets up a race" {
   race = Race { details: RaceDetails { name: "Other", starts: start } }
   expect is_allowed(user, db => db.races.put(each("race", "other"), race)) == (user == "dee")
   expect is_allowed(user, db => db.races.remove("race")) == (user == "dee")
+
+  own_point = staffed_point("Mill", 10, "ann")
+  expect is_allowed(user, db => db.points.put(("race", "mill"), own_point)) == (user == "dee")
 }

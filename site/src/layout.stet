@@ -53,3 +53,11 @@ pub view FormLayout(children: view()) in Layout { <main class="flow narrow">chil
 // An input and its label. If what's typed is refused, Stet puts the reason after the label, inside
 // the div.
 pub view Field(label: Str, ...input) {<div><label>{label} <input .../></label></div>}
+
+// The foot of a form that's in a dialog.
+pub view FormButtons(action: Str, on.cancel) {
+  <footer>
+    <button type="button" on.click={on.cancel()}>"Cancel"</button>
+    <button class="primary">{action}</button>
+  </footer>
+}

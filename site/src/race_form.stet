@@ -1,8 +1,9 @@
 // The forms that add a race and edit its details.
 import editing { Draft }
+import router
 import widgets/dialog
-import ../../src/races { RaceDetails, Unit }
-import ./layout { Field }
+import ../../src/races { RaceDetails, RaceView, Unit }
+import ./layout { Field, FormButtons }
 
 pub view NewRaceDialog(on.close) {
   var draft = Draft<RaceDetails>.blank()
@@ -13,15 +14,31 @@ pub view NewRaceDialog(on.close) {
       edits={edit @draft}
       key={1}
       on.submit={
-        _ = await Server.races.create(form)
+        id = await Server.races.create(form)
+        router.push("/races/{id}/course")
+      }
+    >
+      <RaceFields race={edit @draft}/>
+      <FormButtons action="Create race" on.cancel={on.close()}/>
+    </form>
+  </dialog.Dialog>
+}
+
+pub view RaceEditor(race: RaceView, on.close) {
+  var draft = Draft.of(race.details)
+
+  <dialog.Dialog aria-label="Edit race" on.close={on.close()}>
+    <h2>"Edit race"</h2>
+    <form
+      edits={edit @draft}
+      key={race.id}
+      on.submit={
+        await Server.races.update(race.id, form)
         await on.close()
       }
     >
       <RaceFields race={edit @draft}/>
-      <footer>
-        <button type="button" on.click={on.close()}>"Cancel"</button>
-        <button class="primary">"Create race"</button>
-      </footer>
+      <FormButtons action="Save" on.cancel={on.close()}/>
     </form>
   </dialog.Dialog>
 }

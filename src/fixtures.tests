@@ -1,0 +1,31 @@
+// The race that most scenes use.
+import time
+import server/scenarios { TestClient }
+import ./account { signed_in }
+import ./course
+import ./races
+import ./rows { Distance, Name, PointDetails, RaceDetails }
+
+// Scenes begin on this day, just after 09:00 UTC.
+pub fn at(time_of_day: Str) -> Moment {
+  time.parse("2027-03-01T{time_of_day}Z") else panic("that isn't a time")
+}
+
+pub data Relay { director: TestClient, id: Text, mill: Text, ford: Text, harbor: Text }
+
+// A race that started at 06:00. Its legs end at Mill, Ford and Harbor.
+pub fn new_relay() -> Relay {
+  director = signed_in("admin")
+  details = RaceDetails { name: "Dale Relay", starts: at("06:00:00") }
+  id = director.send(Server.races.create(details))
+  mill = director.send(Server.course.add_point(id, point("Mill", 10, at("07:00:00"))))
+  ford = director.send(Server.course.add_point(id, point("Ford", 22.5, at("09:30:00"))))
+  harbor = director.send(Server.course.add_point(id, point("Harbor", 30, none)))
+  Relay { director, id, mill, ford, harbor }
+}
+
+pub fn point(name: Name, distance: Distance, cutoff: Moment?) -> PointDetails {
+  PointDetails { name, distance, cutoff }
+}
+
+pub fn Relay.page(self, rest: Str) -> Text { "/races/{@id}{rest}" }

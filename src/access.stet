@@ -1,12 +1,24 @@
 // Who may do what. Queries and mutations get their rows from these functions, and don't test the
 // user themselves. An export that's only for directors takes `Staff`, which refuses anyone else.
 import calls
-import server/backend { User }
+import server/backend { Tx, User }
 import ./roles { Role }
-import ./rows { Point, Race }
+import ./rows { Point, Race, Team }
 import ./state { State }
 
-pub fn is_director(user: User) -> Bool { user.role >= Role.director.rank() }
+// Who is asking. The fields are private, so an export can't make one up.
+pub type Caller { id: Text, pub readonly is_director: Bool }
+
+pub fn reader(user: User) -> Caller {
+  Caller { id: user.id, is_director: user.role >= Role.director.rank() }
+}
+
+// This goes by the same facts as `State.rules`, so that the prover can tie the two together.
+pub fn writer(tx: Tx) -> Caller {
+  Caller { id: tx.user_id, is_director: tx.role >= Role.director.rank() }
+}
+
+pub fn Caller.captains(self, team: Team) -> Bool { team.details.captain_id == @id }
 
 pub fn check_is_member(db: State, user_id: Str) {
   if not db.names.has(user_id) { fail calls.invalid("That person no longer has an account.") }
@@ -30,4 +42,27 @@ pub fn open_race(db: State, id: Str) -> Race {
 
 pub fn point(db: State, race_id: Str, id: Str) -> Point {
   db.points.get((race_id, id)) else fail calls.not_found("That point is no longer on the course.")
+}
+
+pub fn team(db: State, race_id: Str, id: Str) -> Team {
+  db.teams.get((race_id, id)) else fail calls.not_found("That team is no longer in the race.")
+}
+
+// A race's teams and their ids, in order of bib.
+pub fn teams(db: State, race_id: Str) -> List<(Text, Team)> {
+  entered = db.teams.all().under(race_id).map(row => (row.key().1, row.value()))
+  entered.sorted_by(((_, it)) => it.details.bib)
+}
+
+// ## What a captain may do
+
+pub fn Caller.may_line_up(self, it: Team) -> Bool { @is_director or @captains(it) }
+
+pub fn team_to_line_up(db: State, caller: Caller, race_id: Str, id: Str) -> Team {
+  found = team(db, race_id, id)
+  if not caller.may_line_up(found) {
+    fail calls.forbidden("Only a team's captain can name its runners.")
+  }
+
+  found
 }

@@ -18,7 +18,7 @@ pub data Me { name: Text, is_director: Bool }
 
 // This is none for a visitor.
 export query me(user: User?, db: State) -> Me? by anyone {
-  user.map(it => Me { name: name_of(db, it.id), is_director: access.is_director(it) })
+  user.map(it => Me { name: name_of(db, it.id), is_director: access.reader(it).is_director })
 }
 
 export query is_admin(user: User) -> Bool { user.role >= Role.admin.rank() }

@@ -4,7 +4,8 @@ import server/scenarios { TestClient }
 import ./account { signed_in }
 import ./course
 import ./races
-import ./rows { Distance, Name, PointDetails, RaceDetails }
+import ./rows { Bib, Distance, Name, PointDetails, RaceDetails, TeamDetails }
+import ./teams
 
 // Scenes begin on this day, just after 09:00 UTC.
 pub fn at(time_of_day: Str) -> Moment {
@@ -29,3 +30,7 @@ pub fn point(name: Name, distance: Distance, cutoff: Moment?) -> PointDetails {
 }
 
 pub fn Relay.page(self, rest: Str) -> Text { "/races/{@id}{rest}" }
+
+pub fn Relay.enter(self, bib: Bib, name: Name, captain_id: Text? = none) -> Text {
+  @director.send(Server.teams.add(@id, TeamDetails { bib, name, captain_id }))
+}

@@ -4,6 +4,7 @@ import server/http
 import ./account
 import ./account_mail
 import ./course
+import ./teams
 import ./people
 import ./races
 import ./reset
@@ -20,6 +21,7 @@ pub fn config() -> http.Config {
 pub fn add(edit router: backend.Router) {
   account.add_routes(edit router)
   course.add_routes(edit router)
+  teams.add_routes(edit router)
   people.add_routes(edit router)
   races.add_routes(edit router)
   reset.add_routes(edit router)

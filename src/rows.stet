@@ -19,3 +19,15 @@ pub type Distance = Hundredths where it > 0, "Enter a distance of more than 0."
 // Where a leg ends. Its distance is from the start.
 pub data PointDetails { name: Name, distance: Distance, cutoff: Moment? = none }
 pub data Point { details: PointDetails, marshal_ids: List<Text> = [] }
+
+// ## Teams
+
+pub type Bib = Int where 1 <= it <= 99_999, "Enter a number from 1 to 99999."
+pub type RunnerName = Text where it.char_count() <= 60, "Keep the name to 60 characters."
+
+pub data TeamDetails { bib: Bib, name: Name, captain_id: Text? = none }
+
+// Who runs each leg, in order.
+pub data Lineup { runners: List<RunnerName> = [] }
+
+pub data Team { details: TeamDetails, lineup: Lineup = Lineup {} }

@@ -4,13 +4,23 @@ import server/members
 import server/saved_state
 import server/store
 import ./roles { Role }
-import ./rows { Point, Race, UserName }
+import ./rows { Point, Race, Team, UserName }
+
+pub data TeamIndexes { bib: store.Index<(Text, Int)> }
+
+// The store refuses to give two teams in one race the same bib.
+pub TeamIndexes is store.Indexes<(Text, Text), Team> {
+  fn add_keys(edit self, key: (Text, Text), team: Team) {
+    @bib.add_unique((key.0, team.details.bib))
+  }
+}
 
 pub type State {
   // By user id. Show these to others, and not email addresses.
   pub names: store.Table<Text, UserName> = store.Table(),
   pub races: store.Table<Text, Race> = store.Table(),            // by id
   pub points: store.Table<(Text, Text), Point> = store.Table(),  // by race and id
+  pub teams: store.Table<(Text, Text), Team, store.InMemory, TeamIndexes> = store.Table(),
 }
 
 pub State is store.Tables
@@ -41,7 +51,7 @@ pub State is saved_state.Stored {
   // This runs after every change, whichever mutation, job or sign-up made it. If a rule is broken,
   // nothing is saved. state.tests breaks each of them on purpose.
   fn rules(before: State, after: State, edit tx: saved_state.Tx) {
-    State { names, races, points } = after
+    State { names, races, points, teams } = after
     is_director = tx.role >= Role.director.rank()
 
     only_own_name = names.all_changes(before.names, (member_id, _, _) => member_id == tx.user_id)
@@ -51,5 +61,15 @@ pub State is saved_state.Stored {
       and points.all_changes(before.points, (_, _, _) => false)
     kept_races = tx.keeps_rule("only a director sets up a race", is_director or same_races)
     proved require kept_races
+
+    only_own_runners = teams.all_changes(before.teams, (_, old_team, new_team) => {
+      old_team?.details == new_team?.details and old_team?.details.captain_id == tx.user_id
+    })
+
+    kept_teams = tx.keeps_rule(
+      "only a director enters teams, and a captain changes only their own runners",
+      is_director or only_own_runners,
+    )
+    proved require kept_teams
   }
 }

@@ -1,8 +1,10 @@
 // These tests break each rule in `State.rules` on purpose. The mutations never do, so nothing else
 // would notice if a rule were weakened or removed.
-import ./rows { PointDetails, RaceDetails }
+import ./rows { PointDetails, RaceDetails, TeamDetails }
 
 const start = Moment.epoch()
+
+const otters = TeamDetails { bib: 1, name: "Otters", captain_id: "cat" }
 
 fn staffed_point(name: rows.Name, distance: rows.Distance, marshal_id: Text) -> Point {
   Point { details: PointDetails { name, distance, cutoff: start + 1h }, marshal_ids: [marshal_id] }
@@ -13,6 +15,7 @@ fn one_race() -> State {
   db.races.insert("race", Race { details: RaceDetails { name: "Relay", starts: start } })
   db.points.insert(("race", "mill"), staffed_point("Mill", 10, "mo"))
   db.points.insert(("race", "ford"), staffed_point("Ford", 20, "fay"))
+  db.teams.insert(("race", "otters"), Team { details: otters })
   db
 }
 
@@ -39,4 +42,15 @@ test "only a director sets up a race" {
 
   own_point = staffed_point("Mill", 10, "ann")
   expect is_allowed(user, db => db.points.put(("race", "mill"), own_point)) == (user == "dee")
+}
+
+test "a captain changes their own runners, and nothing else about a team" {
+  key = ("race", "otters")
+  lined_up = Team { details: otters, lineup: rows.Lineup { runners: ["Ada"] } }
+  expect is_allowed(each("cat", "dee"), db => db.teams.put(key, lined_up))
+  expect not is_allowed("ann", db => db.teams.put(key, lined_up))
+
+  renumbered = Team { details: TeamDetails { ..otters, bib: 2 } }
+  expect not is_allowed("cat", db => db.teams.put(each(key, ("race", "new")), renumbered))
+  expect not is_allowed("cat", db => db.teams.remove(key))
 }

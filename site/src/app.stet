@@ -6,6 +6,7 @@ import ./layout { FormLayout }
 import ./account_screen
 import ./home_screen
 import ./course_screen
+import ./teams_screen
 import ./people_screen
 import ./reset_screens
 import ./sign_in { SignInForm }

@@ -17,6 +17,7 @@ pub view RaceLayout(race_id: Text, children: view()) at "/races/{race_id}" in La
       <nav class="race-tabs" aria-label="Race">
         if @me?.is_director == true {
           <Tab section="course" href="/races/{race_id}/course">"Course"</Tab>
+          <Tab section="teams" href="/races/{race_id}/teams">"Teams"</Tab>
         }
       </nav>
     </div>

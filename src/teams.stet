@@ -1,0 +1,97 @@
+// Entering teams in a race, and naming their runners.
+import calls { Edit, Seen }
+import fields
+import server/backend { Staff, Tx }
+import ./access
+import ./account
+import ./rows { Team }
+import ./state { State }
+
+pub type TeamDetails = rows.TeamDetails
+pub type Lineup = rows.Lineup
+
+pub data EnteredTeam { key id: Text, details: TeamDetails, captain: Text, runners_named: Size }
+pub EnteredTeam is fields.Fields
+
+fn entered(db: State, race_id: Str, id: Str, team: Team) -> EnteredTeam {
+  EnteredTeam {
+    id,
+    details: team.details,
+    captain: account.name_of(db, team.details.captain_id else ""),
+    runners_named: lineup_of(db, race_id, team).runners.count(name => not name.is_blank()),
+  }
+}
+
+// This has one name for each leg, which may be blank, even if the course has changed since.
+pub fn lineup_of(db: State, race_id: Str, team: Team) -> Lineup {
+  legs = db.points.count_under(race_id)
+  Lineup { runners: List.filled_by(legs, leg => team.lineup.runners.get(leg) else "") }
+}
+
+export query list(_: Staff, db: State, race_id: Text) -> List<EnteredTeam> {
+  access.teams(db, race_id).map(((id, team)) => entered(db, race_id, id, team))
+}
+
+export mutation add(
+  _: Staff,
+  edit db: State,
+  edit tx: Tx,
+  race_id: Text,
+  details: TeamDetails,
+) -> Text {
+  id = tx.new_id()
+  save(edit db, race_id, id, Team { details })
+  id
+}
+
+export mutation update(
+  _: Staff,
+  edit db: State,
+  race_id: Text,
+  team_id: Text,
+  change: Edit<TeamDetails>,
+) -> TeamDetails {
+  saved = access.team(db, race_id, team_id)
+  details = change.over(saved.details)
+  save(edit db, race_id, team_id, Team { ..saved, details })
+  details
+}
+
+fn save(edit db: State, race_id: Str, id: Str, team: Team) {
+  _ = access.open_race(db, race_id)
+  if team.details.captain_id is some(captain_id) { access.check_is_member(db, captain_id) }
+  if db.teams.find(it => it.bib, (race_id, team.details.bib)) is some((key, holder))
+      and key.1 != id {
+    fail calls.invalid("{holder.details.name} already has that bib.", field: "bib")
+  }
+
+  db.teams.put((race_id, id), team)
+}
+
+export mutation remove(_: Staff, edit db: State, race_id: Text, seen: Seen<EnteredTeam>) {
+  _ = access.open_race(db, race_id)
+  id = seen.value.id
+  team = db.teams.get((race_id, id)) else return
+  seen.check_unchanged(entered(db, race_id, id, team))
+  db.teams.remove((race_id, id))
+}
+
+export mutation name_runners(
+  edit db: State,
+  edit tx: Tx,
+  race_id: Text,
+  team_id: Text,
+  change: Edit<Lineup>,
+) -> Lineup {
+  _ = access.open_race(db, race_id)
+  var team = access.team_to_line_up(db, access.writer(tx), race_id, team_id)
+  saved = lineup_of(db, race_id, team)
+  lineup = change.over(saved)
+  if lineup.runners.size != saved.runners.size {
+    fail calls.invalid("The course has {saved.runners.size.with_noun("leg", "legs")}.")
+  }
+
+  team.lineup = copy lineup
+  db.teams.put((race_id, team_id), team)
+  lineup
+}

@@ -3,7 +3,7 @@
 import calls
 import server/backend { Tx, User }
 import ./roles { Role }
-import ./rows { Point, Race, Team }
+import ./rows { Point, Race, Slot, Team }
 import ./state { State }
 
 // Who is asking. The fields are private, so an export can't make one up.
@@ -52,6 +52,33 @@ pub fn team(db: State, race_id: Str, id: Str) -> Team {
 pub fn teams(db: State, race_id: Str) -> List<(Text, Team)> {
   entered = db.teams.all().under(race_id).map(row => (row.key().1, row.value()))
   entered.sorted_by(((_, it)) => it.details.bib)
+}
+
+// ## What a marshal may do
+
+pub fn Caller.marshals(self, it: Point) -> Bool { it.marshal_ids.has(@id) }
+
+// Whether a director has given this slot its time, which puts it out of a marshal's hands.
+pub fn is_settled(db: State, race_id: Str, slot: Slot) -> Bool {
+  entry = db.times.get(slot.key(race_id))?.latest else return false
+  entry.source is :correction(_) and entry.time is not none
+}
+
+// The rules would all hold if every marshal were refused, so this claims exactly who is let in.
+pub fn check_may_record(db: State, caller: Caller, race_id: Str, slot: Slot) {
+  claim succeeds
+    == (db.points.row((race_id, slot.point_id)) is some(post)
+      and post.marshal_ids.has(caller.id)
+      and not is_settled(db, race_id, slot))
+
+  found = point(db, race_id, slot.point_id)
+  if not caller.marshals(found) {
+    fail calls.forbidden("Only a marshal at {found.details.name} can record times there.")
+  }
+
+  if is_settled(db, race_id, slot) {
+    fail calls.forbidden("A director has corrected that time, so only a director can change it.")
+  }
 }
 
 // ## What a captain may do

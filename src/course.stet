@@ -67,13 +67,22 @@ fn save_point(edit db: State, race_id: Str, id: Str, point: Point) {
     }
   }
 
+  order = db.course(race_id)
   db.points.put((race_id, id), point)
+  if db.course(race_id) != order { check_is_untimed(db, race_id) }
+}
+
+fn check_is_untimed(db: State, race_id: Str) {
+  if db.times.count_under(race_id) > 0 {
+    fail calls.invalid("This race has times, so its points can't be added, removed or reordered.")
+  }
 }
 
 export mutation remove_point(_: Staff, edit db: State, race_id: Text, seen: Seen<CoursePoint>) {
   _ = access.open_race(db, race_id)
   point = points_of(db, race_id).first_where(it => it.id == seen.value.id) else return
   seen.check_unchanged(point)
+  check_is_untimed(db, race_id)
   db.points.remove((race_id, point.id))
 }
 

@@ -1,10 +1,13 @@
 // The race that most scenes use.
+import calls { ExportCall, Seen }
 import time
 import server/scenarios { TestClient }
 import ./account { signed_in }
 import ./course
 import ./races
-import ./rows { Bib, Distance, Name, PointDetails, RaceDetails, TeamDetails }
+import ./rows { Bib, Distance, Name, PointDetails, RaceDetails, Slot, TeamDetails }
+import ./people { invited }
+import ./times
 import ./teams
 
 // Scenes begin on this day, just after 09:00 UTC.
@@ -33,4 +36,25 @@ pub fn Relay.page(self, rest: Str) -> Text { "/races/{@id}{rest}" }
 
 pub fn Relay.enter(self, bib: Bib, name: Name, captain_id: Text? = none) -> Text {
   @director.send(Server.teams.add(@id, TeamDetails { bib, name, captain_id }))
+}
+
+// Returns a new member who marshals at this point, and their id.
+pub fn Relay.marshal(self, name: Str, point_id: Str) -> (TestClient, Text) {
+  (client, id) = invited(name)
+  @director.send(Server.course.set_marshal(@id, point_id, id, true))
+  (client, id)
+}
+
+pub fn arrival(point_id: Str, team_id: Str) -> Slot {
+  Slot { point_id, subject: :arrival(team_id) }
+}
+
+pub fn send_off(point_id: Str) -> Slot { Slot { point_id, subject: :send_off } }
+
+pub fn Relay.amending(self, slot: Slot, seen: Moment?, to: Moment?) -> ExportCall<()> {
+  Server.times.amend(@id, slot, Seen.of(seen), to)
+}
+
+pub fn Relay.correcting(self, slot: Slot, seen: Moment?, to: Moment?) -> ExportCall<()> {
+  Server.times.correct(@id, slot, Seen.of(seen), to, "From the paper sheet")
 }

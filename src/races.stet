@@ -47,6 +47,12 @@ export mutation update(
 }
 
 fn check_start(db: State, race_id: Str, starts: Moment) {
+  for row in db.times.all().under(race_id) {
+    if row.value().latest.time is some(time) and time <= starts {
+      fail calls.invalid("The start has to be before every recorded time.", field: "starts")
+    }
+  }
+
   for point in course.points_of(db, race_id) {
     if point.details.cutoff is some(cutoff) and cutoff <= starts {
       fail calls.invalid(

@@ -5,6 +5,7 @@ import ./account
 import ./account_mail
 import ./course
 import ./teams
+import ./times
 import ./people
 import ./races
 import ./reset
@@ -22,6 +23,7 @@ pub fn add(edit router: backend.Router) {
   account.add_routes(edit router)
   course.add_routes(edit router)
   teams.add_routes(edit router)
+  times.add_routes(edit router)
   people.add_routes(edit router)
   races.add_routes(edit router)
   reset.add_routes(edit router)

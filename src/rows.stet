@@ -31,3 +31,34 @@ pub data TeamDetails { bib: Bib, name: Name, captain_id: Text? = none }
 pub data Lineup { runners: List<RunnerName> = [] }
 
 pub data Team { details: TeamDetails, lineup: Lineup = Lineup {} }
+
+// ## Times
+
+// How far ahead of the server a marshal's clock may be.
+pub const clock_slack = 5s
+
+// This stands for the send-off in a key whose other values are teams' ids.
+pub const send_off_key = "send-off"
+
+pub type Subject = send_off | arrival(team_id: Text)
+
+// The place for one time on a race's timesheet.
+pub data Slot { point_id: Text, subject: Subject }
+
+pub fn Slot.key(self, race_id: Str) -> (Text, Text, Text) {
+  match @subject {
+    :send_off => (race_id, @point_id, send_off_key)
+    :arrival(team_id) => (race_id, @point_id, team_id)
+  }
+}
+
+pub type Reason = Text
+  where not it.is_blank() and it.char_count() <= 500, "Say why, in up to 500 characters."
+
+pub type Source = marshal | correction(reason: Reason)
+
+// Someone's say on a slot. If they took its time away, `time` is none.
+pub data Entry { time: Moment?, source: Source, author_id: Text, entered: Moment }
+
+// The latest entry counts, and the rest are its history, oldest first.
+pub data Timing { latest: Entry, earlier: List<Entry> = [] }

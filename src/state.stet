@@ -4,7 +4,8 @@ import server/members
 import server/saved_state
 import server/store
 import ./roles { Role }
-import ./rows { Point, Race, Team, UserName }
+import ./rows { Point, Race, Slot, Team, Timing, UserName }
+import ./rules
 
 pub data TeamIndexes { bib: store.Index<(Text, Int)> }
 
@@ -21,6 +22,7 @@ pub type State {
   pub races: store.Table<Text, Race> = store.Table(),            // by id
   pub points: store.Table<(Text, Text), Point> = store.Table(),  // by race and id
   pub teams: store.Table<(Text, Text), Team, store.InMemory, TeamIndexes> = store.Table(),
+  pub times: store.Table<(Text, Text, Text), Timing> = store.Table(),  // by `Slot.key`
 }
 
 pub State is store.Tables
@@ -29,6 +31,10 @@ pub State is store.Tables
 pub fn State.course(self, race_id: Str) -> List<Text> {
   points = @points.all().under(race_id).map(row => (row.value().details.distance, row.key().1))
   points.sorted().map(((_, id)) => id)
+}
+
+pub fn State.time(self, race_id: Str, slot: Slot) -> Moment? {
+  @times.get(slot.key(race_id))?.latest.time
 }
 
 pub const database = saved_state.Database<State>.new()
@@ -49,27 +55,67 @@ pub State is saved_state.Stored {
   staff_role = Role.director.rank()  // The lowest rank for an export that takes `Staff`.
 
   // This runs after every change, whichever mutation, job or sign-up made it. If a rule is broken,
-  // nothing is saved. state.tests breaks each of them on purpose.
+  // nothing is saved. A `keeps_rule` is also proved for every mutation, by the line that follows
+  // it.
   fn rules(before: State, after: State, edit tx: saved_state.Tx) {
-    State { names, races, points, teams } = after
+    // A new table won't compile until it's listed here, as a reminder to give it rules.
+    State { names, races: _, points: _, teams: _, times: _ } = after
     is_director = tx.role >= Role.director.rank()
 
     only_own_name = names.all_changes(before.names, (member_id, _, _) => member_id == tx.user_id)
     tx.guard_rule("only a director can set someone else's name", only_own_name or is_director)
 
-    same_races = races.all_changes(before.races, (_, _, _) => false)
-      and points.all_changes(before.points, (_, _, _) => false)
-    kept_races = tx.keeps_rule("only a director sets up a race", is_director or same_races)
-    proved require kept_races
-
-    only_own_runners = teams.all_changes(before.teams, (_, old_team, new_team) => {
-      old_team?.details == new_team?.details and old_team?.details.captain_id == tx.user_id
-    })
+    kept_setup = tx.keeps_rule(
+      "only a director sets up a race",
+      is_director or rules.setup_is_unchanged(before, after),
+    )
+    proved require kept_setup
 
     kept_teams = tx.keeps_rule(
       "only a director enters teams, and a captain changes only their own runners",
-      is_director or only_own_runners,
+      is_director or rules.only_own_runners_change(before, after, tx.user_id),
     )
     proved require kept_teams
+
+    tx.guard_rule(
+      "a race that has times keeps its course",
+      rules.timed_courses_are_kept(before, after),
+    )
+
+    kept_points = tx.keeps_rule(
+      "a marshal records times only at their own point",
+      rules.marshals_keep_to_their_points(before, after, tx.user_id),
+    )
+    proved require kept_points
+
+    kept_correctors = tx.keeps_rule(
+      "only a director corrects a time",
+      is_director or rules.nothing_is_corrected(before, after),
+    )
+    proved require kept_correctors
+
+    kept_corrections = tx.keeps_rule(
+      "a marshal can't overwrite a correction",
+      rules.corrections_stand(before, after),
+    )
+    proved require kept_corrections
+
+    kept_cutoffs = tx.keeps_rule(
+      "a marshal can't send runners off before the cutoff",
+      rules.send_offs_wait_for_cutoffs(before, after),
+    )
+    proved require kept_cutoffs
+
+    kept_past = tx.keeps_rule(
+      "no time is recorded before it has happened",
+      rules.times_have_happened(before, after, tx.now),
+    )
+    proved require kept_past
+
+    kept_history = tx.keeps_rule(
+      "every change to a time is kept, with who made it",
+      rules.history_is_kept(before, after, tx.user_id, tx.now),
+    )
+    proved require kept_history
   }
 }

@@ -1,6 +1,6 @@
 // These tests break each rule in `State.rules` on purpose. The mutations never do, so nothing else
 // would notice if a rule were weakened or removed.
-import ./rows { PointDetails, RaceDetails, TeamDetails }
+import ./rows { Entry, PointDetails, Source, RaceDetails, TeamDetails }
 
 const start = Moment.epoch()
 
@@ -53,4 +53,67 @@ test "a captain changes their own runners, and nothing else about a team" {
   renumbered = Team { details: TeamDetails { ..otters, bib: 2 } }
   expect not is_allowed("cat", db => db.teams.put(each(key, ("race", "new")), renumbered))
   expect not is_allowed("cat", db => db.teams.remove(key))
+}
+
+// ## Times
+
+const mill_arrival: (Text, Text, Text) = ("race", "mill", "otters")
+
+fn entry(author_id: Str, elapsed: Duration, source: Source = :marshal) -> Entry {
+  Entry { time: start + elapsed, source, author_id, entered: start + 3h }
+}
+
+fn may_enter(key: (Text, Text, Text), latest: Entry) -> Bool {
+  is_allowed(latest.author_id, db => db.times.put(key, Timing { latest }))
+}
+
+fn with_time(latest: Entry) -> State {
+  var db = one_race()
+  db.times.insert(mill_arrival, Timing { latest })
+  db
+}
+
+test "a marshal records times only at their own point" {
+  expect may_enter(mill_arrival, entry("mo", 1h))
+  expect not may_enter(mill_arrival, entry(each("fay", "cat", "dee"), 1h))
+}
+
+test "only a director corrects a time" {
+  expect may_enter(mill_arrival, entry("dee", 1h, :correction("Why")))
+  expect not may_enter(mill_arrival, entry("mo", 1h, :correction("Why")))
+}
+
+test "a marshal can't overwrite a correction" {
+  first = each(entry("mo", 1h), entry("dee", 1h, :correction("Why")))
+  amended = Timing { latest: entry("mo", 2h), earlier: [first] }
+  expect is_allowed("mo", db => db.times.put(mill_arrival, amended), with_time(first))
+    == (first.author_id == "mo")
+}
+
+test "a marshal can't send runners off before the cutoff" {
+  expect may_enter(("race", "mill", rows.send_off_key), entry("mo", 1h))
+  expect not may_enter(("race", "mill", rows.send_off_key), entry("mo", 1h - 1s))
+}
+
+test "no time is recorded before it has happened" {
+  expect may_enter(mill_arrival, entry("mo", 3h + 5s))
+  expect not may_enter(mill_arrival, entry("mo", 3h + 6s))
+}
+
+test "every change to a time is kept, with who made it" {
+  (first, second) = (entry("mo", 1h), entry("dee", 2h, :correction("Why")))
+  before = with_time(first)
+  kept = Timing { latest: second, earlier: [first] }
+  expect is_allowed("dee", db => db.times.put(mill_arrival, kept), before)
+  expect not is_allowed("dee", db => db.times.put(mill_arrival, Timing { latest: second }), before)
+  expect not is_allowed("dee", db => db.times.remove(mill_arrival), before)
+  expect not is_allowed("mo", db => db.times.put(mill_arrival, Timing { latest: entry("fay", 1h) }))
+}
+
+test "a race that has times keeps its course" {
+  key = ("race", "ford")
+  before = with_time(entry("mo", 1h))
+  expect is_allowed("dee", db => db.points.put(key, staffed_point("Ford", 11, "fay")), before)
+  expect not is_allowed("dee", db => db.points.put(key, staffed_point("Ford", 9, "fay")), before)
+  expect not is_allowed("dee", db => db.points.remove(key), before)
 }

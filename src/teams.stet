@@ -73,6 +73,10 @@ export mutation remove(_: Staff, edit db: State, race_id: Text, seen: Seen<Enter
   id = seen.value.id
   team = db.teams.get((race_id, id)) else return
   seen.check_unchanged(entered(db, race_id, id, team))
+  if db.course(race_id).any(point_id => db.times.has((race_id, point_id, id))) {
+    fail calls.invalid("{team.details.name} has times on record, so it can't be removed.")
+  }
+
   db.teams.remove((race_id, id))
 }
 

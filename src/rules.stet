@@ -1,0 +1,73 @@
+// What each rule in `State.rules` means. These look only at the saved data, and share no code with
+// access.stet, so one slip can't weaken both.
+import ./rows { Timing, clock_slack, send_off_key }
+import ./state { State }
+
+// ## Setting up
+
+pub fn setup_is_unchanged(before: State, after: State) -> Bool {
+  after.races.all_changes(before.races, (_, _, _) => false)
+    and after.points.all_changes(before.points, (_, _, _) => false)
+}
+
+pub fn only_own_runners_change(before: State, after: State, user_id: Str) -> Bool {
+  after.teams.all_changes(before.teams, (_, old_team, new_team) => {
+    old_team?.details == new_team?.details and old_team?.details.captain_id == user_id
+  })
+}
+
+pub fn timed_courses_are_kept(before: State, after: State) -> Bool {
+  after.points.all_changes(before.points, ((race_id, _), _, _) => {
+    before.times.count_under(race_id) == 0
+      or not after.races.has(race_id)
+      or before.course(race_id) == after.course(race_id)
+  })
+}
+
+// ## Times
+
+pub fn marshals_keep_to_their_points(before: State, after: State, user_id: Str) -> Bool {
+  after.times.all_changes(before.times, ((race_id, point_id, _), _, timing) => {
+    timing?.latest.source != :marshal
+      or (after.points.get((race_id, point_id)) is some(point) and point.marshal_ids.has(user_id))
+  })
+}
+
+pub fn nothing_is_corrected(before: State, after: State) -> Bool {
+  after.times.all_changes(before.times, (_, _, timing) => timing?.latest.source == :marshal)
+}
+
+// A director who takes a time away leaves the marshal free to record the real one.
+pub fn corrections_stand(before: State, after: State) -> Bool {
+  after.times.all_changes(before.times, (_, old_timing, new_timing) => {
+    previous = old_timing?.latest else return true
+    previous.source is :marshal or previous.time is none or new_timing?.latest.source != :marshal
+  })
+}
+
+pub fn send_offs_wait_for_cutoffs(before: State, after: State) -> Bool {
+  after.times.all_changes(before.times, ((race_id, point_id, subject), _, timing) => {
+    entry = timing?.latest else return true
+    time = entry.time else return true
+    subject != send_off_key
+      or entry.source is not :marshal
+      or (after.points.get((race_id, point_id))?.details.cutoff is some(cutoff) and cutoff <= time)
+  })
+}
+
+pub fn times_have_happened(before: State, after: State, now: Moment) -> Bool {
+  after.times.all_changes(before.times, (_, _, timing) => {
+    time = timing?.latest.time else return true
+    time <= now + clock_slack
+  })
+}
+
+pub fn history_is_kept(before: State, after: State, user_id: Str, now: Moment) -> Bool {
+  after.times.all_changes(before.times, ((race_id, _, _), old_timing, new_timing) => {
+    timing = new_timing else return not after.races.has(race_id)
+    timing.latest.author_id == user_id and timing.latest.entered == now and match old_timing {
+      some(previous) => timing.earlier == previous.earlier + [previous.latest]
+      none => timing.earlier.is_empty()
+    }
+  })
+}

@@ -1,0 +1,114 @@
+// Recording arrivals and send-offs, and correcting them.
+import calls { Seen }
+import server/backend { Now, Staff, Tx }
+import ./access
+import ./rows { Entry, Source, Timing, clock_slack, send_off_key }
+import ./state { State }
+
+pub type Slot = rows.Slot
+pub type Reason = rows.Reason
+
+// A marshal's phone sets its clock by this, so that every point keeps the same time.
+export query server_time(now: Now) -> Moment by anyone { now }
+
+// A marshal's tap. It brings its own time, so a slow connection costs the runner nothing. Sending
+// the same tap again does no harm.
+export mutation record(edit db: State, edit tx: Tx, race_id: Text, slot: Slot, time: Moment) {
+  access.check_may_record(db, access.writer(tx), race_id, slot)
+  if db.time(race_id, slot) is some(recorded) {
+    if recorded == time.round_down(1s) { return }
+    fail calls.invalid("{subject_name(db, race_id, slot)} already has a time here, which stands.")
+      .with_code("already_recorded")
+  }
+
+  enter(edit db, tx, race_id, slot, time, :marshal)
+}
+
+// A marshal types a time in, changes it, or takes it away.
+export mutation amend(
+  edit db: State,
+  edit tx: Tx,
+  race_id: Text,
+  slot: Slot,
+  seen: Seen<Moment?>,
+  time: Moment?,
+) {
+  access.check_may_record(db, access.writer(tx), race_id, slot)
+  seen.check_unchanged(db.time(race_id, slot))
+  enter(edit db, tx, race_id, slot, time, :marshal)
+}
+
+export mutation correct(
+  _: Staff,
+  edit db: State,
+  edit tx: Tx,
+  race_id: Text,
+  slot: Slot,
+  seen: Seen<Moment?>,
+  time: Moment?,
+  reason: Reason,
+) {
+  seen.check_unchanged(db.time(race_id, slot))
+  enter(edit db, tx, race_id, slot, time, :correction(reason))
+}
+
+// Every time is saved here. It isn't compared with other points' times, since the wrong one may be
+// theirs. A leg that can't be right is left untimed instead, for a director to look at.
+pub fn enter(edit db: State, tx: Tx, race_id: Str, slot: Slot, given: Moment?, source: Source) {
+  race = access.open_race(db, race_id)
+  check_slot(db, race_id, slot)
+  key = slot.key(race_id)
+  time = given.map(it => it.round_down(1s))
+  if time == db.time(race_id, slot) {
+    fail calls.invalid("That wouldn't change anything.", field: "time")
+  }
+
+  if time is some(moment) {
+    check_is_in_race(moment, race.details.starts, tx.now)
+    if key.2 == send_off_key and source is :marshal {
+      check_cutoff(moment, access.point(db, race_id, slot.point_id).details.cutoff)
+    }
+  }
+
+  latest = Entry { time, source, author_id: tx.user_id, entered: tx.now }
+  earlier: List<Entry> = match db.times.get(key) {
+    some(timing) => timing.earlier + [timing.latest]
+    none => []
+  }
+
+  db.times.put(key, Timing { latest, earlier })
+}
+
+pub fn check_slot(db: State, race_id: Str, slot: Slot) {
+  _ = access.point(db, race_id, slot.point_id)
+  match slot.subject {
+    :arrival(team_id) => _ = access.team(db, race_id, team_id)
+    :send_off => if db.course(race_id).last() == slot.point_id {
+      fail calls.invalid("Nobody is sent off from the finish.")
+    }
+  }
+}
+
+fn check_is_in_race(time: Moment, starts: Moment, now: Moment) {
+  if time <= starts {
+    fail calls.invalid("That's before the race's start.", field: "time")
+  }
+
+  if time > now + clock_slack {
+    fail calls.invalid("That time hasn't come yet.", field: "time")
+  }
+}
+
+fn check_cutoff(time: Moment, cutoff: Moment?) {
+  earliest = cutoff else fail calls.invalid("This point has no cutoff, so runners have to wait.")
+  if time < earliest {
+    fail calls.invalid("Runners can't be sent off before the cutoff.", field: "time")
+  }
+}
+
+pub fn subject_name(db: State, race_id: Str, slot: Slot) -> Text {
+  match slot.subject {
+    :arrival(team_id) => access.team(db, race_id, team_id).details.name
+    :send_off => "The send-off"
+  }
+}

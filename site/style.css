@@ -28,6 +28,32 @@
 .course-setup .about { flex: 1 1 12rem }
 .course-setup .marshals { flex: 2 1 14rem }
 
+/* The course from left to right */
+.course-strip { display: flex; padding: 0.5rem 0; overflow-x: auto; list-style: none }
+.course-strip li { flex: 1 0 9.75rem; min-width: 0; margin: 0 }
+.course-strip a { display: grid; color: inherit; text-align: end; text-decoration: none; white-space: nowrap }
+.course-strip a:hover strong { color: var(--primary-text); text-decoration: underline }
+.course-strip strong { overflow: hidden; text-overflow: ellipsis }
+.course-strip small { color: var(--muted-foreground) }
+.course-strip .sent-off { color: var(--deficit) }
+.course-strip .track { position: relative; height: 0.3rem; margin: 0.35rem 1rem 0.7rem 0; background: var(--accent) }
+.course-strip .track > span { display: block; height: 100%; background: var(--primary) }
+.course-strip .track::after { content: ""; position: absolute; top: -0.35rem; right: -1rem; width: 1rem; height: 1rem; box-sizing: border-box; border: 3px solid var(--primary); border-radius: 50% }
+.course-strip .all-in .track::after { background: var(--primary) }
+
+/* Standings */
+.standings { display: flex; flex-wrap: wrap; gap: 2rem 3rem; align-items: start }
+.standings > section { flex: 1 1 40rem; min-width: 0 }
+.standings header select { width: auto }
+td small { display: block; color: var(--muted-foreground); font-weight: 400 }
+.team { display: flex; gap: 0.75rem; align-items: center }
+.team a { font-weight: 600 }
+.place { min-width: 1.5rem; font-size: 1.125rem; font-weight: 800; text-align: end; font-variant-numeric: tabular-nums }
+.place.provisional { color: var(--muted-foreground); font-weight: 400; font-style: italic }
+.bib { display: inline-block; flex: none; min-width: 2.25rem; padding: 0.1rem 0.3rem; border: 1px solid var(--input); border-radius: 0.25rem; background: var(--card); font-size: 0.875rem; font-weight: 700; text-align: center; font-variant-numeric: tabular-nums }
+.deficit { padding: 0.1rem 0.45rem; border-radius: 0.3rem; background: var(--deficit-soft); color: var(--deficit); font-weight: 650; font-variant-numeric: tabular-nums }
+td small.danger { color: var(--destructive) }
+
 /* Accounts */
 .sign-in { width: 100%; max-width: 24rem; margin-inline: auto }
 .signed-out { visibility: hidden }

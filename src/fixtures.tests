@@ -58,3 +58,43 @@ pub fn Relay.amending(self, slot: Slot, seen: Moment?, to: Moment?) -> ExportCal
 pub fn Relay.correcting(self, slot: Slot, seen: Moment?, to: Moment?) -> ExportCall<()> {
   Server.times.correct(@id, slot, Seen.of(seen), to, "From the paper sheet")
 }
+
+pub data Teams { otters: Text, hares: Text, snails: Text, owls: Text }
+
+// The relay, once it's over. Mill sent runners off at 07:00, and Ford missed the Owls.
+//
+//            Mill      Ford      Harbor    Legs, in minutes    Total
+//   Otters   07:12:30  07:50:00  08:40:00  72.5 + 50 + 50      2:52:30
+//   Hares    06:55:00  07:55:00  08:45:00  55 + 60 + 50        2:45:00
+//   Snails   08:10:00  08:00:00  08:55:00  130 + 60 + 55       4:05:00
+//   Owls     06:45:00            08:30:00  45
+pub fn run_relay(otters_captain: Text? = none) -> (Relay, Teams) {
+  relay = new_relay()
+  teams = Teams {
+    otters: relay.enter(1, "Otters", otters_captain),
+    hares: relay.enter(2, "Hares"),
+    snails: relay.enter(3, "Snails"),
+    owls: relay.enter(4, "Owls"),
+  }
+
+  (rover, rover_id) = relay.marshal("rover", relay.mill)
+  points = [copy relay.mill, copy relay.ford, copy relay.harbor]
+  for point_id in points {
+    relay.director.send(Server.course.set_marshal(relay.id, point_id, rover_id, true))
+  }
+
+  rover.send(Server.times.record(relay.id, send_off(relay.mill), at("07:00:00")))
+  for (team_id, times) in [
+    (copy teams.otters, ["07:12:30", "07:50:00", "08:40:00"]),
+    (copy teams.hares, ["06:55:00", "07:55:00", "08:45:00"]),
+    (copy teams.snails, ["08:10:00", "08:00:00", "08:55:00"]),
+    (copy teams.owls, ["06:45:00", "", "08:30:00"]),
+  ] {
+    for leg, text in times {
+      if text.is_empty() { continue }
+      rover.send(Server.times.record(relay.id, arrival(points[leg], team_id), at(text)))
+    }
+  }
+
+  (relay, teams)
+}

@@ -6,6 +6,7 @@ import ./account_mail
 import ./course
 import ./teams
 import ./times
+import ./standings
 import ./people
 import ./races
 import ./reset
@@ -24,6 +25,7 @@ pub fn add(edit router: backend.Router) {
   course.add_routes(edit router)
   teams.add_routes(edit router)
   times.add_routes(edit router)
+  standings.add_routes(edit router)
   people.add_routes(edit router)
   races.add_routes(edit router)
   reset.add_routes(edit router)

@@ -7,6 +7,7 @@ import ./account_screen
 import ./home_screen
 import ./course_screen
 import ./teams_screen
+import ./standings_screen
 import ./people_screen
 import ./reset_screens
 import ./sign_in { SignInForm }

@@ -46,7 +46,7 @@ view Welcome() {
 
 view RaceCard(race: ListedRace) {
   <li class="card stack">
-    <h3>{race.details.name}</h3>
+    <h3><a href="/races/{race.id}">{race.details.name}</a></h3>
     <p class="muted">{locale.date_time(race.details.starts, :full)}</p>
   </li>
 }

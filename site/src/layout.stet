@@ -61,3 +61,7 @@ pub view FormButtons(action: Str, on.cancel) {
     <button class="primary">{action}</button>
   </footer>
 }
+
+pub view Bib(number: Int) {
+  <span class="bib"><span class="sr-only">"Bib "</span>"{number}"</span>
+}

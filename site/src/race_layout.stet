@@ -15,6 +15,7 @@ pub view RaceLayout(race_id: Text, children: view()) at "/races/{race_id}" in La
       <h1>{@race.details.name}</h1>
       <p class="muted">{locale.date_time(@race.details.starts, :full)}</p>
       <nav class="race-tabs" aria-label="Race">
+        <Tab section="" href="/races/{race_id}">"Standings"</Tab>
         if @me?.is_director == true {
           <Tab section="course" href="/races/{race_id}/course">"Course"</Tab>
           <Tab section="teams" href="/races/{race_id}/teams">"Teams"</Tab>

@@ -8,9 +8,29 @@ pub fn day_and_time(at: Moment) -> Text {
   "{locale.moment_date(at, :short_weekday)} {locale.moment_time(at)}"
 }
 
-pub fn point_facts(point: CoursePoint, unit: Unit) -> Text {
-  distance = "{locale.number(point.details.distance)} {unit.name}"
-  if point.is_finish { return "{distance} · Finish" }
-  cutoff = point.details.cutoff else return "{distance} · No cutoff"
-  "{distance} · Cutoff {day_and_time(cutoff)}"
+pub fn distance(point: CoursePoint, unit: Unit) -> Text {
+  "{locale.number(point.details.distance)} {unit.name}"
 }
+
+pub fn cutoff(point: CoursePoint) -> Text {
+  if point.is_finish { return "Finish" }
+  time = point.details.cutoff else return "No cutoff"
+  "Cutoff {day_and_time(time)}"
+}
+
+pub fn point_facts(point: CoursePoint, unit: Unit) -> Text {
+  "{distance(point, unit)} · {cutoff(point)}"
+}
+
+pub fn ordinal(number: Int) -> Text { "{number}{ordinal_suffix(number % 100, number % 10)}" }
+
+table ordinal_suffix(last_two: Int, last: Int) -> Str {
+  11..=13 | _ => "th"
+  _       | 1 => "st"
+  _       | 2 => "nd"
+  _       | 3 => "rd"
+  _       | _ => "th"
+}
+
+expect [1, 2, 3, 4, 11, 13, 21, 112].map(ordinal).join(" ")
+  == "1st 2nd 3rd 4th 11th 13th 21st 112th"

@@ -1,0 +1,119 @@
+// A race's first screen: the true order, and each team's hidden deficit.
+import extra/data_table
+import ../../share/stopwatch
+import ../../src/races
+import ../../src/standings { Standing, Standings }
+import ./course_strip { CourseStrip }
+import ./layout { Bib }
+import ./race_layout { RaceLayout }
+import ./wording
+
+view StandingsScreen(race_id: Text, edit through: Int? = none) at "/races/{race_id}" in RaceLayout {
+  live race = await Server.races.get(race_id)
+  live results = await Server.standings.get(race_id, @through)
+
+  if @race.points.is_empty() {
+    <p class="empty">"The director hasn't laid out the course yet."</p>
+  } else {
+    <CourseStrip race={@race} progress={@results.progress} team_count={@results.teams.size}/>
+    <div class="standings">
+      <section class="stack">
+        <StandingsTable race={@race} results={@results} through={edit @through}/>
+      </section>
+    </div>
+  }
+}
+
+view StandingsTable(race: races.RaceView, results: Standings, edit through: Int?) {
+  // The columns can't be sorted, so an incomplete team is never drawn above a complete one.
+  live columns = [
+    data_table.column("name", "Team", sortable: false, also_shows: ["bib"]),
+    data_table.column("total", "True time", sortable: false, searchable: false),
+    data_table.column("deficit", "Hidden deficit", sortable: false, searchable: false),
+    data_table.column("road", "On the road", numeric: true, has_data: false),
+  ]
+  live table = data_table.table(results.teams, team => team.id, @columns, is_paged: false)
+
+  <header class="row">
+    <h2>"True order"</h2>
+    <select class="end" aria-label="Legs counted" value={edit @through}>
+      <option value="">"Whole course"</option>
+      for point in race.points if not point.is_finish {
+        <option value={point.leg}>"After leg {point.leg}, at {point.details.name}"</option>
+      }
+    </select>
+    <data_table.Search table={@table} label="Find a team"/>
+  </header>
+  <data_table.Table table={@table} label="True order" empty="No teams have been entered yet.">
+    view cell(team, field) {
+      match field {
+        "name" => <TeamCell race_id={race.id} team={team}/>
+        "total" => <TimeCell team={team} legs={results.legs}/>
+        "deficit" => <DeficitCell team={team}/>
+        else => <RoadCell team={team}/>
+      }
+    }
+  </data_table.Table>
+  <p class="muted">
+    "A team's true time is its runners' own times, added up. Its hidden deficit is how long after each send-off its incoming runner arrived. Incomplete teams come last, and their places are provisional."
+  </p>
+}
+
+view TeamCell(race_id: Text, team: Standing) {
+  <div class="team">
+    <span class="place" class.provisional={team.status is not :complete}>
+      if team.place is some(place) { "{place}" } else { "–" }
+    </span>
+    <Bib number={team.bib}/>
+    <div>
+      <a class="row-link" href="/races/{race_id}/teams/{team.id}">{team.name}</a>
+      match team.status {
+        :complete => {}
+        :no_time(point) => <small class="team-status">"Incomplete: no time at {point}"</small>
+        :conflict(point) => <small class="team-status danger">
+          "Incomplete: times conflict at {point}"
+        </small>
+      }
+    </div>
+  </div>
+}
+
+view TimeCell(team: Standing, legs: Size) {
+  <div class="true-time">
+    if team.legs_timed == 0 {
+      "–"
+    } else {
+      <strong>{stopwatch.full(team.total)}</strong>
+      <small>
+        if team.behind is some(gap) and gap > 0 { "+{stopwatch.short(gap)} " }
+        if team.status is not :complete { "after {team.legs_timed} of {legs}" }
+      </small>
+    }
+  </div>
+}
+
+view DeficitCell(team: Standing) {
+  <div class="owed">
+    if team.deficit > 0 {
+      <span class="deficit">"+{stopwatch.short(team.deficit)}"</span>
+    }
+    if team.is_deficit_growing {
+      <small>
+        if team.deficit > 0 { "and more to come" } else { "Not known yet" }
+      </small>
+    } else if team.deficit == 0 {
+      <span class="muted">"None"</span>
+    }
+  </div>
+}
+
+view RoadCell(team: Standing) {
+  <div class="road">
+    if team.road is some(road) {
+      <span>{wording.ordinal(road.place)}</span>
+      <small>"{stopwatch.full(road.elapsed)} at {road.point}"</small>
+    } else {
+      "–"
+    }
+  </div>
+}

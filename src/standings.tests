@@ -1,0 +1,61 @@
+import test_tabs { becomes_true, css, open_tab }
+import server/scenarios
+import ./fixtures { arrival, at, new_relay, run_relay }
+import ./main { play }
+
+with scenarios, test_tabs
+
+test "a visitor sees the true order, with each deficit and the order on the road" {
+  play(() => {
+    (relay, _) = run_relay()
+    tab = open_tab(relay.page(""))
+    expect tab.texts(css(".team a")) == ["Hares", "Otters", "Snails", "Owls"]
+    expect tab.texts(css(".place")) == ["1", "2", "3", "4"]
+    expect tab.texts(css(".true-time strong")) == ["2:45:00", "2:52:30", "4:05:00", "0:45:00"]
+    expect tab.texts(css(".true-time small")) == ["", "+7:30", "+1:20:00", "after 1 of 3"]
+    expect tab.texts(css(".owed")) == ["None", "+12:30", "+1:10:00", "None"]
+    expect tab.texts(css(".road span")) == ["3rd", "2nd", "4th", "1st"]
+    expect tab.texts(css(".road small"))[1] == "2:40:00 at Harbor"
+    expect tab.texts(css(".team-status")) == ["Incomplete: no time at Ford"]
+    expect tab.texts(css(".course-strip small")) == [
+      "10 km · 4 of 4 in", "Sent off Mon 7:00 AM", "22.5 km · 3 of 4 in", "Cutoff Mon 9:30 AM",
+      "30 km · 4 of 4 in", "Finish",
+    ]
+  })
+}
+
+test "the standings after a leg count only the legs so far" {
+  play(() => {
+    (relay, _) = run_relay()
+    tab = open_tab(relay.page(""))
+    tab.type("Legs counted", "After leg 1, at Mill")
+    expect tab.texts(css(".team a")) == ["Owls", "Hares", "Otters", "Snails"]
+    expect tab.texts(css(".true-time strong")) == ["0:45:00", "0:55:00", "1:12:30", "2:10:00"]
+    expect tab.texts(css(".owed")) == ["None", "None", "None", "None"]
+    expect tab.count(css(".team-status")) == 0
+  })
+}
+
+test "an open screen follows a missing time being filled in, wrongly and then rightly" {
+  play(() => {
+    (relay, teams) = run_relay()
+    (tab, slot) = (open_tab(relay.page("")), arrival(relay.ford, teams.owls))
+    relay.director.send(relay.correcting(slot, none, at("08:35:00")))
+    expect becomes_true(5s, () => tab.is_visible("Incomplete: times conflict at Harbor"))
+    expect tab.texts(css(".team a"))[3] == "Owls"
+
+    relay.director.send(relay.correcting(slot, at("08:35:00"), at("07:35:00")))
+    expect becomes_true(5s, () => tab.texts(css(".team a"))[0] == "Owls")
+    expect tab.texts(css(".true-time strong"))[0] == "2:30:00"
+  })
+}
+
+test "before any time is recorded, nobody has a place" {
+  play(() => {
+    relay = new_relay()
+    tab = open_tab(relay.page("?through=-4"))
+    expect tab.is_visible("No teams have been entered yet.")
+    _ = relay.enter(1, "Otters")
+    expect becomes_true(5s, () => tab.texts(css(".place")) == ["–"])
+  })
+}

@@ -53,7 +53,7 @@ fn set_up_users(name: Str) -> Customer {
     people: [user],
     staff: [copy admin, copy clerk],  // They may see every user's data.
     staff_only: [
-      "/_calls/people/*", "/_calls/races/create", "/_calls/races/update", "/_calls/course/*",
+      "/_calls/people/*", "/_calls/races/create", "/_calls/races/update", "/_calls/course/*", "/_calls/sample/load",
       "/_calls/times/correct", "/_calls/teams/list", "/_calls/teams/add", "/_calls/teams/update",
       "/_calls/teams/remove",
     ],

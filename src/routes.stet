@@ -7,6 +7,7 @@ import ./course
 import ./teams
 import ./times
 import ./standings
+import ./sample
 import ./people
 import ./races
 import ./reset
@@ -26,6 +27,7 @@ pub fn add(edit router: backend.Router) {
   teams.add_routes(edit router)
   times.add_routes(edit router)
   standings.add_routes(edit router)
+  sample.add_routes(edit router)
   people.add_routes(edit router)
   races.add_routes(edit router)
   reset.add_routes(edit router)

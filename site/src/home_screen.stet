@@ -1,8 +1,11 @@
 // The first screen lists the races, and lets a visitor sign in.
 import icons { Icon }
 import locale
+import router
+import widgets/menus
 import ../../src/account
 import ../../src/races { ListedRace }
+import ../../src/sample
 import ./layout { Layout }
 import ./race_form { NewRaceDialog }
 import ./sign_in { SignInForm }
@@ -17,10 +20,13 @@ view HomeScreen() at "/" in Layout {
     <header>
       <h2>"Races"</h2>
       if @me?.is_director == true {
-        <button class="primary" on.click={@is_adding = true}>
-          <Icon name={icons.plus}/>
-          "New race"
-        </button>
+        <div class="row">
+          <SampleMenu/>
+          <button class="primary" on.click={@is_adding = true}>
+            <Icon name={icons.plus}/>
+            "New race"
+          </button>
+        </div>
       }
     </header>
     if @listed.is_empty() { <p class="empty">"There are no races yet."</p> }
@@ -42,6 +48,21 @@ view Welcome() {
     </div>
     <SignInForm/>
   </div>
+}
+
+view SampleMenu() {
+  action load(stage: sample.Stage) {
+    skip if running
+
+    race_id = await Server.sample.load(stage)
+    router.push("/races/{race_id}")
+  }
+
+  <menus.Menu>
+    view label() { "Load a sample" }
+    <menus.MenuItem on.click={load(:under_way)}>"A race that's under way"</menus.MenuItem>
+    <menus.MenuItem on.click={load(:finished)}>"A race that has finished"</menus.MenuItem>
+  </menus.Menu>
 }
 
 view RaceCard(race: ListedRace) {

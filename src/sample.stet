@@ -1,0 +1,97 @@
+// A made-up race, for a director who wants to try the app. They marshal each of its points, and
+// captain one of its teams.
+import server/backend { Staff, Tx }
+import ./rows {
+  Distance, Entry, Lineup, Name, Point, PointDetails, Race, RaceDetails, RunnerName, Slot, Team,
+  TeamDetails, Timing,
+}
+import ./state { State }
+
+pub type Stage = under_way | finished
+
+// `usual` is how long the leg takes a middling runner, and `cutoff` counts from the start.
+data Leg { name: Name, distance: Distance, usual: Duration, cutoff: Duration? = none }
+
+const legs: List<Leg> = [
+  Leg { name: "Alder Mill", distance: 10.4, usual: 52m },
+  Leg { name: "Crow Ford", distance: 22.1, usual: 61m, cutoff: 120m },
+  Leg { name: "High Cairn", distance: 30.5, usual: 47m, cutoff: 170m },
+  Leg { name: "Tarn Foot", distance: 43.8, usual: 66m, cutoff: 235m },
+  Leg { name: "Old Quarry", distance: 54.6, usual: 55m, cutoff: 290m },
+  Leg { name: "Saltby Harbor", distance: 64, usual: 49m },
+]
+
+// Each team's name, and its pace as a percentage of the usual time.
+const entries: List<(Name, Int)> = [
+  ("Dale Harriers", 88), ("Night Owls", 112), ("Fell Foxes", 93), ("Second Wind", 104),
+  ("Mud Larks", 121), ("Harbor Striders", 91), ("Tea and Cake AC", 109), ("Crag Hoppers", 99),
+  ("Late Starters", 115), ("River Otters", 102), ("Stile Council", 106), ("Puffins", 96),
+]
+
+const runner_names: List<RunnerName> = [
+  "Ada Okafor", "Ben Holt", "Carys Pugh", "Dev Rao", "Elin Berg", "Femi Cole", "Gus Marsh",
+  "Hana Sato", "Ivo Kral", "Jo Tanner", "Kit Lowe", "Lena Voss", "Milo Reyes", "Nia Boyd",
+  "Omar Aziz", "Pia Lund", "Quinn Shaw", "Rosa Vidal", "Sam Ekwe",
+]
+
+const captained_bib = 10
+
+// The marshal at Crow Ford misses this team, which leaves the director something to put right.
+const missed_bib = 12
+
+export mutation load(_: Staff, edit db: State, edit tx: Tx, stage: Stage) -> Text {
+  // A race that's under way has just reached its last cutoff, and nobody has been sent off yet.
+  starts = (tx.now - if stage is :under_way { 291m } else { 9h }).round_down(1m)
+  name: Name = if stage is :under_way {
+    "Sample: Moor to Sea"
+  } else {
+    "Sample: Moor to Sea, finished"
+  }
+
+  race_id = tx.new_id()
+  // The proof that no history is overwritten needs this, since it doesn't know that the id is new.
+  if db.times.count_under(race_id) > 0 { panic("a new race has no times") }
+  db.races.insert(race_id, Race { details: RaceDetails { name, starts } })
+  for index, (team_name, _) in entries { add_team(edit db, tx, race_id, index + 1, team_name) }
+
+  var departures = List.filled(entries.size, starts)
+  for index, leg in legs {
+    cutoff = leg.cutoff.map(it => starts + it)
+    details = PointDetails { name: leg.name, distance: leg.distance, cutoff }
+    point_id = "point-{index + 1}"
+    db.points.insert((race_id, point_id), Point { details, marshal_ids: [tx.user_id] })
+    send_off = cutoff.map(it => it + 2m)
+    record(edit db, tx, race_id, Slot { point_id, subject: :send_off }, send_off)
+
+    for team, (_, pace) in entries {
+      arrival = departures[team] + leg_time(index, team, pace)
+      departures[team] = min(arrival, send_off else arrival)
+      if index == 1 and team + 1 == missed_bib { continue }
+      record(edit db, tx, race_id, Slot { point_id, subject: :arrival("team-{team + 1}") }, arrival)
+    }
+  }
+
+  race_id
+}
+
+fn add_team(edit db: State, tx: Tx, race_id: Str, bib: rows.Bib, name: Name) {
+  captain_id = if bib == captained_bib { some(copy tx.user_id) } else { none }
+  runners =
+    List.filled_by(legs.size, leg => copy runner_names[(bib * 7 + leg * 3) % runner_names.size])
+  team = Team { details: TeamDetails { bib, name, captain_id }, lineup: Lineup { runners } }
+  db.teams.insert((race_id, "team-{bib}"), team)
+}
+
+// Each runner is up to a fifth faster or slower than their team, the same way every time.
+fn leg_time(leg: Size, team: Size, pace: Int) -> Duration {
+  form = (team * 17 + leg * 29 + team * leg * 11) % 41 - 20
+  (legs[leg].usual * (pace + form) / 100 + team * 1s).round_down(1s)
+}
+
+// Times that are still to come are left for the director to record.
+fn record(edit db: State, tx: Tx, race_id: Str, slot: Slot, time: Moment?) {
+  if time is some(moment) and moment <= tx.now {
+    latest = Entry { time, source: :marshal, author_id: tx.user_id, entered: tx.now }
+    db.times.insert(slot.key(race_id), Timing { latest })
+  }
+}

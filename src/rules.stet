@@ -62,12 +62,17 @@ pub fn times_have_happened(before: State, after: State, now: Moment) -> Bool {
   })
 }
 
-pub fn history_is_kept(before: State, after: State, user_id: Str, now: Moment) -> Bool {
+pub fn entries_are_signed(before: State, after: State, user_id: Str, now: Moment) -> Bool {
+  after.times.all_changes(before.times, (_, _, timing) => {
+    entry = timing?.latest else return true
+    entry.author_id == user_id and entry.entered == now
+  })
+}
+
+pub fn history_is_kept(before: State, after: State) -> Bool {
   after.times.all_changes(before.times, ((race_id, _, _), old_timing, new_timing) => {
     timing = new_timing else return not after.races.has(race_id)
-    timing.latest.author_id == user_id and timing.latest.entered == now and match old_timing {
-      some(previous) => timing.earlier == previous.earlier + [previous.latest]
-      none => timing.earlier.is_empty()
-    }
+    previous = old_timing else return timing.earlier.is_empty()
+    timing.earlier == previous.earlier + [previous.latest]
   })
 }

@@ -2,10 +2,12 @@
 // captain one of its teams.
 import server/backend { Staff, Tx }
 import ./rows {
-  Distance, Entry, Lineup, Name, Point, PointDetails, Race, RaceDetails, RunnerName, Slot, Team,
-  TeamDetails, Timing,
+  Distance, Lineup, Name, Point, PointDetails, Race, RaceDetails, RunnerName, Slot, Team,
+  TeamDetails,
 }
 import ./state { State }
+import ./access
+import ./times
 
 pub type Stage = under_way | finished
 
@@ -23,9 +25,9 @@ const legs: List<Leg> = [
 
 // Each team's name, and its pace as a percentage of the usual time.
 const entries: List<(Name, Int)> = [
-  ("Dale Harriers", 88), ("Night Owls", 112), ("Fell Foxes", 93), ("Second Wind", 104),
-  ("Mud Larks", 121), ("Harbor Striders", 91), ("Tea and Cake AC", 109), ("Crag Hoppers", 99),
-  ("Late Starters", 115), ("River Otters", 102), ("Stile Council", 106), ("Puffins", 96),
+  ("Dale Harriers", 98), ("Night Owls", 112), ("Fell Foxes", 101), ("Second Wind", 104),
+  ("Mud Larks", 118), ("Harbor Striders", 103), ("Tea and Cake AC", 109), ("Crag Hoppers", 105),
+  ("Late Starters", 115), ("River Otters", 102), ("Stile Council", 106), ("Puffins", 100),
 ]
 
 const runner_names: List<RunnerName> = [
@@ -41,7 +43,11 @@ const missed_bib = 12
 
 export mutation load(_: Staff, edit db: State, edit tx: Tx, stage: Stage) -> Text {
   // A race that's under way has just reached its last cutoff, and nobody has been sent off yet.
-  starts = (tx.now - if stage is :under_way { 291m } else { 9h }).round_down(1m)
+  starts = match stage {
+    :under_way => tx.now.round_down(1m) - 290m
+    :finished => tx.now.round_down(24h) - 16h
+  }
+
   name: Name = if stage is :under_way {
     "Sample: Moor to Sea"
   } else {
@@ -49,29 +55,39 @@ export mutation load(_: Staff, edit db: State, edit tx: Tx, stage: Stage) -> Tex
   }
 
   race_id = tx.new_id()
-  // The proof that no history is overwritten needs this, since it doesn't know that the id is new.
-  if db.times.count_under(race_id) > 0 { panic("a new race has no times") }
   db.races.insert(race_id, Race { details: RaceDetails { name, starts } })
   for index, (team_name, _) in entries { add_team(edit db, tx, race_id, index + 1, team_name) }
-
-  var departures = List.filled(entries.size, starts)
-  for index, leg in legs {
-    cutoff = leg.cutoff.map(it => starts + it)
-    details = PointDetails { name: leg.name, distance: leg.distance, cutoff }
-    point_id = "point-{index + 1}"
-    db.points.insert((race_id, point_id), Point { details, marshal_ids: [tx.user_id] })
-    send_off = cutoff.map(it => it + 2m)
-    record(edit db, tx, race_id, Slot { point_id, subject: :send_off }, send_off)
-
-    for team, (_, pace) in entries {
-      arrival = departures[team] + leg_time(index, team, pace)
-      departures[team] = min(arrival, send_off else arrival)
-      if index == 1 and team + 1 == missed_bib { continue }
-      record(edit db, tx, race_id, Slot { point_id, subject: :arrival("team-{team + 1}") }, arrival)
-    }
-  }
-
+  for index, leg in legs { add_point(edit db, tx, race_id, index, leg, starts) }
+  record_past_times(edit db, tx, race_id, race_times(starts))
   race_id
+}
+
+// Times that are still to come are left for the director to record.
+fn record_past_times(edit db: State, tx: Tx, race_id: Str, all: [(Slot, Moment)]) {
+  spec original = db.times
+  for (slot, time) in all {
+    // This only adds times that have no history, which is how the prover sees that none is lost.
+    invariant every key: (Text, Text, Text) {
+      match original.row(key) {
+        some(timing) => db.times.row(key) == some(timing)
+        none => (db.times.row(key)?.earlier.size else 0) == 0
+      }
+    }
+
+    if time > tx.now { continue }
+    access.check_may_record(db, access.writer(tx), race_id, slot)
+    if db.times.has(slot.key(race_id)) { panic("a new race has no times") }
+    times.enter(edit db, tx, race_id, slot, time, :marshal)
+  }
+}
+
+fn point_id(leg: Size) -> Text { "point-{leg + 1}" }
+fn team_id(bib: Int) -> Text { "team-{bib}" }
+
+fn add_point(edit db: State, tx: Tx, race_id: Str, index: Size, leg: Leg, starts: Moment) {
+  cutoff = leg.cutoff.map(it => starts + it)
+  details = PointDetails { name: leg.name, distance: leg.distance, cutoff }
+  db.points.insert((race_id, point_id(index)), Point { details, marshal_ids: [tx.user_id] })
 }
 
 fn add_team(edit db: State, tx: Tx, race_id: Str, bib: rows.Bib, name: Name) {
@@ -79,7 +95,7 @@ fn add_team(edit db: State, tx: Tx, race_id: Str, bib: rows.Bib, name: Name) {
   runners =
     List.filled_by(legs.size, leg => copy runner_names[(bib * 7 + leg * 3) % runner_names.size])
   team = Team { details: TeamDetails { bib, name, captain_id }, lineup: Lineup { runners } }
-  db.teams.insert((race_id, "team-{bib}"), team)
+  db.teams.insert((race_id, team_id(bib)), team)
 }
 
 // Each runner is up to a fifth faster or slower than their team, the same way every time.
@@ -88,10 +104,22 @@ fn leg_time(leg: Size, team: Size, pace: Int) -> Duration {
   (legs[leg].usual * (pace + form) / 100 + team * 1s).round_down(1s)
 }
 
-// Times that are still to come are left for the director to record.
-fn record(edit db: State, tx: Tx, race_id: Str, slot: Slot, time: Moment?) {
-  if time is some(moment) and moment <= tx.now {
-    latest = Entry { time, source: :marshal, author_id: tx.user_id, entered: tx.now }
-    db.times.insert(slot.key(race_id), Timing { latest })
+// Runs the whole race. Each send-off comes two minutes after its cutoff.
+fn race_times(starts: Moment) -> List<(Slot, Moment)> {
+  var all = List<(Slot, Moment)>(), departures = List.filled(entries.size, starts)
+  for index, leg in legs {
+    send_off = leg.cutoff.map(it => starts + it + 2m)
+    if send_off is some(time) {
+      all.push((Slot { point_id: point_id(index), subject: :send_off }, time))
+    }
+
+    for team, (_, pace) in entries {
+      arrival = departures[team] + leg_time(index, team, pace)
+      departures[team] = min(arrival, send_off else arrival)
+      if index == 1 and team + 1 == missed_bib { continue }
+      all.push((Slot { point_id: point_id(index), subject: :arrival(team_id(team + 1)) }, arrival))
+    }
   }
+
+  all
 }

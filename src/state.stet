@@ -112,10 +112,14 @@ pub State is saved_state.Stored {
     )
     proved require kept_past
 
-    kept_history = tx.keeps_rule(
-      "every change to a time is kept, with who made it",
-      rules.history_is_kept(before, after, tx.user_id, tx.now),
+    kept_authors = tx.keeps_rule(
+      "every change to a time says who made it, and when",
+      rules.entries_are_signed(before, after, tx.user_id, tx.now),
     )
+    proved require kept_authors
+
+    kept_history =
+      tx.keeps_rule("every change to a time is kept", rules.history_is_kept(before, after))
     proved require kept_history
   }
 }

@@ -8,6 +8,8 @@
   --deficit-soft: light-dark(#ffedd5, #431d0b);
 }
 
+.brand { white-space: nowrap }
+
 /* The first screen */
 .welcome { display: flex; flex-wrap: wrap; gap: 2rem 4rem; align-items: center; padding-block: 1.5rem }
 .welcome > :first-child { flex: 1 1 22rem; font-size: 1.125rem }
@@ -16,8 +18,9 @@
 
 /* A race's heading */
 .race-heading { display: grid; gap: 0.25rem }
+.race-heading > * { margin: 0 }
 .race-heading h1 { font-weight: 800; letter-spacing: -0.02em }
-.race-tabs { display: flex; gap: 1.5rem; margin-top: 0.5rem; overflow-x: auto; box-shadow: inset 0 -1px var(--border) }
+.race-heading .race-tabs { display: flex; gap: 1.5rem; margin-block: 0.5rem; overflow-x: auto; box-shadow: inset 0 -1px var(--border) }
 .race-tabs a { display: flex; gap: 0.4rem; align-items: center; padding-block: 0.6rem; border-bottom: 2px solid transparent; color: var(--muted-foreground); font-weight: 550; text-decoration: none; white-space: nowrap }
 .race-tabs a:hover { color: var(--foreground) }
 .race-tabs a[aria-current] { border-color: var(--primary); color: var(--foreground) }
@@ -44,7 +47,9 @@
 /* Standings */
 .standings { display: flex; flex-wrap: wrap; gap: 2rem 3rem; align-items: start }
 .standings > section { flex: 1 1 40rem; min-width: 0 }
-.standings header select { width: auto }
+.standings > section { margin: 0 }
+.standings header select { width: auto; max-width: 100% }
+.standings .search { flex: 0 1 12rem }
 td small { display: block; color: var(--muted-foreground); font-weight: 400 }
 .team { display: flex; gap: 0.75rem; align-items: center }
 .team a { font-weight: 600 }
@@ -53,6 +58,20 @@ td small { display: block; color: var(--muted-foreground); font-weight: 400 }
 .bib { display: inline-block; flex: none; min-width: 2.25rem; padding: 0.1rem 0.3rem; border: 1px solid var(--input); border-radius: 0.25rem; background: var(--card); font-size: 0.875rem; font-weight: 700; text-align: center; font-variant-numeric: tabular-nums }
 .deficit { padding: 0.1rem 0.45rem; border-radius: 0.3rem; background: var(--deficit-soft); color: var(--deficit); font-weight: 650; font-variant-numeric: tabular-nums }
 td small.danger { color: var(--destructive) }
+
+/* The chart of the two orders */
+.order-chart { display: grid; flex: 1 1 20rem; grid-template-columns: minmax(0, 1fr) 4.5rem minmax(0, 1fr); gap: 0.5rem; max-width: 32rem; margin: 0; padding: 1rem; border-radius: var(--radius); background: var(--muted); font-size: 0.875rem }
+.order-chart h3 { margin: 0; font-size: inherit; text-align: end }
+.order-chart h3.right { grid-column: 3; text-align: start }
+.order-chart ol { margin: 0; padding: 0; list-style: none }
+.order-chart li { height: 2.25rem; margin: 0; overflow: hidden; line-height: 2.25rem; text-overflow: ellipsis; white-space: nowrap }
+.order-chart .on-road { text-align: end }
+.order-chart svg { width: 100%; height: 0; min-height: 100% }
+.order-chart line { stroke: var(--primary-text); stroke-width: 2; stroke-linecap: round; vector-effect: non-scaling-stroke }
+.order-chart line.owes { stroke: var(--deficit) }
+.order-chart line.unsure { stroke-dasharray: 3 5 }
+.order-chart.is-pointed :is(li, line):not(.pointed) { opacity: 0.3 }
+.order-chart figcaption { grid-column: 1 / -1; color: var(--muted-foreground) }
 
 /* Accounts */
 .sign-in { width: 100%; max-width: 24rem; margin-inline: auto }

@@ -14,8 +14,9 @@ test "a visitor sees the true order, with each deficit and the order on the road
     expect tab.texts(css(".true-time strong")) == ["2:45:00", "2:52:30", "4:05:00", "0:45:00"]
     expect tab.texts(css(".true-time small")) == ["", "+7:30", "+1:20:00", "after 1 of 3"]
     expect tab.texts(css(".owed")) == ["None", "+12:30", "+1:10:00", "None"]
-    expect tab.texts(css(".road span")) == ["3rd", "2nd", "4th", "1st"]
-    expect tab.texts(css(".road small"))[1] == "2:40:00 at Harbor"
+    expect tab.texts(css(".road span"))
+      == ["3rd · 2:45:00", "2nd · 2:40:00", "4th · 2:55:00", "1st · 2:30:00"]
+    expect tab.texts(css(".road small"))[1] == "Harbor"
     expect tab.texts(css(".team-status")) == ["Incomplete: no time at Ford"]
     expect tab.texts(css(".course-strip small")) == [
       "10 km · 4 of 4 in", "Sent off Mon 7:00 AM", "22.5 km · 3 of 4 in", "Cutoff Mon 9:30 AM",
@@ -57,5 +58,21 @@ test "before any time is recorded, nobody has a place" {
     expect tab.is_visible("No teams have been entered yet.")
     _ = relay.enter(1, "Otters")
     expect becomes_true(5s, () => tab.texts(css(".place")) == ["–"])
+  })
+}
+
+test "the chart joins each team's row on the road to its true row" {
+  play(() => {
+    tab = open_tab(run_relay().0.page(""))
+    expect tab.texts(css(".on-road li")) == ["Owls", "Otters", "Hares", "Snails"]
+    expect tab.texts(css(".in-truth li")) == ["Hares", "Otters", "Snails", "Owls"]
+
+    // Row n, counting from 0, is at a height of 2n + 1.
+    lines = [1, 2, 3, 4].map(n => {
+      line = css(".order-chart line:nth-of-type({n})")
+      ["y1", "y2", "class"].filter_map(name => tab.attribute(line, name)).join(" ")
+    })
+
+    expect lines.map(line => Text(line.trim())) == ["5 1", "3 3 owes", "7 5 owes", "1 7 unsure"]
   })
 }

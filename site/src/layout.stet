@@ -32,7 +32,11 @@ pub view Layout(children: view()) {
 
 view AccountLinks(me: account.Me?) {
   if me is some(person) {
-    if person.is_director { <a class="button ghost" href="/people">"People"</a> }
+    if person.is_director {
+      <a class="button ghost" href="/people" aria-label="People">
+        <Icon name={icons.users}/><span class="wide-only">"People"</span>
+      </a>
+    }
     <a class="button ghost" href="/account" aria-label="Your account">
       <Icon name={icons.user}/>
       <span class="wide-only">{person.name}</span>

@@ -5,6 +5,7 @@ import ../../src/races
 import ../../src/standings { Standing, Standings }
 import ./course_strip { CourseStrip }
 import ./layout { Bib }
+import ./order_chart { OrderChart }
 import ./race_layout { RaceLayout }
 import ./wording
 
@@ -20,6 +21,7 @@ view StandingsScreen(race_id: Text, edit through: Int? = none) at "/races/{race_
       <section class="stack">
         <StandingsTable race={@race} results={@results} through={edit @through}/>
       </section>
+      if @results.teams.any(team => team.place is not none) { <OrderChart teams={@results.teams}/> }
     </div>
   }
 }
@@ -28,9 +30,9 @@ view StandingsTable(race: races.RaceView, results: Standings, edit through: Int?
   // The columns can't be sorted, so an incomplete team is never drawn above a complete one.
   live columns = [
     data_table.column("name", "Team", sortable: false, also_shows: ["bib"]),
-    data_table.column("total", "True time", sortable: false, searchable: false),
-    data_table.column("deficit", "Hidden deficit", sortable: false, searchable: false),
-    data_table.column("road", "On the road", numeric: true, has_data: false),
+    data_table.column("total", "True time", sortable: false, width: 116, searchable: false),
+    data_table.column("deficit", "Hidden deficit", sortable: false, width: 140, searchable: false),
+    data_table.column("road", "On the road", width: 140, numeric: true, has_data: false),
   ]
   live table = data_table.table(results.teams, team => team.id, @columns, is_paged: false)
 
@@ -42,7 +44,7 @@ view StandingsTable(race: races.RaceView, results: Standings, edit through: Int?
         <option value={point.leg}>"After leg {point.leg}, at {point.details.name}"</option>
       }
     </select>
-    <data_table.Search table={@table} label="Find a team"/>
+    <div class="search"><data_table.Search table={@table} label="Find a team"/></div>
   </header>
   <data_table.Table table={@table} label="True order" empty="No teams have been entered yet.">
     view cell(team, field) {
@@ -99,7 +101,7 @@ view DeficitCell(team: Standing) {
     }
     if team.is_deficit_growing {
       <small>
-        if team.deficit > 0 { "and more to come" } else { "Not known yet" }
+        if team.deficit > 0 { "and counting" } else { "Not known yet" }
       </small>
     } else if team.deficit == 0 {
       <span class="muted">"None"</span>
@@ -110,8 +112,8 @@ view DeficitCell(team: Standing) {
 view RoadCell(team: Standing) {
   <div class="road">
     if team.road is some(road) {
-      <span>{wording.ordinal(road.place)}</span>
-      <small>"{stopwatch.full(road.elapsed)} at {road.point}"</small>
+      <span>"{wording.ordinal(road.place)} · {stopwatch.full(road.elapsed)}"</span>
+      <small>{road.point}</small>
     } else {
       "–"
     }

@@ -73,6 +73,13 @@ td small.danger { color: var(--destructive) }
 .order-chart.is-pointed :is(li, line):not(.pointed) { opacity: 0.3 }
 .order-chart figcaption { grid-column: 1 / -1; color: var(--muted-foreground) }
 
+/* A point */
+.screen-title { font-size: 1.5rem; font-weight: 750 }
+.time-of-day { font-variant-numeric: tabular-nums }
+.correction { display: block; color: var(--muted-foreground); overflow-wrap: anywhere }
+.send-off-record { --gap: 1rem }
+td dialog { text-align: start; white-space: normal }
+
 /* Accounts */
 .sign-in { width: 100%; max-width: 24rem; margin-inline: auto }
 .signed-out { visibility: hidden }

@@ -64,6 +64,11 @@ pub fn is_settled(db: State, race_id: Str, slot: Slot) -> Bool {
   entry.source is :correction(_) and entry.time is not none
 }
 
+pub fn may_record(db: State, caller: Caller, race_id: Str, slot: Slot) -> Bool {
+  check_may_record(db, caller, race_id, slot) catch _ { return false }
+  true
+}
+
 // The rules would all hold if every marshal were refused, so this claims exactly who is let in.
 pub fn check_may_record(db: State, caller: Caller, race_id: Str, slot: Slot) {
   claim succeeds

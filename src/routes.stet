@@ -8,6 +8,7 @@ import ./teams
 import ./times
 import ./standings
 import ./sample
+import ./desk
 import ./people
 import ./races
 import ./reset
@@ -28,6 +29,7 @@ pub fn add(edit router: backend.Router) {
   times.add_routes(edit router)
   standings.add_routes(edit router)
   sample.add_routes(edit router)
+  desk.add_routes(edit router)
   people.add_routes(edit router)
   races.add_routes(edit router)
   reset.add_routes(edit router)

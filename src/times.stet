@@ -4,6 +4,7 @@ import server/backend { Now, Staff, Tx }
 import ./access
 import ./rows { Entry, Source, Timing, clock_slack, send_off_key }
 import ./state { State }
+import ./shown_time
 
 pub type Slot = rows.Slot
 pub type Reason = rows.Reason
@@ -17,7 +18,7 @@ export mutation record(edit db: State, edit tx: Tx, race_id: Text, slot: Slot, t
   access.check_may_record(db, access.writer(tx), race_id, slot)
   if db.time(race_id, slot) is some(recorded) {
     if recorded == time.round_down(1s) { return }
-    fail calls.invalid("{subject_name(db, race_id, slot)} already has a time here, which stands.")
+    fail calls.invalid("{shown_time.title(db, race_id, slot)} already has a time, which stands.")
       .with_code("already_recorded")
   }
 
@@ -103,12 +104,5 @@ fn check_cutoff(time: Moment, cutoff: Moment?) {
   earliest = cutoff else fail calls.invalid("This point has no cutoff, so runners have to wait.")
   if time < earliest {
     fail calls.invalid("Runners can't be sent off before the cutoff.", field: "time")
-  }
-}
-
-pub fn subject_name(db: State, race_id: Str, slot: Slot) -> Text {
-  match slot.subject {
-    :arrival(team_id) => access.team(db, race_id, team_id).details.name
-    :send_off => "The send-off"
   }
 }

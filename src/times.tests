@@ -65,7 +65,7 @@ test "when three marshals tap the same runner at once, one time is saved" {
       })
 
       expect replies.count(reply => reply.status() == 200) == 1
-      expect replies.count(reply => reply.contains("Otters already has a time here")) == 2
+      expect replies.count(reply => reply.contains("Otters at Mill already has a time")) == 2
     })
   })
 }

@@ -8,6 +8,7 @@ import ./home_screen
 import ./course_screen
 import ./teams_screen
 import ./standings_screen
+import ./point_screen
 import ./people_screen
 import ./reset_screens
 import ./sign_in { SignInForm }

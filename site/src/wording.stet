@@ -8,6 +8,10 @@ pub fn day_and_time(at: Moment) -> Text {
   "{locale.moment_date(at, :short_weekday)} {locale.moment_time(at)}"
 }
 
+pub fn exact_time(at: Moment) -> Text {
+  "{locale.moment_date(at, :short_weekday)} {locale.moment_time(at, :medium)}"
+}
+
 pub fn distance(point: CoursePoint, unit: Unit) -> Text {
   "{locale.number(point.details.distance)} {unit.name}"
 }

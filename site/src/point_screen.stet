@@ -1,0 +1,77 @@
+// One point on the course, with its send-off and its arrivals.
+import extra/data_table
+import ../../share/stopwatch
+import ../../src/desk { Desk, DeskTeam }
+import ../../src/races
+import ./layout { Bib }
+import ./race_layout { RaceLayout }
+import ./time_editor { ChangeButton, TimeOfDay }
+import ./wording
+
+view PointScreen(
+  race_id: Text,
+  point_id: Text,
+) at "/races/{race_id}/points/{point_id}" in RaceLayout {
+  live race = await Server.races.get(race_id)
+  live post = await Server.desk.get(race_id, point_id)
+
+  <title>{@post.point.details.name}</title>
+  <header>
+    <hgroup>
+      <h2 class="screen-title">{@post.point.details.name}</h2>
+      <p>"End of leg {@post.point.leg} · {wording.point_facts(@post.point, @race.details.unit)}"</p>
+    </hgroup>
+  </header>
+  if not @post.point.is_finish { <SendOffRecord race_id={race_id} post={@post}/> }
+  <Arrivals race_id={race_id} teams={@post.teams}/>
+}
+
+view SendOffRecord(race_id: Text, post: Desk) {
+  live has_cutoff = post.point.details.cutoff is not none
+
+  <div class="row send-off-record">
+    <strong>"Group send-off"</strong>
+    <div><TimeOfDay shown={post.send_off}/></div>
+    <ChangeButton
+      race_id={race_id}
+      shown={post.send_off}
+      as_marshal={post.send_off.may_amend and @has_cutoff}
+    />
+  </div>
+}
+
+view Arrivals(race_id: Text, teams: List<DeskTeam>) {
+  // The latest arrival comes first, since that's the one a marshal may need to mend.
+  live in_order =
+    teams.sorted_by(team => (team.arrival.time is none, -(team.arrival.time?.seconds() else 0)))
+  live columns = [
+    data_table.column("name", "Team", sortable: false),
+    data_table.column("runner", "Runner", sortable: false),
+    data_table.column("arrived", "Arrived", cell_class: "wrap", has_data: false),
+    data_table.column("deficit", "After the send-off", sortable: false, width: 150),
+    data_table.actions_column("Actions", width: 110),
+  ]
+  live table = data_table.table(@in_order, team => team.id, @columns, is_paged: false)
+
+  <h3>"{teams.count(team => team.arrival.time is not none)} of {teams.size} have arrived"</h3>
+  <data_table.Table table={@table} label="Arrivals" empty="No teams have been entered yet.">
+    view cell(team, field) {
+      match field {
+        "name" => <div class="team">
+          <Bib number={team.bib}/>
+          <a href="/races/{race_id}/teams/{team.id}">{team.name}</a>
+        </div>
+        "runner" => "{team.runner}"
+        "arrived" => <TimeOfDay shown={team.arrival}/>
+        "deficit" => if team.deficit > 0 {
+          <span class="deficit">"+{stopwatch.short(team.deficit)}"</span>
+        }
+        else => <ChangeButton
+          race_id={race_id}
+          shown={team.arrival}
+          as_marshal={team.arrival.may_amend}
+        />
+      }
+    }
+  </data_table.Table>
+}

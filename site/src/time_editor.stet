@@ -1,0 +1,85 @@
+// Showing a recorded time, and typing one in.
+import calls
+import locale
+import widgets/dialog
+import ../../src/shown_time { ShownTime }
+import ../../src/times { Reason }
+import ./layout { Field, FormButtons }
+import ./wording
+
+pub view TimeOfDay(shown: ShownTime) {
+  <span class="time-of-day">
+    if shown.time is some(time) {
+      {wording.exact_time(time)}
+    } else {
+      <span class="muted">"No time"</span>
+    }
+  </span>
+  if shown.correction is some(reason) { <small class="correction">"Corrected: {reason}"</small> }
+}
+
+// `as_marshal` amends the time in the marshal's name. Otherwise it's a director's correction.
+pub view ChangeButton(race_id: Text, shown: ShownTime, as_marshal: Bool) {
+  live decision = calls.deciding_on(shown.time)
+  live verb = if not as_marshal {
+    "Correct"
+  } else if shown.time is none {
+    "Type in"
+  } else {
+    "Change"
+  }
+
+  var is_open = false
+  var suggestion = Clock.now()
+
+  fn save(time: Moment?, reason: Reason?) {
+    meant = time.map(typed => nearest_reading(typed, @suggestion))
+    if as_marshal {
+      await Server.times.amend(race_id, shown.slot, @decision.seen, meant)
+    } else {
+      why = reason else fail calls.invalid("Say why.", field: "reason")
+      await Server.times.correct(race_id, shown.slot, @decision.seen, meant, why)
+    }
+
+    @is_open = false
+  }
+
+  if as_marshal or shown.may_correct {
+    <button
+      class="small"
+      aria-label="{@verb} {shown.title}"
+      on.click={
+        @suggestion = shown.time else Clock.now().round_down(1s)
+        @is_open = true
+      }
+    >
+      {@verb}
+    </button>
+  }
+  if @is_open {
+    <dialog.Dialog aria-label={shown.title} on.close={@is_open = false}>
+      <h2>{shown.title}</h2>
+      // allow(unchecked-edit): The call takes a Seen of the time that it replaces.
+      <form on.submit={await save(form)}>
+        <p class="muted">"On record: " <TimeOfDay shown={shown}/></p>
+        <Field label="Time" name="time" type="datetime-local" step="1" value={@suggestion}/>
+        if shown.time is not none {
+          <small class="muted">"Clear the field to take the time away."</small>
+        }
+        if not as_marshal {
+          <Field label="Reason, which anyone can read" name="reason" required/>
+        }
+        <FormButtons action="Save time" on.cancel={@is_open = false}/>
+      </form>
+    </dialog.Dialog>
+  }
+}
+
+// On the night when the clocks go back, one hour's readings come twice. This picks whichever is
+// nearer to the time that the person started from.
+pub fn nearest_reading(typed: Moment, near: Moment) -> Moment {
+  readings = [typed, typed - 1h, typed + 1h].filter(it => wall_clock(it) == wall_clock(typed))
+  readings.min_by(it => (it - near).abs()) else typed
+}
+
+fn wall_clock(at: Moment) -> Moment { at + (locale.utc_offset(at) else 0s) }

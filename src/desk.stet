@@ -1,0 +1,49 @@
+// What's happening at one point. Its marshals work from this, and anyone may watch.
+import calls
+import fields
+import server/backend { User }
+import ./access
+import ./course { CoursePoint }
+import ./rows { Slot }
+import ./shown_time { ShownTime }
+import ./state { State }
+import ./teams
+import ./timesheet { Timesheet }
+
+// `runner` is the one who comes in here, and `deficit` is how many seconds after the send-off.
+pub data DeskTeam {
+  key id: Text,
+  bib: Int,
+  name: Text,
+  runner: Text,
+  arrival: ShownTime,
+  deficit: Int,
+}
+
+pub DeskTeam is fields.Fields
+
+// The teams are in order of bib.
+pub data Desk { point: CoursePoint, send_off: ShownTime, teams: List<DeskTeam>, may_record: Bool }
+
+export query get(user: User?, db: State, race_id: Text, point_id: Text) -> Desk by anyone {
+  (sheet, caller) = (Timesheet(db, race_id), user.map(access.reader))
+  post = access.point(db, race_id, point_id)
+  point = sheet.points.first_where(it => it.id == point_id) else panic("it's on the course")
+  leg = point.leg - 1
+
+  Desk {
+    point,
+    send_off: ShownTime(db, caller, race_id, Slot { point_id, subject: :send_off }),
+    teams: access.teams(db, race_id).map(((id, team)) => DeskTeam {
+      id,
+      bib: team.details.bib,
+      name: team.details.name,
+      runner: team.lineup.runners.get(leg) else "",
+      arrival: ShownTime(db, caller, race_id, Slot { point_id, subject: :arrival(id) }),
+      deficit: sheet.handoffs(db, id)[leg].deficit(),
+    }),
+    may_record: not access.race(db, race_id).is_final
+      and caller is some(who)
+      and who.marshals(post),
+  }
+}

@@ -1,0 +1,90 @@
+import calls { Edit }
+import test_tabs { css, open_blank_tab, open_tab }
+import time
+import server/scenarios { wait }
+import ./fixtures { arrival, at, new_relay, run_relay }
+import ./main { play }
+import ./races
+
+with scenarios, test_tabs
+
+test "a visitor sees a point's arrivals, latest first, and can change nothing" {
+  play(() => {
+    (relay, _) = run_relay()
+    tab = open_tab(relay.page("/points/{relay.mill}"))
+    expect tab.texts(css(".team a")) == ["Snails", "Otters", "Hares", "Owls"]
+    expect tab.texts(css(".time-of-day"))
+      == ["Mon 7:00:00 AM", "Mon 8:10:00 AM", "Mon 7:12:30 AM", "Mon 6:55:00 AM", "Mon 6:45:00 AM"]
+    expect tab.texts(css(".deficit")) == ["+1:10:00", "+12:30"]
+    expect tab.count(css("main button")) == 0
+    tab.visit(relay.page("/points/{relay.ford}"))
+    expect tab.is_visible("3 of 4 have arrived")
+  })
+}
+
+test "a marshal types in a missed time, takes it away, and has no buttons at another point" {
+  play(() => {
+    (relay, _) = run_relay()
+    tab = relay.marshal("fay", relay.ford).0.open_tab(relay.page("/points/{relay.ford}"))
+    tab.click("Type in Owls at Ford")
+    tab.type("Time", "2027-03-01T05:35:10")
+    tab.click("Save time")
+    expect tab.is_visible("That's before the race's start.")
+    tab.type("Time", "2027-03-01T07:35:10")
+    tab.click("Save time")
+    expect tab.texts(css("td .time-of-day"))[3] == "Mon 7:35:10 AM"
+
+    tab.click("Change Owls at Ford")
+    tab.type("Time", "")
+    tab.click("Save time")
+    expect tab.texts(css("td .time-of-day"))[3] == "No time"
+    tab.visit(relay.page("/points/{relay.mill}"))
+    expect tab.count(css("main button")) == 0
+  })
+}
+
+test "a director's correction is stopped once if the marshal has changed the time meanwhile" {
+  play(() => {
+    (relay, teams) = run_relay()
+    (mo, _) = relay.marshal("mo", relay.mill)
+    tab = relay.director.open_tab(relay.page("/points/{relay.mill}"))
+    tab.click("Correct Hares at Mill")
+    tab.type("Time", "2027-03-01T06:58:01")
+    tab.type("Reason, which anyone can read", "Seen on video")
+    mo.send(relay.amending(arrival(relay.mill, teams.hares), at("06:55:00"), at("06:56:00")))
+    wait(2s)
+    tab.click("Save time")
+    expect tab.has_text(css("dialog"), "changed since") and tab.has_text(css("dialog"), "6:56:00")
+    tab.click("Save time")
+    expect tab.is_visible("Mon 6:58:01 AM") and tab.is_visible("Corrected: Seen on video")
+
+    marshals = mo.open_tab(relay.page("/points/{relay.mill}"))
+    expect marshals.is_visible("Change Owls at Mill")
+      and not marshals.is_visible("Change Hares at Mill")
+  })
+}
+
+test "a time in the hour that the clocks repeat stays in the right one of the two" {
+  play(() => {
+    // London's clocks went back at 01:00 UTC, so they read 01:30 an hour before this too.
+    relay = new_relay()
+    recorded = time.parse("2026-10-25T01:30:00Z") else panic("that's a time")
+    details = relay.director.send(Server.races.get(relay.id)).details
+    overnight = Edit.of(details, rows.RaceDetails { ..details, starts: recorded - 9h })
+    _ = relay.director.send(Server.races.update(relay.id, overnight))
+    relay.director.send(
+      relay.correcting(arrival(relay.mill, relay.enter(1, "Owls")), none, recorded)
+    )
+
+    relay.director.open_tab("/", browser: "office").close()
+    tab = open_blank_tab(browser: "office")
+    tab.set_time_zone("Europe/London")
+    tab.visit(relay.page("/points/{relay.mill}"))
+    tab.click("Correct Owls at Mill")
+    tab.type("Time", "2026-10-25T01:31:05")
+    tab.type("Reason, which anyone can read", "Misread")
+    tab.click("Save time")
+    expect relay.director.send(Server.desk.get(relay.id, relay.mill)).teams[0].arrival.time
+      == recorded + 65s
+  })
+}

@@ -1,0 +1,35 @@
+// One time as a screen shows it, with what the person who is looking may do about it.
+import ./access { Caller }
+import ./rows { Slot }
+import ./state { State }
+
+// `title` says which time it is, and `correction` is a director's reason for changing it.
+pub data ShownTime {
+  slot: Slot,
+  title: Text,
+  time: Moment?,
+  correction: Text?,
+  may_amend: Bool,
+  may_correct: Bool,
+}
+
+pub fn ShownTime.new(db: State, caller: Caller?, race_id: Str, slot: Slot) -> ShownTime {
+  latest = db.times.get(slot.key(race_id))?.latest
+  is_open = not access.race(db, race_id).is_final
+  ShownTime {
+    slot,
+    title: title(db, race_id, slot),
+    time: latest?.time,
+    correction: if latest?.source is some(:correction(reason)) { reason } else { none },
+    may_amend: is_open and caller is some(who) and access.may_record(db, who, race_id, slot),
+    may_correct: is_open and caller?.is_director == true,
+  }
+}
+
+pub fn title(db: State, race_id: Str, slot: Slot) -> Text {
+  place = access.point(db, race_id, slot.point_id).details.name
+  match slot.subject {
+    :arrival(team_id) => "{access.team(db, race_id, team_id).details.name} at {place}"
+    :send_off => "Send-off at {place}"
+  }
+}

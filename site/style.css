@@ -77,8 +77,45 @@ td small.danger { color: var(--destructive) }
 .screen-title { font-size: 1.5rem; font-weight: 750 }
 .time-of-day { font-variant-numeric: tabular-nums }
 .correction { display: block; color: var(--muted-foreground); overflow-wrap: anywhere }
-.send-off-record { --gap: 1rem }
+.send-off-record { --gap: 1rem; padding-block: 0.75rem; border-block: 1px solid var(--border) }
 td dialog { text-align: start; white-space: normal }
+
+/* A marshal's desk, sized for a cold thumb */
+.desk-top { display: flex; flex-wrap: wrap; gap: 0.75rem }
+.desk-top > * { padding: 0.85rem 1.25rem; border-radius: var(--radius) }
+.clock { display: grid; flex: 1 1 15rem; background: #0f1f4b; color: #c9d6f8; font-variant-numeric: tabular-nums }
+.clock strong { color: white; font-size: 2.25rem; line-height: 1.15 }
+.send-off { display: flex; flex: 3 1 22rem; flex-wrap: wrap; gap: 0.75rem; align-items: center; background: var(--secondary) }
+.send-off > div { display: grid; flex: 99 1 14rem; min-width: 0 }
+.send-off span { overflow: hidden; text-overflow: ellipsis; white-space: nowrap }
+.send-off strong { font-size: 1.25rem; font-variant-numeric: tabular-nums }
+.send-off button { flex: 1 0 14rem; min-height: 3.25rem; padding-inline: 1.5rem; font-size: 1.125rem }
+.send-off.due { background: var(--deficit-soft); box-shadow: inset 0 0 0 2px var(--deficit) }
+.send-off.due button { background: #c2410c; color: white }
+.by-bib { flex-wrap: nowrap; align-items: start }
+.by-bib input { width: 7rem }
+.tiles { display: grid; grid-template-columns: repeat(auto-fill, minmax(6.75rem, 1fr)); gap: 0.5rem }
+.tile { display: grid; grid-template-columns: minmax(0, 1fr); gap: 0; padding: 0.7rem 0.4rem; border: 2px solid var(--primary); border-radius: var(--radius); background: var(--card); text-align: center; touch-action: manipulation }
+.tile > * { overflow: hidden; text-overflow: ellipsis; white-space: nowrap }
+.tile strong { font-size: 2rem; line-height: 1.15 }
+.tile span { font-size: 0.8125rem; font-weight: 600 }
+.tile small { min-height: 1lh; font-size: 0.75rem }
+.tile svg { display: inline; width: 0.85rem; height: 0.85rem; margin-right: 0.2rem; vertical-align: -0.15rem }
+.tile.saved { border-color: transparent; background: var(--success-soft); color: var(--success); opacity: 1 }
+.tile.unsaved { border: 2px dashed var(--warning); background: var(--warning-soft); color: var(--warning); opacity: 1 }
+.unsaved-taps { position: sticky; bottom: 0; z-index: 5; max-height: 40dvh; overflow-y: auto; padding: 0.5rem 1rem; border-top: 2px solid var(--warning); background: var(--warning-soft) }
+.unsaved-taps details { border: 0 }
+.unsaved-taps .row { margin-block: 0.25rem }
+
+@media (width < 40rem) {
+  .race-heading > p { display: none }
+  .desk-top > * { padding: 0.6rem 0.85rem }
+  .clock { display: flex; flex-wrap: wrap; justify-content: space-between; align-items: baseline }
+  .clock strong { font-size: 1.75rem }
+  .by-bib { flex: 1 1 100% }
+  .by-bib > div { flex: 1 }
+  .by-bib input { width: 100% }
+}
 
 /* Accounts */
 .sign-in { width: 100%; max-width: 24rem; margin-inline: auto }

@@ -16,13 +16,19 @@ export query server_time(now: Now) -> Moment by anyone { now }
 // the same tap again does no harm.
 export mutation record(edit db: State, edit tx: Tx, race_id: Text, slot: Slot, time: Moment) {
   access.check_may_record(db, access.writer(tx), race_id, slot)
-  if db.time(race_id, slot) is some(recorded) {
-    if recorded == time.round_down(1s) { return }
+  if was_ever_entered(db, race_id, slot, time.round_down(1s)) { return }
+  if db.time(race_id, slot) is not none {
     fail calls.invalid("{shown_time.title(db, race_id, slot)} already has a time, which stands.")
       .with_code("already_recorded")
   }
 
   enter(edit db, tx, race_id, slot, time, :marshal)
+}
+
+// The history counts too, or a tap that's sent again could bring back a time that was taken away.
+fn was_ever_entered(db: State, race_id: Str, slot: Slot, time: Moment) -> Bool {
+  timing = db.times.get(slot.key(race_id)) else return false
+  timing.latest.time == time or timing.earlier.any(entry => entry.time == time)
 }
 
 // A marshal types a time in, changes it, or takes it away.

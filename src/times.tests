@@ -100,7 +100,9 @@ test "a marshal mends their own slip, but not a director's correction" {
       and e.message == "A director has corrected that time, so only a director can change it."
 
     relay.director.send(relay.correcting(slot, third, none))
-    mo.send(Server.times.record(relay.id, slot, first))
+    mo.send(Server.times.record(relay.id, slot, first))  // This is the first tap, sent again.
+    mo.send(Server.times.record(relay.id, slot, at("06:53:00")))
+    mo.send(relay.amending(slot, at("06:53:00"), none))
   })
 }
 

@@ -5,6 +5,7 @@ import widgets/dialog
 import widgets/toasts
 import ../../src/account
 import ./sign_in { SignInAgain }
+import ./unsaved_taps { UnsavedTaps }
 
 // Goes around every screen.
 pub view Layout(children: view()) {
@@ -22,6 +23,7 @@ pub view Layout(children: view()) {
       <div class="row end"><AccountLinks me={@me}/></div>
     </header>
     children()
+    <UnsavedTaps/>
   </div>
   <dialog.ConfirmDialog/>
   <toasts.ToastList/>

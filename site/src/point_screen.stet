@@ -4,6 +4,7 @@ import ../../share/stopwatch
 import ../../src/desk { Desk, DeskTeam }
 import ../../src/races
 import ./layout { Bib }
+import ./marshal_desk { MarshalDesk }
 import ./race_layout { RaceLayout }
 import ./time_editor { ChangeButton, TimeOfDay }
 import ./wording
@@ -22,6 +23,9 @@ view PointScreen(
       <p>"End of leg {@post.point.leg} · {wording.point_facts(@post.point, @race.details.unit)}"</p>
     </hgroup>
   </header>
+  if @post.may_record {
+    <MarshalDesk race_id={race_id} starts={@race.details.starts} post={@post}/>
+  }
   if not @post.point.is_finish { <SendOffRecord race_id={race_id} post={@post}/> }
   <Arrivals race_id={race_id} teams={@post.teams}/>
 }

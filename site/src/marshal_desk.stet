@@ -1,0 +1,140 @@
+// What a marshal uses during the race: a clock, the send-off, and a button for each team.
+import calls
+import icons { Icon }
+import locale
+import ../../share/stopwatch
+import ../../src/desk { Desk, DeskTeam }
+import ../../src/shown_time { ShownTime }
+import ./race_clock { race_clock }
+import ./taps { Tap }
+
+pub view MarshalDesk(race_id: Text, starts: Moment, post: Desk) {
+  live clock = race_clock()
+  live has_started = @clock.shown > starts
+
+  fn time_of(shown: ShownTime) -> Moment? {
+    shown.time else taps.pending_time(taps.unsaved, race_id, shown.slot)
+  }
+
+  fn tap(shown: ShownTime) {
+    taps.send(Tap { race_id, slot: shown.slot, title: shown.title, time: @clock.now() })
+  }
+
+  fn tap_bib(bib: Int) {
+    team = post.teams.first_where(it => it.bib == bib)
+      else fail calls.invalid("No team has bib {bib}.", field: "bib")
+    if time_of(team.arrival) is not none {
+      fail calls.invalid("{team.name} has already arrived.", field: "bib")
+    }
+
+    tap(team.arrival)
+  }
+
+  <div class="desk-top">
+    <div class="clock" role="timer">
+      <strong>{locale.moment_time(@clock.shown, :medium)}</strong>
+      if @has_started {
+        <span>"Race time {stopwatch.full((@clock.shown - starts).seconds())}"</span>
+      } else {
+        <span>"Starts in {stopwatch.short((starts - @clock.shown).seconds())}"</span>
+      }
+    </div>
+    if post.point.details.cutoff is some(cutoff) and not post.point.is_finish {
+      <SendOff
+        time_left={cutoff - @clock.shown}
+        sent={time_of(post.send_off)}
+        waiting={post.teams.filter(team => time_of(team.arrival) is none)}
+        on.send={tap(post.send_off)}
+      />
+    }
+  </div>
+  <div class="row">
+    <h3>"Tap a team as its runner arrives"</h3>
+    <form
+      class="row end by-bib"
+      on.submit={
+        tap_bib(form)
+        form.reset()
+      }
+    >
+      <div>
+        <input
+          name="bib"
+          aria-label="Bib"
+          placeholder="Bib"
+          inputmode="numeric"
+          autocomplete="off"
+          required
+        />
+      </div>
+      <button disabled={not @has_started}>"Arrived"</button>
+    </form>
+  </div>
+
+  // A team keeps its place once it has arrived, so that no button moves under a finger.
+  <div class="tiles">
+    for team in post.teams {
+      <Tile
+        team={team}
+        time={time_of(team.arrival)}
+        is_open={@has_started}
+        on.tap={tap(team.arrival)}
+      />
+    }
+  </div>
+}
+
+view SendOff(time_left: Duration, sent: Moment?, waiting: List<DeskTeam>, on.send) {
+  live runners = waiting.size.with_noun("runner", "runners")
+  live is_due = sent is none and time_left <= 0s and not waiting.is_empty()
+
+  <div class="send-off" class.due={@is_due}>
+    <div>
+      if sent is some(time) {
+        <strong>"Sent off at {locale.moment_time(time, :medium)}"</strong>
+        <span>"{@runners} still to arrive"</span>
+      } else if waiting.is_empty() {
+        <strong>"No send-off needed"</strong>
+        <span>"Every team has arrived."</span>
+      } else {
+        <strong>
+          if @is_due {
+            "The cutoff has come"
+          } else {
+            "Cutoff in {stopwatch.short(time_left.round_up(1s).seconds())}"
+          }
+        </strong>
+        <span>"Waiting: {waiting.map(team => "{team.bib}").join(", ")}"</span>
+      }
+    </div>
+    // This stays once it's been pressed, so that the teams' buttons don't move.
+    <button class="primary" disabled={not @is_due} on.click={on.send()}>
+      <Icon name={icons.flag}/>
+      if sent is none { "Send off {@runners}" } else { "Sent off" }
+    </button>
+  </div>
+}
+
+view Tile(team: DeskTeam, time: Moment?, is_open: Bool, on.tap) {
+  live is_saved = team.arrival.time is not none
+
+  <button
+    class="plain tile"
+    class.saved={@is_saved}
+    class.unsaved={time is not none and not @is_saved}
+    aria-label={if time is none { "{team.bib} {team.name} arrived" }}
+    disabled={time is not none or not is_open}
+    on.click={on.tap()}
+  >
+    <strong>"{team.bib}"</strong>
+    <span>{team.name}</span>
+    <small>
+      if time is some(at) {
+        <Icon name={if @is_saved { icons.check } else { icons.cloud_upload }}/>
+        {locale.moment_time(at, :medium)}
+      } else {
+        {team.runner}
+      }
+    </small>
+  </button>
+}

@@ -1,0 +1,114 @@
+// A marshal's day, through the page.
+import test_tabs { BrowserTab, becomes_true, css, wait }
+import server/scenarios { kill, start }
+import ./desk
+import ./fixtures { Relay, arrival, at, new_relay }
+import ./main { play }
+import ./standings
+import ./times
+
+with scenarios, test_tabs
+
+// Opens the desk at Ford, whose cutoff is 09:30, half a minute before that.
+fn at_ford(relay: Relay) -> BrowserTab {
+  _ = (relay.enter(1, "Otters"), relay.enter(2, "Hares"), relay.enter(3, "Snails"))
+  (fay, _) = relay.marshal("fay", relay.ford)
+  scenarios.wait(at("09:29:25") - Clock.now())  // An open desk would draw each of these seconds.
+  tab = fay.open_tab(relay.page("/points/{relay.ford}"))
+  wait_until("09:29:30")
+  tab
+}
+
+// The page's clock is a little behind the server's, so this goes just past the second.
+fn wait_until(time_of_day: Str) { wait(at(time_of_day) + 300ms - Clock.now()) }
+
+fn arrivals(relay: Relay) -> List<Moment?> {
+  relay.director.send(Server.desk.get(relay.id, relay.ford)).teams.map(team => team.arrival.time)
+}
+
+test "a marshal taps arrivals, waits for the cutoff, and sends off the rest" {
+  set_time_limit(2m)
+  play(() => {
+    relay = new_relay()
+    tab = at_ford(relay)
+    expect tab.texts(css(".clock > *")) == ["9:29:30 AM", "Race time 3:29:30"]
+    expect tab.is_visible("Cutoff in 0:30") and tab.is_disabled("Send off 3 runners")
+    tab.click("2 Hares arrived")
+    expect tab.is_visible("Waiting: 1, 3")
+
+    wait_until("09:30:05")
+    expect tab.is_visible("The cutoff has come")
+    tab.click("Send off 2 runners")
+    expect tab.is_visible("Sent off at 9:30:05 AM")
+
+    for (bib, answer) in [("9", "No team has bib 9."), ("2", "Hares has already arrived.")] {
+      tab.type("Bib", bib)
+      tab.click("Arrived")
+      expect tab.is_visible(answer)
+    }
+
+    tab.type("Bib", "1")
+    wait_until("09:30:25")
+    tab.click("Arrived")
+    expect arrivals(relay) == [some(at("09:30:25")), some(at("09:29:30")), none]
+    expect tab.texts(css(".deficit")) == ["+0:20"]
+    expect tab.is_visible("1 runner still to arrive")
+  })
+}
+
+test "a tap keeps its time through a lost request or a lost reply" {
+  set_time_limit(2m)
+  play(() => {
+    relay = new_relay()
+    tab = at_ford(relay)
+    tab.set_network(each(:lost_request(2), :lost_reply(2)))
+    tab.click("1 Otters arrived")
+    wait(20s)
+    expect arrivals(relay) == [some(at("09:29:30")), none, none]
+    expect tab.count(css(".unsaved-taps")) == 0 and tab.count(css(".tile.saved")) == 1
+  })
+}
+
+test "taps that are made with no signal outlast a reload and a restart of the server" {
+  set_time_limit(2m)
+  play(() => {
+    relay = new_relay()
+    tab = at_ford(relay)
+    tab.set_network(:offline)
+    tab.click("1 Otters arrived")
+    wait_until("09:29:40")
+    tab.click("3 Snails arrived")
+    tab.click("2 Hares arrived")  // This one is a slip.
+    wait(45s)
+    tab.click(css("summary", text: "3 times are kept on this device until saved."))
+    tab.click("Discard Hares at Ford")
+    expect tab.count(css(".tile.unsaved")) == 2 and arrivals(relay) == [none, none, none]
+
+    kill()
+    start([])
+    tab.set_allowed(:dialogs, true)
+    tab.reload()
+    tab.set_network(:ok)
+    expect becomes_true(1m, () => tab.count(css(".tile.saved")) == 2)
+    expect arrivals(relay) == [some(at("09:29:30")), none, some(at("09:29:40"))]
+  })
+}
+
+test "a marshal is told when a colleague's time for the same runner got there first" {
+  set_time_limit(2m)
+  play(() => {
+    relay = new_relay()
+    (max, _) = relay.marshal("max", relay.ford)
+    tab = at_ford(relay)
+    otters = copy relay.director.send(Server.standings.get(relay.id, none)).teams[0].id
+    tab.set_network(:offline)
+    tab.click("1 Otters arrived")
+    max.send(Server.times.record(relay.id, arrival(relay.ford, otters), at("09:29:28")))
+    tab.set_network(:ok)
+    told = "Otters at Ford, Mon 9:29:30 AM, wasn't saved. Otters at Ford already has a time, which stands."
+    expect becomes_true(1m, () => tab.is_visible(told))
+    wait(1s)
+    tab.click("Discard Otters at Ford")
+    expect not tab.is_visible(told) and arrivals(relay)[0] == at("09:29:28")
+  })
+}

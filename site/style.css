@@ -117,6 +117,21 @@ td dialog { text-align: start; white-space: normal }
   .by-bib input { width: 100% }
 }
 
+/* A team */
+.screen-title .bib { font-size: 1.125rem }
+.stats dd.owes, td small.owes { color: var(--deficit) }
+.timed { display: flex; flex-wrap: wrap; gap: 0.25rem 0.75rem; align-items: center }
+.timed > div:first-child { min-width: min(8rem, 100%) }
+.timeline { display: grid; grid-template-columns: fit-content(30%) 1fr; gap: 0.35rem 1rem; align-items: center; margin-inline: 0; padding: 1rem; border-radius: var(--radius); background: var(--muted); font-size: 0.875rem }
+.timeline .who { overflow: hidden; text-overflow: ellipsis; white-space: nowrap }
+.timeline .lane { position: relative; height: 1.25rem; overflow: hidden; background: linear-gradient(var(--border), var(--border)) center / 100% 1px no-repeat }
+.timeline .lane > span { position: absolute; inset-block: 0; border-radius: 0.2rem }
+.timeline .run { background: var(--primary) }
+.timeline .overlap { min-width: 3px; background: repeating-linear-gradient(135deg, #f97316 0 5px, #fdba74 5px 8px) }
+.timeline .axis { display: flex; grid-column: 2; justify-content: space-between }
+.timeline :is(.axis, figcaption) { color: var(--muted-foreground) }
+.timeline figcaption { grid-column: 1 / -1 }
+
 /* Accounts */
 .sign-in { width: 100%; max-width: 24rem; margin-inline: auto }
 .signed-out { visibility: hidden }

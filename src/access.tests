@@ -15,6 +15,7 @@ test "each route keeps users apart" with scenarios {
     :shared("/_calls/reset/*"),
     :shared("/_calls/races/list"),
     :shared("/_calls/races/get"),
+    :shared("/_calls/splits/get"),
     :shared("/_calls/desk/get"),
     :shared("/_calls/standings/get"),
     :shared("/_calls/times/server_time"),

@@ -9,6 +9,7 @@ import ./times
 import ./standings
 import ./sample
 import ./desk
+import ./splits
 import ./people
 import ./races
 import ./reset
@@ -30,6 +31,7 @@ pub fn add(edit router: backend.Router) {
   standings.add_routes(edit router)
   sample.add_routes(edit router)
   desk.add_routes(edit router)
+  splits.add_routes(edit router)
   people.add_routes(edit router)
   races.add_routes(edit router)
   reset.add_routes(edit router)

@@ -39,21 +39,21 @@ pub data Standings { legs: Size, teams: List<Standing>, progress: List<PointProg
 // With `through`, it's the standings as if the race had ended after that many legs.
 export query get(db: State, race_id: Text, through: Int?) -> Standings by anyone {
   var sheet = Timesheet(db, race_id)
-  teams = Map.of(access.teams(db, race_id), entry => entry)
-  progress = sheet.points.map(point => progress_at(db, race_id, point, teams.keys()))
+  team_ids = access.teams(db, race_id).map(((id, _)) => id)
+  progress = sheet.points.map(point => progress_at(db, race_id, point, team_ids))
   if through is some(legs) { sheet.points.truncate(max(1, legs)) }
+  Standings { legs: sheet.points.size, teams: rank_teams(db, sheet), progress }
+}
+
+pub fn rank_teams(db: State, sheet: Timesheet) -> List<Standing> {
+  teams = Map.of(access.teams(db, sheet.race_id), entry => entry)
   handoffs = Map.of(teams.keys(), id => (id, sheet.handoffs(db, id)))
   entrants = ranking.in_true_order(handoffs.map((id, times) => Entrant(id, times)))
-
-  Standings {
-    legs: sheet.points.size,
-    teams: entrants.map(entrant => {
-      team = teams.get(entrant.id) else panic("each entrant is a team")
-      times = handoffs.get(entrant.id) else panic("each team has handoffs")
-      standing(entrant, entrants, team.details, times, sheet.points)
-    }),
-    progress,
-  }
+  entrants.map(entrant => {
+    team = teams.get(entrant.id) else panic("each entrant is a team")
+    times = handoffs.get(entrant.id) else panic("each team has handoffs")
+    standing(entrant, entrants, team.details, times, sheet.points)
+  })
 }
 
 fn standing(

@@ -17,7 +17,7 @@ test "a visitor sees the true order, with each deficit and the order on the road
     expect tab.texts(css(".road span"))
       == ["3rd · 2:45:00", "2nd · 2:40:00", "4th · 2:55:00", "1st · 2:30:00"]
     expect tab.texts(css(".road small"))[1] == "Harbor"
-    expect tab.texts(css(".team-status")) == ["Incomplete: no time at Ford"]
+    expect tab.texts(css(".team-status")) == ["Incomplete · No time at Ford"]
     expect tab.texts(css(".course-strip small")) == [
       "10 km · 4 of 4 in", "Sent off Mon 7:00 AM", "22.5 km · 3 of 4 in", "Cutoff Mon 9:30 AM",
       "30 km · 4 of 4 in", "Finish",
@@ -42,7 +42,7 @@ test "an open screen follows a missing time being filled in, wrongly and then ri
     (relay, teams) = run_relay()
     (tab, slot) = (open_tab(relay.page("")), arrival(relay.ford, teams.owls))
     relay.director.send(relay.correcting(slot, none, at("08:35:00")))
-    expect becomes_true(5s, () => tab.is_visible("Incomplete: times conflict at Harbor"))
+    expect becomes_true(5s, () => tab.is_visible("Incomplete · Times conflict at Harbor"))
     expect tab.texts(css(".team a"))[3] == "Owls"
 
     relay.director.send(relay.correcting(slot, at("08:35:00"), at("07:35:00")))

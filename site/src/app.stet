@@ -9,6 +9,7 @@ import ./course_screen
 import ./teams_screen
 import ./standings_screen
 import ./point_screen
+import ./team_screen
 import ./people_screen
 import ./reset_screens
 import ./sign_in { SignInForm }

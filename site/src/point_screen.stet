@@ -63,7 +63,7 @@ view Arrivals(race_id: Text, teams: List<DeskTeam>) {
       match field {
         "name" => <div class="team">
           <Bib number={team.bib}/>
-          <a href="/races/{race_id}/teams/{team.id}">{team.name}</a>
+          <a href="/races/{race_id}/team/{team.id}">{team.name}</a>
         </div>
         "runner" => "{team.runner}"
         "arrived" => <TimeOfDay shown={team.arrival}/>

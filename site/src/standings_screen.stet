@@ -68,12 +68,10 @@ view TeamCell(race_id: Text, team: Standing) {
     </span>
     <Bib number={team.bib}/>
     <div>
-      <a class="row-link" href="/races/{race_id}/teams/{team.id}">{team.name}</a>
-      match team.status {
-        :complete => {}
-        :no_time(point) => <small class="team-status">"Incomplete: no time at {point}"</small>
-        :conflict(point) => <small class="team-status danger">
-          "Incomplete: times conflict at {point}"
+      <a class="row-link" href="/races/{race_id}/team/{team.id}">{team.name}</a>
+      if team.status is not :complete {
+        <small class="team-status" class.danger={team.status is :conflict(_)}>
+          "Incomplete · {wording.what_is_missing(team.status)}"
         </small>
       }
     </div>

@@ -39,6 +39,7 @@ view TeamsScreen(race_id: Text) at "/races/{race_id}/teams" in RaceLayout {
   <data_table.Table table={@table} label="Teams" empty="No teams have been entered yet.">
     view cell(team, field) {
       match field {
+        "details.name" => <a href="/races/{race_id}/team/{team.id}">{team.details.name}</a>
         "runners_named" => "{team.runners_named} of {@race.points.size}"
         "actions" => <TeamButtons race_id={race_id} team={team} everyone={@everyone}/>
         else => "{@table.cell_text(team, field)}"

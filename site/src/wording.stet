@@ -2,6 +2,7 @@
 import locale
 import ../../src/course { CoursePoint }
 import ../../src/races { Unit }
+import ../../src/standings { Status }
 
 // A relay can run through the night, so this names the day, as in "Sat 2:30 PM".
 pub fn day_and_time(at: Moment) -> Text {
@@ -24,6 +25,18 @@ pub fn cutoff(point: CoursePoint) -> Text {
 
 pub fn point_facts(point: CoursePoint, unit: Unit) -> Text {
   "{distance(point, unit)} · {cutoff(point)}"
+}
+
+pub fn runner(name: Str, leg: Int) -> Text {
+  if name.is_blank() { "Runner {leg}" } else { name }
+}
+
+pub fn what_is_missing(status: Status) -> Text {
+  match status {
+    :complete => ""
+    :no_time(point) => "No time at {point}"
+    :conflict(point) => "Times conflict at {point}"
+  }
 }
 
 pub fn ordinal(number: Int) -> Text { "{number}{ordinal_suffix(number % 100, number % 10)}" }

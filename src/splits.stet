@@ -1,0 +1,81 @@
+// One team's race, leg by leg.
+import fields
+import server/backend { User }
+import ./access { Caller }
+import ./course { CoursePoint }
+import ./rows { Lineup, Slot }
+import ./scoring { Handoff }
+import ./shown_time { ShownTime }
+import ./standings { Standing }
+import ./state { State }
+import ./teams
+import ./timesheet { Timesheet }
+
+// `presumed_send_off` is for a runner whose teammate has no time yet.
+pub type Start = race_start | teammate | send_off | presumed_send_off | not_known
+
+// Times are in seconds, and `began` and `ended` are on the race's clock. `deficit` is how long this
+// runner was still out after the next was sent off.
+pub data Split {
+  key leg: Size,
+  runner: Text,
+  to: Text,
+  start: Start,
+  began: Int?,
+  ended: Int?,
+  time: Int?,
+  deficit: Int,
+  arrival: ShownTime,
+  // The send-off at the point where this leg began, if that point can have one.
+  send_off: ShownTime?,
+}
+
+pub Split is fields.Fields
+
+pub data TeamSplits { standing: Standing, splits: List<Split>, lineup: Lineup, may_line_up: Bool }
+
+export query get(user: User?, db: State, race_id: Text, team_id: Text) -> TeamSplits by anyone {
+  (sheet, caller) = (Timesheet(db, race_id), user.map(access.reader))
+  team = access.team(db, race_id, team_id)
+  (handoffs, lineup) = (sheet.handoffs(db, team_id), teams.lineup_of(db, race_id, team))
+  standing = standings.rank_teams(db, sheet).first_where(it => it.id == team_id)
+    else panic("every team is ranked")
+
+  var splits = List<Split>()
+  for leg, point in sheet.points {
+    splits.push(Split {
+      leg: point.leg,
+      runner: lineup.runners[leg],
+      to: point.details.name,
+      start: if leg == 0 { :race_start } else { start_after(handoffs[leg - 1]) },
+      began: scoring.leg_start(handoffs, leg),
+      ended: handoffs[leg].arrival,
+      time: scoring.leg_time(handoffs, leg),
+      deficit: if point.is_finish { 0 } else { handoffs[leg].deficit() },
+      arrival: ShownTime(db, caller, race_id, Slot {
+        point_id: point.id,
+        subject: :arrival(team_id),
+      }),
+      send_off: if leg == 0 {
+        none
+      } else {
+        send_off_at(db, caller, race_id, sheet.points[leg - 1])
+      },
+    })
+  }
+
+  may_line_up =
+    not access.race(db, race_id).is_final and caller is some(who) and who.may_line_up(team)
+  TeamSplits { standing, splits, lineup, may_line_up }
+}
+
+fn start_after(handoff: Handoff) -> Start {
+  if handoff.is_overdue() { return :presumed_send_off }
+  if handoff.arrival is none { return :not_known }
+  if handoff.deficit() > 0 { :send_off } else { :teammate }
+}
+
+fn send_off_at(db: State, caller: Caller?, race_id: Str, point: CoursePoint) -> ShownTime? {
+  shown = ShownTime(db, caller, race_id, Slot { point_id: point.id, subject: :send_off })
+  if point.details.cutoff is none and shown.time is none { none } else { shown }
+}

@@ -2,8 +2,9 @@
 // user themselves. An export that's only for directors takes `Staff`, which refuses anyone else.
 import calls
 import server/backend { Tx, User }
+import server/private_rows { Private }
 import ./roles { Role }
-import ./rows { Point, Race, Slot, Team }
+import ./rows { Point, Race, Slot, Team, TimeQuery }
 import ./state { State }
 
 // Who is asking. The fields are private, so an export can't make one up.
@@ -97,4 +98,33 @@ pub fn team_to_line_up(db: State, caller: Caller, race_id: Str, id: Str) -> Team
   }
 
   found
+}
+
+pub fn check_is_captain(db: State, caller: Caller, race_id: Str, team_id: Str) {
+  if not caller.captains(team(db, race_id, team_id)) {
+    fail calls.forbidden("Only a team's captain can raise or withdraw its queries.")
+  }
+}
+
+pub fn check_may_query(db: State, caller: Caller, race_id: Str, team_id: Str, slot: Slot) {
+  check_is_captain(db, caller, race_id, team_id)
+  if slot.subject is :arrival(id) and id != team_id {
+    fail calls.forbidden("You can only query your own team's times.")
+  }
+}
+
+// This is the only way for an export to look inside a query, which main.stet claims.
+pub fn read_query(
+  db: State,
+  caller: Caller,
+  race_id: Str,
+  stored: Private<TimeQuery>,
+) -> TimeQuery? {
+  claim (result is not none)
+    == (caller.is_director
+      or db.teams.row((race_id, stored.owner))?.details.captain_id == caller.id)
+
+  is_captain = db.teams.get((race_id, stored.owner)) is some(theirs) and caller.captains(theirs)
+  if not (caller.is_director or is_captain) { return none }
+  stored.read(private_rows.read_as(stored.owner))
 }

@@ -10,6 +10,7 @@ import ./standings
 import ./sample
 import ./desk
 import ./splits
+import ./queries
 import ./people
 import ./races
 import ./reset
@@ -32,6 +33,7 @@ pub fn add(edit router: backend.Router) {
   sample.add_routes(edit router)
   desk.add_routes(edit router)
   splits.add_routes(edit router)
+  queries.add_routes(edit router)
   people.add_routes(edit router)
   races.add_routes(edit router)
   reset.add_routes(edit router)

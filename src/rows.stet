@@ -62,3 +62,24 @@ pub data Entry { time: Moment?, source: Source, author_id: Text, entered: Moment
 
 // The latest entry counts, and the rest are its history, oldest first.
 pub data Timing { latest: Entry, earlier: List<Entry> = [] }
+
+// ## Queries
+
+pub type Message = Text
+  where not it.is_blank() and it.char_count() <= 1_000, "Write a message of up to 1,000 characters."
+
+// A correction with no time takes the time away.
+pub type Verdict = corrected(time: Moment?) | stands
+
+pub data Answer { verdict: Verdict, reply: Message, director_id: Text }
+
+// `time_then` is what was on record when the captain asked.
+pub data TimeQuery {
+  slot: Slot,
+  time_then: Moment?,
+  suggested: Moment?,
+  message: Message,
+  captain_id: Text,
+  asked: Moment,
+  answer: Answer? = none,
+}

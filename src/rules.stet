@@ -1,6 +1,7 @@
 // What each rule in `State.rules` means. These look only at the saved data, and share no code with
 // access.stet, so one slip can't weaken both.
-import ./rows { Timing, clock_slack, send_off_key }
+import server/private_rows { Private }
+import ./rows { TimeQuery, clock_slack, send_off_key }
 import ./state { State }
 
 // ## Setting up
@@ -75,4 +76,34 @@ pub fn history_is_kept(before: State, after: State) -> Bool {
     previous = old_timing else return timing.earlier.is_empty()
     timing.earlier == previous.earlier + [previous.latest]
   })
+}
+
+// ## Queries
+
+pub fn queries_are_in_the_right_hands(
+  before: State,
+  after: State,
+  user_id: Str,
+  is_director: Bool,
+) -> Bool {
+  after.queries.all_changes(before.queries, ((race_id, team_id, _), old_row, new_row) => {
+    is_captain = before.teams.get((race_id, team_id))?.details.captain_id == user_id
+    match (opened(old_row), opened(new_row)) {
+      (none, some(raised)) => is_captain and raised.answer is none
+      (some(raised), some(answered)) =>
+        is_director and TimeQuery { ..answered, answer: raised.answer } == raised
+      (_, none) => is_captain or not after.races.has(race_id)
+    }
+  })
+}
+
+pub fn answers_stand(before: State, after: State) -> Bool {
+  after.queries.all_changes(before.queries, ((race_id, _, _), old_row, _) => {
+    opened(old_row)?.answer is none or not after.races.has(race_id)
+  })
+}
+
+fn opened(row: Private<TimeQuery>?) -> TimeQuery? {
+  stored = try row
+  stored.read(private_rows.read_as(stored.owner))
 }

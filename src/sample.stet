@@ -58,7 +58,7 @@ export mutation load(_: Staff, edit db: State, edit tx: Tx, stage: Stage) -> Tex
   db.races.insert(race_id, Race { details: RaceDetails { name, starts } })
   for index, (team_name, _) in entries { add_team(edit db, tx, race_id, index + 1, team_name) }
   for index, leg in legs { add_point(edit db, tx, race_id, index, leg, starts) }
-  record_past_times(edit db, tx, race_id, race_times(starts))
+  record_past_times(edit db, tx, race_id, race_times(race_id, starts))
   race_id
 }
 
@@ -82,7 +82,9 @@ fn record_past_times(edit db: State, tx: Tx, race_id: Str, all: [(Slot, Moment)]
 }
 
 fn point_id(leg: Size) -> Text { "point-{leg + 1}" }
-fn team_id(bib: Int) -> Text { "team-{bib}" }
+
+// A team's id owns its queries, so no two races may share one.
+fn team_id(race_id: Str, bib: Int) -> Text { "{race_id}-{bib}" }
 
 fn add_point(edit db: State, tx: Tx, race_id: Str, index: Size, leg: Leg, starts: Moment) {
   cutoff = leg.cutoff.map(it => starts + it)
@@ -95,7 +97,7 @@ fn add_team(edit db: State, tx: Tx, race_id: Str, bib: rows.Bib, name: Name) {
   runners =
     List.filled_by(legs.size, leg => copy runner_names[(bib * 7 + leg * 3) % runner_names.size])
   team = Team { details: TeamDetails { bib, name, captain_id }, lineup: Lineup { runners } }
-  db.teams.insert((race_id, team_id(bib)), team)
+  db.teams.insert((race_id, team_id(race_id, bib)), team)
 }
 
 // Each runner is up to a fifth faster or slower than their team, the same way every time.
@@ -105,7 +107,7 @@ fn leg_time(leg: Size, team: Size, pace: Int) -> Duration {
 }
 
 // Runs the whole race. Each send-off comes two minutes after its cutoff.
-fn race_times(starts: Moment) -> List<(Slot, Moment)> {
+fn race_times(race_id: Str, starts: Moment) -> List<(Slot, Moment)> {
   var all = List<(Slot, Moment)>(), departures = List.filled(entries.size, starts)
   for index, leg in legs {
     send_off = leg.cutoff.map(it => starts + it + 2m)
@@ -117,7 +119,9 @@ fn race_times(starts: Moment) -> List<(Slot, Moment)> {
       arrival = departures[team] + leg_time(index, team, pace)
       departures[team] = min(arrival, send_off else arrival)
       if index == 1 and team + 1 == missed_bib { continue }
-      all.push((Slot { point_id: point_id(index), subject: :arrival(team_id(team + 1)) }, arrival))
+      all.push(
+        (Slot { point_id: point_id(index), subject: :arrival(team_id(race_id, team + 1)) }, arrival)
+      )
     }
   }
 

@@ -1,10 +1,11 @@
 // What the server saves, and the rules that every change has to follow. Rows are held in memory,
 // and each change is synced to a log on disk before the reply is sent.
 import server/members
+import server/private_rows { Private }
 import server/saved_state
 import server/store
 import ./roles { Role }
-import ./rows { Point, Race, Slot, Team, Timing, UserName }
+import ./rows { Point, Race, Slot, Team, TimeQuery, Timing, UserName }
 import ./rules
 
 pub data TeamIndexes { bib: store.Index<(Text, Int)> }
@@ -16,6 +17,19 @@ pub TeamIndexes is store.Indexes<(Text, Text), Team> {
   }
 }
 
+// Both have only the open queries: by race, and by the team, point and subject that they're about.
+pub data QueryIndexes { open: store.Index<Text>, open_about: store.Index<(Text, Text, Text)> }
+
+pub QueryIndexes is store.Indexes<(Text, Text, Text), Private<TimeQuery>> {
+  fn add_keys(edit self, key: (Text, Text, Text), stored: Private<TimeQuery>) {
+    saved = stored.read_for_index(@open)
+    if saved.answer is not none { return }
+    (race_id, point_id, subject) = saved.slot.key(key.0)
+    @open.add(race_id)
+    @open_about.add((key.1, point_id, subject))
+  }
+}
+
 pub type State {
   // By user id. Show these to others, and not email addresses.
   pub names: store.Table<Text, UserName> = store.Table(),
@@ -23,6 +37,9 @@ pub type State {
   pub points: store.Table<(Text, Text), Point> = store.Table(),  // by race and id
   pub teams: store.Table<(Text, Text), Team, store.InMemory, TeamIndexes> = store.Table(),
   pub times: store.Table<(Text, Text, Text), Timing> = store.Table(),  // by `Slot.key`
+  // By race, team and id. Each is private to its team.
+  pub queries: store.Table<(Text, Text, Text), Private<TimeQuery>, store.InMemory, QueryIndexes> =
+    store.Table(),
 }
 
 pub State is store.Tables
@@ -59,7 +76,7 @@ pub State is saved_state.Stored {
   // it.
   fn rules(before: State, after: State, edit tx: saved_state.Tx) {
     // A new table won't compile until it's listed here, as a reminder to give it rules.
-    State { names, races: _, points: _, teams: _, times: _ } = after
+    State { names, races: _, points: _, teams: _, times: _, queries: _ } = after
     is_director = tx.role >= Role.director.rank()
 
     only_own_name = names.all_changes(before.names, (member_id, _, _) => member_id == tx.user_id)
@@ -121,5 +138,15 @@ pub State is saved_state.Stored {
     kept_history =
       tx.keeps_rule("every change to a time is kept", rules.history_is_kept(before, after))
     proved require kept_history
+
+    kept_queries = tx.keeps_rule(
+      "only a team's captain raises or withdraws its query, and only a director answers it",
+      rules.queries_are_in_the_right_hands(before, after, tx.user_id, is_director),
+    )
+    proved require kept_queries
+
+    kept_answers =
+      tx.keeps_rule("an answered query never changes", rules.answers_stand(before, after))
+    proved require kept_answers
   }
 }

@@ -117,3 +117,43 @@ test "a race that has times keeps its course" {
   expect not is_allowed("dee", db => db.points.put(key, staffed_point("Ford", 9, "fay")), before)
   expect not is_allowed("dee", db => db.points.remove(key), before)
 }
+
+// ## Queries
+
+const query_key: (Text, Text, Text) = ("race", "otters", "1")
+const answer = rows.Answer { verdict: :stands, reply: "No", director_id: "dee" }
+
+fn query_row(message: rows.Message, given: rows.Answer? = none) -> Private<TimeQuery> {
+  slot = Slot { point_id: "mill", subject: :send_off }
+  Private("otters", TimeQuery {
+    slot,
+    time_then: none,
+    suggested: none,
+    message,
+    captain_id: "cat",
+    asked: start,
+    answer: given,
+  })
+}
+
+fn with_query(row: Private<TimeQuery>) -> State {
+  var db = one_race()
+  db.queries.insert(query_key, row)
+  db
+}
+
+test "only a team's captain raises or withdraws its query, and only a director answers it" {
+  (user, open) = (each("cat", "dee", "mo"), with_query(query_row("Why?")))
+  expect is_allowed(user, db => db.queries.put(query_key, query_row("Why?"))) == (user == "cat")
+  expect is_allowed(user, db => db.queries.remove(query_key), open) == (user == "cat")
+  expect is_allowed(user, db => db.queries.put(query_key, query_row("Why?", answer)), open)
+    == (user == "dee")
+  expect not is_allowed(user, db => db.queries.put(query_key, query_row("Why?", answer)))
+  expect not is_allowed(user, db => db.queries.put(query_key, query_row("Sorry", answer)), open)
+}
+
+test "an answered query never changes" {
+  answered = with_query(query_row("Why?", answer))
+  expect not is_allowed("dee", db => db.queries.put(query_key, query_row("Why?")), answered)
+  expect not is_allowed("cat", db => db.queries.remove(query_key), answered)
+}

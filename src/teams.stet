@@ -73,8 +73,11 @@ export mutation remove(_: Staff, edit db: State, race_id: Text, seen: Seen<Enter
   id = seen.value.id
   team = db.teams.get((race_id, id)) else return
   seen.check_unchanged(entered(db, race_id, id, team))
-  if db.course(race_id).any(point_id => db.times.has((race_id, point_id, id))) {
-    fail calls.invalid("{team.details.name} has times on record, so it can't be removed.")
+  has_times = db.course(race_id).any(point_id => db.times.has((race_id, point_id, id)))
+  if has_times or db.queries.count_under((race_id, id)) > 0 {
+    fail calls.invalid(
+      "{team.details.name} has times or queries on record, so it can't be removed."
+    )
   }
 
   db.teams.remove((race_id, id))

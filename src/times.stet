@@ -96,7 +96,7 @@ pub fn check_slot(db: State, race_id: Str, slot: Slot) {
   }
 }
 
-fn check_is_in_race(time: Moment, starts: Moment, now: Moment) {
+pub fn check_is_in_race(time: Moment, starts: Moment, now: Moment) {
   if time <= starts {
     fail calls.invalid("That's before the race's start.", field: "time")
   }

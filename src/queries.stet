@@ -1,0 +1,131 @@
+// A captain's queries about a time, and the director's answers.
+import calls { Seen }
+import server/backend { Staff, Tx, User }
+import server/private_rows { Private }
+import ./access
+import ./account
+import ./rows { Answer, Message, Slot, TimeQuery }
+import ./shown_time
+import ./state { State }
+import ./times
+
+pub type Verdict = rows.Verdict
+
+pub data QueryId { race_id: Text, team_id: Text, id: Text }
+
+fn QueryId.key(self) -> (Text, Text, Text) { (@race_id, @team_id, @id) }
+
+pub data ShownAnswer { verdict: Verdict, reply: Text, director: Text }
+
+pub data ShownQuery {
+  id: QueryId,
+  team: Text,
+  title: Text,
+  captain: Text,
+  asked: Moment,
+  message: Text,
+  time_then: Moment?,
+  time_now: Moment?,
+  suggested: Moment?,
+  answer: ShownAnswer?,
+  may_withdraw: Bool,
+  may_answer: Bool,
+}
+
+// The queries that this user may read. Open ones come first, and then the newest.
+export query list(user: User, db: State, race_id: Text) -> List<ShownQuery> {
+  caller = access.reader(user)
+  var listed = List<ShownQuery>()
+  for row in db.queries.all().under(race_id) {
+    saved = access.read_query(db, caller, race_id, row.value()) else continue
+    listed.push(
+      shown(db, caller, QueryId { race_id, team_id: row.key().1, id: row.key().2 }, saved)
+    )
+  }
+
+  listed.sorted_by(it => (it.answer is not none, -it.asked.micros()))
+}
+
+fn shown(db: State, caller: access.Caller, id: QueryId, saved: TimeQuery) -> ShownQuery {
+  team = access.team(db, id.race_id, id.team_id)
+  ShownQuery {
+    id,
+    team: team.details.name,
+    title: shown_time.title(db, id.race_id, saved.slot),
+    captain: account.name_of(db, saved.captain_id),
+    asked: saved.asked,
+    message: saved.message,
+    time_then: saved.time_then,
+    time_now: db.time(id.race_id, saved.slot),
+    suggested: saved.suggested,
+    answer: saved.answer.map(it => ShownAnswer {
+      verdict: it.verdict,
+      reply: it.reply,
+      director: account.name_of(db, it.director_id),
+    }),
+    may_withdraw: saved.answer is none and caller.captains(team),
+    may_answer: saved.answer is none and caller.is_director,
+  }
+}
+
+export mutation raise(
+  edit db: State,
+  edit tx: Tx,
+  race_id: Text,
+  team_id: Text,
+  slot: Slot,
+  suggested: Moment?,
+  message: Message,
+) {
+  access.check_may_query(db, access.writer(tx), race_id, team_id, slot)
+  race = access.open_race(db, race_id)
+  times.check_slot(db, race_id, slot)
+  if db.times.count_under(race_id) == 0 { fail calls.invalid("No times have been recorded yet.") }
+  if suggested is some(time) { times.check_is_in_race(time, race.details.starts, tx.now) }
+  if db.queries.count_by(it => it.open_about, (team_id, slot.point_id, slot.key(race_id).2)) > 0 {
+    fail calls.invalid("Your team already has an open query about that time.")
+  }
+
+  time_then = db.time(race_id, slot)
+  raised = TimeQuery { slot, time_then, suggested, message, captain_id: tx.user_id, asked: tx.now }
+  db.queries.insert((race_id, team_id, tx.new_id()), Private(team_id, raised))
+}
+
+export mutation withdraw(edit db: State, edit tx: Tx, id: QueryId) {
+  access.check_is_captain(db, access.writer(tx), id.race_id, id.team_id)
+  _ = unanswered(db, tx, id)
+  db.queries.remove(id.key())
+}
+
+// `seen` is the time that was on record when the director decided. A correction is saved in the
+// same change as the answer. Its public reason doesn't quote the reply, which is for the captain.
+export mutation answer(
+  _: Staff,
+  edit db: State,
+  edit tx: Tx,
+  id: QueryId,
+  seen: Seen<Moment?>,
+  verdict: Verdict,
+  reply: Message,
+) {
+  var saved = unanswered(db, tx, id)
+  time_now = db.time(id.race_id, saved.slot)
+  seen.check_unchanged(time_now)
+  if verdict is :corrected(time) {
+    is_already_mended = time == time_now and time != saved.time_then
+    if not is_already_mended {
+      times.enter(edit db, tx, id.race_id, saved.slot, time, :correction("After a captain's query"))
+    }
+  }
+
+  saved.answer = Answer { verdict, reply, director_id: tx.user_id }
+  db.queries.put(id.key(), Private(id.team_id, saved))
+}
+
+fn unanswered(db: State, tx: Tx, id: QueryId) -> TimeQuery {
+  _ = access.open_race(db, id.race_id)
+  stored = db.queries.get(id.key()) else fail calls.not_found("That query has been withdrawn.")
+  saved = access.read_query(db, access.writer(tx), id.race_id, stored) else fail calls.not_found()
+  if saved.answer is not none { fail calls.invalid("That query has already been answered.") }
+  saved
+}

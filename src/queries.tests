@@ -1,0 +1,126 @@
+import calls { Seen }
+import tasks
+import server/scenarios { TestClient, anonymous }
+import server/two_worlds
+import ./fixtures { Relay, Teams, arrival, at, run_relay, send_off }
+import ./main { play }
+import ./people { invited }
+import ./standings
+import ./teams
+
+with scenarios
+
+// Cat captains the Otters, and has queried their arrival at Mill.
+pub fn queried_relay() -> (Relay, Teams, TestClient, QueryId) {
+  (cat, cat_id) = invited("cat")
+  (relay, teams) = run_relay(otters_captain: cat_id)
+  slot = arrival(relay.mill, teams.otters)
+  cat.send(Server.queries.raise(relay.id, teams.otters, slot, at("07:02:30"), "Misread"))
+  id = copy cat.send(Server.queries.list(relay.id))[0].id
+  (relay, teams, cat, id)
+}
+
+fn on_record() -> Seen<Moment?> { Seen.of(some(at("07:12:30"))) }
+
+test "a captain queries only their own arrivals and the send-offs, once each" {
+  play(() => {
+    (relay, teams, cat, _) = queried_relay()
+    (ours, theirs) = (arrival(relay.mill, teams.otters), arrival(relay.mill, teams.hares))
+    for team_id in [copy teams.otters, copy teams.hares] {
+      expect cat.send(Server.queries.raise(relay.id, team_id, theirs, none, "Too quick")) fails e
+        and e.kind is :forbidden
+    }
+
+    expect relay.director.send(
+      Server.queries.raise(relay.id, teams.otters, ours, none, "Hm")
+    ) fails e and e.kind is :forbidden
+    expect cat.send(Server.queries.raise(relay.id, teams.otters, ours, none, "Again")) fails e
+      and e.message == "Your team already has an open query about that time."
+    cat.send(
+      Server.queries.raise(relay.id, teams.otters, send_off(relay.mill), none, "It was later")
+    )
+    expect cat.send(Server.queries.list(relay.id)).map(it => it.title)
+      == ["Send-off at Mill", "Otters at Mill"]
+  })
+}
+
+test "only a director answers, and then the query can't be withdrawn or answered again" {
+  play(() => {
+    (relay, _, cat, id) = queried_relay()
+    declining = Server.queries.answer(id, on_record(), :stands, "The video agrees")
+    expect cat.send(declining) fails e and e.kind is :forbidden
+    expect relay.director.send(Server.queries.withdraw(id)) fails e and e.kind is :forbidden
+    relay.director.send(declining)
+    expect cat.send(Server.queries.withdraw(id)) fails e
+      and e.message.contains("already been answered")
+    expect relay.director.send(declining) fails e and e.message.contains("already been answered")
+    expect cat.send(Server.queries.list(relay.id))[0].time_now == at("07:12:30")
+  })
+}
+
+test "an answer has to go by the time that's on record now" {
+  play(() => {
+    (relay, teams, _, id) = queried_relay()
+    (slot, mended) = (arrival(relay.mill, teams.otters), at("07:02:30"))
+    expect relay.director.send(
+      Server.queries.answer(id, on_record(), :corrected(at("07:12:30")), "Yes")
+    ) fails e and e.message == "That wouldn't change anything."
+    relay.director.send(relay.correcting(slot, at("07:12:30"), mended))
+    expect relay.director.send(Server.queries.answer(id, on_record(), :stands, "No")) fails e
+      and e.code == "changed_elsewhere"
+    relay.director.send(
+      Server.queries.answer(id, Seen.of(some(mended)), :corrected(mended), "Done")
+    )
+  })
+}
+
+test "if a query is withdrawn as it's answered, the time is corrected only if the answer wins" {
+  play(() => {
+    simulate(only: [], () => {
+      (relay, _, cat, id) = queried_relay()
+      upholding = Server.queries.answer(id, on_record(), :corrected(at("07:02:30")), "Agreed")
+      saved = tasks.map_index(2, i => {
+        reply = if i == 0 {
+          relay.director.post_call(upholding)
+        } else {
+          cat.post_call(Server.queries.withdraw(id))
+        }
+
+        reply.status() == 200
+      })
+
+      leader = copy cat.send(Server.standings.get(relay.id, none)).teams[0]
+      expect saved[0] != saved[1] and leader.name == if saved[0] { "Otters" } else { "Hares" }
+    })
+  })
+}
+
+test "a team's queries go to its next captain" {
+  play(() => {
+    ((relay, teams, cat, id), (kim, kim_id)) = (queried_relay(), invited("kim"))
+    details = copy relay.director.send(Server.teams.list(relay.id))[0].details
+    handed_over = calls.Edit.of(details, rows.TeamDetails { ..details, captain_id: kim_id })
+    _ = relay.director.send(Server.teams.update(relay.id, teams.otters, handed_over))
+    expect cat.send(Server.queries.list(relay.id)).is_empty()
+    expect cat.send(Server.queries.withdraw(id)) fails e and e.kind is :forbidden
+    kim.send(Server.queries.withdraw(id))
+  })
+}
+
+test "a rival captain, a marshal and a visitor can't tell that a query was raised" {
+  set_time_limit(5m)
+  two_worlds.run(play, worlds => {
+    ((cat, cat_id), (rival, rival_id)) = (invited("cat"), invited("rival"))
+    relay = fixtures.new_relay()
+    (otters, hares) = (relay.enter(1, "Otters", cat_id), relay.enter(2, "Hares", rival_id))
+    (mo, _) = relay.marshal("mo", relay.mill)
+    slot = send_off(relay.mill)
+    mo.send(Server.times.record(relay.id, slot, at("07:00:00")))
+    _ = worlds.secretly(owner: cat, outsiders: [copy rival, mo, anonymous()], () => {
+      cat.post_call(Server.queries.raise(relay.id, otters, slot, none, "It was later"))
+    })
+
+    _ = rival.post_call(Server.queries.raise(relay.id, hares, slot, none, "We think so too"))
+    _ = rival.post_call(Server.queries.raise(relay.id, otters, slot, none, "Not ours"))
+  })
+}

@@ -132,6 +132,15 @@ td dialog { text-align: start; white-space: normal }
 .timeline :is(.axis, figcaption) { color: var(--muted-foreground) }
 .timeline figcaption { grid-column: 1 / -1 }
 
+/* Queries */
+.queries { display: grid; gap: 1rem; max-width: 44rem; padding: 0; list-style: none }
+.queries > li, .queries h3 { margin: 0 }
+.message { white-space: pre-wrap; overflow-wrap: anywhere }
+.reply { padding: 0.6rem 0.85rem; border-radius: var(--radius); background: var(--muted) }
+.query-times { display: flex; flex-wrap: wrap; gap: 0.5rem 2rem; margin: 0 }
+.query-times dt { color: var(--muted-foreground); font-size: 0.8125rem; font-weight: 400 }
+.query-times dd { margin: 0; font-weight: 600; font-variant-numeric: tabular-nums }
+
 /* Accounts */
 .sign-in { width: 100%; max-width: 24rem; margin-inline: auto }
 .signed-out { visibility: hidden }

@@ -4,11 +4,12 @@ import server/backend { Staff, Tx, User }
 import server/private_rows { Private }
 import ./access
 import ./account
-import ./rows { Answer, Message, Slot, TimeQuery }
+import ./rows { Answer, Slot, TimeQuery }
 import ./shown_time
 import ./state { State }
 import ./times
 
+pub type Message = rows.Message
 pub type Verdict = rows.Verdict
 
 pub data QueryId { race_id: Text, team_id: Text, id: Text }

@@ -1,5 +1,6 @@
 import calls { Seen }
 import tasks
+import test_tabs { becomes_true, css }
 import server/scenarios { TestClient, anonymous }
 import server/two_worlds
 import ./fixtures { Relay, Teams, arrival, at, run_relay, send_off }
@@ -122,5 +123,70 @@ test "a rival captain, a marshal and a visitor can't tell that a query was raise
 
     _ = rival.post_call(Server.queries.raise(relay.id, hares, slot, none, "We think so too"))
     _ = rival.post_call(Server.queries.raise(relay.id, otters, slot, none, "Not ours"))
+  })
+}
+
+// ## Through the page
+
+test "a captain queries a time, the director corrects it, and the order changes" with test_tabs {
+  play(() => {
+    (cat, cat_id) = invited("cat")
+    (relay, _) = run_relay(otters_captain: cat_id)
+    (phone, office) = (cat.open_tab("/"), relay.director.open_tab(relay.page("")))
+    phone.click("Captain of Otters")
+    phone.click("Query a time")
+    phone.type("Which time?", "Otters at Mill: Mon 7:12:30 AM")
+    phone.type("What it should be, if you know", "2027-03-01T07:02:30")
+    phone.type("What happened?", "Her watch says 7:02")
+    phone.click("Send query")
+    expect phone.texts(css(".query-times dd")) == ["Mon 7:12:30 AM", "Mon 7:02:30 AM"]
+    expect phone.is_visible("Withdraw") and not phone.is_visible("Answer")
+
+    expect becomes_true(5s, () => office.is_visible("1 open"))
+    office.visit(relay.page("/queries"))
+    office.click("Answer Otters on Otters at Mill")
+    office.type("Reply to the captain", "The paper sheet agrees")
+    office.click("Correct the time")
+    expect becomes_true(5s, () => phone.is_visible("Admin: The paper sheet agrees"))
+    expect phone.is_visible("Corrected") and not phone.is_visible("1 open")
+
+    phone.click("Standings")
+    expect phone.texts(css(".team a"))[..2] == ["Otters", "Hares"]
+    expect phone.texts(css(".true-time strong"))[0] == "2:42:30"
+  })
+}
+
+test "a director lets a time stand, and a captain withdraws another query" with test_tabs {
+  play(() => {
+    (relay, teams, cat, _) = queried_relay()
+    cat.send(Server.queries.raise(relay.id, teams.otters, send_off(relay.mill), none, "Late?"))
+    office = relay.director.open_tab(relay.page("/queries"))
+    expect office.is_visible("2 open")
+    office.click("Answer Otters on Otters at Mill")
+    office.type("Reply to the captain", "The video agrees")
+    office.click("Let it stand")
+
+    phone = cat.open_tab(relay.page("/queries"))
+    expect phone.texts(css(".queries .badge")) == ["Open", "Time stands"]
+    phone.click("Withdraw Send-off at Mill")
+    phone.click(css("dialog button", text: "Withdraw"))
+    expect phone.texts(css(".queries h3")) == ["Otters at Mill"]
+    expect cat.send(Server.queries.list(relay.id))[0].time_now == at("07:12:30")
+  })
+}
+
+test "each person is offered the screens for their own jobs" with test_tabs {
+  play(() => {
+    (relay, _, cat, _) = queried_relay()
+    (mo, _) = relay.marshal("mo", relay.ford)
+    tabs = [mo, cat, copy relay.director].map(person => {
+      person.open_tab(relay.page("")).texts(css(".race-tabs a")).join(", ")
+    })
+
+    expect tabs == [
+      "Standings, Ford",
+      "Standings, Otters, Queries 1 open",
+      "Standings, Queries 1 open, Course, Teams",
+    ]
   })
 }

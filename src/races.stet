@@ -1,22 +1,24 @@
 // The races on this server.
 import calls { Edit }
-import server/backend { Staff, Tx }
+import server/backend { Staff, Tx, User }
 import ./access
 import ./course { CoursePoint }
+import ./jobs { Jobs }
 import ./rows { Race }
 import ./state { State }
 
 pub type RaceDetails = rows.RaceDetails
 pub type Unit = rows.Unit
 
-pub data ListedRace { key id: Text, details: RaceDetails, is_final: Bool }
+pub data ListedRace { key id: Text, details: RaceDetails, is_final: Bool, mine: Jobs }
 
 // The race that starts last comes first.
-export query list(db: State) -> List<ListedRace> by anyone {
-  listed = db.races.all().map(row => {
-    race = row.value()
-    ListedRace { id: row.key(), details: race.details, is_final: race.is_final }
-  })
+export query list(user: User?, db: State) -> List<ListedRace> by anyone {
+  var listed = List<ListedRace>()
+  for row in db.races.all() {
+    (id, Race { details, is_final }) = (row.key(), row.value())
+    listed.push(ListedRace { id, details, is_final, mine: jobs.jobs_in(db, user, id) })
+  }
 
   listed.sorted_by(race => race.details.starts).reversed()
 }

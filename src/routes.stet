@@ -11,6 +11,7 @@ import ./sample
 import ./desk
 import ./splits
 import ./queries
+import ./jobs
 import ./people
 import ./races
 import ./reset
@@ -34,6 +35,7 @@ pub fn add(edit router: backend.Router) {
   desk.add_routes(edit router)
   splits.add_routes(edit router)
   queries.add_routes(edit router)
+  jobs.add_routes(edit router)
   people.add_routes(edit router)
   races.add_routes(edit router)
   reset.add_routes(edit router)

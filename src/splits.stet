@@ -32,7 +32,13 @@ pub data Split {
 
 pub Split is fields.Fields
 
-pub data TeamSplits { standing: Standing, splits: List<Split>, lineup: Lineup, may_line_up: Bool }
+pub data TeamSplits {
+  standing: Standing,
+  splits: List<Split>,
+  lineup: Lineup,
+  may_line_up: Bool,
+  may_query: Bool,
+}
 
 export query get(user: User?, db: State, race_id: Text, team_id: Text) -> TeamSplits by anyone {
   (sheet, caller) = (Timesheet(db, race_id), user.map(access.reader))
@@ -64,9 +70,14 @@ export query get(user: User?, db: State, race_id: Text, team_id: Text) -> TeamSp
     })
   }
 
-  may_line_up =
-    not access.race(db, race_id).is_final and caller is some(who) and who.may_line_up(team)
-  TeamSplits { standing, splits, lineup, may_line_up }
+  is_open = not access.race(db, race_id).is_final
+  TeamSplits {
+    standing,
+    splits,
+    lineup,
+    may_line_up: is_open and caller is some(who) and who.may_line_up(team),
+    may_query: is_open and caller is some(who) and who.captains(team),
+  }
 }
 
 fn start_after(handoff: Handoff) -> Start {

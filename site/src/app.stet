@@ -10,6 +10,7 @@ import ./teams_screen
 import ./standings_screen
 import ./point_screen
 import ./team_screen
+import ./queries_screen
 import ./people_screen
 import ./reset_screens
 import ./sign_in { SignInForm }

@@ -69,5 +69,22 @@ view RaceCard(race: ListedRace) {
   <li class="card stack">
     <h3><a href="/races/{race.id}">{race.details.name}</a></h3>
     <p class="muted">{locale.date_time(race.details.starts, :full)}</p>
+    <div class="row">
+      for point in race.mine.points {
+        <a class="button small" href="/races/{race.id}/points/{point.id}">
+          <Icon name={icons.flag}/>"Marshal at {point.name}"
+        </a>
+      }
+      for team in race.mine.teams {
+        <a class="button small" href="/races/{race.id}/team/{team.id}">
+          <Icon name={icons.users}/>"Captain of {team.name}"
+        </a>
+      }
+      if race.mine.open_queries > 0 {
+        <a class="badge warning" href="/races/{race.id}/queries">
+          {race.mine.open_queries.with_noun("open query", "open queries")}
+        </a>
+      }
+    </div>
   </li>
 }

@@ -6,6 +6,7 @@ import ../../src/splits { Split, Start }
 import ../../src/standings { Standing }
 import ./layout { Bib }
 import ./lineup_editor { LineupButton }
+import ./query_form { QueryButton }
 import ./race_layout { RaceLayout }
 import ./time_editor { ChangeButton, TimeOfDay }
 import ./timeline { Timeline }
@@ -18,7 +19,10 @@ view TeamScreen(race_id: Text, team_id: Text) at "/races/{race_id}/team/{team_id
   <title>{@team.standing.name}</title>
   <header>
     <h2 class="screen-title team"><Bib number={@team.standing.bib}/>{@team.standing.name}</h2>
-    if @team.may_line_up { <LineupButton race_id={race_id} team={@team}/> }
+    <div class="row">
+      if @team.may_line_up { <LineupButton race_id={race_id} team={@team}/> }
+      if @team.may_query { <QueryButton race_id={race_id} team={@team}/> }
+    </div>
   </header>
   <Summary standing={@team.standing} legs={@team.splits.size}/>
   if @team.splits.any(split => split.time is not none) { <Timeline legs={@team.splits}/> }

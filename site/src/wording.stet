@@ -13,6 +13,8 @@ pub fn exact_time(at: Moment) -> Text {
   "{locale.moment_date(at, :short_weekday)} {locale.moment_time(at, :medium)}"
 }
 
+pub fn time_or_none(time: Moment?) -> Text { time.map(exact_time) else "No time" }
+
 pub fn distance(point: CoursePoint, unit: Unit) -> Text {
   "{locale.number(point.details.distance)} {unit.name}"
 }

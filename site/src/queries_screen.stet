@@ -1,0 +1,116 @@
+// A captain's own queries, or for a director, all of them.
+import calls
+import widgets/dialog
+import widgets/relative_time { RelativeTime }
+import ../../src/queries { Message, ShownAnswer, ShownQuery, Verdict }
+import ./layout { Field }
+import ./race_layout { RaceLayout }
+import ./time_editor { nearest_reading }
+import ./wording
+
+view QueriesScreen(race_id: Text) at "/races/{race_id}/queries" in RaceLayout {
+  live listed = await Server.queries.list(race_id)
+
+  <h2>"Queries"</h2>
+  if @listed.is_empty() {
+    <p class="empty">"There are no queries. A captain can raise one from their team's screen."</p>
+  }
+  <ul class="queries">
+    for asked in @listed key asked.id.id { <QueryCard asked={asked}/> }
+  </ul>
+}
+
+view QueryCard(asked: ShownQuery) {
+  var is_answering = false
+
+  fn withdraw() {
+    if await dialog.confirm("Withdraw this query?", accept: "Withdraw", is_destructive: true) {
+      await Server.queries.withdraw(asked.id)
+    }
+  }
+
+  <li class="card stack">
+    <div>
+      <div class="row">
+        <h3>{asked.title}</h3>
+        match asked.answer?.verdict {
+          none => <span class="badge warning end">"Open"</span>
+          some(:stands) => <span class="badge end">"Time stands"</span>
+          some(:corrected(_)) => <span class="badge success end">"Corrected"</span>
+        }
+      </div>
+      <small class="muted">
+        "{asked.captain}, for "
+        <a href="/races/{asked.id.race_id}/team/{asked.id.team_id}">{asked.team}</a>
+        ", "
+        <RelativeTime at={asked.asked} is_past={true}/>
+      </small>
+    </div>
+    <p class="message">{asked.message}</p>
+    <Times asked={asked}/>
+    if asked.answer is some(answer) {
+      <p class="message reply"><strong>"{answer.director}: "</strong>{answer.reply}</p>
+    }
+    if asked.may_answer or asked.may_withdraw {
+      <div class="row">
+        if asked.may_answer {
+          <button
+            class="primary"
+            aria-label="Answer {asked.team} on {asked.title}"
+            on.click={@is_answering = true}
+          >
+            "Answer"
+          </button>
+        }
+        if asked.may_withdraw {
+          <button aria-label="Withdraw {asked.title}" on.click={await withdraw()}>
+            "Withdraw"
+          </button>
+        }
+      </div>
+    }
+    if @is_answering {
+      <AnswerForm asked={asked} on.close={@is_answering = false}/>
+    }
+  </li>
+}
+
+view Times(asked: ShownQuery) {
+  <dl class="query-times">
+    <div><dt>"When queried"</dt><dd>{wording.time_or_none(asked.time_then)}</dd></div>
+    if asked.suggested is some(time) {
+      <div><dt>"Captain says"</dt><dd>{wording.exact_time(time)}</dd></div>
+    }
+    if asked.time_now != asked.time_then {
+      <div><dt>"On record now"</dt><dd>{wording.time_or_none(asked.time_now)}</dd></div>
+    }
+  </dl>
+}
+
+view AnswerForm(asked: ShownQuery, on.close) {
+  live decision = calls.deciding_on(asked.time_now)
+  var proposal = asked.suggested else (asked.time_now else Clock.now().round_down(1s))
+
+  fn answer(corrects: Bool, time: Moment?, reply: Message) {
+    meant = time.map(typed => nearest_reading(typed, @proposal))
+    verdict: Verdict = if corrects { :corrected(meant) } else { :stands }
+    await Server.queries.answer(asked.id, @decision.seen, verdict, reply)
+    await on.close()
+  }
+
+  <dialog.Dialog aria-label="Answer the query" on.close={on.close()}>
+    <h2>{asked.title}</h2>
+    // allow(unchecked-edit): The call takes a Seen of the time that it replaces.
+    <form on.submit={await answer(form)}>
+      <Times asked={asked}/>
+      <Field label="Corrected time" name="time" type="datetime-local" step="1" value={@proposal}/>
+      <label>"Reply to the captain" <textarea name="reply" required></textarea></label>
+      <footer>
+        <button type="button" class="ghost" on.click={on.close()}>"Cancel"</button>
+        // Enter presses the first of these, and someone who has typed a time means to use it.
+        <button class="primary" name="corrects" value="true">"Correct the time"</button>
+        <button name="corrects" value="false">"Let it stand"</button>
+      </footer>
+    </form>
+  </dialog.Dialog>
+}

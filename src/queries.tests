@@ -186,7 +186,7 @@ test "each person is offered the screens for their own jobs" with test_tabs {
     expect tabs == [
       "Standings, Ford",
       "Standings, Otters, Queries 1 open",
-      "Standings, Queries 1 open, Course, Teams",
+      "Standings, Queries 1 open, Review, Course, Teams",
     ]
   })
 }

@@ -12,6 +12,7 @@ import ./desk
 import ./splits
 import ./queries
 import ./jobs
+import ./review
 import ./people
 import ./races
 import ./reset
@@ -36,6 +37,7 @@ pub fn add(edit router: backend.Router) {
   splits.add_routes(edit router)
   queries.add_routes(edit router)
   jobs.add_routes(edit router)
+  review.add_routes(edit router)
   people.add_routes(edit router)
   races.add_routes(edit router)
   reset.add_routes(edit router)

@@ -52,6 +52,10 @@ pub fn Slot.key(self, race_id: Str) -> (Text, Text, Text) {
   }
 }
 
+pub fn Slot.from_key(key: (Text, Text, Text)) -> Slot {
+  Slot { point_id: key.1, subject: if key.2 == send_off_key { :send_off } else { :arrival(key.2) } }
+}
+
 pub type Reason = Text
   where not it.is_blank() and it.char_count() <= 500, "Say why, in up to 500 characters."
 
@@ -59,6 +63,10 @@ pub type Source = marshal | correction(reason: Reason)
 
 // Someone's say on a slot. If they took its time away, `time` is none.
 pub data Entry { time: Moment?, source: Source, author_id: Text, entered: Moment }
+
+pub fn Entry.reason(self) -> Text? {
+  if @source is :correction(reason) { reason } else { none }
+}
 
 // The latest entry counts, and the rest are its history, oldest first.
 pub data Timing { latest: Entry, earlier: List<Entry> = [] }

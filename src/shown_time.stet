@@ -20,7 +20,7 @@ pub fn ShownTime.new(db: State, caller: Caller?, race_id: Str, slot: Slot) -> Sh
     slot,
     title: title(db, race_id, slot),
     time: latest?.time,
-    correction: if latest?.source is some(:correction(reason)) { reason } else { none },
+    correction: latest?.reason(),
     may_amend: is_open and caller is some(who) and access.may_record(db, who, race_id, slot),
     may_correct: is_open and caller?.is_director == true,
   }

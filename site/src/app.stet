@@ -11,6 +11,7 @@ import ./standings_screen
 import ./point_screen
 import ./team_screen
 import ./queries_screen
+import ./review_screen
 import ./people_screen
 import ./reset_screens
 import ./sign_in { SignInForm }

@@ -40,6 +40,7 @@ view RaceTabs(race_id: Text, mine: Jobs) {
       </Tab>
     }
     if mine.is_director {
+      <Tab to="/races/{race_id}/review">"Review"</Tab>
       <Tab to="/races/{race_id}/course">"Course"</Tab>
       <Tab to="/races/{race_id}/teams">"Teams"</Tab>
     }

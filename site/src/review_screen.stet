@@ -1,0 +1,67 @@
+// Where a director checks the times.
+import icons { Icon }
+import extra/data_table
+import ../../src/review { Doubt, LoggedEntry, Problem }
+import ./race_layout { RaceLayout }
+import ./time_editor { ChangeButton }
+import ./wording
+
+view ReviewScreen(race_id: Text) at "/races/{race_id}/review" in RaceLayout {
+  live problems = await Server.review.problems(race_id)
+  live entries = await Server.review.log(race_id)
+
+  <h2>"Times to look at"</h2>
+  if @problems.is_empty() {
+    <p class="status success">"Nothing looks wrong."</p>
+  } else {
+    <ul class="list problems">
+      for problem in @problems key problem.time.slot {
+        <ProblemRow race_id={race_id} problem={problem}/>
+      }
+    </ul>
+  }
+  <section>
+    <h2>"Log"</h2>
+    <EntryLog entries={@entries}/>
+  </section>
+}
+
+view ProblemRow(race_id: Text, problem: Problem) {
+  <li>
+    <Icon name={icons.triangle_alert} class="warning"/>
+    <div><strong>{problem.time.title}</strong><small>{explanation(problem.doubt)}</small></div>
+    <ChangeButton race_id={race_id} shown={problem.time} as_marshal={false}/>
+  </li>
+}
+
+table explanation(doubt: Doubt) -> Str {
+  :missed_arrival    => "There's no time, though a later runner has arrived. This one was missed, or is still out."
+  :ends_before_start => "This leg ends before it starts. Check this time, and the arrival and send-off at the point before."
+  :no_send_off       => "A team arrived after the cutoff, and no send-off is recorded. That's right only if its next runner waited."
+}
+
+view EntryLog(entries: List<LoggedEntry>) {
+  live columns = [
+    data_table.column("title", "Time of", also_shows: ["correction"]),
+    data_table.column("time", "Set to", cell_class: "wrap"),
+    data_table.column("author", "By", filter: true),
+    data_table.column("entered", "Entered"),
+  ]
+  live table = data_table.table(entries, entry => entry.id, @columns)
+
+  <data_table.DataTable table={@table} label="Log" empty="No times have been recorded yet.">
+    view cell(entry, field) {
+      match field {
+        "time" => <div class="change">
+          <span class="time-of-day">{wording.time_or_none(entry.time)}</span>
+          if entry.was is some(time) { <small>"Was {wording.exact_time(time)}"</small> }
+          if entry.correction is some(reason) {
+            <small class="correction">"Corrected: {reason}"</small>
+          }
+        </div>
+        "entered" => "{wording.exact_time(entry.entered)}"
+        else => "{@table.cell_text(entry, field)}"
+      }
+    }
+  </data_table.DataTable>
+}

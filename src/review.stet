@@ -1,0 +1,90 @@
+// What a director checks before the results are final: doubtful times, and who entered what.
+import fields
+import server/backend { Staff, User }
+import ./access
+import ./account
+import ./course { CoursePoint }
+import ./rows { Slot }
+import ./scoring { Handoff }
+import ./shown_time { ShownTime }
+import ./state { State }
+import ./timesheet { Timesheet }
+
+pub type Doubt = missed_arrival | ends_before_start | no_send_off
+
+pub data Problem { doubt: Doubt, time: ShownTime }
+
+export query problems(staff: Staff, db: State, race_id: Text) -> List<Problem> {
+  (sheet, caller) = (Timesheet(db, race_id), access.reader(User.of_staff(staff)))
+  teams = access.teams(db, race_id).map(((id, _)) => (id, sheet.handoffs(db, id)))
+  var found = List<(Doubt, Slot)>()
+  for leg, point in sheet.points {
+    if lacks_send_off(db, race_id, point, teams.map(((id, _)) => id)) {
+      found.push((:no_send_off, Slot { point_id: point.id, subject: :send_off }))
+    }
+
+    for (id, handoffs) in teams {
+      doubt = doubt_about(handoffs, leg) else continue
+      found.push((doubt, Slot { point_id: point.id, subject: :arrival(id) }))
+    }
+  }
+
+  found.map(((doubt, slot)) => Problem { doubt, time: ShownTime(db, caller, race_id, slot) })
+}
+
+fn doubt_about(handoffs: [Handoff], leg: Size) -> Doubt? {
+  if handoffs[leg].arrival is none {
+    return if handoffs[leg..].any(it => it.arrival is not none) { :missed_arrival } else { none }
+  }
+
+  has_start = scoring.leg_start(handoffs, leg) is not none
+  if has_start and scoring.leg_time(handoffs, leg) is none { :ends_before_start } else { none }
+}
+
+// If runners were sent off and nobody recorded it, the late teams' times are all too quick.
+fn lacks_send_off(db: State, race_id: Str, point: CoursePoint, team_ids: [Text]) -> Bool {
+  cutoff = point.details.cutoff else return false
+  if point.is_finish
+      or db.time(race_id, Slot { point_id: point.id, subject: :send_off }) is not none {
+    return false
+  }
+
+  team_ids.any(id => {
+    db.time(race_id, Slot { point_id: point.id, subject: :arrival(id) }) is some(time)
+      and time > cutoff
+  })
+}
+
+pub data LoggedEntry {
+  key id: Text,
+  title: Text,
+  was: Moment?,
+  time: Moment?,
+  correction: Text?,
+  author: Text,
+  entered: Moment,
+}
+
+pub LoggedEntry is fields.Fields
+
+// Every entry that anyone has made in the race, newest first.
+export query log(_: Staff, db: State, race_id: Text) -> List<LoggedEntry> {
+  var lines = List<LoggedEntry>()
+  for row in db.times.all().under(race_id) {
+    (slot, timing) = (Slot.from_key(row.key()), row.value())
+    entries = timing.earlier + [timing.latest]
+    for index, entry in entries {
+      lines.push(LoggedEntry {
+        id: "{row.key().1} {row.key().2} {index}",
+        title: shown_time.title(db, race_id, slot),
+        was: entries.get(index - 1)?.time,
+        time: entry.time,
+        correction: entry.reason(),
+        author: account.name_of(db, entry.author_id),
+        entered: entry.entered,
+      })
+    }
+  }
+
+  lines.sorted_by(line => (line.entered, line.time else line.entered)).reversed()
+}

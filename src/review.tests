@@ -1,0 +1,43 @@
+import test_tabs { css }
+import server/scenarios
+import ./fixtures { arrival, at, run_relay, send_off }
+import ./main { play }
+
+with scenarios
+
+test "a director fills in a missed time from the review, and the log has it" with test_tabs {
+  play(() => {
+    (relay, teams) = run_relay()
+    relay.director.send(
+      relay.correcting(arrival(relay.mill, teams.hares), at("06:55:00"), at("06:56:00"))
+    )
+    tab = relay.director.open_tab(relay.page("/review"))
+    expect tab.texts(css(".problems strong")) == ["Owls at Ford"]
+    tab.click("Correct Owls at Ford")
+    tab.type("Time", "2027-03-01T07:35:10")
+    tab.type("Reason, which anyone can read", "From a photo")
+    tab.click("Save time")
+    expect tab.is_visible("Nothing looks wrong.") and tab.count(css("tbody tr")) == 14
+    expect tab.texts(css(".change > *"))[..5] == [
+      "Mon 7:35:10 AM",
+      "Corrected: From a photo",
+      "Mon 6:56:00 AM",
+      "Was Mon 6:55:00 AM",
+      "Corrected: From the paper sheet",
+    ]
+    expect tab.texts(css("tbody td:nth-child(3)"))[..3] == ["Admin", "Admin", "rover"]
+  })
+}
+
+test "a send-off that wasn't recorded is pointed out, with the leg that it makes impossible" {
+  play(() => {
+    (relay, _) = run_relay()
+    relay.director.send(relay.correcting(send_off(relay.mill), at("07:00:00"), none))
+    found = relay.director.send(Server.review.problems(relay.id))
+    expect found.map(it => "{it.time.title}: {it.doubt.name}") == [
+      "Send-off at Mill: no_send_off",
+      "Snails at Ford: ends_before_start",
+      "Owls at Ford: missed_arrival",
+    ]
+  })
+}

@@ -16,6 +16,14 @@
 .welcome h1 { font-size: clamp(2rem, 5vw, 3.25rem); line-height: 1.05; font-weight: 800; letter-spacing: -0.03em }
 .races { display: grid; grid-template-columns: repeat(auto-fill, minmax(min(22rem, 100%), 1fr)); gap: 1rem; padding: 0; list-style: none }
 
+.races > li { position: relative; margin: 0; justify-content: start; align-content: start }
+.races > li:hover { border-color: var(--primary) }
+.races h3 { font-size: 1.125rem }
+.races h3 a { color: inherit; text-decoration: none }
+.races h3 a::after { content: ""; position: absolute; inset: 0 }
+.races .row a { position: relative }
+.races .row:empty { display: none }
+
 /* A race's heading */
 .race-heading { display: grid; gap: 0.25rem }
 .race-heading > * { margin: 0 }
@@ -108,7 +116,6 @@ td dialog { text-align: start; white-space: normal }
 .unsaved-taps .row { margin-block: 0.25rem }
 
 @media (width < 40rem) {
-  .race-heading > p { display: none }
   .desk-top > * { padding: 0.6rem 0.85rem }
   .clock { display: flex; flex-wrap: wrap; justify-content: space-between; align-items: baseline }
   .clock strong { font-size: 1.75rem }

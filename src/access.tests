@@ -56,8 +56,9 @@ fn set_up_users(name: Str) -> Customer {
     staff: [copy admin, copy clerk],  // They may see every user's data.
     staff_only: [
       "/_calls/people/*", "/_calls/races/create", "/_calls/races/update", "/_calls/course/*",
-      "/_calls/review/*", "/_calls/queries/answer", "/_calls/sample/load", "/_calls/times/correct",
-      "/_calls/teams/list", "/_calls/teams/add", "/_calls/teams/update", "/_calls/teams/remove",
+      "/_calls/closing/*", "/_calls/review/*", "/_calls/queries/answer", "/_calls/sample/load",
+      "/_calls/times/correct", "/_calls/teams/list", "/_calls/teams/add", "/_calls/teams/update",
+      "/_calls/teams/remove",
     ],
     refused: [(signed_out, "/_calls/account/my_name"), (clerk, only_for_admins)],
     leavers: [(leaver, admin.new_call(Server.people.set_disabled(leaver_id, true)))],

@@ -10,24 +10,37 @@ import ./state { State }
 pub type RaceDetails = rows.RaceDetails
 pub type Unit = rows.Unit
 
-pub data ListedRace { key id: Text, details: RaceDetails, is_final: Bool, mine: Jobs }
+pub type Stage = no_times | provisional | final
+
+pub data ListedRace { key id: Text, details: RaceDetails, stage: Stage, mine: Jobs }
 
 // The race that starts last comes first.
 export query list(user: User?, db: State) -> List<ListedRace> by anyone {
   var listed = List<ListedRace>()
   for row in db.races.all() {
-    (id, Race { details, is_final }) = (row.key(), row.value())
-    listed.push(ListedRace { id, details, is_final, mine: jobs.jobs_in(db, user, id) })
+    (id, race) = (row.key(), row.value())
+    listed.push(ListedRace {
+      id,
+      details: race.details,
+      stage: stage_of(db, id, race),
+      mine: jobs.jobs_in(db, user, id),
+    })
   }
 
   listed.sorted_by(race => race.details.starts).reversed()
 }
 
-pub data RaceView { id: Text, details: RaceDetails, is_final: Bool, points: List<CoursePoint> }
+pub data RaceView { id: Text, details: RaceDetails, stage: Stage, points: List<CoursePoint> }
 
 export query get(db: State, race_id: Text) -> RaceView by anyone {
-  Race { details, is_final } = access.race(db, race_id)
-  RaceView { id: race_id, details, is_final, points: course.points_of(db, race_id) }
+  race = access.race(db, race_id)
+  points = course.points_of(db, race_id)
+  RaceView { id: race_id, details: race.details, stage: stage_of(db, race_id, race), points }
+}
+
+fn stage_of(db: State, id: Str, race: Race) -> Stage {
+  if race.is_final { return :final }
+  if db.times.count_under(id) > 0 { :provisional } else { :no_times }
 }
 
 export mutation create(_: Staff, edit db: State, edit tx: Tx, details: RaceDetails) -> Text {

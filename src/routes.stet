@@ -13,6 +13,7 @@ import ./splits
 import ./queries
 import ./jobs
 import ./review
+import ./closing
 import ./people
 import ./races
 import ./reset
@@ -38,6 +39,7 @@ pub fn add(edit router: backend.Router) {
   queries.add_routes(edit router)
   jobs.add_routes(edit router)
   review.add_routes(edit router)
+  closing.add_routes(edit router)
   people.add_routes(edit router)
   races.add_routes(edit router)
   reset.add_routes(edit router)

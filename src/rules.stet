@@ -107,3 +107,24 @@ fn opened(row: Private<TimeQuery>?) -> TimeQuery? {
   stored = try row
   stored.read(private_rows.read_as(stored.owner))
 }
+
+// ## Final results
+
+pub fn final_races_have_no_open_queries(before: State, after: State) -> Bool {
+  after.races.all_changes(before.races, (race_id, _, race) => {
+    race?.is_final != true or after.queries.count_by(it => it.open, race_id) == 0
+  })
+}
+
+// All that can happen to a final race is that it's reopened.
+pub fn final_races_are_unchanged(before: State, after: State) -> Bool {
+  after.races.all_changes(before.races, (_, old_race, new_race) => {
+    old_race?.is_final != true or new_race?.details == old_race?.details
+  })
+    and after.points.all_changes(before.points, (key, _, _) => is_open(before, key.0))
+    and after.teams.all_changes(before.teams, (key, _, _) => is_open(before, key.0))
+    and after.times.all_changes(before.times, (key, _, _) => is_open(before, key.0))
+    and after.queries.all_changes(before.queries, (key, _, _) => is_open(before, key.0))
+}
+
+fn is_open(db: State, race_id: Str) -> Bool { db.races.get(race_id)?.is_final != true }

@@ -148,5 +148,17 @@ pub State is saved_state.Stored {
     kept_answers =
       tx.keeps_rule("an answered query never changes", rules.answers_stand(before, after))
     proved require kept_answers
+
+    kept_finality = tx.keeps_rule(
+      "while results are final, nothing in the race changes",
+      rules.final_races_are_unchanged(before, after),
+    )
+    proved require kept_finality
+
+    kept_readiness = tx.keeps_rule(
+      "results aren't made final while a query is open",
+      rules.final_races_have_no_open_queries(before, after),
+    )
+    proved require kept_readiness
   }
 }

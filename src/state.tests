@@ -157,3 +157,26 @@ test "an answered query never changes" {
   expect not is_allowed("dee", db => db.queries.put(query_key, query_row("Why?")), answered)
   expect not is_allowed("cat", db => db.queries.remove(query_key), answered)
 }
+
+// ## Final results
+
+fn set_final(edit db: State, is_final: Bool) {
+  _ = db.races.update("race", race => { race.is_final = is_final })
+}
+
+test "results aren't made final while a query is open" {
+  expect is_allowed("dee", db => set_final(edit db, true), with_query(query_row("Why?", answer)))
+  expect not is_allowed("dee", db => set_final(edit db, true), with_query(query_row("Why?")))
+}
+
+test "while results are final, nothing in the race changes" {
+  var closed = one_race()
+  set_final(edit closed, true)
+  expect is_allowed("dee", db => set_final(edit db, false), closed)
+  expect not is_allowed("dee", db => db.races.remove("race"), closed)
+  expect not is_allowed("dee", db => db.points.remove(("race", "ford")), closed)
+  expect not is_allowed("dee", db => db.teams.remove(("race", "otters")), closed)
+  expect not is_allowed("cat", db => db.queries.put(query_key, query_row("Why?")), closed)
+  recorded = Timing { latest: entry("mo", 1h) }
+  expect not is_allowed("mo", db => db.times.put(mill_arrival, recorded), closed)
+}

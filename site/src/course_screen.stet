@@ -7,6 +7,7 @@ import widgets/dialog
 import ../../src/course { CoursePoint, PointDetails, StaffedPoint }
 import ../../src/people { Person }
 import ../../src/races { Unit }
+import ./closing_panel { DeleteRaceButton }
 import ./layout { Field, FormButtons }
 import ./person_options { option_for, options_matching }
 import ./race_form { RaceEditor }
@@ -27,6 +28,7 @@ view CourseScreen(race_id: Text) at "/races/{race_id}/course" in RaceLayout {
       <p>"Add the point at the end of each leg. The furthest one is the finish."</p>
     </hgroup>
     <div class="row">
+      <DeleteRaceButton race={@race}/>
       <button on.click={@is_editing = true}>"Edit race"</button>
       <button class="primary" on.click={@is_adding = true}>
         <Icon name={icons.plus}/>

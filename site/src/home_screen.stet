@@ -8,6 +8,7 @@ import ../../src/races { ListedRace }
 import ../../src/sample
 import ./layout { Layout }
 import ./race_form { NewRaceDialog }
+import ./race_status { RaceStatus }
 import ./sign_in { SignInForm }
 
 view HomeScreen() at "/" in Layout {
@@ -67,8 +68,11 @@ view SampleMenu() {
 
 view RaceCard(race: ListedRace) {
   <li class="card stack">
-    <h3><a href="/races/{race.id}">{race.details.name}</a></h3>
-    <p class="muted">{locale.date_time(race.details.starts, :full)}</p>
+    <div>
+      <h3><a href="/races/{race.id}">{race.details.name}</a></h3>
+      <p class="muted">{locale.date_time(race.details.starts, :full)}</p>
+    </div>
+    <RaceStatus stage={race.stage}/>
     <div class="row">
       for point in race.mine.points {
         <a class="button small" href="/races/{race.id}/points/{point.id}">

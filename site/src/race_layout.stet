@@ -5,6 +5,7 @@ import router
 import ../../src/jobs { Jobs }
 import ../../src/races
 import ./layout { Layout }
+import ./race_status { RaceStatus }
 
 pub view RaceLayout(race_id: Text, children: view()) at "/races/{race_id}" in Layout {
   live race = await Server.races.get(race_id)
@@ -14,7 +15,10 @@ pub view RaceLayout(race_id: Text, children: view()) at "/races/{race_id}" in La
   <main class="flow">
     <div class="race-heading">
       <h1>{@race.details.name}</h1>
-      <p class="muted">{locale.date_time(@race.details.starts, :full)}</p>
+      <p class="row">
+        <RaceStatus stage={@race.stage}/>
+        <span class="muted wide-only">{locale.date_time(@race.details.starts, :full)}</span>
+      </p>
       <RaceTabs race_id={race_id} mine={@mine}/>
     </div>
     children()

@@ -1,15 +1,21 @@
-// Where a director checks the times.
+// Where a director checks the times, and signs off the results.
 import icons { Icon }
 import extra/data_table
 import ../../src/review { Doubt, LoggedEntry, Problem }
+import ./closing_panel { ClosingPanel }
 import ./race_layout { RaceLayout }
 import ./time_editor { ChangeButton }
 import ./wording
+import ../../src/races
+import ../../src/closing
 
 view ReviewScreen(race_id: Text) at "/races/{race_id}/review" in RaceLayout {
+  live race = await Server.races.get(race_id)
+  live ready = await Server.closing.readiness(race_id)
   live problems = await Server.review.problems(race_id)
   live entries = await Server.review.log(race_id)
 
+  <ClosingPanel race={@race} ready={@ready}/>
   <h2>"Times to look at"</h2>
   if @problems.is_empty() {
     <p class="status success">"Nothing looks wrong."</p>

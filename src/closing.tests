@@ -1,0 +1,86 @@
+import test_tabs { css }
+import server/scenarios
+import ./fixtures { Relay, arrival, at, run_relay, send_off }
+import ./main { play }
+import ./queries { queried_relay }
+import ./times
+import ./course
+import ./sample
+import ./review
+
+with scenarios
+
+fn finalizing(relay: Relay) -> calls.ExportCall<()> {
+  Server.closing.make_final(
+    relay.id,
+    Seen.of(relay.director.send(Server.closing.readiness(relay.id))),
+  )
+}
+
+test "results can't be made final while a query is open, or if a time has changed unseen" {
+  play(() => {
+    (relay, teams, cat, id) = queried_relay()
+    expect relay.director.send(finalizing(relay)) fails e and e.message.contains("open queries")
+    cat.send(Server.queries.withdraw(id))
+    stale = finalizing(relay)
+    relay.director.send(
+      relay.correcting(arrival(relay.mill, teams.hares), at("06:55:00"), at("06:56:00"))
+    )
+    expect relay.director.send(stale) fails e and e.code == "changed_elsewhere"
+    expect cat.send(finalizing(relay)) fails e and e.kind is :forbidden
+  })
+}
+
+test "while the results are final, nobody can change anything" {
+  play(() => {
+    (relay, teams, cat, id) = queried_relay()
+    (fay, fay_id) = relay.marshal("fay", relay.ford)
+    cat.send(Server.queries.withdraw(id))
+    relay.director.send(finalizing(relay))
+
+    missed = arrival(relay.ford, teams.owls)
+    for (person, change) in [
+      (fay, Server.times.record(relay.id, missed, at("07:35:00"))),
+      (cat, Server.queries.raise(relay.id, teams.otters, send_off(relay.mill), none, "Wait!")),
+      (copy relay.director, relay.correcting(missed, none, at("07:35:00"))),
+      (copy relay.director, Server.course.set_marshal(relay.id, relay.ford, fay_id, false)),
+      (copy relay.director, Server.closing.delete(relay.id, "Dale Relay")),
+    ] {
+      expect person.send(change) fails e and e.message.starts_with("The results are final.")
+    }
+  })
+}
+
+test "a director makes the results final, and reopens them" with test_tabs {
+  play(() => {
+    (relay, _) = run_relay()
+    tab = relay.director.open_tab(relay.page("/review"))
+    expect tab.is_visible("3 of 4 teams complete · 0 open queries")
+    expect tab.texts(css(".race-heading .status")) == ["Provisional results"]
+    tab.click("Make the results final")
+    tab.click("Make final")
+    expect tab.texts(css(".race-heading .status")) == ["Final results"]
+    expect not tab.is_visible("Correct Owls at Ford")
+    tab.click("Reopen the race")
+    expect tab.is_visible("Correct Owls at Ford")
+  })
+}
+
+test "deleting a race takes its name, and leaves nothing of it and all of another" with test_tabs {
+  play(() => {
+    (relay, _, cat, _) = queried_relay()
+    other = relay.director.send(Server.sample.load(:finished))
+    before = cat.send(Server.standings.get(other, none))
+    tab = relay.director.open_tab(relay.page("/course"))
+    tab.click("Delete race")
+    tab.type("Type the race's name", "Dale")
+    tab.click("Delete for good")
+    expect tab.is_visible("That isn't the race's name.")
+    tab.type("Type the race's name", "Dale Relay")
+    tab.click("Delete for good")
+    expect tab.texts(css(".races h3")) == ["Sample: Moor to Sea, finished"]
+    expect cat.send(Server.queries.list(relay.id)).is_empty()
+    expect relay.director.send(Server.review.log(relay.id)).is_empty()
+    expect cat.send(Server.standings.get(other, none)) == before
+  })
+}

@@ -148,6 +148,11 @@ td dialog { text-align: start; white-space: normal }
 .query-times dt { color: var(--muted-foreground); font-size: 0.8125rem; font-weight: 400 }
 .query-times dd { margin: 0; font-weight: 600; font-variant-numeric: tabular-nums }
 
+/* Forms */
+.time-fields { display: grid; grid-template-columns: minmax(0, 1fr) 5rem; gap: 0.75rem; align-items: start }
+.picker { display: grid; gap: 0.35rem }
+.picker input { width: 100% }
+
 /* Accounts */
 .sign-in { width: 100%; max-width: 24rem; margin-inline: auto }
 .signed-out { visibility: hidden }

@@ -5,6 +5,7 @@ import server/scenarios { wait }
 import ./fixtures { arrival, at, new_relay, run_relay }
 import ./main { play }
 import ./races
+import ./times
 
 with scenarios, test_tabs
 
@@ -27,10 +28,12 @@ test "a marshal types in a missed time, takes it away, and has no buttons at ano
     (relay, _) = run_relay()
     tab = relay.marshal("fay", relay.ford).0.open_tab(relay.page("/points/{relay.ford}"))
     tab.click("Type in Owls at Ford")
-    tab.type("Time", "2027-03-01T05:35:10")
+    tab.type("Time", "2027-03-01T05:35")
+    tab.type("Seconds", "10")
     tab.click("Save time")
     expect tab.is_visible("That's before the race's start.")
-    tab.type("Time", "2027-03-01T07:35:10")
+    tab.type("Time", "2027-03-01T07:35")
+    tab.type("Seconds", "10")
     tab.click("Save time")
     expect tab.texts(css("td .time-of-day"))[3] == "Mon 7:35:10 AM"
 
@@ -49,7 +52,8 @@ test "a director's correction is stopped once if the marshal has changed the tim
     (mo, _) = relay.marshal("mo", relay.mill)
     tab = relay.director.open_tab(relay.page("/points/{relay.mill}"))
     tab.click("Correct Hares at Mill")
-    tab.type("Time", "2027-03-01T06:58:01")
+    tab.type("Time", "2027-03-01T06:58")
+    tab.type("Seconds", "01")
     tab.type("Reason, which anyone can read", "Seen on video")
     mo.send(relay.amending(arrival(relay.mill, teams.hares), at("06:55:00"), at("06:56:00")))
     wait(2s)
@@ -81,10 +85,28 @@ test "a time in the hour that the clocks repeat stays in the right one of the tw
     tab.set_time_zone("Europe/London")
     tab.visit(relay.page("/points/{relay.mill}"))
     tab.click("Correct Owls at Mill")
-    tab.type("Time", "2026-10-25T01:31:05")
+    tab.type("Time", "2026-10-25T01:31")
+    tab.type("Seconds", "05")
     tab.type("Reason, which anyone can read", "Misread")
     tab.click("Save time")
     expect relay.director.send(Server.desk.get(relay.id, relay.mill)).teams[0].arrival.time
       == recorded + 65s
+  })
+}
+
+test "a marshal's form stays open while other arrivals move its row" {
+  play(() => {
+    (relay, teams) = run_relay()
+    (fay, _) = relay.marshal("fay", relay.ford)
+    tab = fay.open_tab(relay.page("/points/{relay.ford}"))
+    tab.click("Change Snails at Ford")
+    tab.type("Seconds", "42")
+    fay.send(Server.times.record(relay.id, arrival(relay.ford, teams.owls), at("08:10:00")))
+    fay.send(relay.amending(arrival(relay.ford, teams.otters), at("07:50:00"), at("08:20:00")))
+    fay.send(relay.amending(arrival(relay.ford, teams.hares), at("07:55:00"), at("08:15:00")))
+    wait(2s)
+    expect tab.count(css("dialog:modal")) == 1
+    tab.click("Save time")
+    expect tab.texts(css("td .time-of-day"))[3] == "Mon 8:00:42 AM"
   })
 }

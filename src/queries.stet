@@ -28,6 +28,7 @@ pub data ShownQuery {
   time_then: Moment?,
   time_now: Moment?,
   suggested: Moment?,
+  around: Moment?,
   answer: ShownAnswer?,
   may_withdraw: Bool,
   may_answer: Bool,
@@ -59,6 +60,7 @@ fn shown(db: State, caller: access.Caller, id: QueryId, saved: TimeQuery) -> Sho
     time_then: saved.time_then,
     time_now: db.time(id.race_id, saved.slot),
     suggested: saved.suggested,
+    around: shown_time.around(db, id.race_id, saved.slot),
     answer: saved.answer.map(it => ShownAnswer {
       verdict: it.verdict,
       reply: it.reply,

@@ -136,7 +136,8 @@ test "a captain queries a time, the director corrects it, and the order changes"
     phone.click("Captain of Otters")
     phone.click("Query a time")
     phone.type("Which time?", "Otters at Mill: Mon 7:12:30 AM")
-    phone.type("What it should be, if you know", "2027-03-01T07:02:30")
+    phone.type("What it should be, if you know", "2027-03-01T07:02")
+    phone.type("Seconds", "30")
     phone.type("What happened?", "Her watch says 7:02")
     phone.click("Send query")
     expect phone.texts(css(".query-times dd")) == ["Mon 7:12:30 AM", "Mon 7:02:30 AM"]

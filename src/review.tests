@@ -11,10 +11,13 @@ test "a director fills in a missed time from the review, and the log has it" wit
     relay.director.send(
       relay.correcting(arrival(relay.mill, teams.hares), at("06:55:00"), at("06:56:00"))
     )
+    scenarios.wait(24h)
     tab = relay.director.open_tab(relay.page("/review"))
     expect tab.texts(css(".problems strong")) == ["Owls at Ford"]
     tab.click("Correct Owls at Ford")
-    tab.type("Time", "2027-03-01T07:35:10")
+    expect tab.value("Time") == "2027-03-01T07:50"  // That's yesterday, when the race was run.
+    tab.type("Time", "2027-03-01T07:35")
+    tab.type("Seconds", "10")
     tab.type("Reason, which anyone can read", "From a photo")
     tab.click("Save time")
     expect tab.is_visible("Nothing looks wrong.") and tab.count(css("tbody tr")) == 14

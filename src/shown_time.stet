@@ -8,6 +8,7 @@ pub data ShownTime {
   slot: Slot,
   title: Text,
   time: Moment?,
+  around: Moment?,
   correction: Text?,
   may_amend: Bool,
   may_correct: Bool,
@@ -20,10 +21,22 @@ pub fn ShownTime.new(db: State, caller: Caller?, race_id: Str, slot: Slot) -> Sh
     slot,
     title: title(db, race_id, slot),
     time: latest?.time,
+    around: around(db, race_id, slot),
     correction: latest?.reason(),
     may_amend: is_open and caller is some(who) and access.may_record(db, who, race_id, slot),
     may_correct: is_open and caller?.is_director == true,
   }
+}
+
+// Where a form for this time starts. If there's none, it's another from the same point, so that
+// someone who fills it in the next morning has the right day.
+pub fn around(db: State, race_id: Str, slot: Slot) -> Moment? {
+  if db.time(race_id, slot) is some(time) { return time }
+  for row in db.times.all().under((race_id, slot.point_id)) {
+    if row.value().latest.time is some(time) { return time }
+  }
+
+  none
 }
 
 pub fn title(db: State, race_id: Str, slot: Slot) -> Text {

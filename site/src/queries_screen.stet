@@ -3,9 +3,8 @@ import calls
 import widgets/dialog
 import widgets/relative_time { RelativeTime }
 import ../../src/queries { Message, ShownAnswer, ShownQuery, Verdict }
-import ./layout { Field }
 import ./race_layout { RaceLayout }
-import ./time_editor { nearest_reading }
+import ./time_fields { Second, TimeFields, typed_time }
 import ./wording
 
 view QueriesScreen(race_id: Text) at "/races/{race_id}/queries" in RaceLayout {
@@ -89,10 +88,10 @@ view Times(asked: ShownQuery) {
 
 view AnswerForm(asked: ShownQuery, on.close) {
   live decision = calls.deciding_on(asked.time_now)
-  var proposal = asked.suggested else (asked.time_now else Clock.now().round_down(1s))
+  var proposal = asked.suggested else (asked.around else Clock.now())
 
-  fn answer(corrects: Bool, time: Moment?, reply: Message) {
-    meant = time.map(typed => nearest_reading(typed, @proposal))
+  fn answer(corrects: Bool, time: Moment?, second: Second?, reply: Message) {
+    meant = typed_time(time, second, @proposal)
     verdict: Verdict = if corrects { :corrected(meant) } else { :stands }
     await Server.queries.answer(asked.id, @decision.seen, verdict, reply)
     await on.close()
@@ -103,7 +102,7 @@ view AnswerForm(asked: ShownQuery, on.close) {
     // allow(unchecked-edit): The call takes a Seen of the time that it replaces.
     <form on.submit={await answer(form)}>
       <Times asked={asked}/>
-      <Field label="Corrected time" name="time" type="datetime-local" step="1" value={@proposal}/>
+      <TimeFields label="Corrected time" initial={@proposal}/>
       <label>"Reply to the captain" <textarea name="reply" required></textarea></label>
       <footer>
         <button type="button" class="ghost" on.click={on.close()}>"Cancel"</button>

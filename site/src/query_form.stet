@@ -5,8 +5,8 @@ import widgets/dialog
 import ../../src/queries
 import ../../src/shown_time { ShownTime }
 import ../../src/splits { TeamSplits }
-import ./layout { Field, FormButtons }
-import ./time_editor { nearest_reading }
+import ./layout { FormButtons }
+import ./time_fields { Second, TimeFields, typed_time }
 import ./wording
 
 pub view QueryButton(race_id: Text, team: TeamSplits) {
@@ -21,10 +21,10 @@ pub view QueryButton(race_id: Text, team: TeamSplits) {
 view QueryForm(race_id: Text, team: TeamSplits, on.close) {
   live choices = times_in_order(team)
 
-  fn raise(which: Text, suggested: Moment?, message: queries.Message) {
+  fn raise(which: Text, time: Moment?, second: Second?, message: queries.Message) {
     shown = @choices.first_where(it => key_of(it) == which)
       else fail calls.invalid("Choose a time.", field: "which")
-    meant = suggested.map(typed => nearest_reading(typed, shown.time else Clock.now()))
+    meant = typed_time(time, second, shown.around else Clock.now())
     await Server.queries.raise(race_id, team.standing.id, shown.slot, meant, message)
     router.push("/races/{race_id}/queries")
   }
@@ -43,12 +43,7 @@ view QueryForm(race_id: Text, team: TeamSplits, on.close) {
           }
         </select>
       </label>
-      <Field
-        label="What it should be, if you know"
-        name="suggested"
-        type="datetime-local"
-        step="1"
-      />
+      <TimeFields label="What it should be, if you know" initial={none}/>
       <label>
         "What happened?"
         <textarea name="message" required></textarea>

@@ -116,7 +116,7 @@ view TeamFields(edit team: Draft<TeamDetails>, everyone: List<Person>, captain_i
 
   <Field label="Team name" value={edit @team.name} required/>
   <Field label="Bib number" inputmode="numeric" value={edit @team.bib} required/>
-  <div>
+  <div class="picker">
     <label for="captain">"Captain, if they have an account"</label>
     <combobox.SelectField
       id="captain"

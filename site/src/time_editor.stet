@@ -1,10 +1,10 @@
 // Showing a recorded time, and typing one in.
 import calls
-import locale
 import widgets/dialog
 import ../../src/shown_time { ShownTime }
 import ../../src/times { Reason }
 import ./layout { Field, FormButtons }
+import ./time_fields { Second, TimeFields, typed_time }
 import ./wording
 
 pub view TimeOfDay(shown: ShownTime) {
@@ -32,8 +32,8 @@ pub view ChangeButton(race_id: Text, shown: ShownTime, as_marshal: Bool) {
   var is_open = false
   var suggestion = Clock.now()
 
-  fn save(time: Moment?, reason: Reason?) {
-    meant = time.map(typed => nearest_reading(typed, @suggestion))
+  fn save(time: Moment?, second: Second?, reason: Reason?) {
+    meant = typed_time(time, second, @suggestion)
     if as_marshal {
       await Server.times.amend(race_id, shown.slot, @decision.seen, meant)
     } else {
@@ -49,7 +49,7 @@ pub view ChangeButton(race_id: Text, shown: ShownTime, as_marshal: Bool) {
       class="small"
       aria-label="{@verb} {shown.title}"
       on.click={
-        @suggestion = shown.time else Clock.now().round_down(1s)
+        @suggestion = (if as_marshal { shown.time } else { shown.around }) else Clock.now()
         @is_open = true
       }
     >
@@ -62,9 +62,9 @@ pub view ChangeButton(race_id: Text, shown: ShownTime, as_marshal: Bool) {
       // allow(unchecked-edit): The call takes a Seen of the time that it replaces.
       <form on.submit={await save(form)}>
         <p class="muted">"On record: " <TimeOfDay shown={shown}/></p>
-        <Field label="Time" name="time" type="datetime-local" step="1" value={@suggestion}/>
+        <TimeFields label="Time" initial={@suggestion}/>
         if shown.time is not none {
-          <small class="muted">"Clear the field to take the time away."</small>
+          <small class="muted">"Clear the time to take it away."</small>
         }
         if not as_marshal {
           <Field label="Reason, which anyone can read" name="reason" required/>
@@ -74,12 +74,3 @@ pub view ChangeButton(race_id: Text, shown: ShownTime, as_marshal: Bool) {
     </dialog.Dialog>
   }
 }
-
-// On the night when the clocks go back, one hour's readings come twice. This picks whichever is
-// nearer to the time that the person started from.
-pub fn nearest_reading(typed: Moment, near: Moment) -> Moment {
-  readings = [typed, typed - 1h, typed + 1h].filter(it => wall_clock(it) == wall_clock(typed))
-  readings.min_by(it => (it - near).abs()) else typed
-}
-
-fn wall_clock(at: Moment) -> Moment { at + (locale.utc_offset(at) else 0s) }

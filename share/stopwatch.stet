@@ -2,8 +2,8 @@
 
 // As in 1:02:03. The hours run past 24, since a relay can.
 pub fn full(seconds: Int) -> Text {
-  if seconds < 0 { return "-{full(-seconds)}" }
-  "{seconds / 3600}:{(seconds / 60 % 60).zero_pad(2)}:{(seconds % 60).zero_pad(2)}"
+  (sign, length) = (if seconds < 0 { "-" } else { "" }, seconds.abs())
+  "{sign}{length / 3600}:{(length / 60 % 60).zero_pad(2)}:{(length % 60).zero_pad(2)}"
 }
 
 // The same, without the hours if there are none.

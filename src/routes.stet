@@ -14,6 +14,7 @@ import ./queries
 import ./jobs
 import ./review
 import ./closing
+import ./results_sheet
 import ./people
 import ./races
 import ./reset
@@ -29,20 +30,21 @@ pub fn config() -> http.Config {
 // A file's add_routes serves its queries and mutations.
 pub fn add(edit router: backend.Router) {
   account.add_routes(edit router)
-  course.add_routes(edit router)
-  teams.add_routes(edit router)
-  times.add_routes(edit router)
-  standings.add_routes(edit router)
-  sample.add_routes(edit router)
-  desk.add_routes(edit router)
-  splits.add_routes(edit router)
-  queries.add_routes(edit router)
-  jobs.add_routes(edit router)
-  review.add_routes(edit router)
   closing.add_routes(edit router)
+  course.add_routes(edit router)
+  desk.add_routes(edit router)
+  jobs.add_routes(edit router)
   people.add_routes(edit router)
+  queries.add_routes(edit router)
   races.add_routes(edit router)
   reset.add_routes(edit router)
+  results_sheet.add_routes(edit router)
+  review.add_routes(edit router)
+  sample.add_routes(edit router)
+  splits.add_routes(edit router)
+  standings.add_routes(edit router)
+  teams.add_routes(edit router)
+  times.add_routes(edit router)
   backend.add_sign_out(edit router, database)
   router.background(() => account_mail.send_codes(database))
   router.background(() => account_mail.send_links(database))

@@ -1,4 +1,5 @@
 // A race's first screen: the true order, and each team's hidden deficit.
+import icons { Icon }
 import extra/data_table
 import ../../share/stopwatch
 import ../../src/races
@@ -58,6 +59,11 @@ view StandingsTable(race: races.RaceView, results: Standings, edit through: Int?
   </data_table.Table>
   <p class="muted">
     "A team's true time is its runners' own times, added up. Its hidden deficit is how long after each send-off its incoming runner arrived. Incomplete teams come last, and their places are provisional."
+  </p>
+  <p>
+    <a class="button" href="/results/{race.id}" rel="external" download>
+      <Icon name={icons.download}/>"Download the results"
+    </a>
   </p>
 }
 

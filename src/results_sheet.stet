@@ -1,0 +1,52 @@
+// The standings as a spreadsheet, with every runner's time.
+import csv
+import error
+import server/http { Anyone }
+import server/sheets
+import server/verbs { Verbs }
+import ../share/stopwatch
+import ./scoring
+import ./standings { Standing }
+import ./state { State, database }
+import ./timesheet { Timesheet }
+import ./access
+
+pub fn add_routes(edit router: http.Router<Text>) { router.read("GET /results/:race_id", download) }
+
+fn download(_: Anyone, request: http.Request, race_id: Text) -> http.Response {
+  database.read(request, db => {
+    sheet = write(db, race_id) catch _ { fail error.not_found() }
+    sheets.download("results.csv", sheet)
+  })
+}
+
+fn write(db: State, race_id: Str) -> csv.Writer {
+  sheet = Timesheet(db, race_id)
+  var writer = csv.Writer.for_people(',', [:general, :general, :words])
+  var headings: List<Text> = ["Place", "Bib", "Team", "True time", "Hidden deficit"]
+  for point in sheet.points {
+    headings.extend(["Leg {point.leg} runner", "Leg {point.leg} to {point.details.name}"])
+  }
+
+  writer.write_row(headings)
+  for team in standings.rank_teams(db, sheet) { writer.write_row(cells(db, sheet, team)) }
+  writer
+}
+
+// An incomplete team gets no place and no total, so that sorting the sheet can't promote it.
+fn cells(db: State, sheet: Timesheet, team: Standing) -> List<Text> {
+  var row: List<Text> = if team.status is :complete and team.place is some(place) {
+    ["{place}", "{team.bib}", team.name, stopwatch.full(team.total), stopwatch.full(team.deficit)]
+  } else {
+    ["Incomplete", "{team.bib}", team.name, "", ""]
+  }
+
+  (runners, handoffs) =
+    (access.team(db, sheet.race_id, team.id).lineup.runners, sheet.handoffs(db, team.id))
+  for leg in 0..handoffs.size {
+    row.push(runners.get(leg) else "")
+    row.push(scoring.leg_time(handoffs, leg).map(stopwatch.full) else "")
+  }
+
+  row
+}

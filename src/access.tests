@@ -1,13 +1,22 @@
+import calls { Edit, Seen }
 import server/access_test { Customer }
-import server/scenarios { anonymous }
+import server/request_search
+import server/scenarios { TestClient, anonymous }
 import server/two_worlds
 import ./account { joined, signed_in }
+import ./fixtures { Relay, arrival, at, new_relay, send_off }
 import ./main { play }
 import ./people { invited }
+import ./rows { Lineup, RaceDetails, TeamDetails }
+import ./course
+import ./times
+import ./teams
+import ./queries
+import ./races
+import ./closing
 
 // This fails if a user can see or change what's another's, or use what's only for staff. It finds
-// each export by itself, so keep it when you replace the example. If the app is meant to share
-// something, list that here.
+// each export by itself. Results are public, so the routes that show them are listed as shared.
 test "each route keeps users apart" with scenarios {
   set_time_limit(5m)
   access_test.run(play, set_up_users, [
@@ -15,6 +24,7 @@ test "each route keeps users apart" with scenarios {
     :shared("/_calls/reset/*"),
     :shared("/_calls/races/list"),
     :shared("/_calls/races/get"),
+    :shared("GET /results/:race_id"),
     :shared("/_calls/splits/get"),
     :shared("/_calls/desk/get"),
     :shared("/_calls/standings/get"),
@@ -23,9 +33,9 @@ test "each route keeps users apart" with scenarios {
 }
 
 // The test above lets a `:shared` route send anything. This one plays a scene twice, changing only
-// a secret, and fails if any route then sends an outsider something different. Copy it for each
-// thing that your app hides, such as a private title or a bid.
-test "only staff can tell what a member's email address is" with scenarios {
+// a secret, and fails if any route then sends an outsider something different. queries.tests has
+// another, for a captain's query.
+test "only a director can tell what a member's email address is" with scenarios {
   set_time_limit(5m)
   two_worlds.run(play, worlds => {
     (admin, (bo, _)) = (signed_in("admin"), invited("bo"))
@@ -44,23 +54,82 @@ const only_for_admins = """
   /_calls/people/set_disabled
   """
 
-// This is called for each of two users, on one server. If the test can't make an export work, it
-// prints a line to add here, and a release waits for that.
+// This is called for each of two users, on one server. Each marshals and captains in their own
+// race.
 fn set_up_users(name: Str) -> Customer {
-  (user, signed_out, admin) = (joined(name), joined("old-{name}"), signed_in("admin"))
+  ((user, user_id), signed_out) = (invited(name), joined("old-{name}"))
   expect signed_out.post("/_calls/sign_out", "").status() == 204
   ((clerk, _), (leaver, leaver_id)) =
     (invited("clerk-{name}", :director), invited("left-{name}", :director))
+  set_up_and_delete_a_race()
+  relay = new_relay()
+  take_part(relay, user, user_id, name)
+  direct(relay)
   Customer {
     people: [user],
-    staff: [copy admin, copy clerk],  // They may see every user's data.
+    staff: [copy relay.director, copy clerk],  // They may see every user's data.
     staff_only: [
-      "/_calls/people/*", "/_calls/races/create", "/_calls/races/update", "/_calls/course/*",
-      "/_calls/closing/*", "/_calls/review/*", "/_calls/queries/answer", "/_calls/sample/load",
-      "/_calls/times/correct", "/_calls/teams/list", "/_calls/teams/add", "/_calls/teams/update",
-      "/_calls/teams/remove",
+      "/_calls/closing/*", "/_calls/course/*", "/_calls/people/*", "/_calls/queries/answer",
+      "/_calls/races/create", "/_calls/races/update", "/_calls/review/*", "/_calls/sample/load",
+      "/_calls/teams/add", "/_calls/teams/list", "/_calls/teams/remove", "/_calls/teams/update",
+      "/_calls/times/correct",
     ],
     refused: [(signed_out, "/_calls/account/my_name"), (clerk, only_for_admins)],
-    leavers: [(leaver, admin.new_call(Server.people.set_disabled(leaver_id, true)))],
+    leavers: [(leaver, relay.director.new_call(Server.people.set_disabled(leaver_id, true)))],
   }
+}
+
+// Makes each of a marshal's and a captain's calls, which the tests then copy and vary.
+fn take_part(relay: Relay, user: TestClient, user_id: Str, name: Str) {
+  team = relay.enter(1, "Otters", user_id)
+  relay.director.send(Server.course.set_marshal(relay.id, relay.mill, user_id, true))
+  (slot, first) = (arrival(relay.mill, team), at("07:10:00"))
+  user.send(Server.times.record(relay.id, send_off(relay.mill), at("07:00:00")))
+  user.send(Server.times.record(relay.id, slot, first))
+  user.send(relay.amending(slot, first, at("07:11:00")))
+
+  named = Edit.of(Lineup { runners: ["", "", ""] }, Lineup { runners: ["Ada", "", ""] })
+  _ = user.send(Server.teams.name_runners(relay.id, team, named))
+  user.send(Server.queries.raise(relay.id, team, slot, first, "A slip, says {name}"))
+  user.send(Server.queries.withdraw(user.send(Server.queries.list(relay.id))[0].id))
+  user.send(Server.queries.raise(relay.id, team, send_off(relay.mill), none, "Early, says {name}"))
+  user.send(Server.queries.raise(relay.id, team, slot, first, "Too slow, says {name}"))
+}
+
+// The same for the director's calls, in a race that has no times yet and is then deleted.
+fn set_up_and_delete_a_race() {
+  spare = new_relay()
+  (director, id) = (copy spare.director, copy spare.id)
+  race = director.send(Server.races.get(id))
+  renamed = Edit.of(race.details, RaceDetails { ..race.details, name: "Spare" })
+  _ = director.send(Server.races.update(id, renamed))
+  moved = Edit.of(race.points[0].details, fixtures.point("Mill", 11, none))
+  _ = director.send(Server.course.edit_point(id, spare.mill, moved))
+  director.send(Server.course.remove_point(id, Seen.of(race.points[2])))
+  _ = spare.enter(1, "Snails")
+  director.send(Server.teams.remove(id, Seen.of(director.send(Server.teams.list(id))[0])))
+  director.send(Server.closing.make_final(id, Seen.of(director.send(Server.closing.readiness(id)))))
+  director.send(Server.closing.reopen(id))
+  director.send(Server.closing.delete(id, "Spare"))
+}
+
+// These only work once, so they come last.
+fn direct(relay: Relay) {
+  (director, details) = (copy relay.director, TeamDetails { bib: 2, name: "Hares" })
+  hares = director.send(Server.teams.add(relay.id, details))
+  id = copy director.send(Server.queries.list(relay.id))[1].id
+  director.send(relay.correcting(arrival(relay.ford, hares), none, at("08:00:00")))
+  _ = director.send(Server.teams.update(relay.id, hares, Edit.of(details, TeamDetails {
+    ..details,
+    bib: 4,
+  })))
+
+  director.send(
+    Server.queries.answer(id, Seen.of(some(at("07:00:00"))), :corrected(at("07:01:00")), "It was")
+  )
+}
+
+test "no request breaks a rule, or panics" (seed: request_search.Seed) with scenarios {
+  set_time_limit(5m)
+  request_search.run(play, seed, set_up_users)
 }

@@ -1,5 +1,5 @@
-// What each rule in `State.rules` means. These look only at the saved data, and share no code with
-// access.stet, so one slip can't weaken both.
+// What each of the rules in state.stet means. These look only at the saved data, and share no code
+// with access.stet, so one slip can't weaken both.
 import server/private_rows { Private }
 import ./rows { TimeQuery, clock_slack, send_off_key }
 import ./state { State }
@@ -128,3 +128,34 @@ pub fn final_races_are_unchanged(before: State, after: State) -> Bool {
 }
 
 fn is_open(db: State, race_id: Str) -> Bool { db.races.get(race_id)?.is_final != true }
+
+// ## References
+
+pub fn new_rows_belong(before: State, after: State) -> Bool {
+  after.points.all_changes(before.points, (key, _, row) => row is none or after.races.has(key.0))
+    and after.teams.all_changes(
+      before.teams,
+      (key, _, row) => row is none or after.races.has(key.0),
+    )
+    and after.times.all_changes(before.times, ((race_id, point_id, subject), _, row) => {
+      row is none
+        or (after.points.has((race_id, point_id))
+          and (subject == send_off_key or after.teams.has((race_id, subject))))
+    })
+    and after.queries.all_changes(before.queries, ((race_id, team_id, _), _, row) => {
+      row is none or after.teams.has((race_id, team_id))
+    })
+}
+
+pub fn no_rows_are_orphaned(before: State, after: State) -> Bool {
+  after.races.all_changes(before.races, (id, _, race) => {
+    race is not none or after.points.count_under(id) + after.teams.count_under(id) == 0
+  })
+    and after.points.all_changes(before.points, (key, _, point) => {
+      point is not none or after.times.count_under(key) == 0
+    })
+    and after.teams.all_changes(before.teams, ((race_id, id), _, team) => {
+      has_times = after.course(race_id).any(point_id => after.times.has((race_id, point_id, id)))
+      team is not none or not (has_times or after.queries.count_under((race_id, id)) > 0)
+    })
+}

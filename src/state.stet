@@ -161,4 +161,16 @@ pub State is saved_state.Stored {
     )
     proved require kept_readiness
   }
+
+  // These are also tested on all the saved rows when a new release starts.
+  fn invariants(before: State, after: State, edit checks: saved_state.Checks) {
+    checks.guard_rule(
+      "a new row's race, point and team exist",
+      rules.new_rows_belong(before, after),
+    )
+    checks.guard_rule(
+      "nothing is removed from under a row",
+      rules.no_rows_are_orphaned(before, after),
+    )
+  }
 }

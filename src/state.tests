@@ -19,6 +19,12 @@ fn one_race() -> State {
   db
 }
 
+fn remove_race(edit db: State) {
+  db.races.clear()
+  db.points.clear()
+  db.teams.clear()
+}
+
 // Returns whether the rules let `user_id` make this edit, three hours into the race. Dee directs.
 fn is_allowed(user_id: Str, make_edit: fn(edit State), before: State = one_race()) -> Bool {
   role = if user_id == "dee" { Role.director } else { Role.member }
@@ -38,7 +44,7 @@ test "only a director sets up a race" {
   user = each("dee", "ann")
   race = Race { details: RaceDetails { name: "Other", starts: start } }
   expect is_allowed(user, db => db.races.put(each("race", "other"), race)) == (user == "dee")
-  expect is_allowed(user, db => db.races.remove("race")) == (user == "dee")
+  expect is_allowed(user, db => remove_race(edit db)) == (user == "dee")
 
   own_point = staffed_point("Mill", 10, "ann")
   expect is_allowed(user, db => db.points.put(("race", "mill"), own_point)) == (user == "dee")
@@ -173,10 +179,30 @@ test "while results are final, nothing in the race changes" {
   var closed = one_race()
   set_final(edit closed, true)
   expect is_allowed("dee", db => set_final(edit db, false), closed)
-  expect not is_allowed("dee", db => db.races.remove("race"), closed)
+  expect not is_allowed("dee", db => remove_race(edit db), closed)
   expect not is_allowed("dee", db => db.points.remove(("race", "ford")), closed)
   expect not is_allowed("dee", db => db.teams.remove(("race", "otters")), closed)
   expect not is_allowed("cat", db => db.queries.put(query_key, query_row("Why?")), closed)
   recorded = Timing { latest: entry("mo", 1h) }
   expect not is_allowed("mo", db => db.times.put(mill_arrival, recorded), closed)
+}
+
+// ## References
+
+test "a row can't be added without what it refers to, or left without it" {
+  (timed, queried) = (with_time(entry("mo", 1h)), with_query(query_row("Why?")))
+  var after = copy timed
+  after.times.put(each(("race", "mill", "nobody"), ("race", "nowhere", "otters")), Timing {
+    latest: entry("mo", 1h),
+  })
+
+  expect rules.new_rows_belong(State {}, timed) and not rules.new_rows_belong(timed, after)
+
+  for before in [timed, queried] {
+    var without_team = copy before, without_race = copy before
+    without_team.teams.remove(("race", "otters"))
+    without_race.races.remove("race")
+    expect not rules.no_rows_are_orphaned(before, without_team)
+    expect not rules.no_rows_are_orphaned(before, without_race)
+  }
 }

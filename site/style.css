@@ -21,7 +21,7 @@
 .races h3 { font-size: 1.125rem }
 .races h3 a { color: inherit; text-decoration: none }
 .races h3 a::after { content: ""; position: absolute; inset: 0 }
-.races .row a { position: relative }
+.races .row a { position: relative; text-decoration: none }
 .races .row:empty { display: none }
 
 /* A race's heading */

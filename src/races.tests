@@ -25,7 +25,8 @@ test "a director adds races, and a visitor sees the latest first" with test_tabs
 test "a member isn't offered a new race, and can't create one" with test_tabs {
   play(() => {
     ann = joined("ann")
-    expect not ann.open_tab("/").is_visible("New race")
+    tab = ann.open_tab("/")
+    expect not tab.is_visible("New race") and tab.has_text(css(".alert"), "You have no job")
     details = RaceDetails { name: "Mine", starts: Clock.now() }
     expect ann.send(Server.races.create(details)) fails e and e.kind is :forbidden
   })

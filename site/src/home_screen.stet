@@ -9,17 +9,18 @@ import ../../src/sample
 import ./layout { Layout }
 import ./race_form { NewRaceDialog }
 import ./race_status { RaceStatus }
-import ./sign_in { SignInForm }
+import ./welcome { Welcome }
 
 view HomeScreen() at "/" in Layout {
   live me = await Server.account.me()
   live listed = await Server.races.list()
+  live has_a_job = @listed.any(race => race.mine.points.size + race.mine.teams.size > 0)
   var is_adding = false
 
   <main class="flow">
     if @me is none { <Welcome/> }
     <header>
-      <h2>"Races"</h2>
+      <h2 id="races" class="screen-title">"Races"</h2>
       if @me?.is_director == true {
         <div class="row">
           <SampleMenu/>
@@ -30,25 +31,17 @@ view HomeScreen() at "/" in Layout {
         </div>
       }
     </header>
+    if @me?.is_director == false and not @has_a_job {
+      <p class="alert">
+        "You have no job in a race yet. Ask its director to make you a marshal or a captain."
+      </p>
+    }
     if @listed.is_empty() { <p class="empty">"There are no races yet."</p> }
     <ul class="races">
       for race in @listed { <RaceCard race={race}/> }
     </ul>
   </main>
   if @is_adding { <NewRaceDialog on.close={@is_adding = false}/> }
-}
-
-view Welcome() {
-  <div class="welcome">
-    <div class="stack">
-      <h1>"First across the line isn't always first."</h1>
-      <p>
-        "At each cutoff, the waiting runners are sent off together, before their teammates arrive. We add up every runner's own time, so you can see the true order, and what each team still owes."
-      </p>
-      <p class="muted">"Following a race needs no account. Pick one below."</p>
-    </div>
-    <SignInForm/>
-  </div>
 }
 
 view SampleMenu() {

@@ -2,7 +2,6 @@
 import icons { Icon }
 import router
 import widgets/dialog
-import widgets/toasts
 import ../../src/account
 import ./sign_in { SignInAgain }
 import ./unsaved_taps { UnsavedTaps }
@@ -26,7 +25,6 @@ pub view Layout(children: view()) {
     <UnsavedTaps/>
   </div>
   <dialog.ConfirmDialog/>
-  <toasts.ToastList/>
 
   // The last title wins, and the screen's may be private.
   if Server.session_ended { <title>"Sign in again"</title> }

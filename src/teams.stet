@@ -59,7 +59,13 @@ export mutation update(
 
 fn save(edit db: State, race_id: Str, id: Str, team: Team) {
   _ = access.open_race(db, race_id)
-  if team.details.captain_id is some(captain_id) { access.check_is_member(db, captain_id) }
+
+  // A captain whose invitation has since been withdrawn mustn't block other edits.
+  is_new_captain = team.details.captain_id != db.teams.get((race_id, id))?.details.captain_id
+  if is_new_captain and team.details.captain_id is some(captain_id) {
+    access.check_is_member(db, captain_id)
+  }
+
   if db.teams.find(it => it.bib, (race_id, team.details.bib)) is some((key, holder))
       and key.1 != id {
     fail calls.invalid("{holder.details.name} already has that bib.", field: "bib")

@@ -48,3 +48,20 @@ test "a captain names their own runners, and nobody else's" {
     expect relay.director.send(Server.teams.list(relay.id)).map(it => it.runners_named) == [2, 0]
   })
 }
+
+test "a team can still be edited after its captain's invitation is withdrawn" {
+  play(() => {
+    relay = new_relay()
+    director = copy relay.director
+    director.send(Server.people.invite("Cat", "cat@example.com", :member))
+    cat = director.send(Server.people.list()).first_where(it => it.is_invited) else panic("invited")
+    otters = relay.enter(1, "Otters", cat.id)
+    director.send(Server.people.withdraw(cat.id))
+
+    details = TeamDetails { bib: 1, name: "Otters", captain_id: cat.id }
+    renumbered = Edit.of(details, TeamDetails { ..details, bib: 2 })
+    expect director.send(Server.teams.update(relay.id, otters, renumbered)).bib == 2
+    expect director.send(Server.teams.add(relay.id, details)) fails e
+      and e.message == "That person no longer has an account."
+  })
+}

@@ -28,7 +28,7 @@
 .race-heading { display: grid; gap: 0.25rem }
 .race-heading > * { margin: 0 }
 .race-heading h1 { font-weight: 800; letter-spacing: -0.02em }
-.race-heading .race-tabs { display: flex; gap: 1.5rem; margin-block: 0.5rem; overflow-x: auto; box-shadow: inset 0 -1px var(--border) }
+.race-heading .race-tabs { display: flex; flex-wrap: wrap; gap: 0 1.5rem; margin-block: 0.5rem; box-shadow: inset 0 -1px var(--border) }
 .race-tabs a { display: flex; gap: 0.4rem; align-items: center; padding-block: 0.6rem; border-bottom: 2px solid transparent; color: var(--muted-foreground); font-weight: 550; text-decoration: none; white-space: nowrap }
 .race-tabs a:hover { color: var(--foreground) }
 .race-tabs a[aria-current] { border-color: var(--primary); color: var(--foreground) }
@@ -54,7 +54,7 @@
 
 /* Standings */
 .standings { display: flex; flex-wrap: wrap; gap: 2rem 3rem; align-items: start }
-.standings > section { flex: 1 1 40rem; min-width: 0 }
+.standings > section { flex: 1 1 44rem; min-width: 0 }
 .standings > section { margin: 0 }
 .standings header select { width: auto; max-width: 100% }
 .standings .search { flex: 0 1 12rem }
@@ -112,10 +112,17 @@ td dialog { text-align: start; white-space: normal }
 .tile.saved { border-color: transparent; background: var(--success-soft); color: var(--success); opacity: 1 }
 .tile.unsaved { border: 2px dashed var(--warning); background: var(--warning-soft); color: var(--warning); opacity: 1 }
 .unsaved-taps { position: sticky; bottom: 0; z-index: 5; max-height: 40dvh; overflow-y: auto; padding: 0.5rem 1rem; border-top: 2px solid var(--warning); background: var(--warning-soft) }
+
+/* With no signal, Stet's own notice lies over the teams, and mustn't swallow a tap. */
+body:has(.tiles) #notices, body:has(.tiles) #notices :not(button) { pointer-events: none }
+#notices button { pointer-events: auto }
+
 .unsaved-taps details { border: 0 }
 .unsaved-taps .row { margin-block: 0.25rem }
 
 @media (width < 40rem) {
+  .standings .search { flex-grow: 1 }
+  .standings .search > * { width: 100%; max-width: none }
   .desk-top > * { padding: 0.6rem 0.85rem }
   .clock { display: flex; flex-wrap: wrap; justify-content: space-between; align-items: baseline }
   .clock strong { font-size: 1.75rem }

@@ -30,10 +30,10 @@ view StandingsScreen(race_id: Text, edit through: Int? = none) at "/races/{race_
 view StandingsTable(race: races.RaceView, results: Standings, edit through: Int?) {
   // The columns can't be sorted, so an incomplete team is never drawn above a complete one.
   live columns = [
-    data_table.column("name", "Team", sortable: false, also_shows: ["bib"]),
-    data_table.column("total", "True time", sortable: false, width: 116, searchable: false),
-    data_table.column("deficit", "Hidden deficit", sortable: false, width: 140, searchable: false),
-    data_table.column("road", "On the road", width: 140, numeric: true, has_data: false),
+    data_table.column("name", "Team", sortable: false, cell_class: "wrap", also_shows: ["bib"]),
+    data_table.column("total", "True time", sortable: false, width: 146, searchable: false),
+    data_table.column("deficit", "Hidden deficit", sortable: false, width: 124, searchable: false),
+    data_table.column("road", "On the road", width: 132, numeric: true, has_data: false),
   ]
   live table = data_table.table(results.teams, team => team.id, @columns, is_paged: false)
 

@@ -64,3 +64,18 @@ test "only a director changes the course, and only a member can marshal" {
       and e.message == "That person no longer has an account."
   })
 }
+
+test "a director edits the race and a point, and what they leave alone is kept" with test_tabs {
+  play(() => {
+    relay = new_relay()
+    tab = relay.director.open_tab(relay.page("/course"))
+    tab.click("Edit race")
+    tab.type("Distances in", "miles")
+    tab.click("Save")
+    tab.click("Edit Ford")
+    tab.type("Cutoff", "2027-03-01T09:45")
+    tab.click("Save")
+    expect tab.texts(css(".about small"))[1] == "22.5 miles · Cutoff Mon 9:45 AM"
+    expect relay.director.send(Server.races.get(relay.id)).details.starts == at("06:00:00")
+  })
+}

@@ -35,6 +35,7 @@ test "a marshal taps arrivals, waits for the cutoff, and sends off the rest" {
     expect tab.is_visible("Cutoff in 0:30") and tab.is_disabled("Send off 3 runners")
     tab.click("2 Hares arrived")
     expect tab.is_visible("Waiting: 1, 3")
+    expect tab.texts(css(".tile.saved > *")) == ["2", "Hares", "9:29:30 AM"]
 
     wait_until("09:30:05")
     expect tab.is_visible("The cutoff has come")

@@ -1,6 +1,6 @@
 import test_tabs { becomes_true, css, open_tab }
 import server/scenarios
-import ./fixtures { arrival, at, new_relay, run_relay }
+import ./fixtures { arrival, at, new_relay, run_relay, send_off }
 import ./main { play }
 
 with scenarios, test_tabs
@@ -74,5 +74,27 @@ test "the chart joins each team's row on the road to its true row" {
     })
 
     expect lines.map(line => Text(line.trim())) == ["5 1", "3 3 owes", "7 5 owes", "1 7 unsure"]
+  })
+}
+
+test "while a sent-off team's runner is still out, its deficit is shown as unfinished" {
+  play(() => {
+    (relay, teams) = run_relay()
+    relay.director.send(relay.correcting(send_off(relay.ford), none, at("07:54:00")))
+    relay.director.send(relay.correcting(arrival(relay.ford, teams.snails), at("08:00:00"), none))
+    tab = open_tab(relay.page(""))
+
+    // The Hares' last runner now left a minute before their teammate arrived.
+    expect tab.texts(css(".team a")) == ["Hares", "Otters", "Owls", "Snails"]
+    expect tab.texts(css(".true-time strong"))[..2] == ["2:46:00", "2:52:30"]
+    expect tab.texts(css(".owed > *"))
+      == ["+1:00", "+12:30", "Not known yet", "+1:10:00", "and counting"]
+    expect tab.attribute(css(".course-strip li:nth-child(2) .track > span"), "style")
+      == "width: 50%;"
+
+    tab.click("Snails")
+    expect tab.texts(css(".started small"))
+      == ["Race start", "Group send-off", "Group send-off, presumably"]
+    expect tab.texts(css(".own-time")) == ["2:10:00", "–", "1:01:00"]
   })
 }

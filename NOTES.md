@@ -29,7 +29,7 @@ The brief doesn't settle these. Each has the answer that the app gives today.
 
 ### Times
 - A marshal records times only at their own point.
-- Only a director corrects a time, and a marshal can't overwrite the correction.
+- Only a director corrects a time, and a marshal can't overwrite the time that they set.
 - A marshal can't send runners off before the point's cutoff.
 - No time is recorded before it has happened.
 - Every change to a time is kept, with who made it. Only deleting the whole race erases it.
@@ -44,3 +44,21 @@ The brief doesn't settle these. Each has the answer that the app gives today.
 - No two teams in a race have the same bib.
 - Once a race has a time, its points stay the same, in the same order.
 - Results can't be made final while a query is open. While they're final, nothing in the race changes.
+
+## Other rules that a user would notice
+- Times are kept to the whole second, rounded down. They're shown and typed in the device's time zone.
+- In the hour that repeats when the clocks go back, a typed time is taken as the reading nearer to the one that its form began from.
+- A marshal's clock may be up to five seconds ahead of the server's. A time has to be after the race's start.
+- The first time to reach the server stands. A second marshal's tap for the same runner is refused, and stays on their screen until they discard it.
+- A time that makes a leg end before it starts is still saved, since the wrong one may be another point's. The team is incomplete, and the director's review lists it.
+- If a team has no arrival at a point that has a send-off, its next runner is presumed to have left with the group. The team stays incomplete.
+- Teams that tie share a place. Incomplete teams go by how many legs they have times for, counting from the first, and then by the time of those legs.
+- The standings after a leg count only the times up to there, so a team can be complete in those and incomplete overall.
+- The order on the road goes by the furthest point that any of a team's runners has reached, and then by who got there first.
+- Points go in order of distance, and the furthest is the finish, which has no send-off. A marshal can't send runners off from a point that has no cutoff.
+- A director can record a send-off at any time in the race, in case runners really left early. If they take a time away, the marshal can record it afresh.
+- A team can have one open query about each time, and none until the race has a time. Queries belong to the team, so a new captain inherits them.
+- A correction that answers a query says in public only "After a captain's query".
+- A team that has times or queries can't be removed. One that drops out stays incomplete.
+- Runners are named by leg number, so adding a point in the middle of the course doesn't move their names.
+- Deleting a race takes its name, typed out, and a final race has to be reopened first.

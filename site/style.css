@@ -114,7 +114,7 @@ td dialog { text-align: start; white-space: normal }
 .unsaved-taps { position: sticky; bottom: 0; z-index: 5; max-height: 40dvh; overflow-y: auto; padding: 0.5rem 1rem; border-top: 2px solid var(--warning); background: var(--warning-soft) }
 
 /* With no signal, Stet's own notice lies over the teams, and mustn't swallow a tap. */
-body:has(.tiles) #notices, body:has(.tiles) #notices :not(button) { pointer-events: none }
+#notices, #notices :not(button) { pointer-events: none }
 #notices button { pointer-events: auto }
 
 .unsaved-taps details { border: 0 }

@@ -98,3 +98,11 @@ test "while a sent-off team's runner is still out, its deficit is shown as unfin
     expect tab.texts(css(".own-time")) == ["2:10:00", "–", "1:01:00"]
   })
 }
+
+test "a team is only said to be behind a leader who has times for the same legs" {
+  play(() => {
+    (relay, _) = run_relay()
+    gaps = relay.director.send(Server.standings.get(relay.id, none)).teams.map(team => team.behind)
+    expect gaps == [some(0), some(450), some(4800), none]
+  })
+}

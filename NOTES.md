@@ -6,6 +6,7 @@ The brief doesn't settle these. Each has the answer that the app gives today.
 - **Does a leg start at the cutoff, or when the runners really left?** When they left. The cutoff only says how early a marshal may send them. If no send-off is recorded, the leg starts at the teammate's arrival.
 - **May a captain query a rival's time?** No, only their own team's arrivals, and any send-off.
 - **May a marshal mend their own slip?** Yes, at their own point, until a director has corrected that time.
+- **Does "Let it stand" put a time out of the marshal's hands?** No. Only a correction does. The captain sees the time that's on record now, and can query it again.
 - **Are results public?** Yes. Anyone with the address sees teams, runners' names and times.
 - **May one person have two jobs,** such as captain and marshal? Yes, since teams often supply the volunteers. The log says who entered each time.
 
@@ -38,6 +39,7 @@ The brief doesn't settle these. Each has the answer that the app gives today.
 - Only a team's captain can raise its query, and only a director can answer it.
 - Nobody but that captain and the directors can read it.
 - An answered query never changes.
+- When a query is answered as corrected, that time is on record as a director's, even if a marshal had already mended it to the same.
 
 ### Races
 - Only a director sets up a race, its course and its teams. A captain changes only their own runners' names.

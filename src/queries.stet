@@ -112,17 +112,35 @@ export mutation answer(
   reply: Message,
 ) {
   var saved = unanswered(db, tx, id)
-  time_now = db.time(id.race_id, saved.slot)
-  seen.check_unchanged(time_now)
-  if verdict is :corrected(time) {
-    is_already_mended = time == time_now and time != saved.time_then
-    if not is_already_mended {
-      times.enter(edit db, tx, id.race_id, saved.slot, time, :correction("After a captain's query"))
-    }
+  seen.check_unchanged(db.time(id.race_id, saved.slot))
+  decided: Verdict = match verdict {
+    :corrected(given) => :corrected(uphold(edit db, tx, id.race_id, saved, given))
+    :stands => :stands
   }
 
-  saved.answer = Answer { verdict, reply, director_id: tx.user_id }
+  saved.answer = Answer { verdict: decided, reply, director_id: tx.user_id }
   db.queries.put(id.key(), Private(id.team_id, saved))
+}
+
+// Puts a time on record in a director's name, and returns it as it's saved. If a marshal has
+// already mended it to that, it's entered again, or they could still change it after the answer.
+fn uphold(edit db: State, tx: Tx, race_id: Str, asked: TimeQuery, given: Moment?) -> Moment? {
+  time = given.map(it => it.round_down(1s))
+  is_mended = time == db.time(race_id, asked.slot) and time != asked.time_then
+  if is_mended and db.times.get(asked.slot.key(race_id))?.latest.source is some(:correction(_)) {
+    return time
+  }
+
+  times.enter(
+    edit db,
+    tx,
+    race_id,
+    asked.slot,
+    time,
+    :correction("After a captain's query"),
+    may_repeat: is_mended,
+  )
+  time
 }
 
 fn unanswered(db: State, tx: Tx, id: QueryId) -> TimeQuery {

@@ -6,6 +6,7 @@ import server/two_worlds
 import ./fixtures { Relay, Teams, arrival, at, run_relay, send_off }
 import ./main { play }
 import ./people { invited }
+import ./review
 import ./standings
 import ./teams
 
@@ -72,6 +73,34 @@ test "an answer has to go by the time that's on record now" {
     relay.director.send(
       Server.queries.answer(id, Seen.of(some(mended)), :corrected(mended), "Done")
     )
+  })
+}
+
+test "a marshal's mend is out of their hands once a director has answered that it's the correction" {
+  play(() => {
+    (relay, teams, cat, id) = queried_relay()
+    (mo, _) = relay.marshal("mo", relay.mill)
+    (slot, mended) = (arrival(relay.mill, teams.otters), at("06:55:00"))
+    mo.send(relay.amending(slot, at("07:12:30"), mended))
+    typed = mended + each(0s, 400ms)
+    relay.director.send(Server.queries.answer(id, Seen.of(some(mended)), :corrected(typed), "Yes"))
+    expect mo.send(relay.amending(slot, mended, each(some(at("07:06:40")), none))) fails e
+      and e.message == "A director has corrected that time, so only a director can change it."
+
+    shown = copy cat.send(Server.queries.list(relay.id))[0]
+    expect shown.answer?.verdict == some(:corrected(mended)) and shown.time_now == mended
+    expect relay.director.send(Server.review.log(relay.id))[..2].map(it => (it.author, it.time))
+      == [("Admin", some(mended)), ("mo", some(mended))]
+  })
+}
+
+test "a director's own reason for a correction outlasts their answer to the query" {
+  play(() => {
+    (relay, teams, _, id) = queried_relay()
+    mended = at("07:02:30")
+    relay.director.send(relay.correcting(arrival(relay.mill, teams.otters), at("07:12:30"), mended))
+    relay.director.send(Server.queries.answer(id, Seen.of(some(mended)), :corrected(mended), "Yes"))
+    expect relay.director.send(Server.review.log(relay.id))[0].correction == "From the paper sheet"
   })
 }
 

@@ -103,6 +103,16 @@ pub fn answers_stand(before: State, after: State) -> Bool {
   })
 }
 
+// With `corrections_stand`, this keeps a marshal from changing a time after the answer has named it.
+pub fn corrected_answers_are_on_record(before: State, after: State) -> Bool {
+  after.queries.all_changes(before.queries, ((race_id, _, _), _, row) => {
+    asked = opened(row) else return true
+    some(:corrected(time)) = asked.answer?.verdict else return true
+    entry = after.times.get(asked.slot.key(race_id))?.latest else return false
+    entry.time == time and entry.source is :correction(_)
+  })
+}
+
 fn opened(row: Private<TimeQuery>?) -> TimeQuery? {
   stored = try row
   stored.read(private_rows.read_as(stored.owner))

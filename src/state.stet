@@ -149,6 +149,12 @@ pub State is saved_state.Stored {
       tx.keeps_rule("an answered query never changes", rules.answers_stand(before, after))
     proved require kept_answers
 
+    kept_verdicts = tx.keeps_rule(
+      "a query is answered as corrected only with that time on record as a director's",
+      rules.corrected_answers_are_on_record(before, after),
+    )
+    proved require kept_verdicts
+
     kept_finality = tx.keeps_rule(
       "while results are final, nothing in the race changes",
       rules.final_races_are_unchanged(before, after),

@@ -164,6 +164,19 @@ test "an answered query never changes" {
   expect not is_allowed("cat", db => db.queries.remove(query_key), answered)
 }
 
+test "a query is answered as corrected only with that time on record as a director's" {
+  (directors, marshals) = (entry("dee", 1h, :correction("Why")), entry("mo", 1h))
+  (on_record, said) = (each(some(directors), some(marshals), none), each(1h, 2h))
+  var before = with_query(query_row("Why?"))
+  if on_record is some(latest) {
+    before.times.insert(("race", "mill", rows.send_off_key), Timing { latest })
+  }
+
+  answered = query_row("Why?", rows.Answer { ..answer, verdict: :corrected(start + said) })
+  expect is_allowed("dee", db => db.queries.put(query_key, answered), before)
+    == (on_record == directors and said == 1h)
+}
+
 // ## Final results
 
 fn set_final(edit db: State, is_final: Bool) {

@@ -32,11 +32,12 @@ The brief doesn't settle these. Each has the answer that the app gives today.
 - A marshal records times only at their own point.
 - Only a director corrects a time, and a marshal can't overwrite the time that they set.
 - A marshal can't send runners off before the point's cutoff.
-- No time is recorded before it has happened.
+- No time is recorded before it has happened, and every time is after its race's start.
 - Every change to a time is kept, with who made it. Only deleting the whole race erases it.
 
 ### Queries
 - Only a team's captain can raise its query, and only a director can answer it.
+- A query is filed under its own team, and is about that team's arrival or a send-off. It says who raised it and who answered it.
 - Nobody but that captain and the directors can read it.
 - An answered query never changes.
 - When a query is answered as corrected, that time is on record as a director's, even if a marshal had already mended it to the same.
@@ -50,7 +51,7 @@ The brief doesn't settle these. Each has the answer that the app gives today.
 ## Other rules that a user would notice
 - Times are kept to the whole second, rounded down. They're shown and typed in the device's time zone.
 - In the hour that repeats when the clocks go back, a typed time is taken as the reading nearer to the one that its form began from.
-- A marshal's clock may be up to five seconds ahead of the server's. A time has to be after the race's start.
+- A marshal's clock may be up to five seconds ahead of the server's.
 - The first time to reach the server stands. A second marshal's tap for the same runner is refused, and stays on their screen until they discard it.
 - A time that makes a leg end before it starts is still saved, since the wrong one may be another point's. The team is incomplete, and the director's review lists it.
 - If a team has no arrival at a point that has a send-off, its next runner is presumed to have left with the group. The team stays incomplete.

@@ -63,6 +63,23 @@ pub fn times_have_happened(before: State, after: State, now: Moment) -> Bool {
   })
 }
 
+// This can be broken by saving a time, or by moving the start.
+pub fn times_follow_the_start(before: State, after: State) -> Bool {
+  after.times.all_changes(before.times, ((race_id, _, _), _, timing) => {
+    time = timing?.latest.time else return true
+    after.races.get(race_id) is some(race) and race.details.starts < time
+  })
+    and after.races.all_changes(before.races, (race_id, old_race, new_race) => {
+      was = old_race?.details.starts else return true
+      starts = new_race?.details.starts else return true
+      starts <= was
+        or after.times.all()
+          .under(race_id)
+          .values()
+          .all(timing => timing.latest.time is not some(time) or starts < time)
+    })
+}
+
 pub fn entries_are_signed(before: State, after: State, user_id: Str, now: Moment) -> Bool {
   after.times.all_changes(before.times, (_, _, timing) => {
     entry = timing?.latest else return true
@@ -97,13 +114,42 @@ pub fn queries_are_in_the_right_hands(
   })
 }
 
+// A query's owner decides who may read it, and its key decides who may raise and withdraw it. The
+// last case is for the prover, which starts from any rows at all. A server won't start on such a
+// row, since it then counts as new.
+pub fn queries_are_their_teams_own(before: State, after: State) -> Bool {
+  after.queries.all_changes(before.queries, ((_, team_id, _), old_row, new_row) => {
+    new_row is none
+      or is_teams_own(new_row, team_id)
+      or (old_row is not none and not is_teams_own(old_row, team_id))
+  })
+}
+
+fn is_teams_own(row: Private<TimeQuery>?, team_id: Str) -> Bool {
+  asked = opened(row) else return false
+  row?.owner == team_id and (asked.slot.subject is not :arrival(id) or id == team_id)
+}
+
+pub fn queries_are_signed(before: State, after: State, user_id: Str, now: Moment) -> Bool {
+  after.queries.all_changes(before.queries, ((race_id, _, _), _, row) => {
+    asked = opened(row) else return true
+    match asked.answer {
+      some(answer) => answer.director_id == user_id
+      none => asked.captain_id == user_id
+        and asked.asked == now
+        and asked.time_then == after.times.get(asked.slot.key(race_id))?.latest.time
+    }
+  })
+}
+
 pub fn answers_stand(before: State, after: State) -> Bool {
   after.queries.all_changes(before.queries, ((race_id, _, _), old_row, _) => {
     opened(old_row)?.answer is none or not after.races.has(race_id)
   })
 }
 
-// With `corrections_stand`, this keeps a marshal from changing a time after the answer has named it.
+// With `corrections_stand`, this keeps a marshal from changing a time after the answer has named
+// it.
 pub fn corrected_answers_are_on_record(before: State, after: State) -> Bool {
   after.queries.all_changes(before.queries, ((race_id, _, _), _, row) => {
     asked = opened(row) else return true

@@ -145,6 +145,12 @@ pub State is saved_state.Stored {
     )
     proved require kept_queries
 
+    kept_askers = tx.keeps_rule(
+      "a query says who raised it, when and against what time, and who answered it",
+      rules.queries_are_signed(before, after, tx.user_id, tx.now),
+    )
+    proved require kept_askers
+
     kept_answers =
       tx.keeps_rule("an answered query never changes", rules.answers_stand(before, after))
     proved require kept_answers
@@ -178,5 +184,17 @@ pub State is saved_state.Stored {
       "nothing is removed from under a row",
       rules.no_rows_are_orphaned(before, after),
     )
+
+    kept_start = checks.keeps_rule(
+      "a time is after its race's start",
+      rules.times_follow_the_start(before, after),
+    )
+    proved require kept_start
+
+    kept_filing = checks.keeps_rule(
+      "a query is filed under its own team, and is about that team's arrival or a send-off",
+      rules.queries_are_their_teams_own(before, after),
+    )
+    proved require kept_filing
   }
 }

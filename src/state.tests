@@ -106,6 +106,16 @@ test "no time is recorded before it has happened" {
   expect not may_enter(mill_arrival, entry("mo", 3h + 6s))
 }
 
+test "a time is after its race's start, whichever of the two is changed" {
+  expect may_enter(mill_arrival, entry("mo", 1s))
+  expect not may_enter(mill_arrival, entry("mo", each(0s, -1h)))
+
+  delay = each(-1h, 1h - 1s, 1h, 2h)
+  moved = Race { details: RaceDetails { name: "Relay", starts: start + delay } }
+  expect is_allowed("dee", db => db.races.put("race", moved), with_time(entry("mo", 1h)))
+    == (delay < 1h)
+}
+
 test "every change to a time is kept, with who made it" {
   (first, second) = (entry("mo", 1h), entry("dee", 2h, :correction("Why")))
   before = with_time(first)
@@ -129,17 +139,21 @@ test "a race that has times keeps its course" {
 const query_key: (Text, Text, Text) = ("race", "otters", "1")
 const answer = rows.Answer { verdict: :stands, reply: "No", director_id: "dee" }
 
+const cats_query = TimeQuery {
+  slot: Slot { point_id: "mill", subject: :send_off },
+  time_then: none,
+  suggested: none,
+  message: "Why?",
+  captain_id: "cat",
+  asked: start + 3h,
+}
+
 fn query_row(message: rows.Message, given: rows.Answer? = none) -> Private<TimeQuery> {
-  slot = Slot { point_id: "mill", subject: :send_off }
-  Private("otters", TimeQuery {
-    slot,
-    time_then: none,
-    suggested: none,
-    message,
-    captain_id: "cat",
-    asked: start,
-    answer: given,
-  })
+  Private("otters", TimeQuery { ..cats_query, message, answer: given })
+}
+
+fn may_raise(asked: TimeQuery, owner: Str = "otters") -> Bool {
+  is_allowed("cat", db => db.queries.put(query_key, Private(owner, asked)))
 }
 
 fn with_query(row: Private<TimeQuery>) -> State {
@@ -156,6 +170,32 @@ test "only a team's captain raises or withdraws its query, and only a director a
     == (user == "dee")
   expect not is_allowed(user, db => db.queries.put(query_key, query_row("Why?", answer)))
   expect not is_allowed(user, db => db.queries.put(query_key, query_row("Sorry", answer)), open)
+}
+
+test "a query is filed under its own team, and is about that team's arrival or a send-off" {
+  expect may_raise(cats_query) and not may_raise(cats_query, owner: "hares")
+  team_id = each("otters", "hares")
+  slot = Slot { point_id: "mill", subject: :arrival(team_id) }
+  expect may_raise(TimeQuery { ..cats_query, slot }) == (team_id == "otters")
+
+  refiled = Private("hares", TimeQuery { ..cats_query, answer })
+  expect not is_allowed(
+    "dee",
+    db => db.queries.put(query_key, refiled),
+    with_query(query_row("Why?")),
+  )
+}
+
+test "a query says who raised it, when and against what time, and who answered it" {
+  expect not may_raise(TimeQuery { ..cats_query, captain_id: "kim" })
+  expect not may_raise(TimeQuery { ..cats_query, asked: start })
+  expect not may_raise(TimeQuery { ..cats_query, time_then: start + 1h })
+  forged = query_row("Why?", rows.Answer { ..answer, director_id: "dot" })
+  expect not is_allowed(
+    "dee",
+    db => db.queries.put(query_key, forged),
+    with_query(query_row("Why?")),
+  )
 }
 
 test "an answered query never changes" {

@@ -62,7 +62,15 @@ export mutation correct(
 // Every time is saved here. It isn't compared with other points' times, since the wrong one may be
 // theirs. A leg that can't be right is left untimed instead, for a director to look at.
 // `may_repeat` lets a director adopt the time that a marshal has already given.
-pub fn enter(edit db: State, tx: Tx, race_id: Str, slot: Slot, given: Moment?, source: Source, may_repeat: Bool = false) {
+pub fn enter(
+  edit db: State,
+  tx: Tx,
+  race_id: Str,
+  slot: Slot,
+  given: Moment?,
+  source: Source,
+  may_repeat: Bool = false,
+) {
   race = access.open_race(db, race_id)
   check_slot(db, race_id, slot)
   key = slot.key(race_id)

@@ -7,6 +7,7 @@ import ./account
 import ./rows { Answer, Slot, TimeQuery }
 import ./shown_time
 import ./state { State }
+import ./time_spec
 import ./times
 
 pub type Message = rows.Message
@@ -80,6 +81,29 @@ export mutation raise(
   suggested: Moment?,
   message: Message,
 ) {
+  claim if succeeds {
+    any id: Text {
+      (old db).queries.row((race_id, team_id, id)) is none
+        and time_spec.saved_query(db, (race_id, team_id, id)) is some(saved)
+        and (saved.slot, saved.suggested, saved.message) == (slot, suggested, message)
+    }
+  }
+
+  // Once the race has a time, a captain's query is never refused, unless one like it is open.
+  claim if (old db).teams.row((race_id, team_id))?.details.captain_id == (old tx).user_id
+      and (slot.subject is :send_off or slot.subject == :arrival(team_id))
+      and time_spec.is_open_slot(old db, race_id, slot)
+      and (old db).times.count_in(:under(race_id)) > 0
+      and (suggested is not some(time)
+        or ((old db).races.row(race_id) is some(race)
+          and race.details.starts < time <= (old tx).now))
+      and (old db).queries.count_by(
+        it => it.open_about,
+        (team_id, slot.point_id, slot.key(race_id).2),
+      ) == 0 {
+    succeeds
+  }
+
   access.check_may_query(db, access.writer(tx), race_id, team_id, slot)
   race = access.open_race(db, race_id)
   times.check_slot(db, race_id, slot)
@@ -111,6 +135,16 @@ export mutation answer(
   verdict: Verdict,
   reply: Message,
 ) {
+  // An answer changes no time but the one that was queried, and that only to what the director
+  // said.
+  claim if succeeds {
+    time_spec.saved_query(old db, id.key())?.slot is some(slot) and match verdict {
+      :corrected(time) => time_spec.is_corrected_to(db, id.race_id, slot, time)
+        and db.times.differs_only_at((old db).times, slot.key(id.race_id))
+      :stands => identical(db.times, (old db).times)
+    }
+  }
+
   var saved = unanswered(db, tx, id)
   seen.check_unchanged(db.time(id.race_id, saved.slot))
   decided: Verdict = match verdict {

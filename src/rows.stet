@@ -46,6 +46,10 @@ pub type Subject = send_off | arrival(team_id: Text)
 pub data Slot { point_id: Text, subject: Subject }
 
 pub fn Slot.key(self, race_id: Str) -> (Text, Text, Text) {
+  // So no two slots share a row, in one race or in two. `times.check_slot` rules out the exception.
+  claim result.0 == race_id
+  claim Slot.from_key(result) == self or @subject == :arrival(send_off_key)
+
   match @subject {
     :send_off => (race_id, @point_id, send_off_key)
     :arrival(team_id) => (race_id, @point_id, team_id)

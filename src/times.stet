@@ -5,6 +5,7 @@ import ./access
 import ./rows { Entry, Source, Timing, clock_slack, send_off_key }
 import ./state { State }
 import ./shown_time
+import ./time_spec
 
 pub type Slot = rows.Slot
 pub type Reason = rows.Reason
@@ -15,7 +16,26 @@ export query server_time(now: Now) -> Moment by anyone { now }
 // A marshal's tap. It brings its own time, so a slow connection costs the runner nothing. Sending
 // the same tap again does no harm.
 export mutation record(edit db: State, edit tx: Tx, race_id: Text, slot: Slot, time: Moment) {
+  spec is_repeat = time_spec.has_had(old db, race_id, slot, time)
+  claim if succeeds and not is_repeat {
+    time_spec.on_record(old db, race_id, slot) is none
+      and time_spec.saves_just(old db, db, old tx, race_id, slot, time, :marshal)
+  } else {
+    identical(db.times, (old db).times)
+  }
+
+  claim if succeeds { time_spec.is_slot(old db, race_id, slot) }
+
+  // A first tap that's within the rules is never refused.
+  claim if time_spec.on_record(old db, race_id, slot) is none
+      and time_spec.is_open_slot(old db, race_id, slot)
+      and time_spec.is_possible(old db, race_id, time, (old tx).now)
+      and time_spec.marshal_may_give(old db, (old tx).user_id, race_id, slot, time) {
+    succeeds
+  }
+
   access.check_may_record(db, access.writer(tx), race_id, slot)
+  check_slot(db, race_id, slot)
   if was_ever_entered(db, race_id, slot, time.round_down(1s)) { return }
   if db.time(race_id, slot) is not none {
     fail calls.invalid("{shown_time.title(db, race_id, slot)} already has a time, which stands.")
@@ -40,6 +60,17 @@ export mutation amend(
   seen: Seen<Moment?>,
   time: Moment?,
 ) {
+  claim if succeeds {
+    time_spec.saves_just(old db, db, old tx, race_id, slot, time, :marshal)
+  }
+
+  claim succeeds
+    == (time_spec.is_open_slot(old db, race_id, slot)
+      and time_spec.is_possible(old db, race_id, time, (old tx).now)
+      and time_spec.marshal_may_give(old db, (old tx).user_id, race_id, slot, time)
+      and seen.value == time_spec.on_record(old db, race_id, slot)
+      and seen.value != time_spec.to_the_second(time))
+
   access.check_may_record(db, access.writer(tx), race_id, slot)
   seen.check_unchanged(db.time(race_id, slot))
   enter(edit db, tx, race_id, slot, time, :marshal)
@@ -55,6 +86,16 @@ export mutation correct(
   time: Moment?,
   reason: Reason,
 ) {
+  claim if succeeds {
+    time_spec.saves_just(old db, db, old tx, race_id, slot, time, :correction(reason))
+  }
+
+  claim succeeds
+    == (time_spec.is_open_slot(old db, race_id, slot)
+      and time_spec.is_possible(old db, race_id, time, (old tx).now)
+      and seen.value == time_spec.on_record(old db, race_id, slot)
+      and seen.value != time_spec.to_the_second(time))
+
   seen.check_unchanged(db.time(race_id, slot))
   enter(edit db, tx, race_id, slot, time, :correction(reason))
 }
@@ -98,7 +139,10 @@ pub fn enter(
 pub fn check_slot(db: State, race_id: Str, slot: Slot) {
   _ = access.point(db, race_id, slot.point_id)
   match slot.subject {
-    :arrival(team_id) => _ = access.team(db, race_id, team_id)
+    :arrival(team_id) => {
+      _ = access.team(db, race_id, team_id)
+      if team_id == send_off_key { panic("a team's id would share the send-off's row") }
+    }
     :send_off => if db.course(race_id).last() == slot.point_id {
       fail calls.invalid("Nobody is sent off from the finish.")
     }

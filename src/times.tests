@@ -40,6 +40,17 @@ test "a time has to be between the start and now" {
   })
 }
 
+test "a tap for a team that isn't in the race is refused, even if its id is the send-off's key" {
+  play(() => {
+    relay = new_relay()
+    (mo, _) = relay.marshal("mo", relay.mill)
+    mo.send(Server.times.record(relay.id, send_off(relay.mill), at("07:00:00")))
+    slot = arrival(relay.mill, each("nobody", send_off_key))
+    expect mo.send(Server.times.record(relay.id, slot, at("07:00:00"))) fails e
+      and e.kind is :not_found
+  })
+}
+
 test "runners are sent off from the cutoff on, once, and never from the finish" {
   play(() => {
     relay = new_relay()

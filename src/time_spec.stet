@@ -1,0 +1,84 @@
+// What the claims on saving a time, and on querying one, mean. This reads the rows directly, and
+// shares no code with times.stet or queries.stet.
+import server/backend { Tx }
+import server/private_rows
+import ./rows { Entry, Slot, Source, TimeQuery, Timing, clock_slack, send_off_key }
+import ./state { State }
+
+pub spec fn timing(db: State, race_id: Str, slot: Slot) -> Timing? {
+  db.times.row(slot.key(race_id))
+}
+
+pub spec fn on_record(db: State, race_id: Str, slot: Slot) -> Moment? {
+  timing(db, race_id, slot)?.latest.time
+}
+
+pub spec fn to_the_second(time: Moment?) -> Moment? { time.map(it => it.round_down(1s)) }
+
+// The slot has this time, in the caller's name, and no other time in any race has changed.
+pub spec fn saves_just(
+  before: State,
+  after: State,
+  tx: Tx,
+  race_id: Str,
+  slot: Slot,
+  time: Moment?,
+  source: Source,
+) -> Bool {
+  timing(after, race_id, slot)?.latest
+      == some(Entry { time: to_the_second(time), source, author_id: tx.user_id, entered: tx.now })
+    and after.times.differs_only_at(before.times, slot.key(race_id))
+}
+
+// The race has this point and this team. Nobody is sent off from the finish.
+pub spec fn is_slot(db: State, race_id: Str, slot: Slot) -> Bool {
+  db.points.row((race_id, slot.point_id)) is not none and match slot.subject {
+    :arrival(team_id) => team_id != send_off_key and db.teams.row((race_id, team_id)) is not none
+    :send_off => db.course(race_id).last() != slot.point_id
+  }
+}
+
+pub spec fn is_open_slot(db: State, race_id: Str, slot: Slot) -> Bool {
+  db.races.row(race_id)?.is_final == false and is_slot(db, race_id, slot)
+}
+
+// The time is between the race's start and now. Taking a time away is always possible.
+pub spec fn is_possible(db: State, race_id: Str, given: Moment?, now: Moment) -> Bool {
+  time = to_the_second(given) else return true
+  db.races.row(race_id) is some(race) and race.details.starts < time <= now + clock_slack
+}
+
+// They marshal this point, no director has set the time, and a send-off isn't before the cutoff.
+pub spec fn marshal_may_give(
+  db: State,
+  user_id: Str,
+  race_id: Str,
+  slot: Slot,
+  given: Moment?,
+) -> Bool {
+  point = db.points.row((race_id, slot.point_id)) else return false
+  point.marshal_ids.has(user_id)
+    and (on_record(db, race_id, slot) is none
+      or timing(db, race_id, slot)?.latest.source == :marshal)
+    and (slot.subject is :arrival(_)
+      or to_the_second(given) is not some(time)
+      or (point.details.cutoff is some(cutoff) and cutoff <= time))
+}
+
+// The slot has had this time, now or earlier.
+pub spec fn has_had(db: State, race_id: Str, slot: Slot, given: Moment) -> Bool {
+  saved = timing(db, race_id, slot) else return false
+  saved.latest.time == to_the_second(given)
+    or any entry in saved.earlier { entry.time == to_the_second(given) }
+}
+
+pub spec fn is_corrected_to(db: State, race_id: Str, slot: Slot, given: Moment?) -> Bool {
+  timing(db, race_id, slot)?.latest is some(entry)
+    and entry.time == to_the_second(given)
+    and entry.source is :correction(_)
+}
+
+pub spec fn saved_query(db: State, key: (Text, Text, Text)) -> TimeQuery? {
+  stored = try db.queries.row(key)
+  stored.read(private_rows.read_as(stored.owner))
+}

@@ -20,7 +20,7 @@ fn download(_: Anyone, request: http.Request, race_id: Text) -> http.Response {
   })
 }
 
-fn write(db: State, race_id: Str) -> csv.Writer {
+pub fn write(db: State, race_id: Str) -> csv.Writer {
   sheet = Timesheet(db, race_id)
   var writer = csv.Writer.for_people(',', [:general, :general, :words])
   var headings: List<Text> = ["Place", "Bib", "Team", "True time", "Hidden deficit"]

@@ -1,0 +1,260 @@
+// Generated races, scored by a slow and plain model that's written from NOTES.md and calls none of
+// the server's code. Times are a few seconds apart, so that ties and impossible legs are common.
+import csv
+import random
+import ./desk
+import ./results_sheet
+import ./rows { Entry, Lineup, Point, PointDetails, Race, RaceDetails, Team, TeamDetails, Timing }
+import ./splits
+import ./standings { RoadStanding, Standing }
+import ./state { State }
+
+// Teams are in order of bib, and points in the order that they're run. Times are on the race's
+// clock.
+pub data Model { send_offs: List<Int?>, arrivals: List<List<Int?>> }
+
+fn Model.began(self, team: Size, leg: Size) -> Int? {
+  if leg == 0 { return 0 }
+  [@arrivals[team][leg - 1], @send_offs[leg - 1]].filter_map(it => it).min()
+}
+
+fn Model.leg_time(self, team: Size, leg: Size) -> Int? {
+  time = (try @arrivals[team][leg]) - (try @began(team, leg))
+  if time > 0 { time } else { none }
+}
+
+fn Model.lateness(self, team: Size, leg: Size) -> Int {
+  match (@arrivals[team][leg], @send_offs[leg]) {
+    (some(arrival), some(send_off)) if arrival > send_off => arrival - send_off
+    else => 0
+  }
+}
+
+// How many of the first `legs` have times, up to the first that doesn't, and their total.
+fn Model.timed(self, team: Size, legs: Size) -> (Size, Int) {
+  var total = 0
+  for leg in 0..legs { total += @leg_time(team, leg) else return (leg, total) }
+  (legs, total)
+}
+
+fn Model.furthest(self, team: Size, legs: Size) -> (Size, Int)? {
+  for leg in reverse 0..legs {
+    if @arrivals[team][leg] is some(time) { return (leg, time) }
+  }
+
+  none
+}
+
+// The first team to be listed is the earliest by bib of those that nobody beats.
+pub fn Model.standings(self, legs: Size, team_ids: [Text]) -> List<Standing> {
+  teams = List.filled_by(@arrivals.size, team => team)
+  places = teams.map(team => {
+    (own_legs, own_total) = @timed(team, legs)
+    1 + teams.count(rival => {
+      (rival_legs, rival_total) = @timed(rival, legs)
+      rival_legs > own_legs or (rival_legs == own_legs and rival_total < own_total)
+    })
+  })
+
+  order = teams.sorted_by(team => (places[team], team))
+  order.map(team => {
+    ((legs_timed, total), (leaders_legs, leaders_total)) =
+      (@timed(team, legs), @timed(order[0], legs))
+    handoffs = List.filled_by(max(0, legs - 1), leg => leg)
+    Standing {
+      id: team_ids[team],
+      bib: team + 1,
+      name: "Team {team}",
+      place: if legs_timed > 0 { places[team] } else { none },
+      status: @status(team, legs),
+      legs_timed,
+      total,
+      behind: if 0 < legs_timed and legs_timed == leaders_legs {
+        total - leaders_total
+      } else {
+        none
+      },
+      deficit: handoffs.sum(leg => @lateness(team, leg)),
+      is_deficit_growing: handoffs.any(
+        leg => @send_offs[leg] is not none and @arrivals[team][leg] is none
+      ),
+      road: @furthest(team, legs).map(((leg, elapsed)) => RoadStanding {
+        place: 1 + teams.count(rival => {
+          @furthest(rival, legs) is some((theirs, time))
+            and (theirs > leg or (theirs == leg and time < elapsed))
+        }),
+        point: "Point {leg}",
+        elapsed,
+      }),
+    }
+  })
+}
+
+fn Model.status(self, team: Size, legs: Size) -> standings.Status {
+  if legs == 0 { return :no_time("the finish") }
+  leg = @timed(team, legs).0
+  if leg == legs { return :complete }
+  if @arrivals[team][leg] is none { :no_time("Point {leg}") } else { :conflict("Point {leg}") }
+}
+
+// The spreadsheet's rows, below its headings. Every time here is under an hour.
+pub fn Model.sheet(self, team_ids: [Text]) -> List<List<Text>> {
+  @standings(@send_offs.size, team_ids).map(it => {
+    var row: List<Text> = if it.status is :complete {
+      ["{it.place else 0}", "{it.bib}", it.name, clock(it.total), clock(it.deficit)]
+    } else {
+      ["Incomplete", "{it.bib}", it.name, "", ""]
+    }
+
+    for leg in 0..@send_offs.size {
+      row.extend(["Runner {it.bib - 1} {leg}", @leg_time(it.bib - 1, leg).map(clock) else ""])
+    }
+
+    row
+  })
+}
+
+fn clock(seconds: Int) -> Text {
+  "0:{(seconds / 60).zero_pad(2)}:{(seconds % 60).zero_pad(2)}"
+}
+
+// ## Saving a race
+
+// Most legs follow the one before. A few have no time, or one that can't be right.
+fn drawn_model(edit rng: random.Rng) -> Model {
+  (legs, teams) = (rng.below(5), rng.below(7))
+  var model = Model { send_offs: [], arrivals: List.filled(teams, List<Int?>()) }
+  for leg in 0..legs {
+    model.send_offs.push(if rng.below(3) == 0 { none } else { leg * 3 + 1 + rng.below(4) })
+    for team in 0..teams {
+      began = model.began(team, leg) else leg * 3
+      model.arrivals[team].push(match rng.below(10) {
+        0 => none
+        1 => 1 + rng.below(began + 1)
+        else => began + 1 + rng.below(5)
+      })
+    }
+  }
+
+  model
+}
+
+// Ids are in neither the order of the course nor that of the bibs.
+fn shuffled_ids(edit rng: random.Rng, kind: Str, count: Size) -> List<Text> {
+  var ids = List.filled_by(count, index => Text("{kind}-{index}"))
+  rng.shuffle(edit ids)
+  ids
+}
+
+data Saved { model: Model, point_ids: List<Text>, team_ids: List<Text> }
+
+fn save_drawn_race(edit db: State, edit rng: random.Rng, race_id: Str) -> Saved {
+  model = drawn_model(edit rng)
+  point_ids = shuffled_ids(edit rng, "point", model.send_offs.size)
+  team_ids = shuffled_ids(edit rng, "team", model.arrivals.size)
+  second = Moment.from_seconds(rng.below(2_000) - 1_000)
+  db.races.insert(race_id, Race {
+    details: RaceDetails { name: "Relay", starts: second + rng.below(2) * 700ms },
+  })
+
+  for team, id in team_ids {
+    details = TeamDetails { bib: team + 1, name: "Team {team}" }
+    lineup = Lineup { runners: List.filled_by(point_ids.size, leg => "Runner {team} {leg}") }
+    db.teams.insert((race_id, id), Team { details, lineup })
+  }
+
+  for leg, id in point_ids {
+    details = PointDetails { name: "Point {leg}", distance: rows.Hundredths.units(leg * 450 + 900) }
+    db.points.insert((race_id, id), Point { details })
+    save_time(edit db, edit rng, (race_id, id, rows.send_off_key), second, model.send_offs[leg])
+    for team, team_id in team_ids {
+      save_time(edit db, edit rng, (race_id, id, team_id), second, model.arrivals[team][leg])
+    }
+  }
+
+  Saved { model, point_ids, team_ids }
+}
+
+// Half of the times replace an earlier one, which must count for nothing.
+fn save_time(
+  edit db: State,
+  edit rng: random.Rng,
+  key: (Text, Text, Text),
+  start: Moment,
+  elapsed: Int?,
+) {
+  latest = Entry {
+    time: elapsed.map(it => start + it * 1s),
+    source: :marshal,
+    author_id: "mo",
+    entered: start + 1h,
+  }
+
+  if rng.below(2) == 0 {
+    db.times.insert(key, Timing { latest, earlier: [Entry { ..latest, time: start + 99s }] })
+  } else if elapsed is not none {
+    db.times.insert(key, Timing { latest })
+  }
+}
+
+// The other races use the same ids for their points and teams.
+fn one_of_three_races(seed: u32) -> (State, Saved) {
+  var db = State {}, rng = random.new(seed)
+  _ = save_drawn_race(edit db, edit rng, "rac")
+  _ = save_drawn_race(edit db, edit rng, "race-2")
+  saved = save_drawn_race(edit db, edit rng, "race")
+  (db, saved)
+}
+
+// ## Comparing
+
+test "the standings agree with the model, overall and after each leg" (seed: u32) {
+  (db, Saved { model, point_ids, team_ids }) = one_of_three_races(seed)
+  expect standings.get(db, "race", none).teams == model.standings(point_ids.size, team_ids)
+  for through in -1..=point_ids.size + 1 {
+    legs = min(max(through, 1), point_ids.size)
+    shown = standings.get(db, "race", through)
+    expect shown.legs == legs and shown.teams == model.standings(legs, team_ids)
+    expect shown.progress.map(it => it.arrived) == List.filled_by(
+      point_ids.size,
+      leg => model.arrivals.count(times => times[leg] is not none),
+    )
+  }
+}
+
+test "each team's legs, and each point's deficits, agree with the model" (seed: u32) {
+  (db, Saved { model, point_ids, team_ids }) = one_of_three_races(seed)
+  for team, team_id in team_ids {
+    shown = splits.get(none, db, "race", team_id)
+    expect shown.standing
+      == model.standings(point_ids.size, team_ids).first_where(it => it.id == team_id)
+    expect shown.splits.size == point_ids.size
+    for leg, split in shown.splits {
+      expect (split.leg, split.runner, split.to) == (leg + 1, "Runner {team} {leg}", "Point {leg}")
+      expect (split.began, split.ended, split.time)
+        == (model.began(team, leg), model.arrivals[team][leg], model.leg_time(team, leg))
+      is_finish = leg + 1 == point_ids.size
+      expect split.deficit == if is_finish { 0 } else { model.lateness(team, leg) }
+      if not is_finish {
+        expect desk.get(none, db, "race", point_ids[leg]).teams[team].deficit == split.deficit
+      }
+
+      expect split.start == model.start(team, leg)
+    }
+  }
+}
+
+fn Model.start(self, team: Size, leg: Size) -> splits.Start {
+  if leg == 0 { return :race_start }
+  match (@arrivals[team][leg - 1], @began(team, leg)) {
+    (_, none) => :not_known
+    (none, _) => :presumed_send_off
+    (arrival, began) => if arrival == began { :teammate } else { :send_off }
+  }
+}
+
+test "the spreadsheet agrees with the model" (seed: u32) {
+  (db, saved) = one_of_three_races(seed)
+  var writer = results_sheet.write(db, "race")
+  expect csv.rows(writer.take_text(), ',')[1..] == saved.model.sheet(saved.team_ids)
+}

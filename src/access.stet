@@ -3,6 +3,7 @@
 import calls
 import server/backend { Tx, User }
 import server/private_rows { Private }
+import ./results_spec
 import ./roles { Role }
 import ./rows { Point, Race, Slot, Team, TimeQuery }
 import ./state { State }
@@ -51,8 +52,31 @@ pub fn team(db: State, race_id: Str, id: Str) -> Team {
 
 // A race's teams and their ids, in order of bib.
 pub fn teams(db: State, race_id: Str) -> List<(Text, Team)> {
-  entered = db.teams.all().under(race_id).map(row => (row.key().1, row.value()))
-  entered.sorted_by(((_, it)) => it.details.bib)
+  claim results_spec.is_field(db, race_id, result.map(it => it.0))
+  claim every (id, it) in result { db.teams.row((race_id, id)) == some(it) }
+
+  saved = db.teams.all().under(race_id).to_list()
+  prove every (key, it) in saved { key.0 == race_id and db.teams.row(key) == some(it) }
+  prove saved.all_distinct(row => row.0)
+  entered = saved.map(((key, it)) => (key.1, it))
+  prove every (id, it) in entered { db.teams.row((race_id, id)) == some(it) }
+  prove entered.all_distinct(it => it.0)
+  prove every id: Text {
+    if db.teams.row((race_id, id)) is not none {
+      any it in entered { it.0 == id }
+    }
+  }
+
+  by_bib = entered.sorted_by(((_, it)) => it.details.bib)
+  prove every (id, it) in by_bib { db.teams.row((race_id, id)) == some(it) }
+  prove by_bib.all_distinct(it => it.0)
+  prove every id: Text {
+    if db.teams.row((race_id, id)) is not none {
+      any it in by_bib { it.0 == id }
+    }
+  }
+
+  by_bib
 }
 
 // ## What a marshal may do

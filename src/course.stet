@@ -2,6 +2,7 @@
 import calls { Edit, Seen }
 import server/backend { Staff, Tx }
 import ./access
+import ./results_spec
 import ./rows { Point }
 import ./state { State }
 
@@ -11,6 +12,13 @@ pub type PointDetails = rows.PointDetails
 pub data CoursePoint { key id: Text, leg: Size, is_finish: Bool, details: PointDetails }
 
 pub fn points_of(db: State, race_id: Str) -> List<CoursePoint> {
+  claim succeeds and results_spec.is_course(db, race_id, result.map(it => it.id))
+  claim succeeds and every index, it in result {
+    it.leg == index + 1
+      and it.is_finish == (index + 1 == result.size)
+      and db.points.row((race_id, it.id))?.details == it.details
+  }
+
   ids = db.course(race_id)
   var points = List<CoursePoint>()
   for index, id in ids {

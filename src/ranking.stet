@@ -4,12 +4,12 @@ import ./scoring { Handoff, Score, Seconds }
 // The furthest point that one of a team's runners has reached, counting from 1, and when.
 pub data Position { point: Size, at: Seconds }
 
-pub data Entrant { id: Text, score: Score, position: Position? }
+pub data Entrant { id: Text, handoffs: List<Handoff>, score: Score, position: Position? }
 
 pub fn Entrant.new(id: Str, handoffs: [Handoff]) -> Entrant {
   claim result.id == id and result.score == scoring.score(handoffs)
 
-  Entrant { id, score: scoring.score(handoffs), position: position_of(handoffs) }
+  Entrant { id, handoffs, score: scoring.score(handoffs), position: position_of(handoffs) }
 }
 
 fn position_of(handoffs: [Handoff]) -> Position? {
@@ -23,6 +23,13 @@ fn true_order(score: Score) -> (Bool, Int, Seconds) {
   (not score.is_complete, if score.is_complete { 0 } else { -score.legs_timed }, score.total)
 }
 
+// The same order, for the claims.
+pub spec fn is_ahead(one: Score, other: Score) -> Bool {
+  if one.is_complete != other.is_complete { return one.is_complete }
+  if one.is_complete or one.legs_timed == other.legs_timed { return one.total < other.total }
+  one.legs_timed > other.legs_timed
+}
+
 // Teams that tie share a place, and the next place is skipped.
 pub fn place(entrants: [Entrant], score: Score) -> Int {
   claim if score.is_complete {
@@ -30,6 +37,8 @@ pub fn place(entrants: [Entrant], score: Score) -> Int {
   } else {
     result > entrants.count(it => it.score.is_complete)
   }
+
+  claim result == 1 + entrants.count(it => is_ahead(it.score, score))
 
   1 + entrants.count(other => true_order(other.score) < true_order(score))
 }
@@ -57,6 +66,10 @@ pub fn in_true_order(entrants: [Entrant]) -> List<Entrant> {
           and result[earlier].score.total <= result[later].score.total
       }
     }
+  }
+
+  claim every later in 0..result.size {
+    every earlier in 0..later { not is_ahead(result[later].score, result[earlier].score) }
   }
 
   entrants.sorted_by(entrant => true_order(entrant.score))

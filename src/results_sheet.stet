@@ -35,6 +35,8 @@ pub fn write(db: State, race_id: Str) -> csv.Writer {
 
 // An incomplete team gets no place and no total, so that sorting the sheet can't promote it.
 fn cells(db: State, sheet: Timesheet, team: Standing) -> List<Text> {
+  proved require sheet.is_from(db)
+
   var row: List<Text> = if team.status is :complete and team.place is some(place) {
     ["{place}", "{team.bib}", team.name, stopwatch.full(team.total), stopwatch.full(team.deficit)]
   } else {

@@ -3,6 +3,7 @@ import fields
 import ./access
 import ./course { CoursePoint }
 import ./ranking { Entrant }
+import ./results_spec
 import ./rows { Slot }
 import ./scoring { Handoff }
 import ./state { State }
@@ -38,6 +39,14 @@ pub data Standings { legs: Size, teams: List<Standing>, progress: List<PointProg
 
 // With `through`, it's the standings as if the race had ended after that many legs.
 export query get(db: State, race_id: Text, through: Int?) -> Standings by anyone {
+  claim succeeds == (db.races.row(race_id) is not none)
+  claim if succeeds {
+    course = result.progress.map(it => it.point.id)
+    results_spec.is_course(db, race_id, course)
+      and result.legs == min(course.size, max(1, through else course.size))
+      and results_spec.are_standings(db, race_id, course[..result.legs], result.teams)
+  }
+
   var sheet = Timesheet(db, race_id)
   team_ids = access.teams(db, race_id).map(((id, _)) => id)
   progress = sheet.points.map(point => progress_at(db, race_id, point, team_ids))
@@ -46,23 +55,90 @@ export query get(db: State, race_id: Text, through: Int?) -> Standings by anyone
 }
 
 pub fn rank_teams(db: State, sheet: Timesheet) -> List<Standing> {
-  teams = Map.of(access.teams(db, sheet.race_id), entry => entry)
-  handoffs = Map.of(teams.keys(), id => (id, sheet.handoffs(db, id)))
-  entrants = ranking.in_true_order(handoffs.map((id, times) => Entrant(id, times)))
-  entrants.map(entrant => {
-    team = teams.get(entrant.id) else panic("each entrant is a team")
-    times = handoffs.get(entrant.id) else panic("each team has handoffs")
-    standing(entrant, entrants, team.details, times, sheet.points)
-  })
+  proved require sheet.is_from(db)
+  claim results_spec.are_standings(db, sheet.race_id, sheet.course(), result)
+
+  entrants = ranking.in_true_order(entrants_of(db, sheet))
+  prove every it in entrants { is_entrant(db, sheet, it) }
+  prove entrants.all_distinct(it => it.id)
+  prove every id: Text {
+    if db.teams.row((sheet.race_id, id)) is not none {
+      any it in entrants { it.id == id }
+    }
+  }
+
+  prove every it in entrants {
+    it.score.legs_timed <= sheet.points.size
+      and it.score.is_complete
+        == (0 < sheet.points.size and it.score.legs_timed == sheet.points.size)
+  }
+
+  lines = entrants.map(entrant => standing(db, sheet, entrant, entrants))
+  prove lines.size == entrants.size
+  prove every i, line in lines {
+    line.id == entrants[i].id
+      and line.legs_timed == entrants[i].score.legs_timed
+      and line.total == entrants[i].score.total
+  }
+
+  prove every i, line in lines {
+    every j, other in lines {
+      results_spec.beats(other, line) == ranking.is_ahead(entrants[j].score, entrants[i].score)
+    }
+  }
+
+  prove every i, line in lines {
+    lines.count(it => results_spec.beats(it, line))
+      == entrants.count(it => ranking.is_ahead(it.score, entrants[i].score))
+  }
+
+  lines
 }
 
-fn standing(
-  entrant: Entrant,
-  entrants: [Entrant],
-  team: rows.TeamDetails,
-  handoffs: [Handoff],
-  points: [CoursePoint],
-) -> Standing {
+// The entrant is a team in this race, scored from its own saved times.
+spec fn is_entrant(db: State, sheet: Timesheet, entrant: Entrant) -> Bool {
+  db.teams.row((sheet.race_id, entrant.id)) is not none
+    and results_spec.is_score(db, sheet.race_id, sheet.course(), entrant.id, entrant.score)
+}
+
+fn entrants_of(db: State, sheet: Timesheet) -> List<Entrant> {
+  proved require sheet.is_from(db)
+  claim results_spec.is_field(db, sheet.race_id, result.map(it => it.id))
+  claim every it in result { is_entrant(db, sheet, it) }
+
+  access.teams(db, sheet.race_id).map(((id, _)) => scored(db, sheet, id))
+}
+
+fn scored(db: State, sheet: Timesheet, team_id: Str) -> Entrant {
+  proved require sheet.is_from(db)
+  claim result.id == team_id
+  claim results_spec.is_score(db, sheet.race_id, sheet.course(), team_id, result.score)
+
+  handoffs = sheet.handoffs(db, team_id)
+  proof sheet.scorer_agrees(db, team_id, handoffs)
+  entrant = Entrant(team_id, handoffs)
+  prove entrant.score.total == range_list(0, entrant.score.legs_timed)
+    .sum(leg => results_spec.leg_time(db, sheet.race_id, sheet.course(), team_id, leg) else 0)
+  prove entrant.score.deficit == sheet.course()[..max(0, handoffs.size - 1)]
+    .sum(id => results_spec.lateness(db, sheet.race_id, id, team_id))
+  entrant
+}
+
+fn standing(db: State, sheet: Timesheet, entrant: Entrant, entrants: [Entrant]) -> Standing {
+  proved require is_entrant(db, sheet, entrant)
+  claim results_spec.is_standing(db, sheet.race_id, sheet.course(), result)
+  claim result.id == entrant.id
+    and result.legs_timed == entrant.score.legs_timed
+    and result.total == entrant.score.total
+  claim result.place
+    == if result.legs_timed == 0 {
+      none
+    } else {
+      some(1 + entrants.count(it => ranking.is_ahead(it.score, entrant.score)))
+    }
+
+  team = db.teams.get((sheet.race_id, entrant.id))?.details else panic("each entrant is a team")
+  (handoffs, points) = (entrant.handoffs, sheet.points)
   (score, best) = (entrant.score, entrants[0].score)
   has_time = score.legs_timed > 0
   Standing {

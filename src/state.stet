@@ -4,6 +4,7 @@ import server/members
 import server/private_rows { Private }
 import server/saved_state
 import server/store
+import ./results_spec
 import ./roles { Role }
 import ./rows { Point, Race, Slot, Team, TimeQuery, Timing, UserName }
 import ./rules
@@ -46,8 +47,33 @@ pub State is store.Tables
 
 // The ids of a race's points, from the first handoff to the finish.
 pub fn State.course(self, race_id: Str) -> List<Text> {
-  points = @points.all().under(race_id).map(row => (row.value().details.distance, row.key().1))
-  points.sorted().map(((_, id)) => id)
+  claim results_spec.is_course(self, race_id, result)
+
+  saved = @points.all().under(race_id).to_list()
+  prove every (key, it) in saved { key.0 == race_id and @points.row(key) == some(it) }
+  prove saved.all_distinct(row => row.0)
+  points = saved.map(((key, it)) => (it.details.distance, key.1))
+  prove every (distance, id) in points { @points.row((race_id, id))?.details.distance == distance }
+  prove points.all_distinct(it => it.1)
+  prove every id: Text {
+    if @points.row((race_id, id)) is not none {
+      any it in points { it.1 == id }
+    }
+  }
+
+  in_order = points.sorted()
+  prove every (distance, id) in in_order {
+    @points.row((race_id, id))?.details.distance == distance
+  }
+
+  prove in_order.all_distinct(it => it.1)
+  prove every id: Text {
+    if @points.row((race_id, id)) is not none {
+      any it in in_order { it.1 == id }
+    }
+  }
+
+  in_order.map(((_, id)) => id)
 }
 
 pub fn State.time(self, race_id: Str, slot: Slot) -> Moment? {

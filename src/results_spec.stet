@@ -1,0 +1,120 @@
+// The brief's scoring rules, said of the saved rows. The claims on the standings, a team's legs and
+// the spreadsheet use these, which call none of the code that they judge. Legs count from 0.
+import ./rows { send_off_key }
+import ./scoring { Score }
+import ./standings { Standing }
+import ./state { State }
+
+// The race's points, each of them once, from the nearest to the furthest.
+pub spec fn is_course(db: State, race_id: Str, ids: [Text]) -> Bool {
+  (every id: Text { ids.has(id) == (db.points.row((race_id, id)) is not none) })
+    and every later in 0..ids.size {
+      every earlier in 0..later {
+        ids[earlier] != ids[later]
+          and db.points.row((race_id, ids[earlier])) is some(near)
+          and db.points.row((race_id, ids[later])) is some(far)
+          and near.details.distance <= far.details.distance
+      }
+    }
+}
+
+// The race's teams, each of them once.
+pub spec fn is_field(db: State, race_id: Str, ids: [Text]) -> Bool {
+  (every id: Text { ids.has(id) == (db.teams.row((race_id, id)) is not none) })
+    and ids.all_distinct(id => id)
+}
+
+// The latest time that's saved for a team or a send-off, in seconds from the race's start.
+pub spec fn recorded(db: State, race_id: Str, point_id: Str, subject: Str) -> Int? {
+  time = try db.times.row((race_id, point_id, subject))?.latest.time
+  time.seconds() - (try db.races.row(race_id)).details.starts.seconds()
+}
+
+// ## One team's race, over the points in `course`
+
+// The first leg starts with the race. Any other starts at the teammate's arrival or the send-off,
+// whichever came first.
+pub spec fn leg_start(db: State, race_id: Str, course: [Text], team_id: Str, leg: Int) -> Int? {
+  if leg == 0 { return 0 }
+  send_off = recorded(db, race_id, course[leg - 1], send_off_key)
+  teammate = recorded(db, race_id, course[leg - 1], team_id) else return send_off
+  min(teammate, send_off else teammate)
+}
+
+pub spec fn leg_time(db: State, race_id: Str, course: [Text], team_id: Str, leg: Int) -> Int? {
+  start = try leg_start(db, race_id, course, team_id, leg)
+  end = try recorded(db, race_id, course[leg], team_id)
+  if end > start { end - start } else { none }
+}
+
+// How long after a point's send-off the team's runner arrived there.
+pub spec fn lateness(db: State, race_id: Str, point_id: Str, team_id: Str) -> Int {
+  arrived = recorded(db, race_id, point_id, team_id) else return 0
+  max(0, arrived - (recorded(db, race_id, point_id, send_off_key) else arrived))
+}
+
+// A team's time is its legs added up, as far as the first that has no time. It's complete if they
+// all have one.
+pub spec fn is_score(db: State, race_id: Str, course: [Text], team_id: Str, it: Score) -> Bool {
+  it.legs_timed <= course.size
+    and (every leg in 0..it.legs_timed { leg_time(db, race_id, course, team_id, leg) is not none })
+    and (it.legs_timed == course.size
+      or leg_time(db, race_id, course, team_id, it.legs_timed) is none)
+    and it.is_complete == (0 < course.size and it.legs_timed == course.size)
+    and it.total
+      == range_list(0, it.legs_timed).sum(leg => leg_time(db, race_id, course, team_id, leg) else 0)
+    and it.deficit
+      == course[..max(0, course.size - 1)].sum(id => lateness(db, race_id, id, team_id))
+}
+
+// The line has its own team's bib, name and score.
+pub spec fn is_standing(db: State, race_id: Str, course: [Text], line: Standing) -> Bool {
+  db.teams.row((race_id, line.id)) is some(team)
+    and (line.bib, line.name) == (team.details.bib, team.details.name)
+    and is_score(db, race_id, course, line.id, Score {
+      is_complete: line.status is :complete,
+      legs_timed: line.legs_timed,
+      total: line.total,
+      deficit: line.deficit,
+    })
+}
+
+// ## The whole field
+
+// A complete team has times for every leg, so it beats any that's incomplete.
+pub spec fn beats(one: Standing, other: Standing) -> Bool {
+  one.legs_timed > other.legs_timed
+    or (one.legs_timed == other.legs_timed and one.total < other.total)
+}
+
+// Each team has one line. Nobody is listed above a team that beats them, and ties share a place.
+pub spec fn are_standings(db: State, race_id: Str, course: [Text], lines: [Standing]) -> Bool {
+  is_field(db, race_id, lines.map(it => it.id))
+    and (every line in lines { is_standing(db, race_id, course, line) })
+    and (every later in 0..lines.size {
+      every earlier in 0..later { not beats(lines[later], lines[earlier]) }
+    })
+    and every line in lines {
+      line.place
+        == if line.legs_timed == 0 { none } else { some(1 + lines.count(it => beats(it, line))) }
+    }
+}
+
+// The harm, from a runner's side: a team that's missing a time never beats one that's complete.
+pub proof fn a_missing_time_never_wins(
+  db: State,
+  race_id: Str,
+  course: [Text],
+  lines: [Standing],
+  missing: Size,
+  complete: Size,
+  leg: Size,
+) {
+  require are_standings(db, race_id, course, lines)
+  require missing < lines.size and complete < lines.size and leg < course.size
+  require recorded(db, race_id, course[leg], lines[missing].id) is none
+  require lines[complete].status is :complete
+  claim lines[missing].status is not :complete and complete < missing
+  claim lines[complete].place is some(better)
+    and (lines[missing].place is not some(worse) or better < worse)
+}

@@ -13,6 +13,7 @@ pub data CoursePoint { key id: Text, leg: Size, is_finish: Bool, details: PointD
 
 pub fn points_of(db: State, race_id: Str) -> List<CoursePoint> {
   claim succeeds and results_spec.is_course(db, race_id, result.map(it => it.id))
+  claim succeeds and result.map(it => it.id) == db.course(race_id)
   claim succeeds and every index, it in result {
     it.leg == index + 1
       and it.is_finish == (index + 1 == result.size)

@@ -5,6 +5,7 @@ import server/http { Anyone }
 import server/sheets
 import server/verbs { Verbs }
 import ../share/stopwatch
+import ./results_spec
 import ./scoring
 import ./standings { Standing }
 import ./state { State, database }
@@ -29,13 +30,41 @@ pub fn write(db: State, race_id: Str) -> csv.Writer {
   }
 
   writer.write_row(headings)
-  for team in standings.rank_teams(db, sheet) { writer.write_row(cells(db, sheet, team)) }
+  for row in team_rows(db, race_id) { writer.write_row(row) }
   writer
+}
+
+fn team_rows(db: State, race_id: Str) -> List<List<Text>> {
+  claim if succeeds {
+    any lines: List<Standing> {
+      results_spec.are_standings(db, race_id, db.course(race_id), lines)
+        and result.size == lines.size
+        and every index, line in lines {
+          results_spec.is_sheet_row(db, race_id, db.course(race_id), line, result[index])
+        }
+    }
+  }
+
+  sheet = Timesheet(db, race_id)
+  ranked = standings.rank_teams(db, sheet)
+  prove results_spec.are_standings(db, race_id, db.course(race_id), ranked)
+  written = ranked.map(team => cells(db, sheet, team))
+  prove every index, line in ranked {
+    results_spec.is_sheet_row(db, race_id, db.course(race_id), line, written[index])
+  }
+
+  written
 }
 
 // An incomplete team gets no place and no total, so that sorting the sheet can't promote it.
 fn cells(db: State, sheet: Timesheet, team: Standing) -> List<Text> {
   proved require sheet.is_from(db)
+  proved require team.total >= 0
+    and team.deficit >= 0
+    and (team.status is not :complete or team.place is not none)
+  claim if succeeds {
+    results_spec.is_sheet_row(db, sheet.race_id, sheet.course(), team, result)
+  }
 
   var row: List<Text> = if team.status is :complete and team.place is some(place) {
     ["{place}", "{team.bib}", team.name, stopwatch.full(team.total), stopwatch.full(team.deficit)]
@@ -45,7 +74,10 @@ fn cells(db: State, sheet: Timesheet, team: Standing) -> List<Text> {
 
   (runners, handoffs) =
     (access.team(db, sheet.race_id, team.id).lineup.runners, sheet.handoffs(db, team.id))
+  proof sheet.scorer_agrees(db, team.id, handoffs)
   for leg in 0..handoffs.size {
+    invariant results_spec.is_sheet_row(db, sheet.race_id, sheet.course()[..leg], team, row)
+
     row.push(runners.get(leg) else "")
     row.push(scoring.leg_time(handoffs, leg).map(stopwatch.full) else "")
   }

@@ -2,6 +2,7 @@
 // the spreadsheet use these, which call none of the code that they judge. Legs count from 0.
 import ./rows { send_off_key }
 import ./scoring { Score }
+import ./splits { Split }
 import ./standings { Standing }
 import ./state { State }
 
@@ -117,4 +118,56 @@ pub proof fn a_missing_time_never_wins(
   claim lines[missing].status is not :complete and complete < missing
   claim lines[complete].place is some(better)
     and (lines[missing].place is not some(worse) or better < worse)
+}
+
+// ## A team's screen, and the spreadsheet
+
+// There's a split for each leg, with the times that are saved for this team.
+pub spec fn are_splits(
+  db: State,
+  race_id: Str,
+  course: [Text],
+  team_id: Str,
+  splits: [Split],
+) -> Bool {
+  splits.size == course.size and every leg, it in splits {
+    it.leg == leg + 1
+      and db.points.row((race_id, course[leg]))?.details.name == it.to
+      and it.began == leg_start(db, race_id, course, team_id, leg)
+      and it.ended == recorded(db, race_id, course[leg], team_id)
+      and it.time == leg_time(db, race_id, course, team_id, leg)
+      and it.deficit
+        == if leg + 1 == course.size { 0 } else { lateness(db, race_id, course[leg], team_id) }
+  }
+}
+
+// The place, bib, name, time and deficit, and then each leg's runner and time. An incomplete team
+// has no place, time or deficit.
+pub spec fn is_sheet_row(
+  db: State,
+  race_id: Str,
+  course: [Text],
+  line: Standing,
+  cells: [Text],
+) -> Bool {
+  cells.size == 5 + 2 * course.size
+    and cells[1] == "{line.bib}"
+    and cells[2] == line.name
+    and (if line.status is :complete {
+      line.place is some(place)
+        and cells[0] == "{place}"
+        and shows(cells[3], line.total)
+        and shows(cells[4], line.deficit)
+    } else {
+      cells[0] == "Incomplete" and cells[3] == "" and cells[4] == ""
+    })
+    and every leg in 0..course.size {
+      cells[5 + 2 * leg] == (db.teams.row((race_id, line.id))?.lineup.runners.get(leg) else "")
+        and shows(cells[6 + 2 * leg], leg_time(db, race_id, course, line.id, leg))
+    }
+}
+
+spec fn shows(cell: Str, seconds: Int?) -> Bool {
+  time = seconds else return cell == ""
+  time >= 0 and cell == "{time / 3600}:{(time / 60 % 60).zero_pad(2)}:{(time % 60).zero_pad(2)}"
 }

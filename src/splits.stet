@@ -3,6 +3,7 @@ import fields
 import server/backend { User }
 import ./access { Caller }
 import ./course { CoursePoint }
+import ./results_spec
 import ./rows { Lineup, Slot }
 import ./scoring { Handoff }
 import ./shown_time { ShownTime }
@@ -41,12 +42,23 @@ pub data TeamSplits {
 }
 
 export query get(user: User?, db: State, race_id: Text, team_id: Text) -> TeamSplits by anyone {
+  claim if succeeds {
+    results_spec.are_splits(db, race_id, db.course(race_id), team_id, result.splits)
+      and result.standing.id == team_id
+      and any lines: List<Standing> {
+        results_spec.are_standings(db, race_id, db.course(race_id), lines)
+          and lines.has(result.standing)
+      }
+  }
+
   (sheet, caller) = (Timesheet(db, race_id), user.map(access.reader))
   team = access.team(db, race_id, team_id)
   (handoffs, lineup) = (sheet.handoffs(db, team_id), teams.lineup_of(db, race_id, team))
-  standing = standings.rank_teams(db, sheet).first_where(it => it.id == team_id)
-    else panic("every team is ranked")
+  lines = standings.rank_teams(db, sheet)
+  standing = lines.first_where(it => it.id == team_id) else panic("every team is ranked")
+  prove results_spec.are_standings(db, race_id, db.course(race_id), lines) and lines.has(standing)
 
+  proof sheet.scorer_agrees(db, team_id, handoffs)
   var splits = List<Split>()
   for leg, point in sheet.points {
     splits.push(Split {

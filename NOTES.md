@@ -51,7 +51,8 @@ The brief doesn't settle these. Each has the answer that the app gives today.
 ## Other rules that a user would notice
 - Times are kept to the whole second, rounded down. They're shown and typed in the device's time zone.
 - In the hour that repeats when the clocks go back, a typed time is taken as the reading nearer to the one that its form began from.
-- A marshal's clock may be up to five seconds ahead of the server's.
+- A desk goes by the server's clock, and not the phone's. It asks every 30 seconds, and at once if the phone's clock jumps. A tap that's made before the first answer is put right when that comes. If the phone's clock is changed while it has no signal, its taps are out by that much.
+- The server accepts a time that's up to five seconds ahead of its own clock.
 - The first time to reach the server stands. A second marshal's tap for the same runner is refused, and stays on their screen until they discard it.
 - A time that makes a leg end before it starts is still saved, since the wrong one may be another point's. The team is incomplete, and the director's review lists it.
 - If a team has no arrival at a point that has a send-off, its next runner is presumed to have left with the group. The team stays incomplete.

@@ -5,11 +5,11 @@ import locale
 import ../../share/stopwatch
 import ../../src/desk { Desk, DeskTeam }
 import ../../src/shown_time { ShownTime }
-import ./race_clock { race_clock }
+import ./race_clock { running_clock }
 import ./taps { Tap }
 
 pub view MarshalDesk(race_id: Text, starts: Moment, post: Desk) {
-  live clock = race_clock()
+  live clock = running_clock()
   live has_started = @clock.shown > starts
 
   fn time_of(shown: ShownTime) -> Moment? {
@@ -17,7 +17,7 @@ pub view MarshalDesk(race_id: Text, starts: Moment, post: Desk) {
   }
 
   fn tap(shown: ShownTime) {
-    taps.send(Tap { race_id, slot: shown.slot, title: shown.title, time: @clock.now() })
+    taps.send(Tap { race_id, slot: shown.slot, title: shown.title, time: race_clock.now(), is_by_own_clock: race_clock.offset is none })
   }
 
   fn tap_bib(bib: Int) {

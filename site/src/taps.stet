@@ -2,9 +2,11 @@
 // runner can't be asked to arrive again, so each tap is kept on the device until it's saved.
 import json { Json }
 import ../../src/times { Slot }
+import ./race_clock
 
 // `refusal` is why the server won't save it. Such a tap waits for the marshal to decide.
-pub data Tap { race_id: Text, slot: Slot, title: Text, time: Moment, refusal: Text? = none }
+// `is_by_own_clock` is for one that was made before the device had heard the server's time.
+pub data Tap { race_id: Text, slot: Slot, title: Text, time: Moment, is_by_own_clock: Bool = false, refusal: Text? = none }
 
 Tap is Json
 
@@ -23,10 +25,11 @@ fn stored_taps() -> List<Tap> {
     .filter_map(key => { json.try_decode<Tap>(try Storage.get(:unsent, key)) })
 }
 
-pub action send(tap: Tap) {
+pub action send(made: Tap) {
   overlap if running
 
-  keep(Tap { ..tap, refusal: none })
+  keep(Tap { ..made, refusal: none })
+  tap = (await by_servers_clock(made)) else return
   await Server.times.record(tap.race_id, tap.slot, tap.time) catch error {
     if error.kind is :invalid | :forbidden | :not_found {
       keep(Tap { ..tap, refusal: error.message })
@@ -36,6 +39,17 @@ pub action send(tap: Tap) {
   }
 
   forget(tap)
+}
+
+// Returns none if there's no signal to ask the time with, or if the tap is discarded meanwhile.
+fn by_servers_clock(made: Tap) -> Tap? {
+  if not made.is_by_own_clock { return made }
+  await race_clock.measure() catch _ { return none }
+  if not @unsaved.any(it => it.key() == made.key()) { return none }
+  tap = Tap { ..made, time: race_clock.on_servers_clock(made.time), is_by_own_clock: false }
+  forget(made)
+  keep(tap)
+  tap
 }
 
 // The server ignores a tap that it already has, so sending one again is always safe.

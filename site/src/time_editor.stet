@@ -4,6 +4,7 @@ import widgets/dialog
 import ../../src/shown_time { ShownTime }
 import ../../src/times { Reason }
 import ./layout { Field, FormButtons }
+import ./race_clock
 import ./time_fields { Second, TimeFields, typed_time }
 import ./wording
 
@@ -49,7 +50,7 @@ pub view ChangeButton(race_id: Text, shown: ShownTime, as_marshal: Bool) {
       class="small"
       aria-label="{@verb} {shown.title}"
       on.click={
-        @suggestion = (if as_marshal { shown.time } else { shown.around }) else Clock.now()
+        @suggestion = (if as_marshal { shown.time } else { shown.around }) else race_clock.now()
         @is_open = true
       }
     >

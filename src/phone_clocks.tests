@@ -1,0 +1,191 @@
+// Every leg is timed between two marshals' phones, whose own clocks may be wrong. A page always has
+// the scene's clock, so here it's the server that's given another, which is the true time.
+import test_server
+import test_tabs { BrowserTab, becomes_true, css, wait }
+import server/scenarios
+import ./desk
+import ./fixtures { Relay, at, new_relay }
+import ./main { play_on, run_server }
+import ./splits
+
+with scenarios, test_tabs, Phones = PhoneError {}
+
+type PhoneError { ahead: Duration = 0s }
+locked port Phones = PhoneError { error, add }
+
+fn PhoneError.error(self) -> Duration { @ahead }
+fn PhoneError.add(edit self, by: Duration) { @ahead += by }
+
+fn true_time() -> Moment { Clock.now() - Phones.error() }
+
+type TrueClock {}
+
+TrueClock is Clock {
+  forward monotonic, monotonic_micros
+
+  fn now(self) -> Moment { true_time() }
+}
+
+fn server_with_true_clock() -> u8 {
+  with Clock = TrueClock {} { run_server() }
+}
+
+fn put_phones_forward(by: Duration) {
+  scenarios.move_clock(by)
+  Phones.add(by)
+}
+
+fn play(scene: fn()) { play_on(server_with_true_clock, scene) }
+
+fn relay_of_otters() -> (Relay, Text) {
+  relay = new_relay()
+  (relay, relay.enter(1, "Otters"))
+}
+
+fn open_desk(relay: Relay, marshal: Str, point_id: Str) -> BrowserTab {
+  relay.marshal(marshal, point_id).0.open_tab(relay.page("/points/{point_id}"))
+}
+
+// Gives the desk at Ford on a phone whose requests for the server's time meet this fault.
+fn open_desk_with(relay: Relay, fault: test_server.NetworkMode) -> BrowserTab {
+  tab = relay.marshal("fay", relay.ford).0.open_tab(relay.page(""))
+  tab.set_network(fault, only: "server_time")
+  tab.visit(relay.page("/points/{relay.ford}"))
+  tab
+}
+
+// Taps in the middle of a second, and returns that second as it truly was.
+fn tap_otters(tab: BrowserTab) -> Moment {
+  wait(true_time().round_up(1s) + 500ms - true_time())
+  tapped = true_time().round_down(1s)
+  tab.click("1 Otters arrived")
+  tapped
+}
+
+fn saved_at_ford(relay: Relay) -> Moment? {
+  relay.director.send(Server.desk.get(relay.id, relay.ford)).teams[0].arrival.time
+}
+
+test "a leg between a phone that's fast and one that's slow gets its true time" {
+  set_time_limit(2m)
+  play(() => {
+    ((relay, otters), error) = (relay_of_otters(), each(7s, -10m, 13h))
+    put_phones_forward(error)
+    mill = open_desk(relay, "mo", relay.mill)
+    began = tap_otters(mill)
+    mill.close()
+
+    put_phones_forward(error * -2)
+    ford = open_desk(relay, "fay", relay.ford)
+    wait(5s)
+    ended = tap_otters(ford)
+    expect relay.director.send(Server.splits.get(relay.id, otters)).splits.map(it => it.time)
+      == [some((began - at("06:00:00")).seconds()), some((ended - began).seconds()), none]
+  })
+}
+
+test "a wrong phone keeps the true time once its signal has gone" {
+  set_time_limit(2m)
+  play(() => {
+    (relay, _) = relay_of_otters()
+    put_phones_forward(each(10m, -10m))
+    tab = open_desk(relay, "fay", relay.ford)
+    tab.set_network(:offline)
+    wait(35s)
+    tapped = tap_otters(tab)
+    tab.set_network(:ok)
+    expect becomes_true(1m, () => saved_at_ford(relay) is not none)
+    expect saved_at_ford(relay) == tapped
+  })
+}
+
+test "a tap that's made before a wrong phone has heard the server's time is put right" {
+  set_time_limit(2m)
+  play(() => {
+    (relay, _) = relay_of_otters()
+    put_phones_forward(each(10m, -10m))
+    tab = open_desk_with(relay, :lost_request(1_000))
+    tapped = tap_otters(tab)
+    wait(10s)
+    if each(false, true) {
+      tab.set_allowed(:dialogs, true)
+      tab.reload()
+    }
+
+    tab.set_network(:ok)
+    expect becomes_true(1m, () => tab.count(css(".tile.saved")) == 1)
+    expect saved_at_ford(relay) == tapped and tab.stored_keys(:unsent).is_empty()
+  })
+}
+
+test "such a tap isn't sent if it's discarded while the phone is asking the time" {
+  set_time_limit(2m)
+  play(() => {
+    (relay, _) = relay_of_otters()
+    put_phones_forward(10m)
+    tab = open_desk_with(relay, :lost_request(1_000))
+    _ = tap_otters(tab)
+    wait(3s)
+    tab.click(css("summary", text: "1 time is kept on this device until saved."))
+    tab.click("Discard Otters at Ford")
+    tab.set_network(:ok)
+    wait(20s)
+    expect saved_at_ford(relay) is none and tab.stored_keys(:unsent).is_empty()
+  })
+}
+
+test "a tap that an earlier release left on the device is sent with its time as it is" {
+  set_time_limit(2m)
+  play(() => {
+    (relay, _) = relay_of_otters()
+    put_phones_forward(10m)
+    tab = open_desk(relay, "fay", relay.ford)
+    tab.set_network(:offline)
+    tapped = tap_otters(tab)
+    key = copy tab.stored_keys(:unsent)[0]
+    stored = tab.stored(:unsent, key) else ""
+    expect stored.contains(`,"is_by_own_clock":false`)
+    tab.store(:unsent, key, stored.replace(`,"is_by_own_clock":false`, ""))
+    tab.set_allowed(:dialogs, true)
+    tab.reload()
+    tab.set_network(:ok)
+    expect becomes_true(1m, () => saved_at_ford(relay) is not none)
+    expect saved_at_ford(relay) == tapped
+  })
+}
+
+test "a slow reply doesn't put a right phone wrong" {
+  set_time_limit(2m)
+  play(() => {
+    (relay, _) = relay_of_otters()
+    tab = open_desk_with(relay, :late_reply(each(1500ms, 4s)))
+    wait(5s)
+    tapped = tap_otters(tab)
+    expect saved_at_ford(relay) == tapped
+  })
+}
+
+test "a desk follows the true time when its phone's clock is changed, even by a slow reply" {
+  set_time_limit(2m)
+  play(() => {
+    (relay, _) = relay_of_otters()
+    tab = open_desk(relay, "fay", relay.ford)
+    delay = each(0s, 2s)
+    tab.set_network(:late_reply(delay), only: "server_time")
+    put_phones_forward(each(10m, -10m))
+    wait(2s + delay)
+    tapped = tap_otters(tab)
+    expect saved_at_ford(relay) is some(saved) and tapped - delay <= saved <= tapped
+  })
+}
+
+test "the form for typing a time in begins at the true time" {
+  set_time_limit(2m)
+  play(() => {
+    (relay, _) = relay_of_otters()
+    put_phones_forward(-10m)
+    tab = open_desk(relay, "fay", relay.ford)
+    tab.click("Type in Otters at Ford")
+    expect tab.value("Time") == "2027-03-01T09:00"
+  })
+}

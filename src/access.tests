@@ -1,12 +1,12 @@
 import calls { Edit, Seen }
 import server/access_test { Customer }
 import server/request_search
-import server/scenarios { TestClient, anonymous }
+import server/scenarios { TestClient, anonymous, checkpoint }
 import server/two_worlds
-import ./account { joined, signed_in }
+import ./account { joined, mailed_code, signed_in }
 import ./fixtures { Relay, arrival, at, new_relay, send_off }
 import ./main { play }
-import ./people { invited }
+import ./people { id_of, invited }
 import ./rows { Lineup, RaceDetails, TeamDetails }
 import ./course
 import ./times
@@ -14,6 +14,7 @@ import ./teams
 import ./queries
 import ./races
 import ./closing
+import ./reset
 
 // This fails if a user can see or change what's another's, or use what's only for staff. It finds
 // each export by itself. Results are public, so the routes that show them are listed as shared.
@@ -38,13 +39,20 @@ test "each route keeps users apart" with scenarios {
 test "only a director can tell what a member's email address is" with scenarios {
   set_time_limit(5m)
   two_worlds.run(play, worlds => {
-    (admin, (bo, _)) = (signed_in("admin"), invited("bo"))
+    (admin, (bo, bo_id)) = (signed_in("admin"), invited("bo"))
+    relay = new_relay()
     _ = worlds.secretly_either(
       owner: admin,
-      outsiders: [bo, anonymous()],
+      outsiders: [copy bo, anonymous()],
       () => admin.post_call(Server.people.invite("Ann", "ann@example.com", :member)),
       () => admin.post_call(Server.people.invite("Ann", "amy@example.com", :member)),
     )
+
+    // The test can't make up arguments for these two.
+    for outsider in [copy bo, anonymous()] {
+      _ = outsider.post_call(relay.correcting(send_off(relay.mill), none, at("07:00:00")))
+      _ = outsider.post_call(Server.course.set_marshal(relay.id, relay.mill, bo_id, true))
+    }
   })
 }
 
@@ -61,6 +69,7 @@ fn set_up_users(name: Str) -> Customer {
   expect signed_out.post("/_calls/sign_out", "").status() == 204
   ((clerk, _), (leaver, leaver_id)) =
     (invited("clerk-{name}", :director), invited("left-{name}", :director))
+  manage_accounts(name)
   set_up_and_delete_a_race()
   relay = new_relay()
   take_part(relay, user, user_id, name)
@@ -79,6 +88,23 @@ fn set_up_users(name: Str) -> Customer {
   }
 }
 
+// Leaves an invitation open and a mailed link unused, so that the tests have some to work on.
+fn manage_accounts(name: Str) {
+  admin = signed_in("admin")
+  for guest in ["gone-{name}", "due-{name}"] {
+    admin.send(Server.people.invite(guest, "{guest}@example.com", :member))
+  }
+
+  admin.send(Server.people.set_role(id_of(admin, "due-{name}"), :director))
+  admin.send(Server.people.withdraw(id_of(admin, "gone-{name}")))
+
+  // The search can't read mail, so this refused call shows it a code that still works.
+  since = checkpoint()
+  anonymous().send(Server.reset.send_link("old-{name}@example.com"))
+  expect anonymous()
+    .send(Server.reset.set_password(mailed_code("old-{name}", since), "short")) fails _
+}
+
 // Makes each of a marshal's and a captain's calls, which the tests then copy and vary.
 fn take_part(relay: Relay, user: TestClient, user_id: Str, name: Str) {
   team = relay.enter(1, "Otters", user_id)
@@ -93,7 +119,8 @@ fn take_part(relay: Relay, user: TestClient, user_id: Str, name: Str) {
   user.send(Server.queries.raise(relay.id, team, slot, first, "A slip, says {name}"))
   user.send(Server.queries.withdraw(user.send(Server.queries.list(relay.id))[0].id))
   user.send(Server.queries.raise(relay.id, team, send_off(relay.mill), none, "Early, says {name}"))
-  user.send(Server.queries.raise(relay.id, team, slot, first, "Too slow, says {name}"))
+  missed = arrival(relay.ford, team)
+  user.send(Server.queries.raise(relay.id, team, missed, first, "Too slow, says {name}"))
 }
 
 // The same for the director's calls, in a race that has no times yet and is then deleted.
@@ -103,7 +130,7 @@ fn set_up_and_delete_a_race() {
   race = director.send(Server.races.get(id))
   renamed = Edit.of(race.details, RaceDetails { ..race.details, name: "Spare" })
   _ = director.send(Server.races.update(id, renamed))
-  moved = Edit.of(race.points[0].details, fixtures.point("Mill", 11, none))
+  moved = Edit.of(race.points[0].details, fixtures.point("Mill", 11, at("07:30:00")))
   _ = director.send(Server.course.edit_point(id, spare.mill, moved))
   director.send(Server.course.remove_point(id, Seen.of(race.points[2])))
   _ = spare.enter(1, "Snails")

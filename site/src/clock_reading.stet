@@ -1,7 +1,8 @@
 // What one reply from the server says about this device's clock. An offset is what has to be added
 // to the device's time to get the server's.
 
-// The server read its clock at some point in the `journey` that ended when the device's said `received`.
+// The server read its clock at some point in the `journey` that ended when the device's said
+// `received`.
 pub data Reading { server_time: Moment, received: Moment, journey: Duration } where journey >= 0s
 
 // Moves an offset no further than it has to, so that a slow reply can't spoil a clock that's right.

@@ -17,7 +17,13 @@ pub view MarshalDesk(race_id: Text, starts: Moment, post: Desk) {
   }
 
   fn tap(shown: ShownTime) {
-    taps.send(Tap { race_id, slot: shown.slot, title: shown.title, time: race_clock.now(), is_by_own_clock: race_clock.offset is none })
+    taps.send(Tap {
+      race_id,
+      slot: shown.slot,
+      title: shown.title,
+      time: race_clock.now(),
+      is_by_own_clock: race_clock.offset is none,
+    })
   }
 
   fn tap_bib(bib: Int) {

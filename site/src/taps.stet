@@ -6,7 +6,14 @@ import ./race_clock
 
 // `refusal` is why the server won't save it. Such a tap waits for the marshal to decide.
 // `is_by_own_clock` is for one that was made before the device had heard the server's time.
-pub data Tap { race_id: Text, slot: Slot, title: Text, time: Moment, is_by_own_clock: Bool = false, refusal: Text? = none }
+pub data Tap {
+  race_id: Text,
+  slot: Slot,
+  title: Text,
+  time: Moment,
+  is_by_own_clock: Bool = false,
+  refusal: Text? = none,
+}
 
 Tap is Json
 

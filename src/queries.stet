@@ -4,6 +4,7 @@ import server/backend { Staff, Tx, User }
 import server/private_rows { Private }
 import ./access
 import ./account
+import ./roles { Role }
 import ./rows { Answer, Slot, TimeQuery }
 import ./shown_time
 import ./state { State }
@@ -37,9 +38,15 @@ pub data ShownQuery {
 
 // The queries that this user may read. Open ones come first, and then the newest.
 export query list(user: User, db: State, race_id: Text) -> List<ShownQuery> {
+  claim if succeeds {
+    every it in result { may_read(db, user, it.id) }
+  }
+
   caller = access.reader(user)
   var listed = List<ShownQuery>()
   for row in db.queries.all().under(race_id) {
+    invariant every it in listed { may_read(db, user, it.id) }
+
     saved = access.read_query(db, caller, race_id, row.value()) else continue
     listed.push(
       shown(db, caller, QueryId { race_id, team_id: row.key().1, id: row.key().2 }, saved)
@@ -49,7 +56,16 @@ export query list(user: User, db: State, race_id: Text) -> List<ShownQuery> {
   listed.sorted_by(it => (it.answer is not none, -it.asked.micros()))
 }
 
+// A rule in state.stet says that a query's owner is the team that it's filed under.
+spec fn may_read(db: State, user: User, id: QueryId) -> Bool {
+  stored = db.queries.row(id.key()) else return false
+  user.role >= Role.director.rank()
+    or db.teams.row((id.race_id, stored.owner))?.details.captain_id == user.id
+}
+
 fn shown(db: State, caller: access.Caller, id: QueryId, saved: TimeQuery) -> ShownQuery {
+  claim if succeeds { result.id == id }
+
   team = access.team(db, id.race_id, id.team_id)
   ShownQuery {
     id,

@@ -155,6 +155,40 @@ test "a rival captain, a marshal and a visitor can't tell that a query was raise
   })
 }
 
+// The correction is public, and so is its fixed reason.
+test "outsiders can't tell what a query or its answer said, even if it led to a correction" {
+  set_time_limit(5m)
+  two_worlds.run(play, worlds => {
+    ((cat, cat_id), (rival, rival_id)) = (invited("cat"), invited("rival"))
+    relay = fixtures.new_relay()
+    (otters, _) = (relay.enter(1, "Otters", cat_id), relay.enter(2, "Hares", rival_id))
+    (mo, _) = relay.marshal("mo", relay.mill)
+    mo.send(Server.times.record(relay.id, arrival(relay.mill, otters), at("07:12:30")))
+    _ = worlds.secretly_either(
+      owner: cat,
+      outsiders: [rival, mo, anonymous()],
+      () => raise_and_uphold(relay, cat, otters, at("07:01:00"), "Mo was asleep"),
+      () => raise_and_uphold(relay, cat, otters, at("07:03:00"), "Ada was early"),
+    )
+  })
+}
+
+fn raise_and_uphold(
+  relay: Relay,
+  captain: TestClient,
+  team_id: Str,
+  suggested: Moment,
+  words: Message,
+) -> scenarios.Reply {
+  captain.send(
+    Server.queries.raise(relay.id, team_id, arrival(relay.mill, team_id), suggested, words)
+  )
+  id = copy captain.send(Server.queries.list(relay.id))[0].id
+  relay.director.post_call(
+    Server.queries.answer(id, on_record(), :corrected(at("07:02:30")), words)
+  )
+}
+
 // ## Through the page
 
 test "a captain queries a time, the director corrects it, and the order changes" with test_tabs {

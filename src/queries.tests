@@ -125,6 +125,31 @@ test "if a query is withdrawn as it's answered, the time is corrected only if th
   })
 }
 
+test "if a marshal changes a time as it's upheld, just one of the two is saved" {
+  play(() => {
+    simulate(only: [], () => {
+      (relay, teams, cat, id) = queried_relay()
+      (mo, _) = relay.marshal("mo", relay.mill)
+      (slot, mended, later) = (arrival(relay.mill, teams.otters), at("06:55:00"), at("07:06:40"))
+      mo.send(relay.amending(slot, at("07:12:30"), mended))
+      upholding = Server.queries.answer(id, Seen.of(some(mended)), :corrected(mended), "Agreed")
+      saved = tasks.map_index(2, i => {
+        reply = if i == 0 {
+          relay.director.post_call(upholding)
+        } else {
+          mo.post_call(relay.amending(slot, mended, later))
+        }
+
+        reply.status() == 200
+      })
+
+      shown = copy cat.send(Server.queries.list(relay.id))[0]
+      expect saved[0] != saved[1] and (shown.answer is not none) == saved[0]
+      expect shown.time_now == if saved[0] { mended } else { later }
+    })
+  })
+}
+
 test "a team's queries go to its next captain" {
   play(() => {
     ((relay, teams, cat, id), (kim, kim_id)) = (queried_relay(), invited("kim"))

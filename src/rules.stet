@@ -198,8 +198,12 @@ pub fn new_rows_belong(before: State, after: State) -> Bool {
         or (after.points.has((race_id, point_id))
           and (subject == send_off_key or after.teams.has((race_id, subject))))
     })
-    and after.queries.all_changes(before.queries, ((race_id, team_id, _), _, row) => {
-      row is none or after.teams.has((race_id, team_id))
+    and after.queries.all_changes(before.queries, ((race_id, team_id, _), old_row, row) => {
+      // An edit keeps a query's key and its slot, so only a new one needs the test.
+      raised = opened(row) else return true
+      old_row is not none
+        or (after.teams.has((race_id, team_id))
+          and after.points.has((race_id, raised.slot.point_id)))
     })
 }
 

@@ -202,14 +202,17 @@ pub State is saved_state.Stored {
 
   // These are also tested on all the saved rows when a new release starts.
   fn invariants(before: State, after: State, edit checks: saved_state.Checks) {
-    checks.guard_rule(
+    kept_references = checks.keeps_rule(
       "a new row's race, point and team exist",
       rules.new_rows_belong(before, after),
     )
-    checks.guard_rule(
+    proved require kept_references
+
+    kept_parents = checks.keeps_rule(
       "nothing is removed from under a row",
       rules.no_rows_are_orphaned(before, after),
     )
+    proved require kept_parents
 
     kept_start = checks.keeps_rule(
       "a time is after its race's start",

@@ -124,6 +124,11 @@ test "every change to a time is kept, with who made it" {
   expect not is_allowed("dee", db => db.times.put(mill_arrival, Timing { latest: second }), before)
   expect not is_allowed("dee", db => db.times.remove(mill_arrival), before)
   expect not is_allowed("mo", db => db.times.put(mill_arrival, Timing { latest: entry("fay", 1h) }))
+  expect not may_enter(mill_arrival, Entry { ..first, entered: start + 1h })
+  expect not is_allowed("mo", db => db.times.put(mill_arrival, Timing {
+    latest: first,
+    earlier: [first],
+  }))
 }
 
 test "a race that has times keeps its course" {
@@ -258,4 +263,30 @@ test "a row can't be added without what it refers to, or left without it" {
     expect not rules.no_rows_are_orphaned(before, without_team)
     expect not rules.no_rows_are_orphaned(before, without_race)
   }
+}
+
+test "each change is tested for those references" {
+  expect not may_enter(("race", "mill", "nobody"), entry("mo", 1h))
+  expect not may_raise(TimeQuery {
+    ..cats_query,
+    slot: Slot { point_id: "nowhere", subject: :send_off },
+  })
+
+  expect not is_allowed("dee", db => db.teams.put(("no-race", "otters"), Team { details: otters }))
+  expect not is_allowed(
+    "dee",
+    db => db.points.put(("no-race", "mill"), staffed_point("Mill", 10, "mo")),
+  )
+  expect is_allowed("dee", db => db.teams.remove(("race", "otters")))
+  expect not is_allowed(
+    "dee",
+    db => db.teams.remove(("race", "otters")),
+    with_time(entry("mo", 1h)),
+  )
+}
+
+test "the store refuses a bib that another team in the same race has" {
+  (teams, twin) = (one_race().teams, Team { details: otters })
+  expect teams.has_conflict(("race", "hares"), twin)
+  expect not teams.has_conflict(("other", "hares"), twin)
 }

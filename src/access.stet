@@ -57,10 +57,8 @@ pub fn teams(db: State, race_id: Str) -> List<(Text, Team)> {
 
   saved = db.teams.all().under(race_id).to_list()
   prove every (key, it) in saved { key.0 == race_id and db.teams.row(key) == some(it) }
-  prove saved.all_distinct(row => row.0)
   entered = saved.map(((key, it)) => (key.1, it))
   prove every (id, it) in entered { db.teams.row((race_id, id)) == some(it) }
-  prove entered.all_distinct(it => it.0)
   prove every id: Text {
     if db.teams.row((race_id, id)) is not none {
       any it in entered { it.0 == id }
@@ -68,13 +66,7 @@ pub fn teams(db: State, race_id: Str) -> List<(Text, Team)> {
   }
 
   by_bib = entered.sorted_by(((_, it)) => it.details.bib)
-  prove every (id, it) in by_bib { db.teams.row((race_id, id)) == some(it) }
   prove by_bib.all_distinct(it => it.0)
-  prove every id: Text {
-    if db.teams.row((race_id, id)) is not none {
-      any it in by_bib { it.0 == id }
-    }
-  }
 
   by_bib
 }

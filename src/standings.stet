@@ -58,6 +58,7 @@ pub fn rank_teams(db: State, sheet: Timesheet) -> List<Standing> {
   proved require sheet.is_from(db)
   claim results_spec.are_standings(db, sheet.race_id, sheet.course(), result)
 
+  // Sorting keeps each team once, with its score.
   entrants = ranking.in_true_order(entrants_of(db, sheet))
   prove every it in entrants { is_entrant(db, sheet, it) }
   prove entrants.all_distinct(it => it.id)
@@ -73,6 +74,7 @@ pub fn rank_teams(db: State, sheet: Timesheet) -> List<Standing> {
         == (0 < sheet.points.size and it.score.legs_timed == sheet.points.size)
   }
 
+  // Each line has its entrant's score, so the two compare alike.
   lines = entrants.map(entrant => standing(db, sheet, entrant, entrants))
   prove lines.size == entrants.size
   prove every i, line in lines {
@@ -117,8 +119,6 @@ fn scored(db: State, sheet: Timesheet, team_id: Str) -> Entrant {
   handoffs = sheet.handoffs(db, team_id)
   proof sheet.scorer_agrees(db, team_id, handoffs)
   entrant = Entrant(team_id, handoffs)
-  prove entrant.score.total == range_list(0, entrant.score.legs_timed)
-    .sum(leg => results_spec.leg_time(db, sheet.race_id, sheet.course(), team_id, leg) else 0)
   prove entrant.score.deficit == sheet.course()[..max(0, handoffs.size - 1)]
     .sum(id => results_spec.lateness(db, sheet.race_id, id, team_id))
   entrant

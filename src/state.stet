@@ -49,6 +49,7 @@ pub State is store.Tables
 pub fn State.course(self, race_id: Str) -> List<Text> {
   claim results_spec.is_course(self, race_id, result)
 
+  // Each list has every point once, with its own distance.
   saved = @points.all().under(race_id).to_list()
   prove every (key, it) in saved { key.0 == race_id and @points.row(key) == some(it) }
   prove saved.all_distinct(row => row.0)

@@ -256,5 +256,11 @@ fn Model.start(self, team: Size, leg: Size) -> splits.Start {
 test "the spreadsheet agrees with the model" (seed: u32) {
   (db, saved) = one_of_three_races(seed)
   var writer = results_sheet.write(db, "race")
-  expect csv.rows(writer.take_text(), ',')[1..] == saved.model.sheet(saved.team_ids)
+  lines = csv.rows(writer.take_text(), ',')
+  var headings: List<Text> = ["Place", "Bib", "Team", "True time", "Hidden deficit"]
+  for leg in 0..saved.point_ids.size {
+    headings.extend(["Leg {leg + 1} runner", "Leg {leg + 1} to Point {leg}"])
+  }
+
+  expect lines[0] == headings and lines[1..] == saved.model.sheet(saved.team_ids)
 }

@@ -95,6 +95,22 @@ test "taps that are made with no signal outlast a reload and a restart of the se
   })
 }
 
+test "a slip that's discarded with no signal isn't saved when the signal comes back" {
+  set_time_limit(2m)
+  play(() => {
+    relay = new_relay()
+    tab = at_ford(relay)
+    tab.set_network(:offline)
+    tab.click("2 Hares arrived")
+    wait(3s)
+    tab.click(css("summary", text: "1 time is kept on this device until saved."))
+    tab.click("Discard Hares at Ford")
+    tab.set_network(:ok)
+    wait(20s)
+    expect arrivals(relay) == [none, none, none]
+  })
+}
+
 test "a marshal is told when a colleague's time for the same runner got there first" {
   set_time_limit(2m)
   play(() => {

@@ -54,6 +54,7 @@ The brief doesn't settle these. Each has the answer that the app gives today.
 - A desk goes by the server's clock, and not the phone's. It asks every 30 seconds, and at once if the phone's clock jumps. A tap that's made before the first answer is put right when that comes. If the phone's clock is changed while it has no signal, its taps are out by that much.
 - The server accepts a time that's up to five seconds ahead of its own clock.
 - The first time to reach the server stands. A second marshal's tap for the same runner is refused, and stays on their screen until they discard it.
+- If a discarded tap had reached the server, it's taken away once there's a signal, and the log shows both. The marshal is told if they may no longer do that. A tap is known by its account and its second, so two phones shouldn't share an account.
 - A time that makes a leg end before it starts is still saved, since the wrong one may be another point's. The team is incomplete, and the director's review lists it.
 - If a team has no arrival at a point that has a send-off, its next runner is presumed to have left with the group. The team stays incomplete.
 - Teams that tie share a place. Incomplete teams go by how many legs they have times for, counting from the first, and then by the time of those legs.

@@ -81,6 +81,12 @@ pub fn is_settled(db: State, race_id: Str, slot: Slot) -> Bool {
   entry.source is :correction(_) and entry.time is not none
 }
 
+// Whether the slot's time is one that the caller gave it, as a marshal.
+pub fn is_own_time(db: State, caller: Caller, race_id: Str, slot: Slot) -> Bool {
+  entry = db.times.get(slot.key(race_id))?.latest else return false
+  entry.source is :marshal and entry.author_id == caller.id
+}
+
 pub fn may_record(db: State, caller: Caller, race_id: Str, slot: Slot) -> Bool {
   check_may_record(db, caller, race_id, slot) catch _ { return false }
   true

@@ -112,7 +112,8 @@ fn take_part(relay: Relay, user: TestClient, user_id: Str, name: Str) {
   (slot, first) = (arrival(relay.mill, team), at("07:10:00"))
   user.send(Server.times.record(relay.id, send_off(relay.mill), at("07:00:00")))
   user.send(Server.times.record(relay.id, slot, first))
-  user.send(relay.amending(slot, first, at("07:11:00")))
+  user.send(Server.times.take_back(relay.id, slot, first))
+  user.send(relay.amending(slot, none, at("07:11:00")))
 
   named = Edit.of(Lineup { runners: ["", "", ""] }, Lineup { runners: ["Ada", "", ""] })
   _ = user.send(Server.teams.name_runners(relay.id, team, named))

@@ -1,6 +1,8 @@
 // A marshal's day, through the page.
+import test_server
 import test_tabs { BrowserTab, becomes_true, css, wait }
 import server/scenarios { kill, start }
+import ./course
 import ./desk
 import ./fixtures { Relay, arrival, at, new_relay }
 import ./main { play }
@@ -108,6 +110,27 @@ test "a slip that's discarded with no signal isn't saved when the signal comes b
     tab.set_network(:ok)
     wait(20s)
     expect arrivals(relay) == [none, none, none]
+  })
+}
+
+test "a marshal is told when a slip was saved and they may no longer take it back" {
+  set_time_limit(2m)
+  play(() => {
+    relay = new_relay()
+    tab = at_ford(relay)
+    tab.set_network(:lost_reply(test_server.every_time))
+    tab.click("2 Hares arrived")
+    wait(3s)
+    tab.click(css("summary"))
+    tab.click("Discard Hares at Ford")
+    fay_id = copy relay.director.send(Server.course.with_marshals(relay.id))[1].marshal_ids[0]
+    relay.director.send(Server.course.set_marshal(relay.id, relay.ford, fay_id, false))
+    tab.set_network(:ok)
+    told = "Hares at Ford, Mon 9:29:30 AM, was saved, and couldn't be taken back. Only a marshal at Ford can record times there."
+    expect becomes_true(1m, () => tab.is_visible(told))
+    wait(1s)
+    tab.click("Leave Hares at Ford")
+    expect not tab.is_visible(told) and arrivals(relay)[1] == at("09:29:30")
   })
 }
 

@@ -72,6 +72,14 @@ pub spec fn has_had(db: State, race_id: Str, slot: Slot, given: Moment) -> Bool 
     or any entry in saved.earlier { entry.time == to_the_second(given) }
 }
 
+// This time is on record, and this marshal put it there.
+pub spec fn is_own_tap(db: State, user_id: Str, race_id: Str, slot: Slot, given: Moment) -> Bool {
+  timing(db, race_id, slot)?.latest is some(entry)
+    and entry.time == to_the_second(given)
+    and entry.source is :marshal
+    and entry.author_id == user_id
+}
+
 pub spec fn is_corrected_to(db: State, race_id: Str, slot: Slot, given: Moment?) -> Bool {
   timing(db, race_id, slot)?.latest is some(entry)
     and entry.time == to_the_second(given)

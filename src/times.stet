@@ -51,6 +51,28 @@ fn was_ever_entered(db: State, race_id: Str, slot: Slot, time: Moment) -> Bool {
   timing.latest.time == time or timing.earlier.any(entry => entry.time == time)
 }
 
+// A marshal has discarded a tap, and their phone can't tell whether it was saved. If that tap is
+// what's on record, it's taken away. A colleague's time stays, even if it's the same.
+export mutation take_back(edit db: State, edit tx: Tx, race_id: Text, slot: Slot, time: Moment) {
+  spec is_theirs = time_spec.is_own_tap(old db, (old tx).user_id, race_id, slot, time)
+  claim if succeeds and is_theirs {
+    time_spec.saves_just(old db, db, old tx, race_id, slot, none, :marshal)
+  } else {
+    identical(db.times, (old db).times)
+  }
+
+  claim succeeds
+    == (not is_theirs
+      or (time_spec.is_open_slot(old db, race_id, slot)
+        and time_spec.marshal_may_give(old db, (old tx).user_id, race_id, slot, none)))
+
+  caller = access.writer(tx)
+  if db.time(race_id, slot) != time.round_down(1s) { return }
+  if not access.is_own_time(db, caller, race_id, slot) { return }
+  access.check_may_record(db, caller, race_id, slot)
+  enter(edit db, tx, race_id, slot, none, :marshal)
+}
+
 // A marshal types a time in, changes it, or takes it away.
 export mutation amend(
   edit db: State,

@@ -6,6 +6,7 @@ import ./course
 import ./fixtures { arrival, at, new_relay, point, send_off }
 import ./main { play }
 import ./races
+import ./review
 import ./teams
 
 with scenarios
@@ -114,6 +115,24 @@ test "a marshal mends their own slip, but not a director's correction" {
     mo.send(Server.times.record(relay.id, slot, first))  // This is the first tap, sent again.
     mo.send(Server.times.record(relay.id, slot, at("06:53:00")))
     mo.send(relay.amending(slot, at("06:53:00"), none))
+  })
+}
+
+test "a marshal takes back their own tap, and nobody else's time" {
+  play(() => {
+    relay = new_relay()
+    (slot, tapped) = (arrival(relay.mill, relay.enter(1, "Otters")), at("06:50:00.400"))
+    ((mo, _), (max, _)) = (relay.marshal("mo", relay.mill), relay.marshal("max", relay.mill))
+    mo.send(Server.times.take_back(relay.id, slot, tapped))
+    mo.send(Server.times.record(relay.id, slot, tapped))
+    max.send(Server.times.take_back(relay.id, slot, tapped))
+    mo.send(Server.times.take_back(relay.id, slot, tapped + 1s))
+    expect relay.director.send(Server.review.log(relay.id)).size == 1
+
+    mo.send(Server.times.take_back(relay.id, slot, tapped))
+    mo.send(Server.times.record(relay.id, slot, tapped))  // This is a try that was held up.
+    expect relay.director.send(Server.review.log(relay.id)).map(it => (it.author, it.time))
+      == [("mo", none), ("mo", some(at("06:50:00")))]
   })
 }
 

@@ -13,7 +13,7 @@ pub view MarshalDesk(race_id: Text, starts: Moment, post: Desk) {
   live has_started = @clock.shown > starts
 
   fn time_of(shown: ShownTime) -> Moment? {
-    shown.time else taps.pending_time(taps.unsaved, race_id, shown.slot)
+    taps.expected_time(taps.unsaved, race_id, shown.slot, shown.time)
   }
 
   fn tap(shown: ShownTime) {
@@ -122,7 +122,7 @@ view SendOff(time_left: Duration, sent: Moment?, waiting: List<DeskTeam>, on.sen
 }
 
 view Tile(team: DeskTeam, time: Moment?, is_open: Bool, on.tap) {
-  live is_saved = team.arrival.time is not none
+  live is_saved = time is not none and time == team.arrival.time
 
   <button
     class="plain tile"

@@ -1,28 +1,38 @@
 // A marshal's taps that the server hasn't saved yet. Handoff points often have no signal, and a
 // runner can't be asked to arrive again, so each tap is kept on the device until it's saved.
+import calls { CallError }
 import json { Json }
 import ../../src/times { Slot }
 import ./race_clock
 
 // `refusal` is why the server won't save it. Such a tap waits for the marshal to decide.
 // `is_by_own_clock` is for one that was made before the device had heard the server's time.
+// `is_discarded` is for one that's kept only until the server has been told to take it back.
 pub data Tap {
   race_id: Text,
   slot: Slot,
   title: Text,
   time: Moment,
   is_by_own_clock: Bool = false,
+  is_discarded: Bool = false,
   refusal: Text? = none,
 }
 
 Tap is Json
 
-const key_prefix = "tap "
+const key_prefix = "tap"
 
-// Each tap has a key of its own, so that two tabs can't overwrite each other's.
+// Each tap has a key of its own, so that two tabs can't overwrite each other's. It gets another when
+// it's discarded, which a reply to the tap itself then leaves alone.
 pub fn Tap.key(self) -> Text {
-  "{key_prefix}{@time} {@race_id} {@slot.point_id} {if @slot.subject is :arrival(id) { id } else { "" }}"
+  kind = if @is_discarded { "-discarded" } else { "" }
+  team_id = if @slot.subject is :arrival(id) { id } else { "" }
+  "{key_prefix}{kind} {@time} {@race_id} {@slot.point_id} {team_id}"
 }
+
+pub fn Tap.is_waiting(self) -> Bool { @refusal is none and not @is_discarded }
+
+fn Tap.is_for(self, race_id: Str, slot: Slot) -> Bool { @race_id == race_id and @slot == slot }
 
 pub var unsaved: List<Tap> = stored_taps()
 
@@ -32,27 +42,59 @@ fn stored_taps() -> List<Tap> {
     .filter_map(key => { json.try_decode<Tap>(try Storage.get(:unsent, key)) })
 }
 
-pub action send(made: Tap) {
+fn is_kept(tap: Tap) -> Bool { @unsaved.any(it => it.key() == tap.key()) }
+
+pub action send(tap: Tap) {
   overlap if running
 
-  keep(Tap { ..made, refusal: none })
-  tap = (await by_servers_clock(made)) else return
-  await Server.times.record(tap.race_id, tap.slot, tap.time) catch error {
-    if error.kind is :invalid | :forbidden | :not_found {
-      keep(Tap { ..tap, refusal: error.message })
-    }
+  keep(Tap { ..tap, refusal: none })
 
+  // A slip that's on record has to go before the real time can take its place.
+  if not tap.is_discarded {
+    for slip in @unsaved.filter(it => it.is_discarded and it.is_for(tap.race_id, tap.slot)) {
+      await deliver(slip) catch _ { return }
+    }
+  }
+
+  await deliver(tap) catch _ { return }  // `send_again` goes on trying.
+}
+
+// A call can't be stopped once it's made, and a tap may be saved though its reply is lost. So unless
+// the server has refused this one, it has to be told.
+pub fn discard(tap: Tap) {
+  forget(tap)
+  if tap.refusal is none { send(Tap { ..tap, is_discarded: true }) }
+}
+
+// Fails unless the server has either accepted the tap or refused it.
+fn deliver(made: Tap) {
+  if not is_kept(made) { return }
+  tap = (await by_servers_clock(made)) else return
+  {
+    if tap.is_discarded {
+      await Server.times.take_back(tap.race_id, tap.slot, tap.time)
+    } else {
+      await Server.times.record(tap.race_id, tap.slot, tap.time)
+    }
+  } catch error {
+    if not is_refusal(error) { fail error }
+    if is_kept(tap) { keep(Tap { ..tap, refusal: error.message }) }
     return
   }
 
   forget(tap)
 }
 
-// Returns none if there's no signal to ask the time with, or if the tap is discarded meanwhile.
+// One with no status is from the page, which stops a call once if it lost the reply to an earlier one.
+fn is_refusal(error: CallError) -> Bool {
+  error.status is not none and error.kind is :invalid | :forbidden | :not_found
+}
+
+// Returns none if the tap is discarded while the server is being asked the time.
 fn by_servers_clock(made: Tap) -> Tap? {
   if not made.is_by_own_clock { return made }
-  await race_clock.measure() catch _ { return none }
-  if not @unsaved.any(it => it.key() == made.key()) { return none }
+  await race_clock.measure()
+  if not is_kept(made) { return none }
   tap = Tap { ..made, time: race_clock.on_servers_clock(made.time), is_by_own_clock: false }
   forget(made)
   keep(tap)
@@ -77,12 +119,15 @@ fn keep(tap: Tap) {
   @unsaved.push(tap)
 }
 
-pub fn forget(tap: Tap) {
+fn forget(tap: Tap) {
   _ = Storage.set(:unsent, tap.key(), none)
   @unsaved.retain(other => other.key() != tap.key())
 }
 
-// The time of a tap for this slot that's on its way to the server.
-pub fn pending_time(all: [Tap], race_id: Str, slot: Slot) -> Moment? {
-  all.first_where(tap => tap.race_id == race_id and tap.slot == slot and tap.refusal is none)?.time
+// The time that a slot will have, once the server has heard all that's on its way.
+pub fn expected_time(all: [Tap], race_id: Str, slot: Slot, saved: Moment?) -> Moment? {
+  pending = all.filter(tap => tap.is_for(race_id, slot) and tap.refusal is none)
+  is_slip = pending.any(tap => tap.is_discarded and tap.time.round_down(1s) == saved)
+  if saved is not none and not is_slip { return saved }
+  pending.first_where(tap => not tap.is_discarded)?.time
 }

@@ -8,7 +8,7 @@ pub view UnsavedTaps() {
 }
 
 view Notice() {
-  live waiting = taps.unsaved.filter(tap => tap.refusal is none)
+  live waiting = taps.unsaved.filter(tap => tap.is_waiting())
 
   // Most taps are saved in a moment, and need no notice.
   var is_slow = false
@@ -21,7 +21,7 @@ view Notice() {
   if @is_slow {
     <aside class="unsaved-taps stack" aria-label="Times not saved yet">
       for tap in taps.unsaved key tap.key() {
-        if tap.refusal is not none { <TapRow tap={tap}/> }
+        if not tap.is_waiting() { <TapRow tap={tap}/> }
       }
       if not @waiting.is_empty() {
         <details>
@@ -39,13 +39,24 @@ view TapRow(tap: Tap) {
   <div class="row">
     <p>
       "{tap.title}, {wording.exact_time(tap.time)}"
-      if tap.refusal is some(reason) { ", wasn't saved. {reason}" }
+      match (tap.is_discarded, tap.refusal) {
+        (false, none) => ""
+        (false, some(reason)) => ", wasn't saved. {reason}"
+        (true, none) => ", is discarded. If it was saved, it will be taken back."
+        (true, some(reason)) => ", was saved, and couldn't be taken back. {reason}"
+      }
     </p>
     if tap.refusal is not none {
       <button class="small" on.click={taps.send(tap)}>"Try again"</button>
     }
-    <button class="small" aria-label="Discard {tap.title}" on.click={taps.forget(tap)}>
-      "Discard"
-    </button>
+    if not tap.is_discarded {
+      <button class="small" aria-label="Discard {tap.title}" on.click={taps.discard(tap)}>
+        "Discard"
+      </button>
+    } else if tap.refusal is not none {
+      <button class="small" aria-label="Leave {tap.title}" on.click={taps.discard(tap)}>
+        "Leave it"
+      </button>
+    }
   </div>
 }

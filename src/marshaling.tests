@@ -97,6 +97,22 @@ test "taps that are made with no signal outlast a reload and a restart of the se
   })
 }
 
+test "a tap that's left by a tab that has closed is sent by one that's still open" {
+  set_time_limit(2m)
+  play(() => {
+    relay = new_relay()
+    _ = relay.enter(1, "Otters")
+    (fay, _) = relay.marshal("fay", relay.ford)
+    standings_tab = fay.open_tab(relay.page(""), browser: "phone")
+    desk_tab = test_tabs.open_tab(relay.page("/points/{relay.ford}"), browser: "phone")
+    desk_tab.set_network(:offline)
+    desk_tab.click("1 Otters arrived")
+    desk_tab.close()
+    standings_tab.set_network(:ok)
+    expect becomes_true(1m, () => arrivals(relay) == [some(at("09:00:00"))])
+  })
+}
+
 test "a slip that's discarded with no signal isn't saved when the signal comes back" {
   set_time_limit(2m)
   play(() => {

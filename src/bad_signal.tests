@@ -11,7 +11,12 @@ with scenarios, test_tabs
 fn open_desk() -> (Relay, BrowserTab) {
   relay = new_relay()
   _ = (relay.enter(1, "Otters"), relay.enter(2, "Hares"))
-  (relay, relay.marshal("fay", relay.ford).0.open_tab(relay.page("/points/{relay.ford}")))
+  (fay, _) = relay.marshal("fay", relay.ford)
+  (relay, fay.open_tab(relay.page("/points/{relay.ford}"), browser: "phone"))
+}
+
+fn open_second_tab(relay: Relay) -> BrowserTab {
+  test_tabs.open_tab(relay.page("/points/{relay.ford}"), browser: "phone")
 }
 
 // Taps in the middle of a second, and returns that second.
@@ -55,5 +60,55 @@ test "a discarded tap never stays on record, and the taps around it do" {
     }
 
     expect settled_times(relay, tab) == [some(otters), hares]
+  })
+}
+
+test "a tap is sent by whichever tab is left, even if the device has no room for that tab's own" {
+  set_time_limit(5m)
+  play(() => {
+    (relay, first) = open_desk()
+    second = open_second_tab(relay)
+    first.set_network(faults[each(0..faults.size)])
+    hares = tap(first, "2 Hares")
+    second.set_storage_full(each(false, true))
+    otters = tap(second, "1 Otters")
+    first.close()
+    expect second.count(css(".tile:disabled")) == 2
+    expect settled_times(relay, second) == [some(otters), some(hares)]
+  })
+}
+
+test "a tap that's discarded in one tab isn't saved by another" {
+  set_time_limit(5m)
+  play(() => {
+    (relay, first) = open_desk()
+    tabs = [copy first, open_second_tab(relay)]
+    first.set_network(faults[each(0..faults.size)])
+    _ = tap(first, "2 Hares")
+    wait(each(8s, 33s))
+    discarding = copy tabs[each(0, 1)]
+    discarding.click(css("summary"))
+    discarding.click("Discard Hares at Ford")
+    expect settled_times(relay, first) == [none, none]
+  })
+}
+
+// A browser that's killed can lose its latest writes, which come back a moment after the page
+// opens.
+test "a tap is sent when it comes back after a crash" {
+  set_time_limit(5m)
+  play(() => {
+    (relay, tab) = open_desk()
+    tab.set_network(:offline)
+    otters = tap(tab, "1 Otters")
+    key = copy tab.stored_keys(:unsent)[0]
+    stored = tab.stored(:unsent, key)
+    tab.store(:unsent, key, none, is_heard: false)
+    tab.set_allowed(:dialogs, true)
+    tab.reload()
+    tab.set_network(:ok)
+    expect becomes_true(1m, () => tab.is_visible("1 Otters arrived"))
+    tab.store(:unsent, key, stored)
+    expect settled_times(relay, tab) == [some(otters), none]
   })
 }

@@ -2,6 +2,7 @@
 // runner can't be asked to arrive again, so each tap is kept on the device until it's saved.
 import calls { CallError }
 import json { Json }
+import storage
 import ../../src/times { Slot }
 import ./race_clock
 
@@ -40,6 +41,21 @@ fn stored_taps() -> List<Tap> {
   Storage.keys(:unsent)
     .filter(key => key.starts_with(key_prefix))
     .filter_map(key => { json.try_decode<Tap>(try Storage.get(:unsent, key)) })
+}
+
+// The keys of the taps that the device had no room for. Those last as long as the page does.
+var unstored = Set<Text>()
+
+// Another tab may make, send or discard a tap, and those from before a crash come back late.
+live _other_tabs = storage.watch(key_prefix, on.outside_change: read_again())
+
+fn read_again() {
+  stored = stored_taps().filter(tap => not @unstored.has(tap.key()))
+  newly_discarded = stored.filter(tap => tap.is_discarded and not is_kept(tap))
+  @unsaved = stored + @unsaved.filter(tap => @unstored.has(tap.key()))
+
+  // This tab may have a call of its own on the way, which the other tab's could overtake.
+  for tap in newly_discarded { send(tap) }
 }
 
 fn is_kept(tap: Tap) -> Bool { @unsaved.any(it => it.key() == tap.key()) }
@@ -112,15 +128,16 @@ task send_again {
   }
 }
 
-// If the device has no room, the tap still lasts as long as the page does.
 fn keep(tap: Tap) {
-  _ = Storage.set(:unsent, tap.key(), json.encode(tap))
+  @unstored.swap_remove(tap.key())
+  if not Storage.set(:unsent, tap.key(), json.encode(tap)) { @unstored.add(tap.key()) }
   @unsaved.retain(other => other.key() != tap.key())
   @unsaved.push(tap)
 }
 
 fn forget(tap: Tap) {
   _ = Storage.set(:unsent, tap.key(), none)
+  @unstored.swap_remove(tap.key())
   @unsaved.retain(other => other.key() != tap.key())
 }
 

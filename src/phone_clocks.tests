@@ -99,6 +99,21 @@ test "a wrong phone keeps the true time once its signal has gone" {
   })
 }
 
+test "a phone whose clock is changed while it has no signal still gives the true time" {
+  set_time_limit(2m)
+  play(() => {
+    (relay, _) = relay_of_otters()
+    tab = open_desk(relay, "fay", relay.ford)
+    tab.set_network(:offline)
+    put_phones_forward(each(-10m, 10m))
+    tapped = tap_otters(tab)
+    wait(20s)
+    tab.set_network(:ok)
+    expect becomes_true(1m, () => saved_at_ford(relay) is not none)
+    expect saved_at_ford(relay) == tapped
+  })
+}
+
 test "a tap that's made before a wrong phone has heard the server's time is put right" {
   set_time_limit(2m)
   play(() => {

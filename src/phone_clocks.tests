@@ -35,6 +35,18 @@ fn put_phones_forward(by: Duration) {
   Phones.add(by)
 }
 
+// What can happen to a phone's clocks. While it sleeps, the one that can't be set stands still.
+type Upset = nothing | set_forward | set_back | sleep
+
+fn Upset.happen(self) {
+  match self {
+    :nothing => {}
+    :set_forward => put_phones_forward(10m)
+    :set_back => put_phones_forward(-7m)
+    :sleep => scenarios.move_clock(3m)
+  }
+}
+
 fn play(scene: fn()) { play_on(server_with_true_clock, scene) }
 
 fn relay_of_otters() -> (Relay, Text) {
@@ -108,6 +120,22 @@ test "a phone whose clock is changed while it has no signal still gives the true
     put_phones_forward(each(-10m, 10m))
     tapped = tap_otters(tab)
     wait(20s)
+    tab.set_network(:ok)
+    expect becomes_true(1m, () => saved_at_ford(relay) is not none)
+    expect saved_at_ford(relay) == tapped
+  })
+}
+
+test "a tap has its true time, whatever a phone's clocks do just before it and after it" {
+  set_time_limit(5m)
+  play(() => {
+    (relay, _) = relay_of_otters()
+    tab = open_desk(relay, "fay", relay.ford)
+    tab.set_network(:offline)
+    each(Upset.all).happen()
+    tapped = tap_otters(tab)
+    wait(3s)
+    each(Upset.all).happen()
     tab.set_network(:ok)
     expect becomes_true(1m, () => saved_at_ford(relay) is not none)
     expect saved_at_ford(relay) == tapped

@@ -51,7 +51,7 @@ The brief doesn't settle these. Each has the answer that the app gives today.
 ## Other rules that a user would notice
 - Times are kept to the whole second, rounded down. They're shown and typed in the device's time zone.
 - In the hour that repeats when the clocks go back, a typed time is taken as the reading nearer to the one that its form began from.
-- A desk goes by the server's clock, and not the phone's. It asks every 30 seconds, and at once if the phone's clock jumps. A tap that's made before the first answer is put right when that comes. If the phone's clock is changed while it has no signal, its taps are out by that much.
+- A desk goes by the server's clock, and not the phone's. It asks every 30 seconds, and at once if the phone's clock jumps. A tap that's made before the first answer, or after a jump, is put right when the next answer comes. README.md says when it can't be.
 - The server accepts a time that's up to five seconds ahead of its own clock.
 - The first time to reach the server stands. A second marshal's tap for the same runner is refused, and stays on their screen until they discard it.
 - If a discarded tap had reached the server, it's taken away once there's a signal, and the log shows both. The marshal is told if they may no longer do that. A tap is known by its account and its second, so two phones shouldn't share an account.

@@ -6,7 +6,7 @@ import ../../share/stopwatch
 import ../../src/desk { Desk, DeskTeam }
 import ../../src/shown_time { ShownTime }
 import ./race_clock { running_clock }
-import ./taps { Tap }
+import ./taps
 
 pub view MarshalDesk(race_id: Text, starts: Moment, post: Desk) {
   live clock = running_clock()
@@ -16,15 +16,7 @@ pub view MarshalDesk(race_id: Text, starts: Moment, post: Desk) {
     taps.expected_time(taps.unsaved, race_id, shown.slot, shown.time)
   }
 
-  fn tap(shown: ShownTime) {
-    taps.send(Tap {
-      race_id,
-      slot: shown.slot,
-      title: shown.title,
-      time: race_clock.now(),
-      is_by_own_clock: race_clock.offset is none,
-    })
-  }
+  fn tap(shown: ShownTime) { taps.make(race_id, shown.slot, shown.title) }
 
   fn tap_bib(bib: Int) {
     team = post.teams.first_where(it => it.bib == bib)

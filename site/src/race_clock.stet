@@ -3,22 +3,78 @@
 import ../../src/times
 import ./clock_reading { Reading }
 
-// This is none until the server has been heard.
-pub var offset: Duration? = none
+// One instant, by both of the device's clocks. Its own can be set. The steady one can't, but it may
+// stop while the phone sleeps, and it starts again with each page.
+pub data Stamp { own: Moment, steady: MonotonicTime }
 
-pub fn now() -> Moment { on_servers_clock(Clock.now()) }
+pub fn Stamp.new() -> Stamp { Stamp { own: Clock.now(), steady: Clock.monotonic() } }
 
-pub fn on_servers_clock(own_time: Moment) -> Moment { own_time + (@offset else 0s) }
+// Whether the device's clock was set in between, or the phone slept.
+fn jumped_between(from: Stamp, to: Stamp) -> Bool {
+  ((to.own - from.own) - (to.steady - from.steady)).abs() > 1s
+}
+
+// The server's latest reply. It read its clock at some point between the two stamps.
+data Heard { server_time: Moment, asked: Stamp, received: Stamp }
+
+var heard: Heard? = none
+var offset = 0s
+
+pub fn has_heard() -> Bool { @heard is not none }
+
+pub fn now() -> Moment { time_at(Stamp()) }
+
+pub fn time_at(stamp: Stamp) -> Moment {
+  time = on_servers_clock(stamp.own)
+  max(time, earliest_at(stamp) else time)
+}
+
+pub fn on_servers_clock(own_time: Moment) -> Moment { own_time + @offset }
+
+// However the clock has been set, at least as long has passed as the steady one has counted.
+fn earliest_at(stamp: Stamp) -> Moment? {
+  last = try @heard
+  last.server_time + (stamp.steady - last.received.steady)
+}
+
+// What it takes to check a time later, once the server has been heard again.
+pub data Doubt { stamp: Stamp, earliest: Moment? }
+
+// This is none if the clock has run evenly since the server was last heard.
+pub fn doubt_at(stamp: Stamp) -> Doubt? {
+  if @heard is some(last) and not jumped_between(last.received, stamp) { return none }
+  Doubt { stamp, earliest: earliest_at(stamp) }
+}
+
+// Whether the server has been heard since and agrees, as it does if the phone had only slept.
+pub fn is_confirmed(guess: Moment, doubt: Doubt) -> Bool {
+  @heard is some(last)
+    and last.asked.steady >= doubt.stamp.steady
+    and (on_servers_clock(doubt.stamp.own) - guess).abs() <= 1s
+}
+
+// A guess that could be right stands, since a phone sleeps far more often than its clock is set.
+// The exception is when the clock has run evenly since, so that the new offset was true then too.
+pub fn settle(guess: Moment, doubt: Doubt) -> Moment {
+  last = @heard else panic("the server has been heard since")
+  latest = last.server_time - (last.asked.steady - doubt.stamp.steady)
+  if guess <= latest and jumped_between(doubt.stamp, last.received) { return guess }
+  time = min(on_servers_clock(doubt.stamp.own), latest)
+  max(time, doubt.earliest else time)
+}
 
 // Asks the server for the time. A slow reply says little, so it then asks again, up to twice.
 pub fn measure() {
   for _ in 0..3 {
-    (asked, asked_steadily) = (Clock.now(), Clock.monotonic())
+    asked = Stamp()
     server_time = await Server.times.server_time()
+    received = Stamp()
 
     // The first clock may be set back meanwhile, and the second may stop while the phone sleeps.
-    journey = max(Clock.now() - asked, Clock.monotonic() - asked_steadily)
-    @offset = Reading { server_time, received: Clock.now(), journey }.correct(@offset else 0s)
+    journey = max(received.own - asked.own, received.steady - asked.steady)
+    reading = Reading { server_time, received: received.own, journey }
+    @offset = reading.correct(time_at(received) - received.own)
+    @heard = Heard { server_time, asked, received }
     if journey <= 500ms { return }
   }
 }
@@ -35,10 +91,10 @@ pub helper running_clock() {
     restart on @offset
 
     loop {
-      @shown = now()
-      due = @shown.round_down(1s) + 1s
-      await sleep(due - @shown)
-      if (now() - due).abs() > 1s { @jumps += 1 }
+      before = Stamp()
+      @shown = time_at(before)
+      await sleep(@shown.round_down(1s) + 1s - @shown)
+      if jumped_between(before, Stamp()) { @jumps += 1 }
     }
   }
 

@@ -4,7 +4,7 @@ import calls { CallError }
 import json { Json }
 import storage
 import ../../src/times { Slot }
-import ./race_clock
+import ./race_clock { Doubt, Stamp }
 
 // `refusal` is why the server won't save it. Such a tap waits for the marshal to decide.
 // `is_by_own_clock` is for one that was made before the device had heard the server's time.
@@ -60,6 +60,17 @@ fn read_again() {
 
 fn is_kept(tap: Tap) -> Bool { @unsaved.any(it => it.key() == tap.key()) }
 
+// By key, for the taps whose times have to be checked first. A Doubt means nothing to another page.
+var doubts = Map<Text, Doubt>()
+
+pub fn make(race_id: Str, slot: Slot, title: Str) {
+  stamp = Stamp()
+  time = race_clock.time_at(stamp)
+  tap = Tap { race_id, slot, title, time, is_by_own_clock: not race_clock.has_heard() }
+  if race_clock.doubt_at(stamp) is some(doubt) { @doubts[tap.key()] = doubt }
+  send(tap)
+}
+
 pub action send(tap: Tap) {
   overlap if running
 
@@ -108,10 +119,14 @@ fn is_refusal(error: CallError) -> Bool {
 
 // Returns none if the tap is discarded while the server is being asked the time.
 fn by_servers_clock(made: Tap) -> Tap? {
-  if not made.is_by_own_clock { return made }
+  doubt = copy @doubts.get(made.key())
+  is_sure = doubt is not some(it) or race_clock.is_confirmed(made.time, it)
+  if is_sure and not made.is_by_own_clock { return made }
   await race_clock.measure()
   if not is_kept(made) { return none }
-  tap = Tap { ..made, time: race_clock.on_servers_clock(made.time), is_by_own_clock: false }
+  guess = if made.is_by_own_clock { race_clock.on_servers_clock(made.time) } else { made.time }
+  time = doubt.map(it => race_clock.settle(guess, it)) else guess
+  tap = Tap { ..made, time, is_by_own_clock: false }
   forget(made)
   keep(tap)
   tap
@@ -137,6 +152,7 @@ fn keep(tap: Tap) {
 
 fn forget(tap: Tap) {
   _ = Storage.set(:unsent, tap.key(), none)
+  @doubts.swap_remove(tap.key())
   @unstored.swap_remove(tap.key())
   @unsaved.retain(other => other.key() != tap.key())
 }

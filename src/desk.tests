@@ -4,6 +4,8 @@ import time
 import server/scenarios { wait }
 import ./fixtures { arrival, at, new_relay, run_relay }
 import ./main { play }
+import ./people { invited }
+import ./course
 import ./races
 import ./times
 
@@ -65,6 +67,20 @@ test "a director's correction is stopped once if the marshal has changed the tim
     marshals = mo.open_tab(relay.page("/points/{relay.mill}"))
     expect marshals.is_visible("Change Owls at Mill")
       and not marshals.is_visible("Change Hares at Mill")
+  })
+}
+
+test "a director who marshals a point can record that its runners left before the cutoff" {
+  play(() => {
+    (relay, (dee, dee_id)) = (new_relay(), invited("dee", :director))
+    relay.director.send(Server.course.set_marshal(relay.id, relay.mill, dee_id, true))
+    tab = dee.open_tab(relay.page("/points/{relay.mill}"))
+    tab.click("Correct Send-off at Mill")
+    tab.type("Time", "2027-03-01T06:58")
+    tab.type("Seconds", "00")
+    tab.type("Reason, which anyone can read", "They left early")
+    tab.click("Save time")
+    expect dee.send(Server.desk.get(relay.id, relay.mill)).send_off.time == at("06:58:00")
   })
 }
 

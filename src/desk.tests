@@ -84,6 +84,36 @@ test "a director who marshals a point can record that its runners left before th
   })
 }
 
+test "each of a point's times has a button for each job that a person has there" {
+  play(() => {
+    (is_director, is_marshal) = (each(false, true), each(false, true))
+    (relay, (dee, dee_id)) =
+      (new_relay(), invited("dee", if is_director { :director } else { :member }))
+    _ = relay.enter(1, "Otters")
+    relay.director.send(Server.course.set_marshal(relay.id, relay.mill, dee_id, is_marshal))
+    tab = dee.open_tab(relay.page("/points/{relay.mill}"))
+    for title in ["Send-off at Mill", "Otters at Mill"] {
+      expect tab.is_visible("Type in {title}") == is_marshal
+      expect tab.is_visible("Correct {title}") == is_director
+    }
+  })
+}
+
+test "a marshal's open form says so if a director has corrected the time meanwhile" {
+  play(() => {
+    (relay, teams) = run_relay()
+    tab = relay.marshal("fay", relay.ford).0.open_tab(relay.page("/points/{relay.ford}"))
+    tab.click("Change Snails at Ford")
+    tab.type("Seconds", "42")
+    slot = arrival(relay.ford, teams.snails)
+    relay.director.send(relay.correcting(slot, at("08:00:00"), at("08:01:00")))
+    wait(2s)
+    expect not tab.is_visible("Reason, which anyone can read")
+    tab.click("Save time")
+    expect tab.has_text(css("dialog"), "A director has corrected that time")
+  })
+}
+
 test "a time in the hour that the clocks repeat stays in the right one of the two" {
   play(() => {
     // London's clocks went back at 01:00 UTC, so they read 01:30 an hour before this too.

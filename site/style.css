@@ -86,6 +86,8 @@ td small.danger { color: var(--destructive) }
 .time-of-day { font-variant-numeric: tabular-nums }
 .correction { display: block; color: var(--muted-foreground); overflow-wrap: anywhere }
 .send-off-record { --gap: 1rem; padding-block: 0.75rem; border-block: 1px solid var(--border) }
+.change-buttons { --gap: 0.35rem }
+td .change-buttons { justify-content: end }
 td dialog { text-align: start; white-space: normal }
 
 /* A marshal's desk, sized for a cold thumb */

@@ -110,6 +110,8 @@ test "a marshal's open form says so if a director has corrected the time meanwhi
     wait(2s)
     expect not tab.is_visible("Reason, which anyone can read")
     tab.click("Save time")
+    expect tab.has_text(css("dialog"), "changed since")
+    tab.click("Save time")
     expect tab.has_text(css("dialog"), "A director has corrected that time")
   })
 }

@@ -6,7 +6,7 @@ import ../../src/races
 import ./layout { Bib }
 import ./marshal_desk { MarshalDesk }
 import ./race_layout { RaceLayout }
-import ./time_editor { ChangeButton, TimeOfDay }
+import ./time_editor { ChangeButtons, TimeOfDay }
 import ./wording
 
 view PointScreen(
@@ -36,11 +36,7 @@ view SendOffRecord(race_id: Text, post: Desk) {
   <div class="row send-off-record">
     <strong>"Group send-off"</strong>
     <div><TimeOfDay shown={post.send_off}/></div>
-    <ChangeButton
-      race_id={race_id}
-      shown={post.send_off}
-      as_marshal={post.send_off.may_amend and @has_cutoff}
-    />
+    <ChangeButtons race_id={race_id} shown={post.send_off} is_for_marshals={@has_cutoff}/>
   </div>
 }
 
@@ -53,7 +49,7 @@ view Arrivals(race_id: Text, teams: List<DeskTeam>) {
     data_table.column("runner", "Runner", sortable: false),
     data_table.column("arrived", "Arrived", cell_class: "wrap", has_data: false),
     data_table.column("deficit", "After the send-off", sortable: false, width: 150),
-    data_table.actions_column("Actions", width: 110),
+    data_table.actions_column("Actions", width: 190),
   ]
   live table = data_table.table(@in_order, team => team.id, @columns, is_paged: false)
 
@@ -70,11 +66,7 @@ view Arrivals(race_id: Text, teams: List<DeskTeam>) {
         "deficit" => if team.deficit > 0 {
           <span class="deficit">"+{stopwatch.short(team.deficit)}"</span>
         }
-        else => <ChangeButton
-          race_id={race_id}
-          shown={team.arrival}
-          as_marshal={team.arrival.may_amend}
-        />
+        else => <ChangeButtons race_id={race_id} shown={team.arrival}/>
       }
     }
   </data_table.Table>

@@ -23,8 +23,8 @@ Tap is Json
 
 const key_prefix = "tap"
 
-// Each tap has a key of its own, so that two tabs can't overwrite each other's. It gets another when
-// it's discarded, which a reply to the tap itself then leaves alone.
+// Each tap has a key of its own, so that two tabs can't overwrite each other's. It gets another
+// when it's discarded, which a reply to the tap itself then leaves alone.
 pub fn Tap.key(self) -> Text {
   kind = if @is_discarded { "-discarded" } else { "" }
   team_id = if @slot.subject is :arrival(id) { id } else { "" }
@@ -86,8 +86,8 @@ pub action send(tap: Tap) {
   await deliver(tap) catch _ { return }  // `send_again` goes on trying.
 }
 
-// A call can't be stopped once it's made, and a tap may be saved though its reply is lost. So unless
-// the server has refused this one, it has to be told.
+// A call can't be stopped once it's made, and a tap may be saved though its reply is lost. So
+// unless the server has refused this one, it has to be told.
 pub fn discard(tap: Tap) {
   forget(tap)
   if tap.refusal is none { send(Tap { ..tap, is_discarded: true }) }
@@ -112,7 +112,8 @@ fn deliver(made: Tap) {
   forget(tap)
 }
 
-// One with no status is from the page, which stops a call once if it lost the reply to an earlier one.
+// One with no status is from the page, which stops a call once if it lost the reply to an earlier
+// one.
 fn is_refusal(error: CallError) -> Bool {
   error.status is not none and error.kind is :invalid | :forbidden | :not_found
 }

@@ -19,6 +19,16 @@ pub view TimeOfDay(shown: ShownTime) {
   if shown.correction is some(reason) { <small class="correction">"Corrected: {reason}"</small> }
 }
 
+// Someone who is both a marshal and a director gets both, since each job has its own rules.
+pub view ChangeButtons(race_id: Text, shown: ShownTime, is_for_marshals: Bool = true) {
+  <div class="row change-buttons">
+    if is_for_marshals {
+      <ChangeButton race_id={race_id} shown={shown} as_marshal={true}/>
+    }
+    <ChangeButton race_id={race_id} shown={shown} as_marshal={false}/>
+  </div>
+}
+
 // `as_marshal` amends the time in the marshal's name. Otherwise it's a director's correction.
 pub view ChangeButton(race_id: Text, shown: ShownTime, as_marshal: Bool) {
   live decision = calls.deciding_on(shown.time)
@@ -30,6 +40,7 @@ pub view ChangeButton(race_id: Text, shown: ShownTime, as_marshal: Bool) {
     "Change"
   }
 
+  live is_offered = if as_marshal { shown.may_amend } else { shown.may_correct }
   var is_open = false
   var suggestion = Clock.now()
 
@@ -45,7 +56,7 @@ pub view ChangeButton(race_id: Text, shown: ShownTime, as_marshal: Bool) {
     @is_open = false
   }
 
-  if as_marshal or shown.may_correct {
+  if @is_offered {
     <button
       class="small"
       aria-label="{@verb} {shown.title}"

@@ -5,6 +5,7 @@ import ./access
 import ./rows { Race }
 import ./standings
 import ./state { State }
+import ./time_spec
 import ./timesheet { Timesheet }
 
 // What a director is vouching for. Every change to a time adds to `entries`, so the results can't
@@ -29,6 +30,14 @@ export mutation make_final(_: Staff, edit db: State, race_id: Text, seen: Seen<R
   race = access.open_race(db, race_id)
   if db.queries.count_by(it => it.open, race_id) > 0 {
     fail calls.invalid("Answer the open queries before you make the results final.")
+  }
+
+  // The index leaves out only the queries that have been answered.
+  prove db.queries.rows_with(it => it.open, race_id).size() == 0
+  prove every key: (Text, Text, Text) {
+    if key.0 == race_id and time_spec.saved_query(db, key) is some(asked) {
+      db.queries.rows_with(it => it.open, race_id).has(key) == (asked.answer is none)
+    }
   }
 
   seen.check_unchanged(readiness_of(db, race_id))

@@ -34,9 +34,6 @@ pub data Team { details: TeamDetails, lineup: Lineup = Lineup {} }
 
 // ## Times
 
-// How far ahead of the server a marshal's clock may be.
-pub const clock_slack = 5s
-
 // This stands for the send-off in a key whose other values are teams' ids.
 pub const send_off_key = "send-off"
 

@@ -1,7 +1,7 @@
 // What each of the rules in state.stet means. These look only at the saved data, and share no code
 // with access.stet, so one slip can't weaken both.
 import server/private_rows { Private }
-import ./rows { TimeQuery, clock_slack, send_off_key }
+import ./rows { TimeQuery, send_off_key }
 import ./state { State }
 
 // ## Setting up
@@ -59,7 +59,7 @@ pub fn send_offs_wait_for_cutoffs(before: State, after: State) -> Bool {
 pub fn times_have_happened(before: State, after: State, now: Moment) -> Bool {
   after.times.all_changes(before.times, (_, _, timing) => {
     time = timing?.latest.time else return true
-    time <= now + clock_slack
+    time <= now + 5s
   })
 }
 
@@ -166,9 +166,11 @@ fn opened(row: Private<TimeQuery>?) -> TimeQuery? {
 
 // ## Final results
 
+// This reads the queries themselves, and not the index of open ones that `make_final` counts.
 pub fn final_races_have_no_open_queries(before: State, after: State) -> Bool {
   after.races.all_changes(before.races, (race_id, _, race) => {
-    race?.is_final != true or after.queries.count_by(it => it.open, race_id) == 0
+    race?.is_final != true
+      or after.queries.all().under(race_id).values().all(row => opened(row)?.answer is not none)
   })
 }
 

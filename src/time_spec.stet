@@ -2,7 +2,7 @@
 // shares no code with times.stet or queries.stet.
 import server/backend { Tx }
 import server/private_rows
-import ./rows { Entry, Slot, Source, TimeQuery, Timing, clock_slack, send_off_key }
+import ./rows { Entry, Slot, Source, TimeQuery, Timing, send_off_key }
 import ./state { State }
 
 pub spec fn timing(db: State, race_id: Str, slot: Slot) -> Timing? {
@@ -45,7 +45,7 @@ pub spec fn is_open_slot(db: State, race_id: Str, slot: Slot) -> Bool {
 // The time is between the race's start and now. Taking a time away is always possible.
 pub spec fn is_possible(db: State, race_id: Str, given: Moment?, now: Moment) -> Bool {
   time = to_the_second(given) else return true
-  db.races.row(race_id) is some(race) and race.details.starts < time <= now + clock_slack
+  db.races.row(race_id) is some(race) and race.details.starts < time <= now + 5s
 }
 
 // They marshal this point, no director has set the time, and a send-off isn't before the cutoff.

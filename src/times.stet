@@ -2,13 +2,17 @@
 import calls { Seen }
 import server/backend { Now, Staff, Tx }
 import ./access
-import ./rows { Entry, Source, Timing, clock_slack, send_off_key }
+import ./rows { Entry, Source, Timing, send_off_key }
 import ./state { State }
 import ./shown_time
 import ./time_spec
 
 pub type Slot = rows.Slot
 pub type Reason = rows.Reason
+
+// How far ahead of the server a marshal's clock may be. The rules have their own copy, to judge it
+// by.
+const clock_slack = 5s
 
 // A marshal's phone sets its clock by this, so that every point keeps the same time.
 export query server_time(now: Now) -> Moment by anyone { now }

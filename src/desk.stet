@@ -4,10 +4,12 @@ import fields
 import server/backend { User }
 import ./access
 import ./course { CoursePoint }
+import ./results_spec
 import ./rows { Slot }
 import ./shown_time { ShownTime }
 import ./state { State }
 import ./teams
+import ./time_spec
 import ./timesheet { Timesheet }
 
 // `runner` is the one who comes in here, and `deficit` is how many seconds after the send-off.
@@ -26,22 +28,43 @@ pub DeskTeam is fields.Fields
 pub data Desk { point: CoursePoint, send_off: ShownTime, teams: List<DeskTeam>, may_record: Bool }
 
 export query get(user: User?, db: State, race_id: Text, point_id: Text) -> Desk by anyone {
+  // Each team has one button, and a tap on it is for that team at this point.
+  claim if succeeds {
+    results_spec.is_field(db, race_id, result.teams.map(it => it.id))
+      and time_spec.is_shown(db, race_id, Slot { point_id, subject: :send_off }, result.send_off)
+      and every it in result.teams {
+        db.teams.row((race_id, it.id)) is some(team)
+          and (it.bib, it.name) == (team.details.bib, team.details.name)
+          and time_spec.is_shown(
+            db,
+            race_id,
+            Slot { point_id, subject: :arrival(it.id) },
+            it.arrival,
+          )
+      }
+  }
+
   (sheet, caller) = (Timesheet(db, race_id), user.map(access.reader))
   post = access.point(db, race_id, point_id)
   point = sheet.points.first_where(it => it.id == point_id) else panic("it's on the course")
   leg = point.leg - 1
 
-  Desk {
-    point,
-    send_off: ShownTime(db, caller, race_id, Slot { point_id, subject: :send_off }),
-    teams: access.teams(db, race_id).map(((id, team)) => DeskTeam {
+  var lines = List<DeskTeam>()
+  for (id, team) in access.teams(db, race_id) {
+    lines.push(DeskTeam {
       id,
       bib: team.details.bib,
       name: team.details.name,
       runner: team.lineup.runners.get(leg) else "",
       arrival: ShownTime(db, caller, race_id, Slot { point_id, subject: :arrival(id) }),
       deficit: sheet.handoffs(db, id)[leg].deficit(),
-    }),
+    })
+  }
+
+  Desk {
+    point,
+    send_off: ShownTime(db, caller, race_id, Slot { point_id, subject: :send_off }),
+    teams: lines,
     may_record: not access.race(db, race_id).is_final
       and caller is some(who)
       and who.marshals(post),

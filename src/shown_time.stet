@@ -2,6 +2,7 @@
 import ./access { Caller }
 import ./rows { Slot }
 import ./state { State }
+import ./time_spec
 
 // `title` says which time it is, and `correction` is a director's reason for changing it.
 pub data ShownTime {
@@ -15,6 +16,8 @@ pub data ShownTime {
 }
 
 pub fn ShownTime.new(db: State, caller: Caller?, race_id: Str, slot: Slot) -> ShownTime {
+  claim if succeeds { time_spec.is_shown(db, race_id, slot, result) }
+
   latest = db.times.get(slot.key(race_id))?.latest
   is_open = not access.race(db, race_id).is_final
   ShownTime {

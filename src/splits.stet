@@ -10,6 +10,7 @@ import ./shown_time { ShownTime }
 import ./standings { Standing }
 import ./state { State }
 import ./teams
+import ./time_spec
 import ./timesheet { Timesheet }
 
 // `presumed_send_off` is for a runner whose teammate has no time yet.
@@ -49,6 +50,13 @@ export query get(user: User?, db: State, race_id: Text, team_id: Text) -> TeamSp
         results_spec.are_standings(db, race_id, db.course(race_id), lines)
           and lines.has(result.standing)
       }
+  }
+
+  claim if succeeds {
+    every leg, it in result.splits {
+      slot = Slot { point_id: db.course(race_id)[leg], subject: :arrival(team_id) }
+      time_spec.is_shown(db, race_id, slot, it.arrival)
+    }
   }
 
   (sheet, caller) = (Timesheet(db, race_id), user.map(access.reader))

@@ -3,6 +3,7 @@
 import server/backend { Tx }
 import server/private_rows
 import ./rows { Entry, Slot, Source, TimeQuery, Timing, send_off_key }
+import ./shown_time { ShownTime }
 import ./state { State }
 
 pub spec fn timing(db: State, race_id: Str, slot: Slot) -> Timing? {
@@ -14,6 +15,11 @@ pub spec fn on_record(db: State, race_id: Str, slot: Slot) -> Moment? {
 }
 
 pub spec fn to_the_second(time: Moment?) -> Moment? { time.map(it => it.round_down(1s)) }
+
+// A screen has this slot's time, and the slot that a tap, a correction or a query will send back.
+pub spec fn is_shown(db: State, race_id: Str, slot: Slot, shown: ShownTime) -> Bool {
+  shown.slot == slot and shown.time == on_record(db, race_id, slot)
+}
 
 // The slot has this time, in the caller's name, and no other time in any race has changed.
 pub spec fn saves_just(

@@ -135,6 +135,10 @@ export mutation raise(
 }
 
 export mutation withdraw(edit db: State, edit tx: Tx, id: QueryId) {
+  claim if succeeds {
+    db.queries.row(id.key()) is none and db.queries.differs_only_at((old db).queries, id.key())
+  }
+
   access.check_is_captain(db, access.writer(tx), id.race_id, id.team_id)
   _ = unanswered(db, tx, id)
   db.queries.remove(id.key())
@@ -159,6 +163,17 @@ export mutation answer(
         and db.times.differs_only_at((old db).times, slot.key(id.race_id))
       :stands => identical(db.times, (old db).times)
     }
+  }
+
+  // The captain is told what the director decided, and no other query is answered with it.
+  claim if succeeds {
+    db.queries.differs_only_at((old db).queries, id.key())
+      and time_spec.saved_query(db, id.key())?.answer is some(given)
+      and given.reply == reply
+      and given.verdict == match verdict {
+        :corrected(time) => Verdict.corrected(time_spec.to_the_second(time))
+        :stands => Verdict.stands
+      }
   }
 
   var saved = unanswered(db, tx, id)

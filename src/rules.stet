@@ -17,10 +17,12 @@ pub fn only_own_runners_change(before: State, after: State, user_id: Str) -> Boo
   })
 }
 
+// Only a point that's added, removed or moved can change the course.
 pub fn timed_courses_are_kept(before: State, after: State) -> Bool {
-  after.points.all_changes(before.points, ((race_id, _), _, _) => {
-    before.times.count_under(race_id) == 0
-      or not after.races.has(race_id)
+  after.points.all_changes(before.points, ((race_id, _), old_point, new_point) => {
+    old_point?.details.distance == new_point?.details.distance
+      or not (before.races.has(race_id) and after.races.has(race_id))
+      or before.times.count_under(race_id) == 0
       or before.course(race_id) == after.course(race_id)
   })
 }

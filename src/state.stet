@@ -121,10 +121,11 @@ pub State is saved_state.Stored {
     )
     proved require kept_teams
 
-    tx.guard_rule(
+    kept_courses = tx.keeps_rule(
       "a race that has times keeps its course",
       rules.timed_courses_are_kept(before, after),
     )
+    proved require kept_courses
 
     kept_points = tx.keeps_rule(
       "a marshal records times only at their own point",

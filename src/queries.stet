@@ -190,6 +190,12 @@ export mutation answer(
 // Puts a time on record in a director's name, and returns it as it's saved. If a marshal has
 // already mended it to that, it's entered again, or they could still change it after the answer.
 fn uphold(edit db: State, tx: Tx, race_id: Str, asked: TimeQuery, given: Moment?) -> Moment? {
+  claim if succeeds {
+    time_spec.timing(db, race_id, asked.slot)?.latest is some(entry)
+      and entry.time == result
+      and entry.source is :correction(_)
+  }
+
   time = given.map(it => it.round_down(1s))
   is_mended = time == db.time(race_id, asked.slot) and time != asked.time_then
   if is_mended and db.times.get(asked.slot.key(race_id))?.latest.source is some(:correction(_)) {

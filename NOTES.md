@@ -1,49 +1,42 @@
 # Notes
 
 ## Open questions
-The brief doesn't settle these. Each has the answer that the app gives today.
-
-Please answer the first three before a real race, since each can change who wins.
-
-- **Is a send-off that nobody recorded a "missing time"?** No. The leg starts at the teammate's arrival and the team is complete, so a late team's time is too quick by its whole deficit. In the tests' race, the Otters then win in 2:40:00, though they took 2:52:30 and the Hares 2:45:00. The director's review lists it, but the public standings give no warning, and the results can be made final. The alternative is that a team which arrived after a cutoff is incomplete until someone records the send-off, or that there was none. That could change results that are already final.
-- **Does "Let it stand" put a time out of the marshal's hands?** No. Only a correction does, and a director can't correct a time to what it already is. So a marshal, who may also be that team's captain, can then change it to the time that the director refused. The captain sees the time that's on record now, and can query it again. The alternative is to save a time that stands as the director's. That would also need a way to confirm a time, for queries that are already answered.
-- **May a marshal put back a time that a director took away?** Yes, even the same one, so that they can record the real arrival after a slip. The alternative is that only a director can then fill it.
-- **Should moving a race's start be logged?** It isn't, though it changes every total. Nor does it stop a director who is just then making the results final, as a change to a time does.
-- **Does a leg start at the cutoff, or when the runners really left?** When they left. The cutoff only says how early a marshal may send them.
-- **May a captain query a rival's time?** No, only their own team's arrivals, and any send-off.
-- **May a marshal mend their own slip?** Yes, at their own point, until a director has corrected that time.
-- **Are results public?** Yes. Anyone with the address sees teams, runners' names and times.
-- **May one person have two jobs,** such as captain and marshal? Yes, since teams often supply the volunteers. The log says who entered each time.
+There are none.
 
 ## Rules that always hold
 
 ### Who may see and do what
 | Who | Sees | Does |
 |-|-|-|
-| Anyone, even signed out | Races, courses, standings, each team's legs, and the reason for a correction | Creates an account |
-| A marshal | The same | Records arrivals and the send-off at their own point, and mends them |
+| Anyone, even signed out | Races, courses, standings, each team's legs and runners' names, the reason for a correction, and that a time is confirmed | Creates an account |
+| A marshal | The same | Records arrivals and the send-off at their own point, or that nobody was sent off, and mends them |
 | A captain | Also their own team's queries | Names their runners, queries a time, and withdraws a query that's still open |
-| A director | Also every query, the log, and people's email addresses | Sets up any race, appoints marshals and captains, corrects times, answers queries, and makes results final |
+| A director | Also every query, the log, and people's email addresses | Sets up any race, appoints marshals and captains, corrects and confirms times, answers queries, and makes results final |
 | An admin | The same as a director | Also appoints directors |
 
+Results are public. One person may have several jobs, such as captain and marshal, and the log says who entered each time.
+
 ### Scoring
-- The first leg starts with the race. Every other starts at the teammate's arrival or the group send-off, whichever came first.
+- The first leg starts with the race. Every other starts at the teammate's arrival or the group send-off, whichever came first. That's when the runners really left, and not the cutoff.
+- In an open race, a team that arrived after a handoff's cutoff is incomplete until a send-off or "Nobody was sent off" is on record there. Its next leg has no start and no time. After "Nobody was sent off", each next leg starts at the teammate's arrival.
 - A team's time is its runners' own times, added up.
 - A team's hidden deficit is how long after each send-off its incoming runner arrived, added up. So its time is its time at the finish line plus that deficit, and a send-off never gains or costs it a second.
 - A team with a missing time is shown as incomplete, and is never ranked above a complete one.
 - No leg counts as taking no time, or less.
 
 ### Times
-- A marshal records times only at their own point.
-- Only a director corrects a time, and a marshal can't overwrite the time that they set.
-- A marshal can't send runners off before the point's cutoff.
+- A marshal records times only at their own point, and may mend their own slips there.
+- Only a director corrects or confirms a time. A marshal never changes one that a director has corrected, confirmed or let stand.
+- A marshal may fill in a time that a director took away or let stand empty. It counts, and the review lists it until a director confirms or corrects it.
+- A marshal can't send runners off, or record that nobody was, before the point's cutoff.
+- "Nobody was sent off" takes the send-off's place, and is logged, mended, taken away, corrected, confirmed and queried as a time is. It's never an arrival.
 - No time is recorded before it has happened, and every time is after its race's start.
 - Every change to a time is kept, with who made it. Only deleting the whole race erases it.
 
 ### Queries
 - Only a team's captain can raise its query, and only a director can answer it.
 - A query is filed under its own team, and is about that team's arrival or a send-off. It says who raised it and who answered it.
-- Nobody but that captain and the directors can read it.
+- Nobody but that captain and the directors can read it. In public, a time that was let stand looks just like one that was confirmed with no query.
 - An answered query never changes.
 - When a query is answered as corrected, that time is on record as a director's, even if a marshal had already mended it to the same.
 
@@ -51,7 +44,9 @@ Please answer the first three before a real race, since each can change who wins
 - Only a director sets up a race, its course and its teams. A captain changes only their own runners' names.
 - No two teams in a race have the same bib.
 - Once a race has a time, its points stay the same, in the same order.
-- Results can't be made final while a query is open. While they're final, nothing in the race changes.
+- Once a race has a time, each change to its start or to a cutoff is logged, with its author and both values. Adding or removing a cutoff counts.
+- Results can't be made final while a query is open, or from a screen that has missed a change to a time, the start or a cutoff.
+- Final results don't change, and nor does anything else in a final race. One that was made final before unrecorded send-offs counted as missing keeps its results until it's reopened.
 
 ## Other rules that a user would notice
 - Times are kept to the whole second, rounded down. They're shown and typed in the device's time zone.
@@ -63,6 +58,8 @@ Please answer the first three before a real race, since each can change who wins
 - If a discarded tap had reached the server, it's taken away once there's a signal, and the log shows both. The marshal is told if they may no longer do that. A tap is known by its account and its second, so two phones shouldn't share an account.
 - A time that makes a leg end before it starts is still saved, since the wrong one may be another point's. The team is incomplete, and the director's review lists it.
 - If a team has no arrival at a point that has a send-off, its next runner is presumed to have left with the group. The team stays incomplete.
+- A confirmed time reads "Confirmed by a director", and keeps its reason if it was a correction. A director can still correct it, and a captain can still query it.
+- A desk that a marshal has opened on a phone opens there again with no signal, until they sign out. It shows the teams and times as last heard, and takes taps. README.md has the limits.
 - Teams that tie share a place. Incomplete teams go by how many legs they have times for, counting from the first, and then by the time of those legs.
 - The standings after a leg count only the times up to there, so a team can be complete in those and incomplete overall.
 - The order on the road goes by the furthest point that any of a team's runners has reached, and then by who got there first.

@@ -1,12 +1,14 @@
 // The race that most scenes use.
 import calls { ExportCall, Seen }
 import time
-import server/scenarios { TestClient }
+import server/scenarios { TestClient, anonymous }
+import ../share/stopwatch
 import ./account { signed_in }
 import ./course
 import ./races
 import ./rows { Bib, Distance, Name, PointDetails, RaceDetails, Slot, TeamDetails }
 import ./people { invited }
+import ./standings
 import ./times
 import ./teams
 
@@ -77,24 +79,49 @@ pub fn run_relay(otters_captain: Text? = none) -> (Relay, Teams) {
     owls: relay.enter(4, "Owls"),
   }
 
-  (rover, rover_id) = relay.marshal("rover", relay.mill)
-  points = [copy relay.mill, copy relay.ford, copy relay.harbor]
-  for point_id in points {
-    relay.director.send(Server.course.set_marshal(relay.id, point_id, rover_id, true))
-  }
-
+  rover = relay.rover()
   rover.send(Server.times.record(relay.id, send_off(relay.mill), at("07:00:00")))
-  for (team_id, times) in [
-    (copy teams.otters, ["07:12:30", "07:50:00", "08:40:00"]),
-    (copy teams.hares, ["06:55:00", "07:55:00", "08:45:00"]),
-    (copy teams.snails, ["08:10:00", "08:00:00", "08:55:00"]),
-    (copy teams.owls, ["06:45:00", "", "08:30:00"]),
-  ] {
-    for leg, text in times {
-      if text.is_empty() { continue }
-      rover.send(Server.times.record(relay.id, arrival(points[leg], team_id), at(text)))
-    }
+  relay.record(rover, teams.otters, ["07:12:30", "07:50:00", "08:40:00"])
+  relay.record(rover, teams.hares, ["06:55:00", "07:55:00", "08:45:00"])
+  relay.record(rover, teams.snails, ["08:10:00", "08:00:00", "08:55:00"])
+  relay.record(rover, teams.owls, ["06:45:00", "", "08:30:00"])
+  (relay, teams)
+}
+
+// Mo marshals Mill, and captains the Otters.
+pub data Duel { relay: Relay, otters: Text, hares: Text, mo: TestClient }
+
+// The same race with only the Otters and the Hares, and no send-off on record.
+pub fn run_duel() -> Duel {
+  relay = new_relay()
+  (mo, mo_id) = relay.marshal("mo", relay.mill)
+  (otters, hares, rover) = (relay.enter(1, "Otters", mo_id), relay.enter(2, "Hares"), relay.rover())
+  relay.record(rover, otters, ["07:12:30", "07:50:00", "08:40:00"])
+  relay.record(rover, hares, ["06:55:00", "07:55:00", "08:45:00"])
+  Duel { relay, otters, hares, mo }
+}
+
+// Returns a new member who marshals every point.
+fn Relay.rover(self) -> TestClient {
+  (rover, rover_id) = @marshal("rover", @mill)
+  for point_id in [copy @ford, copy @harbor] {
+    @director.send(Server.course.set_marshal(@id, point_id, rover_id, true))
   }
 
-  (relay, teams)
+  rover
+}
+
+fn Relay.record(self, rover: TestClient, team_id: Str, times: [Str]) {
+  for leg, point_id in [copy @mill, copy @ford, copy @harbor] {
+    if times[leg].is_empty() { continue }
+    rover.send(Server.times.record(@id, arrival(point_id, team_id), at(times[leg])))
+  }
+}
+
+// The standings as a visitor gets them, a line for each team.
+pub fn Relay.results(self, through: Int? = none) -> List<Text> {
+  anonymous().send(Server.standings.get(@id, through)).teams.map(team => {
+    if team.status is not :complete { return "{team.name} incomplete" }
+    "{team.place else 0} {team.name} {stopwatch.short(team.total)} +{stopwatch.short(team.deficit)}"
+  })
 }

@@ -11,10 +11,19 @@ import ./state { State }
 
 // Teams are in order of bib, and points in the order that they're run. Times are on the race's
 // clock.
-pub data Model { send_offs: List<Int?>, arrivals: List<List<Int?>> }
+pub data Model { cutoffs: List<Int?>, send_offs: List<Int?>, arrivals: List<List<Int?>> }
+
+// The team missed the cutoff at the end of this leg, and nobody has said what happened there.
+fn Model.is_unaccounted(self, team: Size, leg: Size) -> Bool {
+  match (@arrivals[team][leg], @cutoffs[leg], @send_offs[leg]) {
+    (some(arrival), some(cutoff), none) => arrival > cutoff
+    else => false
+  }
+}
 
 fn Model.began(self, team: Size, leg: Size) -> Int? {
   if leg == 0 { return 0 }
+  if @is_unaccounted(team, leg - 1) { return none }
   [@arrivals[team][leg - 1], @send_offs[leg - 1]].filter_map(it => it).min()
 }
 
@@ -123,9 +132,10 @@ fn clock(seconds: Int) -> Text {
 // Most legs follow the one before. A few have no time, or one that can't be right.
 fn drawn_model(edit rng: random.Rng) -> Model {
   (legs, teams) = (rng.below(5), rng.below(7))
-  var model = Model { send_offs: [], arrivals: List.filled(teams, List<Int?>()) }
+  var model = Model { cutoffs: [], send_offs: [], arrivals: List.filled(teams, List<Int?>()) }
   for leg in 0..legs {
-    model.send_offs.push(if rng.below(3) == 0 { none } else { leg * 3 + 1 + rng.below(4) })
+    model.cutoffs.push(if rng.below(4) == 0 { none } else { leg * 3 + 1 + rng.below(4) })
+    model.send_offs.push(if rng.below(2) == 0 { none } else { leg * 3 + 1 + rng.below(4) })
     for team in 0..teams {
       began = model.began(team, leg) else leg * 3
       model.arrivals[team].push(match rng.below(10) {
@@ -164,7 +174,12 @@ fn save_drawn_race(edit db: State, edit rng: random.Rng, race_id: Str) -> Saved 
   }
 
   for leg, id in point_ids {
-    details = PointDetails { name: "Point {leg}", distance: rows.Hundredths.units(leg * 450 + 900) }
+    details = PointDetails {
+      name: "Point {leg}",
+      distance: rows.Hundredths.units(leg * 450 + 900),
+      cutoff: model.cutoffs[leg].map(it => second + it * 1s + rng.below(2) * 300ms),
+    }
+
     db.points.insert((race_id, id), Point { details })
     save_time(edit db, edit rng, (race_id, id, rows.send_off_key), second, model.send_offs[leg])
     for team, team_id in team_ids {

@@ -31,12 +31,21 @@ pub spec fn recorded(db: State, race_id: Str, point_id: Str, subject: Str) -> In
   time.seconds() - (try db.races.row(race_id)).details.starts.seconds()
 }
 
+// The team arrived after the point's cutoff, and nothing is on record for the send-off there.
+pub spec fn missed_unrecorded(db: State, race_id: Str, point_id: Str, team_id: Str) -> Bool {
+  cutoff = db.points.row((race_id, point_id))?.details.cutoff else return false
+  arrived = db.times.row((race_id, point_id, team_id))?.latest.time else return false
+  arrived.seconds() > cutoff.seconds()
+    and db.times.row((race_id, point_id, send_off_key))?.latest.time is none
+}
+
 // ## One team's race, over the points in `course`
 
 // The first leg starts with the race. Any other starts at the teammate's arrival or the send-off,
-// whichever came first.
+// whichever came first. It has no start if there may have been a send-off that nobody recorded.
 pub spec fn leg_start(db: State, race_id: Str, course: [Text], team_id: Str, leg: Int) -> Int? {
   if leg == 0 { return 0 }
+  if missed_unrecorded(db, race_id, course[leg - 1], team_id) { return none }
   send_off = recorded(db, race_id, course[leg - 1], send_off_key)
   teammate = recorded(db, race_id, course[leg - 1], team_id) else return send_off
   min(teammate, send_off else teammate)
@@ -118,6 +127,25 @@ pub proof fn a_missing_time_never_wins(
   claim lines[missing].status is not :complete and complete < missing
   claim lines[complete].place is some(better)
     and (lines[missing].place is not some(worse) or better < worse)
+}
+
+// Nor does one whose next runner may have had a head start that nobody recorded.
+pub proof fn an_unrecorded_send_off_never_wins(
+  db: State,
+  race_id: Str,
+  course: [Text],
+  lines: [Standing],
+  late: Size,
+  handoff: Size,
+) {
+  require are_standings(db, race_id, course, lines)
+  require db.races.row(race_id)?.is_final == false
+  require late < lines.size and handoff + 1 < course.size
+  require missed_unrecorded(db, race_id, course[handoff], lines[late].id)
+  claim lines[late].status is not :complete and lines[late].legs_timed <= handoff + 1
+  claim every index, line in lines {
+    if line.status is :complete { index < late }
+  }
 }
 
 // ## A team's screen, and the spreadsheet

@@ -41,7 +41,7 @@ export mutation make_final(_: Staff, edit db: State, race_id: Text, seen: Seen<R
   }
 
   seen.check_unchanged(readiness_of(db, race_id))
-  db.races.put(race_id, Race { ..race, is_final: true })
+  db.races.put(race_id, Race { ..race, is_final: true, needs_send_offs: true })
 }
 
 export mutation reopen(_: Staff, edit db: State, race_id: Text) {

@@ -55,9 +55,10 @@ export mutation update(
   race_id: Text,
   change: Edit<RaceDetails>,
 ) -> RaceDetails {
-  details = change.over(access.open_race(db, race_id).details)
+  race = access.open_race(db, race_id)
+  details = change.over(race.details)
   check_start(db, race_id, details.starts)
-  db.races.put(race_id, Race { details })
+  db.races.put(race_id, Race { ..race, details })
   details
 }
 

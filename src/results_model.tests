@@ -11,12 +11,20 @@ import ./state { State }
 
 // Teams are in order of bib, and points in the order that they're run. Times are on the race's
 // clock.
-pub data Model { cutoffs: List<Int?>, send_offs: List<Int?>, arrivals: List<List<Int?>> }
+pub data Model {
+  stage: Stage,
+  cutoffs: List<Int?>,
+  send_offs: List<Int?>,
+  arrivals: List<List<Int?>>,
+}
+
+pub type Stage = open | reopened | final | final_in_earlier_release
 
 // The team missed the cutoff at the end of this leg, and nobody has said what happened there.
 fn Model.is_unaccounted(self, team: Size, leg: Size) -> Bool {
   match (@arrivals[team][leg], @cutoffs[leg], @send_offs[leg]) {
-    (some(arrival), some(cutoff), none) => arrival > cutoff
+    (some(arrival), some(cutoff), none) =>
+      arrival > cutoff and @stage is not :final_in_earlier_release
     else => false
   }
 }
@@ -85,7 +93,8 @@ pub fn Model.standings(self, legs: Size, team_ids: [Text]) -> List<Standing> {
       },
       deficit: handoffs.sum(leg => @lateness(team, leg)),
       is_deficit_growing: handoffs.any(
-        leg => @send_offs[leg] is not none and @arrivals[team][leg] is none
+        leg => (@send_offs[leg] is not none and @arrivals[team][leg] is none)
+          or @is_unaccounted(team, leg)
       ),
       road: @furthest(team, legs).map(((leg, elapsed)) => RoadStanding {
         place: 1 + teams.count(rival => {
@@ -103,6 +112,7 @@ fn Model.status(self, team: Size, legs: Size) -> standings.Status {
   if legs == 0 { return :no_time("the finish") }
   leg = @timed(team, legs).0
   if leg == legs { return :complete }
+  if leg > 0 and @is_unaccounted(team, leg - 1) { return :no_send_off("Point {leg - 1}") }
   if @arrivals[team][leg] is none { :no_time("Point {leg}") } else { :conflict("Point {leg}") }
 }
 
@@ -132,7 +142,13 @@ fn clock(seconds: Int) -> Text {
 // Most legs follow the one before. A few have no time, or one that can't be right.
 fn drawn_model(edit rng: random.Rng) -> Model {
   (legs, teams) = (rng.below(5), rng.below(7))
-  var model = Model { cutoffs: [], send_offs: [], arrivals: List.filled(teams, List<Int?>()) }
+  var model = Model {
+    stage: Stage.all[rng.below(4)],
+    cutoffs: [],
+    send_offs: [],
+    arrivals: List.filled(teams, List<Int?>()),
+  }
+
   for leg in 0..legs {
     model.cutoffs.push(if rng.below(4) == 0 { none } else { leg * 3 + 1 + rng.below(4) })
     model.send_offs.push(if rng.below(2) == 0 { none } else { leg * 3 + 1 + rng.below(4) })
@@ -165,6 +181,8 @@ fn save_drawn_race(edit db: State, edit rng: random.Rng, race_id: Str) -> Saved 
   second = Moment.from_seconds(rng.below(2_000) - 1_000)
   db.races.insert(race_id, Race {
     details: RaceDetails { name: "Relay", starts: second + rng.below(2) * 700ms },
+    is_final: model.stage is :final | :final_in_earlier_release,
+    needs_send_offs: model.stage is :final | :reopened,
   })
 
   for team, id in team_ids {
@@ -262,7 +280,8 @@ test "each team's legs, and each point's deficits, agree with the model" (seed: 
 fn Model.start(self, team: Size, leg: Size) -> splits.Start {
   if leg == 0 { return :race_start }
   match (@arrivals[team][leg - 1], @began(team, leg)) {
-    (_, none) => :not_known
+    (none, none) => :not_known
+    (_, none) => :no_send_off
     (none, _) => :presumed_send_off
     (arrival, began) => if arrival == began { :teammate } else { :send_off }
   }

@@ -39,13 +39,22 @@ pub spec fn missed_unrecorded(db: State, race_id: Str, point_id: Str, team_id: S
     and db.times.row((race_id, point_id, send_off_key))?.latest.time is none
 }
 
+// An earlier release made this race final, and it hasn't been reopened since.
+pub spec fn keeps_earlier_results(db: State, race_id: Str) -> Bool {
+  db.races.row(race_id) is some(race) and race.is_final and not race.needs_send_offs
+}
+
+pub spec fn lacks_send_off(db: State, race_id: Str, point_id: Str, team_id: Str) -> Bool {
+  missed_unrecorded(db, race_id, point_id, team_id) and not keeps_earlier_results(db, race_id)
+}
+
 // ## One team's race, over the points in `course`
 
 // The first leg starts with the race. Any other starts at the teammate's arrival or the send-off,
 // whichever came first. It has no start if there may have been a send-off that nobody recorded.
 pub spec fn leg_start(db: State, race_id: Str, course: [Text], team_id: Str, leg: Int) -> Int? {
   if leg == 0 { return 0 }
-  if missed_unrecorded(db, race_id, course[leg - 1], team_id) { return none }
+  if lacks_send_off(db, race_id, course[leg - 1], team_id) { return none }
   send_off = recorded(db, race_id, course[leg - 1], send_off_key)
   teammate = recorded(db, race_id, course[leg - 1], team_id) else return send_off
   min(teammate, send_off else teammate)

@@ -11,7 +11,12 @@ pub type Name = Text
 pub type Unit = km | miles
 
 pub data RaceDetails { name: Name, starts: Moment, unit: Unit = :km }
-pub data Race { details: RaceDetails, is_final: Bool = false }
+
+// A sign-off sets `needs_send_offs`. So a final race lacks it only if an earlier release made it
+// final, when a send-off that nobody recorded wasn't a missing time.
+pub data Race { details: RaceDetails, is_final: Bool = false, needs_send_offs: Bool = false }
+
+pub fn Race.excuses_send_offs(self) -> Bool { @is_final and not @needs_send_offs }
 
 pub type Hundredths = Decimal(2)
 pub type Distance = Hundredths where it > 0, "Enter a distance of more than 0."

@@ -1,7 +1,7 @@
 // What each of the rules in state.stet means. These look only at the saved data, and share no code
 // with access.stet, so one slip can't weaken both.
 import server/private_rows { Private }
-import ./rows { TimeQuery, send_off_key }
+import ./rows { Race, TimeQuery, send_off_key }
 import ./state { State }
 
 // ## Setting up
@@ -176,10 +176,17 @@ pub fn final_races_have_no_open_queries(before: State, after: State) -> Bool {
   })
 }
 
+// Otherwise the sign-off itself would change the results that the director was vouching for.
+pub fn sign_offs_need_send_offs(before: State, after: State) -> Bool {
+  after.races.all_changes(before.races, (_, _, race) => {
+    race?.is_final != true or race?.needs_send_offs == true
+  })
+}
+
 // All that can happen to a final race is that it's reopened.
 pub fn final_races_are_unchanged(before: State, after: State) -> Bool {
   after.races.all_changes(before.races, (_, old_race, new_race) => {
-    old_race?.is_final != true or new_race?.details == old_race?.details
+    old_race?.is_final != true or new_race == old_race.map(it => Race { ..it, is_final: false })
   })
     and after.points.all_changes(before.points, (key, _, _) => is_open(before, key.0))
     and after.teams.all_changes(before.teams, (key, _, _) => is_open(before, key.0))

@@ -6,16 +6,26 @@ pub type Seconds = Int
 // A time on the race's clock, which starts at 0. Any two Moments are closer than this limit.
 pub type RaceTime = Seconds where -(1 << 41) <= it <= 1 << 41
 
-// What's recorded for one team at one point.
-pub data Handoff { arrival: RaceTime? = none, send_off: RaceTime? = none }
+// What's recorded for one team at one point. `lacks_send_off` says that the team missed the cutoff,
+// and that nothing is on record about a send-off.
+pub data Handoff {
+  arrival: RaceTime? = none,
+  send_off: RaceTime? = none,
+  lacks_send_off: Bool = false,
+}
 
 // When the outgoing runner left: at their teammate's arrival or the group send-off, whichever came
 // first. If there's a send-off and no arrival, they're taken to have left with the group.
 pub fn Handoff.departure(self) -> RaceTime? {
-  claim result == @arrival or result == @send_off
-  claim if @arrival is some(arrival) { result is some(left) and left <= arrival }
-  claim if @send_off is some(send_off) { result is some(left) and left <= send_off }
+  claim if @lacks_send_off {
+    result is none
+  } else {
+    (result == @arrival or result == @send_off)
+      and (@arrival is not some(arrival) or (result is some(left) and left <= arrival))
+      and (@send_off is not some(send_off) or (result is some(left) and left <= send_off))
+  }
 
+  if @lacks_send_off { return none }
   match (@arrival, @send_off) {
     (some(arrival), some(send_off)) => min(arrival, send_off)
     (arrival, none) => arrival

@@ -1,5 +1,8 @@
 // A send-off that nobody recorded is a missing time.
+import calls { Seen }
+import test_tabs { css, open_tab }
 import server/scenarios { anonymous }
+import ./closing
 import ./fixtures { Duel, arrival, at, run_duel, send_off }
 import ./main { play }
 import ./times
@@ -28,6 +31,31 @@ test "a team that arrives on the cutoff needs no send-off, and one that's a seco
     mo.send(relay.amending(slot, at("07:12:30"), at("07:00:00")))
     expect relay.results() == ["1 Otters 2:40:00 +0:00", "2 Hares 2:45:00 +0:00"]
     mo.send(relay.amending(slot, at("07:00:00"), at("07:00:01")))
+    expect relay.results() == ["1 Hares 2:45:00 +0:00", "Otters incomplete"]
+  })
+}
+
+test "the screens say which send-off is missing" with test_tabs {
+  play(() => {
+    Duel { relay, mo, .. } = run_duel()
+    tab = open_tab(relay.page(""))
+    expect tab.texts(css(".team-status")) == ["Incomplete · No send-off recorded at Mill"]
+    expect tab.texts(css(".owed")) == ["None", "Not known yet"]
+    tab.click("Otters")
+    expect tab.texts(css(".own-time")) == ["1:12:30", "–", "0:50:00"]
+    expect tab.texts(css(".started > *"))[2] == "No send-off recorded"
+
+    desk = mo.open_tab(relay.page("/points/{relay.mill}"))
+    expect desk.texts(css(".send-off strong")) == ["No send-off is recorded"]
+  })
+}
+
+test "making the results final doesn't excuse a missing send-off" {
+  play(() => {
+    relay = run_duel().relay
+    ready = relay.director.send(Server.closing.readiness(relay.id))
+    relay.director.send(Server.closing.make_final(relay.id, Seen.of(ready)))
+    expect ready.incomplete == 1
     expect relay.results() == ["1 Hares 2:45:00 +0:00", "Otters incomplete"]
   })
 }

@@ -14,7 +14,7 @@ import ./time_spec
 import ./timesheet { Timesheet }
 
 // `presumed_send_off` is for a runner whose teammate has no time yet.
-pub type Start = race_start | teammate | send_off | presumed_send_off | not_known
+pub type Start = race_start | teammate | send_off | presumed_send_off | no_send_off | not_known
 
 // Times are in seconds, and `began` and `ended` are on the race's clock. `deficit` is how long this
 // runner was still out after the next was sent off.
@@ -101,6 +101,7 @@ export query get(user: User?, db: State, race_id: Text, team_id: Text) -> TeamSp
 }
 
 fn start_after(handoff: Handoff) -> Start {
+  if handoff.lacks_send_off { return :no_send_off }
   if handoff.is_overdue() { return :presumed_send_off }
   if handoff.arrival is none { return :not_known }
   if handoff.deficit() > 0 { :send_off } else { :teammate }

@@ -9,8 +9,9 @@ import ./scoring { Handoff }
 import ./state { State }
 import ./timesheet { Timesheet }
 
-// An incomplete team's case names the point at the end of its first untimed leg.
-pub type Status = complete | no_time(point: Text) | conflict(point: Text)
+// An incomplete team's case is about its first untimed leg. `no_send_off` names the point where
+// that began, and the others name the one at its end.
+pub type Status = complete | no_send_off(point: Text) | no_time(point: Text) | conflict(point: Text)
 
 // Lengths of time are in seconds. `place` is none until the team has a timed leg.
 pub data Standing {
@@ -24,6 +25,7 @@ pub data Standing {
   // This is none unless the team has times for just the same legs as the leader.
   behind: Int?,
   deficit: Int,
+  // Some of the deficit isn't known, since a runner is still out or a send-off isn't recorded.
   is_deficit_growing: Bool,
   road: RoadStanding?,
 }
@@ -155,7 +157,9 @@ fn standing(db: State, sheet: Timesheet, entrant: Entrant, entrants: [Entrant]) 
       none
     },
     deficit: score.deficit,
-    is_deficit_growing: handoffs[..max(0, handoffs.size - 1)].any(it => it.is_overdue()),
+    is_deficit_growing: handoffs[..max(0, handoffs.size - 1)].any(
+      it => it.is_overdue() or it.lacks_send_off
+    ),
     road: entrant.position.map(position => RoadStanding {
       place: ranking.road_place(entrants, position),
       point: points[position.point - 1].details.name,
@@ -167,6 +171,10 @@ fn standing(db: State, sheet: Timesheet, entrant: Entrant, entrants: [Entrant]) 
 fn status(score: scoring.Score, handoffs: [Handoff], points: [CoursePoint]) -> Status {
   if score.is_complete { return :complete }
   untimed = handoffs.get(score.legs_timed) else return :no_time("the finish")
+  if score.legs_timed > 0 and handoffs[score.legs_timed - 1].lacks_send_off {
+    return :no_send_off(points[score.legs_timed - 1].details.name)
+  }
+
   name = points[score.legs_timed].details.name
   if untimed.arrival is none { :no_time(name) } else { :conflict(name) }
 }

@@ -200,6 +200,12 @@ pub State is saved_state.Stored {
       rules.final_races_have_no_open_queries(before, after),
     )
     proved require kept_readiness
+
+    kept_scoring = tx.keeps_rule(
+      "a race that's made final goes on needing its send-offs",
+      rules.sign_offs_need_send_offs(before, after),
+    )
+    proved require kept_scoring
   }
 
   // These are also tested on all the saved rows when a new release starts.

@@ -225,7 +225,20 @@ test "a query is answered as corrected only with that time on record as a direct
 // ## Final results
 
 fn set_final(edit db: State, is_final: Bool) {
-  _ = db.races.update("race", race => { race.is_final = is_final })
+  _ = db.races.update("race", race => {
+    race.is_final = is_final
+    if is_final { race.needs_send_offs = true }
+  })
+}
+
+test "a sign-off can't excuse missing send-offs, and a final race can't change whether it does" {
+  excusing = Race { details: RaceDetails { name: "Relay", starts: start }, is_final: true }
+  var closed = one_race(), closed_earlier = one_race()
+  set_final(edit closed, true)
+  closed_earlier.races.put("race", excusing)
+  expect not is_allowed("dee", db => db.races.put("race", excusing), each(one_race(), closed))
+  expect not is_allowed("dee", db => set_final(edit db, true), closed_earlier)
+  expect is_allowed("dee", db => set_final(edit db, false), closed_earlier)
 }
 
 test "results aren't made final while a query is open" {

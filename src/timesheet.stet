@@ -6,16 +6,23 @@ import ./scoring { Handoff, RaceTime }
 import ./state { State }
 import ./access
 
-pub data Timesheet { race_id: Text, starts: Moment, points: List<CoursePoint> }
+pub data Timesheet { race_id: Text, starts: Moment, excuses_send_offs: Bool, points: List<CoursePoint> }
 
 pub fn Timesheet.new(db: State, race_id: Str) -> Timesheet {
-  starts = access.race(db, race_id).details.starts
-  Timesheet { race_id, starts, points: course.points_of(db, race_id) }
+  race = access.race(db, race_id)
+  Timesheet {
+    race_id,
+    starts: race.details.starts,
+    excuses_send_offs: race.excuses_send_offs(),
+    points: course.points_of(db, race_id),
+  }
 }
 
-// Whether this has the race's start as it's saved in `db`.
+// Whether this has the race's start and its cutoffs as they're saved in `db`.
 pub spec fn Timesheet.is_from(self, db: State) -> Bool {
   db.races.row(@race_id)?.details.starts == @starts
+    and @excuses_send_offs == results_spec.keeps_earlier_results(db, @race_id)
+    and every it in @points { db.points.row((@race_id, it.id))?.details == it.details }
 }
 
 pub spec fn Timesheet.course(self) -> [Text] { @points.map(it => it.id) }
@@ -25,6 +32,7 @@ pub spec fn Timesheet.are_times_of(self, db: State, team_id: Str, handoffs: [Han
   handoffs.size == @points.size and every leg, it in handoffs {
     it.arrival == results_spec.recorded(db, @race_id, @points[leg].id, team_id)
       and it.send_off == results_spec.recorded(db, @race_id, @points[leg].id, rows.send_off_key)
+      and it.lacks_send_off == results_spec.lacks_send_off(db, @race_id, @points[leg].id, team_id)
   }
 }
 
@@ -45,13 +53,20 @@ pub fn Timesheet.handoffs(self, db: State, team_id: Str) -> List<Handoff> {
   proved require @is_from(db)
   claim @are_times_of(db, team_id, result)
 
-  @points.map(point => Handoff {
-    arrival: @race_time(db, Slot { point_id: point.id, subject: :arrival(team_id) }),
-    send_off: @race_time(db, Slot { point_id: point.id, subject: :send_off }),
-  })
+  @points.map(point => @handoff(db, point, team_id))
 }
 
-fn Timesheet.race_time(self, db: State, slot: Slot) -> RaceTime? {
-  time = try db.time(@race_id, slot)
-  time.seconds() - @starts.seconds()
+fn Timesheet.handoff(self, db: State, point: CoursePoint, team_id: Str) -> Handoff {
+  arrival = @race_time(db.time(@race_id, Slot { point_id: point.id, subject: :arrival(team_id) }))
+  send_off = db.time(@race_id, Slot { point_id: point.id, subject: :send_off })
+  is_late = arrival is some(time) and @race_time(point.details.cutoff) is some(cutoff) and time > cutoff
+  Handoff {
+    arrival,
+    send_off: @race_time(send_off),
+    lacks_send_off: is_late and send_off is none and not @excuses_send_offs,
+  }
+}
+
+fn Timesheet.race_time(self, time: Moment?) -> RaceTime? {
+  (try time).seconds() - @starts.seconds()
 }

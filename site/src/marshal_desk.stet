@@ -42,6 +42,7 @@ pub view MarshalDesk(race_id: Text, starts: Moment, post: Desk) {
         time_left={cutoff - @clock.shown}
         sent={time_of(post.send_off)}
         waiting={post.teams.filter(team => time_of(team.arrival) is none)}
+        has_late_team={post.teams.any(team => time_of(team.arrival) is some(time) and time.round_down(1s) > cutoff)}
         on.send={tap(post.send_off)}
       />
     }
@@ -82,7 +83,7 @@ pub view MarshalDesk(race_id: Text, starts: Moment, post: Desk) {
   </div>
 }
 
-view SendOff(time_left: Duration, sent: Moment?, waiting: List<DeskTeam>, on.send) {
+view SendOff(time_left: Duration, sent: Moment?, waiting: List<DeskTeam>, has_late_team: Bool, on.send) {
   live runners = waiting.size.with_noun("runner", "runners")
   live is_due = sent is none and time_left <= 0s and not waiting.is_empty()
 
@@ -91,6 +92,9 @@ view SendOff(time_left: Duration, sent: Moment?, waiting: List<DeskTeam>, on.sen
       if sent is some(time) {
         <strong>"Sent off at {locale.moment_time(time, :medium)}"</strong>
         <span>"{@runners} still to arrive"</span>
+      } else if waiting.is_empty() and has_late_team {
+        <strong>"No send-off is recorded"</strong>
+        <span>"A team missed the cutoff."</span>
       } else if waiting.is_empty() {
         <strong>"No send-off needed"</strong>
         <span>"Every team has arrived."</span>

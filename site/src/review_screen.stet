@@ -43,7 +43,7 @@ view ProblemRow(race_id: Text, problem: Problem) {
 table explanation(doubt: Doubt) -> Str {
   :missed_arrival    => "There's no time, though a later runner has arrived. This one was missed, or is still out."
   :ends_before_start => "This leg ends before it starts. Check this time, and the arrival and send-off at the point before."
-  :no_send_off       => "A team arrived after the cutoff, and no send-off is recorded. That's right only if its next runner waited."
+  :no_send_off       => "A team arrived after the cutoff, and no send-off is recorded. Say when its next runner left."
 }
 
 view EntryLog(entries: List<LoggedEntry>) {

@@ -116,6 +116,7 @@ table start_reason(start: Start) -> Str {
   :teammate          => "Teammate's arrival"
   :send_off          => "Group send-off"
   :presumed_send_off => "Group send-off, presumably"
+  :no_send_off       => "No send-off recorded"
   :not_known         => "No time yet"
 }
 

@@ -36,6 +36,7 @@ pub fn runner(name: Str, leg: Int) -> Text {
 pub fn what_is_missing(status: Status) -> Text {
   match status {
     :complete => ""
+    :no_send_off(point) => "No send-off recorded at {point}"
     :no_time(point) => "No time at {point}"
     :conflict(point) => "Times conflict at {point}"
   }

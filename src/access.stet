@@ -78,7 +78,7 @@ pub fn Caller.marshals(self, it: Point) -> Bool { it.marshal_ids.has(@id) }
 // Whether a director has given this slot its time, which puts it out of a marshal's hands.
 pub fn is_settled(db: State, race_id: Str, slot: Slot) -> Bool {
   entry = db.times.get(slot.key(race_id))?.latest else return false
-  entry.source is :correction(_) and entry.time is not none
+  entry.source is :correction(_) and entry.mark is not none
 }
 
 // Whether the slot's time is one that the caller gave it, as a marshal.

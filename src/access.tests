@@ -4,7 +4,7 @@ import server/request_search
 import server/scenarios { TestClient, anonymous, checkpoint }
 import server/two_worlds
 import ./account { joined, mailed_code, signed_in }
-import ./fixtures { Relay, arrival, at, new_relay, send_off }
+import ./fixtures { Relay, arrival, at, mark, new_relay, send_off }
 import ./main { play }
 import ./people { id_of, invited }
 import ./rows { Lineup, RaceDetails, TeamDetails }
@@ -117,11 +117,11 @@ fn take_part(relay: Relay, user: TestClient, user_id: Str, name: Str) {
 
   named = Edit.of(Lineup { runners: ["", "", ""] }, Lineup { runners: ["Ada", "", ""] })
   _ = user.send(Server.teams.name_runners(relay.id, team, named))
-  user.send(Server.queries.raise(relay.id, team, slot, first, "A slip, says {name}"))
+  user.send(Server.queries.raise(relay.id, team, slot, :time(first), "A slip, says {name}"))
   user.send(Server.queries.withdraw(user.send(Server.queries.list(relay.id))[0].id))
   user.send(Server.queries.raise(relay.id, team, send_off(relay.mill), none, "Early, says {name}"))
   missed = arrival(relay.ford, team)
-  user.send(Server.queries.raise(relay.id, team, missed, first, "Too slow, says {name}"))
+  user.send(Server.queries.raise(relay.id, team, missed, :time(first), "Too slow, says {name}"))
 }
 
 // The same for the director's calls, in a race that has no times yet and is then deleted.
@@ -153,7 +153,12 @@ fn direct(relay: Relay) {
   })))
 
   director.send(
-    Server.queries.answer(id, Seen.of(some(at("07:00:00"))), :corrected(at("07:01:00")), "It was")
+    Server.queries.answer(
+      id,
+      Seen.of(some(mark("07:00:00"))),
+      :corrected(mark("07:01:00")),
+      "It was",
+    )
   )
 }
 

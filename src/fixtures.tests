@@ -6,7 +6,8 @@ import ../share/stopwatch
 import ./account { signed_in }
 import ./course
 import ./races
-import ./rows { Bib, Distance, Name, PointDetails, RaceDetails, Slot, TeamDetails }
+import ./review
+import ./rows { Bib, Distance, Mark, Name, PointDetails, RaceDetails, Slot, TeamDetails }
 import ./people { invited }
 import ./standings
 import ./times
@@ -16,6 +17,8 @@ import ./teams
 pub fn at(time_of_day: Str) -> Moment {
   time.parse("2027-03-01T{time_of_day}Z") else panic("that isn't a time")
 }
+
+pub fn mark(time_of_day: Str) -> Mark { :time(at(time_of_day)) }
 
 pub data Relay { director: TestClient, id: Text, mill: Text, ford: Text, harbor: Text }
 
@@ -54,12 +57,14 @@ pub fn arrival(point_id: Str, team_id: Str) -> Slot {
 pub fn send_off(point_id: Str) -> Slot { Slot { point_id, subject: :send_off } }
 
 pub fn Relay.amending(self, slot: Slot, seen: Moment?, to: Moment?) -> ExportCall<()> {
-  Server.times.amend(@id, slot, Seen.of(seen), to)
+  Server.times.amend(@id, slot, Seen.of(as_mark(seen)), as_mark(to))
 }
 
 pub fn Relay.correcting(self, slot: Slot, seen: Moment?, to: Moment?) -> ExportCall<()> {
-  Server.times.correct(@id, slot, Seen.of(seen), to, "From the paper sheet")
+  Server.times.correct(@id, slot, Seen.of(as_mark(seen)), as_mark(to), "From the paper sheet")
 }
+
+fn as_mark(time: Moment?) -> Mark? { :time(try time) }
 
 pub data Teams { otters: Text, hares: Text, snails: Text, owls: Text }
 
@@ -124,4 +129,9 @@ pub fn Relay.results(self, through: Int? = none) -> List<Text> {
     if team.status is not :complete { return "{team.name} incomplete" }
     "{team.place else 0} {team.name} {stopwatch.short(team.total)} +{stopwatch.short(team.deficit)}"
   })
+}
+
+// What the director's review lists.
+pub fn Relay.doubts(self) -> List<Text> {
+  @director.send(Server.review.problems(@id)).map(it => "{it.time.title}: {it.doubt.name}")
 }

@@ -5,7 +5,7 @@ import server/private_rows { Private }
 import ./access
 import ./account
 import ./roles { Role }
-import ./rows { Answer, Slot, TimeQuery }
+import ./rows { Answer, Mark, Slot, TimeQuery }
 import ./shown_time
 import ./state { State }
 import ./time_spec
@@ -27,9 +27,9 @@ pub data ShownQuery {
   captain: Text,
   asked: Moment,
   message: Text,
-  time_then: Moment?,
-  time_now: Moment?,
-  suggested: Moment?,
+  time_then: Mark?,
+  time_now: Mark?,
+  suggested: Mark?,
   around: Moment?,
   answer: ShownAnswer?,
   may_withdraw: Bool,
@@ -75,7 +75,7 @@ fn shown(db: State, caller: access.Caller, id: QueryId, saved: TimeQuery) -> Sho
     asked: saved.asked,
     message: saved.message,
     time_then: saved.time_then,
-    time_now: db.time(id.race_id, saved.slot),
+    time_now: db.mark(id.race_id, saved.slot),
     suggested: saved.suggested,
     around: shown_time.around(db, id.race_id, saved.slot),
     answer: saved.answer.map(it => ShownAnswer {
@@ -94,7 +94,7 @@ export mutation raise(
   race_id: Text,
   team_id: Text,
   slot: Slot,
-  suggested: Moment?,
+  suggested: Mark?,
   message: Message,
 ) {
   claim if succeeds {
@@ -110,7 +110,8 @@ export mutation raise(
       and (slot.subject is :send_off or slot.subject == :arrival(team_id))
       and time_spec.is_open_slot(old db, race_id, slot)
       and (old db).times.count_in(:under(race_id)) > 0
-      and (suggested is not some(time)
+      and (suggested != :nobody_sent_off or slot.subject is :send_off)
+      and (suggested is not some(:time(time))
         or ((old db).races.row(race_id) is some(race)
           and race.details.starts < time <= (old tx).now))
       and (old db).queries.count_by(
@@ -124,12 +125,15 @@ export mutation raise(
   race = access.open_race(db, race_id)
   times.check_slot(db, race_id, slot)
   if db.times.count_under(race_id) == 0 { fail calls.invalid("No times have been recorded yet.") }
-  if suggested is some(time) { times.check_is_in_race(time, race.details.starts, tx.now) }
+  if suggested is some(mark) {
+    times.check_is_possible(mark, slot, race.details.starts, tx.now)
+  }
+
   if db.queries.count_by(it => it.open_about, (team_id, slot.point_id, slot.key(race_id).2)) > 0 {
     fail calls.invalid("Your team already has an open query about that time.")
   }
 
-  time_then = db.time(race_id, slot)
+  time_then = db.mark(race_id, slot)
   raised = TimeQuery { slot, time_then, suggested, message, captain_id: tx.user_id, asked: tx.now }
   db.queries.insert((race_id, team_id, tx.new_id()), Private(team_id, raised))
 }
@@ -151,7 +155,7 @@ export mutation answer(
   edit db: State,
   edit tx: Tx,
   id: QueryId,
-  seen: Seen<Moment?>,
+  seen: Seen<Mark?>,
   verdict: Verdict,
   reply: Message,
 ) {
@@ -177,7 +181,7 @@ export mutation answer(
   }
 
   var saved = unanswered(db, tx, id)
-  seen.check_unchanged(db.time(id.race_id, saved.slot))
+  seen.check_unchanged(db.mark(id.race_id, saved.slot))
   decided: Verdict = match verdict {
     :corrected(given) => :corrected(uphold(edit db, tx, id.race_id, saved, given))
     :stands => :stands
@@ -189,15 +193,15 @@ export mutation answer(
 
 // Puts a time on record in a director's name, and returns it as it's saved. If a marshal has
 // already mended it to that, it's entered again, or they could still change it after the answer.
-fn uphold(edit db: State, tx: Tx, race_id: Str, asked: TimeQuery, given: Moment?) -> Moment? {
+fn uphold(edit db: State, tx: Tx, race_id: Str, asked: TimeQuery, given: Mark?) -> Mark? {
   claim if succeeds {
     time_spec.timing(db, race_id, asked.slot)?.latest is some(entry)
-      and entry.time == result
+      and entry.mark == result
       and entry.source is :correction(_)
   }
 
-  time = given.map(it => it.round_down(1s))
-  is_mended = time == db.time(race_id, asked.slot) and time != asked.time_then
+  time = given?.to_the_second()
+  is_mended = time == db.mark(race_id, asked.slot) and time != asked.time_then
   if is_mended and db.times.get(asked.slot.key(race_id))?.latest.source is some(:correction(_)) {
     return time
   }

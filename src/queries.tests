@@ -3,7 +3,7 @@ import tasks
 import test_tabs { becomes_true, css }
 import server/scenarios { TestClient, anonymous }
 import server/two_worlds
-import ./fixtures { Relay, Teams, arrival, at, run_relay, send_off }
+import ./fixtures { Relay, Teams, arrival, at, mark, run_relay, send_off }
 import ./main { play }
 import ./people { invited }
 import ./review
@@ -17,12 +17,12 @@ pub fn queried_relay() -> (Relay, Teams, TestClient, QueryId) {
   (cat, cat_id) = invited("cat")
   (relay, teams) = run_relay(otters_captain: cat_id)
   slot = arrival(relay.mill, teams.otters)
-  cat.send(Server.queries.raise(relay.id, teams.otters, slot, at("07:02:30"), "Misread"))
+  cat.send(Server.queries.raise(relay.id, teams.otters, slot, mark("07:02:30"), "Misread"))
   id = copy cat.send(Server.queries.list(relay.id))[0].id
   (relay, teams, cat, id)
 }
 
-fn on_record() -> Seen<Moment?> { Seen.of(some(at("07:12:30"))) }
+fn on_record() -> Seen<Mark?> { Seen.of(some(mark("07:12:30"))) }
 
 test "a captain queries only their own arrivals and the send-offs, once each" {
   play(() => {
@@ -56,7 +56,7 @@ test "only a director answers, and then the query can't be withdrawn or answered
     expect cat.send(Server.queries.withdraw(id)) fails e
       and e.message.contains("already been answered")
     expect relay.director.send(declining) fails e and e.message.contains("already been answered")
-    expect cat.send(Server.queries.list(relay.id))[0].time_now == at("07:12:30")
+    expect cat.send(Server.queries.list(relay.id))[0].time_now == mark("07:12:30")
   })
 }
 
@@ -65,13 +65,13 @@ test "an answer has to go by the time that's on record now" {
     (relay, teams, _, id) = queried_relay()
     (slot, mended) = (arrival(relay.mill, teams.otters), at("07:02:30"))
     expect relay.director.send(
-      Server.queries.answer(id, on_record(), :corrected(at("07:12:30")), "Yes")
+      Server.queries.answer(id, on_record(), :corrected(mark("07:12:30")), "Yes")
     ) fails e and e.message == "That wouldn't change anything."
     relay.director.send(relay.correcting(slot, at("07:12:30"), mended))
     expect relay.director.send(Server.queries.answer(id, on_record(), :stands, "No")) fails e
       and e.code == "changed_elsewhere"
     relay.director.send(
-      Server.queries.answer(id, Seen.of(some(mended)), :corrected(mended), "Done")
+      Server.queries.answer(id, Seen.of(some(Mark.time(mended))), :corrected(:time(mended)), "Done")
     )
   })
 }
@@ -83,14 +83,17 @@ test "a marshal's mend is out of their hands once a director has answered that i
     (slot, mended) = (arrival(relay.mill, teams.otters), at("06:55:00"))
     mo.send(relay.amending(slot, at("07:12:30"), mended))
     typed = mended + each(0s, 400ms)
-    relay.director.send(Server.queries.answer(id, Seen.of(some(mended)), :corrected(typed), "Yes"))
+    relay.director.send(
+      Server.queries.answer(id, Seen.of(some(Mark.time(mended))), :corrected(:time(typed)), "Yes")
+    )
     expect mo.send(relay.amending(slot, mended, each(some(at("07:06:40")), none))) fails e
       and e.message == "A director has corrected that time, so only a director can change it."
 
     shown = copy cat.send(Server.queries.list(relay.id))[0]
-    expect shown.answer?.verdict == some(:corrected(mended)) and shown.time_now == mended
+    expect shown.answer?.verdict == some(:corrected(:time(mended)))
+      and shown.time_now == :time(mended)
     expect relay.director.send(Server.review.log(relay.id))[..2].map(it => (it.author, it.time))
-      == [("Admin", some(mended)), ("mo", some(mended))]
+      == [("Admin", some(:time(mended))), ("mo", some(:time(mended)))]
   })
 }
 
@@ -99,7 +102,9 @@ test "a director's own reason for a correction outlasts their answer to the quer
     (relay, teams, _, id) = queried_relay()
     mended = at("07:02:30")
     relay.director.send(relay.correcting(arrival(relay.mill, teams.otters), at("07:12:30"), mended))
-    relay.director.send(Server.queries.answer(id, Seen.of(some(mended)), :corrected(mended), "Yes"))
+    relay.director.send(
+      Server.queries.answer(id, Seen.of(some(Mark.time(mended))), :corrected(:time(mended)), "Yes")
+    )
     expect relay.director.send(Server.review.log(relay.id))[0].correction == "From the paper sheet"
   })
 }
@@ -108,7 +113,7 @@ test "if a query is withdrawn as it's answered, the time is corrected only if th
   play(() => {
     simulate(only: [], () => {
       (relay, _, cat, id) = queried_relay()
-      upholding = Server.queries.answer(id, on_record(), :corrected(at("07:02:30")), "Agreed")
+      upholding = Server.queries.answer(id, on_record(), :corrected(mark("07:02:30")), "Agreed")
       saved = tasks.map_index(2, i => {
         reply = if i == 0 {
           relay.director.post_call(upholding)
@@ -132,7 +137,12 @@ test "if a marshal changes a time as it's upheld, just one of the two is saved" 
       (mo, _) = relay.marshal("mo", relay.mill)
       (slot, mended, later) = (arrival(relay.mill, teams.otters), at("06:55:00"), at("07:06:40"))
       mo.send(relay.amending(slot, at("07:12:30"), mended))
-      upholding = Server.queries.answer(id, Seen.of(some(mended)), :corrected(mended), "Agreed")
+      upholding = Server.queries.answer(
+        id,
+        Seen.of(some(Mark.time(mended))),
+        :corrected(:time(mended)),
+        "Agreed",
+      )
       saved = tasks.map_index(2, i => {
         reply = if i == 0 {
           relay.director.post_call(upholding)
@@ -145,7 +155,7 @@ test "if a marshal changes a time as it's upheld, just one of the two is saved" 
 
       shown = copy cat.send(Server.queries.list(relay.id))[0]
       expect saved[0] != saved[1] and (shown.answer is not none) == saved[0]
-      expect shown.time_now == if saved[0] { mended } else { later }
+      expect shown.time_now == :time(if saved[0] { mended } else { later })
     })
   })
 }
@@ -206,11 +216,11 @@ fn raise_and_uphold(
   words: Message,
 ) -> scenarios.Reply {
   captain.send(
-    Server.queries.raise(relay.id, team_id, arrival(relay.mill, team_id), suggested, words)
+    Server.queries.raise(relay.id, team_id, arrival(relay.mill, team_id), :time(suggested), words)
   )
   id = copy captain.send(Server.queries.list(relay.id))[0].id
   relay.director.post_call(
-    Server.queries.answer(id, on_record(), :corrected(at("07:02:30")), words)
+    Server.queries.answer(id, on_record(), :corrected(mark("07:02:30")), words)
   )
 }
 
@@ -260,7 +270,7 @@ test "a director lets a time stand, and a captain withdraws another query" with 
     phone.click("Withdraw Send-off at Mill")
     phone.click(css("dialog button", text: "Withdraw"))
     expect phone.texts(css(".queries h3")) == ["Otters at Mill"]
-    expect cat.send(Server.queries.list(relay.id))[0].time_now == at("07:12:30")
+    expect cat.send(Server.queries.list(relay.id))[0].time_now == mark("07:12:30")
   })
 }
 

@@ -64,7 +64,7 @@ export mutation update(
 
 fn check_start(db: State, race_id: Str, starts: Moment) {
   for row in db.times.all().under(race_id) {
-    if row.value().latest.time is some(time) and time <= starts {
+    if row.value().latest.time() is some(time) and time <= starts {
       fail calls.invalid("The start has to be before every recorded time.", field: "starts")
     }
   }

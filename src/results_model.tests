@@ -4,7 +4,9 @@ import csv
 import random
 import ./desk
 import ./results_sheet
-import ./rows { Entry, Lineup, Point, PointDetails, Race, RaceDetails, Team, TeamDetails, Timing }
+import ./rows {
+  Entry, Lineup, Mark, Point, PointDetails, Race, RaceDetails, Team, TeamDetails, Timing,
+}
 import ./splits
 import ./standings { RoadStanding, Standing }
 import ./state { State }
@@ -15,6 +17,8 @@ pub data Model {
   stage: Stage,
   cutoffs: List<Int?>,
   send_offs: List<Int?>,
+  // Where there's no send-off, whether it's on record that nobody was sent off.
+  waited: List<Bool>,
   arrivals: List<List<Int?>>,
 }
 
@@ -24,7 +28,7 @@ pub type Stage = open | reopened | final | final_in_earlier_release
 fn Model.is_unaccounted(self, team: Size, leg: Size) -> Bool {
   match (@arrivals[team][leg], @cutoffs[leg], @send_offs[leg]) {
     (some(arrival), some(cutoff), none) =>
-      arrival > cutoff and @stage is not :final_in_earlier_release
+      arrival > cutoff and not @waited[leg] and @stage is not :final_in_earlier_release
     else => false
   }
 }
@@ -146,12 +150,14 @@ fn drawn_model(edit rng: random.Rng) -> Model {
     stage: Stage.all[rng.below(4)],
     cutoffs: [],
     send_offs: [],
+    waited: [],
     arrivals: List.filled(teams, List<Int?>()),
   }
 
   for leg in 0..legs {
     model.cutoffs.push(if rng.below(4) == 0 { none } else { leg * 3 + 1 + rng.below(4) })
     model.send_offs.push(if rng.below(2) == 0 { none } else { leg * 3 + 1 + rng.below(4) })
+    model.waited.push(model.send_offs[leg] is none and rng.below(3) == 0)
     for team in 0..teams {
       began = model.began(team, leg) else leg * 3
       model.arrivals[team].push(match rng.below(10) {
@@ -199,14 +205,28 @@ fn save_drawn_race(edit db: State, edit rng: random.Rng, race_id: Str) -> Saved 
     }
 
     db.points.insert((race_id, id), Point { details })
-    save_time(edit db, edit rng, (race_id, id, rows.send_off_key), second, model.send_offs[leg])
+    send_off: Mark? = if model.waited[leg] {
+      :nobody_sent_off
+    } else {
+      mark(second, model.send_offs[leg])
+    }
+
+    save_time(edit db, edit rng, (race_id, id, rows.send_off_key), second, send_off)
     for team, team_id in team_ids {
-      save_time(edit db, edit rng, (race_id, id, team_id), second, model.arrivals[team][leg])
+      save_time(
+        edit db,
+        edit rng,
+        (race_id, id, team_id),
+        second,
+        mark(second, model.arrivals[team][leg]),
+      )
     }
   }
 
   Saved { model, point_ids, team_ids }
 }
+
+fn mark(start: Moment, elapsed: Int?) -> Mark? { :time(start + (try elapsed) * 1s) }
 
 // Half of the times replace an earlier one, which must count for nothing.
 fn save_time(
@@ -214,18 +234,13 @@ fn save_time(
   edit rng: random.Rng,
   key: (Text, Text, Text),
   start: Moment,
-  elapsed: Int?,
+  given: Mark?,
 ) {
-  latest = Entry {
-    time: elapsed.map(it => start + it * 1s),
-    source: :marshal,
-    author_id: "mo",
-    entered: start + 1h,
-  }
+  latest = Entry { mark: given, source: :marshal, author_id: "mo", entered: start + 1h }
 
   if rng.below(2) == 0 {
-    db.times.insert(key, Timing { latest, earlier: [Entry { ..latest, time: start + 99s }] })
-  } else if elapsed is not none {
+    db.times.insert(key, Timing { latest, earlier: [Entry { ..latest, mark: mark(start, 99) }] })
+  } else if given is not none {
     db.times.insert(key, Timing { latest })
   }
 }

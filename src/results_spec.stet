@@ -27,16 +27,16 @@ pub spec fn is_field(db: State, race_id: Str, ids: [Text]) -> Bool {
 
 // The latest time that's saved for a team or a send-off, in seconds from the race's start.
 pub spec fn recorded(db: State, race_id: Str, point_id: Str, subject: Str) -> Int? {
-  time = try db.times.row((race_id, point_id, subject))?.latest.time
+  some(:time(time)) = db.times.row((race_id, point_id, subject))?.latest.mark else return none
   time.seconds() - (try db.races.row(race_id)).details.starts.seconds()
 }
 
 // The team arrived after the point's cutoff, and nothing is on record for the send-off there.
 pub spec fn missed_unrecorded(db: State, race_id: Str, point_id: Str, team_id: Str) -> Bool {
   cutoff = db.points.row((race_id, point_id))?.details.cutoff else return false
-  arrived = db.times.row((race_id, point_id, team_id))?.latest.time else return false
+  some(:time(arrived)) = db.times.row((race_id, point_id, team_id))?.latest.mark else return false
   arrived.seconds() > cutoff.seconds()
-    and db.times.row((race_id, point_id, send_off_key))?.latest.time is none
+    and db.times.row((race_id, point_id, send_off_key))?.latest.mark is none
 }
 
 // An earlier release made this race final, and it hasn't been reopened since.

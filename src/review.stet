@@ -4,7 +4,7 @@ import server/backend { Staff, User }
 import ./access
 import ./account
 import ./course { CoursePoint }
-import ./rows { Slot }
+import ./rows { Mark, Slot }
 import ./scoring { Handoff }
 import ./shown_time { ShownTime }
 import ./state { State }
@@ -45,7 +45,7 @@ fn doubt_about(handoffs: [Handoff], leg: Size) -> Doubt? {
 fn lacks_send_off(db: State, race_id: Str, point: CoursePoint, team_ids: [Text]) -> Bool {
   cutoff = point.details.cutoff else return false
   if point.is_finish
-      or db.time(race_id, Slot { point_id: point.id, subject: :send_off }) is not none {
+      or db.mark(race_id, Slot { point_id: point.id, subject: :send_off }) is not none {
     return false
   }
 
@@ -58,8 +58,8 @@ fn lacks_send_off(db: State, race_id: Str, point: CoursePoint, team_ids: [Text])
 pub data LoggedEntry {
   key id: Text,
   title: Text,
-  was: Moment?,
-  time: Moment?,
+  was: Mark?,
+  time: Mark?,
   correction: Text?,
   author: Text,
   entered: Moment,
@@ -77,8 +77,8 @@ export query log(_: Staff, db: State, race_id: Text) -> List<LoggedEntry> {
       lines.push(LoggedEntry {
         id: "{row.key().1} {row.key().2} {index}",
         title: shown_time.title(db, race_id, slot),
-        was: entries.get(index - 1)?.time,
-        time: entry.time,
+        was: entries.get(index - 1)?.mark,
+        time: entry.mark,
         correction: entry.reason(),
         author: account.name_of(db, entry.author_id),
         entered: entry.entered,
@@ -86,5 +86,9 @@ export query log(_: Staff, db: State, race_id: Text) -> List<LoggedEntry> {
     }
   }
 
-  lines.sorted_by(line => (line.entered, line.time else line.entered)).reversed()
+  lines
+    .sorted_by(
+      line => (line.entered, if line.time is some(:time(time)) { time } else { line.entered })
+    )
+    .reversed()
 }

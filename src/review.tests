@@ -1,7 +1,9 @@
+import calls { Seen }
 import test_tabs { css }
 import server/scenarios
 import ./fixtures { arrival, at, run_relay, send_off }
 import ./main { play }
+import ./times
 
 with scenarios
 
@@ -32,12 +34,14 @@ test "a director fills in a missed time from the review, and the log has it" wit
   })
 }
 
-test "a send-off that wasn't recorded is pointed out" {
+test "a send-off that wasn't recorded is pointed out, and so is the leg that can't have waited" {
   play(() => {
     (relay, _) = run_relay()
     relay.director.send(relay.correcting(send_off(relay.mill), at("07:00:00"), none))
-    found = relay.director.send(Server.review.problems(relay.id))
-    expect found.map(it => "{it.time.title}: {it.doubt.name}")
-      == ["Send-off at Mill: no_send_off", "Owls at Ford: missed_arrival"]
+    expect relay.doubts() == ["Send-off at Mill: no_send_off", "Owls at Ford: missed_arrival"]
+    relay.director.send(
+      Server.times.correct(relay.id, send_off(relay.mill), Seen.of(none), :nobody_sent_off, "Asked")
+    )
+    expect relay.doubts() == ["Snails at Ford: ends_before_start", "Owls at Ford: missed_arrival"]
   })
 }

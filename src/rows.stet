@@ -1,4 +1,5 @@
 // The rows that the server saves. A form shows the message that follows each `where`.
+import server/store
 
 pub type UserName = Text
   where not it.is_blank() and it.char_count() <= 100, "Enter a name of up to 100 characters."
@@ -67,8 +68,19 @@ pub type Reason = Text
 
 pub type Source = marshal | correction(reason: Reason)
 
-// Someone's say on a slot. If they took its time away, `time` is none.
-pub data Entry { time: Moment?, source: Source, author_id: Text, entered: Moment }
+// What a slot can have on record. The second case is only for a send-off's.
+pub type Mark = time(Moment) | nobody_sent_off
+
+pub fn Mark.to_the_second(self) -> Mark {
+  if self is :time(time) { :time(time.round_down(1s)) } else { self }
+}
+
+// Someone's say on a slot. If they took its time away, `mark` is none.
+pub data Entry { mark: Mark?, source: Source, author_id: Text, entered: Moment }
+
+pub fn Entry.time(self) -> Moment? {
+  if @mark is some(:time(time)) { time } else { none }
+}
 
 pub fn Entry.reason(self) -> Text? {
   if @source is :correction(reason) { reason } else { none }
@@ -83,17 +95,71 @@ pub type Message = Text
   where not it.is_blank() and it.char_count() <= 1_000, "Write a message of up to 1,000 characters."
 
 // A correction with no time takes the time away.
-pub type Verdict = corrected(time: Moment?) | stands
+pub type Verdict = corrected(time: Mark?) | stands
 
 pub data Answer { verdict: Verdict, reply: Message, director_id: Text }
 
 // `time_then` is what was on record when the captain asked.
 pub data TimeQuery {
   slot: Slot,
+  time_then: Mark?,
+  suggested: Mark?,
+  message: Message,
+  captain_id: Text,
+  asked: Moment,
+  answer: Answer? = none,
+}
+
+// ## Rows from before there were Marks
+
+fn as_mark(time: Moment?) -> Mark? { :time(try time) }
+
+data EntryV1 { time: Moment?, source: Source, author_id: Text, entered: Moment }
+pub EntryV1 is store.Row
+
+pub Entry is store.Row {
+  version = 2
+  fn upgrade(take old: EntryV1) -> Entry {
+    Entry {
+      mark: as_mark(old.time),
+      source: old.source,
+      author_id: old.author_id,
+      entered: old.entered,
+    }
+  }
+}
+
+type VerdictV1 = corrected(time: Moment?) | stands
+
+data AnswerV1 { verdict: VerdictV1, reply: Message, director_id: Text }
+
+data TimeQueryV1 {
+  slot: Slot,
   time_then: Moment?,
   suggested: Moment?,
   message: Message,
   captain_id: Text,
   asked: Moment,
-  answer: Answer? = none,
+  answer: AnswerV1? = none,
+}
+
+pub TimeQueryV1 is store.Row
+
+pub TimeQuery is store.Row {
+  version = 2
+  fn upgrade(take old: TimeQueryV1) -> TimeQuery {
+    TimeQuery {
+      slot: old.slot,
+      time_then: as_mark(old.time_then),
+      suggested: as_mark(old.suggested),
+      message: old.message,
+      captain_id: old.captain_id,
+      asked: old.asked,
+      answer: old.answer.map(it => Answer {
+        verdict: if it.verdict is :corrected(time) { :corrected(as_mark(time)) } else { :stands },
+        reply: it.reply,
+        director_id: it.director_id,
+      }),
+    }
+  }
 }

@@ -44,23 +44,30 @@ pub fn nothing_is_corrected(before: State, after: State) -> Bool {
 pub fn corrections_stand(before: State, after: State) -> Bool {
   after.times.all_changes(before.times, (_, old_timing, new_timing) => {
     previous = old_timing?.latest else return true
-    previous.source is :marshal or previous.time is none or new_timing?.latest.source != :marshal
+    previous.source is :marshal or previous.mark is none or new_timing?.latest.source != :marshal
   })
 }
 
-pub fn send_offs_wait_for_cutoffs(before: State, after: State) -> Bool {
+pub fn send_offs_wait_for_cutoffs(before: State, after: State, now: Moment) -> Bool {
   after.times.all_changes(before.times, ((race_id, point_id, subject), _, timing) => {
     entry = timing?.latest else return true
-    time = entry.time else return true
+    mark = entry.mark else return true
+    time = if mark is :time(given) { given } else { now }
     subject != send_off_key
       or entry.source is not :marshal
       or (after.points.get((race_id, point_id))?.details.cutoff is some(cutoff) and cutoff <= time)
   })
 }
 
+pub fn arrivals_are_times(before: State, after: State) -> Bool {
+  after.times.all_changes(before.times, ((_, _, subject), _, timing) => {
+    subject == send_off_key or timing?.latest.mark != :nobody_sent_off
+  })
+}
+
 pub fn times_have_happened(before: State, after: State, now: Moment) -> Bool {
   after.times.all_changes(before.times, (_, _, timing) => {
-    time = timing?.latest.time else return true
+    some(:time(time)) = timing?.latest.mark else return true
     time <= now + 5s
   })
 }
@@ -68,7 +75,7 @@ pub fn times_have_happened(before: State, after: State, now: Moment) -> Bool {
 // This can be broken by saving a time, or by moving the start.
 pub fn times_follow_the_start(before: State, after: State) -> Bool {
   after.times.all_changes(before.times, ((race_id, _, _), _, timing) => {
-    time = timing?.latest.time else return true
+    some(:time(time)) = timing?.latest.mark else return true
     after.races.get(race_id) is some(race) and race.details.starts < time
   })
     and after.races.all_changes(before.races, (race_id, old_race, new_race) => {
@@ -78,7 +85,7 @@ pub fn times_follow_the_start(before: State, after: State) -> Bool {
         or after.times.all()
           .under(race_id)
           .values()
-          .all(timing => timing.latest.time is not some(time) or starts < time)
+          .all(timing => timing.latest.mark is not some(:time(time)) or starts < time)
     })
 }
 
@@ -139,7 +146,7 @@ pub fn queries_are_signed(before: State, after: State, user_id: Str, now: Moment
       some(answer) => answer.director_id == user_id
       none => asked.captain_id == user_id
         and asked.asked == now
-        and asked.time_then == after.times.get(asked.slot.key(race_id))?.latest.time
+        and asked.time_then == after.times.get(asked.slot.key(race_id))?.latest.mark
     }
   })
 }
@@ -157,7 +164,7 @@ pub fn corrected_answers_are_on_record(before: State, after: State) -> Bool {
     asked = opened(row) else return true
     some(:corrected(time)) = asked.answer?.verdict else return true
     entry = after.times.get(asked.slot.key(race_id))?.latest else return false
-    entry.time == time and entry.source is :correction(_)
+    entry.mark == time and entry.source is :correction(_)
   })
 }
 

@@ -77,7 +77,7 @@ fn record_past_times(edit db: State, tx: Tx, race_id: Str, all: [(Slot, Moment)]
     if time > tx.now { continue }
     access.check_may_record(db, access.writer(tx), race_id, slot)
     if db.times.has(slot.key(race_id)) { panic("a new race has no times") }
-    times.enter(edit db, tx, race_id, slot, time, :marshal)
+    times.enter(edit db, tx, race_id, slot, :time(time), :marshal)
   }
 }
 

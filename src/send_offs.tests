@@ -1,10 +1,12 @@
 // A send-off that nobody recorded is a missing time.
-import calls { Seen }
+import calls { ExportCall, Seen }
 import test_tabs { css, open_tab }
 import server/scenarios { anonymous }
 import ./closing
-import ./fixtures { Duel, arrival, at, run_duel, send_off }
+import ./fixtures { Duel, Relay, arrival, at, mark, new_relay, run_duel, send_off }
 import ./main { play }
+import ./review
+import ./rows { Mark, Slot }
 import ./times
 
 with scenarios
@@ -57,5 +59,63 @@ test "making the results final doesn't excuse a missing send-off" {
     relay.director.send(Server.closing.make_final(relay.id, Seen.of(ready)))
     expect ready.incomplete == 1
     expect relay.results() == ["1 Hares 2:45:00 +0:00", "Otters incomplete"]
+  })
+}
+
+// ## Nobody was sent off
+
+fn amending(relay: Relay, slot: Slot, seen: Mark?, to: Mark?) -> ExportCall<()> {
+  Server.times.amend(relay.id, slot, Seen.of(seen), to)
+}
+
+test "if nobody was sent off, a late team is complete until that record is taken away" {
+  play(() => {
+    Duel { relay, mo, .. } = run_duel()
+    slot = send_off(relay.mill)
+    mo.send(amending(relay, slot, none, :nobody_sent_off))
+    expect relay.results() == ["1 Otters 2:40:00 +0:00", "2 Hares 2:45:00 +0:00"]
+    expect relay.doubts().is_empty()
+    expect mo.send(Server.times.record(relay.id, slot, at("07:00:00"))) fails e
+      and e.message == `Send-off at Mill is on record as "Nobody was sent off", which stands.`
+    expect mo.send(amending(relay, slot, none, mark("07:00:00"))) fails e
+      and e.code == "changed_elsewhere"
+
+    mo.send(amending(relay, slot, :nobody_sent_off, none))
+    expect relay.results() == ["1 Hares 2:45:00 +0:00", "Otters incomplete"]
+    expect relay.director.send(Server.review.log(relay.id))[..2].map(it => (it.was, it.time))
+      == [(some(:nobody_sent_off), none), (none, some(:nobody_sent_off))]
+  })
+}
+
+test "a marshal says that nobody was sent off only at their own handoff, from its cutoff on" {
+  play(() => {
+    relay = new_relay()
+    ((mo, _), (fay, _)) = (relay.marshal("mo", relay.mill), relay.marshal("fay", relay.ford))
+    expect fay.send(amending(relay, send_off(relay.mill), none, :nobody_sent_off)) fails e
+      and e.kind is :forbidden
+    otters = arrival(relay.mill, relay.enter(1, "Otters"))
+    expect mo.send(amending(relay, otters, none, :nobody_sent_off)) fails e
+      and e.message == "That's an arrival, and not a send-off."
+
+    // A scene begins after Mill's cutoff, so this uses Ford's, at 09:30.
+    saying = amending(relay, send_off(relay.ford), none, :nobody_sent_off)
+    scenarios.wait(at("09:29:00") - Clock.now())
+    expect fay.send(saying) fails e and e.message == "The cutoff hasn't come yet."
+    scenarios.wait(1m)
+    fay.send(saying)
+  })
+}
+
+test "a director says so even before the cutoff, and a marshal can't then change it" {
+  play(() => {
+    relay = new_relay()
+    (slot, (fay, _)) = (send_off(relay.ford), relay.marshal("fay", relay.ford))
+    relay.director.send(
+      Server.times.correct(relay.id, slot, Seen.of(none), :nobody_sent_off, "Fog")
+    )
+    expect fay.send(amending(relay, slot, :nobody_sent_off, none)) fails e and e.kind is :forbidden
+    expect relay.director.send(
+      Server.times.correct(relay.id, send_off(relay.harbor), Seen.of(none), :nobody_sent_off, "Fog")
+    ) fails e and e.message == "Nobody is sent off from the finish."
   })
 }

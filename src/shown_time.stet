@@ -1,6 +1,6 @@
 // One time as a screen shows it, with what the person who is looking may do about it.
 import ./access { Caller }
-import ./rows { Slot }
+import ./rows { Mark, Slot }
 import ./state { State }
 import ./time_spec
 
@@ -8,7 +8,8 @@ import ./time_spec
 pub data ShownTime {
   slot: Slot,
   title: Text,
-  time: Moment?,
+  mark: Mark?,
+  time: Moment?,  // The mark's, if it is one.
   around: Moment?,
   correction: Text?,
   may_amend: Bool,
@@ -23,7 +24,8 @@ pub fn ShownTime.new(db: State, caller: Caller?, race_id: Str, slot: Slot) -> Sh
   ShownTime {
     slot,
     title: title(db, race_id, slot),
-    time: latest?.time,
+    mark: latest?.mark,
+    time: latest?.time(),
     around: around(db, race_id, slot),
     correction: latest?.reason(),
     may_amend: is_open and caller is some(who) and access.may_record(db, who, race_id, slot),
@@ -36,7 +38,7 @@ pub fn ShownTime.new(db: State, caller: Caller?, race_id: Str, slot: Slot) -> Sh
 pub fn around(db: State, race_id: Str, slot: Slot) -> Moment? {
   if db.time(race_id, slot) is some(time) { return time }
   for row in db.times.all().under((race_id, slot.point_id)) {
-    if row.value().latest.time is some(time) { return time }
+    if row.value().latest.time() is some(time) { return time }
   }
 
   none

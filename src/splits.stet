@@ -109,5 +109,5 @@ fn start_after(handoff: Handoff) -> Start {
 
 fn send_off_at(db: State, caller: Caller?, race_id: Str, point: CoursePoint) -> ShownTime? {
   shown = ShownTime(db, caller, race_id, Slot { point_id: point.id, subject: :send_off })
-  if point.details.cutoff is none and shown.time is none { none } else { shown }
+  if point.details.cutoff is none and shown.mark is none { none } else { shown }
 }

@@ -4,7 +4,7 @@ import ./access
 import ./course { CoursePoint }
 import ./ranking { Entrant }
 import ./results_spec
-import ./rows { Slot }
+import ./rows { Mark, Slot }
 import ./scoring { Handoff }
 import ./state { State }
 import ./timesheet { Timesheet }
@@ -34,7 +34,7 @@ pub Standing is fields.Fields
 
 pub data RoadStanding { place: Int, point: Text, elapsed: Int }
 
-pub data PointProgress { point: CoursePoint, arrived: Size, send_off: Moment? }
+pub data PointProgress { point: CoursePoint, arrived: Size, send_off: Mark? }
 
 // `legs` is how many legs were counted.
 pub data Standings { legs: Size, teams: List<Standing>, progress: List<PointProgress> }
@@ -185,6 +185,6 @@ fn progress_at(db: State, race_id: Str, point: CoursePoint, team_ids: [Text]) ->
     arrived: team_ids.count(id => {
       db.time(race_id, Slot { point_id: point.id, subject: :arrival(id) }) is not none
     }),
-    send_off: db.time(race_id, Slot { point_id: point.id, subject: :send_off }),
+    send_off: db.mark(race_id, Slot { point_id: point.id, subject: :send_off }),
   }
 }

@@ -6,7 +6,7 @@ import server/saved_state
 import server/store
 import ./results_spec
 import ./roles { Role }
-import ./rows { Point, Race, Slot, Team, TimeQuery, Timing, UserName }
+import ./rows { Mark, Point, Race, Slot, Team, TimeQuery, Timing, UserName }
 import ./rules
 
 pub data TeamIndexes { bib: store.Index<(Text, Int)> }
@@ -77,8 +77,12 @@ pub fn State.course(self, race_id: Str) -> List<Text> {
   in_order.map(((_, id)) => id)
 }
 
+pub fn State.mark(self, race_id: Str, slot: Slot) -> Mark? {
+  @times.get(slot.key(race_id))?.latest.mark
+}
+
 pub fn State.time(self, race_id: Str, slot: Slot) -> Moment? {
-  @times.get(slot.key(race_id))?.latest.time
+  @times.get(slot.key(race_id))?.latest.time()
 }
 
 pub const database = saved_state.Database<State>.new()
@@ -146,10 +150,13 @@ pub State is saved_state.Stored {
     proved require kept_corrections
 
     kept_cutoffs = tx.keeps_rule(
-      "a marshal can't send runners off before the cutoff",
-      rules.send_offs_wait_for_cutoffs(before, after),
+      "a marshal can't send runners off, or say that nobody was, before the cutoff",
+      rules.send_offs_wait_for_cutoffs(before, after, tx.now),
     )
     proved require kept_cutoffs
+
+    kept_arrivals = tx.keeps_rule("an arrival is a time", rules.arrivals_are_times(before, after))
+    proved require kept_arrivals
 
     kept_past = tx.keeps_rule(
       "no time is recorded before it has happened",

@@ -66,7 +66,7 @@ test "a captain changes their own runners, and nothing else about a team" {
 const mill_arrival: (Text, Text, Text) = ("race", "mill", "otters")
 
 fn entry(author_id: Str, elapsed: Duration, source: Source = :marshal) -> Entry {
-  Entry { time: start + elapsed, source, author_id, entered: start + 3h }
+  Entry { mark: :time(start + elapsed), source, author_id, entered: start + 3h }
 }
 
 fn may_enter(key: (Text, Text, Text), latest: Entry) -> Bool {
@@ -99,6 +99,18 @@ test "a marshal can't overwrite a correction" {
 test "a marshal can't send runners off before the cutoff" {
   expect may_enter(("race", "mill", rows.send_off_key), entry("mo", 1h))
   expect not may_enter(("race", "mill", rows.send_off_key), entry("mo", 1h - 1s))
+}
+
+test "only a send-off can be recorded as nobody's, and by a marshal only once the cutoff has come" {
+  key: (Text, Text, Text) = ("race", "mill", rows.send_off_key)
+  nobody = Entry { ..entry("mo", 1h), mark: :nobody_sent_off }
+  expect may_enter(key, nobody) and not may_enter(mill_arrival, nobody)
+
+  cutoff = each(some(start + 3h), some(start + 3h + 1s), none)
+  var before = one_race()
+  _ = before.points.update(("race", "mill"), point => { point.details.cutoff = cutoff })
+  expect is_allowed("mo", db => db.times.put(key, Timing { latest: nobody }), before)
+    == (cutoff == start + 3h)
 }
 
 test "no time is recorded before it has happened" {
@@ -194,7 +206,7 @@ test "a query is filed under its own team, and is about that team's arrival or a
 test "a query says who raised it, when and against what time, and who answered it" {
   expect not may_raise(TimeQuery { ..cats_query, captain_id: "kim" })
   expect not may_raise(TimeQuery { ..cats_query, asked: start })
-  expect not may_raise(TimeQuery { ..cats_query, time_then: start + 1h })
+  expect not may_raise(TimeQuery { ..cats_query, time_then: :time(start + 1h) })
   forged = query_row("Why?", rows.Answer { ..answer, director_id: "dot" })
   expect not is_allowed(
     "dee",
@@ -217,7 +229,7 @@ test "a query is answered as corrected only with that time on record as a direct
     before.times.insert(("race", "mill", rows.send_off_key), Timing { latest })
   }
 
-  answered = query_row("Why?", rows.Answer { ..answer, verdict: :corrected(start + said) })
+  answered = query_row("Why?", rows.Answer { ..answer, verdict: :corrected(:time(start + said)) })
   expect is_allowed("dee", db => db.queries.put(query_key, answered), before)
     == (on_record == directors and said == 1h)
 }

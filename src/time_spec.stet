@@ -2,7 +2,7 @@
 // shares no code with times.stet or queries.stet.
 import server/backend { Tx }
 import server/private_rows
-import ./rows { Entry, Slot, Source, TimeQuery, Timing, send_off_key }
+import ./rows { Entry, Mark, Slot, Source, TimeQuery, Timing, send_off_key }
 import ./shown_time { ShownTime }
 import ./state { State }
 
@@ -10,15 +10,19 @@ pub spec fn timing(db: State, race_id: Str, slot: Slot) -> Timing? {
   db.times.row(slot.key(race_id))
 }
 
-pub spec fn on_record(db: State, race_id: Str, slot: Slot) -> Moment? {
-  timing(db, race_id, slot)?.latest.time
+pub spec fn on_record(db: State, race_id: Str, slot: Slot) -> Mark? {
+  timing(db, race_id, slot)?.latest.mark
 }
 
-pub spec fn to_the_second(time: Moment?) -> Moment? { time.map(it => it.round_down(1s)) }
+pub spec fn to_the_second(mark: Mark?) -> Mark? {
+  if mark is some(:time(time)) { :time(time.round_down(1s)) } else { mark }
+}
 
 // A screen has this slot's time, and the slot that a tap, a correction or a query will send back.
 pub spec fn is_shown(db: State, race_id: Str, slot: Slot, shown: ShownTime) -> Bool {
-  shown.slot == slot and shown.time == on_record(db, race_id, slot)
+  shown.slot == slot
+    and shown.mark == on_record(db, race_id, slot)
+    and shown.time == if shown.mark is some(:time(time)) { some(time) } else { none }
 }
 
 // The slot has this time, in the caller's name, and no other time in any race has changed.
@@ -28,11 +32,11 @@ pub spec fn saves_just(
   tx: Tx,
   race_id: Str,
   slot: Slot,
-  time: Moment?,
+  mark: Mark?,
   source: Source,
 ) -> Bool {
   timing(after, race_id, slot)?.latest
-      == some(Entry { time: to_the_second(time), source, author_id: tx.user_id, entered: tx.now })
+      == some(Entry { mark: to_the_second(mark), source, author_id: tx.user_id, entered: tx.now })
     and after.times.differs_only_at(before.times, slot.key(race_id))
 }
 
@@ -48,47 +52,48 @@ pub spec fn is_open_slot(db: State, race_id: Str, slot: Slot) -> Bool {
   db.races.row(race_id)?.is_final == false and is_slot(db, race_id, slot)
 }
 
-// The time is between the race's start and now. Taking a time away is always possible.
-pub spec fn is_possible(db: State, race_id: Str, given: Moment?, now: Moment) -> Bool {
-  time = to_the_second(given) else return true
-  db.races.row(race_id) is some(race) and race.details.starts < time <= now + 5s
+// A time is between the race's start and now, and an arrival is a time. Taking one away is always
+// possible.
+pub spec fn is_possible(db: State, race_id: Str, slot: Slot, given: Mark?, now: Moment) -> Bool {
+  match to_the_second(given) {
+    none => true
+    some(:nobody_sent_off) => slot.subject is :send_off
+    some(:time(time)) =>
+      db.races.row(race_id) is some(race) and race.details.starts < time <= now + 5s
+  }
 }
 
 // They marshal this point, no director has set the time, and a send-off isn't before the cutoff.
-pub spec fn marshal_may_give(
-  db: State,
-  user_id: Str,
-  race_id: Str,
-  slot: Slot,
-  given: Moment?,
-) -> Bool {
+// Nor is their word that nobody was sent off.
+pub spec fn marshal_may_give(db: State, tx: Tx, race_id: Str, slot: Slot, given: Mark?) -> Bool {
   point = db.points.row((race_id, slot.point_id)) else return false
-  point.marshal_ids.has(user_id)
+  point.marshal_ids.has(tx.user_id)
     and (on_record(db, race_id, slot) is none
       or timing(db, race_id, slot)?.latest.source == :marshal)
     and (slot.subject is :arrival(_)
-      or to_the_second(given) is not some(time)
-      or (point.details.cutoff is some(cutoff) and cutoff <= time))
+      or given is none
+      or (point.details.cutoff is some(cutoff)
+        and cutoff <= if to_the_second(given) is some(:time(time)) { time } else { tx.now }))
 }
 
 // The slot has had this time, now or earlier.
 pub spec fn has_had(db: State, race_id: Str, slot: Slot, given: Moment) -> Bool {
   saved = timing(db, race_id, slot) else return false
-  saved.latest.time == to_the_second(given)
-    or any entry in saved.earlier { entry.time == to_the_second(given) }
+  saved.latest.mark == to_the_second(:time(given))
+    or any entry in saved.earlier { entry.mark == to_the_second(:time(given)) }
 }
 
 // This time is on record, and this marshal put it there.
 pub spec fn is_own_tap(db: State, user_id: Str, race_id: Str, slot: Slot, given: Moment) -> Bool {
   timing(db, race_id, slot)?.latest is some(entry)
-    and entry.time == to_the_second(given)
+    and entry.mark == to_the_second(:time(given))
     and entry.source is :marshal
     and entry.author_id == user_id
 }
 
-pub spec fn is_corrected_to(db: State, race_id: Str, slot: Slot, given: Moment?) -> Bool {
+pub spec fn is_corrected_to(db: State, race_id: Str, slot: Slot, given: Mark?) -> Bool {
   timing(db, race_id, slot)?.latest is some(entry)
-    and entry.time == to_the_second(given)
+    and entry.mark == to_the_second(given)
     and entry.source is :correction(_)
 }
 

@@ -8,6 +8,7 @@ import ./shown_time
 import ./time_spec
 
 pub type Slot = rows.Slot
+pub type Mark = rows.Mark
 pub type Reason = rows.Reason
 
 // How far ahead of the server a marshal's clock may be. The rules have their own copy, to judge it
@@ -23,7 +24,7 @@ export mutation record(edit db: State, edit tx: Tx, race_id: Text, slot: Slot, t
   spec is_repeat = time_spec.has_had(old db, race_id, slot, time)
   claim if succeeds and not is_repeat {
     time_spec.on_record(old db, race_id, slot) is none
-      and time_spec.saves_just(old db, db, old tx, race_id, slot, time, :marshal)
+      and time_spec.saves_just(old db, db, old tx, race_id, slot, :time(time), :marshal)
   } else {
     identical(db.times, (old db).times)
   }
@@ -33,26 +34,32 @@ export mutation record(edit db: State, edit tx: Tx, race_id: Text, slot: Slot, t
   // A first tap that's within the rules is never refused.
   claim if time_spec.on_record(old db, race_id, slot) is none
       and time_spec.is_open_slot(old db, race_id, slot)
-      and time_spec.is_possible(old db, race_id, time, (old tx).now)
-      and time_spec.marshal_may_give(old db, (old tx).user_id, race_id, slot, time) {
+      and time_spec.is_possible(old db, race_id, slot, :time(time), (old tx).now)
+      and time_spec.marshal_may_give(old db, old tx, race_id, slot, :time(time)) {
     succeeds
   }
 
   access.check_may_record(db, access.writer(tx), race_id, slot)
   check_slot(db, race_id, slot)
   if was_ever_entered(db, race_id, slot, time.round_down(1s)) { return }
-  if db.time(race_id, slot) is not none {
-    fail calls.invalid("{shown_time.title(db, race_id, slot)} already has a time, which stands.")
+  if db.mark(race_id, slot) is some(mark) {
+    what = if mark is :time(_) {
+      "already has a time"
+    } else {
+      `is on record as "Nobody was sent off"`
+    }
+
+    fail calls.invalid("{shown_time.title(db, race_id, slot)} {what}, which stands.")
       .with_code("already_recorded")
   }
 
-  enter(edit db, tx, race_id, slot, time, :marshal)
+  enter(edit db, tx, race_id, slot, :time(time), :marshal)
 }
 
 // The history counts too, or a tap that's sent again could bring back a time that was taken away.
 fn was_ever_entered(db: State, race_id: Str, slot: Slot, time: Moment) -> Bool {
   timing = db.times.get(slot.key(race_id)) else return false
-  timing.latest.time == time or timing.earlier.any(entry => entry.time == time)
+  timing.latest.time() == time or timing.earlier.any(entry => entry.time() == time)
 }
 
 // A marshal has discarded a tap, and their phone can't tell whether it was saved. If that tap is
@@ -68,7 +75,7 @@ export mutation take_back(edit db: State, edit tx: Tx, race_id: Text, slot: Slot
   claim succeeds
     == (not is_theirs
       or (time_spec.is_open_slot(old db, race_id, slot)
-        and time_spec.marshal_may_give(old db, (old tx).user_id, race_id, slot, none)))
+        and time_spec.marshal_may_give(old db, old tx, race_id, slot, none)))
 
   caller = access.writer(tx)
   if db.time(race_id, slot) != time.round_down(1s) { return }
@@ -77,29 +84,29 @@ export mutation take_back(edit db: State, edit tx: Tx, race_id: Text, slot: Slot
   enter(edit db, tx, race_id, slot, none, :marshal)
 }
 
-// A marshal types a time in, changes it, or takes it away.
+// A marshal types a time in or says that nobody was sent off, changes that, or takes it away.
 export mutation amend(
   edit db: State,
   edit tx: Tx,
   race_id: Text,
   slot: Slot,
-  seen: Seen<Moment?>,
-  time: Moment?,
+  seen: Seen<Mark?>,
+  mark: Mark?,
 ) {
   claim if succeeds {
-    time_spec.saves_just(old db, db, old tx, race_id, slot, time, :marshal)
+    time_spec.saves_just(old db, db, old tx, race_id, slot, mark, :marshal)
   }
 
   claim succeeds
     == (time_spec.is_open_slot(old db, race_id, slot)
-      and time_spec.is_possible(old db, race_id, time, (old tx).now)
-      and time_spec.marshal_may_give(old db, (old tx).user_id, race_id, slot, time)
+      and time_spec.is_possible(old db, race_id, slot, mark, (old tx).now)
+      and time_spec.marshal_may_give(old db, old tx, race_id, slot, mark)
       and seen.value == time_spec.on_record(old db, race_id, slot)
-      and seen.value != time_spec.to_the_second(time))
+      and seen.value != time_spec.to_the_second(mark))
 
   access.check_may_record(db, access.writer(tx), race_id, slot)
-  seen.check_unchanged(db.time(race_id, slot))
-  enter(edit db, tx, race_id, slot, time, :marshal)
+  seen.check_unchanged(db.mark(race_id, slot))
+  enter(edit db, tx, race_id, slot, mark, :marshal)
 }
 
 export mutation correct(
@@ -108,22 +115,22 @@ export mutation correct(
   edit tx: Tx,
   race_id: Text,
   slot: Slot,
-  seen: Seen<Moment?>,
-  time: Moment?,
+  seen: Seen<Mark?>,
+  mark: Mark?,
   reason: Reason,
 ) {
   claim if succeeds {
-    time_spec.saves_just(old db, db, old tx, race_id, slot, time, :correction(reason))
+    time_spec.saves_just(old db, db, old tx, race_id, slot, mark, :correction(reason))
   }
 
   claim succeeds
     == (time_spec.is_open_slot(old db, race_id, slot)
-      and time_spec.is_possible(old db, race_id, time, (old tx).now)
+      and time_spec.is_possible(old db, race_id, slot, mark, (old tx).now)
       and seen.value == time_spec.on_record(old db, race_id, slot)
-      and seen.value != time_spec.to_the_second(time))
+      and seen.value != time_spec.to_the_second(mark))
 
-  seen.check_unchanged(db.time(race_id, slot))
-  enter(edit db, tx, race_id, slot, time, :correction(reason))
+  seen.check_unchanged(db.mark(race_id, slot))
+  enter(edit db, tx, race_id, slot, mark, :correction(reason))
 }
 
 // Every time is saved here. It isn't compared with other points' times, since the wrong one may be
@@ -134,26 +141,26 @@ pub fn enter(
   tx: Tx,
   race_id: Str,
   slot: Slot,
-  given: Moment?,
+  given: Mark?,
   source: Source,
   may_repeat: Bool = false,
 ) {
   race = access.open_race(db, race_id)
   check_slot(db, race_id, slot)
   key = slot.key(race_id)
-  time = given.map(it => it.round_down(1s))
-  if time == db.time(race_id, slot) and not may_repeat {
+  mark = given?.to_the_second()
+  if mark == db.mark(race_id, slot) and not may_repeat {
     fail calls.invalid("That wouldn't change anything.", field: "time")
   }
 
-  if time is some(moment) {
-    check_is_in_race(moment, race.details.starts, tx.now)
+  if mark is some(it) {
+    check_is_possible(it, slot, race.details.starts, tx.now)
     if key.2 == send_off_key and source is :marshal {
-      check_cutoff(moment, access.point(db, race_id, slot.point_id).details.cutoff)
+      check_cutoff(it, access.point(db, race_id, slot.point_id).details.cutoff, tx.now)
     }
   }
 
-  latest = Entry { time, source, author_id: tx.user_id, entered: tx.now }
+  latest = Entry { mark, source, author_id: tx.user_id, entered: tx.now }
   earlier: List<Entry> = match db.times.get(key) {
     some(timing) => timing.earlier + [timing.latest]
     none => []
@@ -175,7 +182,12 @@ pub fn check_slot(db: State, race_id: Str, slot: Slot) {
   }
 }
 
-pub fn check_is_in_race(time: Moment, starts: Moment, now: Moment) {
+pub fn check_is_possible(mark: Mark, slot: Slot, starts: Moment, now: Moment) {
+  :time(time) = mark else {
+    if slot.subject is :arrival(_) { fail calls.invalid("That's an arrival, and not a send-off.") }
+    return
+  }
+
   if time <= starts {
     fail calls.invalid("That's before the race's start.", field: "time")
   }
@@ -185,9 +197,12 @@ pub fn check_is_in_race(time: Moment, starts: Moment, now: Moment) {
   }
 }
 
-fn check_cutoff(time: Moment, cutoff: Moment?) {
+fn check_cutoff(mark: Mark, cutoff: Moment?, now: Moment) {
   earliest = cutoff else fail calls.invalid("This point has no cutoff, so runners have to wait.")
-  if time < earliest {
-    fail calls.invalid("Runners can't be sent off before the cutoff.", field: "time")
+  match mark {
+    :time(time) => if time < earliest {
+      fail calls.invalid("Runners can't be sent off before the cutoff.", field: "time")
+    }
+    :nobody_sent_off => if now < earliest { fail calls.invalid("The cutoff hasn't come yet.") }
   }
 }

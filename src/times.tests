@@ -3,7 +3,7 @@ import tasks
 import server/scenarios { anonymous, kill, start }
 import ./account { joined }
 import ./course
-import ./fixtures { arrival, at, new_relay, point, send_off }
+import ./fixtures { arrival, at, mark, new_relay, point, send_off }
 import ./main { play }
 import ./races
 import ./review
@@ -132,7 +132,7 @@ test "a marshal takes back their own tap, and nobody else's time" {
     mo.send(Server.times.take_back(relay.id, slot, tapped))
     mo.send(Server.times.record(relay.id, slot, tapped))  // This is a try that was held up.
     expect relay.director.send(Server.review.log(relay.id)).map(it => (it.author, it.time))
-      == [("mo", none), ("mo", some(at("06:50:00")))]
+      == [("mo", none), ("mo", some(mark("06:50:00")))]
   })
 }
 

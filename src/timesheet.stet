@@ -6,7 +6,12 @@ import ./scoring { Handoff, RaceTime }
 import ./state { State }
 import ./access
 
-pub data Timesheet { race_id: Text, starts: Moment, excuses_send_offs: Bool, points: List<CoursePoint> }
+pub data Timesheet {
+  race_id: Text,
+  starts: Moment,
+  excuses_send_offs: Bool,
+  points: List<CoursePoint>,
+}
 
 pub fn Timesheet.new(db: State, race_id: Str) -> Timesheet {
   race = access.race(db, race_id)
@@ -58,11 +63,12 @@ pub fn Timesheet.handoffs(self, db: State, team_id: Str) -> List<Handoff> {
 
 fn Timesheet.handoff(self, db: State, point: CoursePoint, team_id: Str) -> Handoff {
   arrival = @race_time(db.time(@race_id, Slot { point_id: point.id, subject: :arrival(team_id) }))
-  send_off = db.time(@race_id, Slot { point_id: point.id, subject: :send_off })
-  is_late = arrival is some(time) and @race_time(point.details.cutoff) is some(cutoff) and time > cutoff
+  send_off = db.mark(@race_id, Slot { point_id: point.id, subject: :send_off })
+  is_late =
+    arrival is some(time) and @race_time(point.details.cutoff) is some(cutoff) and time > cutoff
   Handoff {
     arrival,
-    send_off: @race_time(send_off),
+    send_off: if send_off is some(:time(time)) { @race_time(time) } else { none },
     lacks_send_off: is_late and send_off is none and not @excuses_send_offs,
   }
 }

@@ -15,10 +15,12 @@ pub view CourseStrip(race: RaceView, progress: List<PointProgress>, team_count: 
           <small>
             "{wording.distance(it.point, race.details.unit)} · {it.arrived} of {team_count} in"
           </small>
-          if it.send_off is some(time) {
-            <small class="sent-off">"Sent off {wording.day_and_time(time)}"</small>
-          } else {
-            <small>{wording.cutoff(it.point)}</small>
+          match it.send_off {
+            some(:time(time)) => <small class="sent-off">
+              "Sent off {wording.day_and_time(time)}"
+            </small>
+            some(:nobody_sent_off) => <small>{wording.nobody_sent_off}</small>
+            none => <small>{wording.cutoff(it.point)}</small>
           }
         </a>
       </li>

@@ -42,7 +42,9 @@ pub view MarshalDesk(race_id: Text, starts: Moment, post: Desk) {
         time_left={cutoff - @clock.shown}
         sent={time_of(post.send_off)}
         waiting={post.teams.filter(team => time_of(team.arrival) is none)}
-        has_late_team={post.teams.any(team => time_of(team.arrival) is some(time) and time.round_down(1s) > cutoff)}
+        has_late_team={post.teams.any(
+          team => time_of(team.arrival) is some(time) and time.round_down(1s) > cutoff
+        )}
         on.send={tap(post.send_off)}
       />
     }
@@ -83,7 +85,13 @@ pub view MarshalDesk(race_id: Text, starts: Moment, post: Desk) {
   </div>
 }
 
-view SendOff(time_left: Duration, sent: Moment?, waiting: List<DeskTeam>, has_late_team: Bool, on.send) {
+view SendOff(
+  time_left: Duration,
+  sent: Moment?,
+  waiting: List<DeskTeam>,
+  has_late_team: Bool,
+  on.send,
+) {
   live runners = waiting.size.with_noun("runner", "runners")
   live is_due = sent is none and time_left <= 0s and not waiting.is_empty()
 

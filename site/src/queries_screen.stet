@@ -77,8 +77,8 @@ view QueryCard(asked: ShownQuery) {
 view Times(asked: ShownQuery) {
   <dl class="query-times">
     <div><dt>"When queried"</dt><dd>{wording.time_or_none(asked.time_then)}</dd></div>
-    if asked.suggested is some(time) {
-      <div><dt>"Captain says"</dt><dd>{wording.exact_time(time)}</dd></div>
+    if asked.suggested is not none {
+      <div><dt>"Captain says"</dt><dd>{wording.time_or_none(asked.suggested)}</dd></div>
     }
     if asked.time_now != asked.time_then {
       <div><dt>"On record now"</dt><dd>{wording.time_or_none(asked.time_now)}</dd></div>
@@ -88,7 +88,11 @@ view Times(asked: ShownQuery) {
 
 view AnswerForm(asked: ShownQuery, on.close) {
   live decision = calls.deciding_on(asked.time_now)
-  var proposal = asked.suggested else (asked.around else Clock.now())
+  var proposal = if asked.suggested is some(:time(time)) {
+    time
+  } else {
+    asked.around else Clock.now()
+  }
 
   fn answer(corrects: Bool, time: Moment?, second: Second?, reply: Message) {
     meant = typed_time(time, second, @proposal)

@@ -38,7 +38,7 @@ view QueryForm(race_id: Text, team: TeamSplits, on.close) {
           <option value="">"Choose one"</option>
           for shown in @choices key key_of(shown) {
             <option value={key_of(shown)}>
-              "{shown.title}: {wording.time_or_none(shown.time)}"
+              "{shown.title}: {wording.time_or_none(shown.mark)}"
             </option>
           }
         </select>

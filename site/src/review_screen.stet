@@ -43,7 +43,7 @@ view ProblemRow(race_id: Text, problem: Problem) {
 table explanation(doubt: Doubt) -> Str {
   :missed_arrival    => "There's no time, though a later runner has arrived. This one was missed, or is still out."
   :ends_before_start => "This leg ends before it starts. Check this time, and the arrival and send-off at the point before."
-  :no_send_off       => "A team arrived after the cutoff, and no send-off is recorded. Say when its next runner left."
+  :no_send_off       => "A team arrived after the cutoff, and no send-off is recorded. Say when runners were sent off, or that nobody was."
 }
 
 view EntryLog(entries: List<LoggedEntry>) {
@@ -60,7 +60,7 @@ view EntryLog(entries: List<LoggedEntry>) {
       match field {
         "time" => <div class="change">
           <span class="time-of-day">{wording.time_or_none(entry.time)}</span>
-          if entry.was is some(time) { <small>"Was {wording.exact_time(time)}"</small> }
+          if entry.was is not none { <small>"Was {wording.time_or_none(entry.was)}"</small> }
           if entry.correction is some(reason) {
             <small class="correction">"Corrected: {reason}"</small>
           }

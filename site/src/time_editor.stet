@@ -10,8 +10,8 @@ import ./wording
 
 pub view TimeOfDay(shown: ShownTime) {
   <span class="time-of-day">
-    if shown.time is some(time) {
-      {wording.exact_time(time)}
+    if shown.mark is not none {
+      {wording.time_or_none(shown.mark)}
     } else {
       <span class="muted">"No time"</span>
     }
@@ -31,10 +31,10 @@ pub view ChangeButtons(race_id: Text, shown: ShownTime, is_for_marshals: Bool = 
 
 // `as_marshal` amends the time in the marshal's name. Otherwise it's a director's correction.
 pub view ChangeButton(race_id: Text, shown: ShownTime, as_marshal: Bool) {
-  live decision = calls.deciding_on(shown.time)
+  live decision = calls.deciding_on(shown.mark)
   live verb = if not as_marshal {
     "Correct"
-  } else if shown.time is none {
+  } else if shown.mark is none {
     "Type in"
   } else {
     "Change"

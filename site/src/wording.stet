@@ -3,6 +3,7 @@ import locale
 import ../../src/course { CoursePoint }
 import ../../src/races { Unit }
 import ../../src/standings { Status }
+import ../../src/times { Mark }
 
 // A relay can run through the night, so this names the day, as in "Sat 2:30 PM".
 pub fn day_and_time(at: Moment) -> Text {
@@ -13,7 +14,15 @@ pub fn exact_time(at: Moment) -> Text {
   "{locale.moment_date(at, :short_weekday)} {locale.moment_time(at, :medium)}"
 }
 
-pub fn time_or_none(time: Moment?) -> Text { time.map(exact_time) else "No time" }
+pub const nobody_sent_off = "Nobody was sent off"
+
+pub fn time_or_none(mark: Mark?) -> Text {
+  match mark {
+    some(:time(time)) => exact_time(time)
+    some(:nobody_sent_off) => nobody_sent_off
+    none => "No time"
+  }
+}
 
 pub fn distance(point: CoursePoint, unit: Unit) -> Text {
   "{locale.number(point.details.distance)} {unit.name}"

@@ -101,7 +101,8 @@ td dialog { text-align: start; white-space: normal }
 .send-off strong { font-size: 1.25rem; font-variant-numeric: tabular-nums }
 .send-off button { flex: 1 0 14rem; min-height: 3.25rem; padding-inline: 1.5rem; font-size: 1.125rem }
 .send-off.due { background: var(--deficit-soft); box-shadow: inset 0 0 0 2px var(--deficit) }
-.send-off.due button { background: #c2410c; color: white }
+.send-off .nobody { flex: 1 0 auto; min-height: 2.5rem; font-size: 0.875rem }
+.send-off.due .primary { background: #c2410c; color: white }
 .by-bib { flex-wrap: nowrap; align-items: start }
 .by-bib input { width: 7rem }
 .tiles { display: grid; grid-template-columns: repeat(auto-fill, minmax(6.75rem, 1fr)); gap: 0.5rem }
@@ -159,6 +160,7 @@ td dialog { text-align: start; white-space: normal }
 
 /* Forms */
 .time-fields { display: grid; grid-template-columns: minmax(0, 1fr) 5rem; gap: 0.75rem; align-items: start }
+.time-fields[hidden] { display: none }
 .picker { display: grid; gap: 0.35rem }
 .picker input { width: 100% }
 

@@ -23,6 +23,7 @@ pub data ShownAnswer { verdict: Verdict, reply: Text, director: Text }
 pub data ShownQuery {
   id: QueryId,
   team: Text,
+  slot: Slot,
   title: Text,
   captain: Text,
   asked: Moment,
@@ -70,6 +71,7 @@ fn shown(db: State, caller: access.Caller, id: QueryId, saved: TimeQuery) -> Sho
   ShownQuery {
     id,
     team: team.details.name,
+    slot: saved.slot,
     title: shown_time.title(db, id.race_id, saved.slot),
     captain: account.name_of(db, saved.captain_id),
     asked: saved.asked,

@@ -1,6 +1,6 @@
 // A send-off that nobody recorded is a missing time.
 import calls { ExportCall, Seen }
-import test_tabs { css, open_tab }
+import test_tabs { becomes_true, css, open_tab, role, wait }
 import server/scenarios { anonymous }
 import ./closing
 import ./fixtures { Duel, Relay, arrival, at, mark, new_relay, run_duel, send_off }
@@ -117,5 +117,84 @@ test "a director says so even before the cutoff, and a marshal can't then change
     expect relay.director.send(
       Server.times.correct(relay.id, send_off(relay.harbor), Seen.of(none), :nobody_sent_off, "Fog")
     ) fails e and e.message == "Nobody is sent off from the finish."
+  })
+}
+
+test "a marshal says so at the desk, anyone sees it, and they mend it or take it away"
+    with test_tabs {
+  play(() => {
+    Duel { relay, mo, .. } = run_duel()
+    (desk, visitor) = (mo.open_tab(relay.page("/points/{relay.mill}")), open_tab(relay.page("")))
+    desk.click(role(:button, "Nobody was sent off"))
+    expect desk.texts(css(".send-off strong")) == ["Nobody was sent off"]
+    expect desk.texts(css(".send-off-record .time-of-day")) == ["Nobody was sent off"]
+    expect desk.count(css(".send-off button:disabled")) == 2
+    expect becomes_true(5s, () => visitor.texts(css(".team a")) == ["Otters", "Hares"])
+    expect visitor.texts(css(".course-strip small"))[1] == "Nobody was sent off"
+    expect visitor.texts(css(".owed")) == ["None", "None"]
+
+    desk.click("Change Send-off at Mill")
+    desk.click(role(:checkbox, "Nobody was sent off"))
+    is_mended = each(false, true)
+    if is_mended { desk.type("Time", "2027-03-01T07:00") }
+    desk.click("Save time")
+    expect relay.results()[1]
+      == if is_mended { "2 Otters 2:52:30 +12:30" } else { "Otters incomplete" }
+  })
+}
+
+test "the desk offers it only once the cutoff has come" with test_tabs {
+  play(() => {
+    relay = new_relay()
+    (fay, _) = relay.marshal("fay", relay.ford)
+    scenarios.wait(at("09:29:57") - Clock.now())
+    desk = fay.open_tab(relay.page("/points/{relay.ford}"))
+    expect desk.is_disabled("Nobody was sent off")
+    wait(4s)
+    expect desk.is_enabled("Nobody was sent off")
+  })
+}
+
+test "a director says so from the review" with test_tabs {
+  play(() => {
+    office = run_duel().relay.director.open_tab("/")
+    office.click("Dale Relay")
+    office.click("Review")
+    office.click("Correct Send-off at Mill")
+    office.click("Nobody was sent off")
+    office.type("Reason, which anyone can read", "Mo says so")
+    office.click("Save time")
+    expect office.is_visible("Nothing looks wrong.")
+    expect office.texts(css(".change > *"))[..2] == ["Nobody was sent off", "Corrected: Mo says so"]
+  })
+}
+
+test "a captain queries a send-off to say that there was none, and then queries that"
+    with test_tabs {
+  play(() => {
+    Duel { relay, otters, mo, .. } = run_duel()
+    mo.send(Server.times.record(relay.id, send_off(relay.mill), at("07:00:00")))
+    phone = mo.open_tab(relay.page("/team/{otters}"))
+    phone.click("Query a time")
+    phone.type("Which time?", "Otters at Mill: Mon 7:12:30 AM")
+    expect not phone.is_visible("Nobody was sent off")
+    phone.type("Which time?", "Send-off at Mill: Mon 7:00:00 AM")
+    phone.click("Nobody was sent off")
+    phone.type("What happened?", "We all waited")
+    phone.click("Send query")
+
+    office = relay.director.open_tab(relay.page("/queries"))
+    expect office.texts(css(".query-times dd")) == ["Mon 7:00:00 AM", "Nobody was sent off"]
+    office.click("Answer Otters on Send-off at Mill")
+    office.type("Reply to the captain", "So you did")
+    office.click("Correct the time")
+    expect relay.results()[0] == "1 Otters 2:40:00 +0:00"
+
+    phone.visit(relay.page("/team/{otters}"))
+    phone.click("Query a time")
+    phone.type("Which time?", "Send-off at Mill: Nobody was sent off")
+    phone.type("What happened?", "I was wrong")
+    phone.click("Send query")
+    expect phone.texts(css(".query-times dd"))[0] == "Nobody was sent off"
   })
 }

@@ -5,8 +5,10 @@ import locale
 import ../../share/stopwatch
 import ../../src/desk { Desk, DeskTeam }
 import ../../src/shown_time { ShownTime }
+import ../../src/times
 import ./race_clock { running_clock }
 import ./taps
+import ./wording
 
 pub view MarshalDesk(race_id: Text, starts: Moment, post: Desk) {
   live clock = running_clock()
@@ -45,7 +47,9 @@ pub view MarshalDesk(race_id: Text, starts: Moment, post: Desk) {
         has_late_team={post.teams.any(
           team => time_of(team.arrival) is some(time) and time.round_down(1s) > cutoff
         )}
+        is_nobody={post.send_off.mark == :nobody_sent_off}
         on.send={tap(post.send_off)}
+        on.nobody={await Server.times.amend(race_id, post.send_off.slot, calls.Seen.of(none), :nobody_sent_off)}
       />
     }
   </div>
@@ -90,14 +94,20 @@ view SendOff(
   sent: Moment?,
   waiting: List<DeskTeam>,
   has_late_team: Bool,
+  is_nobody: Bool,
   on.send,
+  on.nobody,
 ) {
   live runners = waiting.size.with_noun("runner", "runners")
-  live is_due = sent is none and time_left <= 0s and not waiting.is_empty()
+  live is_undecided = sent is none and not is_nobody and time_left <= 0s
+  live is_due = @is_undecided and not waiting.is_empty()
 
   <div class="send-off" class.due={@is_due}>
     <div>
-      if sent is some(time) {
+      if is_nobody {
+        <strong>{wording.nobody_sent_off}</strong>
+        <span>"{@runners} still to arrive"</span>
+      } else if sent is some(time) {
         <strong>"Sent off at {locale.moment_time(time, :medium)}"</strong>
         <span>"{@runners} still to arrive"</span>
       } else if waiting.is_empty() and has_late_team {
@@ -117,10 +127,13 @@ view SendOff(
         <span>"Waiting: {waiting.map(team => "{team.bib}").join(", ")}"</span>
       }
     </div>
-    // This stays once it's been pressed, so that the teams' buttons don't move.
+    // These stay once they've been pressed, so that the teams' buttons don't move.
     <button class="primary" disabled={not @is_due} on.click={on.send()}>
       <Icon name={icons.flag}/>
       if sent is none { "Send off {@runners}" } else { "Sent off" }
+    </button>
+    <button class="nobody" disabled={not @is_undecided} on.click={await on.nobody()}>
+      {wording.nobody_sent_off}
     </button>
   </div>
 }

@@ -4,7 +4,7 @@ import widgets/dialog
 import widgets/relative_time { RelativeTime }
 import ../../src/queries { Message, ShownAnswer, ShownQuery, Verdict }
 import ./race_layout { RaceLayout }
-import ./time_fields { Second, TimeFields, typed_time }
+import ./time_fields { Second, TimeFields, typed_mark }
 import ./wording
 
 view QueriesScreen(race_id: Text) at "/races/{race_id}/queries" in RaceLayout {
@@ -94,8 +94,8 @@ view AnswerForm(asked: ShownQuery, on.close) {
     asked.around else Clock.now()
   }
 
-  fn answer(corrects: Bool, time: Moment?, second: Second?, reply: Message) {
-    meant = typed_time(time, second, @proposal)
+  fn answer(corrects: Bool, time: Moment?, second: Second?, nobody: Bool?, reply: Message) {
+    meant = typed_mark(time, second, nobody, @proposal)
     verdict: Verdict = if corrects { :corrected(meant) } else { :stands }
     await Server.queries.answer(asked.id, @decision.seen, verdict, reply)
     await on.close()
@@ -106,7 +106,7 @@ view AnswerForm(asked: ShownQuery, on.close) {
     // allow(unchecked-edit): The call takes a Seen of the time that it replaces.
     <form on.submit={await answer(form)}>
       <Times asked={asked}/>
-      <TimeFields label="Corrected time" initial={@proposal}/>
+      <TimeFields label="Corrected time" slot={asked.slot} initial={@proposal} is_nobody={asked.suggested == :nobody_sent_off}/>
       <label>"Reply to the captain" <textarea name="reply" required></textarea></label>
       <footer>
         <button type="button" class="ghost" on.click={on.close()}>"Cancel"</button>

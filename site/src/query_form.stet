@@ -5,8 +5,9 @@ import widgets/dialog
 import ../../src/queries
 import ../../src/shown_time { ShownTime }
 import ../../src/splits { TeamSplits }
+import ../../src/times { Slot }
 import ./layout { FormButtons }
-import ./time_fields { Second, TimeFields, typed_time }
+import ./time_fields { Second, TimeFields, typed_mark }
 import ./wording
 
 pub view QueryButton(race_id: Text, team: TeamSplits) {
@@ -20,11 +21,12 @@ pub view QueryButton(race_id: Text, team: TeamSplits) {
 
 view QueryForm(race_id: Text, team: TeamSplits, on.close) {
   live choices = times_in_order(team)
+  var chosen: Slot? = none
 
-  fn raise(which: Text, time: Moment?, second: Second?, message: queries.Message) {
+  fn raise(which: Text, time: Moment?, second: Second?, nobody: Bool?, message: queries.Message) {
     shown = @choices.first_where(it => key_of(it) == which)
       else fail calls.invalid("Choose a time.", field: "which")
-    meant = typed_time(time, second, shown.around else Clock.now())
+    meant = typed_mark(time, second, nobody, shown.around else Clock.now())
     await Server.queries.raise(race_id, team.standing.id, shown.slot, meant, message)
     router.push("/races/{race_id}/queries")
   }
@@ -34,7 +36,7 @@ view QueryForm(race_id: Text, team: TeamSplits, on.close) {
     <form on.submit={await raise(form)}>
       <label>
         "Which time?"
-        <select name="which" required>
+        <select name="which" required on.change={@chosen = @choices.first_where(it => key_of(it) == value)?.slot}>
           <option value="">"Choose one"</option>
           for shown in @choices key key_of(shown) {
             <option value={key_of(shown)}>
@@ -43,7 +45,7 @@ view QueryForm(race_id: Text, team: TeamSplits, on.close) {
           }
         </select>
       </label>
-      <TimeFields label="What it should be, if you know" initial={none}/>
+      <TimeFields label="What it should be, if you know" slot={@chosen} initial={none}/>
       <label>
         "What happened?"
         <textarea name="message" required></textarea>

@@ -5,7 +5,7 @@ import ../../src/shown_time { ShownTime }
 import ../../src/times { Reason }
 import ./layout { Field, FormButtons }
 import ./race_clock
-import ./time_fields { Second, TimeFields, typed_time }
+import ./time_fields { Second, TimeFields, typed_mark }
 import ./wording
 
 pub view TimeOfDay(shown: ShownTime) {
@@ -43,9 +43,10 @@ pub view ChangeButton(race_id: Text, shown: ShownTime, as_marshal: Bool) {
   live is_offered = if as_marshal { shown.may_amend } else { shown.may_correct }
   var is_open = false
   var suggestion = Clock.now()
+  var was_nobody = false
 
-  fn save(time: Moment?, second: Second?, reason: Reason?) {
-    meant = typed_time(time, second, @suggestion)
+  fn save(time: Moment?, second: Second?, nobody: Bool?, reason: Reason?) {
+    meant = typed_mark(time, second, nobody, @suggestion)
     if as_marshal {
       await Server.times.amend(race_id, shown.slot, @decision.seen, meant)
     } else {
@@ -62,6 +63,7 @@ pub view ChangeButton(race_id: Text, shown: ShownTime, as_marshal: Bool) {
       aria-label="{@verb} {shown.title}"
       on.click={
         @suggestion = (if as_marshal { shown.time } else { shown.around }) else race_clock.now()
+        @was_nobody = shown.mark == :nobody_sent_off
         @is_open = true
       }
     >
@@ -74,8 +76,15 @@ pub view ChangeButton(race_id: Text, shown: ShownTime, as_marshal: Bool) {
       // allow(unchecked-edit): The call takes a Seen of the time that it replaces.
       <form on.submit={await save(form)}>
         <p class="muted">"On record: " <TimeOfDay shown={shown}/></p>
-        <TimeFields label="Time" initial={@suggestion}/>
-        if shown.time is not none {
+        <TimeFields
+          label="Time"
+          slot={shown.slot}
+          initial={if @was_nobody { none } else { @suggestion }}
+          is_nobody={@was_nobody}
+        />
+        if @was_nobody {
+          <small class="muted">"Untick this to type a time, or to take it away."</small>
+        } else if shown.time is not none {
           <small class="muted">"Clear the time to take it away."</small>
         }
         if not as_marshal {

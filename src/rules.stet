@@ -168,6 +168,18 @@ pub fn corrected_answers_are_on_record(before: State, after: State) -> Bool {
   })
 }
 
+// The same goes for any answer. One that lets a time stand leaves it as it was.
+pub fn answered_times_are_directors(before: State, after: State) -> Bool {
+  after.queries.all_changes(before.queries, ((race_id, _, _), _, row) => {
+    asked = opened(row) else return true
+    answer = asked.answer else return true
+    key = asked.slot.key(race_id)
+    entry = after.times.get(key)?.latest else return false
+    entry.source is not :marshal
+      and (answer.verdict is not :stands or entry.mark == before.times.get(key)?.latest.mark)
+  })
+}
+
 fn opened(row: Private<TimeQuery>?) -> TimeQuery? {
   stored = try row
   stored.read(private_rows.read_as(stored.owner))

@@ -196,6 +196,12 @@ pub State is saved_state.Stored {
     )
     proved require kept_verdicts
 
+    kept_rulings = tx.keeps_rule(
+      "any answer to a query leaves its time on record as a director's",
+      rules.answered_times_are_directors(before, after),
+    )
+    proved require kept_rulings
+
     kept_finality = tx.keeps_rule(
       "while results are final, nothing in the race changes",
       rules.final_races_are_unchanged(before, after),

@@ -75,16 +75,18 @@ pub fn teams(db: State, race_id: Str) -> List<(Text, Team)> {
 
 pub fn Caller.marshals(self, it: Point) -> Bool { it.marshal_ids.has(@id) }
 
-// Whether a director has given this slot its time, which puts it out of a marshal's hands.
+// Whether a director has corrected or confirmed this slot's time, which puts it out of a marshal's
+// hands.
 pub fn is_settled(db: State, race_id: Str, slot: Slot) -> Bool {
   entry = db.times.get(slot.key(race_id))?.latest else return false
-  entry.source is :correction(_) and entry.mark is not none
+  entry.source is not :marshal and entry.mark is not none
 }
 
-// Whether the slot's time is one that the caller gave it, as a marshal.
-pub fn is_own_time(db: State, caller: Caller, race_id: Str, slot: Slot) -> Bool {
-  entry = db.times.get(slot.key(race_id))?.latest else return false
-  entry.source is :marshal and entry.author_id == caller.id
+// Whether the slot has this time because the caller gave it, as a marshal. A director may have
+// confirmed it since.
+pub fn is_own_tap(db: State, caller: Caller, race_id: Str, slot: Slot, time: Moment) -> Bool {
+  entry = db.times.get(slot.key(race_id))?.origin() else return false
+  db.time(race_id, slot) == time and entry.source is :marshal and entry.author_id == caller.id
 }
 
 pub fn may_record(db: State, caller: Caller, race_id: Str, slot: Slot) -> Bool {
@@ -105,7 +107,9 @@ pub fn check_may_record(db: State, caller: Caller, race_id: Str, slot: Slot) {
   }
 
   if is_settled(db, race_id, slot) {
-    fail calls.forbidden("A director has corrected that time, so only a director can change it.")
+    is_confirmed = db.times.get(slot.key(race_id))?.latest.source == :confirmation
+    verb = if is_confirmed { "confirmed" } else { "corrected" }
+    fail calls.forbidden("A director has {verb} that time, so only a director can change it.")
   }
 }
 

@@ -167,7 +167,7 @@ export mutation answer(
     time_spec.saved_query(old db, id.key())?.slot is some(slot) and match verdict {
       :corrected(time) => time_spec.is_corrected_to(db, id.race_id, slot, time)
         and db.times.differs_only_at((old db).times, slot.key(id.race_id))
-      :stands => identical(db.times, (old db).times)
+      :stands => time_spec.confirms_just(old db, db, old tx, id.race_id, slot)
     }
   }
 
@@ -186,7 +186,10 @@ export mutation answer(
   seen.check_unchanged(db.mark(id.race_id, saved.slot))
   decided: Verdict = match verdict {
     :corrected(given) => :corrected(uphold(edit db, tx, id.race_id, saved, given))
-    :stands => :stands
+    :stands => {
+      times.let_stand(edit db, tx, id.race_id, saved.slot)
+      :stands
+    }
   }
 
   saved.answer = Answer { verdict: decided, reply, director_id: tx.user_id }
@@ -197,14 +200,14 @@ export mutation answer(
 // already mended it to that, it's entered again, or they could still change it after the answer.
 fn uphold(edit db: State, tx: Tx, race_id: Str, asked: TimeQuery, given: Mark?) -> Mark? {
   claim if succeeds {
-    time_spec.timing(db, race_id, asked.slot)?.latest is some(entry)
-      and entry.mark == result
-      and entry.source is :correction(_)
+    time_spec.timing(db, race_id, asked.slot) is some(saved)
+      and saved.latest.mark == result
+      and saved.origin()?.source is some(:correction(_))
   }
 
   time = given?.to_the_second()
   is_mended = time == db.mark(race_id, asked.slot) and time != asked.time_then
-  if is_mended and db.times.get(asked.slot.key(race_id))?.latest.source is some(:correction(_)) {
+  if is_mended and db.times.get(asked.slot.key(race_id))?.origin()?.reason() is not none {
     return time
   }
 

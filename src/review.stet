@@ -61,6 +61,7 @@ pub data LoggedEntry {
   was: Mark?,
   time: Mark?,
   correction: Text?,
+  is_confirmation: Bool,
   author: Text,
   entered: Moment,
 }
@@ -80,6 +81,7 @@ export query log(_: Staff, db: State, race_id: Text) -> List<LoggedEntry> {
         was: entries.get(index - 1)?.mark,
         time: entry.mark,
         correction: entry.reason(),
+        is_confirmation: entry.source is :confirmation,
         author: account.name_of(db, entry.author_id),
         entered: entry.entered,
       })

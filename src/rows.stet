@@ -66,7 +66,8 @@ pub fn Slot.from_key(key: (Text, Text, Text)) -> Slot {
 pub type Reason = Text
   where not it.is_blank() and it.char_count() <= 500, "Say why, in up to 500 characters."
 
-pub type Source = marshal | correction(reason: Reason)
+// A confirmation is a director's word that the entry before it stands.
+pub type Source = marshal | correction(reason: Reason) | confirmation
 
 // What a slot can have on record. The second case is only for a send-off's.
 pub type Mark = time(Moment) | nobody_sent_off
@@ -88,6 +89,12 @@ pub fn Entry.reason(self) -> Text? {
 
 // The latest entry counts, and the rest are its history, oldest first.
 pub data Timing { latest: Entry, earlier: List<Entry> = [] }
+
+// The entry that gave the slot what it has now, which confirmations since then have only repeated.
+pub fn Timing.origin(self) -> Entry? {
+  if @latest.source is not :confirmation { return @latest }
+  @earlier.last_where(entry => entry.source is not :confirmation)
+}
 
 // ## Queries
 

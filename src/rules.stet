@@ -40,11 +40,17 @@ pub fn nothing_is_corrected(before: State, after: State) -> Bool {
   after.times.all_changes(before.times, (_, _, timing) => timing?.latest.source == :marshal)
 }
 
-// A director who takes a time away leaves the marshal free to record the real one.
+// A director who takes a time away, or lets it stand empty, leaves the marshal free to record it.
 pub fn corrections_stand(before: State, after: State) -> Bool {
   after.times.all_changes(before.times, (_, old_timing, new_timing) => {
     previous = old_timing?.latest else return true
     previous.source is :marshal or previous.mark is none or new_timing?.latest.source != :marshal
+  })
+}
+
+pub fn confirmations_change_nothing(before: State, after: State) -> Bool {
+  after.times.all_changes(before.times, (_, old_timing, new_timing) => {
+    new_timing?.latest.source != :confirmation or new_timing?.latest.mark == old_timing?.latest.mark
   })
 }
 
@@ -163,8 +169,8 @@ pub fn corrected_answers_are_on_record(before: State, after: State) -> Bool {
   after.queries.all_changes(before.queries, ((race_id, _, _), _, row) => {
     asked = opened(row) else return true
     some(:corrected(time)) = asked.answer?.verdict else return true
-    entry = after.times.get(asked.slot.key(race_id))?.latest else return false
-    entry.mark == time and entry.source is :correction(_)
+    timing = after.times.get(asked.slot.key(race_id)) else return false
+    timing.latest.mark == time and timing.origin()?.source is some(:correction(_))
   })
 }
 

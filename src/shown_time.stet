@@ -12,6 +12,7 @@ pub data ShownTime {
   time: Moment?,  // The mark's, if it is one.
   around: Moment?,
   correction: Text?,
+  is_confirmed: Bool,
   may_amend: Bool,
   may_correct: Bool,
 }
@@ -19,7 +20,8 @@ pub data ShownTime {
 pub fn ShownTime.new(db: State, caller: Caller?, race_id: Str, slot: Slot) -> ShownTime {
   claim if succeeds { time_spec.is_shown(db, race_id, slot, result) }
 
-  latest = db.times.get(slot.key(race_id))?.latest
+  timing = db.times.get(slot.key(race_id))
+  latest = timing?.latest
   is_open = not access.race(db, race_id).is_final
   ShownTime {
     slot,
@@ -27,7 +29,9 @@ pub fn ShownTime.new(db: State, caller: Caller?, race_id: Str, slot: Slot) -> Sh
     mark: latest?.mark,
     time: latest?.time(),
     around: around(db, race_id, slot),
-    correction: latest?.reason(),
+    correction: timing?.origin()?.reason(),
+    // Only an answer lets a time stand empty, so saying that would give a query away.
+    is_confirmed: latest?.source == :confirmation and latest?.mark is not none,
     may_amend: is_open and caller is some(who) and access.may_record(db, who, race_id, slot),
     may_correct: is_open and caller?.is_director == true,
   }

@@ -138,16 +138,22 @@ pub State is saved_state.Stored {
     proved require kept_points
 
     kept_correctors = tx.keeps_rule(
-      "only a director corrects a time",
+      "only a director corrects or confirms a time",
       is_director or rules.nothing_is_corrected(before, after),
     )
     proved require kept_correctors
 
     kept_corrections = tx.keeps_rule(
-      "a marshal can't overwrite a correction",
+      "a marshal can't overwrite a time that a director has corrected or confirmed",
       rules.corrections_stand(before, after),
     )
     proved require kept_corrections
+
+    kept_confirmations = tx.keeps_rule(
+      "a time is confirmed as it is",
+      rules.confirmations_change_nothing(before, after),
+    )
+    proved require kept_confirmations
 
     kept_cutoffs = tx.keeps_rule(
       "a marshal can't send runners off, or say that nobody was, before the cutoff",

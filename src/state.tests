@@ -84,13 +84,21 @@ test "a marshal records times only at their own point" {
   expect not may_enter(mill_arrival, entry(each("fay", "cat", "dee"), 1h))
 }
 
+test "only a director confirms a time, and only as it is" {
+  (first, user, elapsed) = (entry("mo", 1h), each("dee", "mo"), each(1h, 2h))
+  confirmed = Timing { latest: entry(user, elapsed, :confirmation), earlier: [first] }
+  expect is_allowed(user, db => db.times.put(mill_arrival, confirmed), with_time(first))
+    == (user == "dee" and elapsed == 1h)
+}
+
 test "only a director corrects a time" {
   expect may_enter(mill_arrival, entry("dee", 1h, :correction("Why")))
   expect not may_enter(mill_arrival, entry("mo", 1h, :correction("Why")))
 }
 
-test "a marshal can't overwrite a correction" {
-  first = each(entry("mo", 1h), entry("dee", 1h, :correction("Why")))
+test "a marshal can't overwrite a correction or a confirmation" {
+  first =
+    each(entry("mo", 1h), entry("dee", 1h, :correction("Why")), entry("dee", 1h, :confirmation))
   amended = Timing { latest: entry("mo", 2h), earlier: [first] }
   expect is_allowed("mo", db => db.times.put(mill_arrival, amended), with_time(first))
     == (first.author_id == "mo")
@@ -173,9 +181,17 @@ fn may_raise(asked: TimeQuery, owner: Str = "otters") -> Bool {
   is_allowed("cat", db => db.queries.put(query_key, Private(owner, asked)))
 }
 
-fn with_query(row: Private<TimeQuery>) -> State {
+// The send-off is a director's to begin with, so that no answer has to change it.
+fn with_query(
+  row: Private<TimeQuery>,
+  send_off: Entry? = entry("dee", 1h, :confirmation),
+) -> State {
   var db = one_race()
   db.queries.insert(query_key, row)
+  if send_off is some(latest) {
+    db.times.insert(("race", "mill", rows.send_off_key), Timing { latest })
+  }
+
   db
 }
 
@@ -224,14 +240,28 @@ test "an answered query never changes" {
 test "a query is answered as corrected only with that time on record as a director's" {
   (directors, marshals) = (entry("dee", 1h, :correction("Why")), entry("mo", 1h))
   (on_record, said) = (each(some(directors), some(marshals), none), each(1h, 2h))
-  var before = with_query(query_row("Why?"))
-  if on_record is some(latest) {
-    before.times.insert(("race", "mill", rows.send_off_key), Timing { latest })
-  }
-
+  before = with_query(query_row("Why?"), send_off: on_record)
   answered = query_row("Why?", rows.Answer { ..answer, verdict: :corrected(:time(start + said)) })
   expect is_allowed("dee", db => db.queries.put(query_key, answered), before)
     == (on_record == directors and said == 1h)
+}
+
+test "a query is answered as standing only with its time unchanged, and in a director's name" {
+  first = entry("mo", 1h)
+  saved =
+    each(none, some(entry("dee", 1h, :confirmation)), some(entry("dee", 2h, :correction("Why"))))
+  is_answered = is_allowed(
+    "dee",
+    db => {
+      db.queries.put(query_key, query_row("Why?", answer))
+      if saved is some(latest) {
+        db.times.put(("race", "mill", rows.send_off_key), Timing { latest, earlier: [first] })
+      }
+    },
+    with_query(query_row("Why?"), send_off: first),
+  )
+
+  expect is_answered == (saved?.source == :confirmation)
 }
 
 // ## Final results

@@ -23,6 +23,8 @@ pub spec fn is_shown(db: State, race_id: Str, slot: Slot, shown: ShownTime) -> B
   shown.slot == slot
     and shown.mark == on_record(db, race_id, slot)
     and shown.time == if shown.mark is some(:time(time)) { some(time) } else { none }
+    and shown.is_confirmed
+      == (shown.mark is not none and timing(db, race_id, slot)?.latest.source == :confirmation)
 }
 
 // The slot has this time, in the caller's name, and no other time in any race has changed.
@@ -38,6 +40,16 @@ pub spec fn saves_just(
   timing(after, race_id, slot)?.latest
       == some(Entry { mark: to_the_second(mark), source, author_id: tx.user_id, entered: tx.now })
     and after.times.differs_only_at(before.times, slot.key(race_id))
+}
+
+// The slot has just what it had, now in the caller's name, and no other time has changed.
+pub spec fn confirms_just(before: State, after: State, tx: Tx, race_id: Str, slot: Slot) -> Bool {
+  timing(after, race_id, slot)?.latest == some(Entry {
+    mark: on_record(before, race_id, slot),
+    source: :confirmation,
+    author_id: tx.user_id,
+    entered: tx.now,
+  }) and after.times.differs_only_at(before.times, slot.key(race_id))
 }
 
 // The race has this point and this team. Nobody is sent off from the finish.
@@ -63,7 +75,7 @@ pub spec fn is_possible(db: State, race_id: Str, slot: Slot, given: Mark?, now: 
   }
 }
 
-// They marshal this point, no director has set the time, and a send-off isn't before the cutoff.
+// They marshal this point, no director has ruled on it, and a send-off isn't before the cutoff.
 // Nor is their word that nobody was sent off.
 pub spec fn marshal_may_give(db: State, tx: Tx, race_id: Str, slot: Slot, given: Mark?) -> Bool {
   point = db.points.row((race_id, slot.point_id)) else return false
@@ -83,18 +95,24 @@ pub spec fn has_had(db: State, race_id: Str, slot: Slot, given: Moment) -> Bool 
     or any entry in saved.earlier { entry.mark == to_the_second(:time(given)) }
 }
 
+// The slot's last entry that isn't a confirmation.
+spec fn origin(db: State, race_id: Str, slot: Slot) -> Entry? {
+  saved = try timing(db, race_id, slot)
+  if saved.latest.source is not :confirmation { return saved.latest }
+  saved.earlier.last_where(it => it.source is not :confirmation)
+}
+
 // This time is on record, and this marshal put it there.
 pub spec fn is_own_tap(db: State, user_id: Str, race_id: Str, slot: Slot, given: Moment) -> Bool {
-  timing(db, race_id, slot)?.latest is some(entry)
-    and entry.mark == to_the_second(:time(given))
+  on_record(db, race_id, slot) == to_the_second(:time(given))
+    and origin(db, race_id, slot) is some(entry)
     and entry.source is :marshal
     and entry.author_id == user_id
 }
 
 pub spec fn is_corrected_to(db: State, race_id: Str, slot: Slot, given: Mark?) -> Bool {
-  timing(db, race_id, slot)?.latest is some(entry)
-    and entry.mark == to_the_second(given)
-    and entry.source is :correction(_)
+  on_record(db, race_id, slot) == to_the_second(given)
+    and origin(db, race_id, slot)?.source is some(:correction(_))
 }
 
 pub spec fn saved_query(db: State, key: (Text, Text, Text)) -> TimeQuery? {

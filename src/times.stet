@@ -39,8 +39,11 @@ export mutation record(edit db: State, edit tx: Tx, race_id: Text, slot: Slot, t
     succeeds
   }
 
-  access.check_may_record(db, access.writer(tx), race_id, slot)
   check_slot(db, race_id, slot)
+
+  // A tap whose reply was lost mustn't be called unsaved because a director has since confirmed it.
+  if access.is_own_tap(db, access.writer(tx), race_id, slot, time.round_down(1s)) { return }
+  access.check_may_record(db, access.writer(tx), race_id, slot)
   if was_ever_entered(db, race_id, slot, time.round_down(1s)) { return }
   if db.mark(race_id, slot) is some(mark) {
     what = if mark is :time(_) {
@@ -78,8 +81,7 @@ export mutation take_back(edit db: State, edit tx: Tx, race_id: Text, slot: Slot
         and time_spec.marshal_may_give(old db, old tx, race_id, slot, none)))
 
   caller = access.writer(tx)
-  if db.time(race_id, slot) != time.round_down(1s) { return }
-  if not access.is_own_time(db, caller, race_id, slot) { return }
+  if not access.is_own_tap(db, caller, race_id, slot, time.round_down(1s)) { return }
   access.check_may_record(db, caller, race_id, slot)
   enter(edit db, tx, race_id, slot, none, :marshal)
 }
@@ -133,7 +135,7 @@ export mutation correct(
   enter(edit db, tx, race_id, slot, mark, :correction(reason))
 }
 
-// Every time is saved here. It isn't compared with other points' times, since the wrong one may be
+// Every new time is saved here. It isn't compared with other points', since the wrong one may be
 // theirs. A leg that can't be right is left untimed instead, for a director to look at.
 // `may_repeat` lets a director adopt the time that a marshal has already given.
 pub fn enter(
@@ -160,6 +162,19 @@ pub fn enter(
     }
   }
 
+  append(edit db, tx, key, mark, source)
+}
+
+// Enters what's on record again, in a director's name, even if that's nothing.
+pub fn let_stand(edit db: State, tx: Tx, race_id: Str, slot: Slot) {
+  race = access.open_race(db, race_id)
+  check_slot(db, race_id, slot)
+  mark = db.mark(race_id, slot)
+  if mark is some(it) { check_is_possible(it, slot, race.details.starts, tx.now) }
+  append(edit db, tx, slot.key(race_id), mark, :confirmation)
+}
+
+fn append(edit db: State, tx: Tx, key: (Text, Text, Text), mark: Mark?, source: Source) {
   latest = Entry { mark, source, author_id: tx.user_id, entered: tx.now }
   earlier: List<Entry> = match db.times.get(key) {
     some(timing) => timing.earlier + [timing.latest]

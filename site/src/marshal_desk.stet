@@ -20,6 +20,12 @@ pub view MarshalDesk(race_id: Text, starts: Moment, post: Desk) {
 
   fn tap(shown: ShownTime) { taps.make(race_id, shown.slot, shown.title) }
 
+  // This has no time to lose, so it isn't a tap, and it needs a signal.
+  fn say_nobody() {
+    // allow(unchecked-edit): It's only offered while nothing is on record.
+    await Server.times.amend(race_id, post.send_off.slot, calls.Seen.of(none), :nobody_sent_off)
+  }
+
   fn tap_bib(bib: Int) {
     team = post.teams.first_where(it => it.bib == bib)
       else fail calls.invalid("No team has bib {bib}.", field: "bib")
@@ -49,7 +55,7 @@ pub view MarshalDesk(race_id: Text, starts: Moment, post: Desk) {
         )}
         is_nobody={post.send_off.mark == :nobody_sent_off}
         on.send={tap(post.send_off)}
-        on.nobody={await Server.times.amend(race_id, post.send_off.slot, calls.Seen.of(none), :nobody_sent_off)}
+        on.nobody={await say_nobody()}
       />
     }
   </div>

@@ -106,7 +106,12 @@ view AnswerForm(asked: ShownQuery, on.close) {
     // allow(unchecked-edit): The call takes a Seen of the time that it replaces.
     <form on.submit={await answer(form)}>
       <Times asked={asked}/>
-      <TimeFields label="Corrected time" slot={asked.slot} initial={@proposal} is_nobody={asked.suggested == :nobody_sent_off}/>
+      <TimeFields
+        label="Corrected time"
+        slot={asked.slot}
+        initial={@proposal}
+        is_nobody={asked.suggested == :nobody_sent_off}
+      />
       <label>"Reply to the captain" <textarea name="reply" required></textarea></label>
       <footer>
         <button type="button" class="ghost" on.click={on.close()}>"Cancel"</button>

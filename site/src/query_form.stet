@@ -33,10 +33,15 @@ view QueryForm(race_id: Text, team: TeamSplits, on.close) {
 
   <dialog.Dialog aria-label="Query a time" on.close={on.close()}>
     <h2>"Query a time"</h2>
+    // allow(unchecked-edit): This adds a query, and its fields begin empty.
     <form on.submit={await raise(form)}>
       <label>
         "Which time?"
-        <select name="which" required on.change={@chosen = @choices.first_where(it => key_of(it) == value)?.slot}>
+        <select
+          name="which"
+          required
+          on.change={@chosen = @choices.first_where(it => key_of(it) == value)?.slot}
+        >
           <option value="">"Choose one"</option>
           for shown in @choices key key_of(shown) {
             <option value={key_of(shown)}>

@@ -60,7 +60,11 @@ view EntryLog(entries: List<LoggedEntry>) {
       match field {
         "time" => <div class="change">
           <span class="time-of-day">{wording.time_or_none(entry.time)}</span>
-          if entry.was is not none { <small>"Was {wording.time_or_none(entry.was)}"</small> }
+          if entry.is_confirmation {
+            <small>{wording.confirmed}</small>
+          } else if entry.was is not none {
+            <small>"Was {wording.time_or_none(entry.was)}"</small>
+          }
           if entry.correction is some(reason) {
             <small class="correction">"Corrected: {reason}"</small>
           }

@@ -17,6 +17,7 @@ pub view TimeOfDay(shown: ShownTime) {
     }
   </span>
   if shown.correction is some(reason) { <small class="correction">"Corrected: {reason}"</small> }
+  if shown.is_confirmed { <small class="correction">{wording.confirmed}</small> }
 }
 
 // Someone who is both a marshal and a director gets both, since each job has its own rules.

@@ -14,6 +14,7 @@ pub fn exact_time(at: Moment) -> Text {
   "{locale.moment_date(at, :short_weekday)} {locale.moment_time(at, :medium)}"
 }
 
+pub const confirmed = "Confirmed by a director"
 pub const nobody_sent_off = "Nobody was sent off"
 
 pub fn time_or_none(mark: Mark?) -> Text {

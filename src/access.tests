@@ -48,9 +48,10 @@ test "only a director can tell what a member's email address is" with scenarios 
       () => admin.post_call(Server.people.invite("Ann", "amy@example.com", :member)),
     )
 
-    // The test can't make up arguments for these two.
+    // The test can't make up arguments for these.
     for outsider in [copy bo, anonymous()] {
       _ = outsider.post_call(relay.correcting(send_off(relay.mill), none, at("07:00:00")))
+      _ = outsider.post_call(relay.confirming(send_off(relay.mill), at("07:00:00")))
       _ = outsider.post_call(Server.course.set_marshal(relay.id, relay.mill, bo_id, true))
     }
   })
@@ -81,7 +82,7 @@ fn set_up_users(name: Str) -> Customer {
       "/_calls/closing/*", "/_calls/course/*", "/_calls/people/*", "/_calls/queries/answer",
       "/_calls/races/create", "/_calls/races/update", "/_calls/review/*", "/_calls/sample/load",
       "/_calls/teams/add", "/_calls/teams/list", "/_calls/teams/remove", "/_calls/teams/update",
-      "/_calls/times/correct",
+      "/_calls/times/confirm", "/_calls/times/correct",
     ],
     refused: [(signed_out, "/_calls/account/my_name"), (clerk, only_for_admins)],
     leavers: [(leaver, relay.director.new_call(Server.people.set_disabled(leaver_id, true)))],
@@ -147,6 +148,7 @@ fn direct(relay: Relay) {
   hares = director.send(Server.teams.add(relay.id, details))
   id = copy director.send(Server.queries.list(relay.id))[1].id
   director.send(relay.correcting(arrival(relay.ford, hares), none, at("08:00:00")))
+  director.send(relay.confirming(arrival(relay.ford, hares), at("08:00:00")))
   _ = director.send(Server.teams.update(relay.id, hares, Edit.of(details, TeamDetails {
     ..details,
     bib: 4,

@@ -43,6 +43,7 @@ test "while the results are final, nobody can change anything" {
       (fay, Server.times.record(relay.id, missed, at("07:35:00"))),
       (cat, Server.queries.raise(relay.id, teams.otters, send_off(relay.mill), none, "Wait!")),
       (copy relay.director, relay.correcting(missed, none, at("07:35:00"))),
+      (copy relay.director, relay.confirming(send_off(relay.mill), at("07:00:00"))),
       (copy relay.director, Server.course.set_marshal(relay.id, relay.ford, fay_id, false)),
       (copy relay.director, Server.closing.delete(relay.id, "Dale Relay")),
     ] {

@@ -64,6 +64,10 @@ pub fn Relay.correcting(self, slot: Slot, seen: Moment?, to: Moment?) -> ExportC
   Server.times.correct(@id, slot, Seen.of(as_mark(seen)), as_mark(to), "From the paper sheet")
 }
 
+pub fn Relay.confirming(self, slot: Slot, seen: Moment?) -> ExportCall<()> {
+  Server.times.confirm(@id, slot, Seen.of(as_mark(seen)))
+}
+
 fn as_mark(time: Moment?) -> Mark? { :time(try time) }
 
 pub data Teams { otters: Text, hares: Text, snails: Text, owls: Text }

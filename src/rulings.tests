@@ -1,8 +1,10 @@
 // What a director has ruled on is out of the marshals' hands.
 import calls { Seen }
+import tasks
+import test_tabs { css, open_tab }
 import server/scenarios { anonymous }
 import server/two_worlds
-import ./fixtures { Duel, arrival, at, run_duel, send_off }
+import ./fixtures { Duel, arrival, at, mark, run_duel, send_off }
 import ./main { play }
 import ./queries
 import ./rows { Slot }
@@ -74,5 +76,78 @@ test "outsiders can't tell that a time was let stand empty" {
     (relay, slot) = (copy duel.relay, send_off(duel.relay.mill))
     (max, _) = relay.marshal("max", relay.mill)
     _ = worlds.secretly(owner: duel.mo, outsiders: [max, anonymous()], () => let_stand(duel, slot))
+  })
+}
+
+// ## Confirming
+
+test "a time that's confirmed reads just like one that's let stand, and can be corrected"
+    with test_tabs {
+  play(() => {
+    duel = sent_off_duel()
+    (relay, slot) = (copy duel.relay, arrival(duel.relay.mill, duel.otters))
+    let_stand(duel, slot)
+    office = relay.director.open_tab(relay.page("/points/{relay.mill}"))
+    office.click("Confirm Hares at Mill")
+    expect office.is_visible("Confirm Send-off at Mill")
+      and not office.is_visible("Confirm Hares at Mill")
+
+    visitor = open_tab(relay.page("/points/{relay.mill}"))
+    expect visitor.texts(css("td :is(.time-of-day, .correction)"))
+      == ["Mon 7:12:30 AM", "Confirmed by a director", "Mon 6:55:00 AM", "Confirmed by a director"]
+    expect duel.mo.open_tab(relay.page("/points/{relay.mill}")).texts(css(".change-buttons button"))
+      == ["Change"]  // That's the send-off's.
+    office.click("Review")
+    expect office.texts(css(".change > *"))[..2] == ["Mon 6:55:00 AM", "Confirmed by a director"]
+
+    relay.director.send(relay.correcting(slot, at("07:12:30"), at("07:12:00")))
+    expect relay.results()[1] == "2 Otters 2:52:00 +12:00"
+  })
+}
+
+test "only a director confirms, and only the time that they saw" {
+  play(() => {
+    duel = run_duel()
+    (relay, slot) = (copy duel.relay, arrival(duel.relay.mill, duel.otters))
+    expect duel.mo.send(relay.confirming(slot, at("07:12:30"))) fails e and e.kind is :forbidden
+    expect relay.director.send(relay.confirming(slot, at("07:12:00"))) fails e
+      and e.code == "changed_elsewhere"
+    expect relay.director.send(relay.confirming(send_off(relay.mill), none)) fails e
+      and e.message == "There's no time to confirm."
+  })
+}
+
+test "that nobody was sent off can be confirmed, and a captain can still query it" {
+  play(() => {
+    Duel { relay, otters, mo, .. } = run_duel()
+    (slot, nobody) = (send_off(relay.mill), Seen.of(some(rows.Mark.nobody_sent_off)))
+    mo.send(Server.times.amend(relay.id, slot, Seen.of(none), :nobody_sent_off))
+    relay.director.send(Server.times.confirm(relay.id, slot, nobody))
+    expect mo.send(
+      Server.times.amend(relay.id, slot, nobody, each(some(mark("07:00:00")), none))
+    ) fails e and e.kind is :forbidden
+    mo.send(Server.queries.raise(relay.id, otters, slot, mark("07:00:00"), "We did leave"))
+  })
+}
+
+test "if a marshal changes a time as it's confirmed, just one of the two is saved" {
+  play(() => {
+    simulate(only: [], () => {
+      Duel { relay, otters, mo, .. } = run_duel()
+      (slot, was, typed) = (arrival(relay.mill, otters), at("07:12:30"), at("07:02:00"))
+      saved = tasks.map_index(2, i => {
+        reply = if i == 0 {
+          relay.director.post_call(relay.confirming(slot, was))
+        } else {
+          mo.post_call(relay.amending(slot, was, typed))
+        }
+
+        reply.status() == 200
+      })
+
+      shown = copy mo.send(Server.desk.get(relay.id, relay.mill)).teams[0].arrival
+      expect saved[0] != saved[1] and shown.is_confirmed == saved[0]
+      expect shown.time == if saved[0] { was } else { typed }
+    })
   })
 }

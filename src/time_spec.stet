@@ -67,7 +67,7 @@ pub spec fn is_open_slot(db: State, race_id: Str, slot: Slot) -> Bool {
 // A time is between the race's start and now, and an arrival is a time. Taking one away is always
 // possible.
 pub spec fn is_possible(db: State, race_id: Str, slot: Slot, given: Mark?, now: Moment) -> Bool {
-  match to_the_second(given) {
+  match given {
     none => true
     some(:nobody_sent_off) => slot.subject is :send_off
     some(:time(time)) =>

@@ -1,4 +1,4 @@
-// Recording arrivals and send-offs, and correcting them.
+// Recording arrivals and send-offs, and correcting and confirming them.
 import calls { Seen }
 import server/backend { Now, Staff, Tx }
 import ./access
@@ -34,7 +34,13 @@ export mutation record(edit db: State, edit tx: Tx, race_id: Text, slot: Slot, t
   // A first tap that's within the rules is never refused.
   claim if time_spec.on_record(old db, race_id, slot) is none
       and time_spec.is_open_slot(old db, race_id, slot)
-      and time_spec.is_possible(old db, race_id, slot, :time(time), (old tx).now)
+      and time_spec.is_possible(
+        old db,
+        race_id,
+        slot,
+        time_spec.to_the_second(:time(time)),
+        (old tx).now,
+      )
       and time_spec.marshal_may_give(old db, old tx, race_id, slot, :time(time)) {
     succeeds
   }
@@ -101,7 +107,7 @@ export mutation amend(
 
   claim succeeds
     == (time_spec.is_open_slot(old db, race_id, slot)
-      and time_spec.is_possible(old db, race_id, slot, mark, (old tx).now)
+      and time_spec.is_possible(old db, race_id, slot, time_spec.to_the_second(mark), (old tx).now)
       and time_spec.marshal_may_give(old db, old tx, race_id, slot, mark)
       and seen.value == time_spec.on_record(old db, race_id, slot)
       and seen.value != time_spec.to_the_second(mark))
@@ -127,12 +133,33 @@ export mutation correct(
 
   claim succeeds
     == (time_spec.is_open_slot(old db, race_id, slot)
-      and time_spec.is_possible(old db, race_id, slot, mark, (old tx).now)
+      and time_spec.is_possible(old db, race_id, slot, time_spec.to_the_second(mark), (old tx).now)
       and seen.value == time_spec.on_record(old db, race_id, slot)
       and seen.value != time_spec.to_the_second(mark))
 
   seen.check_unchanged(db.mark(race_id, slot))
   enter(edit db, tx, race_id, slot, mark, :correction(reason))
+}
+
+// This leaves just what letting a time stand does, so nobody can tell whether a query led to it.
+export mutation confirm(
+  _: Staff,
+  edit db: State,
+  edit tx: Tx,
+  race_id: Text,
+  slot: Slot,
+  seen: Seen<Mark?>,
+) {
+  claim if succeeds { time_spec.confirms_just(old db, db, old tx, race_id, slot) }
+  claim succeeds
+    == (time_spec.is_open_slot(old db, race_id, slot)
+      and seen.value == time_spec.on_record(old db, race_id, slot)
+      and seen.value is not none
+      and time_spec.is_possible(old db, race_id, slot, seen.value, (old tx).now))
+
+  seen.check_unchanged(db.mark(race_id, slot))
+  if seen.value is none { fail calls.invalid("There's no time to confirm.") }
+  let_stand(edit db, tx, race_id, slot)
 }
 
 // Every new time is saved here. It isn't compared with other points', since the wrong one may be

@@ -49,7 +49,7 @@ view Arrivals(race_id: Text, teams: List<DeskTeam>) {
     data_table.column("runner", "Runner", sortable: false),
     data_table.column("arrived", "Arrived", cell_class: "wrap", has_data: false),
     data_table.column("deficit", "After the send-off", sortable: false, width: 150),
-    data_table.actions_column("Actions", width: 190),
+    data_table.actions_column("Actions", width: 260),
   ]
   live table = data_table.table(@in_order, team => team.id, @columns, is_paged: false)
 

@@ -4,7 +4,7 @@ import extra/data_table
 import ../../src/review { Doubt, LoggedEntry, Problem }
 import ./closing_panel { ClosingPanel }
 import ./race_layout { RaceLayout }
-import ./time_editor { ChangeButton }
+import ./time_editor { ChangeButtons }
 import ./wording
 import ../../src/races
 import ../../src/closing
@@ -36,7 +36,7 @@ view ProblemRow(race_id: Text, problem: Problem) {
   <li>
     <Icon name={icons.triangle_alert} class="warning"/>
     <div><strong>{problem.time.title}</strong><small>{explanation(problem.doubt)}</small></div>
-    <ChangeButton race_id={race_id} shown={problem.time} as_marshal={false}/>
+    <ChangeButtons race_id={race_id} shown={problem.time} is_for_marshals={false}/>
   </li>
 }
 

@@ -8,7 +8,7 @@ import ./layout { Bib }
 import ./lineup_editor { LineupButton }
 import ./query_form { QueryButton }
 import ./race_layout { RaceLayout }
-import ./time_editor { ChangeButton, TimeOfDay }
+import ./time_editor { ChangeButtons, TimeOfDay }
 import ./timeline { Timeline }
 import ./wording
 
@@ -87,7 +87,7 @@ view SplitsTable(race_id: Text, starts: Moment, legs: List<Split>) {
         "started" => <StartCell starts={starts} split={split}/>
         "arrived" => <div class="timed">
           <div class="arrived"><TimeOfDay shown={split.arrival}/></div>
-          <ChangeButton race_id={race_id} shown={split.arrival} as_marshal={false}/>
+          <ChangeButtons race_id={race_id} shown={split.arrival} is_for_marshals={false}/>
         </div>
         "time" => <OwnTime split={split}/>
         else => if split.deficit > 0 {

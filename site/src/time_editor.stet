@@ -27,11 +27,26 @@ pub view ChangeButtons(race_id: Text, shown: ShownTime, is_for_marshals: Bool = 
       <ChangeButton race_id={race_id} shown={shown} as_marshal={true}/>
     }
     <ChangeButton race_id={race_id} shown={shown} as_marshal={false}/>
+    <ConfirmButton race_id={race_id} shown={shown}/>
   </div>
 }
 
+view ConfirmButton(race_id: Text, shown: ShownTime) {
+  live decision = calls.deciding_on(shown.mark)
+
+  if shown.may_correct and shown.mark is not none and not shown.is_confirmed {
+    <button
+      class="small"
+      aria-label="Confirm {shown.title}"
+      on.click={await Server.times.confirm(race_id, shown.slot, @decision.seen)}
+    >
+      "Confirm"
+    </button>
+  }
+}
+
 // `as_marshal` amends the time in the marshal's name. Otherwise it's a director's correction.
-pub view ChangeButton(race_id: Text, shown: ShownTime, as_marshal: Bool) {
+view ChangeButton(race_id: Text, shown: ShownTime, as_marshal: Bool) {
   live decision = calls.deciding_on(shown.mark)
   live verb = if not as_marshal {
     "Correct"

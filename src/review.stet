@@ -10,22 +10,26 @@ import ./shown_time { ShownTime }
 import ./state { State }
 import ./timesheet { Timesheet }
 
-pub type Doubt = missed_arrival | ends_before_start | no_send_off
+pub type Doubt = missed_arrival | ends_before_start | no_send_off | put_back
 
 pub data Problem { doubt: Doubt, time: ShownTime }
 
 export query problems(staff: Staff, db: State, race_id: Text) -> List<Problem> {
   (sheet, caller) = (Timesheet(db, race_id), access.reader(User.of_staff(staff)))
   teams = access.teams(db, race_id).map(((id, _)) => (id, sheet.handoffs(db, id)))
+  stood_empty = let_stand_empty(db, caller, race_id)
   var found = List<(Doubt, Slot)>()
   for leg, point in sheet.points {
+    send_off = Slot { point_id: point.id, subject: :send_off }
     if lacks_send_off(db, race_id, point, teams.map(((id, _)) => id)) {
-      found.push((:no_send_off, Slot { point_id: point.id, subject: :send_off }))
+      found.push((:no_send_off, send_off))
     }
 
+    if is_put_back(db, race_id, send_off, stood_empty) { found.push((:put_back, send_off)) }
     for (id, handoffs) in teams {
-      doubt = doubt_about(handoffs, leg) else continue
-      found.push((doubt, Slot { point_id: point.id, subject: :arrival(id) }))
+      slot = Slot { point_id: point.id, subject: :arrival(id) }
+      if doubt_about(handoffs, leg) is some(doubt) { found.push((doubt, slot)) }
+      if is_put_back(db, race_id, slot, stood_empty) { found.push((:put_back, slot)) }
     }
   }
 
@@ -41,7 +45,25 @@ fn doubt_about(handoffs: [Handoff], leg: Size) -> Doubt? {
   if has_start and scoring.leg_time(handoffs, leg) is none { :ends_before_start } else { none }
 }
 
-// If runners were sent off and nobody recorded it, the late teams' times are all too quick.
+// A marshal can only follow a director's entry if that left the slot empty.
+fn is_put_back(db: State, race_id: Str, slot: Slot, stood_empty: [Slot]) -> Bool {
+  timing = db.times.get(slot.key(race_id)) else return false
+  timing.latest.source is :marshal
+    and timing.latest.mark is not none
+    and (timing.earlier.any(entry => entry.source is not :marshal) or stood_empty.has(slot))
+}
+
+// An earlier release made no entry for a time that was let stand, so only its query can tell.
+fn let_stand_empty(db: State, caller: access.Caller, race_id: Str) -> List<Slot> {
+  db.queries.all()
+    .under(race_id)
+    .values()
+    .filter_map(row => access.read_query(db, caller, race_id, row))
+    .filter(asked => asked.time_then is none and asked.answer?.verdict == :stands)
+    .map(asked => asked.slot)
+}
+
+// Until the send-off is recorded, or that there was none, the late teams' next legs have no start.
 fn lacks_send_off(db: State, race_id: Str, point: CoursePoint, team_ids: [Text]) -> Bool {
   cutoff = point.details.cutoff else return false
   if point.is_finish

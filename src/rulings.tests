@@ -1,7 +1,7 @@
 // What a director has ruled on is out of the marshals' hands.
 import calls { Seen }
 import tasks
-import test_tabs { css, open_tab }
+import test_tabs { becomes_true, css, open_tab, wait }
 import server/scenarios { anonymous }
 import server/two_worlds
 import ./fixtures { Duel, arrival, at, mark, run_duel, send_off }
@@ -149,5 +149,66 @@ test "if a marshal changes a time as it's confirmed, just one of the two is save
       expect saved[0] != saved[1] and shown.is_confirmed == saved[0]
       expect shown.time == if saved[0] { was } else { typed }
     })
+  })
+}
+
+// ## A time that a marshal puts back
+
+test "a time that's put back counts, and the review lists it until it's confirmed" with test_tabs {
+  play(() => {
+    Duel { relay, hares, .. } = sent_off_duel()
+    (slot, (hal, _)) = (arrival(relay.harbor, hares), relay.marshal("hal", relay.harbor))
+    relay.director.send(relay.correcting(slot, at("08:45:00"), none))
+    hal.send(relay.amending(slot, none, at("08:45:00")))
+    expect relay.results()[0] == "1 Hares 2:45:00 +0:00"
+    expect relay.doubts() == ["Hares at Harbor: put_back"]
+
+    hal.send(relay.amending(slot, at("08:45:00"), at("08:45:01")))
+    office = relay.director.open_tab(relay.page("/review"))
+    expect office.has_text(css(".problems"), "Hares at Harbor · Mon 8:45:01 AM")
+    office.click("Confirm Hares at Harbor")
+    expect office.is_visible("Nothing looks wrong.")
+  })
+}
+
+type Step = fill | clear | correct | take_away | confirm | stand
+
+// The model is the ticket's words: who has the slot in hand, and whether a director left it empty.
+test "whatever is done to a send-off, the marshal and the review go by the last ruling" (
+  steps: [Step; 8],
+) {
+  set_time_limit(2m)
+  play(() => {
+    duel = run_duel()
+    (relay, slot) = (copy duel.relay, send_off(duel.relay.mill))
+    var time: Moment? = none, is_ruled = false, was_left_empty = false
+    for index, step in steps {
+      to = match step {
+        :fill | :correct => some(at("07:0{index}:00"))
+        :clear | :take_away => none
+        :confirm | :stand => time
+      }
+
+      is_marshals = step is :fill | :clear
+      reply = match step {
+        :fill | :clear => duel.mo.post_call(relay.amending(slot, time, to))
+        :correct | :take_away => relay.director.post_call(relay.correcting(slot, time, to))
+        :confirm => relay.director.post_call(relay.confirming(slot, time))
+        :stand => let_stand(duel, slot)
+      }
+
+      is_idle = time is none and to is none and step is not :stand
+      is_accepted = not is_idle and not (is_marshals and is_ruled)
+      expect (reply.status() == 200) == is_accepted
+      if is_accepted { time = to }
+      if is_accepted and not is_marshals {
+        is_ruled = time is not none
+        was_left_empty = time is none
+      }
+
+      expect duel.mo.send(Server.desk.get(relay.id, relay.mill)).send_off.time == time
+      expect relay.doubts().has("Send-off at Mill: put_back")
+        == (was_left_empty and time is not none)
+    }
   })
 }

@@ -21,7 +21,7 @@ view ReviewScreen(race_id: Text) at "/races/{race_id}/review" in RaceLayout {
     <p class="status success">"Nothing looks wrong."</p>
   } else {
     <ul class="list problems">
-      for problem in @problems key problem.time.slot {
+      for problem in @problems key (problem.time.slot, problem.doubt) {
         <ProblemRow race_id={race_id} problem={problem}/>
       }
     </ul>
@@ -35,7 +35,11 @@ view ReviewScreen(race_id: Text) at "/races/{race_id}/review" in RaceLayout {
 view ProblemRow(race_id: Text, problem: Problem) {
   <li>
     <Icon name={icons.triangle_alert} class="warning"/>
-    <div><strong>{problem.time.title}</strong><small>{explanation(problem.doubt)}</small></div>
+    <div>
+      <strong>{problem.time.title}</strong>
+      if problem.time.mark is not none { " · {wording.time_or_none(problem.time.mark)}" }
+      <small>{explanation(problem.doubt)}</small>
+    </div>
     <ChangeButtons race_id={race_id} shown={problem.time} is_for_marshals={false}/>
   </li>
 }
@@ -44,6 +48,7 @@ table explanation(doubt: Doubt) -> Str {
   :missed_arrival    => "There's no time, though a later runner has arrived. This one was missed, or is still out."
   :ends_before_start => "This leg ends before it starts. Check this time, and the arrival and send-off at the point before."
   :no_send_off       => "A team arrived after the cutoff, and no send-off is recorded. Say when runners were sent off, or that nobody was."
+  :put_back          => "A marshal filled this in after a director took it away or let it stand empty. It counts. Confirm it or correct it."
 }
 
 view EntryLog(entries: List<LoggedEntry>) {

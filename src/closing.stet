@@ -8,8 +8,8 @@ import ./state { State }
 import ./time_spec
 import ./timesheet { Timesheet }
 
-// What a director is vouching for. Every change to a time adds to `entries`, so the results can't
-// be made final from a screen that has missed one.
+// What a director is vouching for. Every change to a time, the start or a cutoff adds to `entries`,
+// so the results can't be made final from a screen that has missed one.
 pub data Readiness { teams: Size, incomplete: Size, open_queries: Int, entries: Int }
 
 export query readiness(_: Staff, db: State, race_id: Text) -> Readiness {
@@ -22,7 +22,9 @@ fn readiness_of(db: State, race_id: Str) -> Readiness {
     teams: teams.size,
     incomplete: teams.count(team => team.status is not :complete),
     open_queries: db.queries.count_by(it => it.open, race_id),
-    entries: db.times.all().under(race_id).values().sum(timing => timing.earlier.size + 1),
+    entries: db.times.all().under(race_id).values().sum(timing => timing.earlier.size + 1)
+      + access.race(db, race_id).start_moves.size
+      + db.points.all().under(race_id).values().sum(point => point.cutoff_moves.size),
   }
 }
 

@@ -1,7 +1,10 @@
-import test_tabs { css }
+import calls { Edit }
+import test_tabs { css, wait }
 import server/scenarios
-import ./fixtures { Relay, arrival, at, run_relay, send_off }
+import ./fixtures { Relay, arrival, at, new_relay, point, run_duel, run_relay, send_off }
 import ./main { play }
+import ./people { invited }
+import ./races
 import ./queries { queried_relay }
 import ./times
 import ./course
@@ -83,5 +86,90 @@ test "deleting a race takes its name, and leaves nothing of it and all of anothe
     expect cat.send(Server.queries.list(relay.id)).is_empty()
     expect relay.director.send(Server.review.log(relay.id)).is_empty()
     expect cat.send(Server.standings.get(other, none)) == before
+  })
+}
+
+// ## Moving the start or a cutoff
+
+fn moving_start(relay: Relay, starts: Moment) -> calls.ExportCall<rows.RaceDetails> {
+  details = relay.director.send(Server.races.get(relay.id)).details
+  Server.races.update(relay.id, Edit.of(details, rows.RaceDetails { ..details, starts }))
+}
+
+fn moving_mills_cutoff(relay: Relay, cutoff: Moment?) -> calls.ExportCall<rows.PointDetails> {
+  details = copy relay.director.send(Server.races.get(relay.id)).points[0].details
+  Server.course.edit_point(relay.id, relay.mill, Edit.of(details, point("Mill", 10, cutoff)))
+}
+
+test "moving the start or a cutoff is logged, and stops a sign-off that's under way"
+    with test_tabs {
+  play(() => {
+    (duel, (dee, _)) = (run_duel(), invited("dee", :director))
+    relay = copy duel.relay
+    duel.mo.send(Server.times.record(relay.id, send_off(relay.mill), at("07:00:00")))
+    tab = relay.director.open_tab(relay.page("/review"))
+    tab.click("Make the results final")
+
+    is_start = each(true, false)
+    if is_start {
+      _ = dee.send(moving_start(relay, at("06:05:00")))
+      expect relay.results() == ["1 Hares 2:40:00 +0:00", "2 Otters 2:47:30 +12:30"]
+    } else {
+      _ = dee.send(moving_mills_cutoff(relay, at("06:58:00")))
+      expect relay.results() == ["1 Hares 2:45:00 +0:00", "2 Otters 2:52:30 +12:30"]
+    }
+
+    wait(2s)
+    tab.click("Make final")
+    expect tab.screen().contains("changed since")
+    expect tab.texts(css(".race-heading .status")) == ["Provisional results"]
+    expect tab.texts(css("tbody tr:first-child :is(td:nth-child(odd), .change > *)"))
+      == if is_start {
+        ["Race start", "Mon 6:05:00 AM", "Was Mon 6:00:00 AM", "dee"]
+      } else {
+        ["Cutoff at Mill", "Mon 6:58:00 AM", "Was Mon 7:00:00 AM", "dee"]
+      }
+  })
+}
+
+test "a sign-off is stopped even if the start or the cutoff has been put back as it was" {
+  play(() => {
+    relay = run_relay().0
+    stale = finalizing(relay)
+    if each(true, false) {
+      for starts in [at("06:05:00"), at("06:00:00")] {
+        _ = relay.director.send(moving_start(relay, starts))
+      }
+    } else {
+      for cutoff in [none, some(at("07:00:00"))] {
+        _ = relay.director.send(moving_mills_cutoff(relay, cutoff))
+      }
+    }
+
+    expect relay.director.send(stale) fails e and e.code == "changed_elsewhere"
+    relay.director.send(finalizing(relay))
+  })
+}
+
+test "removing or adding a cutoff is logged, but not before the race has a time" with test_tabs {
+  play(() => {
+    relay = new_relay()
+    _ = relay.director.send(moving_start(relay, at("06:05:00")))
+    _ = relay.director.send(moving_mills_cutoff(relay, at("07:05:00")))
+    expect relay.director.send(Server.review.log(relay.id)).is_empty()
+
+    relay.director.send(relay.correcting(send_off(relay.mill), none, at("07:06:00")))
+    for cutoff in [some(at("07:05:00")), none, some(at("07:10:00"))] {
+      _ = relay.director.send(moving_mills_cutoff(relay, cutoff))
+    }
+
+    expect relay.director.open_tab(relay.page("/review")).texts(css(".change > *")) == [
+      "Mon 7:10:00 AM",
+      "Was No cutoff",
+      "No cutoff",
+      "Was Mon 7:05:00 AM",
+      "Mon 7:06:00 AM",
+      "Corrected: From the paper sheet",
+    ]
   })
 }

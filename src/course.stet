@@ -3,7 +3,7 @@ import calls { Edit, Seen }
 import server/backend { Staff, Tx }
 import ./access
 import ./results_spec
-import ./rows { Point }
+import ./rows { Move, Point }
 import ./state { State }
 
 pub type PointDetails = rows.PointDetails
@@ -54,12 +54,18 @@ export mutation add_point(
 export mutation edit_point(
   _: Staff,
   edit db: State,
+  edit tx: Tx,
   race_id: Text,
   point_id: Text,
   change: Edit<PointDetails>,
 ) -> PointDetails {
-  saved = access.point(db, race_id, point_id)
+  var saved = access.point(db, race_id, point_id)
   details = change.over(saved.details)
+  (was, time) = (saved.details.cutoff, details.cutoff)
+  if time != was and db.times.count_under(race_id) > 0 {
+    saved.cutoff_moves.push(Move { was, time, author_id: tx.user_id, entered: tx.now })
+  }
+
   save_point(edit db, race_id, point_id, Point { ..saved, details })
   details
 }

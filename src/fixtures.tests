@@ -7,7 +7,7 @@ import ./account { signed_in }
 import ./course
 import ./races
 import ./review
-import ./rows { Bib, Distance, Mark, Name, PointDetails, RaceDetails, Slot, TeamDetails }
+import ./rows { Bib, Distance, Mark, Name, PointDetails, RaceDetails, Slot, TeamDetails, as_mark }
 import ./people { invited }
 import ./standings
 import ./times
@@ -67,8 +67,6 @@ pub fn Relay.correcting(self, slot: Slot, seen: Moment?, to: Moment?) -> ExportC
 pub fn Relay.confirming(self, slot: Slot, seen: Moment?) -> ExportCall<()> {
   Server.times.confirm(@id, slot, Seen.of(as_mark(seen)))
 }
-
-fn as_mark(time: Moment?) -> Mark? { :time(try time) }
 
 pub data Teams { otters: Text, hares: Text, snails: Text, owls: Text }
 

@@ -92,7 +92,7 @@ test "a marshal's mend is out of their hands once a director has answered that i
     shown = copy cat.send(Server.queries.list(relay.id))[0]
     expect shown.answer?.verdict == some(:corrected(:time(mended)))
       and shown.time_now == :time(mended)
-    expect relay.director.send(Server.review.log(relay.id))[..2].map(it => (it.author, it.time))
+    expect relay.director.send(Server.review.log(relay.id))[..2].map(it => (it.author, it.mark))
       == [("Admin", some(:time(mended))), ("mo", some(:time(mended)))]
   })
 }

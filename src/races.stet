@@ -4,7 +4,7 @@ import server/backend { Staff, Tx, User }
 import ./access
 import ./course { CoursePoint }
 import ./jobs { Jobs }
-import ./rows { Race }
+import ./rows { Move, Race }
 import ./state { State }
 
 pub type RaceDetails = rows.RaceDetails
@@ -52,12 +52,18 @@ export mutation create(_: Staff, edit db: State, edit tx: Tx, details: RaceDetai
 export mutation update(
   _: Staff,
   edit db: State,
+  edit tx: Tx,
   race_id: Text,
   change: Edit<RaceDetails>,
 ) -> RaceDetails {
-  race = access.open_race(db, race_id)
+  var race = access.open_race(db, race_id)
   details = change.over(race.details)
   check_start(db, race_id, details.starts)
+  (was, time) = (race.details.starts, details.starts)
+  if time != was and db.times.count_under(race_id) > 0 {
+    race.start_moves.push(Move { was, time, author_id: tx.user_id, entered: tx.now })
+  }
+
   db.races.put(race_id, Race { ..race, details })
   details
 }

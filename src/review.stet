@@ -4,7 +4,7 @@ import server/backend { Staff, User }
 import ./access
 import ./account
 import ./course { CoursePoint }
-import ./rows { Mark, Slot }
+import ./rows { Mark, Move, Slot }
 import ./scoring { Handoff }
 import ./shown_time { ShownTime }
 import ./state { State }
@@ -77,13 +77,17 @@ fn lacks_send_off(db: State, race_id: Str, point: CoursePoint, team_ids: [Text])
   })
 }
 
+// A `move` is of the start or a cutoff.
+pub type EntryKind = time | confirmation | move
+
 pub data LoggedEntry {
   key id: Text,
   title: Text,
   was: Mark?,
-  time: Mark?,
+  mark: Mark?,
+  time: Moment?,  // The mark's, for sorting by.
   correction: Text?,
-  is_confirmation: Bool,
+  kind: EntryKind,
   author: Text,
   entered: Moment,
 }
@@ -101,18 +105,39 @@ export query log(_: Staff, db: State, race_id: Text) -> List<LoggedEntry> {
         id: "{row.key().1} {row.key().2} {index}",
         title: shown_time.title(db, race_id, slot),
         was: entries.get(index - 1)?.mark,
-        time: entry.mark,
+        mark: entry.mark,
+        time: entry.time(),
         correction: entry.reason(),
-        is_confirmation: entry.source is :confirmation,
+        kind: if entry.source is :confirmation { :confirmation } else { :time },
         author: account.name_of(db, entry.author_id),
         entered: entry.entered,
       })
     }
   }
 
-  lines
-    .sorted_by(
-      line => (line.entered, if line.time is some(:time(time)) { time } else { line.entered })
+  if db.races.get(race_id) is some(race) {
+    lines.append(logged_moves(db, "start", "Race start", race.start_moves))
+  }
+
+  for (key, point) in db.points.all().under(race_id).to_list() {
+    lines.append(
+      logged_moves(db, "{key.1} cutoff", "Cutoff at {point.details.name}", point.cutoff_moves)
     )
-    .reversed()
+  }
+
+  lines.sorted_by(line => (line.entered, line.time else line.entered)).reversed()
+}
+
+fn logged_moves(db: State, id: Str, title: Str, moves: [Move]) -> List<LoggedEntry> {
+  List.filled_by(moves.size, index => LoggedEntry {
+    id: "{id} {index}",
+    title,
+    was: rows.as_mark(moves[index].was),
+    mark: rows.as_mark(moves[index].time),
+    time: moves[index].time,
+    correction: none,
+    kind: :move,
+    author: account.name_of(db, moves[index].author_id),
+    entered: moves[index].entered,
+  })
 }

@@ -11,11 +11,19 @@ pub type Name = Text
 
 pub type Unit = km | miles
 
+// A change to the start or a cutoff, made once the race had a time. A point may have no cutoff.
+pub data Move { was: Moment?, time: Moment?, author_id: Text, entered: Moment }
+
 pub data RaceDetails { name: Name, starts: Moment, unit: Unit = :km }
 
 // A sign-off sets `needs_send_offs`. So a final race lacks it only if an earlier release made it
 // final, when a send-off that nobody recorded wasn't a missing time.
-pub data Race { details: RaceDetails, is_final: Bool = false, needs_send_offs: Bool = false }
+pub data Race {
+  details: RaceDetails,
+  is_final: Bool = false,
+  needs_send_offs: Bool = false,
+  start_moves: List<Move> = [],
+}
 
 pub fn Race.excuses_send_offs(self) -> Bool { @is_final and not @needs_send_offs }
 
@@ -24,7 +32,12 @@ pub type Distance = Hundredths where it > 0, "Enter a distance of more than 0."
 
 // Where a leg ends. Its distance is from the start.
 pub data PointDetails { name: Name, distance: Distance, cutoff: Moment? = none }
-pub data Point { details: PointDetails, marshal_ids: List<Text> = [] }
+
+pub data Point {
+  details: PointDetails,
+  marshal_ids: List<Text> = [],
+  cutoff_moves: List<Move> = [],
+}
 
 // ## Teams
 
@@ -72,6 +85,8 @@ pub type Source = marshal | correction(reason: Reason) | confirmation
 // What a slot can have on record. The second case is only for a send-off's.
 pub type Mark = time(Moment) | nobody_sent_off
 
+pub fn as_mark(time: Moment?) -> Mark? { :time(try time) }
+
 pub fn Mark.to_the_second(self) -> Mark {
   if self is :time(time) { :time(time.round_down(1s)) } else { self }
 }
@@ -118,8 +133,6 @@ pub data TimeQuery {
 }
 
 // ## Rows from before there were Marks
-
-fn as_mark(time: Moment?) -> Mark? { :time(try time) }
 
 data EntryV1 { time: Moment?, source: Source, author_id: Text, entered: Moment }
 pub EntryV1 is store.Row

@@ -1,7 +1,7 @@
 // What each of the rules in state.stet means. These look only at the saved data, and share no code
 // with access.stet, so one slip can't weaken both.
 import server/private_rows { Private }
-import ./rows { Race, TimeQuery, send_off_key }
+import ./rows { Move, Race, TimeQuery, send_off_key }
 import ./state { State }
 
 // ## Setting up
@@ -25,6 +25,46 @@ pub fn timed_courses_are_kept(before: State, after: State) -> Bool {
       or before.times.count_under(race_id) == 0
       or before.course(race_id) == after.course(race_id)
   })
+}
+
+// Once a race has a time, each change to its start or a cutoff adds one line to the log, and
+// nothing else does.
+pub fn moves_are_logged(before: State, after: State, user_id: Str, now: Moment) -> Bool {
+  after.races.all_changes(before.races, (race_id, old_race, new_race) => {
+    was = old_race else return true
+    race = new_race else return true
+    move = Move {
+      was: was.details.starts,
+      time: race.details.starts,
+      author_id: user_id,
+      entered: now,
+    }
+
+    is_logged(before, race_id, move, was.start_moves, race.start_moves)
+  })
+    and after.points.all_changes(before.points, ((race_id, _), old_point, new_point) => {
+      was = old_point else return true
+      point = new_point else return true
+      move = Move {
+        was: was.details.cutoff,
+        time: point.details.cutoff,
+        author_id: user_id,
+        entered: now,
+      }
+
+      is_logged(before, race_id, move, was.cutoff_moves, point.cutoff_moves)
+    })
+}
+
+fn is_logged(
+  before: State,
+  race_id: Str,
+  move: Move,
+  old_log: List<Move>,
+  log: List<Move>,
+) -> Bool {
+  if move.was == move.time or before.times.count_under(race_id) == 0 { return log == old_log }
+  log == old_log + [move]
 }
 
 // ## Times

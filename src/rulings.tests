@@ -53,8 +53,7 @@ test "a correction that's let stand keeps its reason, and the ruling is logged" 
     shown = copy anonymous().send(Server.desk.get(relay.id, relay.mill)).teams[0].arrival
     expect shown.is_confirmed and shown.correction == "From the paper sheet"
     logged = copy relay.director.send(Server.review.log(relay.id))[0]
-    expect (logged.title, logged.author, logged.is_confirmation)
-      == ("Otters at Mill", "Admin", true)
+    expect (logged.title, logged.author, logged.kind) == ("Otters at Mill", "Admin", :confirmation)
   })
 }
 

@@ -82,7 +82,7 @@ test "if nobody was sent off, a late team is complete until that record is taken
 
     mo.send(amending(relay, slot, :nobody_sent_off, none))
     expect relay.results() == ["1 Hares 2:45:00 +0:00", "Otters incomplete"]
-    expect relay.director.send(Server.review.log(relay.id))[..2].map(it => (it.was, it.time))
+    expect relay.director.send(Server.review.log(relay.id))[..2].map(it => (it.was, it.mark))
       == [(some(:nobody_sent_off), none), (none, some(:nobody_sent_off))]
   })
 }

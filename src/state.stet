@@ -131,6 +131,12 @@ pub State is saved_state.Stored {
     )
     proved require kept_courses
 
+    kept_moves = tx.keeps_rule(
+      "once a race has a time, every change to its start or a cutoff is logged",
+      rules.moves_are_logged(before, after, tx.user_id, tx.now),
+    )
+    proved require kept_moves
+
     kept_points = tx.keeps_rule(
       "a marshal records times only at their own point",
       rules.marshals_keep_to_their_points(before, after, tx.user_id),

@@ -131,9 +131,43 @@ test "a time is after its race's start, whichever of the two is changed" {
   expect not may_enter(mill_arrival, entry("mo", each(0s, -1h)))
 
   delay = each(-1h, 1h - 1s, 1h, 2h)
-  moved = Race { details: RaceDetails { name: "Relay", starts: start + delay } }
+  moved = Race {
+    details: RaceDetails { name: "Relay", starts: start + delay },
+    start_moves: [move(start, start + delay)],
+  }
+
   expect is_allowed("dee", db => db.races.put("race", moved), with_time(entry("mo", 1h)))
     == (delay < 1h)
+}
+
+fn move(was: Moment?, time: Moment?, author_id: Str = "dee") -> rows.Move {
+  rows.Move { was, time, author_id, entered: start + 3h }
+}
+
+test "once a race has a time, a change to its start or a cutoff is logged, just as it was made" {
+  (timed, author) = (with_time(entry("mo", 1h)), each(some("dee"), some("dot"), none))
+  is_start_moved = is_allowed("dee", db => {
+    _ = db.races.update("race", race => {
+      race.details.starts = start + 5m
+      if author is some(id) { race.start_moves.push(move(start, start + 5m, id)) }
+    })
+  }, timed)
+
+  cutoff = each(some(start + 2h), none)
+  is_cutoff_moved = is_allowed("dee", db => {
+    _ = db.points.update(("race", "mill"), point => {
+      point.details.cutoff = cutoff
+      if author is some(id) { point.cutoff_moves.push(move(start + 1h, cutoff, id)) }
+    })
+  }, timed)
+
+  expect is_start_moved == (author == "dee") and is_cutoff_moved == (author == "dee")
+
+  var logged = copy timed
+  _ = logged.races.update("race", race => race.start_moves.push(move(start - 5m, start)))
+  expect not is_allowed("dee", db => {
+    _ = db.races.update("race", race => race.start_moves.clear())
+  }, logged)
 }
 
 test "every change to a time is kept, with who made it" {

@@ -131,7 +131,7 @@ test "a marshal takes back their own tap, and nobody else's time" {
 
     mo.send(Server.times.take_back(relay.id, slot, tapped))
     mo.send(Server.times.record(relay.id, slot, tapped))  // This is a try that was held up.
-    expect relay.director.send(Server.review.log(relay.id)).map(it => (it.author, it.time))
+    expect relay.director.send(Server.review.log(relay.id)).map(it => (it.author, it.mark))
       == [("mo", none), ("mo", some(mark("06:50:00")))]
   })
 }

@@ -1,13 +1,14 @@
 // Where a director checks the times, and signs off the results.
 import icons { Icon }
 import extra/data_table
-import ../../src/review { Doubt, LoggedEntry, Problem }
+import ../../src/review { Doubt, EntryKind, LoggedEntry, Problem }
 import ./closing_panel { ClosingPanel }
 import ./race_layout { RaceLayout }
 import ./time_editor { ChangeButtons }
 import ./wording
 import ../../src/races
 import ../../src/closing
+import ../../src/times { Mark }
 
 view ReviewScreen(race_id: Text) at "/races/{race_id}/review" in RaceLayout {
   live race = await Server.races.get(race_id)
@@ -64,11 +65,11 @@ view EntryLog(entries: List<LoggedEntry>) {
     view cell(entry, field) {
       match field {
         "time" => <div class="change">
-          <span class="time-of-day">{wording.time_or_none(entry.time)}</span>
-          if entry.is_confirmation {
+          <span class="time-of-day">{logged_value(entry.kind, entry.mark)}</span>
+          if entry.kind is :confirmation {
             <small>{wording.confirmed}</small>
-          } else if entry.was is not none {
-            <small>"Was {wording.time_or_none(entry.was)}"</small>
+          } else if entry.was is not none or entry.kind is :move {
+            <small>"Was {logged_value(entry.kind, entry.was)}"</small>
           }
           if entry.correction is some(reason) {
             <small class="correction">"Corrected: {reason}"</small>
@@ -79,4 +80,8 @@ view EntryLog(entries: List<LoggedEntry>) {
       }
     }
   </data_table.DataTable>
+}
+
+fn logged_value(kind: EntryKind, mark: Mark?) -> Text {
+  if kind is :move and mark is none { "No cutoff" } else { wording.time_or_none(mark) }
 }

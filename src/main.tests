@@ -9,7 +9,7 @@ pub fn play(scene: fn()) { play_on(main, scene) }
 pub fn run_server() -> u8 { main() }
 
 // Put any settings that the server needs here, as in "LIMIT=5".
-pub fn play_on(server: concurrent fn() -> u8, scene: fn()) {
+pub fn play_on(server: concurrent fn() -> u8, scene: fn(), files: [(Str, [u8])] = []) {
   settings: [Str] = [
     "ADMIN_EMAIL=admin@example.com",
     "ADMIN_PASSWORD=a-password",
@@ -18,5 +18,5 @@ pub fn play_on(server: concurrent fn() -> u8, scene: fn()) {
     "SITE_URL=https://app.example",
   ]
 
-  scenarios.run(server, settings: settings, scene)
+  scenarios.run(server, settings: settings, files: files, scene)
 }

@@ -1,0 +1,82 @@
+// The server, started on data that commit 9e56049 wrote. That has three copies of the race in
+// `fixtures.run_duel`, run on 2027-01-02. "Final" was made final, and "Open" wasn't. In "Queried":
+//
+// - The Otters' time at Mill was queried and corrected, and their query about Ford is open.
+// - Mill's send-off was let stand empty, and then recorded.
+// - The Hares' time at Harbor was taken away, and then put back.
+import calls { Seen }
+import server/scenarios { anonymous, kill, start }
+import ./account { signed_in }
+import ./closing
+import ./fixtures { Relay }
+import ./main { play_on, run_server }
+import ./queries
+import ./races
+import ./review
+import ./rows { Mark }
+
+with scenarios
+
+const header: [u8] = embed "../test/earlier_release/state.0"
+const journal: [u8] = embed "../test/earlier_release/state.1"
+
+fn play(scene: fn()) {
+  play_on(run_server, scene, files: [("data/state.0", header), ("data/state.1", journal)])
+}
+
+fn saved_relay(name: Str) -> Relay {
+  director = signed_in("admin")
+  id = director.send(Server.races.list()).first_where(it => it.details.name == name)?.id
+    else panic("that race was saved")
+  points = director.send(Server.races.get(id)).points
+  Relay { director, id, mill: points[0].id, ford: points[1].id, harbor: points[2].id }
+}
+
+fn mark(time_of_day: Str) -> Mark? { :time(fixtures.at(time_of_day) - 58 * 24h) }
+
+test "a race that was final keeps its results, until it's reopened" {
+  play(() => {
+    relay = saved_relay("Final")
+    kill()
+    start([])
+    expect relay.results() == ["1 Otters 2:40:00 +0:00", "2 Hares 2:45:00 +0:00"]
+    expect anonymous().get("/results/{relay.id}").body.lines()[1]
+      == "1,1,Otters,2:40:00,0:00:00,,1:12:30,,0:37:30,,0:50:00"
+
+    relay.director.send(Server.closing.reopen(relay.id))
+    expect relay.results() == ["1 Hares 2:45:00 +0:00", "Otters incomplete"]
+    ready = relay.director.send(Server.closing.readiness(relay.id))
+    relay.director.send(Server.closing.make_final(relay.id, Seen.of(ready)))
+    expect relay.results() == ["1 Hares 2:45:00 +0:00", "Otters incomplete"]
+  })
+}
+
+test "a race that was open now lacks its send-off" {
+  play(() => {
+    relay = saved_relay("Open")
+    expect relay.results() == ["1 Hares 2:45:00 +0:00", "Otters incomplete"]
+    expect relay.doubts() == ["Send-off at Mill: no_send_off"]
+  })
+}
+
+test "queries and the log read as they did, and the times that were put back are listed" {
+  play(() => {
+    relay = saved_relay("Queried")
+    expect relay.results() == ["1 Hares 2:45:00 +0:00", "2 Otters 2:52:00 +12:00"]
+    expect relay.doubts() == ["Send-off at Mill: put_back", "Hares at Harbor: put_back"]
+    expect relay.director.send(Server.review.log(relay.id))[..2]
+        .map(it => (it.was, it.mark, it.correction))
+      == [(none, mark("08:45:00"), none), (mark("08:45:00"), none, some("Wrong team"))]
+
+    asked = relay.director.send(Server.queries.list(relay.id))
+    expect asked.map(it => (it.time_then, it.suggested, it.answer?.verdict)) == [
+      (mark("07:50:00"), mark("07:49:00"), none),
+      (none, none, some(:stands)),
+      (mark("07:12:30"), mark("07:02:00"), some(:corrected(mark("07:12:00")))),
+    ]
+    expect asked[2].message == "Misread" and asked[2].answer?.reply == "A little"
+    relay.director.send(
+      Server.queries.answer(asked[0].id, Seen.of(asked[0].time_now), :stands, "No")
+    )
+  })
+}

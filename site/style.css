@@ -29,7 +29,7 @@
 .race-heading > * { margin: 0 }
 .race-heading h1 { font-weight: 800; letter-spacing: -0.02em }
 .race-heading .race-tabs { display: flex; flex-wrap: wrap; gap: 0 1.5rem; margin-block: 0.5rem; box-shadow: inset 0 -1px var(--border) }
-.race-tabs a { display: flex; gap: 0.4rem; align-items: center; padding-block: 0.6rem; border-bottom: 2px solid transparent; color: var(--muted-foreground); font-weight: 550; text-decoration: none; white-space: nowrap }
+.race-tabs > * { display: flex; gap: 0.4rem; align-items: center; padding-block: 0.6rem; border-bottom: 2px solid transparent; color: var(--muted-foreground); font-weight: 550; text-decoration: none; white-space: nowrap }
 .race-tabs a:hover { color: var(--foreground) }
 .race-tabs a[aria-current] { border-color: var(--primary); color: var(--foreground) }
 

@@ -9,6 +9,7 @@ import ./course_screen
 import ./teams_screen
 import ./standings_screen
 import ./point_screen
+import ./kept_desk_screen { KeptDeskLinks }
 import ./team_screen
 import ./queries_screen
 import ./review_screen
@@ -16,8 +17,8 @@ import ./people_screen
 import ./reset_screens
 import ./sign_in { SignInForm }
 
-// The page's settings, which an ordinary app leaves as they are.
-const config = site.Config {}
+// The page is kept on the device, so that a marshal's desk opens with no signal.
+const config = site.Config { offline: site.Offline {} }
 
 // This takes a screen's place if there's no such address, or if a query that the screen awaits is
 // refused.
@@ -28,5 +29,6 @@ view ErrorPage(error: CallError) at else in FormLayout {
   } else {
     <h1>{error.message}</h1>
     <a href="/">"Go to the races"</a>
+    if error.kind is :unreachable { <KeptDeskLinks/> }
   }
 }

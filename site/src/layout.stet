@@ -18,7 +18,7 @@ pub view Layout(children: view()) {
   // An invisible screen keeps its typing and its scroll position.
   <div class="shell" class.signed-out={Server.session_ended}>
     <header>
-      <a class="brand" href="/"><Icon name={icons.timer}/>"Long Relay Handoffs"</a>
+      <Brand/>
       <div class="row end"><AccountLinks me={@me}/></div>
     </header>
     children()
@@ -41,14 +41,20 @@ view AccountLinks(me: account.Me?) {
       <Icon name={icons.user}/>
       <span class="wide-only">{person.name}</span>
     </a>
-    <button class="ghost" aria-label="Sign out" on.click={Server.sign_out("/")}>
-      <Icon name={icons.log_out}/>
-      <span class="wide-only">"Sign out"</span>
-    </button>
+    <SignOutButton/>
   } else if not router.segments().is_empty() {
     // The first screen has the form itself.
     <a class="button" href="/">"Sign in"</a>
   }
+}
+
+pub view Brand() {<a class="brand" href="/"><Icon name={icons.timer}/>"Long Relay Handoffs"</a>}
+
+pub view SignOutButton() {
+  <button class="ghost" aria-label="Sign out" on.click={Server.sign_out("/")}>
+    <Icon name={icons.log_out}/>
+    <span class="wide-only">"Sign out"</span>
+  </button>
 }
 
 // Goes around a screen that's one narrow column.

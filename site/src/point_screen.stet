@@ -1,8 +1,10 @@
 // One point on the course, with its send-off and its arrivals.
 import extra/data_table
 import ../../share/stopwatch
+import ../../src/course { CoursePoint }
 import ../../src/desk { Desk, DeskTeam }
 import ../../src/races
+import ./kept_desks { KeptDesk }
 import ./layout { Bib }
 import ./marshal_desk { MarshalDesk }
 import ./race_layout { RaceLayout }
@@ -15,19 +17,33 @@ view PointScreen(
 ) at "/races/{race_id}/points/{point_id}" in RaceLayout {
   live race = await Server.races.get(race_id)
   live post = await Server.desk.get(race_id, point_id)
+  var is_kept = true
 
-  <title>{@post.point.details.name}</title>
-  <header>
-    <hgroup>
-      <h2 class="screen-title">{@post.point.details.name}</h2>
-      <p>"End of leg {@post.point.leg} · {wording.point_facts(@post.point, @race.details.unit)}"</p>
-    </hgroup>
-  </header>
+  task keep_a_copy {
+    restart on @race, @post
+
+    @is_kept = kept_desks.keep(KeptDesk { race_id, race: @race.details, post: @post })
+  }
+
+  <PointHeading point={@post.point} unit={@race.details.unit}/>
   if @post.may_record {
     <MarshalDesk race_id={race_id} starts={@race.details.starts} post={@post}/>
+    if not @is_kept {
+      <p class="alert">"This phone can't store the desk, so don't reload it with no signal."</p>
+    }
   }
   if not @post.point.is_finish { <SendOffRecord race_id={race_id} post={@post}/> }
   <Arrivals race_id={race_id} teams={@post.teams}/>
+}
+
+pub view PointHeading(point: CoursePoint, unit: races.Unit) {
+  <title>{point.details.name}</title>
+  <header>
+    <hgroup>
+      <h2 class="screen-title">{point.details.name}</h2>
+      <p>"End of leg {point.leg} · {wording.point_facts(point, unit)}"</p>
+    </hgroup>
+  </header>
 }
 
 view SendOffRecord(race_id: Text, post: Desk) {

@@ -1,0 +1,54 @@
+// A marshal's desk as it was last heard. It's outside the layouts, since they wait for the server.
+import router
+import ../../src/desk
+import ./kept_desks { KeptDesk }
+import ./layout { Brand, SignOutButton }
+import ./marshal_desk { MarshalDesk }
+import ./point_screen { PointHeading }
+import ./unsaved_taps { UnsavedTaps }
+
+view KeptDeskScreen(race_id: Text, point_id: Text) at "/races/{race_id}/points/{point_id}/kept" {
+  var kept = kept_desks.find(race_id, point_id)
+  live fresh = Server.desk.get(race_id, point_id)
+  live is_gone = @fresh.failure?.kind == :not_found
+
+  task return_to_the_real_desk {
+    run while @kept is none or @fresh is not none or @is_gone
+
+    if @is_gone { kept_desks.forget(race_id, point_id) }
+    if @kept is some(last) and @fresh is some(post) { _ = kept_desks.keep(KeptDesk { ..last, post }) }
+    router.replace("/races/{race_id}/points/{point_id}")
+  }
+
+  // This is laid out as the real screen is, so that no team's button moves when that comes back.
+  if @kept is some(last) {
+    <div class="shell">
+      <header><Brand/><div class="row end"><SignOutButton/></div></header>
+      <main class="flow">
+        <div class="race-heading">
+          <h1>{last.race.name}</h1>
+          <p class="row"><span class="status warning">"No signal. This may be out of date."</span></p>
+          <p class="race-tabs"><span>"Teams and times are as last heard. Keep tapping."</span></p>
+        </div>
+        <PointHeading point={last.post.point} unit={last.race.unit}/>
+        <MarshalDesk race_id={race_id} starts={last.race.starts} post={@fresh else last.post}/>
+      </main>
+      <UnsavedTaps/>
+    </div>
+  }
+}
+
+// For any screen that the server can't be reached for.
+pub view KeptDeskLinks() {
+  var desks = kept_desks.all()
+
+  task open_the_copy { kept_desks.fall_back() }
+
+  for it in @desks key (it.race_id, it.post.point.id) {
+    <p>
+      <a href="/races/{it.race_id}/points/{it.post.point.id}/kept">
+        "Your desk at {it.post.point.details.name}, in {it.race.name}"
+      </a>
+    </p>
+  }
+}

@@ -1,0 +1,159 @@
+// A marshal's desk opens again with no signal.
+import test_server
+import test_tabs { BrowserTab, becomes_true, css, wait }
+import server/scenarios { TestClient }
+import ./closing
+import ./course
+import ./fixtures { Relay, arrival, at, new_relay }
+import ./main { play }
+import ./review
+import ./times
+
+with scenarios, test_tabs
+
+const notice = "No signal. This may be out of date."
+
+data Post { relay: Relay, otters: Text, fay: TestClient, fay_id: Text, tab: BrowserTab }
+
+// Fay has the desk at Ford open. Its cutoff is 09:30.
+fn open_desk(time_of_day: Str = "09:01:00") -> Post {
+  relay = new_relay()
+  (otters, _) = (relay.enter(1, "Otters"), relay.enter(2, "Hares"))
+  (fay, fay_id) = relay.marshal("fay", relay.ford)
+  scenarios.wait(at(time_of_day) - Clock.now())
+  tab = fay.open_tab(relay.page("/points/{relay.ford}"))
+  tab.set_allowed(:dialogs, true)
+  Post { relay, otters, fay, fay_id, tab }
+}
+
+fn reload_with_no_signal(tab: BrowserTab) {
+  tab.set_network(:offline)
+  tab.reload()
+  wait(4s)
+}
+
+fn wait_until(time_of_day: Str) { wait(at(time_of_day) + 500ms - Clock.now()) }
+
+fn logged(relay: Relay) -> List<(Text, Moment?)> {
+  relay.director.send(Server.review.log(relay.id)).map(it => (it.title, it.time))
+}
+
+test "a desk that's reloaded with no signal takes taps, which are saved once when it's back" {
+  set_time_limit(2m)
+  play(() => {
+    Post { relay, tab, .. } = open_desk("09:29:40")
+    expect not tab.is_visible(notice)
+    reload_with_no_signal(tab)
+    expect tab.is_visible(notice) and tab.texts(css(".tile span")) == ["Otters", "Hares"]
+    wait_until("09:29:55")
+    tab.click("2 Hares arrived")
+    wait_until("09:30:02")
+    tab.click("Send off 1 runner")
+
+    tab.reload()
+    expect tab.texts(css(".tile.unsaved > *")) == ["2", "Hares", "9:29:55 AM"]
+    tab.hide()  // A desk that's in view would draw each of these seconds.
+    scenarios.wait(25m)
+    tab.show()
+    tab.set_network(:ok)
+    expect becomes_true(
+      1m,
+      () => tab.count(css(".tile.saved")) == 1 and tab.is_visible("1 of 2 have arrived"),
+    )
+    wait(10s)
+    expect not tab.is_visible(notice) and tab.address() == relay.page("/points/{relay.ford}")
+    expect logged(relay).sorted_by(it => it.0)
+      == [("Hares at Ford", some(at("09:29:55"))), ("Send-off at Ford", some(at("09:30:02")))]
+  })
+}
+
+test "it has the teams and times as last heard, and its buttons stay put when the signal is back" {
+  set_time_limit(2m)
+  play(() => {
+    Post { relay, otters, tab, .. } = open_desk()
+    tab.resize(390, 800)
+    relay.director.send(relay.correcting(arrival(relay.ford, otters), none, at("08:50:00")))
+    _ = relay.enter(3, "Snails")
+    expect becomes_true(5s, () => tab.count(css(".tile")) == 3)
+    reload_with_no_signal(tab)
+    _ = relay.enter(4, "Owls")
+    expect tab.texts(css(".tile span")) == ["Otters", "Hares", "Snails"]
+    expect tab.texts(css(".tile.saved small")) == ["8:50:00 AM"]
+
+    button = tab.bounding_box("2 Hares arrived")
+    tab.set_network(:ok)
+    expect becomes_true(1m, () => not tab.is_visible(notice))
+    expect tab.count(css(".tile")) == 4 and tab.bounding_box("2 Hares arrived") == button
+  })
+}
+
+test "it doesn't wait for a signal that carries nothing" {
+  set_time_limit(2m)
+  play(() => {
+    tab = open_desk().tab
+    tab.set_network(:lost_request(test_server.every_time), only: "/_calls/")
+    tab.reload()
+    expect becomes_true(2500ms, () => tab.is_visible(notice))
+  })
+}
+
+test "with no signal, it's reached from another screen too" {
+  set_time_limit(2m)
+  play(() => {
+    tab = open_desk().tab
+    tab.click("Standings")
+    tab.set_network(:offline)
+    if each(false, true) {
+      tab.reload()
+      expect becomes_true(10s, () => tab.is_visible("Your desk at Ford, in Dale Relay"))
+      tab.click("Your desk at Ford, in Dale Relay")
+    } else {
+      tab.click(css(".race-tabs a", text: "Ford"))
+    }
+
+    expect becomes_true(10s, () => tab.is_visible(notice) and tab.is_enabled("1 Otters arrived"))
+  })
+}
+
+type Ending = sign_out | sign_out_with_no_signal | stood_down | race_deleted
+
+test "it doesn't open that way after a sign-out, or once the phone has heard that the job is over" {
+  set_time_limit(3m)
+  play(() => {
+    Post { relay, fay_id, tab, .. } = open_desk()
+    reload_with_no_signal(tab)
+    expect tab.is_visible(notice)
+    ending = each(Ending.all)
+    if ending is :stood_down {
+      relay.director.send(Server.course.set_marshal(relay.id, relay.ford, fay_id, false))
+    }
+
+    if ending is :race_deleted {
+      relay.director.send(Server.closing.delete(relay.id, "Dale Relay"))
+    }
+
+    if ending is not :sign_out_with_no_signal { tab.set_network(:ok) }
+    wait(10s)
+    if ending is :sign_out | :sign_out_with_no_signal { tab.click("Sign out") }
+    wait(5s)
+
+    tab.set_network(:offline)
+    for rest in ["", "/kept"] {
+      tab.visit(relay.page("/points/{relay.ford}{rest}"))
+      wait(5s)
+      expect tab.is_visible("The server can't be reached. Please try again.")
+      expect not tab.screen().contains("Otters") and not tab.screen().contains("Your desk")
+    }
+  })
+}
+
+test "a marshal is told if the phone has no room for the desk" {
+  play(() => {
+    Post { relay, tab, .. } = open_desk()
+    warning = "This phone can't store the desk, so don't reload it with no signal."
+    expect not tab.is_visible(warning)
+    tab.set_storage_full(true)
+    _ = relay.enter(3, "Snails")
+    expect becomes_true(5s, () => tab.is_visible(warning))
+  })
+}

@@ -7,7 +7,6 @@ import ./course
 import ./fixtures { Relay, arrival, at, new_relay }
 import ./main { play }
 import ./review
-import ./times
 
 with scenarios, test_tabs
 

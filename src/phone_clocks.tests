@@ -84,6 +84,8 @@ test "a leg between a phone that's fast and one that's slow gets its true time" 
     ((relay, otters), error) = (relay_of_otters(), each(7s, -10m, 13h))
     put_phones_forward(error)
     mill = open_desk(relay, "mo", relay.mill)
+    mill.click("Nobody was sent off")  // Mill's cutoff has gone by.
+    wait(1s)
     began = tap_otters(mill)
     mill.close()
 
@@ -136,6 +138,46 @@ test "a tap has its true time, whatever a phone's clocks do just before it and a
     tapped = tap_otters(tab)
     wait(3s)
     each(Upset.all).happen()
+    tab.set_network(:ok)
+    expect becomes_true(1m, () => saved_at_ford(relay) is not none)
+    expect saved_at_ford(relay) == tapped
+  })
+}
+
+fn reload_with_no_signal(tab: BrowserTab) {
+  tab.set_allowed(:dialogs, true)
+  tab.set_network(:offline)
+  tab.reload()
+  expect becomes_true(5s, () => tab.count(css(".tile")) == 1)
+}
+
+test "a wrong phone's desk shows and saves the true time after reloads with no signal" {
+  set_time_limit(2m)
+  play(() => {
+    (relay, _) = relay_of_otters()
+    put_phones_forward(each(10m, -4h))  // The second is before the race's start.
+    tab = open_desk(relay, "fay", relay.ford)
+    reload_with_no_signal(tab)
+    expect tab.texts(css(".clock strong"))[0].starts_with("9:00:0")
+    tapped = tap_otters(tab)
+    reload_with_no_signal(tab)
+    tab.set_network(:ok)
+    expect becomes_true(1m, () => saved_at_ford(relay) is not none)
+    expect saved_at_ford(relay) == tapped
+  })
+}
+
+test "a tap has its true time if a phone's clocks are upset before such a reload, or after the tap" {
+  set_time_limit(5m)
+  play(() => {
+    (relay, _) = relay_of_otters()
+    tab = open_desk(relay, "fay", relay.ford)
+    tab.set_network(:offline)
+    (upset, is_before) = (each(Upset.set_forward, Upset.set_back, Upset.sleep), each(true, false))
+    if is_before { upset.happen() }
+    reload_with_no_signal(tab)
+    tapped = tap_otters(tab)
+    if not is_before { upset.happen() }
     tab.set_network(:ok)
     expect becomes_true(1m, () => saved_at_ford(relay) is not none)
     expect saved_at_ford(relay) == tapped

@@ -16,7 +16,10 @@ view KeptDeskScreen(race_id: Text, point_id: Text) at "/races/{race_id}/points/{
     run while @kept is none or @fresh is not none or @is_gone
 
     if @is_gone { kept_desks.forget(race_id, point_id) }
-    if @kept is some(last) and @fresh is some(post) { _ = kept_desks.keep(KeptDesk { ..last, post }) }
+    if @kept is some(last) and @fresh is some(post) {
+      _ = kept_desks.keep(KeptDesk { ..last, post })
+    }
+
     router.replace("/races/{race_id}/points/{point_id}")
   }
 
@@ -27,7 +30,9 @@ view KeptDeskScreen(race_id: Text, point_id: Text) at "/races/{race_id}/points/{
       <main class="flow">
         <div class="race-heading">
           <h1>{last.race.name}</h1>
-          <p class="row"><span class="status warning">"No signal. This may be out of date."</span></p>
+          <p class="row">
+            <span class="status warning">"No signal. This may be out of date."</span>
+          </p>
           <p class="race-tabs"><span>"Teams and times are as last heard. Keep tapping."</span></p>
         </div>
         <PointHeading point={last.post.point} unit={last.race.unit}/>

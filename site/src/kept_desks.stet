@@ -14,7 +14,9 @@ const key_prefix = "desk "
 
 fn key(race_id: Str, point_id: Str) -> Text { "{key_prefix}{race_id} {point_id}" }
 
-fn read_copy(stored_key: Str) -> KeptDesk? { json.try_decode<KeptDesk>(try Storage.get(:local, stored_key)) }
+fn read_copy(stored_key: Str) -> KeptDesk? {
+  json.try_decode<KeptDesk>(try Storage.get(:local, stored_key))
+}
 
 pub fn find(race_id: Str, point_id: Str) -> KeptDesk? { read_copy(key(race_id, point_id)) }
 
@@ -37,7 +39,9 @@ pub fn forget(race_id: Str, point_id: Str) { _ = Storage.set(:local, key(race_id
 // If the address is a desk's, and there's a copy of that, this goes to the copy.
 pub fn fall_back() {
   ["races", race_id, "points", point_id] = router.segments() else return
-  if find(race_id, point_id) is not none { router.replace("/races/{race_id}/points/{point_id}/kept") }
+  if find(race_id, point_id) is not none {
+    router.replace("/races/{race_id}/points/{point_id}/kept")
+  }
 }
 
 // A weak signal can leave a call unanswered for half a minute, and runners won't wait for that.

@@ -48,7 +48,9 @@ view AccountLinks(me: account.Me?) {
   }
 }
 
-pub view Brand() {<a class="brand" href="/"><Icon name={icons.timer}/>"Long Relay Handoffs"</a>}
+pub view Brand() {
+  <a class="brand" href="/"><Icon name={icons.timer}/>"Long Relay Handoffs"</a>
+}
 
 pub view SignOutButton() {
   <button class="ghost" aria-label="Sign out" on.click={Server.sign_out("/")}>

@@ -14,13 +14,21 @@ fn jumped_between(from: Stamp, to: Stamp) -> Bool {
   ((to.own - from.own) - (to.steady - from.steady)).abs() > 1s
 }
 
-// The server's latest reply. It read its clock at some point between the two stamps.
+// The server's latest reply to this page. It read its clock at some point between the two stamps.
 data Heard { server_time: Moment, asked: Stamp, received: Stamp }
 
 var heard: Heard? = none
-var offset = 0s
 
-pub fn has_heard() -> Bool { @heard is not none }
+// None until the server has been heard. It's stored, for a page that opens with no signal.
+var offset: Duration? = stored_offset()
+
+const offset_key = "clock offset"
+
+fn stored_offset() -> Duration? {
+  Duration.from_ms(try Storage.get(:local, offset_key)?.to_int())
+}
+
+pub fn has_heard() -> Bool { @offset is not none }
 
 pub fn now() -> Moment { time_at(Stamp()) }
 
@@ -29,7 +37,7 @@ pub fn time_at(stamp: Stamp) -> Moment {
   max(time, earliest_at(stamp) else time)
 }
 
-pub fn on_servers_clock(own_time: Moment) -> Moment { own_time + @offset }
+pub fn on_servers_clock(own_time: Moment) -> Moment { own_time + (@offset else 0s) }
 
 // However the clock has been set, at least as long has passed as the steady one has counted.
 fn earliest_at(stamp: Stamp) -> Moment? {
@@ -73,7 +81,9 @@ pub fn measure() {
     // The first clock may be set back meanwhile, and the second may stop while the phone sleeps.
     journey = max(received.own - asked.own, received.steady - asked.steady)
     reading = Reading { server_time, received: received.own, journey }
-    @offset = reading.correct(time_at(received) - received.own)
+    corrected = reading.correct(time_at(received) - received.own)
+    @offset = corrected
+    _ = Storage.set(:local, offset_key, "{corrected.ms()}")
     @heard = Heard { server_time, asked, received }
     if journey <= 500ms { return }
   }

@@ -42,6 +42,16 @@ export mutation make_final(_: Staff, edit db: State, race_id: Text, seen: Seen<R
     }
   }
 
+  prove every key: (Text, Text, Text) {
+    if key.0 == race_id and time_spec.saved_query(db, key) is some(asked) {
+      asked.answer is not none
+    }
+  }
+
+  prove every row in db.queries.all().under(race_id).values() {
+    time_spec.opened(row)?.answer is not none
+  }
+
   seen.check_unchanged(readiness_of(db, race_id))
   db.races.put(race_id, Race { ..race, is_final: true, needs_send_offs: true })
 }

@@ -47,6 +47,7 @@ export mutation add_point(
   details: PointDetails,
 ) -> Text {
   id = tx.new_id()
+  if db.points.has((race_id, id)) { panic("a new id isn't in use") }
   save_point(edit db, race_id, id, Point { details })
   id
 }

@@ -184,16 +184,34 @@ export mutation answer(
 
   var saved = unanswered(db, tx, id)
   seen.check_unchanged(db.mark(id.race_id, saved.slot))
-  decided: Verdict = match verdict {
-    :corrected(given) => :corrected(uphold(edit db, tx, id.race_id, saved, given))
-    :stands => {
-      times.let_stand(edit db, tx, id.race_id, saved.slot)
-      :stands
+  decided = carry_out(edit db, tx, id.race_id, saved, verdict)
+  saved.answer = Answer { verdict: decided, reply, director_id: tx.user_id }
+
+  // The rules on queries need just this of the row.
+  spec (unanswered_rows, answered) = (db.queries, saved)
+  db.queries.put(id.key(), Private(id.team_id, saved))
+  prove db.queries.differs_only_at(unanswered_rows, id.key())
+  prove time_spec.saved_query(db, id.key()) == some(answered)
+  prove db.queries.row(id.key())?.owner == id.team_id
+}
+
+// Does to the time what the verdict says, and returns that as it's saved.
+fn carry_out(edit db: State, tx: Tx, race_id: Str, asked: TimeQuery, verdict: Verdict) -> Verdict {
+  claim identical(db, State { ..old db, times: db.times })
+  claim if succeeds {
+    db.times.differs_only_at((old db).times, asked.slot.key(race_id)) and match verdict {
+      :corrected(time) => result == :corrected(time_spec.to_the_second(time))
+        and time_spec.is_corrected_to(db, race_id, asked.slot, time)
+      :stands => result is :stands and time_spec.confirms_just(old db, db, tx, race_id, asked.slot)
     }
   }
 
-  saved.answer = Answer { verdict: decided, reply, director_id: tx.user_id }
-  db.queries.put(id.key(), Private(id.team_id, saved))
+  if verdict is :corrected(given) {
+    return :corrected(uphold(edit db, tx, race_id, asked, given))
+  }
+
+  times.let_stand(edit db, tx, race_id, asked.slot)
+  :stands
 }
 
 // Puts a time on record in a director's name, and returns it as it's saved. If a marshal has

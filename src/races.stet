@@ -69,6 +69,13 @@ export mutation update(
 }
 
 fn check_start(db: State, race_id: Str, starts: Moment) {
+  claim if succeeds {
+    db.times.all()
+      .under(race_id)
+      .values()
+      .all(timing => timing.latest.mark is not some(:time(time)) or starts < time)
+  }
+
   for row in db.times.all().under(race_id) {
     if row.value().latest.time() is some(time) and time <= starts {
       fail calls.invalid("The start has to be before every recorded time.", field: "starts")

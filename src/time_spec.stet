@@ -1,7 +1,7 @@
 // What the claims on saving a time, and on querying one, mean. This reads the rows directly, and
 // shares no code with times.stet or queries.stet.
 import server/backend { Tx }
-import server/private_rows
+import server/private_rows { Private }
 import ./rows { Entry, Mark, Slot, Source, TimeQuery, Timing, send_off_key }
 import ./shown_time { ShownTime }
 import ./state { State }
@@ -116,6 +116,9 @@ pub spec fn is_corrected_to(db: State, race_id: Str, slot: Slot, given: Mark?) -
 }
 
 pub spec fn saved_query(db: State, key: (Text, Text, Text)) -> TimeQuery? {
-  stored = try db.queries.row(key)
+  opened(try db.queries.row(key))
+}
+
+pub spec fn opened(stored: Private<TimeQuery>) -> TimeQuery? {
   stored.read(private_rows.read_as(stored.owner))
 }

@@ -194,6 +194,9 @@ pub fn enter(
 
 // Enters what's on record again, in a director's name, even if that's nothing.
 pub fn let_stand(edit db: State, tx: Tx, race_id: Str, slot: Slot) {
+  claim if succeeds { time_spec.confirms_just(old db, db, tx, race_id, slot) }
+  claim identical(db, State { ..old db, times: db.times })
+
   race = access.open_race(db, race_id)
   check_slot(db, race_id, slot)
   mark = db.mark(race_id, slot)

@@ -70,7 +70,7 @@ test "it has the teams and times as last heard, and its buttons stay put when th
   set_time_limit(2m)
   play(() => {
     Post { relay, otters, tab, .. } = open_desk()
-    tab.resize(390, 800)
+    tab.resize(390, 500)
     relay.director.send(relay.correcting(arrival(relay.ford, otters), none, at("08:50:00")))
     _ = relay.enter(3, "Snails")
     expect becomes_true(5s, () => tab.count(css(".tile")) == 3)
@@ -79,6 +79,8 @@ test "it has the teams and times as last heard, and its buttons stay put when th
     expect tab.texts(css(".tile span")) == ["Otters", "Hares", "Snails"]
     expect tab.texts(css(".tile.saved small")) == ["8:50:00 AM"]
 
+    tab.scroll_by(css(".clock"), 0.0, each(0.0, 150.0))
+    wait(1s)
     button = tab.bounding_box("2 Hares arrived")
     tab.set_network(:ok)
     expect becomes_true(1m, () => not tab.is_visible(notice))

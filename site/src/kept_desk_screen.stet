@@ -21,6 +21,12 @@ view KeptDeskScreen(race_id: Text, point_id: Text) at "/races/{race_id}/points/{
     }
 
     router.replace("/races/{race_id}/points/{point_id}")
+
+    // This screen stays in use until the real one has come.
+    while @fresh is not none {
+      kept_desks.note_scroll()
+      await sleep(50ms)
+    }
   }
 
   // This is laid out as the real screen is, so that no team's button moves when that comes back.

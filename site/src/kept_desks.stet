@@ -1,5 +1,6 @@
 // A copy of each desk that this marshal has opened on this device, for when there's no signal.
 // They're in the account's own storage, which a sign-out erases.
+import browser
 import json { Json }
 import router
 import ../../src/desk { Desk }
@@ -42,6 +43,16 @@ pub fn fall_back() {
   if find(race_id, point_id) is not none {
     router.replace("/races/{race_id}/points/{point_id}/kept")
   }
+}
+
+// Going from a copy to the real desk scrolls to the top, which would put another team's button
+// under the marshal's finger. These two undo that.
+var scrolled: F64? = none
+
+pub fn note_scroll() { @scrolled = window.scroll_y }
+
+pub fn restore_scroll() {
+  if @scrolled.take() is some(top) { window.scroll_to(top: top) }
 }
 
 // A weak signal can leave a call unanswered for half a minute, and runners won't wait for that.

@@ -19,6 +19,8 @@ view PointScreen(
   live post = await Server.desk.get(race_id, point_id)
   var is_kept = true
 
+  task stay_in_place { kept_desks.restore_scroll() }
+
   task keep_a_copy {
     restart on @race, @post
 

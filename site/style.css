@@ -101,7 +101,7 @@ td dialog { text-align: start; white-space: normal }
 .send-off strong { font-size: 1.25rem; font-variant-numeric: tabular-nums }
 .send-off button { flex: 1 0 14rem; min-height: 3.25rem; padding-inline: 1.5rem; font-size: 1.125rem }
 .send-off.due { background: var(--deficit-soft); box-shadow: inset 0 0 0 2px var(--deficit) }
-.send-off .nobody { flex: 1 0 auto; min-height: 2.5rem; font-size: 0.875rem }
+.send-off .nobody { flex: 1 0 auto; min-height: 2.5rem; border: 1px solid var(--input); background: var(--card); font-size: 0.875rem }
 .send-off.due .primary { background: #c2410c; color: white }
 .by-bib { flex-wrap: nowrap; align-items: start }
 .by-bib input { width: 7rem }
@@ -157,6 +157,10 @@ td dialog { text-align: start; white-space: normal }
 .query-times { display: flex; flex-wrap: wrap; gap: 0.5rem 2rem; margin: 0 }
 .query-times dt { color: var(--muted-foreground); font-size: 0.8125rem; font-weight: 400 }
 .query-times dd { margin: 0; font-weight: 600; font-variant-numeric: tabular-nums }
+
+/* The review */
+.problems > li > .change-buttons { flex: none }
+.problems > li > div > small { white-space: normal }
 
 /* Forms */
 .time-fields { display: grid; grid-template-columns: minmax(0, 1fr) 5rem; gap: 0.75rem; align-items: start }

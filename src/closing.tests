@@ -125,9 +125,9 @@ test "moving the start or a cutoff is logged, and stops a sign-off that's under 
     expect tab.texts(css(".race-heading .status")) == ["Provisional results"]
     expect tab.texts(css("tbody tr:first-child :is(td:nth-child(odd), .change > *)"))
       == if is_start {
-        ["Race start", "Mon 6:05:00 AM", "Was Mon 6:00:00 AM", "dee"]
+        ["Race start", "Mar 1, 2027, 6:05:00 AM", "Was Mar 1, 2027, 6:00:00 AM", "dee"]
       } else {
-        ["Cutoff at Mill", "Mon 6:58:00 AM", "Was Mon 7:00:00 AM", "dee"]
+        ["Cutoff at Mill", "Mar 1, 2027, 6:58:00 AM", "Was Mar 1, 2027, 7:00:00 AM", "dee"]
       }
   })
 }
@@ -164,10 +164,10 @@ test "removing or adding a cutoff is logged, but not before the race has a time"
     }
 
     expect relay.director.open_tab(relay.page("/review")).texts(css(".change > *")) == [
-      "Mon 7:10:00 AM",
+      "Mar 1, 2027, 7:10:00 AM",
       "Was No cutoff",
       "No cutoff",
-      "Was Mon 7:05:00 AM",
+      "Was Mar 1, 2027, 7:05:00 AM",
       "Mon 7:06:00 AM",
       "Corrected: From the paper sheet",
     ]

@@ -1,5 +1,6 @@
 // Where a director checks the times, and signs off the results.
 import icons { Icon }
+import locale
 import extra/data_table
 import ../../src/review { Doubt, EntryKind, LoggedEntry, Problem }
 import ./closing_panel { ClosingPanel }
@@ -83,5 +84,9 @@ view EntryLog(entries: List<LoggedEntry>) {
 }
 
 fn logged_value(kind: EntryKind, mark: Mark?) -> Text {
-  if kind is :move and mark is none { "No cutoff" } else { wording.time_or_none(mark) }
+  if kind is not :move { return wording.time_or_none(mark) }
+
+  // This may have moved by a whole week, so it has its date.
+  some(:time(time)) = mark else return "No cutoff"
+  "{locale.moment_date(time)}, {locale.moment_time(time, :medium)}"
 }

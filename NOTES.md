@@ -51,14 +51,18 @@ Results are public. One person may have several jobs, such as captain and marsha
 ## Other rules that a user would notice
 - Times are kept to the whole second, rounded down. They're shown and typed in the device's time zone.
 - In the hour that repeats when the clocks go back, a typed time is taken as the reading nearer to the one that its form began from.
-- A desk goes by the server's clock, and not the phone's. It asks every 30 seconds, and at once if the phone's clock jumps. A tap that's made before the first answer, or after a jump, is put right when the next answer comes. README.md says when it can't be.
+- A desk goes by the server's clock, and not the phone's. It remembers the difference, asks every 30 seconds, and at once if the phone's clock jumps. A tap that's made before the first answer, or after a jump, is put right when the next answer comes. README.md says when it can't be.
 - The server accepts a time that's up to five seconds ahead of its own clock.
 - A tap that hasn't been saved stays on the phone, and any of that account's tabs sends it. After a sign-out, it waits for that account's next sign-in.
 - The first time to reach the server stands. A second marshal's tap for the same runner is refused, and stays on their screen until they discard it.
-- If a discarded tap had reached the server, it's taken away once there's a signal, and the log shows both. The marshal is told if they may no longer do that. A tap is known by its account and its second, so two phones shouldn't share an account.
+- If a discarded tap had reached the server, it's taken away once there's a signal, and the log shows both. The marshal is told if they may no longer do that, as when a director has confirmed it. A tap is known by its account and its second, so two phones shouldn't share an account.
 - A time that makes a leg end before it starts is still saved, since the wrong one may be another point's. The team is incomplete, and the director's review lists it.
 - If a team has no arrival at a point that has a send-off, its next runner is presumed to have left with the group. The team stays incomplete.
 - A confirmed time reads "Confirmed by a director", and keeps its reason if it was a correction. A director can still correct it, and a captain can still query it.
+- A time that's let stand empty is logged, and shows nothing in public, since that would give the query away.
+- A time that an earlier release let stand isn't locked until a director confirms it. If it was empty when it was queried and a marshal has filled it in, the review lists it.
+- An incomplete team is said to lack only the first thing that it's missing. While that's a send-off, its deficit is "Not known yet".
+- "Nobody was sent off" stands against a send-off's tap, as a first time does, and needs a signal. A director can record it at any handoff, even before the cutoff.
 - A desk that a marshal has opened on a phone opens there again with no signal, until they sign out. It shows the teams and times as last heard, and takes taps. README.md has the limits.
 - Teams that tie share a place. Incomplete teams go by how many legs they have times for, counting from the first, and then by the time of those legs.
 - The standings after a leg count only the times up to there, so a team can be complete in those and incomplete overall.

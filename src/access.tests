@@ -148,6 +148,9 @@ fn direct(relay: Relay) {
   hares = director.send(Server.teams.add(relay.id, details))
   id = copy director.send(Server.queries.list(relay.id))[1].id
   director.send(relay.correcting(arrival(relay.ford, hares), none, at("08:00:00")))
+  director.send(
+    Server.times.correct(relay.id, send_off(relay.ford), Seen.of(none), :nobody_sent_off, "Fog")
+  )
   director.send(relay.confirming(arrival(relay.ford, hares), at("08:00:00")))
   _ = director.send(Server.teams.update(relay.id, hares, Edit.of(details, TeamDetails {
     ..details,

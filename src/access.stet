@@ -5,7 +5,7 @@ import server/backend { Tx, User }
 import server/private_rows { Private }
 import ./results_spec
 import ./roles { Role }
-import ./rows { Point, Race, Slot, Team, TimeQuery }
+import ./rows { Point, Race, Slot, Team, TimeQuery, Wave }
 import ./state { State }
 
 // Who is asking. The fields are private, so an export can't make one up.
@@ -44,6 +44,11 @@ pub fn open_race(db: State, id: Str) -> Race {
 
 pub fn point(db: State, race_id: Str, id: Str) -> Point {
   db.points.get((race_id, id)) else fail calls.not_found("That point is no longer on the course.")
+}
+
+pub fn wave(db: State, race_id: Str, id: Str) -> Wave {
+  details = db.wave(race_id, id) else fail calls.not_found("That wave is no longer in the race.")
+  Wave { id, details }
 }
 
 pub fn team(db: State, race_id: Str, id: Str) -> Team {

@@ -15,6 +15,7 @@ import ./queries
 import ./races
 import ./closing
 import ./reset
+import ./waves
 
 // This fails if a user can see or change what's another's, or use what's only for staff. It finds
 // each export by itself. Results are public, so the routes that show them are listed as shared.
@@ -82,7 +83,7 @@ fn set_up_users(name: Str) -> Customer {
       "/_calls/closing/*", "/_calls/course/*", "/_calls/people/*", "/_calls/queries/answer",
       "/_calls/races/create", "/_calls/races/update", "/_calls/review/*", "/_calls/sample/load",
       "/_calls/teams/add", "/_calls/teams/list", "/_calls/teams/remove", "/_calls/teams/update",
-      "/_calls/times/confirm", "/_calls/times/correct",
+      "/_calls/times/confirm", "/_calls/times/correct", "/_calls/waves/*",
     ],
     refused: [(signed_out, "/_calls/account/my_name"), (clerk, only_for_admins)],
     leavers: [(leaver, relay.director.new_call(Server.people.set_disabled(leaver_id, true)))],
@@ -135,6 +136,9 @@ fn set_up_and_delete_a_race() {
   moved = Edit.of(race.points[0].details, fixtures.point("Mill", 11, at("07:30:00")))
   _ = director.send(Server.course.edit_point(id, spare.mill, moved))
   director.send(Server.course.remove_point(id, Seen.of(race.points[2])))
+  _ = director.send(spare.adding_wave("Fast", "06:30:00"))
+  _ = director.send(spare.moving_wave("Fast", "06:20:00"))
+  director.send(Server.waves.remove(id, Seen.of(spare.wave("Fast"))))
   _ = spare.enter(1, "Snails")
   director.send(Server.teams.remove(id, Seen.of(director.send(Server.teams.list(id))[0])))
   director.send(Server.closing.make_final(id, Seen.of(director.send(Server.closing.readiness(id)))))

@@ -68,6 +68,7 @@ export mutation delete(_: Staff, edit db: State, race_id: Text, name: Text) {
 
   db.races.remove(race_id)
   _ = db.points.remove_range(:under(race_id))
+  _ = db.waves.remove_range(:under(race_id))
   _ = db.teams.remove_range(:under(race_id))
   _ = db.times.remove_range(:under(race_id))
   _ = db.queries.remove_range(:under(race_id))

@@ -91,16 +91,6 @@ test "deleting a race takes its name, and leaves nothing of it and all of anothe
 
 // ## Moving the start or a cutoff
 
-fn moving_start(relay: Relay, starts: Moment) -> calls.ExportCall<rows.RaceDetails> {
-  details = relay.director.send(Server.races.get(relay.id)).details
-  Server.races.update(relay.id, Edit.of(details, rows.RaceDetails { ..details, starts }))
-}
-
-fn moving_mills_cutoff(relay: Relay, cutoff: Moment?) -> calls.ExportCall<rows.PointDetails> {
-  details = copy relay.director.send(Server.races.get(relay.id)).points[0].details
-  Server.course.edit_point(relay.id, relay.mill, Edit.of(details, point("Mill", 10, cutoff)))
-}
-
 test "moving the start or a cutoff is logged, and stops a sign-off that's under way"
     with test_tabs {
   play(() => {
@@ -112,10 +102,10 @@ test "moving the start or a cutoff is logged, and stops a sign-off that's under 
 
     is_start = each(true, false)
     if is_start {
-      _ = dee.send(moving_start(relay, at("06:05:00")))
+      _ = dee.send(relay.moving_start(at("06:05:00")))
       expect relay.results() == ["1 Hares 2:40:00 +0:00", "2 Otters 2:47:30 +12:30"]
     } else {
-      _ = dee.send(moving_mills_cutoff(relay, at("06:58:00")))
+      _ = dee.send(relay.moving_mills_cutoff(at("06:58:00")))
       expect relay.results() == ["1 Hares 2:45:00 +0:00", "2 Otters 2:52:30 +12:30"]
     }
 
@@ -138,11 +128,11 @@ test "a sign-off is stopped even if the start or the cutoff has been put back as
     stale = finalizing(relay)
     if each(true, false) {
       for starts in [at("06:05:00"), at("06:00:00")] {
-        _ = relay.director.send(moving_start(relay, starts))
+        _ = relay.director.send(relay.moving_start(starts))
       }
     } else {
       for cutoff in [none, some(at("07:00:00"))] {
-        _ = relay.director.send(moving_mills_cutoff(relay, cutoff))
+        _ = relay.director.send(relay.moving_mills_cutoff(cutoff))
       }
     }
 
@@ -154,13 +144,13 @@ test "a sign-off is stopped even if the start or the cutoff has been put back as
 test "removing or adding a cutoff is logged, but not before the race has a time" with test_tabs {
   play(() => {
     relay = new_relay()
-    _ = relay.director.send(moving_start(relay, at("06:05:00")))
-    _ = relay.director.send(moving_mills_cutoff(relay, at("07:05:00")))
+    _ = relay.director.send(relay.moving_start(at("06:05:00")))
+    _ = relay.director.send(relay.moving_mills_cutoff(at("07:05:00")))
     expect relay.director.send(Server.review.log(relay.id)).is_empty()
 
     relay.director.send(relay.correcting(send_off(relay.mill), none, at("07:06:00")))
     for cutoff in [some(at("07:05:00")), none, some(at("07:10:00"))] {
-      _ = relay.director.send(moving_mills_cutoff(relay, cutoff))
+      _ = relay.director.send(relay.moving_mills_cutoff(cutoff))
     }
 
     expect relay.director.open_tab(relay.page("/review")).texts(css(".change > *")) == [

@@ -5,6 +5,7 @@ import ./access
 import ./results_spec
 import ./rows { Move, Point }
 import ./state { State }
+import ./waves
 
 pub type PointDetails = rows.PointDetails
 
@@ -73,8 +74,14 @@ export mutation edit_point(
 
 fn save_point(edit db: State, race_id: Str, id: Str, point: Point) {
   race = access.open_race(db, race_id)
-  if point.details.cutoff is some(cutoff) and cutoff <= race.details.starts {
-    fail calls.invalid("The cutoff has to be after the race's start.", field: "cutoff")
+  if point.details.cutoff is some(cutoff) {
+    if cutoff <= race.details.starts {
+      fail calls.invalid("The cutoff has to be after the race's start.", field: "cutoff")
+    }
+
+    if waves.not_started_by(db, race_id, cutoff) is some(wave) {
+      fail calls.invalid("The cutoff has to be after the start of {wave.name}.", field: "cutoff")
+    }
   }
 
   for other in points_of(db, race_id) {

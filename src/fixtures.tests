@@ -1,5 +1,5 @@
 // The race that most scenes use.
-import calls { ExportCall, Seen }
+import calls { Edit, ExportCall, Seen }
 import time
 import server/scenarios { TestClient, anonymous }
 import ../share/stopwatch
@@ -12,6 +12,7 @@ import ./people { invited }
 import ./standings
 import ./times
 import ./teams
+import ./waves { Wave, WaveDetails }
 
 // Scenes begin on this day, just after 09:00 UTC.
 pub fn at(time_of_day: Str) -> Moment {
@@ -23,12 +24,12 @@ pub fn mark(time_of_day: Str) -> Mark { :time(at(time_of_day)) }
 pub data Relay { director: TestClient, id: Text, mill: Text, ford: Text, harbor: Text }
 
 // A race that started at 06:00. Its legs end at Mill, Ford and Harbor.
-pub fn new_relay() -> Relay {
+pub fn new_relay(mill_cutoff: Str = "07:00:00", ford_cutoff: Moment? = at("09:30:00")) -> Relay {
   director = signed_in("admin")
   details = RaceDetails { name: "Dale Relay", starts: at("06:00:00") }
   id = director.send(Server.races.create(details))
-  mill = director.send(Server.course.add_point(id, point("Mill", 10, at("07:00:00"))))
-  ford = director.send(Server.course.add_point(id, point("Ford", 22.5, at("09:30:00"))))
+  mill = director.send(Server.course.add_point(id, point("Mill", 10, at(mill_cutoff))))
+  ford = director.send(Server.course.add_point(id, point("Ford", 22.5, ford_cutoff)))
   harbor = director.send(Server.course.add_point(id, point("Harbor", 30, none)))
   Relay { director, id, mill, ford, harbor }
 }
@@ -124,6 +125,35 @@ fn Relay.record(self, rover: TestClient, team_id: Str, times: [Str]) {
     rover.send(Server.times.record(@id, arrival(point_id, team_id), at(times[leg])))
   }
 }
+
+// ## Waves
+
+pub fn Relay.adding_wave(self, name: Name, starts: Str) -> ExportCall<Text> {
+  Server.waves.add(@id, WaveDetails { name, starts: at(starts) })
+}
+
+pub fn Relay.waves(self) -> List<Wave> { anonymous().send(Server.races.get(@id)).waves }
+
+pub fn Relay.wave(self, name: Str) -> Wave {
+  @waves().first_where(it => it.details.name == name) else panic("there's no such wave")
+}
+
+pub fn Relay.moving_wave(self, name: Str, starts: Str) -> ExportCall<WaveDetails> {
+  Wave { id, details } = @wave(name)
+  Server.waves.update(@id, id, Edit.of(details, WaveDetails { ..details, starts: at(starts) }))
+}
+
+pub fn Relay.moving_start(self, starts: Moment) -> ExportCall<RaceDetails> {
+  details = @director.send(Server.races.get(@id)).details
+  Server.races.update(@id, Edit.of(details, RaceDetails { ..details, starts }))
+}
+
+pub fn Relay.moving_mills_cutoff(self, cutoff: Moment?) -> ExportCall<PointDetails> {
+  details = copy @director.send(Server.races.get(@id)).points[0].details
+  Server.course.edit_point(@id, @mill, Edit.of(details, point("Mill", 10, cutoff)))
+}
+
+// ## Reading a race back
 
 // The standings as a visitor gets them, a line for each team.
 pub fn Relay.results(self, through: Int? = none) -> List<Text> {

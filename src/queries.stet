@@ -112,10 +112,7 @@ export mutation raise(
       and (slot.subject is :send_off or slot.subject == :arrival(team_id))
       and time_spec.is_open_slot(old db, race_id, slot)
       and (old db).times.count_in(:under(race_id)) > 0
-      and (suggested != :nobody_sent_off or slot.subject is :send_off)
-      and (suggested is not some(:time(time))
-        or ((old db).races.row(race_id) is some(race)
-          and race.details.starts < time <= (old tx).now))
+      and time_spec.is_possible(old db, race_id, slot, suggested, (old tx).now)
       and (old db).queries.count_by(
         it => it.open_about,
         (team_id, slot.point_id, slot.key(race_id).2),
@@ -124,11 +121,11 @@ export mutation raise(
   }
 
   access.check_may_query(db, access.writer(tx), race_id, team_id, slot)
-  race = access.open_race(db, race_id)
+  _ = access.open_race(db, race_id)
   times.check_slot(db, race_id, slot)
   if db.times.count_under(race_id) == 0 { fail calls.invalid("No times have been recorded yet.") }
   if suggested is some(mark) {
-    times.check_is_possible(mark, slot, race.details.starts, tx.now)
+    times.check_is_possible(db, race_id, slot, mark, tx.now)
   }
 
   if db.queries.count_by(it => it.open_about, (team_id, slot.point_id, slot.key(race_id).2)) > 0 {

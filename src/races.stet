@@ -6,6 +6,7 @@ import ./course { CoursePoint }
 import ./jobs { Jobs }
 import ./rows { Move, Race }
 import ./state { State }
+import ./waves { Wave }
 
 pub type RaceDetails = rows.RaceDetails
 pub type Unit = rows.Unit
@@ -30,12 +31,13 @@ export query list(user: User?, db: State) -> List<ListedRace> by anyone {
   listed.sorted_by(race => race.details.starts).reversed()
 }
 
-pub data RaceView { id: Text, details: RaceDetails, stage: Stage, points: List<CoursePoint> }
+// The waves are in order of start, and there's always the first.
+pub data RaceView { id: Text, details: RaceDetails, stage: Stage, points: List<CoursePoint>, waves: List<Wave> }
 
 export query get(db: State, race_id: Text) -> RaceView by anyone {
   race = access.race(db, race_id)
   points = course.points_of(db, race_id)
-  RaceView { id: race_id, details: race.details, stage: stage_of(db, race_id, race), points }
+  RaceView { id: race_id, details: race.details, stage: stage_of(db, race_id, race), points, waves: waves.waves_of(db, race_id) }
 }
 
 fn stage_of(db: State, id: Str, race: Race) -> Stage {
@@ -56,8 +58,14 @@ export mutation update(
   race_id: Text,
   change: Edit<RaceDetails>,
 ) -> RaceDetails {
-  var race = access.open_race(db, race_id)
+  race = access.open_race(db, race_id)
   details = change.over(race.details)
+  save(edit db, tx, race_id, race, details)
+  details
+}
+
+// Gives the race these details, which may move its first wave.
+pub fn save(edit db: State, tx: Tx, race_id: Str, take race: Race, details: RaceDetails) {
   check_start(db, race_id, details.starts)
   (was, time) = (race.details.starts, details.starts)
   if time != was and db.times.count_under(race_id) > 0 {
@@ -65,7 +73,6 @@ export mutation update(
   }
 
   db.races.put(race_id, Race { ..race, details })
-  details
 }
 
 fn check_start(db: State, race_id: Str, starts: Moment) {
@@ -76,12 +83,25 @@ fn check_start(db: State, race_id: Str, starts: Moment) {
       .all(timing => timing.latest.mark is not some(:time(time)) or starts < time)
   }
 
+  for wave in db.later_waves(race_id) {
+    if wave.starts <= starts {
+      fail calls.invalid(
+        "The race's start has to be before the start of {wave.name}. Move that first.",
+        field: "starts",
+      )
+    }
+  }
+
   for row in db.times.all().under(race_id) {
     if row.value().latest.time() is some(time) and time <= starts {
       fail calls.invalid("The start has to be before every recorded time.", field: "starts")
     }
   }
 
+  check_is_before_cutoffs(db, race_id, starts)
+}
+
+pub fn check_is_before_cutoffs(db: State, race_id: Str, starts: Moment) {
   for point in course.points_of(db, race_id) {
     if point.details.cutoff is some(cutoff) and cutoff <= starts {
       fail calls.invalid(

@@ -18,6 +18,7 @@ import ./results_sheet
 import ./people
 import ./races
 import ./reset
+import ./waves
 import ./state { database }
 
 // To keep one user from filling the server, add `calls_per_tenant` (`stet doc OVERLOAD`).
@@ -45,6 +46,7 @@ pub fn add(edit router: backend.Router) {
   standings.add_routes(edit router)
   teams.add_routes(edit router)
   times.add_routes(edit router)
+  waves.add_routes(edit router)
   backend.add_sign_out(edit router, database)
   router.background(() => account_mail.send_codes(database))
   router.background(() => account_mail.send_links(database))

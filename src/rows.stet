@@ -23,6 +23,7 @@ pub data Race {
   is_final: Bool = false,
   needs_send_offs: Bool = false,
   start_moves: List<Move> = [],
+  first_wave_name: Name = "Main",
 }
 
 pub fn Race.excuses_send_offs(self) -> Bool { @is_final and not @needs_send_offs }
@@ -38,6 +39,17 @@ pub data Point {
   marshal_ids: List<Text> = [],
   cutoff_moves: List<Move> = [],
 }
+
+// ## Waves
+
+// The first wave is the race's own start, so it has this id and no row.
+pub const first_wave_id = "first"
+
+pub data WaveDetails { name: Name, starts: Moment }
+pub data LaterWave { details: WaveDetails }
+
+// Any wave, the first included, as it's shown.
+pub data Wave { key id: Text, details: WaveDetails }
 
 // ## Teams
 

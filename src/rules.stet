@@ -1,7 +1,7 @@
 // What each of the rules in state.stet means. These look only at the saved data, and share no code
 // with access.stet, so one slip can't weaken both.
 import server/private_rows { Private }
-import ./rows { Move, Race, TimeQuery, send_off_key }
+import ./rows { Move, Race, TimeQuery, WaveDetails, send_off_key }
 import ./state { State }
 
 // ## Setting up
@@ -9,6 +9,7 @@ import ./state { State }
 pub fn setup_is_unchanged(before: State, after: State) -> Bool {
   after.races.all_changes(before.races, (_, _, _) => false)
     and after.points.all_changes(before.points, (_, _, _) => false)
+    and after.waves.all_changes(before.waves, (_, _, _) => false)
 }
 
 pub fn only_own_runners_change(before: State, after: State, user_id: Str) -> Bool {
@@ -65,6 +66,75 @@ fn is_logged(
 ) -> Bool {
   if move.was == move.time or before.times.count_under(race_id) == 0 { return log == old_log }
   log == old_log + [move]
+}
+
+// ## Waves
+
+pub fn waves_differ(before: State, after: State) -> Bool {
+  after.waves.all_changes(before.waves, ((race_id, _), _, _) => are_distinct(after, race_id))
+    and after.races.all_changes(before.races, (race_id, _, _) => are_distinct(after, race_id))
+}
+
+fn are_distinct(db: State, race_id: Str) -> Bool {
+  race = db.races.get(race_id) else return true
+  first = WaveDetails { name: race.first_wave_name, starts: race.details.starts }
+  all = db.later_waves(race_id) + [first]
+  Set.of(all.map(it => it.name)).size == all.size
+    and Set.of(all.map(it => it.starts)).size == all.size
+}
+
+// Each of the next three can be broken from either side.
+pub fn waves_follow_the_first(before: State, after: State) -> Bool {
+  after.waves.all_changes(before.waves, ((race_id, _), _, wave) => {
+    starts = wave?.details.starts else return true
+    after.races.get(race_id) is some(race) and race.details.starts < starts
+  })
+    and after.races.all_changes(before.races, (race_id, old_race, new_race) => {
+      starts = moved_start(old_race, new_race) else return true
+      after.later_waves(race_id).all(wave => starts < wave.starts)
+    })
+}
+
+pub fn waves_precede_cutoffs(before: State, after: State) -> Bool {
+  after.points.all_changes(before.points, ((race_id, _), old_point, new_point) => {
+    cutoff = new_point?.details.cutoff else return true
+    old_point?.details.cutoff == cutoff
+      or (after.races.get(race_id) is some(race)
+        and race.details.starts < cutoff
+        and after.later_waves(race_id).all(wave => wave.starts < cutoff))
+  })
+    and after.waves.all_changes(before.waves, ((race_id, _), _, wave) => {
+      precedes_cutoffs(after, race_id, wave?.details.starts else return true)
+    })
+    and after.races.all_changes(before.races, (race_id, old_race, new_race) => {
+      precedes_cutoffs(after, race_id, moved_start(old_race, new_race) else return true)
+    })
+}
+
+// `times_follow_the_start` covers the first wave.
+pub fn waves_precede_send_offs(before: State, after: State) -> Bool {
+  after.times.all_changes(before.times, ((race_id, _, subject), _, timing) => {
+    some(:time(time)) = timing?.latest.mark else return true
+    subject != send_off_key or after.later_waves(race_id).all(wave => wave.starts < time)
+  })
+    and after.waves.all_changes(before.waves, ((race_id, _), _, wave) => {
+      starts = wave?.details.starts else return true
+      after.times.all().under(race_id).to_list().all(((key, timing)) => {
+        key.2 != send_off_key or timing.latest.mark is not some(:time(time)) or starts < time
+      })
+    })
+}
+
+fn moved_start(old_race: Race?, new_race: Race?) -> Moment? {
+  starts = try new_race?.details.starts
+  if starts == try old_race?.details.starts { none } else { starts }
+}
+
+fn precedes_cutoffs(db: State, race_id: Str, starts: Moment) -> Bool {
+  db.points.all()
+    .under(race_id)
+    .values()
+    .all(point => point.details.cutoff is not some(cutoff) or starts < cutoff)
 }
 
 // ## Times
@@ -254,6 +324,7 @@ pub fn final_races_are_unchanged(before: State, after: State) -> Bool {
     old_race?.is_final != true or new_race == old_race.map(it => Race { ..it, is_final: false })
   })
     and after.points.all_changes(before.points, (key, _, _) => is_open(before, key.0))
+    and after.waves.all_changes(before.waves, (key, _, _) => is_open(before, key.0))
     and after.teams.all_changes(before.teams, (key, _, _) => is_open(before, key.0))
     and after.times.all_changes(before.times, (key, _, _) => is_open(before, key.0))
     and after.queries.all_changes(before.queries, (key, _, _) => is_open(before, key.0))
@@ -285,7 +356,8 @@ pub fn new_rows_belong(before: State, after: State) -> Bool {
 
 pub fn no_rows_are_orphaned(before: State, after: State) -> Bool {
   after.races.all_changes(before.races, (id, _, race) => {
-    race is not none or after.points.count_under(id) + after.teams.count_under(id) == 0
+    race is not none
+      or after.points.count_under(id) + after.waves.count_under(id) + after.teams.count_under(id) == 0
   })
     and after.points.all_changes(before.points, (key, _, point) => {
       point is not none or after.times.count_under(key) == 0

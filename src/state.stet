@@ -6,7 +6,7 @@ import server/saved_state
 import server/store
 import ./results_spec
 import ./roles { Role }
-import ./rows { Mark, Point, Race, Slot, Team, TimeQuery, Timing, UserName }
+import ./rows { Mark, Point, Race, Slot, Team, TimeQuery, Timing, UserName, WaveDetails, LaterWave }
 import ./rules
 
 pub data TeamIndexes { bib: store.Index<(Text, Int)> }
@@ -34,8 +34,9 @@ pub QueryIndexes is store.Indexes<(Text, Text, Text), Private<TimeQuery>> {
 pub type State {
   // By user id. Show these to others, and not email addresses.
   pub names: store.Table<Text, UserName> = store.Table(),
-  pub races: store.Table<Text, Race> = store.Table(),            // by id
-  pub points: store.Table<(Text, Text), Point> = store.Table(),  // by race and id
+  pub races: store.Table<Text, Race> = store.Table(),               // by id
+  pub points: store.Table<(Text, Text), Point> = store.Table(),     // by race and id
+  pub waves: store.Table<(Text, Text), LaterWave> = store.Table(),  // by race and id
   pub teams: store.Table<(Text, Text), Team, store.InMemory, TeamIndexes> = store.Table(),
   pub times: store.Table<(Text, Text, Text), Timing> = store.Table(),  // by `Slot.key`
   // By race, team and id. Each is private to its team.
@@ -77,6 +78,16 @@ pub fn State.course(self, race_id: Str) -> List<Text> {
   in_order.map(((_, id)) => id)
 }
 
+pub fn State.later_waves(self, race_id: Str) -> List<WaveDetails> {
+  @waves.all().under(race_id).values().map(wave => wave.details)
+}
+
+pub fn State.wave(self, race_id: Str, id: Str) -> WaveDetails? {
+  if id != rows.first_wave_id { return @waves.get((race_id, id))?.details }
+  race = try @races.get(race_id)
+  WaveDetails { name: race.first_wave_name, starts: race.details.starts }
+}
+
 pub fn State.mark(self, race_id: Str, slot: Slot) -> Mark? {
   @times.get(slot.key(race_id))?.latest.mark
 }
@@ -107,7 +118,7 @@ pub State is saved_state.Stored {
   // it.
   fn rules(before: State, after: State, edit tx: saved_state.Tx) {
     // A new table won't compile until it's listed here, as a reminder to give it rules.
-    State { names, races: _, points: _, teams: _, times: _, queries: _ } = after
+    State { names, races: _, points: _, waves: _, teams: _, times: _, queries: _ } = after
     is_director = tx.role >= Role.director.rank()
 
     only_own_name = names.all_changes(before.names, (member_id, _, _) => member_id == tx.user_id)
@@ -118,6 +129,8 @@ pub State is saved_state.Stored {
       is_director or rules.setup_is_unchanged(before, after),
     )
     proved require kept_setup
+
+    tx.guard_rule("no two waves share a name or a start", rules.waves_differ(before, after))
 
     kept_teams = tx.keeps_rule(
       "only a director enters teams, and a captain changes only their own runners",
@@ -252,6 +265,24 @@ pub State is saved_state.Stored {
       rules.times_follow_the_start(before, after),
     )
     proved require kept_start
+
+    kept_waves = checks.keeps_rule(
+      "every other wave starts after the first",
+      rules.waves_follow_the_first(before, after),
+    )
+    proved require kept_waves
+
+    kept_cutoffs = checks.keeps_rule(
+      "every wave starts before every cutoff",
+      rules.waves_precede_cutoffs(before, after),
+    )
+    proved require kept_cutoffs
+
+    kept_send_offs = checks.keeps_rule(
+      "every wave starts before every recorded send-off",
+      rules.waves_precede_send_offs(before, after),
+    )
+    proved require kept_send_offs
 
     kept_filing = checks.keeps_rule(
       "a query is filed under its own team, and is about that team's arrival or a send-off",

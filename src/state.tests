@@ -61,6 +61,71 @@ test "a captain changes their own runners, and nothing else about a team" {
   expect not is_allowed("cat", db => db.teams.remove(key))
 }
 
+// ## Waves
+
+const fast_key: (Text, Text) = ("race", "fast")
+
+fn wave(name: rows.Name, delay: Duration) -> LaterWave {
+  LaterWave { details: WaveDetails { name, starts: start + delay } }
+}
+
+fn with_fast_wave() -> State {
+  var db = one_race()
+  db.waves.insert(fast_key, wave("Fast", 30m))
+  db
+}
+
+test "only a director adds, edits or removes a wave" {
+  (user, before) = (each("dee", "cat", "mo"), with_fast_wave())
+  key = each(fast_key, ("race", "new"))
+  expect is_allowed(user, db => db.waves.put(key, wave("Late", 40m)), before) == (user == "dee")
+  expect is_allowed(user, db => db.waves.remove(fast_key), before) == (user == "dee")
+}
+
+test "no two waves share a name or a start" {
+  twin = each(wave("Main", 40m), wave("Fast", 40m), wave("Late", 30m))
+  expect not is_allowed("dee", db => db.waves.put(("race", "new"), twin), with_fast_wave())
+  expect not is_allowed("dee", db => {
+    _ = db.races.update("race", race => { race.first_wave_name = "Fast" })
+  }, with_fast_wave())
+}
+
+fn may_move_start(delay: Duration, before: State) -> Bool {
+  is_allowed("dee", db => {
+    _ = db.races.update("race", race => { race.details.starts = start + delay })
+  }, before)
+}
+
+test "a wave starts after the first and before every cutoff, whichever of them is changed" {
+  delay = each(-1s, 0s, 1s, 30m, 30m + 1s, 1h - 1s, 1h)
+  expect is_allowed("dee", db => db.waves.put(fast_key, wave("Fast", delay))) == (0s < delay < 1h)
+  expect may_move_start(delay, one_race()) == (delay < 1h)
+  expect may_move_start(delay, with_fast_wave()) == (delay < 30m)
+  for (before, last_start) in [(one_race(), 0s), (with_fast_wave(), 30m)] {
+    expect is_allowed("dee", db => {
+      _ = db.points.update(("race", "mill"), point => { point.details.cutoff = start + delay })
+    }, before) == (delay > last_start)
+  }
+}
+
+test "a wave starts before every send-off, whichever is changed, but not before every arrival" {
+  (key, elapsed) = (each(mill_arrival, ("race", "mill", rows.send_off_key)), each(30m, 30m + 1s))
+  (timing, is_fine) = (
+    Timing { latest: entry("dee", elapsed, :correction("Why")) },
+    key == mill_arrival or elapsed > 30m,
+  )
+  expect is_allowed("dee", db => db.times.put(key, timing), with_fast_wave()) == is_fine
+
+  var timed = one_race()
+  timed.times.insert(key, timing)
+  expect is_allowed("dee", db => db.waves.put(fast_key, wave("Fast", 30m)), timed) == is_fine
+}
+
+test "a wave can't be without its race" {
+  expect not is_allowed("dee", db => db.waves.put(("no-race", "fast"), wave("Fast", 30m)))
+  expect not is_allowed("dee", db => remove_race(edit db), with_fast_wave())
+}
+
 // ## Times
 
 const mill_arrival: (Text, Text, Text) = ("race", "mill", "otters")
@@ -329,6 +394,7 @@ test "while results are final, nothing in the race changes" {
   expect not is_allowed("dee", db => remove_race(edit db), closed)
   expect not is_allowed("dee", db => db.points.remove(("race", "ford")), closed)
   expect not is_allowed("dee", db => db.teams.remove(("race", "otters")), closed)
+  expect not is_allowed("dee", db => db.waves.put(fast_key, wave("Fast", 30m)), closed)
   expect not is_allowed("cat", db => db.queries.put(query_key, query_row("Why?")), closed)
   recorded = Timing { latest: entry("mo", 1h) }
   expect not is_allowed("mo", db => db.times.put(mill_arrival, recorded), closed)

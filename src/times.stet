@@ -6,6 +6,7 @@ import ./rows { Entry, Source, Timing, send_off_key }
 import ./state { State }
 import ./shown_time
 import ./time_spec
+import ./waves
 
 pub type Slot = rows.Slot
 pub type Mark = rows.Mark
@@ -174,7 +175,7 @@ pub fn enter(
   source: Source,
   may_repeat: Bool = false,
 ) {
-  race = access.open_race(db, race_id)
+  _ = access.open_race(db, race_id)
   check_slot(db, race_id, slot)
   key = slot.key(race_id)
   mark = given?.to_the_second()
@@ -183,7 +184,7 @@ pub fn enter(
   }
 
   if mark is some(it) {
-    check_is_possible(it, slot, race.details.starts, tx.now)
+    check_is_possible(db, race_id, slot, it, tx.now)
     if key.2 == send_off_key and source is :marshal {
       check_cutoff(it, access.point(db, race_id, slot.point_id).details.cutoff, tx.now)
     }
@@ -197,10 +198,10 @@ pub fn let_stand(edit db: State, tx: Tx, race_id: Str, slot: Slot) {
   claim if succeeds { time_spec.confirms_just(old db, db, tx, race_id, slot) }
   claim identical(db, State { ..old db, times: db.times })
 
-  race = access.open_race(db, race_id)
+  _ = access.open_race(db, race_id)
   check_slot(db, race_id, slot)
   mark = db.mark(race_id, slot)
-  if mark is some(it) { check_is_possible(it, slot, race.details.starts, tx.now) }
+  if mark is some(it) { check_is_possible(db, race_id, slot, it, tx.now) }
   append(edit db, tx, slot.key(race_id), mark, :confirmation)
 }
 
@@ -227,14 +228,19 @@ pub fn check_slot(db: State, race_id: Str, slot: Slot) {
   }
 }
 
-pub fn check_is_possible(mark: Mark, slot: Slot, starts: Moment, now: Moment) {
+// An arrival may be before its own team's start, since teams sometimes leave with the wrong wave.
+pub fn check_is_possible(db: State, race_id: Str, slot: Slot, mark: Mark, now: Moment) {
   :time(time) = mark else {
     if slot.subject is :arrival(_) { fail calls.invalid("That's an arrival, and not a send-off.") }
     return
   }
 
-  if time <= starts {
+  if time <= access.race(db, race_id).details.starts {
     fail calls.invalid("That's before the race's start.", field: "time")
+  }
+
+  if slot.subject is :send_off and waves.not_started_by(db, race_id, time) is some(wave) {
+    fail calls.invalid("A send-off has to be after the start of {wave.name}.", field: "time")
   }
 
   if time > now + clock_slack {

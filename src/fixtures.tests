@@ -2,6 +2,7 @@
 import calls { Edit, ExportCall, Seen }
 import time
 import server/scenarios { TestClient, anonymous }
+import ../share/first_wave { first_wave_id }
 import ../share/stopwatch
 import ./account { signed_in }
 import ./course
@@ -40,8 +41,8 @@ pub fn point(name: Name, distance: Distance, cutoff: Moment?) -> PointDetails {
 
 pub fn Relay.page(self, rest: Str) -> Text { "/races/{@id}{rest}" }
 
-pub fn Relay.enter(self, bib: Bib, name: Name, captain_id: Text? = none) -> Text {
-  @director.send(Server.teams.add(@id, TeamDetails { bib, name, captain_id }))
+pub fn Relay.enter(self, bib: Bib, name: Name, captain_id: Text? = none, wave_id: Text = first_wave_id) -> Text {
+  @director.send(Server.teams.add(@id, TeamDetails { bib, name, captain_id, wave_id }))
 }
 
 // Returns a new member who marshals at this point, and their id.
@@ -110,7 +111,7 @@ pub fn run_duel() -> Duel {
 }
 
 // Returns a new member who marshals every point.
-fn Relay.rover(self) -> TestClient {
+pub fn Relay.rover(self) -> TestClient {
   (rover, rover_id) = @marshal("rover", @mill)
   for point_id in [copy @ford, copy @harbor] {
     @director.send(Server.course.set_marshal(@id, point_id, rover_id, true))
@@ -119,7 +120,7 @@ fn Relay.rover(self) -> TestClient {
   rover
 }
 
-fn Relay.record(self, rover: TestClient, team_id: Str, times: [Str]) {
+pub fn Relay.record(self, rover: TestClient, team_id: Str, times: [Str]) {
   for leg, point_id in [copy @mill, copy @ford, copy @harbor] {
     if times[leg].is_empty() { continue }
     rover.send(Server.times.record(@id, arrival(point_id, team_id), at(times[leg])))
@@ -127,6 +128,47 @@ fn Relay.record(self, rover: TestClient, team_id: Str, times: [Str]) {
 }
 
 // ## Waves
+
+pub data WaveRelay { relay: Relay, fast: Text, otters: Text, hares: Text, owls: Text, rover: TestClient }
+
+// Main starts at 06:00 with the Otters, and Fast at 06:30 with the Hares and the Owls. Mill's cutoff
+// is 07:30, and Ford has none.
+pub fn new_wave_relay(otters_captain: Text? = none, hares_captain: Text? = none) -> WaveRelay {
+  relay = new_relay(mill_cutoff: "07:30:00", ford_cutoff: none)
+  fast = relay.director.send(relay.adding_wave("Fast", "06:30:00"))
+  WaveRelay {
+    otters: relay.enter(1, "Otters", otters_captain),
+    hares: relay.enter(2, "Hares", hares_captain, wave_id: fast),
+    owls: relay.enter(3, "Owls", wave_id: fast),
+    rover: relay.rover(),
+    relay,
+    fast,
+  }
+}
+
+// The same, once it's over. Mill sent runners off at 07:30.
+//
+//            Start   Mill    Ford    Harbor   Legs, in minutes   Total
+//   Otters   06:00   07:10   08:15   09:10    70 + 65 + 55       3:10:00
+//   Hares    06:30   07:20   08:20   09:15    50 + 60 + 55       2:45:00
+//   Owls     06:30   07:42   08:25   09:05    72 + 55 + 40       2:47:00
+pub fn run_wave_relay(otters_captain: Text? = none, hares_captain: Text? = none) -> WaveRelay {
+  scenarios.wait(20m)
+  race = new_wave_relay(otters_captain, hares_captain)
+  (relay, rover) = (race.relay, race.rover)
+  rover.send(Server.times.record(relay.id, send_off(relay.mill), at("07:30:00")))
+  relay.record(rover, race.otters, ["07:10:00", "08:15:00", "09:10:00"])
+  relay.record(rover, race.hares, ["07:20:00", "08:20:00", "09:15:00"])
+  relay.record(rover, race.owls, ["07:42:00", "08:25:00", "09:05:00"])
+  race
+}
+
+// Changes a team's wave as its own form does.
+pub fn Relay.rewaving(self, bib: Bib, wave_id: Str) -> ExportCall<TeamDetails> {
+  team = @director.send(Server.teams.list(@id)).first_where(it => it.details.bib == bib)
+    else panic("a team has that bib")
+  Server.teams.update(@id, team.id, Edit.of(team.details, TeamDetails { ..team.details, wave_id }))
+}
 
 pub fn Relay.adding_wave(self, name: Name, starts: Str) -> ExportCall<Text> {
   Server.waves.add(@id, WaveDetails { name, starts: at(starts) })

@@ -1,20 +1,22 @@
 // Puts teams in their true order, and in the order that a spectator would see on the road.
 import ./scoring { Handoff, Score, Seconds }
 
-// The furthest point that one of a team's runners has reached, counting from 1, and when.
+// The furthest point that one of a team's runners has reached, counting from 1, and when. That's
+// counted from the race's start, since a spectator sees every wave on the same road.
 pub data Position { point: Size, at: Seconds }
 
 pub data Entrant { id: Text, handoffs: List<Handoff>, score: Score, position: Position? }
 
-pub fn Entrant.new(id: Str, handoffs: [Handoff]) -> Entrant {
+// `start` is how long after the race's start the team's wave went.
+pub fn Entrant.new(id: Str, handoffs: [Handoff], start: Seconds = 0) -> Entrant {
   claim result.id == id and result.score == scoring.score(handoffs)
 
-  Entrant { id, handoffs, score: scoring.score(handoffs), position: position_of(handoffs) }
+  Entrant { id, handoffs, score: scoring.score(handoffs), position: position_of(handoffs, start) }
 }
 
-fn position_of(handoffs: [Handoff]) -> Position? {
+fn position_of(handoffs: [Handoff], start: Seconds) -> Position? {
   furthest = try handoffs.find_last_where(handoff => handoff.arrival is not none)
-  Position { point: furthest + 1, at: try handoffs[furthest].arrival }
+  Position { point: furthest + 1, at: start + (try handoffs[furthest].arrival) }
 }
 
 // Complete teams come first. The rest go by how many legs they have times for, since fewer legs

@@ -2,10 +2,12 @@
 // the server's code. Times are a few seconds apart, so that ties and impossible legs are common.
 import csv
 import random
+import ../share/first_wave { first_wave_id }
 import ./desk
 import ./results_sheet
 import ./rows {
-  Entry, Lineup, Mark, Point, PointDetails, Race, RaceDetails, Team, TeamDetails, Timing,
+  Entry, Lineup, Mark, Point, PointDetails, Race, RaceDetails, Team, TeamDetails, Timing, LaterWave,
+  Wave, WaveDetails,
 }
 import ./splits
 import ./standings { RoadStanding, Standing }
@@ -15,6 +17,9 @@ import ./state { State }
 // clock.
 pub data Model {
   stage: Stage,
+  // When each wave starts, the first at 0, and which of them each team is in.
+  waves: List<Int>,
+  entered_in: List<Size>,
   cutoffs: List<Int?>,
   send_offs: List<Int?>,
   // Where there's no send-off, whether it's on record that nobody was sent off.
@@ -34,7 +39,7 @@ fn Model.is_unaccounted(self, team: Size, leg: Size) -> Bool {
 }
 
 fn Model.began(self, team: Size, leg: Size) -> Int? {
-  if leg == 0 { return 0 }
+  if leg == 0 { return @waves[@entered_in[team]] }
   if @is_unaccounted(team, leg - 1) { return none }
   [@arrivals[team][leg - 1], @send_offs[leg - 1]].filter_map(it => it).min()
 }
@@ -67,7 +72,7 @@ fn Model.furthest(self, team: Size, legs: Size) -> (Size, Int)? {
 }
 
 // The first team to be listed is the earliest by bib of those that nobody beats.
-pub fn Model.standings(self, legs: Size, team_ids: [Text]) -> List<Standing> {
+pub fn Model.standings(self, legs: Size, team_ids: [Text], waves: [Wave]) -> List<Standing> {
   teams = List.filled_by(@arrivals.size, team => team)
   places = teams.map(team => {
     (own_legs, own_total) = @timed(team, legs)
@@ -86,6 +91,7 @@ pub fn Model.standings(self, legs: Size, team_ids: [Text]) -> List<Standing> {
       id: team_ids[team],
       bib: team + 1,
       name: "Team {team}",
+      wave: waves[@entered_in[team]],
       place: if legs_timed > 0 { places[team] } else { none },
       status: @status(team, legs),
       legs_timed,
@@ -121,8 +127,8 @@ fn Model.status(self, team: Size, legs: Size) -> standings.Status {
 }
 
 // The spreadsheet's rows, below its headings. Every time here is under an hour.
-pub fn Model.sheet(self, team_ids: [Text]) -> List<List<Text>> {
-  @standings(@send_offs.size, team_ids).map(it => {
+pub fn Model.sheet(self, team_ids: [Text], waves: [Wave]) -> List<List<Text>> {
+  @standings(@send_offs.size, team_ids, waves).map(it => {
     var row: List<Text> = if it.status is :complete {
       ["{it.place else 0}", "{it.bib}", it.name, clock(it.total), clock(it.deficit)]
     } else {
@@ -146,8 +152,13 @@ fn clock(seconds: Int) -> Text {
 // Most legs follow the one before. A few have no time, or one that can't be right.
 fn drawn_model(edit rng: random.Rng) -> Model {
   (legs, teams) = (rng.below(5), rng.below(7))
+  var waves: List<Int> = [0]
+  for _ in 0..rng.below(4) { waves.push(waves[waves.size - 1] + 1 + rng.below(3)) }
+  last_start = waves[waves.size - 1]
   var model = Model {
     stage: Stage.all[rng.below(4)],
+    entered_in: List.filled_by(teams, _ => rng.below(waves.size)),
+    waves,
     cutoffs: [],
     send_offs: [],
     waited: [],
@@ -155,8 +166,9 @@ fn drawn_model(edit rng: random.Rng) -> Model {
   }
 
   for leg in 0..legs {
-    model.cutoffs.push(if rng.below(4) == 0 { none } else { leg * 3 + 1 + rng.below(4) })
-    model.send_offs.push(if rng.below(2) == 0 { none } else { leg * 3 + 1 + rng.below(4) })
+    earliest = last_start + leg * 3 + 1
+    model.cutoffs.push(if rng.below(4) == 0 { none } else { earliest + rng.below(4) })
+    model.send_offs.push(if rng.below(2) == 0 { none } else { earliest + rng.below(4) })
     model.waited.push(model.send_offs[leg] is none and rng.below(3) == 0)
     for team in 0..teams {
       began = model.began(team, leg) else leg * 3
@@ -178,21 +190,36 @@ fn shuffled_ids(edit rng: random.Rng, kind: Str, count: Size) -> List<Text> {
   ids
 }
 
-data Saved { model: Model, point_ids: List<Text>, team_ids: List<Text> }
+data Saved { model: Model, point_ids: List<Text>, team_ids: List<Text>, waves: List<Wave> }
 
 fn save_drawn_race(edit db: State, edit rng: random.Rng, race_id: Str) -> Saved {
   model = drawn_model(edit rng)
   point_ids = shuffled_ids(edit rng, "point", model.send_offs.size)
   team_ids = shuffled_ids(edit rng, "team", model.arrivals.size)
   second = Moment.from_seconds(rng.below(2_000) - 1_000)
+  starts = second + rng.below(2) * 700ms
+  var waves: List<Wave> = [
+    Wave { id: first_wave_id, details: WaveDetails { name: "Main", starts } },
+  ]
+  for index, id in shuffled_ids(edit rng, "wave", model.waves.size - 1) {
+    details = WaveDetails { name: "Wave {index + 1}", starts: second + model.waves[index + 1] * 1s }
+    db.waves.insert((race_id, id), LaterWave { details })
+    waves.push(Wave { id, details })
+  }
+
   db.races.insert(race_id, Race {
-    details: RaceDetails { name: "Relay", starts: second + rng.below(2) * 700ms },
+    details: RaceDetails { name: "Relay", starts },
     is_final: model.stage is :final | :final_in_earlier_release,
     needs_send_offs: model.stage is :final | :reopened,
   })
 
   for team, id in team_ids {
-    details = TeamDetails { bib: team + 1, name: "Team {team}" }
+    details = TeamDetails {
+      bib: team + 1,
+      name: "Team {team}",
+      wave_id: waves[model.entered_in[team]].id,
+    }
+
     lineup = Lineup { runners: List.filled_by(point_ids.size, leg => "Runner {team} {leg}") }
     db.teams.insert((race_id, id), Team { details, lineup })
   }
@@ -223,7 +250,7 @@ fn save_drawn_race(edit db: State, edit rng: random.Rng, race_id: Str) -> Saved 
     }
   }
 
-  Saved { model, point_ids, team_ids }
+  Saved { model, point_ids, team_ids, waves }
 }
 
 fn mark(start: Moment, elapsed: Int?) -> Mark? { :time(start + (try elapsed) * 1s) }
@@ -245,7 +272,7 @@ fn save_time(
   }
 }
 
-// The other races use the same ids for their points and teams.
+// The other races use the same ids for their points, waves and teams.
 fn one_of_three_races(seed: u32) -> (State, Saved) {
   var db = State {}, rng = random.new(seed)
   _ = save_drawn_race(edit db, edit rng, "rac")
@@ -257,12 +284,12 @@ fn one_of_three_races(seed: u32) -> (State, Saved) {
 // ## Comparing
 
 test "the standings agree with the model, overall and after each leg" (seed: u32) {
-  (db, Saved { model, point_ids, team_ids }) = one_of_three_races(seed)
-  expect standings.get(db, "race", none).teams == model.standings(point_ids.size, team_ids)
+  (db, Saved { model, point_ids, team_ids, waves }) = one_of_three_races(seed)
+  expect standings.get(db, "race", none).teams == model.standings(point_ids.size, team_ids, waves)
   for through in -1..=point_ids.size + 1 {
     legs = min(max(through, 1), point_ids.size)
     shown = standings.get(db, "race", through)
-    expect shown.legs == legs and shown.teams == model.standings(legs, team_ids)
+    expect shown.legs == legs and shown.teams == model.standings(legs, team_ids, waves)
     expect shown.progress.map(it => it.arrived) == List.filled_by(
       point_ids.size,
       leg => model.arrivals.count(times => times[leg] is not none),
@@ -271,15 +298,16 @@ test "the standings agree with the model, overall and after each leg" (seed: u32
 }
 
 test "each team's legs, and each point's deficits, agree with the model" (seed: u32) {
-  (db, Saved { model, point_ids, team_ids }) = one_of_three_races(seed)
+  (db, Saved { model, point_ids, team_ids, waves }) = one_of_three_races(seed)
   for team, team_id in team_ids {
     shown = splits.get(none, db, "race", team_id)
     expect shown.standing
-      == model.standings(point_ids.size, team_ids).first_where(it => it.id == team_id)
+      == model.standings(point_ids.size, team_ids, waves).first_where(it => it.id == team_id)
     expect shown.splits.size == point_ids.size
     for leg, split in shown.splits {
       expect (split.leg, split.runner, split.to) == (leg + 1, "Runner {team} {leg}", "Point {leg}")
-      expect (split.began, split.ended, split.time)
+      start = model.waves[model.entered_in[team]]
+      expect (split.began.map(it => start + it), split.ended.map(it => start + it), split.time)
         == (model.began(team, leg), model.arrivals[team][leg], model.leg_time(team, leg))
       is_finish = leg + 1 == point_ids.size
       expect split.deficit == if is_finish { 0 } else { model.lateness(team, leg) }
@@ -311,5 +339,5 @@ test "the spreadsheet agrees with the model" (seed: u32) {
     headings.extend(["Leg {leg + 1} runner", "Leg {leg + 1} to Point {leg}"])
   }
 
-  expect lines[0] == headings and lines[1..] == saved.model.sheet(saved.team_ids)
+  expect lines[0] == headings and lines[1..] == saved.model.sheet(saved.team_ids, saved.waves)
 }

@@ -1,6 +1,7 @@
 // The brief's scoring rules, said of the saved rows. The claims on the standings, a team's legs and
 // the spreadsheet use these, which call none of the code that they judge. Legs count from 0.
-import ./rows { send_off_key }
+import ../share/first_wave { first_wave_id }
+import ./rows { Wave, WaveDetails, send_off_key }
 import ./scoring { Score }
 import ./splits { Split }
 import ./standings { Standing }
@@ -25,10 +26,24 @@ pub spec fn is_field(db: State, race_id: Str, ids: [Text]) -> Bool {
     and ids.all_distinct(id => id)
 }
 
-// The latest time that's saved for a team or a send-off, in seconds from the race's start.
-pub spec fn recorded(db: State, race_id: Str, point_id: Str, subject: Str) -> Int? {
+// The team's own wave. The race's start is its first wave.
+pub spec fn wave_of(db: State, race_id: Str, team_id: Str) -> Wave? {
+  id = (try db.teams.row((race_id, team_id))).details.wave_id
+  if id != first_wave_id { return Wave { id, details: (try db.waves.row((race_id, id))).details } }
+  race = try db.races.row(race_id)
+  Wave { id, details: WaveDetails { name: race.first_wave_name, starts: race.details.starts } }
+}
+
+// The latest time that's saved for a team or a send-off.
+pub spec fn saved_time(db: State, race_id: Str, point_id: Str, subject: Str) -> Moment? {
   some(:time(time)) = db.times.row((race_id, point_id, subject))?.latest.mark else return none
-  time.seconds() - (try db.races.row(race_id)).details.starts.seconds()
+  time
+}
+
+// The same, in seconds from this team's own start.
+pub spec fn recorded(db: State, race_id: Str, point_id: Str, subject: Str, team_id: Str) -> Int? {
+  (try saved_time(db, race_id, point_id, subject)).seconds()
+    - (try wave_of(db, race_id, team_id)).details.starts.seconds()
 }
 
 // The team arrived after the point's cutoff, and nothing is on record for the send-off there.
@@ -50,26 +65,26 @@ pub spec fn lacks_send_off(db: State, race_id: Str, point_id: Str, team_id: Str)
 
 // ## One team's race, over the points in `course`
 
-// The first leg starts with the race. Any other starts at the teammate's arrival or the send-off,
+// The first leg starts with the team's wave. Any other starts at the teammate's arrival or the send-off,
 // whichever came first. It has no start if there may have been a send-off that nobody recorded.
 pub spec fn leg_start(db: State, race_id: Str, course: [Text], team_id: Str, leg: Int) -> Int? {
   if leg == 0 { return 0 }
   if lacks_send_off(db, race_id, course[leg - 1], team_id) { return none }
-  send_off = recorded(db, race_id, course[leg - 1], send_off_key)
-  teammate = recorded(db, race_id, course[leg - 1], team_id) else return send_off
+  send_off = recorded(db, race_id, course[leg - 1], send_off_key, team_id)
+  teammate = recorded(db, race_id, course[leg - 1], team_id, team_id) else return send_off
   min(teammate, send_off else teammate)
 }
 
 pub spec fn leg_time(db: State, race_id: Str, course: [Text], team_id: Str, leg: Int) -> Int? {
   start = try leg_start(db, race_id, course, team_id, leg)
-  end = try recorded(db, race_id, course[leg], team_id)
+  end = try recorded(db, race_id, course[leg], team_id, team_id)
   if end > start { end - start } else { none }
 }
 
 // How long after a point's send-off the team's runner arrived there.
 pub spec fn lateness(db: State, race_id: Str, point_id: Str, team_id: Str) -> Int {
-  arrived = recorded(db, race_id, point_id, team_id) else return 0
-  max(0, arrived - (recorded(db, race_id, point_id, send_off_key) else arrived))
+  arrived = recorded(db, race_id, point_id, team_id, team_id) else return 0
+  max(0, arrived - (recorded(db, race_id, point_id, send_off_key, team_id) else arrived))
 }
 
 // A team's time is its legs added up, as far as the first that has no time. It's complete if they
@@ -86,10 +101,11 @@ pub spec fn is_score(db: State, race_id: Str, course: [Text], team_id: Str, it: 
       == course[..max(0, course.size - 1)].sum(id => lateness(db, race_id, id, team_id))
 }
 
-// The line has its own team's bib, name and score.
+// The line has its own team's bib, name, wave and score.
 pub spec fn is_standing(db: State, race_id: Str, course: [Text], line: Standing) -> Bool {
   db.teams.row((race_id, line.id)) is some(team)
     and (line.bib, line.name) == (team.details.bib, team.details.name)
+    and wave_of(db, race_id, line.id) == some(line.wave)
     and is_score(db, race_id, course, line.id, Score {
       is_complete: line.status is :complete,
       legs_timed: line.legs_timed,
@@ -131,7 +147,7 @@ pub proof fn a_missing_time_never_wins(
 ) {
   require are_standings(db, race_id, course, lines)
   require missing < lines.size and complete < lines.size and leg < course.size
-  require recorded(db, race_id, course[leg], lines[missing].id) is none
+  require saved_time(db, race_id, course[leg], lines[missing].id) is none
   require lines[complete].status is :complete
   claim lines[missing].status is not :complete and complete < missing
   claim lines[complete].place is some(better)
@@ -171,7 +187,7 @@ pub spec fn are_splits(
     it.leg == leg + 1
       and db.points.row((race_id, course[leg]))?.details.name == it.to
       and it.began == leg_start(db, race_id, course, team_id, leg)
-      and it.ended == recorded(db, race_id, course[leg], team_id)
+      and it.ended == recorded(db, race_id, course[leg], team_id, team_id)
       and it.time == leg_time(db, race_id, course, team_id, leg)
       and it.deficit
         == if leg + 1 == course.size { 0 } else { lateness(db, race_id, course[leg], team_id) }

@@ -10,7 +10,7 @@ import ./shown_time { ShownTime }
 import ./state { State }
 import ./timesheet { Timesheet }
 
-pub type Doubt = missed_arrival | ends_before_start | no_send_off | put_back
+pub type Doubt = missed_arrival | before_own_start | ends_before_start | no_send_off | put_back
 
 pub data Problem { doubt: Doubt, time: ShownTime }
 
@@ -37,10 +37,11 @@ export query problems(staff: Staff, db: State, race_id: Text) -> List<Problem> {
 }
 
 fn doubt_about(handoffs: [Handoff], leg: Size) -> Doubt? {
-  if handoffs[leg].arrival is none {
+  arrival = handoffs[leg].arrival else {
     return if handoffs[leg..].any(it => it.arrival is not none) { :missed_arrival } else { none }
   }
 
+  if arrival <= 0 { return :before_own_start }
   has_start = scoring.leg_start(handoffs, leg) is not none
   if has_start and scoring.leg_time(handoffs, leg) is none { :ends_before_start } else { none }
 }

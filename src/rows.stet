@@ -1,5 +1,6 @@
 // The rows that the server saves. A form shows the message that follows each `where`.
 import server/store
+import ../share/first_wave { first_wave_id }
 
 pub type UserName = Text
   where not it.is_blank() and it.char_count() <= 100, "Enter a name of up to 100 characters."
@@ -42,9 +43,6 @@ pub data Point {
 
 // ## Waves
 
-// The first wave is the race's own start, so it has this id and no row.
-pub const first_wave_id = "first"
-
 pub data WaveDetails { name: Name, starts: Moment }
 pub data LaterWave { details: WaveDetails }
 
@@ -56,7 +54,7 @@ pub data Wave { key id: Text, details: WaveDetails }
 pub type Bib = Int where 1 <= it <= 99_999, "Enter a number from 1 to 99999."
 pub type RunnerName = Text where it.char_count() <= 60, "Keep the name to 60 characters."
 
-pub data TeamDetails { bib: Bib, name: Name, captain_id: Text? = none }
+pub data TeamDetails { bib: Bib, name: Name, captain_id: Text? = none, wave_id: Text = first_wave_id }
 
 // Who runs each leg, in order.
 pub data Lineup { runners: List<RunnerName> = [] }

@@ -1,6 +1,7 @@
 // What each of the rules in state.stet means. These look only at the saved data, and share no code
 // with access.stet, so one slip can't weaken both.
 import server/private_rows { Private }
+import ../share/first_wave { first_wave_id }
 import ./rows { Move, Race, TimeQuery, WaveDetails, send_off_key }
 import ./state { State }
 
@@ -81,6 +82,19 @@ fn are_distinct(db: State, race_id: Str) -> Bool {
   all = db.later_waves(race_id) + [first]
   Set.of(all.map(it => it.name)).size == all.size
     and Set.of(all.map(it => it.starts)).size == all.size
+}
+
+pub fn teams_have_waves(before: State, after: State) -> Bool {
+  after.teams.all_changes(before.teams, ((race_id, _), old_team, new_team) => {
+    wave_id = new_team?.details.wave_id else return true
+    old_team?.details.wave_id == wave_id
+      or wave_id == first_wave_id
+      or after.waves.has((race_id, wave_id))
+  })
+    and after.waves.all_changes(before.waves, ((race_id, id), _, wave) => {
+      wave is not none
+        or after.teams.all().under(race_id).values().all(team => team.details.wave_id != id)
+    })
 }
 
 // Each of the next three can be broken from either side.

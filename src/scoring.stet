@@ -3,7 +3,8 @@
 
 pub type Seconds = Int
 
-// A time on the race's clock, which starts at 0. Any two Moments are closer than this limit.
+// A time on a team's own clock, which is at 0 when its wave starts. Any two Moments are closer than
+// this limit.
 pub type RaceTime = Seconds where -(1 << 41) <= it <= 1 << 41
 
 // What's recorded for one team at one point. `lacks_send_off` says that the team missed the cutoff,

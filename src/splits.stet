@@ -16,8 +16,8 @@ import ./timesheet { Timesheet }
 // `presumed_send_off` is for a runner whose teammate has no time yet.
 pub type Start = race_start | teammate | send_off | presumed_send_off | no_send_off | not_known
 
-// Times are in seconds, and `began` and `ended` are on the race's clock. `deficit` is how long this
-// runner was still out after the next was sent off.
+// Times are in seconds, and `began` and `ended` count from the team's start. `deficit` is how long
+// this runner was still out after the next was sent off.
 pub data Split {
   key leg: Size,
   runner: Text,

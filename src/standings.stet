@@ -4,7 +4,7 @@ import ./access
 import ./course { CoursePoint }
 import ./ranking { Entrant }
 import ./results_spec
-import ./rows { Mark, Slot }
+import ./rows { Mark, Slot, Wave }
 import ./scoring { Handoff }
 import ./state { State }
 import ./timesheet { Timesheet }
@@ -18,6 +18,7 @@ pub data Standing {
   key id: Text,
   bib: Int,
   name: Text,
+  wave: Wave,
   place: Int?,
   status: Status,
   legs_timed: Size,
@@ -32,6 +33,7 @@ pub data Standing {
 
 pub Standing is fields.Fields
 
+// `elapsed` is from the race's start, whichever wave the team is in.
 pub data RoadStanding { place: Int, point: Text, elapsed: Int }
 
 pub data PointProgress { point: CoursePoint, arrived: Size, send_off: Mark? }
@@ -120,7 +122,8 @@ fn scored(db: State, sheet: Timesheet, team_id: Str) -> Entrant {
 
   handoffs = sheet.handoffs(db, team_id)
   proof sheet.scorer_agrees(db, team_id, handoffs)
-  entrant = Entrant(team_id, handoffs)
+  start = db.wave_of(sheet.race_id, team_id).details.starts.seconds() - sheet.starts.seconds()
+  entrant = Entrant(team_id, handoffs, start: start)
   prove entrant.score.deficit == sheet.course()[..max(0, handoffs.size - 1)]
     .sum(id => results_spec.lateness(db, sheet.race_id, id, team_id))
   entrant
@@ -147,6 +150,7 @@ fn standing(db: State, sheet: Timesheet, entrant: Entrant, entrants: [Entrant]) 
     id: entrant.id,
     bib: team.bib,
     name: team.name,
+    wave: db.wave_of(sheet.race_id, entrant.id),
     place: if has_time { ranking.place(entrants, score) } else { none },
     status: status(score, handoffs, points),
     legs_timed: score.legs_timed,

@@ -4,9 +4,12 @@ import server/members
 import server/private_rows { Private }
 import server/saved_state
 import server/store
+import ../share/first_wave { first_wave_id }
 import ./results_spec
 import ./roles { Role }
-import ./rows { Mark, Point, Race, Slot, Team, TimeQuery, Timing, UserName, WaveDetails, LaterWave }
+import ./rows {
+  Mark, Point, Race, Slot, Team, TimeQuery, Timing, UserName, WaveDetails, LaterWave, Wave,
+}
 import ./rules
 
 pub data TeamIndexes { bib: store.Index<(Text, Int)> }
@@ -83,9 +86,16 @@ pub fn State.later_waves(self, race_id: Str) -> List<WaveDetails> {
 }
 
 pub fn State.wave(self, race_id: Str, id: Str) -> WaveDetails? {
-  if id != rows.first_wave_id { return @waves.get((race_id, id))?.details }
+  if id != first_wave_id { return @waves.get((race_id, id))?.details }
   race = try @races.get(race_id)
   WaveDetails { name: race.first_wave_name, starts: race.details.starts }
+}
+
+pub fn State.wave_of(self, race_id: Str, team_id: Str) -> Wave {
+  claim results_spec.wave_of(self, race_id, team_id) == some(result)
+
+  id = @teams.get((race_id, team_id))?.details.wave_id else panic("the team is in the race")
+  Wave { id, details: @wave(race_id, id) else panic("each team is in a wave") }
 }
 
 pub fn State.mark(self, race_id: Str, slot: Slot) -> Mark? {
@@ -265,6 +275,10 @@ pub State is saved_state.Stored {
       rules.times_follow_the_start(before, after),
     )
     proved require kept_start
+
+    kept_entries =
+      checks.keeps_rule("each team's wave exists", rules.teams_have_waves(before, after))
+    proved require kept_entries
 
     kept_waves = checks.keeps_rule(
       "every other wave starts after the first",

@@ -121,6 +121,18 @@ test "a wave starts before every send-off, whichever is changed, but not before 
   expect is_allowed("dee", db => db.waves.put(fast_key, wave("Fast", 30m)), timed) == is_fine
 }
 
+test "a team is in a wave that exists" {
+  key = ("race", "otters")
+  fast = Team { details: TeamDetails { ..otters, wave_id: "fast" } }
+  expect is_allowed("dee", db => db.teams.put(key, fast), with_fast_wave())
+  expect not is_allowed("cat", db => db.teams.put(key, fast), with_fast_wave())
+  expect not is_allowed("dee", db => db.teams.put(key, fast))
+
+  var entered = with_fast_wave()
+  entered.teams.put(key, fast)
+  expect not is_allowed("dee", db => db.waves.remove(fast_key), entered)
+}
+
 test "a wave can't be without its race" {
   expect not is_allowed("dee", db => db.waves.put(("no-race", "fast"), wave("Fast", 30m)))
   expect not is_allowed("dee", db => remove_race(edit db), with_fast_wave())

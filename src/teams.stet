@@ -59,6 +59,7 @@ export mutation update(
 
 fn save(edit db: State, race_id: Str, id: Str, team: Team) {
   _ = access.open_race(db, race_id)
+  _ = access.wave(db, race_id, team.details.wave_id)
 
   // A captain whose invitation has since been withdrawn mustn't block other edits.
   is_new_captain = team.details.captain_id != db.teams.get((race_id, id))?.details.captain_id

@@ -35,8 +35,8 @@ pub spec fn Timesheet.course(self) -> [Text] { @points.map(it => it.id) }
 // Whether these are the team's saved arrivals, and the saved send-offs, at each point in turn.
 pub spec fn Timesheet.are_times_of(self, db: State, team_id: Str, handoffs: [Handoff]) -> Bool {
   handoffs.size == @points.size and every leg, it in handoffs {
-    it.arrival == results_spec.recorded(db, @race_id, @points[leg].id, team_id)
-      and it.send_off == results_spec.recorded(db, @race_id, @points[leg].id, rows.send_off_key)
+    it.arrival == results_spec.recorded(db, @race_id, @points[leg].id, team_id, team_id)
+      and it.send_off == results_spec.recorded(db, @race_id, @points[leg].id, rows.send_off_key, team_id)
       and it.lacks_send_off == results_spec.lacks_send_off(db, @race_id, @points[leg].id, team_id)
   }
 }
@@ -53,26 +53,27 @@ pub proof fn Timesheet.scorer_agrees(self, db: State, team_id: Str, handoffs: [H
   }
 }
 
-// One team's times, at each point in turn.
+// One team's times, at each point in turn, counted from its own start.
 pub fn Timesheet.handoffs(self, db: State, team_id: Str) -> List<Handoff> {
   proved require @is_from(db)
   claim @are_times_of(db, team_id, result)
 
-  @points.map(point => @handoff(db, point, team_id))
+  starts = db.wave_of(@race_id, team_id).details.starts
+  @points.map(point => @handoff(db, point, team_id, starts))
 }
 
-fn Timesheet.handoff(self, db: State, point: CoursePoint, team_id: Str) -> Handoff {
-  arrival = @race_time(db.time(@race_id, Slot { point_id: point.id, subject: :arrival(team_id) }))
+fn Timesheet.handoff(self, db: State, point: CoursePoint, team_id: Str, starts: Moment) -> Handoff {
+  arrival = since(starts, db.time(@race_id, Slot { point_id: point.id, subject: :arrival(team_id) }))
   send_off = db.mark(@race_id, Slot { point_id: point.id, subject: :send_off })
   is_late =
-    arrival is some(time) and @race_time(point.details.cutoff) is some(cutoff) and time > cutoff
+    arrival is some(time) and since(starts, point.details.cutoff) is some(cutoff) and time > cutoff
   Handoff {
     arrival,
-    send_off: if send_off is some(:time(time)) { @race_time(time) } else { none },
+    send_off: if send_off is some(:time(time)) { since(starts, time) } else { none },
     lacks_send_off: is_late and send_off is none and not @excuses_send_offs,
   }
 }
 
-fn Timesheet.race_time(self, time: Moment?) -> RaceTime? {
-  (try time).seconds() - @starts.seconds()
+fn since(starts: Moment, time: Moment?) -> RaceTime? {
+  (try time).seconds() - starts.seconds()
 }

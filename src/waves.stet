@@ -2,9 +2,10 @@
 import calls { Edit, Seen }
 import unicode
 import server/backend { Staff, Tx }
+import ../share/first_wave { first_wave_id }
 import ./access
 import ./races
-import ./rows { LaterWave, Race, RaceDetails, first_wave_id, send_off_key }
+import ./rows { LaterWave, Race, RaceDetails, send_off_key }
 import ./state { State }
 
 pub type WaveDetails = rows.WaveDetails
@@ -103,5 +104,9 @@ export mutation remove(_: Staff, edit db: State, race_id: Text, seen: Seen<Wave>
 
   details = db.wave(race_id, id) else return
   seen.check_unchanged(Wave { id, details })
+  if db.teams.all().under(race_id).values().any(team => team.details.wave_id == id) {
+    fail calls.invalid("{details.name} has teams. Move them to another wave first.")
+  }
+
   db.waves.remove((race_id, id))
 }

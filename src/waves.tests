@@ -1,17 +1,11 @@
 import tasks
-import server/scenarios
-import ./fixtures { Relay, at, new_relay, send_off }
+import server/scenarios { anonymous }
+import ./fixtures { Relay, WaveRelay, arrival, at, run_wave_relay, send_off }
 import ./main { play }
+import ./standings
+import ./splits
 
 with scenarios
-
-// Main starts at 06:00 and Fast at 06:30. Mill's cutoff and its send-off are at 07:30.
-fn two_waves() -> Relay {
-  relay = new_relay(mill_cutoff: "07:30:00", ford_cutoff: none)
-  _ = relay.director.send(relay.adding_wave("Fast", "06:30:00"))
-  relay.director.send(relay.correcting(send_off(relay.mill), none, at("07:30:00")))
-  relay
-}
 
 fn starts(relay: Relay) -> List<(Text, Moment)> {
   relay.waves().map(wave => (Text(wave.details.name), wave.details.starts))
@@ -19,7 +13,7 @@ fn starts(relay: Relay) -> List<(Text, Moment)> {
 
 test "a wave needs a name and a start of its own, after the first's and before every cutoff" {
   play(() => {
-    relay = two_waves()
+    relay = run_wave_relay().relay
     cases: List<(rows.Name, Text, Text)> = [
       ("Late", "05:59:00", "The start has to be after the first wave, Main."),
       ("Late", "06:00:00", "The start has to be after the first wave, Main."),
@@ -42,7 +36,7 @@ test "a wave needs a name and a start of its own, after the first's and before e
 
 test "the race's start, a cutoff and a send-off can't be moved past a wave, nor it past them" {
   play(() => {
-    relay = two_waves()
+    relay = run_wave_relay().relay
     (director, slot) = (copy relay.director, send_off(relay.mill))
     for time in ["06:30:00", "06:45:00"] {
       why = "The race's start has to be before the start of Fast. Move that first."
@@ -64,7 +58,7 @@ test "the race's start, a cutoff and a send-off can't be moved past a wave, nor 
 
 test "moving one wave moves no other, and the first can be renamed but not removed" {
   play(() => {
-    relay = two_waves()
+    relay = run_wave_relay().relay
     _ = relay.director.send(relay.adding_wave("Late", "06:45:00"))
     _ = relay.director.send(relay.moving_wave("Fast", "06:50:00"))
     Wave { id, details } = relay.wave("Main")
@@ -81,7 +75,7 @@ test "moving one wave moves no other, and the first can be renamed but not remov
 test "if a wave and a cutoff are moved past each other at once, just one of them moves" {
   play(() => {
     simulate(only: [], () => {
-      relay = two_waves()
+      relay = run_wave_relay().relay
       (wave, cutoff) =
         (relay.moving_wave("Fast", "07:10:00"), relay.moving_mills_cutoff(at("07:00:00")))
       statuses = tasks.map_index(2, i => {
@@ -96,5 +90,89 @@ test "if a wave and a cutoff are moved past each other at once, just one of them
 
       expect statuses.sorted() == [200, 400]
     })
+  })
+}
+
+test "a wave can't be removed while it has teams, nor a team put in one that's gone" {
+  play(() => {
+    WaveRelay { relay, fast, .. } = run_wave_relay()
+    removing = Server.waves.remove(relay.id, Seen.of(relay.wave("Fast")))
+    for bib in [2, 3] {
+      expect relay.director.send(removing) fails e
+        and e.message == "Fast has teams. Move them to another wave first."
+      _ = relay.director.send(relay.rewaving(bib, first_wave_id))
+    }
+
+    relay.director.send(removing)
+    expect relay.director.send(relay.rewaving(1, fast)) fails e
+      and e.message == "That wave is no longer in the race."
+  })
+}
+
+// ## Scoring
+
+test "each team is timed from its own wave, and the road goes by who got there first" {
+  play(() => {
+    WaveRelay { relay, owls, .. } = run_wave_relay()
+    expect relay.results()
+      == ["1 Hares 2:45:00 +0:00", "2 Owls 2:47:00 +12:00", "3 Otters 3:10:00 +0:00"]
+    expect relay.results(through: 1)
+      == ["1 Hares 50:00 +0:00", "2 Otters 1:10:00 +0:00", "3 Owls 1:12:00 +0:00"]
+    expect anonymous()
+        .send(Server.standings.get(relay.id, none)).teams
+        .map(it => it.road?.place else 0)
+      == [3, 1, 2]
+    expect anonymous().send(Server.splits.get(relay.id, owls)).splits.map(it => it.time else 0)
+      == [72 * 60, 55 * 60, 40 * 60]
+  })
+}
+
+test "moving a wave's start changes only its own teams' times" {
+  play(() => {
+    relay = run_wave_relay().relay
+    _ = relay.director.send(relay.moving_wave("Fast", "06:32:10"))
+    expect relay.results()
+      == ["1 Hares 2:42:50 +0:00", "2 Owls 2:44:50 +12:00", "3 Otters 3:10:00 +0:00"]
+    _ = relay.director.send(relay.moving_start(at("06:05:00")))
+    expect relay.results()
+      == ["1 Hares 2:42:50 +0:00", "2 Owls 2:44:50 +12:00", "3 Otters 3:05:00 +0:00"]
+  })
+}
+
+test "a team that left with the wrong wave is incomplete and in the review, until it's moved" {
+  play(() => {
+    WaveRelay { relay, rover, .. } = run_wave_relay()
+    late = relay.director.send(relay.adding_wave("Late", "07:15:00"))
+    foxes = relay.enter(4, "Foxes", wave_id: late)
+    relay.record(rover, foxes, ["07:05:00", "08:00:00", "08:55:00"])
+    expect relay.results()[3] == "Foxes incomplete"
+    expect anonymous().send(Server.splits.get(relay.id, foxes)).splits.map(it => it.time)
+      == [none, some(55 * 60), some(55 * 60)]
+    expect relay.doubts() == ["Foxes at Mill: before_own_start"]
+
+    _ = relay.director.send(relay.rewaving(4, first_wave_id))
+    expect relay.results()[2] == "3 Foxes 2:55:00 +0:00" and relay.doubts().is_empty()
+  })
+}
+
+test "a start can be moved past an arrival, but no time is at or before the race's own start" {
+  play(() => {
+    WaveRelay { relay, fast, hares, .. } = run_wave_relay()
+    director = copy relay.director
+    _ = director.send(relay.moving_wave("Fast", "07:20:00"))
+    _ = director.send(relay.rewaving(1, fast))
+    expect relay.results() == ["1 Owls 1:57:00 +12:00", "Otters incomplete", "Hares incomplete"]
+    director.send(relay.correcting(arrival(relay.ford, hares), at("08:20:00"), at("07:20:00")))
+    expect relay.doubts() == [
+      "Otters at Mill: before_own_start",
+      "Hares at Mill: before_own_start",
+      "Hares at Ford: before_own_start",
+    ]
+
+    expect director.send(relay.moving_start(at("07:10:00"))) fails e
+      and e.message == "The start has to be before every recorded time."
+    expect director.send(
+      relay.correcting(arrival(relay.mill, hares), at("07:20:00"), at("06:00:00"))
+    ) fails e and e.message == "That's before the race's start."
   })
 }

@@ -48,6 +48,7 @@ view ProblemRow(race_id: Text, problem: Problem) {
 
 table explanation(doubt: Doubt) -> Str {
   :missed_arrival    => "There's no time, though a later runner has arrived. This one was missed, or is still out."
+  :before_own_start  => "This isn't after the team's own start. It may have left with another wave. Check its wave, and this time."
   :ends_before_start => "This leg ends before it starts. Check this time, and the arrival and send-off at the point before."
   :no_send_off       => "A team arrived after the cutoff, and no send-off is recorded. Say when runners were sent off, or that nobody was."
   :put_back          => "A marshal filled this in after a director took it away or let it stand empty. It counts. Confirm it or correct it."

@@ -26,7 +26,7 @@ view TeamScreen(race_id: Text, team_id: Text) at "/races/{race_id}/team/{team_id
   </header>
   <Summary standing={@team.standing} legs={@team.splits.size}/>
   if @team.splits.any(split => split.time is not none) { <Timeline legs={@team.splits}/> }
-  <SplitsTable race_id={race_id} starts={@race.details.starts} legs={@team.splits}/>
+  <SplitsTable race_id={race_id} starts={@team.standing.wave.details.starts} legs={@team.splits}/>
 }
 
 view Summary(standing: Standing, legs: Size) {

@@ -1,4 +1,4 @@
-// A team's legs on the race's clock. Where two bars overlap, two runners were out at once, and
+// A team's legs from its own start. Where two bars overlap, two runners were out at once, and
 // that overlap is the hidden deficit.
 import ../../share/stopwatch
 import ../../src/splits { Split }

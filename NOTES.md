@@ -68,7 +68,7 @@ Results are public. One person may have several jobs, such as captain and marsha
 - An arrival at or before a team's own start is saved, and so is a change of wave or start that causes one. The team is incomplete, and the review lists each such arrival. One at the first point leaves leg 1 with no time, and reads "Times conflict".
 - A race "has waves" once it has a second. Only then do its screens and its spreadsheet name them, is the order on the road shown with the time of day, and can a captain query their start.
 - The first wave is "Main" until it's renamed. Names that differ only in capitals, or in spaces at their ends, count as the same.
-- Adding, renaming or removing a wave, or entering a new team in one, changes no team's start, and isn't logged. The log names waves as they were named at the time.
+- Adding, renaming or removing a wave, or entering a new team in one, changes no team's start, and isn't logged. These lines of the log have the names of the time, and stay if the wave or the team is removed.
 - Teams are moved by bibs and ranges with commas between, such as `1-40, 52`. A range takes whichever teams are in it, even none. A lone bib that no team has, a backwards range or unreadable text refuses the whole move.
 - Standings that are narrowed to one wave keep the overall places and gaps.
 - A desk marks a team "Not started" until its wave goes, and still takes its tap once the first wave has gone.

@@ -8,8 +8,8 @@ import ./state { State }
 import ./time_spec
 import ./timesheet { Timesheet }
 
-// What a director is vouching for. Every change to a time, the start or a cutoff adds to `entries`,
-// so the results can't be made final from a screen that has missed one.
+// What a director is vouching for. Every change to a time, a start, a team's wave or a cutoff adds
+// to `entries`, so the results can't be made final from a screen that has missed one.
 pub data Readiness { teams: Size, incomplete: Size, open_queries: Int, entries: Int }
 
 export query readiness(_: Staff, db: State, race_id: Text) -> Readiness {
@@ -24,7 +24,9 @@ fn readiness_of(db: State, race_id: Str) -> Readiness {
     open_queries: db.queries.count_by(it => it.open, race_id),
     entries: db.times.all().under(race_id).values().sum(timing => timing.earlier.size + 1)
       + access.race(db, race_id).start_moves.size
-      + db.points.all().under(race_id).values().sum(point => point.cutoff_moves.size),
+      + db.points.all().under(race_id).values().sum(point => point.cutoff_moves.size)
+      + db.wave_moves.all().under(race_id).values().sum(moves => moves.size)
+      + db.team_moves.all().under(race_id).values().sum(moves => moves.size),
   }
 }
 
@@ -70,6 +72,8 @@ export mutation delete(_: Staff, edit db: State, race_id: Text, name: Text) {
   _ = db.points.remove_range(:under(race_id))
   _ = db.waves.remove_range(:under(race_id))
   _ = db.teams.remove_range(:under(race_id))
+  _ = db.wave_moves.remove_range(:under(race_id))
+  _ = db.team_moves.remove_range(:under(race_id))
   _ = db.times.remove_range(:under(race_id))
   _ = db.queries.remove_range(:under(race_id))
 }

@@ -1,7 +1,10 @@
 import calls { Edit }
 import test_tabs { css, wait }
 import server/scenarios
-import ./fixtures { Relay, arrival, at, new_relay, point, run_duel, run_relay, send_off }
+import ./fixtures {
+  Relay, arrival, at, new_relay, point, run_duel, run_relay, send_off, run_wave_relay,
+  new_wave_relay,
+}
 import ./main { play }
 import ./people { invited }
 import ./races
@@ -10,10 +13,12 @@ import ./times
 import ./course
 import ./sample
 import ./review
+import ./waves
+import ./teams
 
 with scenarios
 
-fn finalizing(relay: Relay) -> calls.ExportCall<()> {
+pub fn finalizing(relay: Relay) -> calls.ExportCall<()> {
   Server.closing.make_final(
     relay.id,
     Seen.of(relay.director.send(Server.closing.readiness(relay.id))),
@@ -161,5 +166,59 @@ test "removing or adding a cutoff is logged, but not before the race has a time"
       "Mon 7:06:00 AM",
       "Corrected: From the paper sheet",
     ]
+  })
+}
+
+// ## Moving a wave or a team
+
+test "moving a wave or a team is logged, and stops a sign-off that's under way" with test_tabs {
+  play(() => {
+    (race, (dee, _)) = (run_wave_relay(), invited("dee", :director))
+    relay = copy race.relay
+    tab = relay.director.open_tab(relay.page("/review"))
+    tab.click("Make the results final")
+
+    is_wave = each(true, false)
+    if is_wave {
+      _ = dee.send(relay.moving_wave("Fast", "06:32:10"))
+    } else {
+      _ = dee.send(relay.rewaving(1, race.fast))
+    }
+
+    wait(2s)
+    tab.click("Make final")
+    expect tab.screen().contains("changed since")
+    expect tab.texts(css(".race-heading .status")) == ["Provisional results"]
+    expect tab.texts(css("tbody tr:first-child :is(td:nth-child(odd), .change > *)"))
+      == if is_wave {
+        ["Start of Fast", "Mar 1, 2027, 6:32:10 AM", "Was Mar 1, 2027, 6:30:00 AM", "dee"]
+      } else {
+        ["Wave for Otters", "Fast · Mon 6:30:00 AM", "Was Main · Mon 6:00:00 AM", "dee"]
+      }
+  })
+}
+
+test "those moves are logged once the race has a time, and outlast the wave and the team" {
+  play(() => {
+    race = new_wave_relay()
+    (relay, director) = (copy race.relay, copy race.relay.director)
+    late = director.send(relay.adding_wave("Late", "07:00:00"))
+    _ = director.send(relay.moving_wave("Late", "07:01:00"))
+    _ = director.send(relay.rewaving(3, late))
+    expect director.send(Server.review.log(relay.id)).is_empty()
+
+    director.send(relay.correcting(send_off(relay.mill), none, at("07:30:00")))
+    _ = director.send(relay.moving_wave("Main", "06:01:00"))
+    for starts in ["07:01:00", "07:02:00"] { _ = director.send(relay.moving_wave("Late", starts)) }
+    for wave_id in [late, copy race.fast] { _ = director.send(relay.rewaving(3, wave_id)) }
+    director.send(Server.waves.remove(relay.id, Seen.of(relay.wave("Late"))))
+    director.send(
+      Server.teams.remove(relay.id, Seen.of(director.send(Server.teams.list(relay.id))[2]))
+    )
+    expect director.send(Server.review.log(relay.id)).map(it => it.title)
+      == ["Wave for Owls", "Start of Late", "Race start", "Send-off at Mill"]
+
+    director.send(Server.closing.delete(relay.id, "Dale Relay"))
+    expect director.send(Server.review.log(relay.id)).is_empty()
   })
 }

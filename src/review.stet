@@ -4,7 +4,7 @@ import server/backend { Staff, User }
 import ./access
 import ./account
 import ./course { CoursePoint }
-import ./rows { Mark, Move, Slot }
+import ./rows { Mark, Move, Slot, TeamMove }
 import ./scoring { Handoff }
 import ./shown_time { ShownTime }
 import ./state { State }
@@ -78,8 +78,8 @@ fn lacks_send_off(db: State, race_id: Str, point: CoursePoint, team_ids: [Text])
   })
 }
 
-// A `move` is of the start or a cutoff.
-pub type EntryKind = time | confirmation | move
+// A `move` is of a start or a cutoff. A change of wave names both, and its marks are their starts.
+pub type EntryKind = time | confirmation | move | wave(was: Text, now: Text)
 
 pub data LoggedEntry {
   key id: Text,
@@ -126,19 +126,47 @@ export query log(_: Staff, db: State, race_id: Text) -> List<LoggedEntry> {
     )
   }
 
+  for (key, moves) in db.wave_moves.all().under(race_id).to_list() {
+    for index, it in moves {
+      lines.push(logged_move(db, "{key.1} start {index}", "Start of {it.wave}", it.move))
+    }
+  }
+
+  for (key, moves) in db.team_moves.all().under(race_id).to_list() {
+    for index, it in moves { lines.push(logged_wave(db, "{key.1} wave {index}", it)) }
+  }
+
   lines.sorted_by(line => (line.entered, line.time else line.entered)).reversed()
 }
 
 fn logged_moves(db: State, id: Str, title: Str, moves: [Move]) -> List<LoggedEntry> {
-  List.filled_by(moves.size, index => LoggedEntry {
-    id: "{id} {index}",
+  List.filled_by(moves.size, index => logged_move(db, "{id} {index}", title, moves[index]))
+}
+
+fn logged_move(db: State, id: Str, title: Str, move: Move) -> LoggedEntry {
+  LoggedEntry {
+    id,
     title,
-    was: rows.as_mark(moves[index].was),
-    mark: rows.as_mark(moves[index].time),
-    time: moves[index].time,
+    was: rows.as_mark(move.was),
+    mark: rows.as_mark(move.time),
+    time: move.time,
     correction: none,
     kind: :move,
-    author: account.name_of(db, moves[index].author_id),
-    entered: moves[index].entered,
-  })
+    author: account.name_of(db, move.author_id),
+    entered: move.entered,
+  }
+}
+
+fn logged_wave(db: State, id: Str, it: TeamMove) -> LoggedEntry {
+  move = Move {
+    was: it.was.starts,
+    time: it.wave.starts,
+    author_id: it.author_id,
+    entered: it.entered,
+  }
+
+  LoggedEntry {
+    ..logged_move(db, id, "Wave for {it.team}", move),
+    kind: :wave(it.was.name, it.wave.name),
+  }
 }

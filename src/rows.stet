@@ -49,6 +49,11 @@ pub data LaterWave { details: WaveDetails }
 // Any wave, the first included, as it's shown.
 pub data Wave { key id: Text, details: WaveDetails }
 
+// The log's lines for a later wave's start and for a team's wave. They outlast both, so they have
+// the names of the time.
+pub data WaveMove { wave: Name, move: Move }
+pub data TeamMove { team: Name, was: WaveDetails, wave: WaveDetails, author_id: Text, entered: Moment }
+
 // ## Teams
 
 pub type Bib = Int where 1 <= it <= 99_999, "Enter a number from 1 to 99999."

@@ -2,7 +2,7 @@
 // with access.stet, so one slip can't weaken both.
 import server/private_rows { Private }
 import ../share/first_wave { first_wave_id }
-import ./rows { Move, Race, TimeQuery, WaveDetails, send_off_key }
+import ./rows { Move, Race, TeamMove, TimeQuery, WaveDetails, WaveMove, send_off_key }
 import ./state { State }
 
 // ## Setting up
@@ -149,6 +149,47 @@ fn precedes_cutoffs(db: State, race_id: Str, starts: Moment) -> Bool {
     .under(race_id)
     .values()
     .all(point => point.details.cutoff is not some(cutoff) or starts < cutoff)
+}
+
+// Once a race has a time, each change to a later wave's start adds one line to the log. Nothing else
+// changes that, until the race is deleted.
+pub fn wave_moves_are_logged(before: State, after: State, user_id: Str, now: Moment) -> Bool {
+  after.waves.all_changes(before.waves, (key, _, _) => is_wave_logged(before, after, key, user_id, now))
+    and after.wave_moves.all_changes(before.wave_moves, (key, _, _) => is_wave_logged(before, after, key, user_id, now))
+}
+
+fn is_wave_logged(before: State, after: State, key: (Text, Text), user_id: Str, now: Moment) -> Bool {
+  (old_log, log) = (before.wave_moves.get(key), after.wave_moves.get(key))
+  if before.waves.get(key)?.details is some(was)
+      and after.waves.get(key)?.details is some(wave)
+      and was.starts != wave.starts
+      and before.times.count_under(key.0) > 0 {
+    move = Move { was: was.starts, time: wave.starts, author_id: user_id, entered: now }
+    return log == some((old_log else []) + [WaveMove { wave: wave.name, move }])
+  }
+
+  log == old_log or (log is none and not after.races.has(key.0))
+}
+
+// The same goes for each change to a team's wave.
+pub fn team_moves_are_logged(before: State, after: State, user_id: Str, now: Moment) -> Bool {
+  after.teams.all_changes(before.teams, (key, _, _) => is_team_logged(before, after, key, user_id, now))
+    and after.team_moves.all_changes(before.team_moves, (key, _, _) => is_team_logged(before, after, key, user_id, now))
+}
+
+fn is_team_logged(before: State, after: State, key: (Text, Text), user_id: Str, now: Moment) -> Bool {
+  (old_log, log) = (before.team_moves.get(key), after.team_moves.get(key))
+  if before.teams.get(key)?.details.wave_id is some(old_id)
+      and after.teams.get(key)?.details is some(team)
+      and old_id != team.wave_id
+      and before.times.count_under(key.0) > 0 {
+    was = before.wave(key.0, old_id) else return false
+    wave = after.wave(key.0, team.wave_id) else return false
+    move = TeamMove { team: team.name, was, wave, author_id: user_id, entered: now }
+    return log == some((old_log else []) + [move])
+  }
+
+  log == old_log or (log is none and not after.races.has(key.0))
 }
 
 // ## Times

@@ -9,6 +9,7 @@ import ./results_spec
 import ./roles { Role }
 import ./rows {
   Mark, Point, Race, Slot, Team, TimeQuery, Timing, UserName, WaveDetails, LaterWave, Wave,
+  WaveMove, TeamMove,
 }
 import ./rules
 
@@ -41,6 +42,9 @@ pub type State {
   pub points: store.Table<(Text, Text), Point> = store.Table(),     // by race and id
   pub waves: store.Table<(Text, Text), LaterWave> = store.Table(),  // by race and id
   pub teams: store.Table<(Text, Text), Team, store.InMemory, TeamIndexes> = store.Table(),
+  // By the key of a wave or a team, oldest first. These stay when that's removed.
+  pub wave_moves: store.Table<(Text, Text), List<WaveMove>> = store.Table(),
+  pub team_moves: store.Table<(Text, Text), List<TeamMove>> = store.Table(),
   pub times: store.Table<(Text, Text, Text), Timing> = store.Table(),  // by `Slot.key`
   // By race, team and id. Each is private to its team.
   pub queries: store.Table<(Text, Text, Text), Private<TimeQuery>, store.InMemory, QueryIndexes> =
@@ -128,7 +132,18 @@ pub State is saved_state.Stored {
   // it.
   fn rules(before: State, after: State, edit tx: saved_state.Tx) {
     // A new table won't compile until it's listed here, as a reminder to give it rules.
-    State { names, races: _, points: _, waves: _, teams: _, times: _, queries: _ } = after
+    State {
+      names,
+      races: _,
+      points: _,
+      waves: _,
+      teams: _,
+      wave_moves: _,
+      team_moves: _,
+      times: _,
+      queries: _,
+    } = after
+
     is_director = tx.role >= Role.director.rank()
 
     only_own_name = names.all_changes(before.names, (member_id, _, _) => member_id == tx.user_id)
@@ -159,6 +174,18 @@ pub State is saved_state.Stored {
       rules.moves_are_logged(before, after, tx.user_id, tx.now),
     )
     proved require kept_moves
+
+    kept_wave_moves = tx.keeps_rule(
+      "once a race has a time, every change to a later wave's start is logged",
+      rules.wave_moves_are_logged(before, after, tx.user_id, tx.now),
+    )
+    proved require kept_wave_moves
+
+    kept_team_moves = tx.keeps_rule(
+      "once a race has a time, every change to a team's wave is logged",
+      rules.team_moves_are_logged(before, after, tx.user_id, tx.now),
+    )
+    proved require kept_team_moves
 
     kept_points = tx.keeps_rule(
       "a marshal records times only at their own point",

@@ -1,6 +1,6 @@
 // These tests break each rule in `State.rules` on purpose. The mutations never do, so nothing else
 // would notice if a rule were weakened or removed.
-import ./rows { Entry, PointDetails, Source, RaceDetails, TeamDetails }
+import ./rows { Entry, Move, PointDetails, Source, RaceDetails, TeamDetails }
 
 const start = Moment.epoch()
 
@@ -245,6 +245,55 @@ test "once a race has a time, a change to its start or a cutoff is logged, just 
   expect not is_allowed("dee", db => {
     _ = db.races.update("race", race => race.start_moves.clear())
   }, logged)
+}
+
+fn timed_with_fast_wave() -> State {
+  var db = with_time(entry("mo", 1h))
+  db.waves.insert(fast_key, wave("Fast", 30m))
+  db
+}
+
+test "once a race has a time, a change to a wave's start is logged, just as it was made" {
+  made = move(start + 30m, start + 40m)
+  line = each(
+    some(made),
+    some(Move { ..made, author_id: "dot" }),
+    some(Move { ..made, was: start }),
+    none,
+  )
+  expect is_allowed("dee", db => {
+    db.waves.put(fast_key, wave("Fast", 40m))
+    if line is some(it) {
+      db.wave_moves.put(fast_key, [WaveMove { wave: "Fast", move: it }])
+    }
+  }, timed_with_fast_wave()) == (line == made)
+
+  var logged = timed_with_fast_wave()
+  lines: List<WaveMove> = [WaveMove { wave: "Fast", move: made }]
+  expect not is_allowed("dee", db => db.wave_moves.put(fast_key, lines), logged)
+  logged.wave_moves.put(fast_key, lines)
+  expect not is_allowed("dee", db => db.wave_moves.remove(fast_key), logged)
+}
+
+test "once a race has a time, a change to a team's wave is logged, just as it was made" {
+  key = ("race", "otters")
+  (was, fast) = (wave("Main", 0s).details, wave("Fast", 30m).details)
+  made = TeamMove { team: "Otters", was, wave: fast, author_id: "dee", entered: start + 3h }
+  line = each(
+    some(made),
+    some(TeamMove { ..made, author_id: "dot" }),
+    some(TeamMove { ..made, was: fast }),
+    none,
+  )
+  expect is_allowed("dee", db => {
+    db.teams.put(key, Team { details: TeamDetails { ..otters, wave_id: "fast" } })
+    if line is some(it) { db.team_moves.put(key, [it]) }
+  }, timed_with_fast_wave()) == (line == made)
+
+  var logged = timed_with_fast_wave()
+  expect not is_allowed("dee", db => db.team_moves.put(key, [made]), logged)
+  logged.team_moves.put(key, [made])
+  expect not is_allowed("dee", db => db.team_moves.remove(key), logged)
 }
 
 test "every change to a time is kept, with who made it" {

@@ -4,7 +4,7 @@ import fields
 import server/backend { Staff, Tx }
 import ./access
 import ./account
-import ./rows { Team }
+import ./rows { Team, TeamMove }
 import ./state { State }
 
 pub type TeamDetails = rows.TeamDetails
@@ -40,26 +40,26 @@ export mutation add(
   details: TeamDetails,
 ) -> Text {
   id = tx.new_id()
-  save(edit db, race_id, id, Team { details })
+  save(edit db, tx, race_id, id, Team { details })
   id
 }
 
 export mutation update(
   _: Staff,
   edit db: State,
+  edit tx: Tx,
   race_id: Text,
   team_id: Text,
   change: Edit<TeamDetails>,
 ) -> TeamDetails {
   saved = access.team(db, race_id, team_id)
   details = change.over(saved.details)
-  save(edit db, race_id, team_id, Team { ..saved, details })
+  save(edit db, tx, race_id, team_id, Team { ..saved, details })
   details
 }
 
-fn save(edit db: State, race_id: Str, id: Str, team: Team) {
+fn save(edit db: State, tx: Tx, race_id: Str, id: Str, team: Team) {
   _ = access.open_race(db, race_id)
-  _ = access.wave(db, race_id, team.details.wave_id)
 
   // A captain whose invitation has since been withdrawn mustn't block other edits.
   is_new_captain = team.details.captain_id != db.teams.get((race_id, id))?.details.captain_id
@@ -72,7 +72,26 @@ fn save(edit db: State, race_id: Str, id: Str, team: Team) {
     fail calls.invalid("{holder.details.name} already has that bib.", field: "bib")
   }
 
-  db.teams.put((race_id, id), team)
+  put(edit db, tx, race_id, id, team)
+}
+
+// Every change of wave is saved here, which logs it once the race has a time.
+fn put(edit db: State, tx: Tx, race_id: Str, id: Str, team: Team) {
+  key: (Text, Text) = (race_id, id)
+  wave = access.wave(db, race_id, team.details.wave_id)
+  if db.teams.get(key)?.details.wave_id is some(old_id) and old_id != wave.id and db.times.count_under(race_id) > 0 {
+    move = TeamMove {
+      team: team.details.name,
+      was: access.wave(db, race_id, old_id).details,
+      wave: wave.details,
+      author_id: tx.user_id,
+      entered: tx.now,
+    }
+
+    db.team_moves.put(key, (db.team_moves.get(key) else []) + [move])
+  }
+
+  db.teams.put(key, team)
 }
 
 export mutation remove(_: Staff, edit db: State, race_id: Text, seen: Seen<EnteredTeam>) {

@@ -67,9 +67,14 @@ view EntryLog(entries: List<LoggedEntry>) {
     view cell(entry, field) {
       match field {
         "time" => <div class="change">
-          <span class="time-of-day">{logged_value(entry.kind, entry.mark)}</span>
+          <span class="time-of-day">
+            if entry.kind is :wave(_, name) { "{name} · " }
+            {logged_value(entry.kind, entry.mark)}
+          </span>
           if entry.kind is :confirmation {
             <small>{wording.confirmed}</small>
+          } else if entry.kind is :wave(name, _) {
+            <small>"Was {name} · {wording.time_or_none(entry.was)}"</small>
           } else if entry.was is not none or entry.kind is :move {
             <small>"Was {logged_value(entry.kind, entry.was)}"</small>
           }

@@ -82,8 +82,9 @@ fn set_up_users(name: Str) -> Customer {
     staff_only: [
       "/_calls/closing/*", "/_calls/course/*", "/_calls/people/*", "/_calls/queries/answer",
       "/_calls/races/create", "/_calls/races/update", "/_calls/review/*", "/_calls/sample/load",
-      "/_calls/teams/add", "/_calls/teams/list", "/_calls/teams/remove", "/_calls/teams/update",
-      "/_calls/times/confirm", "/_calls/times/correct", "/_calls/waves/*",
+      "/_calls/teams/add", "/_calls/teams/list", "/_calls/teams/move_to_wave",
+      "/_calls/teams/remove", "/_calls/teams/update", "/_calls/times/confirm",
+      "/_calls/times/correct", "/_calls/waves/*",
     ],
     refused: [(signed_out, "/_calls/account/my_name"), (clerk, only_for_admins)],
     leavers: [(leaver, relay.director.new_call(Server.people.set_disabled(leaver_id, true)))],
@@ -150,6 +151,9 @@ fn set_up_and_delete_a_race() {
 fn direct(relay: Relay) {
   (director, details) = (copy relay.director, TeamDetails { bib: 2, name: "Hares" })
   hares = director.send(Server.teams.add(relay.id, details))
+  fast = director.send(relay.adding_wave("Fast", "06:30:00"))
+  _ = director.send(relay.moving_teams("1-2", fast))
+  _ = director.send(relay.moving_wave("Fast", "06:35:00"))
   id = copy director.send(Server.queries.list(relay.id))[1].id
   director.send(relay.correcting(arrival(relay.ford, hares), none, at("08:00:00")))
   director.send(

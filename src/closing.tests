@@ -7,7 +7,6 @@ import ./fixtures {
 }
 import ./main { play }
 import ./people { invited }
-import ./races
 import ./queries { queried_relay }
 import ./times
 import ./course

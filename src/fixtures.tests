@@ -41,7 +41,13 @@ pub fn point(name: Name, distance: Distance, cutoff: Moment?) -> PointDetails {
 
 pub fn Relay.page(self, rest: Str) -> Text { "/races/{@id}{rest}" }
 
-pub fn Relay.enter(self, bib: Bib, name: Name, captain_id: Text? = none, wave_id: Text = first_wave_id) -> Text {
+pub fn Relay.enter(
+  self,
+  bib: Bib,
+  name: Name,
+  captain_id: Text? = none,
+  wave_id: Text = first_wave_id,
+) -> Text {
   @director.send(Server.teams.add(@id, TeamDetails { bib, name, captain_id, wave_id }))
 }
 
@@ -129,10 +135,17 @@ pub fn Relay.record(self, rover: TestClient, team_id: Str, times: [Str]) {
 
 // ## Waves
 
-pub data WaveRelay { relay: Relay, fast: Text, otters: Text, hares: Text, owls: Text, rover: TestClient }
+pub data WaveRelay {
+  relay: Relay,
+  fast: Text,
+  otters: Text,
+  hares: Text,
+  owls: Text,
+  rover: TestClient,
+}
 
-// Main starts at 06:00 with the Otters, and Fast at 06:30 with the Hares and the Owls. Mill's cutoff
-// is 07:30, and Ford has none.
+// Main starts at 06:00 with the Otters, and Fast at 06:30 with the Hares and the Owls. Mill's
+// cutoff is 07:30, and Ford has none.
 pub fn new_wave_relay(otters_captain: Text? = none, hares_captain: Text? = none) -> WaveRelay {
   relay = new_relay(mill_cutoff: "07:30:00", ford_cutoff: none)
   fast = relay.director.send(relay.adding_wave("Fast", "06:30:00"))
@@ -161,6 +174,10 @@ pub fn run_wave_relay(otters_captain: Text? = none, hares_captain: Text? = none)
   relay.record(rover, race.hares, ["07:20:00", "08:20:00", "09:15:00"])
   relay.record(rover, race.owls, ["07:42:00", "08:25:00", "09:05:00"])
   race
+}
+
+pub fn Relay.moving_teams(self, bibs: Str, wave_id: Str) -> ExportCall<Size> {
+  Server.teams.move_to_wave(@id, bibs, wave_id)
 }
 
 // Changes a team's wave as its own form does.

@@ -124,9 +124,7 @@ export mutation raise(
   _ = access.open_race(db, race_id)
   times.check_slot(db, race_id, slot)
   if db.times.count_under(race_id) == 0 { fail calls.invalid("No times have been recorded yet.") }
-  if suggested is some(mark) {
-    times.check_is_possible(db, race_id, slot, mark, tx.now)
-  }
+  if suggested is some(mark) { times.check_is_possible(db, race_id, slot, mark, tx.now) }
 
   if db.queries.count_by(it => it.open_about, (team_id, slot.point_id, slot.key(race_id).2)) > 0 {
     fail calls.invalid("Your team already has an open query about that time.")

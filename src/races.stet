@@ -32,12 +32,24 @@ export query list(user: User?, db: State) -> List<ListedRace> by anyone {
 }
 
 // The waves are in order of start, and there's always the first.
-pub data RaceView { id: Text, details: RaceDetails, stage: Stage, points: List<CoursePoint>, waves: List<Wave> }
+pub data RaceView {
+  id: Text,
+  details: RaceDetails,
+  stage: Stage,
+  points: List<CoursePoint>,
+  waves: List<Wave>,
+}
 
 export query get(db: State, race_id: Text) -> RaceView by anyone {
   race = access.race(db, race_id)
   points = course.points_of(db, race_id)
-  RaceView { id: race_id, details: race.details, stage: stage_of(db, race_id, race), points, waves: waves.waves_of(db, race_id) }
+  RaceView {
+    id: race_id,
+    details: race.details,
+    stage: stage_of(db, race_id, race),
+    points,
+    waves: waves.waves_of(db, race_id),
+  }
 }
 
 fn stage_of(db: State, id: Str, race: Race) -> Stage {

@@ -29,7 +29,10 @@ pub spec fn is_field(db: State, race_id: Str, ids: [Text]) -> Bool {
 // The team's own wave. The race's start is its first wave.
 pub spec fn wave_of(db: State, race_id: Str, team_id: Str) -> Wave? {
   id = (try db.teams.row((race_id, team_id))).details.wave_id
-  if id != first_wave_id { return Wave { id, details: (try db.waves.row((race_id, id))).details } }
+  if id != first_wave_id {
+    return Wave { id, details: (try db.waves.row((race_id, id))).details }
+  }
+
   race = try db.races.row(race_id)
   Wave { id, details: WaveDetails { name: race.first_wave_name, starts: race.details.starts } }
 }
@@ -65,8 +68,9 @@ pub spec fn lacks_send_off(db: State, race_id: Str, point_id: Str, team_id: Str)
 
 // ## One team's race, over the points in `course`
 
-// The first leg starts with the team's wave. Any other starts at the teammate's arrival or the send-off,
-// whichever came first. It has no start if there may have been a send-off that nobody recorded.
+// The first leg starts with the team's wave. Any other starts at the teammate's arrival or the
+// send-off, whichever came first. It has no start if there may have been a send-off that nobody
+// recorded.
 pub spec fn leg_start(db: State, race_id: Str, course: [Text], team_id: Str, leg: Int) -> Int? {
   if leg == 0 { return 0 }
   if lacks_send_off(db, race_id, course[leg - 1], team_id) { return none }

@@ -52,14 +52,26 @@ pub data Wave { key id: Text, details: WaveDetails }
 // The log's lines for a later wave's start and for a team's wave. They outlast both, so they have
 // the names of the time.
 pub data WaveMove { wave: Name, move: Move }
-pub data TeamMove { team: Name, was: WaveDetails, wave: WaveDetails, author_id: Text, entered: Moment }
+
+pub data TeamMove {
+  team: Name,
+  was: WaveDetails,
+  wave: WaveDetails,
+  author_id: Text,
+  entered: Moment,
+}
 
 // ## Teams
 
 pub type Bib = Int where 1 <= it <= 99_999, "Enter a number from 1 to 99999."
 pub type RunnerName = Text where it.char_count() <= 60, "Keep the name to 60 characters."
 
-pub data TeamDetails { bib: Bib, name: Name, captain_id: Text? = none, wave_id: Text = first_wave_id }
+pub data TeamDetails {
+  bib: Bib,
+  name: Name,
+  captain_id: Text? = none,
+  wave_id: Text = first_wave_id,
+}
 
 // Who runs each leg, in order.
 pub data Lineup { runners: List<RunnerName> = [] }

@@ -151,14 +151,26 @@ fn precedes_cutoffs(db: State, race_id: Str, starts: Moment) -> Bool {
     .all(point => point.details.cutoff is not some(cutoff) or starts < cutoff)
 }
 
-// Once a race has a time, each change to a later wave's start adds one line to the log. Nothing else
-// changes that, until the race is deleted.
+// Once a race has a time, each change to a later wave's start adds one line to the log. Nothing
+// else changes that, until the race is deleted.
 pub fn wave_moves_are_logged(before: State, after: State, user_id: Str, now: Moment) -> Bool {
-  after.waves.all_changes(before.waves, (key, _, _) => is_wave_logged(before, after, key, user_id, now))
-    and after.wave_moves.all_changes(before.wave_moves, (key, _, _) => is_wave_logged(before, after, key, user_id, now))
+  after.waves.all_changes(
+    before.waves,
+    (key, _, _) => is_wave_logged(before, after, key, user_id, now),
+  )
+    and after.wave_moves.all_changes(
+      before.wave_moves,
+      (key, _, _) => is_wave_logged(before, after, key, user_id, now),
+    )
 }
 
-fn is_wave_logged(before: State, after: State, key: (Text, Text), user_id: Str, now: Moment) -> Bool {
+fn is_wave_logged(
+  before: State,
+  after: State,
+  key: (Text, Text),
+  user_id: Str,
+  now: Moment,
+) -> Bool {
   (old_log, log) = (before.wave_moves.get(key), after.wave_moves.get(key))
   if before.waves.get(key)?.details is some(was)
       and after.waves.get(key)?.details is some(wave)
@@ -173,11 +185,23 @@ fn is_wave_logged(before: State, after: State, key: (Text, Text), user_id: Str, 
 
 // The same goes for each change to a team's wave.
 pub fn team_moves_are_logged(before: State, after: State, user_id: Str, now: Moment) -> Bool {
-  after.teams.all_changes(before.teams, (key, _, _) => is_team_logged(before, after, key, user_id, now))
-    and after.team_moves.all_changes(before.team_moves, (key, _, _) => is_team_logged(before, after, key, user_id, now))
+  after.teams.all_changes(
+    before.teams,
+    (key, _, _) => is_team_logged(before, after, key, user_id, now),
+  )
+    and after.team_moves.all_changes(
+      before.team_moves,
+      (key, _, _) => is_team_logged(before, after, key, user_id, now),
+    )
 }
 
-fn is_team_logged(before: State, after: State, key: (Text, Text), user_id: Str, now: Moment) -> Bool {
+fn is_team_logged(
+  before: State,
+  after: State,
+  key: (Text, Text),
+  user_id: Str,
+  now: Moment,
+) -> Bool {
   (old_log, log) = (before.team_moves.get(key), after.team_moves.get(key))
   if before.teams.get(key)?.details.wave_id is some(old_id)
       and after.teams.get(key)?.details is some(team)
@@ -412,7 +436,8 @@ pub fn new_rows_belong(before: State, after: State) -> Bool {
 pub fn no_rows_are_orphaned(before: State, after: State) -> Bool {
   after.races.all_changes(before.races, (id, _, race) => {
     race is not none
-      or after.points.count_under(id) + after.waves.count_under(id) + after.teams.count_under(id) == 0
+      or after.points.count_under(id) + after.waves.count_under(id) + after.teams.count_under(id)
+        == 0
   })
     and after.points.all_changes(before.points, (key, _, point) => {
       point is not none or after.times.count_under(key) == 0

@@ -4,6 +4,7 @@ import fields
 import server/backend { Staff, Tx }
 import ./access
 import ./account
+import ./bib_ranges
 import ./rows { Team, TeamMove }
 import ./state { State }
 
@@ -79,7 +80,9 @@ fn save(edit db: State, tx: Tx, race_id: Str, id: Str, team: Team) {
 fn put(edit db: State, tx: Tx, race_id: Str, id: Str, team: Team) {
   key: (Text, Text) = (race_id, id)
   wave = access.wave(db, race_id, team.details.wave_id)
-  if db.teams.get(key)?.details.wave_id is some(old_id) and old_id != wave.id and db.times.count_under(race_id) > 0 {
+  if db.teams.get(key)?.details.wave_id is some(old_id)
+      and old_id != wave.id
+      and db.times.count_under(race_id) > 0 {
     move = TeamMove {
       team: team.details.name,
       was: access.wave(db, race_id, old_id).details,
@@ -92,6 +95,39 @@ fn put(edit db: State, tx: Tx, race_id: Str, id: Str, team: Team) {
   }
 
   db.teams.put(key, team)
+}
+
+// Moves the teams that `bibs` names, as in "1-40, 52". Returns how many were in another wave.
+export mutation move_to_wave(
+  _: Staff,
+  edit db: State,
+  edit tx: Tx,
+  race_id: Text,
+  bibs: Text,
+  wave_id: Text,
+) -> Size {
+  _ = access.open_race(db, race_id)
+  _ = access.wave(db, race_id, wave_id)
+  ranges = bib_ranges.parse(bibs)
+  for range in ranges {
+    if range is :lone(bib) and db.teams.find(it => it.bib, (race_id, bib)) is none {
+      fail calls.invalid("No team has bib {bib}.", field: "bibs")
+    }
+  }
+
+  var moved: Size = 0
+  for key in db.teams.all().under(race_id).keys() {
+    var team = access.team(db, race_id, key.1)
+    if team.details.wave_id == wave_id or not ranges.any(it => it.has(team.details.bib)) {
+      continue
+    }
+
+    team.details.wave_id = wave_id
+    put(edit db, tx, race_id, key.1, team)
+    moved += 1
+  }
+
+  moved
 }
 
 export mutation remove(_: Staff, edit db: State, race_id: Text, seen: Seen<EnteredTeam>) {

@@ -64,16 +64,15 @@ pub spec fn is_open_slot(db: State, race_id: Str, slot: Slot) -> Bool {
   db.races.row(race_id)?.is_final == false and is_slot(db, race_id, slot)
 }
 
-// A time is between the race's start and now, a send-off is after every wave's start, and an arrival
-// is a time. Taking one away is always possible.
+// A time is between the race's start and now, a send-off is after every wave's start, and an
+// arrival is a time. Taking one away is always possible.
 pub spec fn is_possible(db: State, race_id: Str, slot: Slot, given: Mark?, now: Moment) -> Bool {
   match given {
     none => true
     some(:nobody_sent_off) => slot.subject is :send_off
-    some(:time(time)) =>
-      db.races.row(race_id) is some(race) and race.details.starts < time <= now + 5s
-        and (slot.subject is :arrival(_)
-          or db.later_waves(race_id).all(wave => wave.starts < time))
+    some(:time(time)) => db.races.row(race_id) is some(race)
+      and race.details.starts < time <= now + 5s
+      and (slot.subject is :arrival(_) or db.later_waves(race_id).all(wave => wave.starts < time))
   }
 }
 

@@ -36,7 +36,8 @@ pub spec fn Timesheet.course(self) -> [Text] { @points.map(it => it.id) }
 pub spec fn Timesheet.are_times_of(self, db: State, team_id: Str, handoffs: [Handoff]) -> Bool {
   handoffs.size == @points.size and every leg, it in handoffs {
     it.arrival == results_spec.recorded(db, @race_id, @points[leg].id, team_id, team_id)
-      and it.send_off == results_spec.recorded(db, @race_id, @points[leg].id, rows.send_off_key, team_id)
+      and it.send_off
+        == results_spec.recorded(db, @race_id, @points[leg].id, rows.send_off_key, team_id)
       and it.lacks_send_off == results_spec.lacks_send_off(db, @race_id, @points[leg].id, team_id)
   }
 }
@@ -63,7 +64,8 @@ pub fn Timesheet.handoffs(self, db: State, team_id: Str) -> List<Handoff> {
 }
 
 fn Timesheet.handoff(self, db: State, point: CoursePoint, team_id: Str, starts: Moment) -> Handoff {
-  arrival = since(starts, db.time(@race_id, Slot { point_id: point.id, subject: :arrival(team_id) }))
+  arrival =
+    since(starts, db.time(@race_id, Slot { point_id: point.id, subject: :arrival(team_id) }))
   send_off = db.mark(@race_id, Slot { point_id: point.id, subject: :send_off })
   is_late =
     arrival is some(time) and since(starts, point.details.cutoff) is some(cutoff) and time > cutoff
@@ -74,6 +76,4 @@ fn Timesheet.handoff(self, db: State, point: CoursePoint, team_id: Str, starts: 
   }
 }
 
-fn since(starts: Moment, time: Moment?) -> RaceTime? {
-  (try time).seconds() - starts.seconds()
-}
+fn since(starts: Moment, time: Moment?) -> RaceTime? { (try time).seconds() - starts.seconds() }

@@ -2,8 +2,11 @@ import tasks
 import server/scenarios { anonymous }
 import ./fixtures { Relay, WaveRelay, arrival, at, run_wave_relay, send_off }
 import ./main { play }
+import ./closing { finalizing }
+import ./people { invited }
 import ./standings
 import ./splits
+import ./review
 
 with scenarios
 
@@ -174,5 +177,102 @@ test "a start can be moved past an arrival, but no time is at or before the race
     expect director.send(
       relay.correcting(arrival(relay.mill, hares), at("07:20:00"), at("06:00:00"))
     ) fails e and e.message == "That's before the race's start."
+  })
+}
+
+// ## Moving teams
+
+fn logged_waves(relay: Relay) -> List<Text> {
+  relay.director.send(Server.review.log(relay.id)).filter_map(line => {
+    :wave(was, now) = line.kind else return none
+    "{line.title}: {was} to {now}, by {line.author}"
+  })
+}
+
+test "one bad bib or range refuses the whole move" {
+  play(() => {
+    WaveRelay { relay, fast, .. } = run_wave_relay()
+    before = relay.results()
+    expect relay.director.send(relay.moving_teams("1-2, 9", fast)) fails e
+      and e.message == "No team has bib 9."
+    for bibs in ["2-1", "one", "1, 3-2"] {
+      expect relay.director.send(relay.moving_teams(bibs, fast)) fails e and e.field == "bibs"
+    }
+
+    expect relay.director.send(relay.moving_teams("1", "gone")) fails e and e.kind is :not_found
+    expect relay.director.send(relay.moving_teams("9-9, 10-20", fast)) == 0
+    expect relay.results() == before and logged_waves(relay).is_empty()
+  })
+}
+
+test "a range moves whichever teams are in it, logs each once, and stops a stale sign-off" {
+  play(() => {
+    WaveRelay { relay, fast, .. } = run_wave_relay()
+    (director, other) = (copy relay.director, fixtures.new_relay())
+    _ = other.enter(1, "Snails")
+    stale = finalizing(relay)
+    if each(true, false) {
+      expect director.send(relay.moving_teams(each("1-2", "1, 1-2, 1"), fast)) == 1
+      expect relay.results()
+        == ["1 Otters 2:40:00 +0:00", "2 Hares 2:45:00 +0:00", "3 Owls 2:47:00 +12:00"]
+      expect logged_waves(relay) == ["Wave for Otters: Main to Fast, by Admin"]
+    } else {
+      expect director.send(relay.moving_teams("3-50", first_wave_id)) == 1
+      expect relay.results()
+        == ["1 Hares 2:45:00 +0:00", "2 Otters 3:10:00 +0:00", "3 Owls 3:17:00 +12:00"]
+      expect logged_waves(relay) == ["Wave for Owls: Fast to Main, by Admin"]
+    }
+
+    expect director.send(stale) fails e and e.code == "changed_elsewhere"
+    expect director.send(Server.standings.get(other.id, none)).teams[0].wave.id == first_wave_id
+  })
+}
+
+test "only a director changes a wave or moves a team, and not once the results are final" {
+  play(() => {
+    (cat, cat_id) = invited("cat")
+    WaveRelay { relay, fast, .. } = run_wave_relay(otters_captain: cat_id)
+    (mo, _) = relay.marshal("mo", relay.mill)
+    _ = relay.director.send(relay.adding_wave("Spare", "06:40:00"))
+    relay.director.send(finalizing(relay))
+    for (person, why) in [
+      (cat, "forbidden"),
+      (mo, "forbidden"),
+      (copy relay.director, "The results are final."),
+    ] {
+      for reply in [
+        person.post_call(relay.adding_wave("Late", "07:00:00")),
+        person.post_call(relay.moving_wave("Main", "06:01:00")),
+        person.post_call(relay.moving_wave("Fast", "06:31:00")),
+        person.post_call(Server.waves.remove(relay.id, Seen.of(relay.wave("Spare")))),
+        person.post_call(relay.moving_teams("1", fast)),
+        person.post_call(relay.rewaving(1, fast)),
+      ] {
+        expect reply.status() >= 400 and reply.contains(why)
+      }
+    }
+  })
+}
+
+test "if teams are moved to a wave as it's removed, just one of the two is saved" {
+  play(() => {
+    simulate(only: [], () => {
+      relay = run_wave_relay().relay
+      late = relay.director.send(relay.adding_wave("Late", "07:00:00"))
+      removing = Server.waves.remove(relay.id, Seen.of(relay.wave("Late")))
+      saved = tasks.map_index(2, i => {
+        reply = if i == 0 {
+          relay.director.post_call(removing)
+        } else {
+          relay.director.post_call(relay.moving_teams("1-3", late))
+        }
+
+        reply.status() == 200
+      })
+
+      expect saved[0] != saved[1]
+      expect (relay.waves().size, logged_waves(relay).size)
+        == if saved[0] { (2, 0) } else { (3, 3) }
+    })
   })
 }

@@ -11,13 +11,21 @@ import ./state { State }
 pub type TeamDetails = rows.TeamDetails
 pub type Lineup = rows.Lineup
 
-pub data EnteredTeam { key id: Text, details: TeamDetails, captain: Text, runners_named: Size }
+pub data EnteredTeam {
+  key id: Text,
+  details: TeamDetails,
+  wave: Text,
+  captain: Text,
+  runners_named: Size,
+}
+
 pub EnteredTeam is fields.Fields
 
 fn entered(db: State, race_id: Str, id: Str, team: Team) -> EnteredTeam {
   EnteredTeam {
     id,
     details: team.details,
+    wave: access.wave(db, race_id, team.details.wave_id).details.name,
     captain: account.name_of(db, team.details.captain_id else ""),
     runners_named: lineup_of(db, race_id, team).runners.count(name => not name.is_blank()),
   }

@@ -1,4 +1,5 @@
 import tasks
+import test_tabs { css }
 import server/scenarios { anonymous }
 import ./fixtures { Relay, WaveRelay, arrival, at, run_wave_relay, send_off }
 import ./main { play }
@@ -274,5 +275,64 @@ test "if teams are moved to a wave as it's removed, just one of the two is saved
       expect (relay.waves().size, logged_waves(relay).size)
         == if saved[0] { (2, 0) } else { (3, 3) }
     })
+  })
+}
+
+// ## Through the page
+
+test "a director adds a wave, renames the first, and removes another" with test_tabs {
+  play(() => {
+    relay = run_wave_relay().relay
+    tab = relay.director.open_tab(relay.page("/course"))
+    tab.click("Add a wave")
+    tab.type("Wave name", "Late")
+    tab.type("Start", "2027-03-01T06:30")
+    tab.click("Add wave")
+    expect tab.is_visible("Fast already starts then.")
+    tab.type("Start", "2027-03-01T06:15:20")
+    tab.click("Add wave")
+    tab.click("Edit wave Main")
+    tab.type("Wave name", "Steady")
+    tab.click("Save")
+    expect tab.texts(css(".wave-setup li > div > *"))
+      == ["Steady", "Mon 6:00:00 AM", "Late", "Mon 6:15:20 AM", "Fast", "Mon 6:30:00 AM"]
+
+    expect tab.is_disabled("Remove wave Steady")
+    for name in ["Late", "Fast"] {
+      tab.click("Remove wave {name}")
+      tab.click("Remove")
+    }
+
+    expect tab.screen().contains("Fast has teams. Move them to another wave first.")
+    expect tab.texts(css(".wave-setup strong")) == ["Steady", "Fast"]
+  })
+}
+
+test "a director chooses a team's wave in its form, or moves many" with test_tabs {
+  play(() => {
+    relay = run_wave_relay().relay
+    tab = relay.director.open_tab(relay.page("/teams"))
+    for (bib, name) in [("4", "Foxes"), ("5", "Snails")] {
+      tab.click("Add a team")
+      tab.type("Team name", name)
+      tab.type("Bib number", bib)
+      if name == "Foxes" { tab.type(css("dialog select"), "Fast · 6:30 AM") }
+      tab.click("Add team")
+    }
+
+    tab.click("Edit Hares")
+    tab.type(css("dialog select"), "Main · 6:00 AM")
+    tab.click("Save")
+    expect tab.texts(css("tbody td:nth-child(3)")) == ["Main", "Main", "Fast", "Fast", "Main"]
+
+    tab.click("Move teams")
+    tab.type("Bibs", "1-3, 9")
+    tab.type("To wave", "Fast · 6:30 AM")
+    tab.click("Move")
+    expect tab.is_visible("No team has bib 9.")
+    tab.type("Bibs", "1-3")
+    tab.click("Move")
+    expect tab.is_visible("Moved 2 teams.")
+    expect tab.texts(css("tbody td:nth-child(3)")) == ["Fast", "Fast", "Fast", "Fast", "Main"]
   })
 }

@@ -12,6 +12,7 @@ import ./layout { Field, FormButtons }
 import ./person_options { option_for, options_matching }
 import ./race_form { RaceEditor }
 import ./race_layout { RaceLayout }
+import ./wave_setup { WaveSetup }
 import ./wording
 
 view CourseScreen(race_id: Text) at "/races/{race_id}/course" in RaceLayout {
@@ -42,6 +43,7 @@ view CourseScreen(race_id: Text) at "/races/{race_id}/course" in RaceLayout {
       <PointRow race_id={race_id} staffed={it} unit={@unit} everyone={@everyone}/>
     }
   </ol>
+  <WaveSetup race={@race}/>
   if @is_adding {
     <NewPointDialog race_id={race_id} unit={@unit} on.close={@is_adding = false}/>
   }

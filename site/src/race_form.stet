@@ -4,6 +4,7 @@ import router
 import widgets/dialog
 import ../../src/races { RaceDetails, RaceView, Unit }
 import ./layout { Field, FormButtons }
+import ./wording
 
 pub view NewRaceDialog(on.close) {
   var draft = Draft<RaceDetails>.blank()
@@ -38,6 +39,9 @@ pub view RaceEditor(race: RaceView, on.close) {
       }
     >
       <RaceFields race={edit @draft}/>
+      if wording.names_waves(race) {
+        <p class="muted">"This start is the first wave's. Moving it moves no other wave."</p>
+      }
       <FormButtons action="Save" on.cancel={on.close()}/>
     </form>
   </dialog.Dialog>

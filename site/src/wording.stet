@@ -1,9 +1,10 @@
 // How times and distances are written. Times of day are in the device's zone.
 import locale
 import ../../src/course { CoursePoint }
-import ../../src/races { Unit }
+import ../../src/races { RaceView, Unit }
 import ../../src/standings { Status }
 import ../../src/times { Mark }
+import ../../src/waves { WaveDetails }
 
 // A relay can run through the night, so this names the day, as in "Sat 2:30 PM".
 pub fn day_and_time(at: Moment) -> Text {
@@ -13,6 +14,16 @@ pub fn day_and_time(at: Moment) -> Text {
 pub fn exact_time(at: Moment) -> Text {
   "{locale.moment_date(at, :short_weekday)} {locale.moment_time(at, :medium)}"
 }
+
+// A start only shows its seconds if it has any.
+pub fn start_time(at: Moment) -> Text {
+  if at == at.round_down(1m) { locale.moment_time(at) } else { locale.moment_time(at, :medium) }
+}
+
+pub fn wave(it: WaveDetails) -> Text { "{it.name} · {start_time(it.starts)}" }
+
+// A race with only its first wave says nothing about waves.
+pub fn names_waves(race: RaceView) -> Bool { race.waves.size > 1 }
 
 pub const confirmed = "Confirmed by a director"
 pub const nobody_sent_off = "Nobody was sent off"

@@ -58,6 +58,9 @@
 .standings > section { margin: 0 }
 .standings header select { width: auto; max-width: 100% }
 .standings .search { flex: 0 1 12rem }
+.waves { --gap: 0.25rem 1.5rem; padding: 0; list-style: none; color: var(--muted-foreground) }
+.waves li { margin: 0 }
+.waves strong { color: var(--foreground) }
 td small { display: block; color: var(--muted-foreground); font-weight: 400 }
 .team { display: flex; gap: 0.75rem; align-items: center }
 .team a { font-weight: 600 }

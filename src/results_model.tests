@@ -135,6 +135,7 @@ pub fn Model.sheet(self, team_ids: [Text], waves: [Wave]) -> List<List<Text>> {
       ["Incomplete", "{it.bib}", it.name, "", ""]
     }
 
+    if @waves.size > 1 { row.insert(3, it.wave.details.name) }
     for leg in 0..@send_offs.size {
       row.extend(["Runner {it.bib - 1} {leg}", @leg_time(it.bib - 1, leg).map(clock) else ""])
     }
@@ -334,7 +335,9 @@ test "the spreadsheet agrees with the model" (seed: u32) {
   (db, saved) = one_of_three_races(seed)
   var writer = results_sheet.write(db, "race")
   lines = csv.rows(writer.take_text(), ',')
-  var headings: List<Text> = ["Place", "Bib", "Team", "True time", "Hidden deficit"]
+  var headings: List<Text> = ["Place", "Bib", "Team"]
+  if saved.waves.size > 1 { headings.push("Wave") }
+  headings.extend(["True time", "Hidden deficit"])
   for leg in 0..saved.point_ids.size {
     headings.extend(["Leg {leg + 1} runner", "Leg {leg + 1} to Point {leg}"])
   }

@@ -23,8 +23,11 @@ fn download(_: Anyone, request: http.Request, race_id: Text) -> http.Response {
 
 pub fn write(db: State, race_id: Str) -> csv.Writer {
   sheet = Timesheet(db, race_id)
-  var writer = csv.Writer.for_people(',', [:general, :general, :words])
+  var formats: List<csv.ColumnFormat> = [:general, :general, :words]
+  if db.has_waves(race_id) { formats.push(:words) }
+  var writer = csv.Writer.for_people(',', formats)
   var headings: List<Text> = ["Place", "Bib", "Team", "True time", "Hidden deficit"]
+  if db.has_waves(race_id) { headings.insert(3, "Wave") }
   for point in sheet.points {
     headings.extend(["Leg {point.leg} runner", "Leg {point.leg} to {point.details.name}"])
   }
@@ -72,6 +75,7 @@ fn cells(db: State, sheet: Timesheet, team: Standing) -> List<Text> {
     ["Incomplete", "{team.bib}", team.name, "", ""]
   }
 
+  if db.has_waves(sheet.race_id) { row.insert(3, team.wave.details.name) }
   (runners, handoffs) =
     (access.team(db, sheet.race_id, team.id).lineup.runners, sheet.handoffs(db, team.id))
   proof sheet.scorer_agrees(db, team.id, handoffs)

@@ -16,3 +16,16 @@ test "anyone can download the results, where an incomplete team has no total" wi
     expect anonymous().get("/results/nothing").status() == 404
   })
 }
+
+test "in a race with waves, each team's wave follows its name" with scenarios {
+  play(() => {
+    relay = fixtures.run_wave_relay().relay
+    lines = anonymous().get("/results/{relay.id}").body.lines().map(line => Text(line))
+    expect lines[0].contains("Place,Bib,Team,Wave,True time,Hidden deficit,Leg 1 runner,")
+    expect lines[1..] == [
+      "1,2,Hares,Fast,2:45:00,0:00:00,,0:50:00,,1:00:00,,0:55:00",
+      "2,3,Owls,Fast,2:47:00,0:12:00,,1:12:00,,0:55:00,,0:40:00",
+      "3,1,Otters,Main,3:10:00,0:00:00,,1:10:00,,1:05:00,,0:55:00",
+    ]
+  })
+}

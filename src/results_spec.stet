@@ -198,8 +198,8 @@ pub spec fn are_splits(
   }
 }
 
-// The place, bib, name, time and deficit, and then each leg's runner and time. An incomplete team
-// has no place, time or deficit.
+// The place, bib, name, wave, time and deficit, and then each leg's runner and time. A race with
+// only its first wave has no cell for that, and an incomplete team has no place, time or deficit.
 pub spec fn is_sheet_row(
   db: State,
   race_id: Str,
@@ -207,20 +207,23 @@ pub spec fn is_sheet_row(
   line: Standing,
   cells: [Text],
 ) -> Bool {
-  cells.size == 5 + 2 * course.size
+  wave_cells = if db.waves.count_in(:under(race_id)) > 0 { 1 } else { 0 }
+  cells.size == 5 + wave_cells + 2 * course.size
     and cells[1] == "{line.bib}"
     and cells[2] == line.name
+    and (wave_cells == 0 or cells[3] == line.wave.details.name)
     and (if line.status is :complete {
       line.place is some(place)
         and cells[0] == "{place}"
-        and shows(cells[3], line.total)
-        and shows(cells[4], line.deficit)
+        and shows(cells[3 + wave_cells], line.total)
+        and shows(cells[4 + wave_cells], line.deficit)
     } else {
-      cells[0] == "Incomplete" and cells[3] == "" and cells[4] == ""
+      cells[0] == "Incomplete" and cells[3 + wave_cells] == "" and cells[4 + wave_cells] == ""
     })
     and every leg in 0..course.size {
-      cells[5 + 2 * leg] == (db.teams.row((race_id, line.id))?.lineup.runners.get(leg) else "")
-        and shows(cells[6 + 2 * leg], leg_time(db, race_id, course, line.id, leg))
+      cells[5 + wave_cells + 2 * leg]
+          == (db.teams.row((race_id, line.id))?.lineup.runners.get(leg) else "")
+        and shows(cells[6 + wave_cells + 2 * leg], leg_time(db, race_id, course, line.id, leg))
     }
 }
 

@@ -1,6 +1,6 @@
 import test_tabs { becomes_true, css, open_tab }
 import server/scenarios
-import ./fixtures { arrival, at, new_relay, run_relay, send_off }
+import ./fixtures { arrival, at, new_relay, run_relay, run_wave_relay, send_off }
 import ./main { play }
 
 with scenarios, test_tabs
@@ -104,5 +104,45 @@ test "a team is only said to be behind a leader who has times for the same legs"
     (relay, _) = run_relay()
     gaps = relay.director.send(Server.standings.get(relay.id, none)).teams.map(team => team.behind)
     expect gaps == [some(0), some(450), some(4800), none]
+  })
+}
+
+// ## Waves
+
+test "a visitor sees the waves, each team's own, and the order on the road by the time of day" {
+  play(() => {
+    tab = open_tab(run_wave_relay().relay.page(""))
+    expect tab.texts(css(".waves li")) == ["Main Mon 6:00:00 AM", "Fast Mon 6:30:00 AM"]
+    expect tab.texts(css(".team a")) == ["Hares", "Owls", "Otters"]
+    expect tab.texts(css(".team .wave")) == ["Fast · 6:30 AM", "Fast · 6:30 AM", "Main · 6:00 AM"]
+    expect tab.texts(css(".true-time strong")) == ["2:45:00", "2:47:00", "3:10:00"]
+    expect tab.texts(css(".owed")) == ["None", "+12:00", "None"]
+    expect tab.texts(css(".road span"))
+      == ["3rd · 9:15:00 AM", "1st · 9:05:00 AM", "2nd · 9:10:00 AM"]
+    expect tab.texts(css(".on-road li")) == ["Owls", "Otters", "Hares"]
+
+    tab.click("Owls")
+    expect tab.is_visible("Wave: Fast · Mon 6:30:00 AM")
+    expect tab.texts(css(".stats dd"))[4..] == ["9:05:00 AM", "1st, at Harbor", "+12:00"]
+    expect tab.texts(css(".started > *"))[..4]
+      == ["Mon 6:30:00 AM", "Wave start", "Mon 7:30:00 AM", "Group send-off"]
+    expect tab.texts(css(".own-time")) == ["1:12:00", "0:55:00", "0:40:00"]
+  })
+}
+
+test "the standings can be narrowed to one wave, and keep their overall places" {
+  play(() => {
+    relay = run_wave_relay().relay
+    _ = relay.director.send(relay.adding_wave("Late", "07:00:00"))
+    tab = open_tab(relay.page(""))
+    tab.type("Wave", "Main")
+    expect tab.texts(css(".team a")) == ["Otters"] and tab.texts(css(".place")) == ["3"]
+    tab.type("Wave", "Fast")
+    tab.type("Legs counted", "After leg 1, at Mill")
+    expect tab.texts(css(".team a")) == ["Hares", "Owls"] and tab.texts(css(".place")) == ["1", "3"]
+    tab.type("Wave", "Late")
+    expect tab.is_visible("No teams are in this wave.")
+    tab.visit(relay.page("?wave=gone"))
+    expect tab.texts(css(".place")) == ["1", "2", "3"]
   })
 }

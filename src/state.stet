@@ -85,6 +85,8 @@ pub fn State.course(self, race_id: Str) -> List<Text> {
   in_order.map(((_, id)) => id)
 }
 
+pub fn State.has_waves(self, race_id: Str) -> Bool { @waves.count_under(race_id) > 0 }
+
 pub fn State.later_waves(self, race_id: Str) -> List<WaveDetails> {
   @waves.all().under(race_id).values().map(wave => wave.details)
 }

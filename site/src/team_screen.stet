@@ -1,7 +1,7 @@
 // One team's race: its place, how its time adds up, and each runner's leg.
 import extra/data_table
 import ../../share/stopwatch
-import ../../src/races
+import ../../src/races { RaceView }
 import ../../src/splits { Split, Start }
 import ../../src/standings { Standing }
 import ./layout { Bib }
@@ -15,21 +15,27 @@ import ./wording
 view TeamScreen(race_id: Text, team_id: Text) at "/races/{race_id}/team/{team_id}" in RaceLayout {
   live race = await Server.races.get(race_id)
   live team = await Server.splits.get(race_id, team_id)
+  live wave = @team.standing.wave.details
 
   <title>{@team.standing.name}</title>
   <header>
-    <h2 class="screen-title team"><Bib number={@team.standing.bib}/>{@team.standing.name}</h2>
+    <hgroup>
+      <h2 class="screen-title team"><Bib number={@team.standing.bib}/>{@team.standing.name}</h2>
+      if wording.names_waves(@race) {
+        <p class="wave">"Wave: {@wave.name} · {wording.exact_time(@wave.starts)}"</p>
+      }
+    </hgroup>
     <div class="row">
       if @team.may_line_up { <LineupButton race_id={race_id} team={@team}/> }
       if @team.may_query { <QueryButton race_id={race_id} team={@team}/> }
     </div>
   </header>
-  <Summary standing={@team.standing} legs={@team.splits.size}/>
+  <Summary race={@race} standing={@team.standing} legs={@team.splits.size}/>
   if @team.splits.any(split => split.time is not none) { <Timeline legs={@team.splits}/> }
-  <SplitsTable race_id={race_id} starts={@team.standing.wave.details.starts} legs={@team.splits}/>
+  <SplitsTable race={@race} starts={@wave.starts} legs={@team.splits}/>
 }
 
-view Summary(standing: Standing, legs: Size) {
+view Summary(race: RaceView, standing: Standing, legs: Size) {
   <dl class="stats">
     <div>
       <dt>"True place"</dt>
@@ -51,7 +57,7 @@ view Summary(standing: Standing, legs: Size) {
     <div>
       <dt>"On the road"</dt>
       if standing.road is some(road) {
-        <dd>{stopwatch.full(road.elapsed)}</dd>
+        <dd>{wording.road_time(race, road)}</dd>
         <dd>"{wording.ordinal(road.place)}, at {road.point}"</dd>
       } else {
         <dd>"–"</dd>
@@ -65,7 +71,7 @@ view Summary(standing: Standing, legs: Size) {
   </dl>
 }
 
-view SplitsTable(race_id: Text, starts: Moment, legs: List<Split>) {
+view SplitsTable(race: RaceView, starts: Moment, legs: List<Split>) {
   live columns = [
     data_table.column("runner", "Leg", sortable: false),
     data_table.column("started", "Started", cell_class: "wrap", has_data: false),
@@ -84,10 +90,14 @@ view SplitsTable(race_id: Text, starts: Moment, legs: List<Split>) {
             <strong>{wording.runner(split.runner, split.leg)}</strong><small>"to {split.to}"</small>
           </div>
         </div>
-        "started" => <StartCell starts={starts} split={split}/>
+        "started" => <StartCell
+          starts={starts}
+          has_waves={wording.names_waves(race)}
+          split={split}
+        />
         "arrived" => <div class="timed">
           <div class="arrived"><TimeOfDay shown={split.arrival}/></div>
-          <ChangeButtons race_id={race_id} shown={split.arrival} is_for_marshals={false}/>
+          <ChangeButtons race_id={race.id} shown={split.arrival} is_for_marshals={false}/>
         </div>
         "time" => <OwnTime split={split}/>
         else => if split.deficit > 0 {
@@ -98,14 +108,18 @@ view SplitsTable(race_id: Text, starts: Moment, legs: List<Split>) {
   </data_table.Table>
 }
 
-view StartCell(starts: Moment, split: Split) {
+view StartCell(starts: Moment, has_waves: Bool, split: Split) {
   <div class="timed">
     <div class="started">
       if split.began is some(seconds) {
         <span class="time-of-day">{wording.exact_time(starts + seconds * 1s)}</span>
       }
       <small class.owes={split.start is :send_off | :presumed_send_off}>
-        {start_reason(split.start)}
+        if has_waves and split.start is :race_start {
+          "Wave start"
+        } else {
+          {start_reason(split.start)}
+        }
       </small>
     </div>
   </div>

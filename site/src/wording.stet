@@ -1,8 +1,9 @@
 // How times and distances are written. Times of day are in the device's zone.
 import locale
+import ../../share/stopwatch
 import ../../src/course { CoursePoint }
 import ../../src/races { RaceView, Unit }
-import ../../src/standings { Status }
+import ../../src/standings { RoadStanding, Status }
 import ../../src/times { Mark }
 import ../../src/waves { WaveDetails }
 
@@ -24,6 +25,12 @@ pub fn wave(it: WaveDetails) -> Text { "{it.name} · {start_time(it.starts)}" }
 
 // A race with only its first wave says nothing about waves.
 pub fn names_waves(race: RaceView) -> Bool { race.waves.size > 1 }
+
+// With waves, how long a team took to get somewhere doesn't say who got there first.
+pub fn road_time(race: RaceView, road: RoadStanding) -> Text {
+  if not names_waves(race) { return stopwatch.full(road.elapsed) }
+  locale.moment_time(race.details.starts + road.elapsed * 1s, :medium)
+}
 
 pub const confirmed = "Confirmed by a director"
 pub const nobody_sent_off = "Nobody was sent off"

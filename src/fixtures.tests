@@ -20,6 +20,8 @@ pub fn at(time_of_day: Str) -> Moment {
   time.parse("2027-03-01T{time_of_day}Z") else panic("that isn't a time")
 }
 
+pub fn set_clock(time_of_day: Str) { scenarios.move_clock(at(time_of_day) - Clock.now()) }
+
 pub fn mark(time_of_day: Str) -> Mark { :time(at(time_of_day)) }
 
 pub data Relay { director: TestClient, id: Text, mill: Text, ford: Text, harbor: Text }

@@ -274,3 +274,16 @@ test "the form for typing a time in begins at the true time" {
     expect tab.value("Time") == "2027-03-01T09:00"
   })
 }
+
+test "a spectator's wrong phone still knows which waves have gone" {
+  play(() => {
+    relay = fixtures.new_wave_relay().relay
+    _ = relay.director.send(relay.moving_mills_cutoff(none))
+    _ = relay.director.send(relay.moving_wave("Fast", "09:30:00"))
+    put_phones_forward(each(1h, -4h))
+    tab = test_tabs.open_tab(relay.page(""))
+    wait(1s)
+    expect tab.texts(css(".team-status"))[..2]
+      == ["Incomplete · Out on leg 1", "Incomplete · Starts at 9:30 AM"]
+  })
+}

@@ -123,7 +123,9 @@ fn Model.status(self, team: Size, legs: Size) -> standings.Status {
   leg = @timed(team, legs).0
   if leg == legs { return :complete }
   if leg > 0 and @is_unaccounted(team, leg - 1) { return :no_send_off("Point {leg - 1}") }
-  if @arrivals[team][leg] is none { :no_time("Point {leg}") } else { :conflict("Point {leg}") }
+  if @arrivals[team][leg] is not none { return :conflict("Point {leg}") }
+  is_running = @stage is :open | :reopened and @arrivals[team][leg..].all(time => time is none)
+  if is_running { :out(leg + 1) } else { :no_time("Point {leg}") }
 }
 
 // The spreadsheet's rows, below its headings. Every time here is under an hour.

@@ -5,13 +5,18 @@ import ./course { CoursePoint }
 import ./ranking { Entrant }
 import ./results_spec
 import ./rows { Mark, Slot, Wave }
-import ./scoring { Handoff }
 import ./state { State }
 import ./timesheet { Timesheet }
 
-// An incomplete team's case is about its first untimed leg. `no_send_off` names the point where
-// that began, and the others name the one at its end.
-pub type Status = complete | no_send_off(point: Text) | no_time(point: Text) | conflict(point: Text)
+// An incomplete team's case is about its first untimed leg. It's `out` on that, counting from 1, if
+// it may still be running or its wave hasn't gone. `no_send_off` names the point where that leg
+// began, and the others name the one at its end.
+pub type Status =
+  | complete
+  | out(leg: Size)
+  | no_send_off(point: Text)
+  | no_time(point: Text)
+  | conflict(point: Text)
 
 // Lengths of time are in seconds. `place` is none until the team has a timed leg.
 pub data Standing {
@@ -54,7 +59,11 @@ export query get(db: State, race_id: Text, through: Int?) -> Standings by anyone
   var sheet = Timesheet(db, race_id)
   team_ids = access.teams(db, race_id).map(((id, _)) => id)
   progress = sheet.points.map(point => progress_at(db, race_id, point, team_ids))
-  if through is some(legs) { sheet.points.truncate(max(1, legs)) }
+  if through is some(legs) {
+    sheet.uncounted = sheet.points.filter(point => point.leg > max(1, legs))
+    sheet.points.truncate(max(1, legs))
+  }
+
   Standings { legs: sheet.points.size, teams: rank_teams(db, sheet), progress }
 }
 
@@ -152,7 +161,7 @@ fn standing(db: State, sheet: Timesheet, entrant: Entrant, entrants: [Entrant]) 
     name: team.name,
     wave: db.wave_of(sheet.race_id, entrant.id),
     place: if has_time { ranking.place(entrants, score) } else { none },
-    status: status(score, handoffs, points),
+    status: status(db, sheet, entrant),
     legs_timed: score.legs_timed,
     total: score.total,
     behind: if has_time and score.legs_timed == best.legs_timed {
@@ -172,7 +181,10 @@ fn standing(db: State, sheet: Timesheet, entrant: Entrant, entrants: [Entrant]) 
   }
 }
 
-fn status(score: scoring.Score, handoffs: [Handoff], points: [CoursePoint]) -> Status {
+fn status(db: State, sheet: Timesheet, entrant: Entrant) -> Status {
+  claim (result is :complete) == entrant.score.is_complete
+
+  (score, handoffs, points) = (entrant.score, entrant.handoffs, sheet.points)
   if score.is_complete { return :complete }
   untimed = handoffs.get(score.legs_timed) else return :no_time("the finish")
   if score.legs_timed > 0 and handoffs[score.legs_timed - 1].lacks_send_off {
@@ -180,15 +192,20 @@ fn status(score: scoring.Score, handoffs: [Handoff], points: [CoursePoint]) -> S
   }
 
   name = points[score.legs_timed].details.name
-  if untimed.arrival is none { :no_time(name) } else { :conflict(name) }
+  if untimed.arrival is not none { return :conflict(name) }
+  was_missed = handoffs[score.legs_timed..].any(it => it.arrival is not none)
+    or sheet.uncounted.any(point => has_arrived(db, sheet.race_id, point, entrant.id))
+  if was_missed or sheet.is_final { :no_time(name) } else { :out(score.legs_timed + 1) }
+}
+
+fn has_arrived(db: State, race_id: Str, point: CoursePoint, team_id: Str) -> Bool {
+  db.time(race_id, Slot { point_id: point.id, subject: :arrival(team_id) }) is not none
 }
 
 fn progress_at(db: State, race_id: Str, point: CoursePoint, team_ids: [Text]) -> PointProgress {
   PointProgress {
     point,
-    arrived: team_ids.count(id => {
-      db.time(race_id, Slot { point_id: point.id, subject: :arrival(id) }) is not none
-    }),
+    arrived: team_ids.count(id => has_arrived(db, race_id, point, id)),
     send_off: db.mark(race_id, Slot { point_id: point.id, subject: :send_off }),
   }
 }

@@ -1,6 +1,9 @@
-import test_tabs { becomes_true, css, open_tab }
+import test_tabs { becomes_true, css, open_tab, wait }
 import server/scenarios
-import ./fixtures { arrival, at, new_relay, run_relay, run_wave_relay, send_off }
+import ./fixtures {
+  WaveRelay, set_clock, arrival, at, new_wave_relay, new_relay, run_relay, run_wave_relay, send_off,
+}
+import ./closing { finalizing }
 import ./main { play }
 
 with scenarios, test_tabs
@@ -144,5 +147,54 @@ test "the standings can be narrowed to one wave, and keep their overall places" 
     expect tab.is_visible("No teams are in this wave.")
     tab.visit(relay.page("?wave=gone"))
     expect tab.texts(css(".place")) == ["1", "2", "3"]
+  })
+}
+
+// ## Teams that are still running
+
+test "a team is out on a leg until a later point has seen it, or the race is final" {
+  play(() => {
+    scenarios.wait(20m)
+    WaveRelay { relay, otters, hares, rover, .. } = new_wave_relay()
+    tab = open_tab(relay.page(""))
+    expect tab.texts(css(".team-status"))[0] == "Incomplete · Out on leg 1"
+    relay.record(rover, otters, ["07:10:00", "", ""])
+    expect becomes_true(5s, () => tab.texts(css(".team-status"))[0] == "Incomplete · Out on leg 2")
+    tab.click("Otters")
+    expect tab.texts(css(".stats dd"))[..2] == ["Incomplete", "Out on leg 2"]
+
+    relay.record(rover, otters, ["", "", "09:10:00"])
+    relay.record(rover, hares, ["07:42:00", "", ""])
+    tab.visit(relay.page(each("", "?through=2")))
+    expect tab.texts(css(".team-status")) == [
+      "Incomplete · No time at Ford",
+      "Incomplete · No send-off recorded at Mill",
+      "Incomplete · Out on leg 1",
+    ]
+
+    relay.director.send(finalizing(relay))
+    expect becomes_true(
+      5s,
+      () => tab.texts(css(".team-status"))[2] == "Incomplete · No time at Mill",
+    )
+  })
+}
+
+test "a team is said to start at its wave's time, until that comes" {
+  play(() => {
+    set_clock("06:10:00")
+    relay = new_wave_relay().relay
+    tab = open_tab(relay.page(""))
+    expect tab.texts(css(".team-status"))[..2]
+      == ["Incomplete · Out on leg 1", "Incomplete · Starts at 6:30 AM"]
+    tab.click("Hares")
+    expect tab.texts(css(".stats dd"))[..2] == ["Incomplete", "Starts at 6:30 AM"]
+
+    _ = relay.director.send(relay.moving_wave("Fast", "06:11:10"))
+    tab.click("Standings")
+    wait(at("06:11:09") - Clock.now())
+    expect tab.texts(css(".team-status"))[1] == "Incomplete · Starts at 6:11:10 AM"
+    wait(2s)
+    expect tab.texts(css(".team-status"))[1] == "Incomplete · Out on leg 1"
   })
 }

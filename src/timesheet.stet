@@ -9,8 +9,11 @@ import ./access
 pub data Timesheet {
   race_id: Text,
   starts: Moment,
+  is_final: Bool,
   excuses_send_offs: Bool,
   points: List<CoursePoint>,
+  // The standings after a leg leave out the points beyond it.
+  uncounted: List<CoursePoint> = [],
 }
 
 pub fn Timesheet.new(db: State, race_id: Str) -> Timesheet {
@@ -18,6 +21,7 @@ pub fn Timesheet.new(db: State, race_id: Str) -> Timesheet {
   Timesheet {
     race_id,
     starts: race.details.starts,
+    is_final: race.is_final,
     excuses_send_offs: race.excuses_send_offs(),
     points: course.points_of(db, race_id),
   }

@@ -1,5 +1,7 @@
 // The server's time, as this device knows it. Legs are timed between two marshals' phones, so a
 // phone that's a minute out would otherwise give one runner that minute and take it from the next.
+import ../../src/races { RaceView }
+import ../../src/standings { Standing }
 import ../../src/times
 import ./clock_reading { Reading }
 
@@ -118,6 +120,29 @@ pub helper running_clock() {
       }
 
       await sleep(30s)
+    }
+  }
+}
+
+// The server's time, for telling whether these teams' waves have gone. No change on the server says
+// so, and a spectator's screen needn't be drawn every second, so this stops after the last start.
+pub helper start_clock(race: RaceView, teams: List<Standing>) {
+  pub var shown = now()
+
+  live starts = race.waves
+    .filter(wave => teams.any(it => it.wave.id == wave.id and it.status is :out(1)))
+    .map(wave => wave.details.starts)
+
+  task follow_the_starts {
+    run while not @starts.is_empty()
+    restart on @starts
+
+    @shown = now()
+    _ = await measure() catch _ {}  // With no signal, the last measurement stands.
+    loop {
+      @shown = now()
+      next = @starts.filter(it => it > @shown).min() else return
+      await sleep(min(next - @shown, 10s))  // A phone's timers stop while it sleeps.
     }
   }
 }

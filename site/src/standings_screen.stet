@@ -8,6 +8,7 @@ import ../../src/waves { Wave }
 import ./course_strip { CourseStrip }
 import ./layout { Bib }
 import ./order_chart { OrderChart }
+import ./race_clock { start_clock }
 import ./race_layout { RaceLayout }
 import ./wording
 
@@ -59,6 +60,7 @@ view StandingsTable(
   edit wave: Text?,
 ) {
   live has_waves = wording.names_waves(race)
+  live clock = start_clock(race, teams)
 
   // The columns can't be sorted, so an incomplete team is never drawn above a complete one.
   live columns = [
@@ -104,7 +106,7 @@ view StandingsTable(
   >
     view cell(team, field) {
       match field {
-        "name" => <TeamCell race={race} team={team}/>
+        "name" => <TeamCell race={race} team={team} now={@clock.shown}/>
         "total" => <TimeCell team={team} legs={legs}/>
         "deficit" => <DeficitCell team={team}/>
         else => <RoadCell race={race} team={team}/>
@@ -121,7 +123,7 @@ view StandingsTable(
   </p>
 }
 
-view TeamCell(race: RaceView, team: Standing) {
+view TeamCell(race: RaceView, team: Standing, now: Moment) {
   <div class="team">
     <span class="place" class.provisional={team.status is not :complete}>
       if team.place is some(place) { "{place}" } else { "–" }
@@ -134,7 +136,7 @@ view TeamCell(race: RaceView, team: Standing) {
       }
       if team.status is not :complete {
         <small class="team-status" class.danger={team.status is :conflict(_)}>
-          "Incomplete · {wording.what_is_missing(team.status)}"
+          "Incomplete · {wording.what_is_missing(team, now)}"
         </small>
       }
     </div>

@@ -7,6 +7,7 @@ import ../../src/standings { Standing }
 import ./layout { Bib }
 import ./lineup_editor { LineupButton }
 import ./query_form { QueryButton }
+import ./race_clock { start_clock }
 import ./race_layout { RaceLayout }
 import ./time_editor { ChangeButtons, TimeOfDay }
 import ./timeline { Timeline }
@@ -36,6 +37,8 @@ view TeamScreen(race_id: Text, team_id: Text) at "/races/{race_id}/team/{team_id
 }
 
 view Summary(race: RaceView, standing: Standing, legs: Size) {
+  live clock = start_clock(race, [standing])
+
   <dl class="stats">
     <div>
       <dt>"True place"</dt>
@@ -44,7 +47,7 @@ view Summary(race: RaceView, standing: Standing, legs: Size) {
         if standing.behind is some(gap) and gap > 0 { <dd>"{stopwatch.short(gap)} behind"</dd> }
       } else {
         <dd>"Incomplete"</dd>
-        <dd>{wording.what_is_missing(standing.status)}</dd>
+        <dd>{wording.what_is_missing(standing, @clock.shown)}</dd>
       }
     </div>
     <div>

@@ -3,7 +3,7 @@ import locale
 import ../../share/stopwatch
 import ../../src/course { CoursePoint }
 import ../../src/races { RaceView, Unit }
-import ../../src/standings { RoadStanding, Status }
+import ../../src/standings { RoadStanding, Standing }
 import ../../src/times { Mark }
 import ../../src/waves { WaveDetails }
 
@@ -61,9 +61,12 @@ pub fn runner(name: Str, leg: Int) -> Text {
   if name.is_blank() { "Runner {leg}" } else { name }
 }
 
-pub fn what_is_missing(status: Status) -> Text {
-  match status {
+pub fn what_is_missing(team: Standing, now: Moment) -> Text {
+  starts = team.wave.details.starts
+  match team.status {
     :complete => ""
+    :out(1) if now < starts => "Starts at {start_time(starts)}"
+    :out(leg) => "Out on leg {leg}"
     :no_send_off(point) => "No send-off recorded at {point}"
     :no_time(point) => "No time at {point}"
     :conflict(point) => "Times conflict at {point}"

@@ -115,6 +115,8 @@ td dialog { text-align: start; white-space: normal }
 .tile span { font-size: 0.8125rem; font-weight: 600 }
 .tile small { min-height: 1lh; font-size: 0.75rem }
 .tile svg { display: inline; width: 0.85rem; height: 0.85rem; margin-right: 0.2rem; vertical-align: -0.15rem }
+.tile.early { border-color: var(--input); background: var(--muted); color: var(--muted-foreground) }
+.tile.early small { color: var(--foreground); font-weight: 700 }
 .tile.saved { border-color: transparent; background: var(--success-soft); color: var(--success); opacity: 1 }
 .tile.unsaved { border: 2px dashed var(--warning); background: var(--warning-soft); color: var(--warning); opacity: 1 }
 .unsaved-taps { position: sticky; bottom: 0; z-index: 5; max-height: 40dvh; overflow-y: auto; padding: 0.5rem 1rem; border-top: 2px solid var(--warning); background: var(--warning-soft) }

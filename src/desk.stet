@@ -13,6 +13,7 @@ import ./time_spec
 import ./timesheet { Timesheet }
 
 // `runner` is the one who comes in here, and `deficit` is how many seconds after the send-off.
+// `starts` is the team's own start. A desk that a phone kept before there were waves has none.
 pub data DeskTeam {
   key id: Text,
   bib: Int,
@@ -20,6 +21,7 @@ pub data DeskTeam {
   runner: Text,
   arrival: ShownTime,
   deficit: Int,
+  starts: Moment? = none,
 }
 
 pub DeskTeam is fields.Fields
@@ -35,6 +37,7 @@ export query get(user: User?, db: State, race_id: Text, point_id: Text) -> Desk 
       and every it in result.teams {
         db.teams.row((race_id, it.id)) is some(team)
           and (it.bib, it.name) == (team.details.bib, team.details.name)
+          and it.starts == results_spec.wave_of(db, race_id, it.id)?.details.starts
           and time_spec.is_shown(
             db,
             race_id,
@@ -58,6 +61,7 @@ export query get(user: User?, db: State, race_id: Text, point_id: Text) -> Desk 
       runner: team.lineup.runners.get(leg) else "",
       arrival: ShownTime(db, caller, race_id, Slot { point_id, subject: :arrival(id) }),
       deficit: sheet.handoffs(db, id)[leg].deficit(),
+      starts: db.wave_of(race_id, id).details.starts,
     })
   }
 

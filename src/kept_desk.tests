@@ -4,7 +4,7 @@ import test_tabs { BrowserTab, becomes_true, css, wait }
 import server/scenarios { TestClient }
 import ./closing
 import ./course
-import ./fixtures { Relay, arrival, at, new_relay }
+import ./fixtures { Relay, arrival, at, new_relay, new_wave_relay, set_clock }
 import ./main { play }
 import ./review
 
@@ -156,5 +156,44 @@ test "a marshal is told if the phone has no room for the desk" {
     tab.set_storage_full(true)
     _ = relay.enter(3, "Snails")
     expect becomes_true(5s, () => tab.is_visible(warning))
+  })
+}
+
+test "with or without a signal, a desk marks a team until its wave goes, and still takes its tap" {
+  set_time_limit(2m)
+  play(() => {
+    set_clock("07:04:40")
+    relay = new_wave_relay().relay
+    for (bib, name, wave, starts) in [
+      (4, "Foxes", "Late", "07:15:00"), (5, "Snails", "Soon", "07:05:05"),
+    ] {
+      _ = relay.enter(bib, name, wave_id: relay.director.send(relay.adding_wave(wave, starts)))
+    }
+
+    tab = relay.marshal("mo", relay.mill).0.open_tab(relay.page("/points/{relay.mill}"))
+    tab.set_allowed(:dialogs, true)
+    if each(false, true) { reload_with_no_signal(tab) }
+    wait_until("07:05:00")
+    expect tab.texts(css(".tile small")) == ["", "", "", "Not started", "Not started"]
+    tab.click("4 Foxes arrived")
+    wait_until("07:05:05")
+    expect tab.texts(css(".tile small")) == ["", "", "", "7:05:00 AM", ""]
+
+    tab.set_network(:ok)
+    expect becomes_true(1m, () => logged(relay) == [("Foxes at Mill", some(at("07:05:00")))])
+  })
+}
+
+test "a desk that was kept before there were waves still opens" {
+  set_time_limit(2m)
+  play(() => {
+    tab = open_desk().tab
+    key = tab.stored_keys(:local).first_where(it => it.contains("desk ")) else panic("it's kept")
+    (stored, field) =
+      (tab.stored(:local, key) else "", `"deficit":0,"starts":"2027-03-01T06:00:00.000Z"`)
+    expect stored.contains(field)
+    tab.store(:local, key, stored.replace(field, `"deficit":0`))
+    reload_with_no_signal(tab)
+    expect tab.is_visible(notice) and tab.is_enabled("1 Otters arrived")
   })
 }

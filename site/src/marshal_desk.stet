@@ -89,6 +89,7 @@ pub view MarshalDesk(race_id: Text, starts: Moment, post: Desk) {
         team={team}
         time={time_of(team.arrival)}
         is_open={@has_started}
+        is_early={team.starts is some(wave_start) and @clock.shown < wave_start}
         on.tap={tap(team.arrival)}
       />
     }
@@ -144,13 +145,16 @@ view SendOff(
   </div>
 }
 
-view Tile(team: DeskTeam, time: Moment?, is_open: Bool, on.tap) {
+// A team whose wave hasn't gone can still be tapped, since it may have left with another.
+view Tile(team: DeskTeam, time: Moment?, is_open: Bool, is_early: Bool, on.tap) {
   live is_saved = time is not none and time == team.arrival.time
 
   <button
     class="plain tile"
     class.saved={@is_saved}
     class.unsaved={time is not none and not @is_saved}
+    class.early={time is none and is_early}
+    aria-description={if time is none and is_early { "Not started" }}
     aria-label={if time is none { "{team.bib} {team.name} arrived" }}
     disabled={time is not none or not is_open}
     on.click={on.tap()}
@@ -161,6 +165,8 @@ view Tile(team: DeskTeam, time: Moment?, is_open: Bool, on.tap) {
       if time is some(at) {
         <Icon name={if @is_saved { icons.check } else { icons.cloud_upload }}/>
         {locale.moment_time(at, :medium)}
+      } else if is_early {
+        "Not started"
       } else {
         {team.runner}
       }

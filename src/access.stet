@@ -5,7 +5,7 @@ import server/backend { Tx, User }
 import server/private_rows { Private }
 import ./results_spec
 import ./roles { Role }
-import ./rows { Point, Race, Slot, Team, TimeQuery, Wave }
+import ./rows { Point, Race, Slot, Team, TeamQuery, Wave }
 import ./state { State }
 
 // Who is asking. The fields are private, so an export can't make one up.
@@ -149,8 +149,8 @@ pub fn read_query(
   db: State,
   caller: Caller,
   race_id: Str,
-  stored: Private<TimeQuery>,
-) -> TimeQuery? {
+  stored: Private<TeamQuery>,
+) -> TeamQuery? {
   claim (result is not none)
     == (caller.is_director
       or db.teams.row((race_id, stored.owner))?.details.captain_id == caller.id)

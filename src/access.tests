@@ -81,10 +81,10 @@ fn set_up_users(name: Str) -> Customer {
     staff: [copy relay.director, copy clerk],  // They may see every user's data.
     staff_only: [
       "/_calls/closing/*", "/_calls/course/*", "/_calls/people/*", "/_calls/queries/answer",
-      "/_calls/races/create", "/_calls/races/update", "/_calls/review/*", "/_calls/sample/load",
-      "/_calls/teams/add", "/_calls/teams/list", "/_calls/teams/move_to_wave",
-      "/_calls/teams/remove", "/_calls/teams/update", "/_calls/times/confirm",
-      "/_calls/times/correct", "/_calls/waves/*",
+      "/_calls/queries/answer_start", "/_calls/races/create", "/_calls/races/update",
+      "/_calls/review/*", "/_calls/sample/load", "/_calls/teams/add", "/_calls/teams/list",
+      "/_calls/teams/move_to_wave", "/_calls/teams/remove", "/_calls/teams/update",
+      "/_calls/times/confirm", "/_calls/times/correct", "/_calls/waves/*",
     ],
     refused: [(signed_out, "/_calls/account/my_name"), (clerk, only_for_admins)],
     leavers: [(leaver, relay.director.new_call(Server.people.set_disabled(leaver_id, true)))],
@@ -125,6 +125,8 @@ fn take_part(relay: Relay, user: TestClient, user_id: Str, name: Str) {
   user.send(Server.queries.raise(relay.id, team, send_off(relay.mill), none, "Early, says {name}"))
   missed = arrival(relay.ford, team)
   user.send(Server.queries.raise(relay.id, team, missed, :time(first), "Too slow, says {name}"))
+  fast = relay.director.send(relay.adding_wave("Fast", "06:30:00"))
+  user.send(Server.queries.raise_start(relay.id, team, fast, "We left later, says {name}"))
 }
 
 // The same for the director's calls, in a race that has no times yet and is then deleted.
@@ -151,7 +153,9 @@ fn set_up_and_delete_a_race() {
 fn direct(relay: Relay) {
   (director, details) = (copy relay.director, TeamDetails { bib: 2, name: "Hares" })
   hares = director.send(Server.teams.add(relay.id, details))
-  fast = director.send(relay.adding_wave("Fast", "06:30:00"))
+  fast = relay.wave("Fast").id
+  start = copy director.send(Server.queries.list(relay.id))[0].id
+  director.send(Server.queries.answer_start(start, Seen.of(relay.wave("Main")), fast, "You did"))
   _ = director.send(relay.moving_teams("1-2", fast))
   _ = director.send(relay.moving_wave("Fast", "06:35:00"))
   id = copy director.send(Server.queries.list(relay.id))[1].id

@@ -10,7 +10,7 @@ import ./account { signed_in }
 import ./closing
 import ./fixtures { Relay }
 import ./main { play_on, run_server }
-import ./queries
+import ./queries { times_of }
 import ./races
 import ./review
 import ./rows { Mark }
@@ -69,14 +69,15 @@ test "queries and the log read as they did, and the times that were put back are
       == [(none, mark("08:45:00"), none), (mark("08:45:00"), none, some("Wrong team"))]
 
     asked = relay.director.send(Server.queries.list(relay.id))
-    expect asked.map(it => (it.time_then, it.suggested, it.answer?.verdict)) == [
-      (mark("07:50:00"), mark("07:49:00"), none),
-      (none, none, some(:stands)),
-      (mark("07:12:30"), mark("07:02:00"), some(:corrected(mark("07:12:00")))),
-    ]
+    expect asked.map(it => (times_of(it).time_then, times_of(it).suggested, it.answer?.verdict))
+      == [
+        (mark("07:50:00"), mark("07:49:00"), none),
+        (none, none, some(:stands)),
+        (mark("07:12:30"), mark("07:02:00"), some(:corrected(mark("07:12:00")))),
+      ]
     expect asked[2].message == "Misread" and asked[2].answer?.reply == "A little"
     relay.director.send(
-      Server.queries.answer(asked[0].id, Seen.of(asked[0].time_now), :stands, "No")
+      Server.queries.answer(asked[0].id, Seen.of(times_of(asked[0]).time_now), :stands, "No")
     )
   })
 }

@@ -3,7 +3,7 @@ import server/backend { User }
 import server/private_rows { Private }
 import ./desk
 import ./races
-import ./rows { TimeQuery }
+import ./rows { TeamQuery }
 import ./splits
 import ./standings
 import ./state { State }
@@ -15,7 +15,7 @@ fn outcome<T, E>(reply: fn() -> T fails E) -> Outcome<T, E> {
 }
 
 // Any query is raised, altered or removed.
-pub data QueryChange { key: (Text, Text, Text), row: Private<TimeQuery>? }
+pub data QueryChange { key: (Text, Text, Text), row: Private<TeamQuery>? }
 
 fn QueryChange.apply(self, edit db: State) {
   if @row is some(row) { db.queries.put(@key, row) } else { db.queries.remove(@key) }

@@ -1,18 +1,24 @@
-// A captain's queries about a time, and the director's answers.
+// A captain's queries about a time or their team's start, and the director's answers.
 import calls { Seen }
 import server/backend { Staff, Tx, User }
 import server/private_rows { Private }
+import ../share/first_wave { first_wave_id }
 import ./access
 import ./account
 import ./roles { Role }
-import ./rows { Answer, Mark, Slot, TimeQuery }
+import ./rows { Answer, Mark, Slot, StartTopic, TeamQuery, TimeTopic, Topic, Wave }
 import ./shown_time
 import ./state { State }
+import ./results_spec
+import ./teams
 import ./time_spec
 import ./times
 
 pub type Message = rows.Message
 pub type Verdict = rows.Verdict
+
+// The verdicts that a time can be given.
+pub type TimeVerdict = corrected(time: Mark?) | stands
 
 pub data QueryId { race_id: Text, team_id: Text, id: Text }
 
@@ -20,18 +26,25 @@ fn QueryId.key(self) -> (Text, Text, Text) { (@race_id, @team_id, @id) }
 
 pub data ShownAnswer { verdict: Verdict, reply: Text, director: Text }
 
-pub data ShownQuery {
-  id: QueryId,
-  team: Text,
+pub data QueriedTime {
   slot: Slot,
-  title: Text,
-  captain: Text,
-  asked: Moment,
-  message: Text,
   time_then: Mark?,
   time_now: Mark?,
   suggested: Mark?,
   around: Moment?,
+}
+
+pub data QueriedStart { wave_then: Wave, wave_now: Wave, suggested: Wave? }
+pub type ShownTopic = time(QueriedTime) | start(QueriedStart)
+
+pub data ShownQuery {
+  id: QueryId,
+  team: Text,
+  topic: ShownTopic,
+  title: Text,
+  captain: Text,
+  asked: Moment,
+  message: Text,
   answer: ShownAnswer?,
   may_withdraw: Bool,
   may_answer: Bool,
@@ -64,22 +77,21 @@ spec fn may_read(db: State, user: User, id: QueryId) -> Bool {
     or db.teams.row((id.race_id, stored.owner))?.details.captain_id == user.id
 }
 
-fn shown(db: State, caller: access.Caller, id: QueryId, saved: TimeQuery) -> ShownQuery {
+fn shown(db: State, caller: access.Caller, id: QueryId, saved: TeamQuery) -> ShownQuery {
   claim if succeeds { result.id == id }
 
   team = access.team(db, id.race_id, id.team_id)
   ShownQuery {
     id,
     team: team.details.name,
-    slot: saved.slot,
-    title: shown_time.title(db, id.race_id, saved.slot),
+    topic: shown_topic(db, id, saved.topic),
+    title: match saved.topic {
+      :time(it) => shown_time.title(db, id.race_id, it.slot)
+      :start(_) => "{team.details.name} at the start"
+    },
     captain: account.name_of(db, saved.captain_id),
     asked: saved.asked,
     message: saved.message,
-    time_then: saved.time_then,
-    time_now: db.mark(id.race_id, saved.slot),
-    suggested: saved.suggested,
-    around: shown_time.around(db, id.race_id, saved.slot),
     answer: saved.answer.map(it => ShownAnswer {
       verdict: it.verdict,
       reply: it.reply,
@@ -87,6 +99,23 @@ fn shown(db: State, caller: access.Caller, id: QueryId, saved: TimeQuery) -> Sho
     }),
     may_withdraw: saved.answer is none and caller.captains(team),
     may_answer: saved.answer is none and caller.is_director,
+  }
+}
+
+fn shown_topic(db: State, id: QueryId, topic: Topic) -> ShownTopic {
+  match topic {
+    :time(it) => :time(QueriedTime {
+      slot: it.slot,
+      time_then: it.time_then,
+      time_now: db.mark(id.race_id, it.slot),
+      suggested: it.suggested,
+      around: shown_time.around(db, id.race_id, it.slot),
+    })
+    :start(it) => :start(QueriedStart {
+      wave_then: it.wave_then,
+      wave_now: db.wave_of(id.race_id, id.team_id),
+      suggested: it.suggested,
+    })
   }
 }
 
@@ -103,7 +132,8 @@ export mutation raise(
     any id: Text {
       (old db).queries.row((race_id, team_id, id)) is none
         and time_spec.saved_query(db, (race_id, team_id, id)) is some(saved)
-        and (saved.slot, saved.suggested, saved.message) == (slot, suggested, message)
+        and saved.topic is :time(topic)
+        and (topic.slot, topic.suggested, saved.message) == (slot, suggested, message)
     }
   }
 
@@ -123,15 +153,72 @@ export mutation raise(
   access.check_may_query(db, access.writer(tx), race_id, team_id, slot)
   _ = access.open_race(db, race_id)
   times.check_slot(db, race_id, slot)
-  if db.times.count_under(race_id) == 0 { fail calls.invalid("No times have been recorded yet.") }
+  check_is_timed(db, race_id)
   if suggested is some(mark) { times.check_is_possible(db, race_id, slot, mark, tx.now) }
 
   if db.queries.count_by(it => it.open_about, (team_id, slot.point_id, slot.key(race_id).2)) > 0 {
     fail calls.invalid("Your team already has an open query about that time.")
   }
 
-  time_then = db.mark(race_id, slot)
-  raised = TimeQuery { slot, time_then, suggested, message, captain_id: tx.user_id, asked: tx.now }
+  topic = TimeTopic { slot, time_then: db.mark(race_id, slot), suggested }
+  file(edit db, edit tx, race_id, team_id, :time(topic), message)
+}
+
+// `suggested` is a wave's id.
+export mutation raise_start(
+  edit db: State,
+  edit tx: Tx,
+  race_id: Text,
+  team_id: Text,
+  suggested: Text?,
+  message: Message,
+) {
+  claim if succeeds {
+    any id: Text {
+      (old db).queries.row((race_id, team_id, id)) is none
+        and time_spec.saved_query(db, (race_id, team_id, id)) is some(saved)
+        and saved.topic is :start(topic)
+        and topic.suggested?.id == suggested
+        and saved.message == message
+    }
+  }
+
+  // The terms are a time's, and the race has to have waves.
+  claim succeeds
+    == ((old db).teams.row((race_id, team_id))?.details.captain_id == (old tx).user_id
+      and (old db).races.row(race_id)?.is_final == false
+      and (old db).waves.count_in(:under(race_id)) > 0
+      and (old db).times.count_in(:under(race_id)) > 0
+      and (suggested is not some(id)
+        or id == first_wave_id
+        or (old db).waves.row((race_id, id)) is not none)
+      and (old db).queries.count_by(it => it.open_about_start, team_id) == 0)
+
+  access.check_is_captain(db, access.writer(tx), race_id, team_id)
+  _ = access.open_race(db, race_id)
+  if not db.has_waves(race_id) {
+    fail calls.invalid("Every team in this race has the same start.")
+  }
+
+  check_is_timed(db, race_id)
+  if db.queries.count_by(it => it.open_about_start, team_id) > 0 {
+    fail calls.invalid("Your team already has an open query about its start.")
+  }
+
+  topic = StartTopic {
+    wave_then: db.wave_of(race_id, team_id),
+    suggested: suggested.map(id => access.wave(db, race_id, id)),
+  }
+
+  file(edit db, edit tx, race_id, team_id, :start(topic), message)
+}
+
+fn check_is_timed(db: State, race_id: Str) {
+  if db.times.count_under(race_id) == 0 { fail calls.invalid("No times have been recorded yet.") }
+}
+
+fn file(edit db: State, edit tx: Tx, race_id: Str, team_id: Str, topic: Topic, message: Message) {
+  raised = TeamQuery { topic, message, captain_id: tx.user_id, asked: tx.now }
   db.queries.insert((race_id, team_id, tx.new_id()), Private(team_id, raised))
 }
 
@@ -153,16 +240,16 @@ export mutation answer(
   edit tx: Tx,
   id: QueryId,
   seen: Seen<Mark?>,
-  verdict: Verdict,
+  verdict: TimeVerdict,
   reply: Message,
 ) {
   // An answer changes no time but the one that was queried, and that only to what the director
   // said.
   claim if succeeds {
-    time_spec.saved_query(old db, id.key())?.slot is some(slot) and match verdict {
-      :corrected(time) => time_spec.is_corrected_to(db, id.race_id, slot, time)
-        and db.times.differs_only_at((old db).times, slot.key(id.race_id))
-      :stands => time_spec.confirms_just(old db, db, old tx, id.race_id, slot)
+    time_spec.saved_query(old db, id.key())?.topic is some(:time(topic)) and match verdict {
+      :corrected(time) => time_spec.is_corrected_to(db, id.race_id, topic.slot, time)
+        and db.times.differs_only_at((old db).times, topic.slot.key(id.race_id))
+      :stands => time_spec.confirms_just(old db, db, old tx, id.race_id, topic.slot)
     }
   }
 
@@ -177,21 +264,93 @@ export mutation answer(
       }
   }
 
-  var saved = unanswered(db, tx, id)
-  seen.check_unchanged(db.mark(id.race_id, saved.slot))
-  decided = carry_out(edit db, tx, id.race_id, saved, verdict)
-  saved.answer = Answer { verdict: decided, reply, director_id: tx.user_id }
+  saved = unanswered(db, tx, id)
+  :time(topic) = saved.topic else fail calls.invalid("That query isn't about a time.")
+  seen.check_unchanged(db.mark(id.race_id, topic.slot))
+  decided = carry_out(edit db, tx, id.race_id, topic, verdict)
+  answer = Answer { verdict: decided, reply, director_id: tx.user_id }
+  save_answered(edit db, id, TeamQuery { ..saved, answer })
+}
 
+// `seen` is the team's wave when the director decided. With no `wave_id`, the team stays there. A
+// move is just like any other, so nothing in public says that it followed a query.
+export mutation answer_start(
+  _: Staff,
+  edit db: State,
+  edit tx: Tx,
+  id: QueryId,
+  seen: Seen<Wave>,
+  wave_id: Text?,
+  reply: Message,
+) {
+  // Leaving a team changes nothing but the query, and moving it changes no time and no other team.
+  claim if succeeds {
+    key: (Text, Text) = (id.race_id, id.team_id)
+    match wave_id {
+      none => identical(db, State { ..old db, queries: db.queries })
+      some(chosen) => db.teams.row(key)?.details.wave_id == chosen
+        and db.teams.differs_only_at((old db).teams, key)
+        and identical(db, State {
+          ..old db,
+          queries: db.queries,
+          teams: db.teams,
+          team_moves: db.team_moves,
+        })
+    }
+  }
+
+  claim if succeeds {
+    db.queries.differs_only_at((old db).queries, id.key())
+      and time_spec.saved_query(db, id.key())?.answer is some(given)
+      and given.reply == reply
+      and match given.verdict {
+        :moved(wave) => wave_id == wave.id
+        :stands => wave_id is none
+        :corrected(_) => false
+      }
+  }
+
+  saved = unanswered(db, tx, id)
+  :start(topic) = saved.topic else fail calls.invalid("That query isn't about a start.")
+  seen.check_unchanged(db.wave_of(id.race_id, id.team_id))
+  verdict: Verdict = match wave_id {
+    some(chosen) => :moved(move_team(edit db, tx, id, topic, chosen))
+    none => :stands
+  }
+
+  answer = Answer { verdict, reply, director_id: tx.user_id }
+  save_answered(edit db, id, TeamQuery { ..saved, answer })
+}
+
+// A director may have moved the team since it was queried, and can then answer with that wave.
+fn move_team(edit db: State, tx: Tx, id: QueryId, asked: StartTopic, wave_id: Str) -> Wave {
+  var team = access.team(db, id.race_id, id.team_id)
+  if wave_id == team.details.wave_id and wave_id == asked.wave_then.id {
+    fail calls.invalid("That wouldn't change anything.", field: "wave_id")
+  }
+
+  team.details.wave_id = wave_id
+  teams.put(edit db, tx, id.race_id, id.team_id, team)
+  access.wave(db, id.race_id, wave_id)
+}
+
+fn save_answered(edit db: State, id: QueryId, answered: TeamQuery) {
   // The rules on queries need just this of the row.
-  spec (unanswered_rows, answered) = (db.queries, saved)
-  db.queries.put(id.key(), Private(id.team_id, saved))
-  prove db.queries.differs_only_at(unanswered_rows, id.key())
-  prove time_spec.saved_query(db, id.key()) == some(answered)
-  prove db.queries.row(id.key())?.owner == id.team_id
+  claim db.queries.differs_only_at((old db).queries, id.key())
+  claim time_spec.saved_query(db, id.key()) == some(answered)
+  claim db.queries.row(id.key())?.owner == id.team_id
+
+  db.queries.put(id.key(), Private(id.team_id, answered))
 }
 
 // Does to the time what the verdict says, and returns that as it's saved.
-fn carry_out(edit db: State, tx: Tx, race_id: Str, asked: TimeQuery, verdict: Verdict) -> Verdict {
+fn carry_out(
+  edit db: State,
+  tx: Tx,
+  race_id: Str,
+  asked: TimeTopic,
+  verdict: TimeVerdict,
+) -> Verdict {
   claim identical(db, State { ..old db, times: db.times })
   claim if succeeds {
     db.times.differs_only_at((old db).times, asked.slot.key(race_id)) and match verdict {
@@ -211,7 +370,7 @@ fn carry_out(edit db: State, tx: Tx, race_id: Str, asked: TimeQuery, verdict: Ve
 
 // Puts a time on record in a director's name, and returns it as it's saved. If a marshal has
 // already mended it to that, it's entered again, or they could still change it after the answer.
-fn uphold(edit db: State, tx: Tx, race_id: Str, asked: TimeQuery, given: Mark?) -> Mark? {
+fn uphold(edit db: State, tx: Tx, race_id: Str, asked: TimeTopic, given: Mark?) -> Mark? {
   claim if succeeds {
     time_spec.timing(db, race_id, asked.slot) is some(saved)
       and saved.latest.mark == result
@@ -236,7 +395,7 @@ fn uphold(edit db: State, tx: Tx, race_id: Str, asked: TimeQuery, given: Mark?) 
   time
 }
 
-fn unanswered(db: State, tx: Tx, id: QueryId) -> TimeQuery {
+fn unanswered(db: State, tx: Tx, id: QueryId) -> TeamQuery {
   _ = access.open_race(db, id.race_id)
   stored = db.queries.get(id.key()) else fail calls.not_found("That query has been withdrawn.")
   saved = access.read_query(db, access.writer(tx), id.race_id, stored) else fail calls.not_found()

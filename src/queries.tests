@@ -22,6 +22,11 @@ pub fn queried_relay() -> (Relay, Teams, TestClient, QueryId) {
   (relay, teams, cat, id)
 }
 
+pub fn times_of(asked: ShownQuery) -> QueriedTime {
+  :time(queried) = asked.topic else panic("it's about a time")
+  queried
+}
+
 fn on_record() -> Seen<Mark?> { Seen.of(some(mark("07:12:30"))) }
 
 test "a captain queries only their own arrivals and the send-offs, once each" {
@@ -56,7 +61,7 @@ test "only a director answers, and then the query can't be withdrawn or answered
     expect cat.send(Server.queries.withdraw(id)) fails e
       and e.message.contains("already been answered")
     expect relay.director.send(declining) fails e and e.message.contains("already been answered")
-    expect cat.send(Server.queries.list(relay.id))[0].time_now == mark("07:12:30")
+    expect times_of(cat.send(Server.queries.list(relay.id))[0]).time_now == mark("07:12:30")
   })
 }
 
@@ -91,7 +96,7 @@ test "a marshal's mend is out of their hands once a director has answered that i
 
     shown = copy cat.send(Server.queries.list(relay.id))[0]
     expect shown.answer?.verdict == some(:corrected(:time(mended)))
-      and shown.time_now == :time(mended)
+      and times_of(shown).time_now == :time(mended)
     expect relay.director.send(Server.review.log(relay.id))[..2].map(it => (it.author, it.mark))
       == [("Admin", some(:time(mended))), ("mo", some(:time(mended)))]
   })
@@ -155,7 +160,7 @@ test "if a marshal changes a time as it's upheld, just one of the two is saved" 
 
       shown = copy cat.send(Server.queries.list(relay.id))[0]
       expect saved[0] != saved[1] and (shown.answer is not none) == saved[0]
-      expect shown.time_now == :time(if saved[0] { mended } else { later })
+      expect times_of(shown).time_now == :time(if saved[0] { mended } else { later })
     })
   })
 }
@@ -270,7 +275,7 @@ test "a director lets a time stand, and a captain withdraws another query" with 
     phone.click("Withdraw Send-off at Mill")
     phone.click(css("dialog button", text: "Withdraw"))
     expect phone.texts(css(".queries h3")) == ["Otters at Mill"]
-    expect cat.send(Server.queries.list(relay.id))[0].time_now == mark("07:12:30")
+    expect times_of(cat.send(Server.queries.list(relay.id))[0]).time_now == mark("07:12:30")
   })
 }
 

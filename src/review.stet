@@ -60,8 +60,12 @@ fn let_stand_empty(db: State, caller: access.Caller, race_id: Str) -> List<Slot>
     .under(race_id)
     .values()
     .filter_map(row => access.read_query(db, caller, race_id, row))
-    .filter(asked => asked.time_then is none and asked.answer?.verdict == :stands)
-    .map(asked => asked.slot)
+    .filter(asked => asked.answer?.verdict == :stands)
+    .filter_map(asked => if asked.topic is :time(it) and it.time_then is none {
+      it.slot
+    } else {
+      none
+    })
 }
 
 // Until the send-off is recorded, or that there was none, the late teams' next legs have no start.

@@ -143,13 +143,28 @@ pub fn Timing.origin(self) -> Entry? {
 pub type Message = Text
   where not it.is_blank() and it.char_count() <= 1_000, "Write a message of up to 1,000 characters."
 
-// A correction with no time takes the time away.
-pub type Verdict = corrected(time: Mark?) | stands
+// A correction with no time takes the time away. Only a time is corrected, and only a query about
+// a start moves its team.
+pub type Verdict = corrected(time: Mark?) | stands | moved(wave: Wave)
 
 pub data Answer { verdict: Verdict, reply: Message, director_id: Text }
 
-// `time_then` is what was on record when the captain asked.
-pub data TimeQuery {
+// `time_then` and `wave_then` are what was on record when the captain asked.
+pub data TimeTopic { slot: Slot, time_then: Mark?, suggested: Mark? }
+pub data StartTopic { wave_then: Wave, suggested: Wave? }
+pub type Topic = time(TimeTopic) | start(StartTopic)
+
+pub data TeamQuery {
+  topic: Topic,
+  message: Message,
+  captain_id: Text,
+  asked: Moment,
+  answer: Answer? = none,
+}
+
+// ## Queries from before there were waves
+
+data TimeQueryV2 {
   slot: Slot,
   time_then: Mark?,
   suggested: Mark?,
@@ -157,6 +172,23 @@ pub data TimeQuery {
   captain_id: Text,
   asked: Moment,
   answer: Answer? = none,
+}
+
+pub TeamQuery is store.Row {
+  version = 3
+  fn upgrade(take old: TimeQueryV2) -> TeamQuery {
+    TeamQuery {
+      topic: :time(TimeTopic {
+        slot: old.slot,
+        time_then: old.time_then,
+        suggested: old.suggested,
+      }),
+      message: old.message,
+      captain_id: old.captain_id,
+      asked: old.asked,
+      answer: old.answer,
+    }
+  }
 }
 
 // ## Rows from before there were Marks
@@ -192,10 +224,10 @@ data TimeQueryV1 {
 
 pub TimeQueryV1 is store.Row
 
-pub TimeQuery is store.Row {
+pub TimeQueryV2 is store.Row {
   version = 2
-  fn upgrade(take old: TimeQueryV1) -> TimeQuery {
-    TimeQuery {
+  fn upgrade(take old: TimeQueryV1) -> TimeQueryV2 {
+    TimeQueryV2 {
       slot: old.slot,
       time_then: as_mark(old.time_then),
       suggested: as_mark(old.suggested),

@@ -2,7 +2,7 @@
 // with access.stet, so one slip can't weaken both.
 import server/private_rows { Private }
 import ../share/first_wave { first_wave_id }
-import ./rows { Move, Race, TeamMove, TimeQuery, WaveDetails, WaveMove, send_off_key }
+import ./rows { Move, Race, TeamMove, TeamQuery, Wave, WaveDetails, WaveMove, send_off_key }
 import ./state { State }
 
 // ## Setting up
@@ -312,7 +312,7 @@ pub fn queries_are_in_the_right_hands(
     match (opened(old_row), opened(new_row)) {
       (none, some(raised)) => is_captain and raised.answer is none
       (some(raised), some(answered)) =>
-        is_director and TimeQuery { ..answered, answer: raised.answer } == raised
+        is_director and TeamQuery { ..answered, answer: raised.answer } == raised
       (_, none) => is_captain or not after.races.has(race_id)
     }
   })
@@ -329,21 +329,28 @@ pub fn queries_are_their_teams_own(before: State, after: State) -> Bool {
   })
 }
 
-fn is_teams_own(row: Private<TimeQuery>?, team_id: Str) -> Bool {
+fn is_teams_own(row: Private<TeamQuery>?, team_id: Str) -> Bool {
   asked = opened(row) else return false
-  row?.owner == team_id and (asked.slot.subject is not :arrival(id) or id == team_id)
+  row?.owner == team_id
+    and (asked.topic is not :time(it) or it.slot.subject is not :arrival(id) or id == team_id)
 }
 
 pub fn queries_are_signed(before: State, after: State, user_id: Str, now: Moment) -> Bool {
-  after.queries.all_changes(before.queries, ((race_id, _, _), _, row) => {
+  after.queries.all_changes(before.queries, ((race_id, team_id, _), _, row) => {
     asked = opened(row) else return true
     match asked.answer {
       some(answer) => answer.director_id == user_id
-      none => asked.captain_id == user_id
-        and asked.asked == now
-        and asked.time_then == after.times.get(asked.slot.key(race_id))?.latest.mark
+      none => asked.captain_id == user_id and asked.asked == now and match asked.topic {
+        :time(it) => it.time_then == after.times.get(it.slot.key(race_id))?.latest.mark
+        :start(it) => is_in_wave(after, race_id, team_id, it.wave_then)
+      }
     }
   })
+}
+
+fn is_in_wave(db: State, race_id: Str, team_id: Str, wave: Wave) -> Bool {
+  db.teams.get((race_id, team_id))?.details.wave_id == wave.id
+    and db.wave(race_id, wave.id) == some(wave.details)
 }
 
 pub fn answers_stand(before: State, after: State) -> Bool {
@@ -358,24 +365,39 @@ pub fn corrected_answers_are_on_record(before: State, after: State) -> Bool {
   after.queries.all_changes(before.queries, ((race_id, _, _), _, row) => {
     asked = opened(row) else return true
     some(:corrected(time)) = asked.answer?.verdict else return true
-    timing = after.times.get(asked.slot.key(race_id)) else return false
+    :time(topic) = asked.topic else return false
+    timing = after.times.get(topic.slot.key(race_id)) else return false
     timing.latest.mark == time and timing.origin()?.source is some(:correction(_))
   })
 }
 
-// The same goes for any answer. One that lets a time stand leaves it as it was.
+// The same goes for any answer about a time. One that lets a time stand leaves it as it was.
 pub fn answered_times_are_directors(before: State, after: State) -> Bool {
   after.queries.all_changes(before.queries, ((race_id, _, _), _, row) => {
     asked = opened(row) else return true
     answer = asked.answer else return true
-    key = asked.slot.key(race_id)
+    :time(topic) = asked.topic else return true
+    key = topic.slot.key(race_id)
     entry = after.times.get(key)?.latest else return false
     entry.source is not :marshal
       and (answer.verdict is not :stands or entry.mark == before.times.get(key)?.latest.mark)
   })
 }
 
-fn opened(row: Private<TimeQuery>?) -> TimeQuery? {
+pub fn answered_starts_are_on_record(before: State, after: State) -> Bool {
+  after.queries.all_changes(before.queries, ((race_id, team_id, _), _, row) => {
+    asked = opened(row) else return true
+    match (asked.topic, asked.answer?.verdict) {
+      (:start(_), some(:moved(wave))) => is_in_wave(after, race_id, team_id, wave)
+      (:start(_), some(:stands)) =>
+        after.teams.get((race_id, team_id)) == before.teams.get((race_id, team_id))
+      (:time(_), some(:moved(_))) => false
+      else => true
+    }
+  })
+}
+
+fn opened(row: Private<TeamQuery>?) -> TeamQuery? {
   stored = try row
   stored.read(private_rows.read_as(stored.owner))
 }
@@ -425,11 +447,11 @@ pub fn new_rows_belong(before: State, after: State) -> Bool {
           and (subject == send_off_key or after.teams.has((race_id, subject))))
     })
     and after.queries.all_changes(before.queries, ((race_id, team_id, _), old_row, row) => {
-      // An edit keeps a query's key and its slot, so only a new one needs the test.
+      // An edit keeps a query's key and its topic, so only a new one needs the test.
       raised = opened(row) else return true
       old_row is not none
         or (after.teams.has((race_id, team_id))
-          and after.points.has((race_id, raised.slot.point_id)))
+          and (raised.topic is not :time(it) or after.points.has((race_id, it.slot.point_id))))
     })
 }
 

@@ -6,7 +6,7 @@ import server/scenarios { anonymous }
 import server/two_worlds
 import ./fixtures { Duel, arrival, at, mark, run_duel, send_off }
 import ./main { play }
-import ./queries
+import ./queries { times_of }
 import ./rows { Slot }
 import ./times
 import ./desk
@@ -25,7 +25,7 @@ fn let_stand(duel: Duel, slot: Slot) -> ignorable scenarios.Reply {
   duel.mo.send(Server.queries.raise(duel.relay.id, duel.otters, slot, none, "That can't be right"))
   asked = copy duel.mo.send(Server.queries.list(duel.relay.id))[0]
   reply = duel.relay.director.post_call(
-    Server.queries.answer(asked.id, Seen.of(asked.time_now), :stands, "It is")
+    Server.queries.answer(asked.id, Seen.of(times_of(asked).time_now), :stands, "It is")
   )
   expect reply.status() == 200
   reply

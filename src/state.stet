@@ -8,7 +8,7 @@ import ../share/first_wave { first_wave_id }
 import ./results_spec
 import ./roles { Role }
 import ./rows {
-  Mark, Point, Race, Slot, Team, TimeQuery, Timing, UserName, WaveDetails, LaterWave, Wave,
+  Mark, Point, Race, Slot, Team, TeamQuery, Timing, UserName, WaveDetails, LaterWave, Wave,
   WaveMove, TeamMove,
 }
 import ./rules
@@ -22,16 +22,23 @@ pub TeamIndexes is store.Indexes<(Text, Text), Team> {
   }
 }
 
-// Both have only the open queries: by race, and by the team, point and subject that they're about.
-pub data QueryIndexes { open: store.Index<Text>, open_about: store.Index<(Text, Text, Text)> }
+// These have only the open queries: by race, by the team, point and subject of the time that
+// they're about, and by the team whose start they're about.
+pub data QueryIndexes {
+  open: store.Index<Text>,
+  open_about: store.Index<(Text, Text, Text)>,
+  open_about_start: store.Index<Text>,
+}
 
-pub QueryIndexes is store.Indexes<(Text, Text, Text), Private<TimeQuery>> {
-  fn add_keys(edit self, key: (Text, Text, Text), stored: Private<TimeQuery>) {
+pub QueryIndexes is store.Indexes<(Text, Text, Text), Private<TeamQuery>> {
+  fn add_keys(edit self, key: (Text, Text, Text), stored: Private<TeamQuery>) {
     saved = stored.read_for_index(@open)
     if saved.answer is not none { return }
-    (race_id, point_id, subject) = saved.slot.key(key.0)
-    @open.add(race_id)
-    @open_about.add((key.1, point_id, subject))
+    @open.add(key.0)
+    match saved.topic {
+      :time(it) => @open_about.add((key.1, it.slot.point_id, it.slot.key(key.0).2))
+      :start(_) => @open_about_start.add(key.1)
+    }
   }
 }
 
@@ -47,7 +54,7 @@ pub type State {
   pub team_moves: store.Table<(Text, Text), List<TeamMove>> = store.Table(),
   pub times: store.Table<(Text, Text, Text), Timing> = store.Table(),  // by `Slot.key`
   // By race, team and id. Each is private to its team.
-  pub queries: store.Table<(Text, Text, Text), Private<TimeQuery>, store.InMemory, QueryIndexes> =
+  pub queries: store.Table<(Text, Text, Text), Private<TeamQuery>, store.InMemory, QueryIndexes> =
     store.Table(),
 }
 
@@ -245,7 +252,7 @@ pub State is saved_state.Stored {
     proved require kept_queries
 
     kept_askers = tx.keeps_rule(
-      "a query says who raised it, when and against what time, and who answered it",
+      "a query says who raised it, when and against what time or wave, and who answered it",
       rules.queries_are_signed(before, after, tx.user_id, tx.now),
     )
     proved require kept_askers
@@ -261,10 +268,16 @@ pub State is saved_state.Stored {
     proved require kept_verdicts
 
     kept_rulings = tx.keeps_rule(
-      "any answer to a query leaves its time on record as a director's",
+      "any answer to a query about a time leaves its time on record as a director's",
       rules.answered_times_are_directors(before, after),
     )
     proved require kept_rulings
+
+    kept_starts = tx.keeps_rule(
+      "the answer to a query about a start moves the team to the wave that it names, or leaves it",
+      rules.answered_starts_are_on_record(before, after),
+    )
+    proved require kept_starts
 
     kept_finality = tx.keeps_rule(
       "while results are final, nothing in the race changes",
@@ -328,7 +341,7 @@ pub State is saved_state.Stored {
     proved require kept_send_offs
 
     kept_filing = checks.keeps_rule(
-      "a query is filed under its own team, and is about that team's arrival or a send-off",
+      "a query is filed under its own team, and is about that team's arrival, its start or a send-off",
       rules.queries_are_their_teams_own(before, after),
     )
     proved require kept_filing

@@ -1,6 +1,6 @@
 // These tests break each rule in `State.rules` on purpose. The mutations never do, so nothing else
 // would notice if a rule were weakened or removed.
-import ./rows { Entry, Move, PointDetails, Source, RaceDetails, TeamDetails }
+import ./rows { Entry, Move, StartTopic, TimeTopic, PointDetails, Source, RaceDetails, TeamDetails }
 
 const start = Moment.epoch()
 
@@ -324,26 +324,32 @@ test "a race that has times keeps its course" {
 const query_key: (Text, Text, Text) = ("race", "otters", "1")
 const answer = rows.Answer { verdict: :stands, reply: "No", director_id: "dee" }
 
-const cats_query = TimeQuery {
+const send_off_topic = TimeTopic {
   slot: Slot { point_id: "mill", subject: :send_off },
   time_then: none,
   suggested: none,
+}
+
+const cats_query = TeamQuery {
+  topic: :time(send_off_topic),
   message: "Why?",
   captain_id: "cat",
   asked: start + 3h,
 }
 
-fn query_row(message: rows.Message, given: rows.Answer? = none) -> Private<TimeQuery> {
-  Private("otters", TimeQuery { ..cats_query, message, answer: given })
+fn query_about(topic: TimeTopic) -> TeamQuery { TeamQuery { ..cats_query, topic: :time(topic) } }
+
+fn query_row(message: rows.Message, given: rows.Answer? = none) -> Private<TeamQuery> {
+  Private("otters", TeamQuery { ..cats_query, message, answer: given })
 }
 
-fn may_raise(asked: TimeQuery, owner: Str = "otters") -> Bool {
+fn may_raise(asked: TeamQuery, owner: Str = "otters") -> Bool {
   is_allowed("cat", db => db.queries.put(query_key, Private(owner, asked)))
 }
 
 // The send-off is a director's to begin with, so that no answer has to change it.
 fn with_query(
-  row: Private<TimeQuery>,
+  row: Private<TeamQuery>,
   send_off: Entry? = entry("dee", 1h, :confirmation),
 ) -> State {
   var db = one_race()
@@ -369,9 +375,9 @@ test "a query is filed under its own team, and is about that team's arrival or a
   expect may_raise(cats_query) and not may_raise(cats_query, owner: "hares")
   team_id = each("otters", "hares")
   slot = Slot { point_id: "mill", subject: :arrival(team_id) }
-  expect may_raise(TimeQuery { ..cats_query, slot }) == (team_id == "otters")
+  expect may_raise(query_about(TimeTopic { ..send_off_topic, slot })) == (team_id == "otters")
 
-  refiled = Private("hares", TimeQuery { ..cats_query, answer })
+  refiled = Private("hares", TeamQuery { ..cats_query, answer })
   expect not is_allowed(
     "dee",
     db => db.queries.put(query_key, refiled),
@@ -380,9 +386,9 @@ test "a query is filed under its own team, and is about that team's arrival or a
 }
 
 test "a query says who raised it, when and against what time, and who answered it" {
-  expect not may_raise(TimeQuery { ..cats_query, captain_id: "kim" })
-  expect not may_raise(TimeQuery { ..cats_query, asked: start })
-  expect not may_raise(TimeQuery { ..cats_query, time_then: :time(start + 1h) })
+  expect not may_raise(TeamQuery { ..cats_query, captain_id: "kim" })
+  expect not may_raise(TeamQuery { ..cats_query, asked: start })
+  expect not may_raise(query_about(TimeTopic { ..send_off_topic, time_then: :time(start + 1h) }))
   forged = query_row("Why?", rows.Answer { ..answer, director_id: "dot" })
   expect not is_allowed(
     "dee",
@@ -422,6 +428,37 @@ test "a query is answered as standing only with its time unchanged, and in a dir
   )
 
   expect is_answered == (saved?.source == :confirmation)
+}
+
+test "a query about a start has the team's wave, and its answer is what's done to the team" {
+  main = Wave { id: first_wave_id, details: wave("Main", 0s).details }
+  fast = Wave { id: "fast", details: wave("Fast", 30m).details }
+  asked = TeamQuery { ..cats_query, topic: :start(StartTopic { wave_then: main, suggested: none }) }
+  expect may_raise(asked)
+  expect not may_raise(TeamQuery {
+    ..asked,
+    topic: :start(StartTopic { wave_then: fast, suggested: none }),
+  })
+
+  var before = with_fast_wave()
+  before.queries.insert(query_key, Private("otters", asked))
+  verdict = each(rows.Verdict.stands, :moved(fast), :corrected(none))
+  wave_id = each(first_wave_id, "fast")
+  expect is_allowed("dee", db => {
+    db.queries.put(query_key, Private("otters", TeamQuery {
+      ..asked,
+      answer: rows.Answer { ..answer, verdict },
+    }))
+
+    db.teams.put(("race", "otters"), Team { details: TeamDetails { ..otters, wave_id } })
+  }, before) == (verdict == if wave_id == "fast" { :moved(fast) } else { :stands })
+
+  moved = query_row("Why?", rows.Answer { ..answer, verdict: :moved(main) })
+  expect not is_allowed(
+    "dee",
+    db => db.queries.put(query_key, moved),
+    with_query(query_row("Why?")),
+  )
 }
 
 // ## Final results
@@ -483,10 +520,10 @@ test "a row can't be added without what it refers to, or left without it" {
 
 test "each change is tested for those references" {
   expect not may_enter(("race", "mill", "nobody"), entry("mo", 1h))
-  expect not may_raise(TimeQuery {
-    ..cats_query,
+  expect not may_raise(query_about(TimeTopic {
+    ..send_off_topic,
     slot: Slot { point_id: "nowhere", subject: :send_off },
-  })
+  }))
 
   expect not is_allowed("dee", db => db.teams.put(("no-race", "otters"), Team { details: otters }))
   expect not is_allowed(

@@ -85,7 +85,7 @@ fn save(edit db: State, tx: Tx, race_id: Str, id: Str, team: Team) {
 }
 
 // Every change of wave is saved here, which logs it once the race has a time.
-fn put(edit db: State, tx: Tx, race_id: Str, id: Str, team: Team) {
+pub fn put(edit db: State, tx: Tx, race_id: Str, id: Str, team: Team) {
   key: (Text, Text) = (race_id, id)
   wave = access.wave(db, race_id, team.details.wave_id)
   if db.teams.get(key)?.details.wave_id is some(old_id)

@@ -2,7 +2,7 @@
 // shares no code with times.stet or queries.stet.
 import server/backend { Tx }
 import server/private_rows { Private }
-import ./rows { Entry, Mark, Slot, Source, TimeQuery, Timing, send_off_key }
+import ./rows { Entry, Mark, Slot, Source, TeamQuery, Timing, send_off_key }
 import ./shown_time { ShownTime }
 import ./state { State }
 
@@ -116,10 +116,10 @@ pub spec fn is_corrected_to(db: State, race_id: Str, slot: Slot, given: Mark?) -
     and origin(db, race_id, slot)?.source is some(:correction(_))
 }
 
-pub spec fn saved_query(db: State, key: (Text, Text, Text)) -> TimeQuery? {
+pub spec fn saved_query(db: State, key: (Text, Text, Text)) -> TeamQuery? {
   opened(try db.queries.row(key))
 }
 
-pub spec fn opened(stored: Private<TimeQuery>) -> TimeQuery? {
+pub spec fn opened(stored: Private<TeamQuery>) -> TeamQuery? {
   stored.read(private_rows.read_as(stored.owner))
 }

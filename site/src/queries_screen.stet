@@ -2,7 +2,7 @@
 import calls
 import widgets/dialog
 import widgets/relative_time { RelativeTime }
-import ../../src/queries { Message, ShownAnswer, ShownQuery, Verdict }
+import ../../src/queries { Message, QueriedTime, ShownAnswer, ShownQuery, TimeVerdict }
 import ./race_layout { RaceLayout }
 import ./time_fields { Second, TimeFields, typed_mark }
 import ./wording
@@ -36,6 +36,9 @@ view QueryCard(asked: ShownQuery) {
           none => <span class="badge warning end">"Open"</span>
           some(:stands) => <span class="badge end">"Time stands"</span>
           some(:corrected(_)) => <span class="badge success end">"Corrected"</span>
+          some(:moved(wave)) => <span class="badge success end">
+            "Moved to {wave.details.name}"
+          </span>
         }
       </div>
       <small class="muted">
@@ -46,7 +49,7 @@ view QueryCard(asked: ShownQuery) {
       </small>
     </div>
     <p class="message">{asked.message}</p>
-    <Times asked={asked}/>
+    if asked.topic is :time(topic) { <Times asked={topic}/> }
     if asked.answer is some(answer) {
       <p class="message reply"><strong>"{answer.director}: "</strong>{answer.reply}</p>
     }
@@ -68,13 +71,13 @@ view QueryCard(asked: ShownQuery) {
         }
       </div>
     }
-    if @is_answering {
-      <AnswerForm asked={asked} on.close={@is_answering = false}/>
+    if @is_answering and asked.topic is :time(topic) {
+      <AnswerForm asked={asked} topic={topic} on.close={@is_answering = false}/>
     }
   </li>
 }
 
-view Times(asked: ShownQuery) {
+view Times(asked: QueriedTime) {
   <dl class="query-times">
     <div><dt>"When queried"</dt><dd>{wording.time_or_none(asked.time_then)}</dd></div>
     if asked.suggested is not none {
@@ -86,17 +89,17 @@ view Times(asked: ShownQuery) {
   </dl>
 }
 
-view AnswerForm(asked: ShownQuery, on.close) {
-  live decision = calls.deciding_on(asked.time_now)
-  var proposal = if asked.suggested is some(:time(time)) {
+view AnswerForm(asked: ShownQuery, topic: QueriedTime, on.close) {
+  live decision = calls.deciding_on(topic.time_now)
+  var proposal = if topic.suggested is some(:time(time)) {
     time
   } else {
-    asked.around else Clock.now()
+    topic.around else Clock.now()
   }
 
   fn answer(corrects: Bool, time: Moment?, second: Second?, nobody: Bool?, reply: Message) {
     meant = typed_mark(time, second, nobody, @proposal)
-    verdict: Verdict = if corrects { :corrected(meant) } else { :stands }
+    verdict: TimeVerdict = if corrects { :corrected(meant) } else { :stands }
     await Server.queries.answer(asked.id, @decision.seen, verdict, reply)
     await on.close()
   }
@@ -105,12 +108,12 @@ view AnswerForm(asked: ShownQuery, on.close) {
     <h2>{asked.title}</h2>
     // allow(unchecked-edit): The call takes a Seen of the time that it replaces.
     <form on.submit={await answer(form)}>
-      <Times asked={asked}/>
+      <Times asked={topic}/>
       <TimeFields
         label="Corrected time"
-        slot={asked.slot}
+        slot={topic.slot}
         initial={@proposal}
-        is_nobody={asked.suggested == :nobody_sent_off}
+        is_nobody={topic.suggested == :nobody_sent_off}
       />
       <label>"Reply to the captain" <textarea name="reply" required></textarea></label>
       <footer>

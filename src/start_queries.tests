@@ -1,5 +1,6 @@
 // A captain's query about their team's start.
 import calls { ExportCall, Seen }
+import test_tabs { becomes_true, css }
 import server/scenarios { TestClient, anonymous }
 import server/two_worlds
 import ../share/first_wave { first_wave_id }
@@ -151,5 +152,36 @@ test "a rival and a visitor can't tell that a start was queried, whatever the an
     }
 
     _ = hal.post_call(Server.queries.raise_start(relay.id, otters, none, "Not ours"))
+  })
+}
+
+test "through the page, a captain queries their start and the director answers" with test_tabs {
+  play(() => {
+    (race, cat, _) = captained_relay()
+    (is_suggested, is_moved) = (each(true, false), each(true, false))
+    phone = cat.open_tab(race.relay.page("/team/{race.otters}"))
+    phone.click("Query a time")
+    phone.type("Which time?", "Otters at the start: Main · 6:00 AM")
+    if is_suggested { phone.type("The wave it should be", "Fast · 6:30 AM") }
+    phone.type("What happened?", "We were held back")
+    phone.click("Send query")
+    expect phone.texts(css(".query-times dd")).join(", ")
+      == if is_suggested { "Main · 6:00 AM, Fast · 6:30 AM" } else { "Main · 6:00 AM" }
+
+    office = race.relay.director.open_tab(race.relay.page("/queries"))
+    office.click("Answer Otters on Otters at the start")
+    office.type("Reply to the captain", "I asked the starter")
+    office.click(if is_moved { "Move the team" } else { "Let it stand" })
+    if is_moved and not is_suggested {
+      expect office.is_visible("Choose a wave.")
+      office.type("Move to", "Fast · 6:30 AM")
+      office.click("Move the team")
+    }
+
+    expect becomes_true(5s, () => phone.is_visible("Admin: I asked the starter"))
+    expect phone.texts(css(".queries .badge"))[0]
+      == if is_moved { "Moved to Fast" } else { "Start stands" }
+    expect race.relay.results()
+      .has(if is_moved { "1 Otters 2:40:00 +0:00" } else { "3 Otters 3:10:00 +0:00" })
   })
 }

@@ -2,12 +2,18 @@
 import calls
 import widgets/dialog
 import widgets/relative_time { RelativeTime }
-import ../../src/queries { Message, QueriedTime, ShownAnswer, ShownQuery, TimeVerdict }
+import ../../src/queries {
+  Message, QueriedStart, QueriedTime, ShownAnswer, ShownQuery, TimeVerdict,
+}
+import ../../src/races
+import ../../src/waves { Wave }
 import ./race_layout { RaceLayout }
 import ./time_fields { Second, TimeFields, typed_mark }
+import ./wave_setup { WaveOptions }
 import ./wording
 
 view QueriesScreen(race_id: Text) at "/races/{race_id}/queries" in RaceLayout {
+  live race = await Server.races.get(race_id)
   live listed = await Server.queries.list(race_id)
 
   <h2>"Queries"</h2>
@@ -15,11 +21,11 @@ view QueriesScreen(race_id: Text) at "/races/{race_id}/queries" in RaceLayout {
     <p class="empty">"There are no queries. A captain can raise one from their team's screen."</p>
   }
   <ul class="queries">
-    for asked in @listed key asked.id.id { <QueryCard asked={asked}/> }
+    for asked in @listed key asked.id.id { <QueryCard asked={asked} waves={@race.waves}/> }
   </ul>
 }
 
-view QueryCard(asked: ShownQuery) {
+view QueryCard(asked: ShownQuery, waves: List<Wave>) {
   var is_answering = false
 
   fn withdraw() {
@@ -34,7 +40,9 @@ view QueryCard(asked: ShownQuery) {
         <h3>{asked.title}</h3>
         match asked.answer?.verdict {
           none => <span class="badge warning end">"Open"</span>
-          some(:stands) => <span class="badge end">"Time stands"</span>
+          some(:stands) => <span class="badge end">
+            if asked.topic is :start(_) { "Start stands" } else { "Time stands" }
+          </span>
           some(:corrected(_)) => <span class="badge success end">"Corrected"</span>
           some(:moved(wave)) => <span class="badge success end">
             "Moved to {wave.details.name}"
@@ -49,7 +57,10 @@ view QueryCard(asked: ShownQuery) {
       </small>
     </div>
     <p class="message">{asked.message}</p>
-    if asked.topic is :time(topic) { <Times asked={topic}/> }
+    match asked.topic {
+      :time(topic) => <Times asked={topic}/>
+      :start(topic) => <Waves asked={topic}/>
+    }
     if asked.answer is some(answer) {
       <p class="message reply"><strong>"{answer.director}: "</strong>{answer.reply}</p>
     }
@@ -71,8 +82,16 @@ view QueryCard(asked: ShownQuery) {
         }
       </div>
     }
-    if @is_answering and asked.topic is :time(topic) {
-      <AnswerForm asked={asked} topic={topic} on.close={@is_answering = false}/>
+    if @is_answering {
+      match asked.topic {
+        :time(topic) => <AnswerForm asked={asked} topic={topic} on.close={@is_answering = false}/>
+        :start(topic) => <StartAnswerForm
+          asked={asked}
+          topic={topic}
+          waves={waves}
+          on.close={@is_answering = false}
+        />
+      }
     }
   </li>
 }
@@ -121,6 +140,57 @@ view AnswerForm(asked: ShownQuery, topic: QueriedTime, on.close) {
         // Enter presses the first of these, and someone who has typed a time means to use it.
         <button class="primary" name="corrects" value="true">"Correct the time"</button>
         <button name="corrects" value="false">"Let it stand"</button>
+      </footer>
+    </form>
+  </dialog.Dialog>
+}
+
+view Waves(asked: QueriedStart) {
+  <dl class="query-times">
+    <div><dt>"When queried"</dt><dd>{wording.wave(asked.wave_then.details)}</dd></div>
+    if asked.suggested is some(wave) {
+      <div><dt>"Captain says"</dt><dd>{wording.wave(wave.details)}</dd></div>
+    }
+    if asked.wave_now != asked.wave_then {
+      <div><dt>"On record now"</dt><dd>{wording.wave(asked.wave_now.details)}</dd></div>
+    }
+  </dl>
+}
+
+view StartAnswerForm(asked: ShownQuery, topic: QueriedStart, waves: List<Wave>, on.close) {
+  live decision = calls.deciding_on(topic.wave_now)
+
+  // The wave that the captain suggested may have been removed since.
+  var proposal = waves.first_where(it => it.id == topic.suggested?.id)?.id else ""
+
+  fn answer(moves: Bool, wave_id: Text?, reply: Message) {
+    if moves and wave_id is none { fail calls.invalid("Choose a wave.", field: "wave_id") }
+    await Server.queries.answer_start(
+      asked.id,
+      @decision.seen,
+      if moves { wave_id } else { none },
+      reply,
+    )
+    await on.close()
+  }
+
+  <dialog.Dialog aria-label="Answer the query" on.close={on.close()}>
+    <h2>{asked.title}</h2>
+    // allow(unchecked-edit): The call takes a Seen of the wave that it replaces.
+    <form on.submit={await answer(form)}>
+      <Waves asked={topic}/>
+      <label>
+        "Move to"
+        <select name="wave_id" value={@proposal}>
+          <option value="">"Choose a wave"</option>
+          <WaveOptions waves={waves}/>
+        </select>
+      </label>
+      <label>"Reply to the captain" <textarea name="reply" required></textarea></label>
+      <footer>
+        <button type="button" class="ghost" on.click={on.close()}>"Cancel"</button>
+        <button class="primary" name="moves" value="true">"Move the team"</button>
+        <button name="moves" value="false">"Let it stand"</button>
       </footer>
     </form>
   </dialog.Dialog>

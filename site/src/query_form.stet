@@ -1,34 +1,49 @@
-// Where a captain queries one of their team's times.
+// Where a captain queries one of their team's times, or its start.
 import calls
 import router
 import widgets/dialog
 import ../../src/queries
+import ../../src/races { RaceView }
 import ../../src/shown_time { ShownTime }
 import ../../src/splits { TeamSplits }
-import ../../src/times { Slot }
 import ./layout { FormButtons }
 import ./time_fields { Second, TimeFields, typed_mark }
+import ./wave_setup { WaveOptions }
 import ./wording
 
-pub view QueryButton(race_id: Text, team: TeamSplits) {
+const start_key = "start"
+
+pub view QueryButton(race: RaceView, team: TeamSplits) {
   var is_open = false
 
   <button class="primary" on.click={@is_open = true}>"Query a time"</button>
   if @is_open {
-    <QueryForm race_id={race_id} team={team} on.close={@is_open = false}/>
+    <QueryForm race={race} team={team} on.close={@is_open = false}/>
   }
 }
 
-view QueryForm(race_id: Text, team: TeamSplits, on.close) {
+view QueryForm(race: RaceView, team: TeamSplits, on.close) {
   live choices = times_in_order(team)
-  var chosen: Slot? = none
+  var chosen = ""
 
-  fn raise(which: Text, time: Moment?, second: Second?, nobody: Bool?, message: queries.Message) {
-    shown = @choices.first_where(it => key_of(it) == which)
-      else fail calls.invalid("Choose a time.", field: "which")
-    meant = typed_mark(time, second, nobody, shown.around else Clock.now())
-    await Server.queries.raise(race_id, team.standing.id, shown.slot, meant, message)
-    router.push("/races/{race_id}/queries")
+  fn raise(
+    which: Text,
+    time: Moment?,
+    second: Second?,
+    nobody: Bool?,
+    wave_id: Text?,
+    message: queries.Message,
+  ) {
+    if which == start_key {
+      await Server.queries.raise_start(race.id, team.standing.id, wave_id, message)
+    } else {
+      shown = @choices.first_where(it => key_of(it) == which)
+        else fail calls.invalid("Choose a time.", field: "which")
+      meant = typed_mark(time, second, nobody, shown.around else Clock.now())
+      await Server.queries.raise(race.id, team.standing.id, shown.slot, meant, message)
+    }
+
+    router.push("/races/{race.id}/queries")
   }
 
   <dialog.Dialog aria-label="Query a time" on.close={on.close()}>
@@ -37,12 +52,13 @@ view QueryForm(race_id: Text, team: TeamSplits, on.close) {
     <form on.submit={await raise(form)}>
       <label>
         "Which time?"
-        <select
-          name="which"
-          required
-          on.change={@chosen = @choices.first_where(it => key_of(it) == value)?.slot}
-        >
+        <select name="which" required on.change={@chosen = value}>
           <option value="">"Choose one"</option>
+          if wording.names_waves(race) {
+            <option value={start_key}>
+              "{team.standing.name} at the start: {wording.wave(team.standing.wave.details)}"
+            </option>
+          }
           for shown in @choices key key_of(shown) {
             <option value={key_of(shown)}>
               "{shown.title}: {wording.time_or_none(shown.mark)}"
@@ -50,7 +66,21 @@ view QueryForm(race_id: Text, team: TeamSplits, on.close) {
           }
         </select>
       </label>
-      <TimeFields label="What it should be, if you know" slot={@chosen} initial={none}/>
+      if @chosen == start_key {
+        <label>
+          "The wave it should be"
+          <select name="wave_id">
+            <option value="">"Not sure"</option>
+            <WaveOptions waves={race.waves}/>
+          </select>
+        </label>
+      } else {
+        <TimeFields
+          label="What it should be, if you know"
+          slot={@choices.first_where(it => key_of(it) == @chosen)?.slot}
+          initial={none}
+        />
+      }
       <label>
         "What happened?"
         <textarea name="message" required></textarea>

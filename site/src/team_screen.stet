@@ -28,7 +28,7 @@ view TeamScreen(race_id: Text, team_id: Text) at "/races/{race_id}/team/{team_id
     </hgroup>
     <div class="row">
       if @team.may_line_up { <LineupButton race_id={race_id} team={@team}/> }
-      if @team.may_query { <QueryButton race_id={race_id} team={@team}/> }
+      if @team.may_query { <QueryButton race={@race} team={@team}/> }
     </div>
   </header>
   <Summary race={@race} standing={@team.standing} legs={@team.splits.size}/>

@@ -1,13 +1,16 @@
 // A made-up race, for a director who wants to try the app. They marshal each of its points, and
 // captain one of its teams.
 import server/backend { Staff, Tx }
+import ../share/first_wave { first_wave_id }
 import ./rows {
   Distance, Lineup, Name, Point, PointDetails, Race, RaceDetails, RunnerName, Slot, Team,
-  TeamDetails,
+  TeamDetails, WaveDetails,
 }
 import ./state { State }
 import ./access
 import ./times
+import ./waves
+import ./course
 
 pub type Stage = under_way | finished
 
@@ -16,12 +19,27 @@ data Leg { name: Name, distance: Distance, usual: Duration, cutoff: Duration? = 
 
 const legs: List<Leg> = [
   Leg { name: "Alder Mill", distance: 10.4, usual: 52m },
-  Leg { name: "Crow Ford", distance: 22.1, usual: 61m, cutoff: 120m },
-  Leg { name: "High Cairn", distance: 30.5, usual: 47m, cutoff: 170m },
-  Leg { name: "Tarn Foot", distance: 43.8, usual: 66m, cutoff: 235m },
-  Leg { name: "Old Quarry", distance: 54.6, usual: 55m, cutoff: 290m },
+  Leg { name: "Crow Ford", distance: 22.1, usual: 61m, cutoff: 125m },
+  Leg { name: "High Cairn", distance: 30.5, usual: 47m, cutoff: 175m },
+  Leg { name: "Tarn Foot", distance: 43.8, usual: 66m, cutoff: 240m },
+  Leg { name: "Old Quarry", distance: 54.6, usual: 55m, cutoff: 295m },
   Leg { name: "Saltby Harbor", distance: 64, usual: 49m },
 ]
+
+// Slow teams go first. `delay` counts from the race's start.
+table StartWave | title: Name | delay: Duration {
+  main          | "Main"      | 0s
+  brisk         | "Brisk"     | 5m
+  fast          | "Fast"      | 10m
+}
+
+fn StartWave.id(self) -> Text {
+  if self is :main { first_wave_id } else { @name }
+}
+
+fn wave_for(pace: Int) -> StartWave {
+  if pace > 106 { :main } else if pace > 102 { :brisk } else { :fast }
+}
 
 // Each team's name, and its pace as a percentage of the usual time.
 const entries: List<(Name, Int)> = [
@@ -44,7 +62,7 @@ const missed_bib = 12
 export mutation load(_: Staff, edit db: State, edit tx: Tx, stage: Stage) -> Text {
   // A race that's under way has just reached its last cutoff, and nobody has been sent off yet.
   starts = match stage {
-    :under_way => tx.now.round_down(1m) - 290m
+    :under_way => tx.now.round_down(1m) - 295m
     :finished => tx.now.round_down(24h) - 16h
   }
 
@@ -56,7 +74,15 @@ export mutation load(_: Staff, edit db: State, edit tx: Tx, stage: Stage) -> Tex
 
   race_id = tx.new_id()
   db.races.insert(race_id, Race { details: RaceDetails { name, starts } })
-  for index, (team_name, _) in entries { add_team(edit db, tx, race_id, index + 1, team_name) }
+  for wave in [StartWave.brisk, :fast] {
+    details = WaveDetails { name: wave.title, starts: starts + wave.delay }
+    waves.save(edit db, tx, race_id, wave.id(), details)
+  }
+
+  for index, (team_name, pace) in entries {
+    add_team(edit db, tx, race_id, index + 1, team_name, wave_for(pace))
+  }
+
   for index, leg in legs { add_point(edit db, tx, race_id, index, leg, starts) }
   record_past_times(edit db, tx, race_id, race_times(race_id, starts))
   race_id
@@ -92,11 +118,12 @@ fn add_point(edit db: State, tx: Tx, race_id: Str, index: Size, leg: Leg, starts
   db.points.insert((race_id, point_id(index)), Point { details, marshal_ids: [tx.user_id] })
 }
 
-fn add_team(edit db: State, tx: Tx, race_id: Str, bib: rows.Bib, name: Name) {
+fn add_team(edit db: State, tx: Tx, race_id: Str, bib: rows.Bib, name: Name, wave: StartWave) {
   captain_id = if bib == captained_bib { some(copy tx.user_id) } else { none }
   runners =
     List.filled_by(legs.size, leg => copy runner_names[(bib * 7 + leg * 3) % runner_names.size])
-  team = Team { details: TeamDetails { bib, name, captain_id }, lineup: Lineup { runners } }
+  details = TeamDetails { bib, name, captain_id, wave_id: access.wave(db, race_id, wave.id()).id }
+  team = Team { details, lineup: Lineup { runners } }
   db.teams.insert((race_id, team_id(race_id, bib)), team)
 }
 
@@ -108,7 +135,8 @@ fn leg_time(leg: Size, team: Size, pace: Int) -> Duration {
 
 // Runs the whole race. Each send-off comes two minutes after its cutoff.
 fn race_times(race_id: Str, starts: Moment) -> List<(Slot, Moment)> {
-  var all = List<(Slot, Moment)>(), departures = List.filled(entries.size, starts)
+  var all = List<(Slot, Moment)>()
+  var departures = entries.map(((_, pace)) => starts + wave_for(pace).delay)
   for index, leg in legs {
     send_off = leg.cutoff.map(it => starts + it + 2m)
     if send_off is some(time) {

@@ -13,6 +13,8 @@ test "in the finished sample, send-offs have upset the order and one time is mis
     teams = director.send(Server.standings.get(race_id, none)).teams
     expect teams.filter(team => team.status is not :complete).map(team => team.name) == ["Puffins"]
     expect teams.count(team => team.deficit > 0 and team.road?.place != team.place) >= 3
+    expect ["Main", "Brisk", "Fast"].map(name => teams.count(it => it.wave.details.name == name))
+      == [4, 4, 4]
   })
 }
 

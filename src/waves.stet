@@ -54,7 +54,7 @@ fn to_the_second(details: WaveDetails) -> WaveDetails {
   WaveDetails { ..details, starts: details.starts.round_down(1s) }
 }
 
-fn save(edit db: State, tx: Tx, race_id: Str, id: Str, details: WaveDetails) {
+pub fn save(edit db: State, tx: Tx, race_id: Str, id: Str, details: WaveDetails) {
   race = access.open_race(db, race_id)
   for other in waves_of(db, race_id) {
     if other.id != id and unicode.name_key(other.details.name) == unicode.name_key(details.name) {

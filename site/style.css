@@ -39,6 +39,10 @@
 .course-setup .about { flex: 1 1 12rem }
 .course-setup .marshals { flex: 2 1 14rem }
 
+/* A table's cards pull their buttons together, and these two mustn't be mistaken under a thumb. */
+.team-buttons { --gap: 0.75rem; flex-wrap: nowrap; justify-content: end }
+.team-buttons > button { margin-inline: 0 }
+
 /* The course from left to right */
 .course-strip { display: flex; padding: 0.5rem 0; overflow-x: auto; list-style: none }
 .course-strip li { flex: 1 0 9.75rem; min-width: 0; margin: 0 }
@@ -68,6 +72,7 @@ td small { display: block; color: var(--muted-foreground); font-weight: 400 }
 .place.provisional { color: var(--muted-foreground); font-weight: 400; font-style: italic }
 .bib { display: inline-block; flex: none; min-width: 2.25rem; padding: 0.1rem 0.3rem; border: 1px solid var(--input); border-radius: 0.25rem; background: var(--card); font-size: 0.875rem; font-weight: 700; text-align: center; font-variant-numeric: tabular-nums }
 .deficit { padding: 0.1rem 0.45rem; border-radius: 0.3rem; background: var(--deficit-soft); color: var(--deficit); font-weight: 650; font-variant-numeric: tabular-nums }
+.road time { white-space: nowrap }
 td small.danger { color: var(--destructive) }
 
 /* The chart of the two orders */

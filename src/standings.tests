@@ -115,7 +115,7 @@ test "a team is only said to be behind a leader who has times for the same legs"
 test "a visitor sees the waves, each team's own, and the order on the road by the time of day" {
   play(() => {
     tab = open_tab(run_wave_relay().relay.page(""))
-    expect tab.texts(css(".waves li")) == ["Main Mon 6:00:00 AM", "Fast Mon 6:30:00 AM"]
+    expect tab.texts(css(".waves li")) == ["Waves:", "Main Mon 6:00:00 AM", "Fast Mon 6:30:00 AM"]
     expect tab.texts(css(".team a")) == ["Hares", "Owls", "Otters"]
     expect tab.texts(css(".team .wave")) == ["Fast · 6:30 AM", "Fast · 6:30 AM", "Main · 6:00 AM"]
     expect tab.texts(css(".true-time strong")) == ["2:45:00", "2:47:00", "3:10:00"]

@@ -65,3 +65,14 @@ test "a team can still be edited after its captain's invitation is withdrawn" {
       and e.message == "That person no longer has an account."
   })
 }
+
+test "on a phone, a team's edit and remove buttons are apart" with test_tabs {
+  play(() => {
+    relay = new_relay()
+    _ = relay.enter(1, "Otters")
+    tab = relay.director.open_tab(relay.page("/teams"))
+    tab.resize(390, 800)
+    (left, right) = (tab.bounding_box("Edit Otters"), tab.bounding_box("Remove Otters"))
+    expect right.x - (left.x + left.width) >= 8.0 and right.x + right.width <= 390.0
+  })
+}

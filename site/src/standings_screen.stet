@@ -46,6 +46,7 @@ view StandingsScreen(
 
 view WaveList(waves: List<Wave>) {
   <ul class="row waves" aria-label="Waves">
+    <li aria-hidden="true">"Waves:"</li>
     for wave in waves {
       <li><strong>{wave.details.name}</strong>" {wording.exact_time(wave.details.starts)}"</li>
     }
@@ -72,6 +73,7 @@ view StandingsTable(
       "On the road",
       width: if @has_waves { 156 } else { 132 },
       numeric: true,
+      cell_class: "wrap",
       has_data: false,
     ),
   ]
@@ -175,7 +177,7 @@ view DeficitCell(team: Standing) {
 view RoadCell(race: RaceView, team: Standing) {
   <div class="road">
     if team.road is some(road) {
-      <span>"{wording.ordinal(road.place)} · {wording.road_time(race, road)}"</span>
+      <span>"{wording.ordinal(road.place)} · "<time>{wording.road_time(race, road)}</time></span>
       <small>{road.point}</small>
     } else {
       "–"

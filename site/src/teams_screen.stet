@@ -35,9 +35,9 @@ view TeamsScreen(race_id: Text) at "/races/{race_id}/teams" in RaceLayout {
     <hgroup>
       <h2>"Teams"</h2>
       <p>"A captain names their own runners, and can query the team's times."</p>
+      <p role="status" class="success">{@notice}</p>
     </hgroup>
     <div class="row">
-      <span role="status">{@notice}</span>
       if wording.names_waves(@race) {
         <button
           on.click={
@@ -90,12 +90,14 @@ view TeamButtons(race: RaceView, team: EnteredTeam, everyone: List<Person>) {
     }
   }
 
-  <button class="ghost icon" aria-label="Edit {@name}" on.click={@is_editing = true}>
-    <Icon name={icons.pencil}/>
-  </button>
-  <button class="ghost icon" aria-label="Remove {@name}" on.click={await remove()}>
-    <Icon name={icons.trash_2}/>
-  </button>
+  <div class="row team-buttons">
+    <button class="ghost icon" aria-label="Edit {@name}" on.click={@is_editing = true}>
+      <Icon name={icons.pencil}/>
+    </button>
+    <button class="ghost icon" aria-label="Remove {@name}" on.click={await remove()}>
+      <Icon name={icons.trash_2}/>
+    </button>
+  </div>
   if @is_editing {
     <TeamEditor race={race} team={team} everyone={everyone} on.close={@is_editing = false}/>
   }

@@ -5,6 +5,7 @@ import ./access
 import ./course { CoursePoint }
 import ./jobs { Jobs }
 import ./rows { Move, Race }
+import ./rules
 import ./state { State }
 import ./waves { Wave }
 
@@ -95,13 +96,14 @@ fn check_start(db: State, race_id: Str, starts: Moment) {
       .all(timing => timing.latest.mark is not some(:time(time)) or starts < time)
   }
 
-  for wave in db.later_waves(race_id) {
-    if wave.starts <= starts {
-      fail calls.invalid(
-        "The race's start has to be before the start of {wave.name}. Move that first.",
-        field: "starts",
-      )
-    }
+  claim if succeeds { db.later_waves(race_id).all(wave => starts < wave.starts) }
+  claim if succeeds { rules.precedes_cutoffs(db, race_id, starts) }
+
+  if db.later_waves(race_id).min_by(it => it.starts) is some(wave) and wave.starts <= starts {
+    fail calls.invalid(
+      "The race's start has to be before the start of {wave.name}. Move that first.",
+      field: "starts",
+    )
   }
 
   for row in db.times.all().under(race_id) {
@@ -114,12 +116,16 @@ fn check_start(db: State, race_id: Str, starts: Moment) {
 }
 
 pub fn check_is_before_cutoffs(db: State, race_id: Str, starts: Moment) {
-  for point in course.points_of(db, race_id) {
-    if point.details.cutoff is some(cutoff) and cutoff <= starts {
-      fail calls.invalid(
-        "The start has to be before the cutoff at {point.details.name}. Move that first.",
-        field: "starts",
-      )
-    }
+  claim succeeds == rules.precedes_cutoffs(db, race_id, starts)
+
+  passed = db.points.all()
+    .under(race_id)
+    .values()
+    .filter(point => point.details.cutoff is some(cutoff) and cutoff <= starts)
+  if passed.min_by(point => point.details.distance) is some(point) {
+    fail calls.invalid(
+      "The start has to be before the cutoff at {point.details.name}. Move that first.",
+      field: "starts",
+    )
   }
 }

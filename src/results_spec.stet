@@ -92,7 +92,7 @@ pub spec fn lateness(db: State, race_id: Str, point_id: Str, team_id: Str) -> In
 }
 
 // A team's time is its legs added up, as far as the first that has no time. It's complete if they
-// all have one.
+// all have one, and its time is then also its time at the finish plus its deficit.
 pub spec fn is_score(db: State, race_id: Str, course: [Text], team_id: Str, it: Score) -> Bool {
   it.legs_timed <= course.size
     and (every leg in 0..it.legs_timed { leg_time(db, race_id, course, team_id, leg) is not none })
@@ -103,6 +103,9 @@ pub spec fn is_score(db: State, race_id: Str, course: [Text], team_id: Str, it: 
       == range_list(0, it.legs_timed).sum(leg => leg_time(db, race_id, course, team_id, leg) else 0)
     and it.deficit
       == course[..max(0, course.size - 1)].sum(id => lateness(db, race_id, id, team_id))
+    and (not it.is_complete
+      or recorded(db, race_id, course[course.size - 1], team_id, team_id)
+        == some(it.total - it.deficit))
 }
 
 // The line has its own team's bib, name, wave and score.
@@ -116,6 +119,36 @@ pub spec fn is_standing(db: State, race_id: Str, course: [Text], line: Standing)
       total: line.total,
       deficit: line.deficit,
     })
+}
+
+// The harm with waves: a team never gains or pays for the time between another's start and its own.
+pub proof fn a_team_is_timed_from_its_own_start(
+  db: State,
+  race_id: Str,
+  course: [Text],
+  line: Standing,
+) {
+  require is_standing(db, race_id, course, line) and line.status is :complete
+  claim saved_time(db, race_id, course[course.size - 1], line.id) is some(finish)
+    and wave_of(db, race_id, line.id) is some(own)
+    and line.total == finish.seconds() - own.details.starts.seconds() + line.deficit
+}
+
+// So however the other waves and teams differ, the same times and the same start give the same
+// result.
+pub proof fn no_other_wave_counts(
+  db: State,
+  other: State,
+  race_id: Str,
+  course: [Text],
+  line: Standing,
+  others: Standing,
+) {
+  require identical(db.times, other.times) and line.id == others.id
+  require line.wave.details.starts == others.wave.details.starts
+  require is_standing(db, race_id, course, line) and line.status is :complete
+  require is_standing(other, race_id, course, others) and others.status is :complete
+  claim line.total == others.total and line.deficit == others.deficit
 }
 
 // ## The whole field

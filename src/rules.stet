@@ -2,6 +2,7 @@
 // with access.stet, so one slip can't weaken both.
 import server/private_rows { Private }
 import ../share/first_wave { first_wave_id }
+import ./results_spec
 import ./rows { Move, Race, TeamMove, TeamQuery, Wave, WaveDetails, WaveMove, send_off_key }
 import ./state { State }
 
@@ -132,11 +133,14 @@ pub fn waves_precede_send_offs(before: State, after: State) -> Bool {
     subject != send_off_key or after.later_waves(race_id).all(wave => wave.starts < time)
   })
     and after.waves.all_changes(before.waves, ((race_id, _), _, wave) => {
-      starts = wave?.details.starts else return true
-      after.times.all().under(race_id).to_list().all(((key, timing)) => {
-        key.2 != send_off_key or timing.latest.mark is not some(:time(time)) or starts < time
-      })
+      precedes_send_offs(after, race_id, wave?.details.starts else return true)
     })
+}
+
+pub fn precedes_send_offs(db: State, race_id: Str, starts: Moment) -> Bool {
+  db.times.all().under(race_id).to_list().all(((key, timing)) => {
+    key.2 != send_off_key or timing.latest.mark is not some(:time(time)) or starts < time
+  })
 }
 
 fn moved_start(old_race: Race?, new_race: Race?) -> Moment? {
@@ -144,7 +148,7 @@ fn moved_start(old_race: Race?, new_race: Race?) -> Moment? {
   if starts == try old_race?.details.starts { none } else { starts }
 }
 
-fn precedes_cutoffs(db: State, race_id: Str, starts: Moment) -> Bool {
+pub fn precedes_cutoffs(db: State, race_id: Str, starts: Moment) -> Bool {
   db.points.all()
     .under(race_id)
     .values()
@@ -195,7 +199,7 @@ pub fn team_moves_are_logged(before: State, after: State, user_id: Str, now: Mom
     )
 }
 
-fn is_team_logged(
+pub fn is_team_logged(
   before: State,
   after: State,
   key: (Text, Text),
@@ -214,6 +218,34 @@ fn is_team_logged(
   }
 
   log == old_log or (log is none and not after.races.has(key.0))
+}
+
+// The harm that those three logs guard against: a team's start changes, and no line says so.
+pub spec fn no_start_changes_unlogged(
+  before: State,
+  after: State,
+  user_id: Str,
+  now: Moment,
+) -> Bool {
+  every key: (Text, Text) {
+    if before.times.count_in(:under(key.0)) > 0
+        and results_spec.wave_of(before, key.0, key.1) is some(was)
+        and results_spec.wave_of(after, key.0, key.1) is some(wave)
+        and was.details.starts != wave.details.starts {
+      move = Move {
+        was: was.details.starts,
+        time: wave.details.starts,
+        author_id: user_id,
+        entered: now,
+      }
+
+      after.races.row(key.0)?.start_moves.last() == some(move)
+        or after.wave_moves.row((key.0, wave.id))?.last()?.move == some(move)
+        or (after.team_moves.row(key)?.last() is some(line)
+          and (line.was, line.wave, line.author_id, line.entered)
+            == (was.details, wave.details, user_id, now))
+    }
+  }
 }
 
 // ## Times

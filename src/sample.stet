@@ -4,8 +4,9 @@ import server/backend { Staff, Tx }
 import ../share/first_wave { first_wave_id }
 import ./rows {
   Distance, Lineup, Name, Point, PointDetails, Race, RaceDetails, RunnerName, Slot, Team,
-  TeamDetails, WaveDetails,
+  TeamDetails, WaveDetails, LaterWave,
 }
+import ./rules
 import ./state { State }
 import ./access
 import ./times
@@ -74,22 +75,72 @@ export mutation load(_: Staff, edit db: State, edit tx: Tx, stage: Stage) -> Tex
 
   race_id = tx.new_id()
   db.races.insert(race_id, Race { details: RaceDetails { name, starts } })
-  for wave in [StartWave.brisk, :fast] {
-    details = WaveDetails { name: wave.title, starts: starts + wave.delay }
-    waves.save(edit db, tx, race_id, wave.id(), details)
-  }
-
   for index, (team_name, pace) in entries {
     add_team(edit db, tx, race_id, index + 1, team_name, wave_for(pace))
   }
 
   for index, leg in legs { add_point(edit db, tx, race_id, index, leg, starts) }
   record_past_times(edit db, tx, race_id, race_times(race_id, starts))
+  add_waves(edit db, race_id, starts)
   race_id
+}
+
+// These come last, so that each is checked against all of the cutoffs and send-offs.
+fn add_waves(edit db: State, race_id: Str, starts: Moment) {
+  claim if succeeds {
+    every id: Text {
+      if db.points.row((race_id, id))?.details.cutoff is some(cutoff) {
+        starts < cutoff and db.later_waves(race_id).all(wave => wave.starts < cutoff)
+      }
+    }
+  }
+
+  claim if succeeds {
+    every key: (Text, Text, Text) {
+      if key.0 == race_id
+          and key.2 == rows.send_off_key
+          and db.times.row(key)?.latest.mark is some(:time(time)) {
+        db.later_waves(race_id).all(wave => wave.starts < time)
+      }
+    }
+  }
+
+  claim if succeeds {
+    every id: Text {
+      if db.waves.row((race_id, id)) is some(wave) {
+        rules.precedes_send_offs(db, race_id, wave.details.starts)
+      }
+    }
+  }
+
+  if db.has_waves(race_id) { panic("a new race has no waves") }
+  prove every id: Text { db.waves.row((race_id, id)) is none }
+  add_wave(edit db, race_id, :brisk, starts)
+  add_wave(edit db, race_id, :fast, starts)
+
+  // Those two are all the later waves, and Fast is the last to start.
+  spec last = starts + StartWave.fast.delay
+  prove every id: Text {
+    if db.waves.row((race_id, id)) is some(wave) { wave.details.starts <= last }
+  }
+
+  prove every wave in db.later_waves(race_id) { wave.starts <= last }
+  prove rules.precedes_cutoffs(db, race_id, last)
+  prove rules.precedes_send_offs(db, race_id, last)
+}
+
+fn add_wave(edit db: State, race_id: Str, wave: StartWave, starts: Moment) {
+  details = WaveDetails { name: wave.title, starts: starts + wave.delay }
+  waves.check_later_start(db, race_id, wave.id(), details.starts)
+  db.waves.insert((race_id, wave.id()), LaterWave { details })
 }
 
 // Times that are still to come are left for the director to record.
 fn record_past_times(edit db: State, tx: Tx, race_id: Str, all: [(Slot, Moment)]) {
+  claim every key: (Text, Text, Text) {
+    if key.0 != race_id { identical(db.times.row(key), (old db).times.row(key)) }
+  }
+
   spec original = db.times
   for (slot, time) in all {
     // This only adds times that have no history, which is how the prover sees that none is lost.
@@ -122,7 +173,7 @@ fn add_team(edit db: State, tx: Tx, race_id: Str, bib: rows.Bib, name: Name, wav
   captain_id = if bib == captained_bib { some(copy tx.user_id) } else { none }
   runners =
     List.filled_by(legs.size, leg => copy runner_names[(bib * 7 + leg * 3) % runner_names.size])
-  details = TeamDetails { bib, name, captain_id, wave_id: access.wave(db, race_id, wave.id()).id }
+  details = TeamDetails { bib, name, captain_id, wave_id: wave.id() }
   team = Team { details, lineup: Lineup { runners } }
   db.teams.insert((race_id, team_id(race_id, bib)), team)
 }

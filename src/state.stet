@@ -95,7 +95,17 @@ pub fn State.course(self, race_id: Str) -> List<Text> {
 pub fn State.has_waves(self, race_id: Str) -> Bool { @waves.count_under(race_id) > 0 }
 
 pub fn State.later_waves(self, race_id: Str) -> List<WaveDetails> {
-  @waves.all().under(race_id).values().map(wave => wave.details)
+  claim every it in result {
+    any id: Text { @waves.row((race_id, id))?.details == it }
+  }
+
+  claim every id: Text {
+    if @waves.row((race_id, id)) is some(wave) { result.has(wave.details) }
+  }
+
+  saved = @waves.all().under(race_id).to_list()
+  prove every (key, wave) in saved { @waves.row((race_id, key.1)) == some(wave) }
+  saved.map(((_, wave)) => wave.details)
 }
 
 pub fn State.wave(self, race_id: Str, id: Str) -> WaveDetails? {
@@ -195,6 +205,10 @@ pub State is saved_state.Stored {
       rules.team_moves_are_logged(before, after, tx.user_id, tx.now),
     )
     proved require kept_team_moves
+
+    if not tx.skips_proof {
+      proved require rules.no_start_changes_unlogged(before, after, tx.user_id, tx.now)
+    }
 
     kept_points = tx.keeps_rule(
       "a marshal records times only at their own point",

@@ -6,6 +6,7 @@ import ./access
 import ./account
 import ./bib_ranges
 import ./rows { Team, TeamMove }
+import ./rules
 import ./state { State }
 
 pub type TeamDetails = rows.TeamDetails
@@ -124,7 +125,21 @@ export mutation move_to_wave(
   }
 
   var moved: Size = 0
-  for key in db.teams.all().under(race_id).keys() {
+  keys = db.teams.all().under(race_id).keys()
+  prove keys.all_distinct(it => it) and every it in keys { it.0 == race_id }
+  spec original = db
+  for done, key in keys {
+    // No team is added or removed, each move so far is logged, and the other teams are untouched.
+    invariant every it: (Text, Text) {
+      (db.teams.row(it) is none) == (original.teams.row(it) is none)
+        and rules.is_team_logged(original, db, it, tx.user_id, tx.now)
+    }
+
+    invariant every later in done..keys.size {
+      db.teams.row(keys[later]) == original.teams.row(keys[later])
+        and db.team_moves.row(keys[later]) == original.team_moves.row(keys[later])
+    }
+
     var team = access.team(db, race_id, key.1)
     if team.details.wave_id == wave_id or not ranges.any(it => it.has(team.details.bib)) {
       continue

@@ -6,6 +6,7 @@ import ../share/first_wave { first_wave_id }
 import ./access
 import ./races
 import ./rows { LaterWave, Move, Race, RaceDetails, WaveMove, send_off_key }
+import ./rules
 import ./state { State }
 
 pub type WaveDetails = rows.WaveDetails
@@ -54,7 +55,7 @@ fn to_the_second(details: WaveDetails) -> WaveDetails {
   WaveDetails { ..details, starts: details.starts.round_down(1s) }
 }
 
-pub fn save(edit db: State, tx: Tx, race_id: Str, id: Str, details: WaveDetails) {
+fn save(edit db: State, tx: Tx, race_id: Str, id: Str, details: WaveDetails) {
   race = access.open_race(db, race_id)
   for other in waves_of(db, race_id) {
     if other.id != id and unicode.name_key(other.details.name) == unicode.name_key(details.name) {
@@ -86,7 +87,14 @@ pub fn save(edit db: State, tx: Tx, race_id: Str, id: Str, details: WaveDetails)
   }
 }
 
-fn check_later_start(db: State, race_id: Str, id: Str, starts: Moment) {
+pub fn check_later_start(db: State, race_id: Str, id: Str, starts: Moment) {
+  claim if succeeds {
+    db.races.row(race_id) is some(race)
+      and race.details.starts < starts
+      and rules.precedes_cutoffs(db, race_id, starts)
+      and rules.precedes_send_offs(db, race_id, starts)
+  }
+
   first = access.wave(db, race_id, first_wave_id).details
   if starts <= first.starts {
     fail calls.invalid("The start has to be after the first wave, {first.name}.", field: "starts")

@@ -14,6 +14,7 @@ import ./queries { times_of }
 import ./races
 import ./review
 import ./rows { Mark }
+import ./waves
 
 with scenarios
 
@@ -79,5 +80,59 @@ test "queries and the log read as they did, and the times that were put back are
     relay.director.send(
       Server.queries.answer(asked[0].id, Seen.of(times_of(asked[0]).time_now), :stands, "No")
     )
+  })
+}
+
+// ## The release before waves
+//
+// Commit 59c6a98 wrote two copies of a race, "Final" and "Open", whose start was moved to 06:00. In
+// "Open", a query about Mill's send-off was let stand, and one about Ford is open.
+
+const later_header: [u8] = embed "../test/release_before_waves/state.0"
+const later_journal: [u8] = embed "../test/release_before_waves/state.1"
+
+fn play_later(scene: fn()) {
+  play_on(run_server, scene, files: [
+    ("data/state.0", later_header),
+    ("data/state.1", later_journal),
+  ])
+}
+
+test "a race from before waves has just its first, and the very same results and spreadsheet" {
+  play_later(() => {
+    relay = saved_relay(each("Final", "Open"))
+    expect relay.waves().map(it => it.details.name) == ["Main"]
+    expect relay.results()
+      == ["1 Hares 2:45:00 +0:00", "2 Otters 2:52:30 +12:30", "Owls incomplete"]
+    expect anonymous().get("/results/{relay.id}").body
+      == "\u{feff}Place,Bib,Team,True time,Hidden deficit,Leg 1 runner,Leg 1 to Mill,"
+        + "Leg 2 runner,Leg 2 to Ford,Leg 3 runner,Leg 3 to Harbor\r\n"
+        + "1,2,Hares,2:45:00,0:00:00,,0:55:00,,1:00:00,,0:50:00\r\n"
+        + "2,1,Otters,2:52:30,0:12:30,,1:12:30,,0:50:00,,0:50:00\r\n"
+        + "Incomplete,3,Owls,,,,0:45:00,,,,\r\n"
+    expect relay.director.send(Server.review.log(relay.id)).any(it => it.title == "Race start")
+  })
+}
+
+test "its queries read as they did, and it can be given waves" {
+  play_later(() => {
+    relay = saved_relay("Open")
+    asked = relay.director.send(Server.queries.list(relay.id))
+    expect asked.map(
+      it => (it.title, times_of(it).time_then, times_of(it).suggested, it.answer?.verdict)
+    )
+      == [
+        ("Otters at Ford", mark("07:50:00"), mark("07:49:00"), none),
+        ("Send-off at Mill", mark("07:00:00"), some(:nobody_sent_off), some(:stands)),
+      ]
+    expect relay.director.send(Server.closing.readiness(relay.id)).open_queries == 1
+
+    fast = rows.WaveDetails { name: "Fast", starts: fixtures.at("06:30:00") - 58 * 24h }
+    _ = relay.director.send(
+      relay.moving_teams("1", relay.director.send(Server.waves.add(relay.id, fast)))
+    )
+    kill()
+    start([])
+    expect relay.results()[..2] == ["1 Otters 2:22:30 +12:30", "2 Hares 2:45:00 +0:00"]
   })
 }

@@ -117,7 +117,9 @@ pub fn State.wave(self, race_id: Str, id: Str) -> WaveDetails? {
 pub fn State.wave_of(self, race_id: Str, team_id: Str) -> Wave {
   claim results_spec.wave_of(self, race_id, team_id) == some(result)
 
-  id = @teams.get((race_id, team_id))?.details.wave_id else panic("the team is in the race")
+  // `get` would copy every runner's name.
+  id = @teams.read((race_id, team_id), team => copy team.details.wave_id)
+    else panic("the team is in the race")
   Wave { id, details: @wave(race_id, id) else panic("each team is in a wave") }
 }
 

@@ -86,6 +86,7 @@ Results are public. One person may have several jobs, such as captain and marsha
 - Points go in order of distance, and the furthest is the finish, which has no send-off. A marshal can't send runners off from a point that has no cutoff.
 - A director can record a send-off at any time in the race, in case runners really left early. One who also marshals a point has both jobs' buttons there.
 - A team can have one open query about each time and one about its start, and none until the race has a time. Queries belong to the team, so a new captain inherits them.
+- A captain queries their start under "Query a time". If the team has been moved since, the director can answer with the wave that it's now in.
 - A correction that answers a query says in public only "After a captain's query".
 - A team that has times or queries can't be removed. One that drops out stays incomplete.
 - Runners are named by leg number, so adding a point in the middle of the course doesn't move their names.

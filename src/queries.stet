@@ -129,12 +129,8 @@ export mutation raise(
   message: Message,
 ) {
   claim if succeeds {
-    any id: Text {
-      (old db).queries.row((race_id, team_id, id)) is none
-        and time_spec.saved_query(db, (race_id, team_id, id)) is some(saved)
-        and saved.topic is :time(topic)
-        and (topic.slot, topic.suggested, saved.message) == (slot, suggested, message)
-    }
+    asked = TimeTopic { slot, time_then: time_spec.on_record(old db, race_id, slot), suggested }
+    time_spec.files_just(old db, db, old tx, race_id, team_id, :time(asked), message)
   }
 
   // Once the race has a time, a captain's query is never refused, unless one like it is open.
@@ -174,13 +170,23 @@ export mutation raise_start(
   message: Message,
 ) {
   claim if succeeds {
-    any id: Text {
-      (old db).queries.row((race_id, team_id, id)) is none
-        and time_spec.saved_query(db, (race_id, team_id, id)) is some(saved)
-        and saved.topic is :start(topic)
-        and topic.suggested?.id == suggested
-        and saved.message == message
+    wave: Wave? = if suggested is some(id) and (old db).wave(race_id, id) is some(details) {
+      Wave { id, details }
+    } else {
+      none
     }
+
+    results_spec.wave_of(old db, race_id, team_id) is some(wave_then)
+      and wave?.id == suggested
+      and time_spec.files_just(
+        old db,
+        db,
+        old tx,
+        race_id,
+        team_id,
+        :start(StartTopic { wave_then, suggested: wave }),
+        message,
+      )
   }
 
   // The terms are a time's, and the race has to have waves.

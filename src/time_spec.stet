@@ -2,7 +2,7 @@
 // shares no code with times.stet or queries.stet.
 import server/backend { Tx }
 import server/private_rows { Private }
-import ./rows { Entry, Mark, Slot, Source, TeamQuery, Timing, send_off_key }
+import ./rows { Entry, Mark, Message, Slot, Source, TeamQuery, Timing, Topic, send_off_key }
 import ./shown_time { ShownTime }
 import ./state { State }
 
@@ -114,6 +114,28 @@ pub spec fn is_own_tap(db: State, user_id: Str, race_id: Str, slot: Slot, given:
 pub spec fn is_corrected_to(db: State, race_id: Str, slot: Slot, given: Mark?) -> Bool {
   on_record(db, race_id, slot) == to_the_second(given)
     and origin(db, race_id, slot)?.source is some(:correction(_))
+}
+
+// The team's captain has one new query, which is this one, and nothing else has changed.
+pub spec fn files_just(
+  before: State,
+  after: State,
+  tx: Tx,
+  race_id: Str,
+  team_id: Str,
+  topic: Topic,
+  message: Message,
+) -> Bool {
+  before.teams.row((race_id, team_id))?.details.captain_id == tx.user_id
+    and identical(after, State { ..before, queries: after.queries })
+    and any id: Text {
+      key: (Text, Text, Text) = (race_id, team_id, id)
+      before.queries.row(key) is none
+        and after.queries.differs_only_at(before.queries, key)
+        and after.queries.row(key)?.owner == team_id
+        and saved_query(after, key)
+          == some(TeamQuery { topic, message, captain_id: tx.user_id, asked: tx.now })
+    }
 }
 
 pub spec fn saved_query(db: State, key: (Text, Text, Text)) -> TeamQuery? {

@@ -156,7 +156,6 @@ fn direct(relay: Relay) {
   fast = relay.wave("Fast").id
   start = copy director.send(Server.queries.list(relay.id))[0].id
   director.send(Server.queries.answer_start(start, Seen.of(relay.wave("Main")), fast, "You did"))
-  _ = director.send(relay.moving_teams("1-2", fast))
   _ = director.send(relay.moving_wave("Fast", "06:35:00"))
   id = copy director.send(Server.queries.list(relay.id))[1].id
   director.send(relay.correcting(arrival(relay.ford, hares), none, at("08:00:00")))
@@ -169,6 +168,7 @@ fn direct(relay: Relay) {
     bib: 4,
   })))
 
+  _ = director.send(relay.moving_teams("1-4", fast))
   director.send(
     Server.queries.answer(
       id,

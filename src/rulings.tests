@@ -11,6 +11,7 @@ import ./rows { Slot }
 import ./times
 import ./desk
 import ./review
+import ./splits
 
 with scenarios
 
@@ -74,7 +75,15 @@ test "outsiders can't tell that a time was let stand empty" {
     duel = run_duel()
     (relay, slot) = (copy duel.relay, send_off(duel.relay.mill))
     (max, _) = relay.marshal("max", relay.mill)
-    _ = worlds.secretly(owner: duel.mo, outsiders: [max, anonymous()], () => let_stand(duel, slot))
+    _ = worlds.secretly(
+      owner: duel.mo,
+      outsiders: [copy max, anonymous()],
+      () => let_stand(duel, slot),
+    )
+    for outsider in [max, anonymous()] {
+      _ = outsider.post_call(Server.desk.get(relay.id, relay.mill))
+      _ = outsider.post_call(Server.splits.get(relay.id, duel.otters))
+    }
   })
 }
 

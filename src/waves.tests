@@ -79,7 +79,8 @@ test "moving one wave moves no other, and the first can be renamed but not remov
 test "if a wave and a cutoff are moved past each other at once, just one of them moves" {
   play(() => {
     simulate(only: [], () => {
-      relay = run_wave_relay().relay
+      relay = fixtures.new_relay(mill_cutoff: "07:30:00")
+      _ = relay.director.send(relay.adding_wave("Fast", "06:30:00"))
       (wave, cutoff) =
         (relay.moving_wave("Fast", "07:10:00"), relay.moving_mills_cutoff(at("07:00:00")))
       statuses = tasks.map_index(2, i => {
@@ -258,8 +259,10 @@ test "only a director changes a wave or moves a team, and not once the results a
 test "if teams are moved to a wave as it's removed, just one of the two is saved" {
   play(() => {
     simulate(only: [], () => {
-      relay = run_wave_relay().relay
-      late = relay.director.send(relay.adding_wave("Late", "07:00:00"))
+      relay = fixtures.new_relay()
+      _ = (relay.enter(1, "Otters"), relay.enter(2, "Hares"))
+      relay.director.send(relay.correcting(send_off(relay.mill), none, at("07:00:00")))
+      late = relay.director.send(relay.adding_wave("Late", "06:45:00"))
       removing = Server.waves.remove(relay.id, Seen.of(relay.wave("Late")))
       saved = tasks.map_index(2, i => {
         reply = if i == 0 {
@@ -273,7 +276,7 @@ test "if teams are moved to a wave as it's removed, just one of the two is saved
 
       expect saved[0] != saved[1]
       expect (relay.waves().size, logged_waves(relay).size)
-        == if saved[0] { (2, 0) } else { (3, 3) }
+        == if saved[0] { (1, 0) } else { (2, 2) }
     })
   })
 }

@@ -1,14 +1,14 @@
 # Notes
 
 ## Open questions
-- Should an arrival at or before the *first* wave's start be saved? The waves ticket saves one that's at or before a team's own start, but every time has to be after its race's start, and nobody can have left with an earlier wave than the first. So it's still refused, and so is moving the race's start past a recorded time.
+None.
 
 ## Rules that always hold
 
 ### Who may see and do what
 | Who | Sees | Does |
 |-|-|-|
-| Anyone, even signed out | Races, courses, waves, standings, each team's wave, start, legs and runners' names, the reason for a correction, and that a time is confirmed | Creates an account |
+| Anyone, even signed out | Races, courses, waves, standings, each team's wave, start, legs and runners' names, the reason for a correction, that a time is confirmed, and each time's history | Creates an account |
 | A marshal | The same | Records arrivals and the send-off at their own point, or that nobody was sent off, and mends them |
 | A captain | Also their own team's queries | Names their runners, queries a time or their start, and withdraws a query that's still open |
 | A director | Also every query, the log, and people's email addresses | Sets up any race and its waves, moves teams between waves, appoints marshals and captains, corrects and confirms times, answers queries, and makes results final |
@@ -40,6 +40,11 @@ Results are public. One person may have several jobs, such as captain and marsha
 - No time is recorded before it has happened, and every time is after its race's start.
 - Every change to a time is kept, with who made it. Only deleting the whole race erases it.
 
+### Histories
+- A history's last line agrees with what's on record.
+- A history has only its own time's lines, in the order that they were entered.
+- A history never says who made an entry, beyond "a marshal" or "a director".
+
 ### Queries
 - Only a team's captain can raise its query, and only a director can answer it.
 - A query is filed under its own team, and is about that team's arrival, its start or a send-off. It says who raised it and who answered it.
@@ -66,6 +71,7 @@ Results are public. One person may have several jobs, such as captain and marsha
 - If a discarded tap had reached the server, it's taken away once there's a signal, and the log shows both. The marshal is told if they may no longer do that, as when a director has confirmed it. A tap is known by its account and its second, so two phones shouldn't share an account.
 - A time that makes a leg end before it starts is still saved, since the wrong one may be another point's. The team is incomplete, and the director's review lists it.
 - An arrival at or before a team's own start is saved, and so is a change of wave or start that causes one. The team is incomplete, and the review lists each such arrival. One at the first point leaves leg 1 with no time, and reads "Times conflict".
+- An arrival at or before the *first* wave's start is refused, and so is moving the race's start past a recorded time.
 - A race "has waves" once it has a second. Only then do its screens and its spreadsheet name them, is the order on the road shown with the time of day, and can a captain query their start.
 - The first wave is "Main" until it's renamed. Names that differ only in capitals, or in spaces at their ends, count as the same.
 - Adding, renaming or removing a wave, or entering a new team in one, changes no team's start, and isn't logged. These lines of the log have the names of the time, and stay if the wave or the team is removed.
@@ -75,6 +81,9 @@ Results are public. One person may have several jobs, such as captain and marsha
 - If a team has no arrival at a point that has a send-off, its next runner is presumed to have left with the group. The team stays incomplete.
 - A confirmed time reads "Confirmed by a director", and keeps its reason if it was a correction. A director can still correct it, and a captain can still query it.
 - A time that's let stand empty is logged, and shows nothing in public, since that would give the query away.
+- A team's screen offers the history of each of its arrivals, and of the send-off at each handoff, if that has more than one line. A send-off's is beside the start of the next leg, even at a point with no cutoff. Starts and cutoffs have none.
+- A history's line has the date and time when the server saved it, the time that it gave, and a director's reason. It reads "Recorded by a marshal" if nothing was on record, and otherwise "Mended by a marshal", or "Corrected by a director", "Confirmed by a director" or "Taken away by" either. That goes by the job that was used. A discarded tap that had reached the server reads as taken away.
+- A history has no line for letting a time stand empty, or for confirming one that's already confirmed, and those don't count towards its two lines. No screen offers either but as a query's answer, so they would give the query away. The director's log has both.
 - A time that an earlier release let stand isn't locked until a director confirms it. If it was empty when it was queried and a marshal has filled it in, the review lists it.
 - An incomplete team is said to lack only the first thing that it's missing. While that's a send-off, its deficit is "Not known yet".
 - In an open race, if that first thing is an arrival and the team has none at a later point, it's "Out on leg 2", or "Starts at" until its wave goes by the server's clock. Later points count for this even in the standings after a leg.

@@ -22,7 +22,7 @@ fn sent_off_duel() -> Duel {
 }
 
 // Mo queries the time, as the Otters' captain, and the director lets it stand.
-fn let_stand(duel: Duel, slot: Slot) -> ignorable scenarios.Reply {
+pub fn let_stand(duel: Duel, slot: Slot) -> ignorable scenarios.Reply {
   duel.mo.send(Server.queries.raise(duel.relay.id, duel.otters, slot, none, "That can't be right"))
   asked = copy duel.mo.send(Server.queries.list(duel.relay.id))[0]
   reply = duel.relay.director.post_call(

@@ -3,6 +3,7 @@ import fields
 import server/backend { User }
 import ./access { Caller }
 import ./course { CoursePoint }
+import ./history { HistoryLine }
 import ./results_spec
 import ./rows { Lineup, Slot }
 import ./scoring { Handoff }
@@ -30,6 +31,9 @@ pub data Split {
   arrival: ShownTime,
   // The send-off at the point where this leg began, if that point can have one.
   send_off: ShownTime?,
+  arrival_history: List<HistoryLine>,
+  // A send-off that was taken away has a history, even where there's no `send_off` to show.
+  send_off_history: List<HistoryLine>,
 }
 
 pub Split is fields.Fields
@@ -69,6 +73,7 @@ export query get(user: User?, db: State, race_id: Text, team_id: Text) -> TeamSp
   proof sheet.scorer_agrees(db, team_id, handoffs)
   var splits = List<Split>()
   for leg, point in sheet.points {
+    arrival = Slot { point_id: point.id, subject: :arrival(team_id) }
     splits.push(Split {
       leg: point.leg,
       runner: lineup.runners[leg],
@@ -78,14 +83,17 @@ export query get(user: User?, db: State, race_id: Text, team_id: Text) -> TeamSp
       ended: handoffs[leg].arrival,
       time: scoring.leg_time(handoffs, leg),
       deficit: if point.is_finish { 0 } else { handoffs[leg].deficit() },
-      arrival: ShownTime(db, caller, race_id, Slot {
-        point_id: point.id,
-        subject: :arrival(team_id),
-      }),
+      arrival: ShownTime(db, caller, race_id, arrival),
       send_off: if leg == 0 {
         none
       } else {
         send_off_at(db, caller, race_id, sheet.points[leg - 1])
+      },
+      arrival_history: history.of(db, race_id, arrival),
+      send_off_history: if leg == 0 {
+        []
+      } else {
+        history.of(db, race_id, Slot { point_id: sheet.points[leg - 1].id, subject: :send_off })
       },
     })
   }

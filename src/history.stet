@@ -1,0 +1,51 @@
+// How a time came to be what it is, for anyone to read.
+import ./rows { Entry, Mark, Slot }
+import ./state { State }
+
+// What was done, and in which job. Nothing here can say by whom.
+pub type Act = recorded | mended | taken_by_marshal | corrected | confirmed | taken_by_director
+
+// A line that took the time away has no `mark`, and only a director gives a `reason`.
+pub data HistoryLine { entered: Moment, mark: Mark?, act: Act, reason: Text? }
+
+// Oldest first. It's empty if there would be only one line.
+pub fn of(db: State, race_id: Str, slot: Slot) -> List<HistoryLine> {
+  timing = db.times.get(slot.key(race_id)) else return []
+  lines = lines_of(timing.earlier + [timing.latest])
+  if lines.size > 1 { lines } else { [] }
+}
+
+fn lines_of(entries: [Entry]) -> List<HistoryLine> {
+  var lines = List<HistoryLine>()
+  for entry in entries {
+    last = lines.last()
+    if would_show_a_query(entry, last) { continue }
+    line = HistoryLine {
+      entered: entry.entered.round_down(1s),
+      mark: entry.mark,
+      act: act_of(entry, last?.mark),
+      reason: entry.reason(),
+    }
+
+    lines.push(line)
+  }
+
+  lines
+}
+
+// No screen offers to confirm a time that's empty or already confirmed, but an answer can let one
+// stand.
+fn would_show_a_query(entry: Entry, last: HistoryLine?) -> Bool {
+  entry.source is :confirmation
+    and entry.mark == last?.mark
+    and (entry.mark is none or last?.act == :confirmed)
+}
+
+fn act_of(entry: Entry, was: Mark?) -> Act {
+  match entry.source {
+    :marshal if entry.mark is none => :taken_by_marshal
+    :marshal => if was is none { :recorded } else { :mended }
+    :correction(_) => if entry.mark is none { :taken_by_director } else { :corrected }
+    :confirmation => :confirmed
+  }
+}

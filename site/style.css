@@ -158,6 +158,9 @@ td dialog { text-align: start; white-space: normal }
 .timeline .axis { display: flex; grid-column: 2; justify-content: space-between }
 .timeline :is(.axis, figcaption) { color: var(--muted-foreground) }
 .timeline figcaption { grid-column: 1 / -1 }
+header:has(+ .history) { flex-wrap: nowrap; align-items: start }
+.history > li > div { display: grid; min-width: 0 }
+.history > li > div > * { white-space: normal; overflow-wrap: anywhere }
 
 /* Queries */
 .queries { display: grid; gap: 1rem; max-width: 44rem; padding: 0; list-style: none }

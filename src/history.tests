@@ -1,11 +1,17 @@
 import calls { Seen }
+import test_tabs { BrowserTab, becomes_true, css, open_tab }
 import server/scenarios { TestClient, anonymous }
-import ./fixtures { Relay, arrival, at, mark, new_relay, run_duel, send_off }
+import ./fixtures { Relay, arrival, at, mark, new_relay, run_duel, send_off, set_clock }
 import ./main { play }
 import ./queries { times_of }
+import ./rows { Name, Reason }
 import ./rulings { let_stand }
+import ./people { invited }
+import ./review
+import ./closing
 import ./splits { Split }
 import ./times
+import ./course
 
 with scenarios
 
@@ -161,5 +167,188 @@ test "whatever is done to a send-off, its history has a line for each step that'
       expect leg.send_off_history == if expected.size > 1 { copy expected } else { [] }
       expect leg.send_off?.mark == on_record
     }
+  })
+}
+
+// ## Through the page
+
+// Each line of the history that's open, with its parts between bars.
+pub fn open_lines(tab: BrowserTab) -> List<Text> {
+  List.filled_by(tab.count(css(".history li")), index => {
+    tab.texts(css(".history li:nth-child({index + 1}) > div > *")).join(" | ")
+  })
+}
+
+// What a visitor reads on a team's screen, under "History of" this time.
+pub fn read_history(relay: Relay, team_id: Str, title: Str) -> List<Text> {
+  tab = open_tab(relay.page("/team/{team_id}"))
+  tab.click("History of {title}")
+  lines = open_lines(tab)
+  tab.click("Close")
+  expect open_lines(tab).is_empty()
+  tab.close()
+  lines
+}
+
+fn offers_none(relay: Relay, team_id: Str) -> Bool {
+  tab = open_tab(relay.page("/team/{team_id}"))
+  tab.count(css(".arrived")) == 3 and tab.count(css("main button")) == 0
+}
+
+// The ticket's race, with the clock at 07:10:00. Millicent marshals Mill, and Fordyce marshals Ford
+// and is also a director.
+data Morning { relay: Relay, otters: Text, hares: Text, mill: TestClient, ford: TestClient }
+
+fn morning() -> Morning {
+  relay = new_relay(mill_cutoff: "07:30:00", ford_cutoff: none)
+  ((mill, _), (ford, ford_id)) =
+    (relay.marshal("millicent", relay.mill), invited("fordyce", :director))
+  relay.director.send(Server.course.set_marshal(relay.id, relay.ford, ford_id, true))
+  (otters, hares) = (relay.enter(1, "Otters"), relay.enter(2, "Hares"))
+  set_clock("07:10:00")
+  Morning { relay, otters, hares, mill, ford }
+}
+
+test "a time that's tapped once has no history, and gains a line as it's mended, corrected and confirmed"
+    with test_tabs {
+  play(() => {
+    Morning { relay, otters, hares, mill, ford } = morning()
+    slot = arrival(relay.mill, otters)
+    mill.send(Server.times.record(relay.id, slot, at("07:10:00")))
+    expect offers_none(relay, otters)
+    expect mill.send(relay.amending(slot, at("07:10:00"), at("06:00:00"))) fails e
+      and e.message == "That's before the race's start."
+    expect offers_none(relay, otters)
+
+    set_clock("07:12:00")
+    mill.send(relay.amending(slot, at("07:10:00"), at("07:09:30")))
+    expect read_history(relay, otters, "Otters at Mill") == [
+      "Mon 7:10:00 AM | Recorded by a marshal | Entered Mar 1, 2027, 7:10:00 AM",
+      "Mon 7:09:30 AM | Mended by a marshal | Entered Mar 1, 2027, 7:12:00 AM",
+    ]
+    expect offers_none(relay, hares)
+
+    set_clock("07:14:00")
+    ford.send(
+      Server.times.correct(
+        relay.id,
+        slot,
+        Seen.of(some(mark("07:09:30"))),
+        mark("07:08:00"),
+        "Photo",
+      )
+    )
+    set_clock("07:16:00")
+    ford.send(relay.confirming(slot, at("07:08:00")))
+    visitor = open_tab(relay.page("/team/{otters}"))
+    expect visitor.texts(css(".own-time"))[0] == "1:08:00"
+    visitor.click("History of Otters at Mill")
+    expect open_lines(visitor)[2..] == [
+      "Mon 7:08:00 AM | Corrected by a director | Photo | Entered Mar 1, 2027, 7:14:00 AM",
+      "Mon 7:08:00 AM | Confirmed by a director | Entered Mar 1, 2027, 7:16:00 AM",
+    ]
+
+    received = visitor.received_text()
+    expect received.contains("Photo")
+    for name in ["millicent", "fordyce"] {
+      expect not received.contains(name) and not received.contains(people.id_of(ford, name))
+    }
+
+    expect ford.send(Server.review.log(relay.id)).map(it => it.author)
+      == ["fordyce", "fordyce", "millicent", "millicent"]
+  })
+}
+
+test "a tap that's taken away stays in the history, and both teams have the send-off's"
+    with test_tabs {
+  play(() => {
+    Morning { relay, otters, hares, mill, .. } = morning()
+    (slot, sent_off) = (arrival(relay.mill, hares), send_off(relay.mill))
+    set_clock("07:20:00")
+    mill.send(Server.times.record(relay.id, slot, at("07:20:00")))
+    set_clock("07:21:00")
+    mill.send(relay.amending(slot, at("07:20:00"), none))
+    expect open_tab(relay.page("/team/{hares}")).texts(css(".arrived"))[0] == "No time"
+    expect read_history(relay, hares, "Hares at Mill") == [
+      "Mon 7:20:00 AM | Recorded by a marshal | Entered Mar 1, 2027, 7:20:00 AM",
+      "Taken away by a marshal | Entered Mar 1, 2027, 7:21:00 AM",
+    ]
+
+    set_clock("07:31:00")
+    mill.send(Server.times.amend(relay.id, sent_off, Seen.of(none), :nobody_sent_off))
+    set_clock("07:35:00")
+    mill.send(
+      Server.times.amend(relay.id, sent_off, Seen.of(some(Mark.nobody_sent_off)), mark("07:30:00"))
+    )
+    for team_id in [otters, copy hares] {
+      expect read_history(relay, team_id, "Send-off at Mill") == [
+        "Nobody was sent off | Recorded by a marshal | Entered Mar 1, 2027, 7:31:00 AM",
+        "Mon 7:30:00 AM | Mended by a marshal | Entered Mar 1, 2027, 7:35:00 AM",
+      ]
+    }
+
+    set_clock("07:42:00")
+    mill.send(Server.times.record(relay.id, slot, at("07:42:00")))
+    expect read_history(relay, hares, "Hares at Mill")[2..]
+      == ["Mon 7:42:00 AM | Recorded by a marshal | Entered Mar 1, 2027, 7:42:00 AM"]
+    expect open_tab(relay.page("/team/{hares}")).texts(css("td .deficit")) == ["+12:00"]
+  })
+}
+
+test "a line goes by the job that was used, and an open history keeps up until it's final"
+    with test_tabs {
+  play(() => {
+    Morning { relay, otters, ford, .. } = morning()
+    slot = arrival(relay.ford, otters)
+    set_clock("08:26:00")
+    ford.send(Server.times.record(relay.id, slot, at("08:15:00")))
+    set_clock("08:30:00")
+    ford.send(
+      Server.times.correct(relay.id, slot, Seen.of(some(mark("08:15:00"))), none, "Wrong team")
+    )
+
+    visitor = open_tab(relay.page("/team/{otters}"))
+    visitor.click("History of Otters at Ford")
+    expect open_lines(visitor) == [
+      "Mon 8:15:00 AM | Recorded by a marshal | Entered Mar 1, 2027, 8:26:00 AM",
+      "Taken away by a director | Wrong team | Entered Mar 1, 2027, 8:30:00 AM",
+    ]
+
+    set_clock("08:32:00")
+    ford.send(Server.times.correct(relay.id, slot, Seen.of(none), mark("08:17:00"), "Video"))
+    expect becomes_true(5s, () => open_lines(visitor).size == 3)
+    lines = open_lines(visitor)
+    expect lines[2]
+      == "Mon 8:17:00 AM | Corrected by a director | Video | Entered Mar 1, 2027, 8:32:00 AM"
+
+    ford.send(
+      Server.closing.make_final(relay.id, Seen.of(ford.send(Server.closing.readiness(relay.id))))
+    )
+    expect read_history(relay, otters, "Otters at Ford") == lines
+  })
+}
+
+test "a long history with the longest reason and name fits a phone" with test_tabs {
+  play(() => {
+    relay = new_relay()
+    name = "W".repeat(60)
+    team_id = relay.enter(1, Name.of(name) else panic("it fits"))
+    reason = Reason.of("w".repeat(500)) else panic("it fits")
+    var seen: Mark? = none
+    for minute in 10..22 {
+      to = mark("07:{minute}:00")
+      relay.director.send(
+        Server.times.correct(relay.id, arrival(relay.mill, team_id), Seen.of(seen), to, reason)
+      )
+      seen = to
+    }
+
+    phone = open_tab(relay.page("/team/{team_id}"))
+    phone.resize(320, 640)
+    phone.click("History of {name} at Mill")
+    expect open_lines(phone).size == 12
+    expect not phone.overflows_horizontally(css("dialog, dialog :is(h2, li, li *)"))
+    expect phone.bounding_box(css(".history li:first-child")).y > 0
+    phone.click("Close")
   })
 }

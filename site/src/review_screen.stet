@@ -1,6 +1,5 @@
 // Where a director checks the times, and signs off the results.
 import icons { Icon }
-import locale
 import extra/data_table
 import ../../src/review { Doubt, EntryKind, LoggedEntry, Problem }
 import ./closing_panel { ClosingPanel }
@@ -94,5 +93,5 @@ fn logged_value(kind: EntryKind, mark: Mark?) -> Text {
 
   // This may have moved by a whole week, so it has its date.
   some(:time(time)) = mark else return "No cutoff"
-  "{locale.moment_date(time)}, {locale.moment_time(time, :medium)}"
+  wording.dated_time(time)
 }

@@ -10,6 +10,7 @@ import ./query_form { QueryButton }
 import ./race_clock { start_clock }
 import ./race_layout { RaceLayout }
 import ./time_editor { ChangeButtons, TimeOfDay }
+import ./time_history { HistoryButton }
 import ./timeline { Timeline }
 import ./wording
 
@@ -96,10 +97,12 @@ view SplitsTable(race: RaceView, starts: Moment, legs: List<Split>) {
         "started" => <StartCell
           starts={starts}
           has_waves={wording.names_waves(race)}
+          from={legs.get(split.leg - 2)?.to}
           split={split}
         />
         "arrived" => <div class="timed">
           <div class="arrived"><TimeOfDay shown={split.arrival}/></div>
+          <HistoryButton title={split.arrival.title} lines={split.arrival_history}>"History"</HistoryButton>
           <ChangeButtons race_id={race.id} shown={split.arrival} is_for_marshals={false}/>
         </div>
         "time" => <OwnTime split={split}/>
@@ -111,7 +114,8 @@ view SplitsTable(race: RaceView, starts: Moment, legs: List<Split>) {
   </data_table.Table>
 }
 
-view StartCell(starts: Moment, has_waves: Bool, split: Split) {
+// `from` is the handoff where the leg began, which the first leg doesn't have.
+view StartCell(starts: Moment, has_waves: Bool, from: Text?, split: Split) {
   <div class="timed">
     <div class="started">
       if split.began is some(seconds) {
@@ -125,6 +129,9 @@ view StartCell(starts: Moment, has_waves: Bool, split: Split) {
         }
       </small>
     </div>
+    if from is some(handoff) {
+      <HistoryButton title="Send-off at {handoff}" lines={split.send_off_history}>"Send-off history"</HistoryButton>
+    }
   </div>
 }
 

@@ -16,6 +16,10 @@ pub fn exact_time(at: Moment) -> Text {
   "{locale.moment_date(at, :short_weekday)} {locale.moment_time(at, :medium)}"
 }
 
+pub fn dated_time(at: Moment) -> Text {
+  "{locale.moment_date(at)}, {locale.moment_time(at, :medium)}"
+}
+
 // A start only shows its seconds if it has any.
 pub fn start_time(at: Moment) -> Text {
   if at == at.round_down(1m) { locale.moment_time(at) } else { locale.moment_time(at, :medium) }

@@ -5,6 +5,7 @@
 // - Mill's send-off was let stand empty, and then recorded.
 // - The Hares' time at Harbor was taken away, and then put back.
 import calls { Seen }
+import test_tabs
 import server/scenarios { anonymous, kill, start }
 import ./account { signed_in }
 import ./closing
@@ -15,6 +16,9 @@ import ./races
 import ./review
 import ./rows { Mark }
 import ./waves
+import ./teams
+import ./history
+import ./splits
 
 with scenarios
 
@@ -134,5 +138,35 @@ test "its queries read as they did, and it can be given waves" {
     kill()
     start([])
     expect relay.results()[..2] == ["1 Otters 2:22:30 +12:30", "2 Hares 2:45:00 +0:00"]
+  })
+}
+
+// ## The release before histories
+//
+// Commit 6507c7f wrote two copies of a race, "Final" and "Open". The Otters' time at Mill was
+// mended, and their time at Ford was let stand empty and then tapped.
+
+const mended_header: [u8] = embed "../test/release_before_histories/state.0"
+const mended_journal: [u8] = embed "../test/release_before_histories/state.1"
+
+test "a time that was mended before histories has its two lines, and the very same spreadsheet"
+    with test_tabs {
+  files: [(Str, [u8])] = [("data/state.0", mended_header), ("data/state.1", mended_journal)]
+  play_on(run_server, files: files, () => {
+    (name, tapped, mended) =
+      each(("Final", "12:50:35", "12:50:37"), ("Open", "12:50:37", "12:50:39"))
+    relay = saved_relay(name)
+    otters = copy relay.director.send(Server.teams.list(relay.id))[0].id
+    expect history.read_history(relay, otters, "Otters at Mill") == [
+      "Sat 7:10:00 AM | Recorded by a marshal | Entered Jan 9, 2027, {tapped} PM",
+      "Sat 7:09:30 AM | Mended by a marshal | Entered Jan 9, 2027, {mended} PM",
+    ]
+    expect anonymous()
+      .send(Server.splits.get(relay.id, otters)).splits[1].arrival_history
+      .is_empty()
+    expect anonymous().get("/results/{relay.id}").body
+      == "\u{feff}Place,Bib,Team,True time,Hidden deficit,Leg 1 runner,Leg 1 to Mill,"
+        + "Leg 2 runner,Leg 2 to Ford,Leg 3 runner,Leg 3 to Harbor\r\n"
+        + "1,1,Otters,3:10:00,0:00:00,,1:09:30,,1:05:30,,0:55:00\r\n"
   })
 }

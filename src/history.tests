@@ -173,7 +173,7 @@ test "whatever is done to a send-off, its history has a line for each step that'
 // ## Through the page
 
 // Each line of the history that's open, with its parts between bars.
-pub fn open_lines(tab: BrowserTab) -> List<Text> {
+fn open_lines(tab: BrowserTab) -> List<Text> {
   List.filled_by(tab.count(css(".history li")), index => {
     tab.texts(css(".history li:nth-child({index + 1}) > div > *")).join(" | ")
   })

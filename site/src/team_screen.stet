@@ -102,7 +102,9 @@ view SplitsTable(race: RaceView, starts: Moment, legs: List<Split>) {
         />
         "arrived" => <div class="timed">
           <div class="arrived"><TimeOfDay shown={split.arrival}/></div>
-          <HistoryButton title={split.arrival.title} lines={split.arrival_history}>"History"</HistoryButton>
+          <HistoryButton title={split.arrival.title} lines={split.arrival_history}>
+            "History"
+          </HistoryButton>
           <ChangeButtons race_id={race.id} shown={split.arrival} is_for_marshals={false}/>
         </div>
         "time" => <OwnTime split={split}/>
@@ -130,7 +132,9 @@ view StartCell(starts: Moment, has_waves: Bool, from: Text?, split: Split) {
       </small>
     </div>
     if from is some(handoff) {
-      <HistoryButton title="Send-off at {handoff}" lines={split.send_off_history}>"Send-off history"</HistoryButton>
+      <HistoryButton title="Send-off at {handoff}" lines={split.send_off_history}>
+        "Send-off history"
+      </HistoryButton>
     }
   </div>
 }

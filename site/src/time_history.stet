@@ -17,7 +17,9 @@ pub view HistoryButton(title: Str, lines: List<HistoryLine>, children: view()) {
         // The button takes the focus, so at the foot it would open a long history at its end.
         <header>
           <h2>"History of {title}"</h2>
-          <button class="ghost icon" aria-label="Close" on.click={@is_open = false}><Icon name={icons.x}/></button>
+          <button class="ghost icon" aria-label="Close" on.click={@is_open = false}>
+            <Icon name={icons.x}/>
+          </button>
         </header>
         <ol class="list history">
           for index, line in lines key index { <Line line={line}/> }

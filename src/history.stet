@@ -1,4 +1,5 @@
 // How a time came to be what it is, for anyone to read.
+import ./history_spec
 import ./rows { Entry, Mark, Slot }
 import ./state { State }
 
@@ -10,14 +11,24 @@ pub data HistoryLine { entered: Moment, mark: Mark?, act: Act, reason: Text? }
 
 // Oldest first. It's empty if there would be only one line.
 pub fn of(db: State, race_id: Str, slot: Slot) -> List<HistoryLine> {
+  claim history_spec.is_history(db, race_id, slot, result)
+
   timing = db.times.get(slot.key(race_id)) else return []
   lines = lines_of(timing.earlier + [timing.latest])
   if lines.size > 1 { lines } else { [] }
 }
 
 fn lines_of(entries: [Entry]) -> List<HistoryLine> {
+  claim result == history_spec.lines(entries)
+  claim result.last()?.mark == entries.last()?.mark
+
   var lines = List<HistoryLine>()
-  for entry in entries {
+  for index, entry in entries {
+    invariant lines == history_spec.lines(entries[..index])
+    invariant lines.last()?.mark == entries[..index].last()?.mark
+    invariant lines.last()?.mark is none
+      or (lines.last()?.act == :confirmed) == (entries[..index].last()?.source == :confirmation)
+
     last = lines.last()
     if would_show_a_query(entry, last) { continue }
     line = HistoryLine {

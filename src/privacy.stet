@@ -1,12 +1,16 @@
 // Proves that no query makes any difference to a race's public screens. Nothing calls this code.
-import server/backend { User }
+import server/backend { Tx, User }
 import server/private_rows { Private }
 import ./desk
+import ./history
+import ./history_spec
 import ./races
-import ./rows { TeamQuery }
+import ./rows { Slot, TeamQuery }
 import ./splits
 import ./standings
 import ./state { State }
+import ./time_spec
+import ./times
 
 type Outcome<T, E> = replied(T) | refused(E)
 
@@ -73,4 +77,18 @@ pub fn desk_ignores(
   change.apply(edit db)
   after = outcome(() => desk.get(user, db, race_id, point_id))
   proof_only(identical(before, after))
+}
+
+// Only an answer lets a time stand that's empty or already confirmed, so that mustn't show.
+pub fn history_ignores(edit db: State, tx: Tx, race_id: Text, slot: Slot) -> ProofOnly<Bool> {
+  proved require time_spec.on_record(db, race_id, slot) is none
+    or time_spec.timing(db, race_id, slot)?.latest.source == :confirmation
+  claim if succeeds { result }
+
+  before = history.of(db, race_id, slot)
+  spec entered = history_spec.entries(db, race_id, slot)
+  times.let_stand(edit db, tx, race_id, slot)
+  prove history_spec.entries(db, race_id, slot)[..entered.size] == entered
+  after = history.of(db, race_id, slot)
+  proof_only(before == after)
 }

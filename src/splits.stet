@@ -4,6 +4,7 @@ import server/backend { User }
 import ./access { Caller }
 import ./course { CoursePoint }
 import ./history { HistoryLine }
+import ./history_spec
 import ./results_spec
 import ./rows { Lineup, Slot }
 import ./scoring { Handoff }
@@ -60,6 +61,29 @@ export query get(user: User?, db: State, race_id: Text, team_id: Text) -> TeamSp
     every leg, it in result.splits {
       slot = Slot { point_id: db.course(race_id)[leg], subject: :arrival(team_id) }
       time_spec.is_shown(db, race_id, slot, it.arrival)
+    }
+  }
+
+  // Each leg has the history of the arrival that ended it, and of the send-off where it began.
+  claim if succeeds {
+    points = db.course(race_id)
+    every leg, it in result.splits {
+      history_spec.is_history(
+        db,
+        race_id,
+        Slot { point_id: points[leg], subject: :arrival(team_id) },
+        it.arrival_history,
+      )
+        and if leg == 0 {
+          it.send_off_history.is_empty()
+        } else {
+          history_spec.is_history(
+            db,
+            race_id,
+            Slot { point_id: points[leg - 1], subject: :send_off },
+            it.send_off_history,
+          )
+        }
     }
   }
 

@@ -24,6 +24,7 @@ fn lines_of(entries: [Entry]) -> List<HistoryLine> {
 
   var lines = List<HistoryLine>()
   for index, entry in entries {
+    // The lines so far are right, and the last says as much as the last entry, private or not.
     invariant lines == history_spec.lines(entries[..index])
     invariant lines.last()?.mark == entries[..index].last()?.mark
     invariant lines.last()?.mark is none

@@ -36,3 +36,51 @@ These look deliberate, or README.md or NOTES.md names them. I saw each one, and 
 - **With no signal, a slip that's already saved blocks the real arrival.** The team's button is off, and its bib gets "has already arrived", so the marshal needs paper. Should the desk keep a second tap?
 - **A tap is saved with a wrong time, and no warning, if the phone's clock is changed and the page is reloaded with no signal.** With the clock put back two minutes, and a reload before and after the tap, it was saved two minutes early. Should such a tap be listed in the review?
 - **A race that an early release made final can still show the wrong winner.** In test/earlier_release, the Otters missed Mill's cutoff with no send-off on record, and are first in "Final". With the same times in "Open", they're incomplete. Should a director be told to reopen such a race?
+
+## 2027-01-09, a second look, at commit d6860b6
+
+I looked where the review above didn't: at accounts and mail, and at where a marshal's finger lands. I ran the built server with Chromium, using touch at widths from 320 to 1,280 pixels, behind a proxy that cut or stalled the signal. I didn't retry that review's bugs, and the code hasn't changed since.
+
+These held:
+- joining, invitations, resets and disabled accounts, and mail through a local relay that was down and then refused an address
+- unsent taps through a sign-out or an ended session, which kept their times
+- half-typed dates, odd years and distances, formulas in runners' names, two people editing a lineup, and printing 200 teams
+- a kill during 16 streams of taps, which lost none that had been accepted, and a data file cut short, which the server refused to start on
+- a desk of 1,000 teams on a slowed browser, and 1,000 followers of teams' screens, with which no tap took over 22 ms to save
+
+I didn't try a real phone, another browser, or a backup, whose tool isn't in this copy of Stet.
+
+The first three bugs can each cost a team its time, or give it a wrong one.
+
+### Bugs, worst first
+
+**1. A touch on the "Waiting for the server" notice can discard a runner's time.**
+- Input: on a phone of 390 by 800 pixels, open a desk, lose the signal, and tap the Otters, the Hares and the Owls. Once the black notice has come, open "3 times are kept on this device until saved". The notice covers the first two lines. Aim for its Dismiss, and miss by 10 pixels to the left.
+- Right: the notice goes, or nothing happens. NOTES.md says "A tap that hasn't been saved stays on the phone", and the marshal couldn't see any Discard button there.
+- Seen: the touch presses the Otters' hidden Discard. The list says that their time is discarded, with no question first and no way to undo it. When the signal is back, only the Hares and the Owls have times.
+- With the list closed, the same touch records an arrival for the team whose button is under the notice, and that's saved. The style sheet lets touches through on purpose, but this one was meant for Dismiss.
+
+**2. The teams' buttons move, and a tap is saved for the wrong team.**
+- Input: a director who also marshals Mill has reloaded its desk with no signal, on a phone that's 390 pixels wide. The race has 30 teams. The signal comes back just as they tap the number on team 14's button.
+- Right: team 14 gets the time. The desk is meant to keep its buttons still, and src/kept_desk.tests says that they "stay put when the signal is back".
+- Seen: every button drops 44 pixels, and team 11 gets the time, with no notice. They drop as far for a marshal who captains "Harbor Striders". For someone who only marshals, they stayed put.
+- It also happens with a good signal, to any marshal, on a tablet that's 820 pixels wide. Mill has a cutoff and 12 teams, of which 10 are still out. Two arrive together, and the marshal taps team 1 and, 0.4 seconds later, just below the middle of team 2. The first tap lifts every button 52 pixels, and the second is saved for team 8. Of the 16 widths that I tried, only that one did so.
+
+**3. A bib that's being typed when the signal comes back isn't recorded.**
+- Input: reload a desk with no signal. Team 12 arrives, so type 1 under Bib. The signal comes back, and the real desk takes over. Type 2, and press Enter.
+- Right: team 12 is recorded. README.md offers this very use of the desk, and nothing that the marshal did left it.
+- Seen: the field is emptied and loses the focus, so the 2 and the Enter do nothing, and the team has no time. A notice says "This page has changed, and your text may not have been saved. You had typed: “1”".
+
+**4. A captain's query can send a time that the form no longer shows.**
+- Input: under "Query a time", choose Mill's send-off, type 1:09 PM, and tick "Nobody was sent off". Choose an arrival, and then the send-off again. Write a message, and send it.
+- Right: the query says what the form shows.
+- Seen: the box is now unticked, but the fields for the time stay hidden, so the form seems to suggest nothing. The query is saved with "Captain says Sat 1:09:00 PM".
+
+### For the owner to decide
+I saw each of these, and each could hurt someone.
+- **A session can end in mid-race, and take the desk with it.** It ends 30 days after the sign-in, even if the desk was in use minutes before (seen on a scene's clock), or when the password is changed elsewhere. The desk turns into a visitor's screen with no buttons, or is covered by a sign-in form. One moment of signal is enough for that, and with no signal afterwards the desk won't open. NOTES.md says that it opens "until they sign out". Should a desk go on taking taps, or warn that its session is nearly over?
+- **A cutoff or a wave that's a week late looks right.** I set a race up on the wrong Saturday, and then mended its start. Its cutoff and its second wave stayed a week later, and the course screen still read "Cutoff Sat 1:03 PM" and "Sat 12:33:00 PM". An hour after the real cutoff, the desk said "Cutoff in 166:59:21". Should the setup show dates?
+- **A refused bib stays in its field, and the next is added to it.** Type 1, which "has already arrived", and then 2 for the next runner, and team 12 is recorded. Should a refusal clear or select the field?
+- **Two buttons that are touched at once record neither team,** as with two thumbs in a close finish. Taps 0.15 seconds apart were all saved. This was Chromium's emulated touch, so try it on a phone.
+- **Sign out doesn't ask first, even with no signal and taps unsent.** On a phone it's a bare icon above the desk. One touch erases the desk, and the taps aren't sent until that marshal signs in on that phone again. Should it ask?
+- **Some screens are wider than a phone of 360 pixels.** A director's are all 387 wide, which cuts off Sign out. The race's screens are 424 wide for the captain of a team whose name has 49 characters.

@@ -1,8 +1,10 @@
 // Two marshals at one point often tap in the same second, and each tap is still its marshal's own.
 import test_tabs { BrowserTab, becomes_true, css, wait }
 import server/scenarios { TestClient }
+import ./course
 import ./fixtures { Relay, arrival, at, new_relay, send_off, set_clock }
 import ./main { play }
+import ./people { invited }
 import ./review
 import ./rows { Slot }
 import ./times
@@ -71,5 +73,49 @@ test "a tap is refused and kept while a colleague's for that second is on record
     tab.click("Try again")
     expect becomes_true(1m, () => tab.count(css(".unsaved-taps")) == 0)
     expect logged(relay) == [("mo", some(tapped())), ("mo", none), ("bo", some(tapped()))]
+  })
+}
+
+// Dee is a director too, and rules on the very seconds that the marshals tap. Each step ends in a
+// tap, which is a repeat if that marshal has had one saved for that second.
+type Change = nothing | take_back | clear | correct | overrule | confirm
+data Step { change: Change, is_dees: Bool, is_later: Bool }
+
+test "whatever others have entered, a tap is saved once or else refused" (steps: [Step; 8]) {
+  set_time_limit(2m)
+  play(() => {
+    relay = new_relay()
+    ((mo, _), (dee, dee_id)) = (relay.marshal("mo", relay.mill), invited("dee", :director))
+    relay.director.send(Server.course.set_marshal(relay.id, relay.mill, dee_id, true))
+    slots = [send_off(relay.mill), arrival(relay.mill, relay.enter(1, "Otters"))]
+    slot = slots[each(0, 1)]
+
+    var saved = Set<(Text, Moment)>()
+    for step in steps {
+      (marshal, name) = if step.is_dees { (copy dee, "dee") } else { (copy mo, "mo") }
+      (time, seen) = (if step.is_later { tapped() + 1s } else { tapped() }, logged(relay).last()?.1)
+      match step.change {
+        :nothing => {}
+        :take_back => _ = marshal.post_call(Server.times.take_back(relay.id, slot, time))
+        :clear => _ = marshal.post_call(relay.amending(slot, seen, none))
+        :correct => _ = dee.post_call(relay.correcting(slot, seen, time))
+        :overrule => _ = dee.post_call(relay.correcting(slot, seen, none))
+        :confirm => _ = dee.post_call(relay.confirming(slot, seen))
+      }
+
+      scenarios.wait(1s)  // The log goes by when each line was entered.
+      before = logged(relay)
+      (is_new, is_empty) = (not saved.has((name, time)), before.last()?.1 is none)
+      reply = marshal.post_call(Server.times.record(relay.id, slot, time))
+      if is_new { expect (reply.status() == 200) == is_empty }
+      if is_new and is_empty {
+        expect logged(relay) == before + [(name, some(time))]
+        saved.add((name, time))
+      } else {
+        expect logged(relay) == before
+      }
+
+      scenarios.wait(1s)
+    }
   })
 }

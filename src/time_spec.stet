@@ -89,11 +89,15 @@ pub spec fn marshal_may_give(db: State, tx: Tx, race_id: Str, slot: Slot, given:
         and cutoff <= if to_the_second(given) is some(:time(time)) { time } else { tx.now }))
 }
 
-// The slot has had this time, now or earlier.
-pub spec fn has_had(db: State, race_id: Str, slot: Slot, given: Moment) -> Bool {
+// The slot's log has a line in which this person gave it this time, as a marshal.
+pub spec fn is_logged(db: State, user_id: Str, race_id: Str, slot: Slot, given: Moment) -> Bool {
   saved = timing(db, race_id, slot) else return false
-  saved.latest.mark == to_the_second(:time(given))
-    or any entry in saved.earlier { entry.mark == to_the_second(:time(given)) }
+  is_given_by(saved.latest, user_id, given)
+    or any entry in saved.earlier { is_given_by(entry, user_id, given) }
+}
+
+spec fn is_given_by(entry: Entry, user_id: Str, given: Moment) -> Bool {
+  entry.mark == to_the_second(:time(given)) and entry.source is :marshal and entry.author_id == user_id
 }
 
 // The slot's last entry that isn't a confirmation.

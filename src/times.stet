@@ -22,7 +22,10 @@ export query server_time(now: Now) -> Moment by anyone { now }
 // A marshal's tap. It brings its own time, so a slow connection costs the runner nothing. Sending
 // the same tap again does no harm.
 export mutation record(edit db: State, edit tx: Tx, race_id: Text, slot: Slot, time: Moment) {
-  spec is_repeat = time_spec.has_had(old db, race_id, slot, time)
+  // A phone forgets a tap once it's accepted, so it has to be in the log by then.
+  claim if succeeds { time_spec.is_logged(db, (old tx).user_id, race_id, slot, time) }
+
+  spec is_repeat = time_spec.is_logged(old db, (old tx).user_id, race_id, slot, time)
   claim if succeeds and not is_repeat {
     time_spec.on_record(old db, race_id, slot) is none
       and time_spec.saves_just(old db, db, old tx, race_id, slot, :time(time), :marshal)

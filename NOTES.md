@@ -40,6 +40,10 @@ Results are public. One person may have several jobs, such as captain and marsha
 - No time is recorded before it has happened, and every time is after its race's start.
 - Every change to a time is kept, with who made it. Only deleting the whole race erases it.
 
+### Taps
+- No tap is lost without a word. It's saved, or it stays on the phone until its marshal discards it.
+- No tap is saved twice, even if its time has been taken away.
+
 ### Histories
 - A history's last line agrees with what's on record.
 - A history has only its own time's lines, in the order that they were entered.
@@ -67,7 +71,7 @@ Results are public. One person may have several jobs, such as captain and marsha
 - A desk goes by the server's clock, and not the phone's. It remembers the difference, asks every 30 seconds, and at once if the phone's clock jumps. A tap that's made before the first answer, or after a jump, is put right when the next answer comes. README.md says when it can't be.
 - The server accepts a time that's up to five seconds ahead of its own clock.
 - A tap that hasn't been saved stays on the phone, and any of that account's tabs sends it. After a sign-out, it waits for that account's next sign-in.
-- The first time to reach the server stands. A second marshal's tap for the same runner is refused, and stays on their screen until they discard it.
+- The first time to reach the server stands. A second marshal's tap for the same runner or send-off is refused, even in the same second, and stays on their screen until they discard it or "Try again" saves it. If nothing is on record it's saved, whatever others entered before.
 - If a discarded tap had reached the server, it's taken away once there's a signal, and the log shows both. The marshal is told if they may no longer do that, as when a director has confirmed it. A tap is known by its account and its second, so two phones shouldn't share an account.
 - A time that makes a leg end before it starts is still saved, since the wrong one may be another point's. The team is incomplete, and the director's review lists it.
 - An arrival at or before a team's own start is saved, and so is a change of wave or start that causes one. The team is incomplete, and the review lists each such arrival. One at the first point leaves leg 1 with no time, and reads "Times conflict".

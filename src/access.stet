@@ -5,7 +5,7 @@ import server/backend { Tx, User }
 import server/private_rows { Private }
 import ./results_spec
 import ./roles { Role }
-import ./rows { Point, Race, Slot, Team, TeamQuery, Wave }
+import ./rows { Entry, Point, Race, Slot, Team, TeamQuery, Wave }
 import ./state { State }
 
 // Who is asking. The fields are private, so an export can't make one up.
@@ -92,6 +92,17 @@ pub fn is_settled(db: State, race_id: Str, slot: Slot) -> Bool {
 pub fn is_own_tap(db: State, caller: Caller, race_id: Str, slot: Slot, time: Moment) -> Bool {
   entry = db.times.get(slot.key(race_id))?.origin() else return false
   db.time(race_id, slot) == time and entry.source is :marshal and entry.author_id == caller.id
+}
+
+// Whether the caller has ever given the slot this time, as a marshal. The history counts too, or a
+// tap that's sent again could bring back a time that was taken away.
+pub fn has_tapped(db: State, caller: Caller, race_id: Str, slot: Slot, time: Moment) -> Bool {
+  timing = db.times.get(slot.key(race_id)) else return false
+  caller.gave(timing.latest, time) or timing.earlier.any(entry => caller.gave(entry, time))
+}
+
+fn Caller.gave(self, entry: Entry, time: Moment) -> Bool {
+  entry.time() == time and entry.source is :marshal and entry.author_id == @id
 }
 
 pub fn may_record(db: State, caller: Caller, race_id: Str, slot: Slot) -> Bool {

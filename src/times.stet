@@ -23,7 +23,9 @@ export query server_time(now: Now) -> Moment by anyone { now }
 // the same tap again does no harm.
 export mutation record(edit db: State, edit tx: Tx, race_id: Text, slot: Slot, time: Moment) {
   // A phone forgets a tap once it's accepted, so it has to be in the log by then.
-  claim if succeeds { time_spec.is_logged(db, (old tx).user_id, race_id, slot, time) }
+  claim if succeeds {
+    time_spec.is_logged(db, (old tx).user_id, race_id, slot, time)
+  }
 
   spec is_repeat = time_spec.is_logged(old db, (old tx).user_id, race_id, slot, time)
   claim if succeeds and not is_repeat {
@@ -50,11 +52,13 @@ export mutation record(edit db: State, edit tx: Tx, race_id: Text, slot: Slot, t
   }
 
   check_slot(db, race_id, slot)
+  (caller, second) = (access.writer(tx), time.round_down(1s))
+  was_saved = access.has_tapped(db, caller, race_id, slot, second)
 
   // A tap whose reply was lost mustn't be called unsaved because a director has since confirmed it.
-  if access.is_own_tap(db, access.writer(tx), race_id, slot, time.round_down(1s)) { return }
-  access.check_may_record(db, access.writer(tx), race_id, slot)
-  if was_ever_entered(db, race_id, slot, time.round_down(1s)) { return }
+  if was_saved and db.time(race_id, slot) == second { return }
+  access.check_may_record(db, caller, race_id, slot)
+  if was_saved { return }
   if db.mark(race_id, slot) is some(mark) {
     what = if mark is :time(_) {
       "already has a time"
@@ -67,12 +71,6 @@ export mutation record(edit db: State, edit tx: Tx, race_id: Text, slot: Slot, t
   }
 
   enter(edit db, tx, race_id, slot, :time(time), :marshal)
-}
-
-// The history counts too, or a tap that's sent again could bring back a time that was taken away.
-fn was_ever_entered(db: State, race_id: Str, slot: Slot, time: Moment) -> Bool {
-  timing = db.times.get(slot.key(race_id)) else return false
-  timing.latest.time() == time or timing.earlier.any(entry => entry.time() == time)
 }
 
 // A marshal has discarded a tap, and their phone can't tell whether it was saved. If that tap is

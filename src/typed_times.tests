@@ -1,8 +1,11 @@
 // No form can know which day a missing time is for, so each begins from the times on record.
 import test_tabs { BrowserTab, css }
 import server/scenarios
-import ./fixtures { Relay, at, new_relay }
+import ./fixtures { Relay, arrival, at, new_relay, send_off, set_clock }
 import ./main { play }
+import ./people { invited }
+import ./queries
+import ./rows { Slot }
 
 with scenarios, test_tabs
 
@@ -58,6 +61,91 @@ test "at a point with no times, both forms begin at an earlier point's latest, o
       tab = person.open_tab(relay.page("/points/{relay.harbor}"))
       expect start_of(tab, "{verb} Hares at Harbor")
         == if has_times { "2027-03-01T08:00 and 0s" } else { "2027-03-01T06:00 and 0s" }
+    }
+  })
+}
+
+// ## Any form, in any race
+
+// A time is so many minutes after 07:00, which is when both cutoffs are.
+data Entered { minutes: u8, is_taken_away: Bool }
+
+// For the Otters, the Hares and the send-off. A point that's none has never had a time.
+type PointTimes = [Entered; 3]?
+type Leg = Int where 0 <= it <= 2
+
+// Enters a point's times, and gives those that stay on record.
+fn enter_times(relay: Relay, slots: [Slot], times: PointTimes) -> List<Moment> {
+  entries = times else return []
+  var on_record = List<Moment>()
+  for index, slot in slots {
+    time = at("07:00:00") + Int(entries[index].minutes) * 1m
+    relay.director.send(relay.correcting(slot, none, time))
+    if entries[index].is_taken_away {
+      relay.director.send(relay.correcting(slot, time, none))
+    } else {
+      on_record.push(time)
+    }
+  }
+
+  on_record
+}
+
+fn to_the_minute(time: Moment) -> Text { "{time}".first_bytes(16) }
+
+// The Snails have no time at the point for `leg`, and have queried that.
+test "every form for a missing time begins at the latest by its point, unless that's recent" (
+  times: [PointTimes; 3],
+  leg: Leg,
+  is_recent: Bool,
+) {
+  set_time_limit(5m)
+  play(() => {
+    set_clock("11:30:00")
+    relay = new_relay(ford_cutoff: at("07:00:00"))
+    (rover, (cat, cat_id)) = (relay.rover(), invited("cat"))
+    (otters, hares) = (relay.enter(1, "Otters"), relay.enter(2, "Hares"))
+    snails = relay.enter(3, "Snails", cat_id)
+    points = [copy relay.mill, copy relay.ford, copy relay.harbor]
+    var on_record = List<List<Moment>>()
+    for index, id in points {
+      slots = [arrival(id, otters), arrival(id, hares), send_off(id)]
+      on_record.push(enter_times(relay, slots[..if index < 2 { 3 } else { 2 }], times[index]))
+    }
+
+    // A later arrival puts the missing one in the review, and a query needs the race to have a
+    // time.
+    finish = arrival(relay.harbor, snails)
+    relay.director.send(relay.correcting(finish, none, at("11:20:00")))
+    if leg == 2 {
+      relay.director.send(relay.correcting(finish, at("11:20:00"), none))
+    }
+
+    cat.send(Server.queries.raise(relay.id, snails, arrival(points[leg], snails), none, "We came"))
+
+    found = on_record[..leg + 1].filter_map(it => it.max()).last() else at("06:00:00")
+    move_clock_to(found + (if is_recent { 6h - 1m } else { 6h }) + 5s)
+    expected = to_the_minute(if is_recent { Clock.now() } else { found })
+    title = "Snails at {["Mill", "Ford", "Harbor"][leg]}"
+    desk = relay.page("/points/{points[leg]}")
+    expect start_of(rover.open_tab(desk), "Type in {title}").starts_with(expected)
+
+    directors = if on_record[leg].is_empty() {
+      [expected]
+    } else {
+      on_record[leg].map(to_the_minute)
+    }
+
+    tab = relay.director.open_tab("/")
+    for (page, button) in [
+      (desk, "Correct {title}"),
+      (relay.page("/team/{snails}"), "Correct {title}"),
+      (relay.page("/review"), "Correct {title}"),
+      (relay.page("/queries"), "Answer Snails on {title}"),
+    ] {
+      if leg == 2 and page.ends_with("/review") { continue }
+      tab.visit(page)
+      expect directors.has(start_of(tab, button).first_bytes(16))
     }
   })
 }

@@ -67,6 +67,8 @@ Results are public. One person may have several jobs, such as captain and marsha
 
 ## Other rules that a user would notice
 - Times are kept to the whole second, rounded down. They're shown and typed in the device's time zone.
+- A marshal's form for a missing time begins at the latest time on record at that point, the send-off included. Failing that, it's the latest at the nearest earlier point that has one, and then the race's start. If that's less than six hours ago, or still to come, the form begins at the present.
+- A director's form does the same at a point with no times, and otherwise begins at one of that point's. One that answers a query begins at the captain's time, if they gave one.
 - In the hour that repeats when the clocks go back, a typed time is taken as the reading nearer to the one that its form began from.
 - A desk goes by the server's clock, and not the phone's. It remembers the difference, asks every 30 seconds, and at once if the phone's clock jumps. A tap that's made before the first answer, or after a jump, is put right when the next answer comes. README.md says when it can't be.
 - The server accepts a time that's up to five seconds ahead of its own clock.

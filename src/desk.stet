@@ -26,8 +26,14 @@ pub data DeskTeam {
 
 pub DeskTeam is fields.Fields
 
-// The teams are in order of bib.
-pub data Desk { point: CoursePoint, send_off: ShownTime, teams: List<DeskTeam>, may_record: Bool }
+// The teams are in order of bib. `latest` is `shown_time.latest_by`, for a marshal or a director.
+pub data Desk {
+  point: CoursePoint,
+  send_off: ShownTime,
+  teams: List<DeskTeam>,
+  may_record: Bool,
+  latest: Moment? = none,
+}
 
 export query get(user: User?, db: State, race_id: Text, point_id: Text) -> Desk by anyone {
   // Each team has one button, and a tap on it is for that team at this point.
@@ -65,12 +71,13 @@ export query get(user: User?, db: State, race_id: Text, point_id: Text) -> Desk 
     })
   }
 
+  is_marshal = caller is some(who) and who.marshals(post)
+  has_forms = is_marshal or caller?.is_director == true
   Desk {
     point,
     send_off: ShownTime(db, caller, race_id, Slot { point_id, subject: :send_off }),
     teams: lines,
-    may_record: not access.race(db, race_id).is_final
-      and caller is some(who)
-      and who.marshals(post),
+    may_record: not access.race(db, race_id).is_final and is_marshal,
+    latest: if has_forms { shown_time.latest_by(db, race_id, point_id) } else { none },
   }
 }

@@ -184,15 +184,16 @@ test "with or without a signal, a desk marks a team until its wave goes, and sti
   })
 }
 
-test "a desk that was kept before there were waves still opens" {
+test "a desk that an earlier release kept still opens" {
   set_time_limit(2m)
   play(() => {
     tab = open_desk().tab
     key = tab.stored_keys(:local).first_where(it => it.contains("desk ")) else panic("it's kept")
     (stored, field) =
       (tab.stored(:local, key) else "", `"deficit":0,"starts":"2027-03-01T06:00:00.000Z"`)
-    expect stored.contains(field)
-    tab.store(:local, key, stored.replace(field, `"deficit":0`))
+    latest = `,"latest":"2027-03-01T06:00:00.000Z"`
+    expect stored.contains(field) and stored.contains(latest)
+    tab.store(:local, key, stored.replace(field, `"deficit":0`).replace(latest, ""))
     reload_with_no_signal(tab)
     expect tab.is_visible(notice) and tab.is_enabled("1 Otters arrived")
   })

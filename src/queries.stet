@@ -32,6 +32,7 @@ pub data QueriedTime {
   time_now: Mark?,
   suggested: Mark?,
   around: Moment?,
+  latest: Moment?,  // `shown_time.latest_by` its point, for a director.
 }
 
 pub data QueriedStart { wave_then: Wave, wave_now: Wave, suggested: Wave? }
@@ -57,13 +58,19 @@ export query list(user: User, db: State, race_id: Text) -> List<ShownQuery> {
   }
 
   caller = access.reader(user)
+  latest = if caller.is_director {
+    shown_time.latest_by_each(db, race_id)
+  } else {
+    Map<Text, Moment>()
+  }
+
   var listed = List<ShownQuery>()
   for row in db.queries.all().under(race_id) {
     invariant every it in listed { may_read(db, user, it.id) }
 
     saved = access.read_query(db, caller, race_id, row.value()) else continue
     listed.push(
-      shown(db, caller, QueryId { race_id, team_id: row.key().1, id: row.key().2 }, saved)
+      shown(db, caller, QueryId { race_id, team_id: row.key().1, id: row.key().2 }, saved, latest)
     )
   }
 
@@ -77,14 +84,20 @@ spec fn may_read(db: State, user: User, id: QueryId) -> Bool {
     or db.teams.row((id.race_id, stored.owner))?.details.captain_id == user.id
 }
 
-fn shown(db: State, caller: access.Caller, id: QueryId, saved: TeamQuery) -> ShownQuery {
+fn shown(
+  db: State,
+  caller: access.Caller,
+  id: QueryId,
+  saved: TeamQuery,
+  latest: Map<Text, Moment>,
+) -> ShownQuery {
   claim if succeeds { result.id == id }
 
   team = access.team(db, id.race_id, id.team_id)
   ShownQuery {
     id,
     team: team.details.name,
-    topic: shown_topic(db, id, saved.topic),
+    topic: shown_topic(db, id, saved.topic, latest),
     title: match saved.topic {
       :time(it) => shown_time.title(db, id.race_id, it.slot)
       :start(_) => "{team.details.name} at the start"
@@ -102,7 +115,7 @@ fn shown(db: State, caller: access.Caller, id: QueryId, saved: TeamQuery) -> Sho
   }
 }
 
-fn shown_topic(db: State, id: QueryId, topic: Topic) -> ShownTopic {
+fn shown_topic(db: State, id: QueryId, topic: Topic, latest: Map<Text, Moment>) -> ShownTopic {
   match topic {
     :time(it) => :time(QueriedTime {
       slot: it.slot,
@@ -110,6 +123,7 @@ fn shown_topic(db: State, id: QueryId, topic: Topic) -> ShownTopic {
       time_now: db.mark(id.race_id, it.slot),
       suggested: it.suggested,
       around: shown_time.around(db, id.race_id, it.slot),
+      latest: latest.get(it.slot.point_id),
     })
     :start(it) => :start(QueriedStart {
       wave_then: it.wave_then,

@@ -12,7 +12,8 @@ import ./timesheet { Timesheet }
 
 pub type Doubt = missed_arrival | before_own_start | ends_before_start | no_send_off | put_back
 
-pub data Problem { doubt: Doubt, time: ShownTime }
+// `latest` is `shown_time.latest_by` that time's point.
+pub data Problem { doubt: Doubt, time: ShownTime, latest: Moment }
 
 export query problems(staff: Staff, db: State, race_id: Text) -> List<Problem> {
   (sheet, caller) = (Timesheet(db, race_id), access.reader(User.of_staff(staff)))
@@ -33,7 +34,12 @@ export query problems(staff: Staff, db: State, race_id: Text) -> List<Problem> {
     }
   }
 
-  found.map(((doubt, slot)) => Problem { doubt, time: ShownTime(db, caller, race_id, slot) })
+  latest = shown_time.latest_by_each(db, race_id)
+  found.map(((doubt, slot)) => Problem {
+    doubt,
+    time: ShownTime(db, caller, race_id, slot),
+    latest: latest[slot.point_id],
+  })
 }
 
 fn doubt_about(handoffs: [Handoff], leg: Size) -> Doubt? {

@@ -48,6 +48,24 @@ pub fn around(db: State, race_id: Str, slot: Slot) -> Moment? {
   none
 }
 
+// The latest time on record at this point, or else at the nearest earlier one that has any, or else
+// the race's start. This reads a whole point, so only ask for someone who has a form to fill in.
+pub fn latest_by(db: State, race_id: Str, point_id: Str) -> Moment {
+  points = db.course(race_id)
+  position = points.find(point_id) else panic("it's on the course")
+  for _, id in reverse points[..position + 1] {
+    times = db.times.all().under((race_id, id)).map(row => row.value().latest.time())
+    if times.filter_map(it => it).max() is some(time) { return time }
+  }
+
+  access.race(db, race_id).details.starts
+}
+
+// By the point's id.
+pub fn latest_by_each(db: State, race_id: Str) -> Map<Text, Moment> {
+  Map.of(db.course(race_id), id => (copy id, latest_by(db, race_id, id)))
+}
+
 pub fn title(db: State, race_id: Str, slot: Slot) -> Text {
   place = access.point(db, race_id, slot.point_id).details.name
   match slot.subject {

@@ -30,6 +30,7 @@ pub data Split {
   time: Int?,
   deficit: Int,
   arrival: ShownTime,
+  latest: Moment?,  // `shown_time.latest_by` the leg's end, for a director.
   // The send-off at the point where this leg began, if that point can have one.
   send_off: ShownTime?,
   arrival_history: List<HistoryLine>,
@@ -108,6 +109,11 @@ export query get(user: User?, db: State, race_id: Text, team_id: Text) -> TeamSp
       time: scoring.leg_time(handoffs, leg),
       deficit: if point.is_finish { 0 } else { handoffs[leg].deficit() },
       arrival: ShownTime(db, caller, race_id, arrival),
+      latest: if caller?.is_director == true {
+        shown_time.latest_by(db, race_id, point.id)
+      } else {
+        none
+      },
       send_off: if leg == 0 {
         none
       } else {

@@ -97,7 +97,9 @@ pub spec fn is_logged(db: State, user_id: Str, race_id: Str, slot: Slot, given: 
 }
 
 spec fn is_given_by(entry: Entry, user_id: Str, given: Moment) -> Bool {
-  entry.mark == to_the_second(:time(given)) and entry.source is :marshal and entry.author_id == user_id
+  entry.mark == to_the_second(:time(given))
+    and entry.source is :marshal
+    and entry.author_id == user_id
 }
 
 // The slot's last entry that isn't a confirmation.

@@ -7,8 +7,9 @@ import ../../src/queries {
 }
 import ../../src/races
 import ../../src/waves { Wave }
+import ./race_clock
 import ./race_layout { RaceLayout }
-import ./time_fields { Second, TimeFields, typed_mark }
+import ./time_fields { Second, TimeFields, first_guess, typed_mark }
 import ./wave_setup { WaveOptions }
 import ./wording
 
@@ -113,7 +114,7 @@ view AnswerForm(asked: ShownQuery, topic: QueriedTime, on.close) {
   var proposal = if topic.suggested is some(:time(time)) {
     time
   } else {
-    topic.around else Clock.now()
+    topic.around else first_guess(topic.latest, race_clock.now())
   }
 
   fn answer(corrects: Bool, time: Moment?, second: Second?, nobody: Bool?, reply: Message) {

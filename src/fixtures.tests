@@ -6,6 +6,7 @@ import ../share/first_wave { first_wave_id }
 import ../share/stopwatch
 import ./account { signed_in }
 import ./course
+import ./desk
 import ./races
 import ./review
 import ./rows { Bib, Distance, Mark, Name, PointDetails, RaceDetails, Slot, TeamDetails, as_mark }
@@ -51,6 +52,12 @@ pub fn Relay.enter(
   wave_id: Text = first_wave_id,
 ) -> Text {
   @director.send(Server.teams.add(@id, TeamDetails { bib, name, captain_id, wave_id }))
+}
+
+// Bibs run from 1, and this returns the teams' ids in that order.
+pub fn Relay.enter_teams(self, count: Size) -> List<Text> {
+  names: List<Name> = ["Otters", "Hares", "Owls"]
+  List.filled_by(count, index => @enter(index + 1, names.get(index) else "Team {index + 1}"))
 }
 
 // Returns a new member who marshals at this point, and their id.
@@ -222,6 +229,10 @@ pub fn Relay.results(self, through: Int? = none) -> List<Text> {
     if team.status is not :complete { return "{team.name} incomplete" }
     "{team.place else 0} {team.name} {stopwatch.short(team.total)} +{stopwatch.short(team.deficit)}"
   })
+}
+
+pub fn Relay.bibs_arrived(self, point_id: Str) -> List<Int> {
+  anonymous().send(Server.desk.get(@id, point_id)).teams.filter(it => it.arrival.time is not none).map(it => it.bib)
 }
 
 // What the director's review lists.

@@ -25,7 +25,8 @@ fn open_desk(time_of_day: Str = "09:01:00") -> Post {
   Post { relay, otters, fay, fay_id, tab }
 }
 
-fn reload_with_no_signal(tab: BrowserTab) {
+pub fn reload_with_no_signal(tab: BrowserTab) {
+  tab.set_allowed(:dialogs, true)
   tab.set_network(:offline)
   tab.reload()
   wait(4s)
@@ -171,7 +172,6 @@ test "with or without a signal, a desk marks a team until its wave goes, and sti
     }
 
     tab = relay.marshal("mo", relay.mill).0.open_tab(relay.page("/points/{relay.mill}"))
-    tab.set_allowed(:dialogs, true)
     if each(false, true) { reload_with_no_signal(tab) }
     wait_until("07:05:00")
     expect tab.texts(css(".tile small")) == ["", "", "", "Not started", "Not started"]

@@ -1,7 +1,7 @@
 // A typed bib records only the team that the marshal chose.
 import test_tabs { BrowserTab, becomes_true, css, wait }
 import server/scenarios
-import ./fixtures { Relay, arrival, at, new_relay }
+import ./fixtures { Relay, arrival, at, new_relay, set_clock }
 import ./kept_desk { reload_with_no_signal }
 import ./main { play }
 import ./times
@@ -52,5 +52,60 @@ test "a refused bib isn't joined to the next, and its refusal moves no button" {
 
     expect places.all(it => it == buttons)
     expect bibs_saved(relay, tab) == [1, 2, 3]
+  })
+}
+
+table Keys | text: Str {
+  one      | "1"
+  two      | "2"
+  twelve   | "12"
+  padded   | "02"
+  unknown  | "99"
+  zero     | "0"
+  mistyped | "1x"
+  fraction | "1.5"
+  huge     | "99999999999999999999"
+  nothing  | ""
+}
+
+data Typed { keys: Keys, by_button: Bool }
+
+test "each bib that's typed is recorded or refused by itself, whatever came before" (
+  entries: [Typed; 6],
+  is_kept: Bool,
+) {
+  set_time_limit(3m)
+  play(() => {
+    (relay, tab) = open_desk(is_kept)
+    buttons = tab.bounding_boxes(css(".tile"))
+    var arrived: List<Int> = [1]
+    for entry in entries {
+      press_keys(tab, entry.keys.text)
+      if entry.by_button { tab.tap("Arrived") } else { tab.press("enter") }
+      chosen = entry.keys.text.to_int() else 0
+      is_refused = not (1 <= chosen <= 12) or arrived.has(chosen)
+      if not is_refused { arrived.push(chosen) }
+      expect tab.texts(css(".tile:disabled strong")) == arrived.sorted().map(bib => "{bib}")
+      expect tab.count(css(".by-bib .field-error")) == if is_refused { 1 } else { 0 }
+      expect tab.value("Bib") == "" and tab.bounding_boxes(css(".tile")) == buttons
+      if entry.by_button and not is_refused { tab.tap("Bib") }
+      expect tab.is_focused("Bib")
+    }
+
+    expect bibs_saved(relay, tab) == arrived.sorted()
+  })
+}
+
+test "a bib that's entered before the start isn't joined to the first runner's" {
+  play(() => {
+    set_clock("05:59:50")
+    relay = new_relay()
+    _ = relay.enter_teams(12)
+    tab = relay.marshal("fay", relay.ford).0.open_tab(relay.page("/points/{relay.ford}"))
+    tab.click("Bib")
+    for key in ["1", "enter"] { tab.press(key) }
+    wait(15s)
+    for key in ["2", "enter"] { tab.press(key) }
+    expect bibs_saved(relay, tab) == [2]
   })
 }

@@ -111,8 +111,11 @@ td dialog { text-align: start; white-space: normal }
 .send-off.due { background: var(--deficit-soft); box-shadow: inset 0 0 0 2px var(--deficit) }
 .send-off .nobody { flex: 1 0 auto; min-height: 2.5rem; border: 1px solid var(--input); background: var(--card); font-size: 0.875rem }
 .send-off.due .primary { background: #c2410c; color: white }
-.by-bib { flex-wrap: nowrap; align-items: start }
-.by-bib input { width: 7rem }
+.by-bib { display: grid; grid-template-columns: minmax(0, 1fr) 7rem auto; gap: 0.25rem 0.5rem; align-items: center; max-width: none }
+.by-bib > * { margin: 0 }
+.by-bib [role=alert] { grid-column: 1 / -1; height: 1lh; overflow: hidden; text-align: end; white-space: nowrap }
+.by-bib .name { display: inline-block; max-width: calc(100% - 11em); overflow: hidden; text-overflow: ellipsis; vertical-align: top }
+.by-bib + .tiles { margin-top: 0.25rem }
 .tiles { display: grid; grid-template-columns: repeat(auto-fill, minmax(6.75rem, 1fr)); gap: 0.5rem }
 .tile { display: grid; grid-template-columns: minmax(0, 1fr); gap: 0; padding: 0.7rem 0.4rem; border: 2px solid var(--primary); border-radius: var(--radius); background: var(--card); text-align: center; touch-action: manipulation }
 .tile > * { overflow: hidden; text-overflow: ellipsis; white-space: nowrap }
@@ -139,9 +142,9 @@ td dialog { text-align: start; white-space: normal }
   .desk-top > * { padding: 0.6rem 0.85rem }
   .clock { display: flex; flex-wrap: wrap; justify-content: space-between; align-items: baseline }
   .clock strong { font-size: 1.75rem }
-  .by-bib { flex: 1 1 100% }
-  .by-bib > div { flex: 1 }
-  .by-bib input { width: 100% }
+  .by-bib { grid-template-columns: minmax(0, 1fr) auto }
+  .by-bib h3 { grid-column: 1 / -1 }
+  .by-bib [role=alert] { text-align: start }
 }
 
 /* A team */

@@ -109,3 +109,26 @@ test "a bib that's entered before the start isn't joined to the first runner's" 
     expect bibs_saved(relay, tab) == [2]
   })
 }
+
+test "a bib that's been entered doesn't come back after a reload" {
+  set_time_limit(2m)
+  play(() => {
+    (_, tab) = open_desk(each(false, true))
+    press_keys(tab, each("1", "2"))
+    tab.press("enter")
+    reload_with_no_signal(tab)
+    expect tab.value("Bib") == "" and not tab.screen().contains("You had typed")
+  })
+}
+
+test "the rest of a bib isn't taken for another team's when the real desk takes over" {
+  set_time_limit(2m)
+  play(() => {
+    (relay, tab) = open_desk(true)
+    tab.press("1")
+    tab.set_network(:ok)
+    expect becomes_true(1m, () => tab.is_visible("1 of 12 have arrived"))
+    for key in ["2", "enter"] { tab.press(key) }
+    expect not bibs_saved(relay, tab).has(2)
+  })
+}

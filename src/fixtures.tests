@@ -232,7 +232,10 @@ pub fn Relay.results(self, through: Int? = none) -> List<Text> {
 }
 
 pub fn Relay.bibs_arrived(self, point_id: Str) -> List<Int> {
-  anonymous().send(Server.desk.get(@id, point_id)).teams.filter(it => it.arrival.time is not none).map(it => it.bib)
+  anonymous()
+    .send(Server.desk.get(@id, point_id)).teams
+    .filter(it => it.arrival.time is not none)
+    .map(it => it.bib)
 }
 
 // What the director's review lists.

@@ -6,6 +6,7 @@ import ../../share/stopwatch
 import ../../src/desk { Desk, DeskTeam }
 import ../../src/shown_time { ShownTime }
 import ../../src/times
+import ./bib_form { BibForm, Refusal }
 import ./race_clock { running_clock }
 import ./taps
 import ./wording
@@ -13,12 +14,16 @@ import ./wording
 pub view MarshalDesk(race_id: Text, starts: Moment, post: Desk) {
   live clock = running_clock()
   live has_started = @clock.shown > starts
+  var refusal: Refusal? = none
 
   fn time_of(shown: ShownTime) -> Moment? {
     taps.expected_time(taps.unsaved, race_id, shown.slot, shown.time)
   }
 
-  fn tap(shown: ShownTime) { taps.make(race_id, shown.slot, shown.title) }
+  fn tap(shown: ShownTime) {
+    @refusal = none
+    taps.make(race_id, shown.slot, shown.title)
+  }
 
   // This has no time to lose, so it isn't a tap, and it needs a signal.
   fn say_nobody() {
@@ -26,14 +31,13 @@ pub view MarshalDesk(race_id: Text, starts: Moment, post: Desk) {
     await Server.times.amend(race_id, post.send_off.slot, calls.Seen.of(none), :nobody_sent_off)
   }
 
-  fn tap_bib(bib: Int) {
-    team = post.teams.first_where(it => it.bib == bib)
-      else fail calls.invalid("No team has bib {bib}.", field: "bib")
-    if time_of(team.arrival) is not none {
-      fail calls.invalid("{team.name} has already arrived.", field: "bib")
-    }
-
+  fn tap_bib(typed: Str) -> Refusal? {
+    if not @has_started { return :too_early }
+    bib = bib_form.read_bib(typed) else return :unreadable
+    team = post.teams.first_where(it => it.bib == bib) else return :no_team(bib)
+    if time_of(team.arrival) is not none { return :has_arrived(team.name) }
     tap(team.arrival)
+    none
   }
 
   <div class="desk-top">
@@ -59,28 +63,14 @@ pub view MarshalDesk(race_id: Text, starts: Moment, post: Desk) {
       />
     }
   </div>
-  <div class="row">
-    <h3>"Tap a team as its runner arrives"</h3>
-    <form
-      class="row end by-bib"
-      on.submit={
-        tap_bib(form)
-        form.reset()
-      }
-    >
-      <div>
-        <input
-          name="bib"
-          aria-label="Bib"
-          placeholder="Bib"
-          inputmode="numeric"
-          autocomplete="off"
-          required
-        />
-      </div>
-      <button disabled={not @has_started}>"Arrived"</button>
-    </form>
-  </div>
+  <BibForm
+    is_open={@has_started}
+    refusal={@refusal}
+    on.enter={
+      @refusal = tap_bib(value)
+      if @refusal is not none { Window.focus(bib_form.field_id) }
+    }
+  />
 
   // A team keeps its place once it has arrived, so that no button moves under a finger.
   <div class="tiles">

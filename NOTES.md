@@ -42,6 +42,7 @@ Results are public. One person may have several jobs, such as captain and marsha
 
 ### Taps
 - A touch or a typed bib records only the team that the marshal chose.
+- On an open desk, only scrolling, resizing or a change to the race's setup moves a team's button. That goes for every width from 320 to 1,280 pixels, whatever other jobs the marshal has.
 - No tap is lost without a word. It's saved, or it stays on the phone until its marshal discards it.
 - No tap is saved twice, even if its time has been taken away.
 
@@ -74,6 +75,7 @@ Results are public. One person may have several jobs, such as captain and marsha
 - A desk goes by the server's clock, and not the phone's. It remembers the difference, asks every 30 seconds, and at once if the phone's clock jumps. A tap that's made before the first answer, or after a jump, is put right when the next answer comes. README.md says when it can't be.
 - The server accepts a time that's up to five seconds ahead of its own clock.
 - A tap that hasn't been saved stays on the phone, and any of that account's tabs sends it. After a sign-out, it waits for that account's next sign-in.
+- On a marshal's desk, the race's tabs are one row that scrolls sideways.
 - A refused bib is cleared from its field, which keeps the focus. That includes one that's unreadable, or entered before the start. The reason stays in view until the next bib or tap.
 - The first time to reach the server stands. A second marshal's tap for the same runner or send-off is refused, even in the same second, and stays on their screen until they discard it or "Try again" saves it. If nothing is on record it's saved, whatever others entered before.
 - If a discarded tap had reached the server, it's taken away once there's a signal, and the log shows both. The marshal is told if they may no longer do that, as when a director has confirmed it. A tap is known by its account and its second, so two phones shouldn't share an account.

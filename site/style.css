@@ -8,7 +8,13 @@
   --deficit-soft: light-dark(#ffedd5, #431d0b);
 }
 
-.brand { white-space: nowrap }
+/* The bar is one row, which fits the window whoever is signed in. */
+.shell { grid-template-columns: minmax(0, 1fr) }
+.shell > header { flex-wrap: nowrap }
+.shell > header > .row { flex: none }
+.shell > header span { overflow: hidden; text-overflow: ellipsis; white-space: nowrap }
+.shell > header .wide-only { max-width: 25vw }
+.brand { flex: 0 1 auto; min-width: 0 }
 
 /* The first screen */
 .welcome { display: flex; flex-wrap: wrap; gap: 2rem 4rem; align-items: center; padding-block: 1.5rem }
@@ -98,20 +104,30 @@ td small.danger { color: var(--destructive) }
 td .change-buttons { justify-content: end }
 td dialog { text-align: start; white-space: normal }
 
-/* A marshal's desk, sized for a cold thumb */
-.desk-top { display: flex; flex-wrap: wrap; gap: 0.75rem }
-.desk-top > * { padding: 0.85rem 1.25rem; border-radius: var(--radius) }
-.clock { display: grid; flex: 1 1 15rem; background: #0f1f4b; color: #c9d6f8; font-variant-numeric: tabular-nums }
+/* A marshal's desk, sized for a cold thumb. So that no team's button moves, nothing above them takes
+   its size from words that can change, and the page is always long enough to stay scrolled. */
+html:has(.tiles) { overflow-y: scroll }
+main:has(> .tiles) .race-heading { grid-template-columns: minmax(0, 1fr) }
+main:has(> .tiles) .race-heading .row { flex-wrap: nowrap; height: 1lh; overflow: hidden; white-space: nowrap }
+main:has(> .tiles) .race-tabs { flex-wrap: nowrap; height: 2.75rem; max-width: none; overflow: auto hidden; scrollbar-width: thin }
+main:has(> .tiles) .race-tabs > * { padding-block: 0 }
+.race-tabs > span { line-height: 1.2; white-space: normal }
+.tiles ~ .point-record { min-height: 100vh }
+.kept main { padding-bottom: 70vh }
+.kept .unsaved-taps { position: fixed; inset-inline: 0 }
+.desk-top { display: flex; flex-wrap: wrap; gap: 0.75rem; white-space: nowrap }
+.desk-top > * { min-width: 0; padding: 0.85rem 1.25rem; border-radius: var(--radius) }
+.desk-top :is(strong, span) { overflow: hidden; text-overflow: ellipsis }
+.clock { display: grid; flex: 1 1 17rem; background: #0f1f4b; color: #c9d6f8; font-variant-numeric: tabular-nums }
 .clock strong { color: white; font-size: 2.25rem; line-height: 1.15 }
 .send-off { display: flex; flex: 3 1 22rem; flex-wrap: wrap; gap: 0.75rem; align-items: center; background: var(--secondary) }
-.send-off > div { display: grid; flex: 99 1 14rem; min-width: 0 }
-.send-off span { overflow: hidden; text-overflow: ellipsis; white-space: nowrap }
+.send-off > div { display: grid; flex: 99 1 16rem; min-width: 0 }
 .send-off strong { font-size: 1.25rem; font-variant-numeric: tabular-nums }
-.send-off button { flex: 1 0 14rem; min-height: 3.25rem; padding-inline: 1.5rem; font-size: 1.125rem }
+.send-off .primary { flex: 1 1 15rem; min-width: 0; min-height: 3.25rem; padding-inline: 0; font-size: 1.125rem; white-space: nowrap }
 .send-off.due { background: var(--deficit-soft); box-shadow: inset 0 0 0 2px var(--deficit) }
-.send-off .nobody { flex: 1 0 auto; min-height: 2.5rem; border: 1px solid var(--input); background: var(--card); font-size: 0.875rem }
+.send-off .nobody { flex: 1 0 auto; min-height: 2.5rem; padding-inline: 1.5rem; border: 1px solid var(--input); background: var(--card); font-size: 0.875rem }
 .send-off.due .primary { background: #c2410c; color: white }
-.by-bib { display: grid; grid-template-columns: minmax(0, 1fr) 7rem auto; gap: 0.25rem 0.5rem; align-items: center; max-width: none }
+.by-bib { display: grid; grid-template-columns: minmax(0, 1fr) 7rem auto; gap: 0.35rem 0.5rem; align-items: center; max-width: none }
 .by-bib > * { margin: 0 }
 .by-bib [role=alert] { grid-column: 1 / -1; height: 1lh; overflow: hidden; text-align: end; white-space: nowrap }
 .by-bib .name { display: inline-block; max-width: calc(100% - 11em); overflow: hidden; text-overflow: ellipsis; vertical-align: top }
@@ -121,7 +137,7 @@ td dialog { text-align: start; white-space: normal }
 .tile > * { overflow: hidden; text-overflow: ellipsis; white-space: nowrap }
 .tile strong { font-size: 2rem; line-height: 1.15 }
 .tile span { font-size: 0.8125rem; font-weight: 600 }
-.tile small { min-height: 1lh; font-size: 0.75rem }
+.tile small { height: 1lh; font-size: 0.75rem }
 .tile svg { display: inline; width: 0.85rem; height: 0.85rem; margin-right: 0.2rem; vertical-align: -0.15rem }
 .tile.early { border-color: var(--input); background: var(--muted); color: var(--muted-foreground) }
 .tile.early small { color: var(--foreground); font-weight: 700 }
@@ -137,14 +153,19 @@ td dialog { text-align: start; white-space: normal }
 .unsaved-taps .row { margin-block: 0.25rem }
 
 @media (width < 40rem) {
+  .shell > header > .row { --gap: 0px }
   .standings .search { flex-grow: 1 }
   .standings .search > * { width: 100%; max-width: none }
   .desk-top > * { padding: 0.6rem 0.85rem }
-  .clock { display: flex; flex-wrap: wrap; justify-content: space-between; align-items: baseline }
   .clock strong { font-size: 1.75rem }
   .by-bib { grid-template-columns: minmax(0, 1fr) auto }
   .by-bib h3 { grid-column: 1 / -1 }
   .by-bib [role=alert] { text-align: start }
+}
+
+@media (24rem <= width < 40rem) {
+  .clock { display: flex; flex-basis: 100%; justify-content: space-between; align-items: baseline }
+  .clock strong { flex: none }
 }
 
 /* A team */

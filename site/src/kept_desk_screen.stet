@@ -31,7 +31,7 @@ view KeptDeskScreen(race_id: Text, point_id: Text) at "/races/{race_id}/points/{
 
   // This is laid out as the real screen is, so that no team's button moves when that comes back.
   if @kept is some(last) {
-    <div class="shell">
+    <div class="shell kept">
       <header><Brand/><div class="row end"><SignOutButton/></div></header>
       <main class="flow">
         <div class="race-heading">

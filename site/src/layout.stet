@@ -49,7 +49,7 @@ view AccountLinks(me: account.Me?) {
 }
 
 pub view Brand() {
-  <a class="brand" href="/"><Icon name={icons.timer}/>"Long Relay Handoffs"</a>
+  <a class="brand" href="/"><Icon name={icons.timer}/><span>"Long Relay Handoffs"</span></a>
 }
 
 pub view SignOutButton() {

@@ -34,8 +34,10 @@ view PointScreen(
       <p class="alert">"This phone can't store the desk, so don't reload it with no signal."</p>
     }
   }
-  if not @post.point.is_finish { <SendOffRecord race_id={race_id} post={@post}/> }
-  <Arrivals race_id={race_id} teams={@post.teams} latest={@post.latest}/>
+  <div class="flow point-record">
+    if not @post.point.is_finish { <SendOffRecord race_id={race_id} post={@post}/> }
+    <Arrivals race_id={race_id} teams={@post.teams} latest={@post.latest}/>
+  </div>
 }
 
 pub view PointHeading(point: CoursePoint, unit: races.Unit) {

@@ -1,0 +1,68 @@
+// A notice hides nothing that a marshal needs, and a touch on one presses nothing else.
+import test_tabs { BoundingBox, BrowserTab, becomes_true, css, wait }
+import server/scenarios
+import ./fixtures { Relay, new_relay }
+import ./main { play }
+import ./still_buttons { open_on_touch_screen }
+
+with scenarios, test_tabs
+
+fn notice() -> Text { css("#notices > *") }
+fn list() -> Text { css(".unsaved-taps") }
+
+// There are 30 teams, and the first three are tapped with no signal.
+fn tap_three(width: Int) -> (Relay, BrowserTab) {
+  relay = new_relay()
+  _ = relay.enter_teams(30)
+  (fay, _) = relay.marshal("fay", relay.ford)
+  tab = open_on_touch_screen(fay, relay.page("/points/{relay.ford}"), width)
+  tab.set_network(:offline)
+  for team in ["1 Otters", "2 Hares", "3 Owls"] { tab.tap("{team} arrived") }
+  wait(15s)
+  (relay, tab)
+}
+
+// Touches whatever is at this point of the window.
+fn touch(tab: BrowserTab, x: F64, y: F64) {
+  page = tab.bounding_box(css("html"))
+  tab.finger_down(css("html"), x - page.x, y - page.y)
+  tab.finger_up()
+}
+
+// A browser takes a touch that's just beside a button to be meant for it.
+fn is_near(box: BoundingBox, x: F64, y: F64) -> Bool {
+  box.overlaps(BoundingBox { x: x - 12.0, y: y - 12.0, width: 24.0, height: 24.0 })
+}
+
+// That's right up to its edges, and everywhere but its own buttons.
+fn touch_all_over(tab: BrowserTab, box: BoundingBox) {
+  own_buttons = tab.bounding_boxes(css("#notices button"))
+  for row in 0..=3 {
+    for column in 0..=9 {
+      x = box.x + 1.0 + (box.width - 2.0) * F64(column) / 9.0
+      y = box.y + 1.0 + (box.height - 2.0) * F64(row) / 3.0
+      if not own_buttons.any(it => is_near(it, x, y)) { touch(tab, x, y) }
+    }
+  }
+}
+
+test "touches on the notice that the page is waiting discard no time, and record none" {
+  set_time_limit(3m)
+  play(() => {
+    (relay, tab) = tap_three(390)
+    expect tab.has_text(notice(), "Waiting for the server")
+    for is_open in [true, false] {
+      tab.press_in(css("summary"), "enter")
+      expect tab.texts(css(".unsaved-taps p")).size == if is_open { 3 } else { 0 }
+      touch_all_over(tab, tab.bounding_box(notice()))
+      expect tab.texts(css(".tile.unsaved strong")) == ["1", "2", "3"]
+      expect not tab.bounding_box(notice()).overlaps(tab.bounding_box(list()))
+    }
+
+    tab.tap("30 Team 30 arrived")
+    expect tab.is_visible(notice())
+    tab.set_network(:ok)
+    expect becomes_true(1m, () => tab.count(list()) == 0)
+    expect relay.bibs_arrived(relay.ford) == [1, 2, 3, 30]
+  })
+}

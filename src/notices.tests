@@ -1,7 +1,8 @@
 // A notice hides nothing that a marshal needs, and a touch on one presses nothing else.
 import test_tabs { BoundingBox, BrowserTab, becomes_true, css, wait }
 import server/scenarios
-import ./fixtures { Relay, new_relay }
+import ./fixtures { Relay, new_relay, set_clock }
+import ./kept_desk { reload_with_no_signal }
 import ./main { play }
 import ./still_buttons { open_on_touch_screen }
 
@@ -64,5 +65,66 @@ test "touches on the notice that the page is waiting discard no time, and record
     tab.set_network(:ok)
     expect becomes_true(1m, () => tab.count(list()) == 0)
     expect relay.bibs_arrived(relay.ford) == [1, 2, 3, 30]
+  })
+}
+
+// The middle of the strip of the page that's left between the bar and the notices.
+fn clear_height(tab: BrowserTab) -> F64 {
+  bar = tab.bounding_box(css(".shell > header"))
+  (max(0.0, bar.y + bar.height) + tab.bounding_box(css("#notices")).y) / 2.0
+}
+
+fn scroll(tab: BrowserTab, by: F64) {
+  tab.scroll_by(css(".brand"), 0.0, by)
+  wait(200ms)
+}
+
+type Trouble = waiting | failed_save | reloaded
+
+test "on any screen, no notice covers the list, presses a button or keeps a team out of reach" {
+  set_time_limit(5m)
+  play(() => {
+    set_clock("09:31:00")
+    (width, height, trouble) = each(
+      (390, 800, Trouble.failed_save),
+      (390, 800, Trouble.reloaded),
+      (320, 568, Trouble.reloaded),
+      (820, 1000, Trouble.waiting),
+      (800, 360, Trouble.failed_save),
+      (1280, 800, Trouble.reloaded),
+    )
+    (relay, tab) = tap_three(width)
+    for bib in 4..=9 { tab.tap("{bib} Team {bib} arrived") }
+    match trouble {
+      :waiting => {}
+      :failed_save => {
+        tab.tap("Nobody was sent off")
+        wait(40s)
+      }
+      :reloaded => reload_with_no_signal(tab)
+    }
+
+    tab.resize(width, height)
+    for bib in [10, 30] {
+      tab.press_in(css("summary"), "enter")
+      wait(200ms)
+      expect not tab.bounding_box(css("#notices")).overlaps(tab.bounding_box(list()))
+
+      // This puts a row of teams just above the notices, and the next one under them.
+      button = css(".tile:nth-child({bib})")
+      box = tab.bounding_box(button)
+      scroll(tab, box.y + box.height + 1.0 - tab.bounding_box(css("#notices")).y)
+      before = tab.texts(css(".tile.unsaved strong"))
+      touch_all_over(tab, tab.bounding_box(css("#notices")))
+      expect tab.texts(css(".tile.unsaved strong")) == before
+
+      scroll(tab, tab.bounding_box(button).y + box.height / 2.0 - clear_height(tab))
+      touch(tab, box.x + box.width / 2.0, clear_height(tab))
+      expect tab.texts(css(".tile.unsaved strong")) == before + ["{bib}"]
+    }
+
+    tab.set_network(:ok)
+    expect becomes_true(1m, () => tab.count(list()) == 0)
+    expect relay.bibs_arrived(relay.ford) == [1, 2, 3, 4, 5, 6, 7, 8, 9, 10, 30]
   })
 }

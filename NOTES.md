@@ -43,6 +43,7 @@ Results are public. One person may have several jobs, such as captain and marsha
 ### Taps
 - A touch or a typed bib records only the team that the marshal chose.
 - On an open desk, only scrolling, resizing or a change to the race's setup moves a team's button. That goes for every width from 320 to 1,280 pixels, whatever other jobs the marshal has.
+- A touch on a notice presses nothing beneath it. No notice covers the list of unsent times, and every team's button can be scrolled into reach while one shows.
 - No tap is lost without a word. It's saved, or it stays on the phone until its marshal discards it.
 - No tap is saved twice, even if its time has been taken away.
 

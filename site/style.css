@@ -9,7 +9,6 @@
 }
 
 /* The bar is one row, which fits the window whoever is signed in. */
-.shell { grid-template-columns: minmax(0, 1fr) }
 .shell > header { flex-wrap: nowrap }
 .shell > header > .row { flex: none }
 .shell > header span { overflow: hidden; text-overflow: ellipsis; white-space: nowrap }
@@ -129,7 +128,7 @@ main:has(> .tiles) .race-tabs > * { padding-block: 0 }
 .send-off.due .primary { background: #c2410c; color: white }
 .by-bib { display: grid; grid-template-columns: minmax(0, 1fr) 7rem auto; gap: 0.35rem 0.5rem; align-items: center; max-width: none }
 .by-bib > * { margin: 0 }
-.by-bib [role=alert] { grid-column: 1 / -1; height: 1lh; overflow: hidden; text-align: end; white-space: nowrap }
+.by-bib [role=alert] { grid-column: 1 / -1; height: 1.25rem; overflow: hidden; line-height: 1.25rem; text-align: end; white-space: nowrap }
 .by-bib .name { display: inline-block; max-width: calc(100% - 11em); overflow: hidden; text-overflow: ellipsis; vertical-align: top }
 .by-bib + .tiles { margin-top: 0.25rem }
 .tiles { display: grid; grid-template-columns: repeat(auto-fill, minmax(6.75rem, 1fr)); gap: 0.5rem }
@@ -145,12 +144,19 @@ main:has(> .tiles) .race-tabs > * { padding-block: 0 }
 .tile.unsaved { border: 2px dashed var(--warning); background: var(--warning-soft); color: var(--warning); opacity: 1 }
 .unsaved-taps { position: sticky; bottom: 0; z-index: 5; max-height: 40dvh; overflow-y: auto; padding: 0.5rem 1rem; border-top: 2px solid var(--warning); background: var(--warning-soft) }
 
-/* With no signal, Stet's own notice lies over the teams, and mustn't swallow a tap. */
-#notices, #notices :not(button) { pointer-events: none }
-#notices button { pointer-events: auto }
-
 .unsaved-taps details { border: 0 }
 .unsaved-taps .row { margin-block: 0.25rem }
+
+/* Over a desk or the list of unsent times, Stet's own notices are a band that sits on the list.
+   That keeps to the foot of the window, even on a short screen. */
+body:has(.tiles, .unsaved-taps) #notices { inset: auto 0 0; width: auto; max-width: none; max-height: 25dvh; margin: 0; padding: 0.625rem 1rem; box-sizing: border-box; overflow-y: auto; border-radius: 0; box-shadow: none; transform: none; translate: none }
+body:has(.unsaved-taps) #notices { bottom: var(--unsaved-taps-height) }
+.shell:not(.kept) > main:has(~ .unsaved-taps) { min-height: 100vh }
+
+/* A browser gives a touch to the nearest button, unless what was touched has a pressed style too.
+   It still does near Dismiss, so that's kept a finger's width from the edge. */
+#notices:active, .unsaved-taps:active { outline: 0 }
+#notices > * { min-height: 2.875rem }
 
 @media (width < 40rem) {
   .shell > header > .row { --gap: 0px }

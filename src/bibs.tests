@@ -24,7 +24,8 @@ fn press_keys(tab: BrowserTab, keys: Str) {
   for key in keys.chars { tab.press("{key}") }
 }
 
-fn bibs_saved(relay: Relay, tab: BrowserTab) -> List<Int> {
+// Gives the signal back, and then the bibs that have a time at Ford once every tap is sent.
+pub fn bibs_saved(relay: Relay, tab: BrowserTab) -> List<Int> {
   tab.set_network(:ok)
   expect becomes_true(1m, () => tab.count(css(".tile.unsaved")) == 0)
   relay.bibs_arrived(relay.ford)

@@ -1,6 +1,8 @@
 // A notice hides nothing that a marshal needs, and a touch on one presses nothing else.
-import test_tabs { BoundingBox, BrowserTab, becomes_true, css, wait }
+import test_server
+import test_tabs { BoundingBox, BrowserTab, css, wait }
 import server/scenarios
+import ./bibs { bibs_saved }
 import ./fixtures { Relay, new_relay, set_clock }
 import ./kept_desk { reload_with_no_signal }
 import ./main { play }
@@ -62,9 +64,7 @@ test "touches on the notice that the page is waiting discard no time, and record
 
     tab.tap("30 Team 30 arrived")
     expect tab.is_visible(notice())
-    tab.set_network(:ok)
-    expect becomes_true(1m, () => tab.count(list()) == 0)
-    expect relay.bibs_arrived(relay.ford) == [1, 2, 3, 30]
+    expect bibs_saved(relay, tab) == [1, 2, 3, 30]
   })
 }
 
@@ -123,8 +123,26 @@ test "on any screen, no notice covers the list, presses a button or keeps a team
       expect tab.texts(css(".tile.unsaved strong")) == before + ["{bib}"]
     }
 
-    tab.set_network(:ok)
-    expect becomes_true(1m, () => tab.count(list()) == 0)
-    expect relay.bibs_arrived(relay.ford) == [1, 2, 3, 4, 5, 6, 7, 8, 9, 10, 30]
+    expect bibs_saved(relay, tab) == [1, 2, 3, 4, 5, 6, 7, 8, 9, 10, 30]
+  })
+}
+
+test "a notice keeps clear of the list on another screen too, and can be dismissed" {
+  set_time_limit(2m)
+  play(() => {
+    (_, tab) = tap_three(390)
+    tab.set_network(:lost_request(test_server.every_time), only: "times/record")
+    tab.set_allowed(:dialogs, true)
+    tab.visit("/")
+    wait(10s)
+    for _ in 0..2 {
+      tab.tap(css("summary"))
+      wait(1s)
+      expect not tab.bounding_box(css("#notices")).overlaps(tab.bounding_box(list()))
+    }
+
+    shown = tab.count(notice())
+    tab.tap(css("#notices > :first-child button"))
+    expect tab.count(notice()) == shown - 1 and tab.is_visible(list())
   })
 }

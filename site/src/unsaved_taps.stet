@@ -1,5 +1,6 @@
 // Tells a marshal about taps that the server hasn't saved. It's on every screen, since they may
 // have moved on before the signal comes back.
+import browser
 import ./taps { Tap }
 import ./wording
 
@@ -19,7 +20,11 @@ view Notice() {
   }
 
   if @is_slow {
-    <aside class="unsaved-taps stack" aria-label="Times not saved yet">
+    <aside
+      class="unsaved-taps stack"
+      aria-label="Times not saved yet"
+      on.mount={share_height(element)}
+    >
       for tap in taps.unsaved key tap.key() {
         if not tap.is_waiting() { <TapRow tap={tap}/> }
       }
@@ -33,6 +38,14 @@ view Notice() {
       }
     </aside>
   }
+}
+
+// The style sheet puts Stet's own notices above the list, and they're drawn outside it.
+fn share_height(list: HTMLElement) {
+  ResizeObserver(_ => {
+    height = list.get_bounding_client_rect().height
+    document.document_element.style.set_property("--unsaved-taps-height", "{height}px")
+  }).observe(list)
 }
 
 view TapRow(tap: Tap) {

@@ -44,7 +44,7 @@ Results are public. One person may have several jobs, such as captain and marsha
 - A touch or a typed bib records only the team that the marshal chose.
 - On an open desk, only scrolling, resizing or a change to the race's setup moves a team's button. That goes for every width from 320 to 1,280 pixels, whatever other jobs the marshal has.
 - A touch on a notice presses nothing beneath it. No notice covers the list of unsent times, and every team's button can be scrolled into reach while one shows.
-- No tap is lost without a word. It's saved, or it stays on the phone until its marshal discards it.
+- No tap is lost without a word. Once the desk has taken it, it's saved, or it stays on the phone until its marshal discards it.
 - No tap is saved twice, even if its time has been taken away.
 
 ### Histories
@@ -72,7 +72,7 @@ Results are public. One person may have several jobs, such as captain and marsha
 - Times are kept to the whole second, rounded down. They're shown and typed in the device's time zone.
 - A marshal's form for a missing time begins at the latest time on record at that point, the send-off included. Failing that, it's the latest at the nearest earlier point that has one, and then the race's start. If that's less than six hours ago, or still to come, the form begins at the present.
 - A director's form does the same at a point with no times, and otherwise begins at one of that point's. One that answers a query begins at the captain's time, if they gave one.
-- In the hour that repeats when the clocks go back, a typed time is taken as the reading nearer to the one that its form began from.
+- In the hour that repeats when the clocks go back, a typed arrival or send-off is taken as the reading nearer to the one that its form began from. A start or a cutoff isn't.
 - A desk goes by the server's clock, and not the phone's. It remembers the difference, asks every 30 seconds, and at once if the phone's clock jumps. A tap that's made before the first answer, or after a jump, is put right when the next answer comes. README.md says when it can't be.
 - The server accepts a time that's up to five seconds ahead of its own clock.
 - A tap that hasn't been saved stays on the phone, and any of that account's tabs sends it. After a sign-out, it waits for that account's next sign-in.
@@ -99,7 +99,7 @@ Results are public. One person may have several jobs, such as captain and marsha
 - An incomplete team is said to lack only the first thing that it's missing. While that's a send-off, its deficit is "Not known yet".
 - In an open race, if that first thing is an arrival and the team has none at a later point, it's "Out on leg 2", or "Starts at" until its wave goes by the server's clock. Later points count for this even in the standings after a leg.
 - "Nobody was sent off" stands against a send-off's tap, as a first time does, and needs a signal. A director can record it at any handoff, even before the cutoff.
-- A desk that a marshal has opened on a phone opens there again with no signal, until they sign out. It shows the teams and times as last heard, and takes taps. README.md has the limits.
+- A desk that a marshal has opened on a phone opens there again with no signal, until they sign out or their session ends. It shows the teams and times as last heard, and takes taps. README.md has the limits.
 - Teams that tie share a place. Incomplete teams go by how many legs they have times for, counting from the first, and then by the time of those legs.
 - The standings after a leg count only the times up to there, so a team can be complete in those and incomplete overall.
 - The order on the road goes by the furthest point that any of a team's runners has reached, and then by who got there first.

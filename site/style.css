@@ -143,7 +143,6 @@ main:has(> .tiles) .race-tabs > * { padding-block: 0 }
 .tile.saved { border-color: transparent; background: var(--success-soft); color: var(--success); opacity: 1 }
 .tile.unsaved { border: 2px dashed var(--warning); background: var(--warning-soft); color: var(--warning); opacity: 1 }
 .unsaved-taps { position: sticky; bottom: 0; z-index: 5; max-height: 40dvh; overflow-y: auto; padding: 0.5rem 1rem; border-top: 2px solid var(--warning); background: var(--warning-soft) }
-
 .unsaved-taps details { border: 0 }
 .unsaved-taps .row { margin-block: 0.25rem }
 

@@ -81,6 +81,7 @@ test "each bib that's typed is recorded or refused by itself, whatever came befo
     buttons = tab.bounding_boxes(css(".tile"))
     var arrived: List<Int> = [1]
     for entry in entries {
+      if entry.keys is :nothing { wait(1s) }  // Any sooner, and it's the rest of a double press.
       press_keys(tab, entry.keys.text)
       if entry.by_button { tab.tap("Arrived") } else { tab.press("enter") }
       chosen = entry.keys.text.to_int() else 0
@@ -94,6 +95,14 @@ test "each bib that's typed is recorded or refused by itself, whatever came befo
     }
 
     expect bibs_saved(relay, tab) == arrived.sorted()
+  })
+}
+
+test "a double press of Enter records one team, and leaves the field ready for the next" {
+  play(() => {
+    (relay, tab) = open_desk(false)
+    for key in ["2", "enter", "enter", "3", "enter"] { tab.press(key) }
+    expect bibs_saved(relay, tab) == [1, 2, 3]
   })
 }
 

@@ -146,10 +146,9 @@ main:has(> .tiles) .race-tabs > * { padding-block: 0 }
 .unsaved-taps details { border: 0 }
 .unsaved-taps .row { margin-block: 0.25rem }
 
-/* Over a desk or the list of unsent times, Stet's own notices are a band that sits on the list.
-   That keeps to the foot of the window, even on a short screen. */
-body:has(.tiles, .unsaved-taps) #notices { inset: auto 0 0; width: auto; max-width: none; max-height: 25dvh; margin: 0; padding: 0.625rem 1rem; box-sizing: border-box; overflow-y: auto; border-radius: 0; box-shadow: none; transform: none; translate: none }
-body:has(.unsaved-taps) #notices { bottom: var(--unsaved-taps-height) }
+/* Stet's own notices are a band that sits on the list of unsent times. That keeps to the foot of
+   the window, even on a short screen. */
+#notices { inset: auto 0 var(--unsaved-taps-height, 0px); width: auto; max-width: none; max-height: 25dvh; margin: 0; padding: 0.625rem 1rem; box-sizing: border-box; overflow-y: auto; border-radius: 0; box-shadow: none; transform: none; translate: none }
 .shell:not(.kept) > main:has(~ .unsaved-taps) { min-height: 100vh }
 
 /* A browser gives a touch to the nearest button, unless what was touched has a pressed style too.

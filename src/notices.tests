@@ -124,6 +124,11 @@ test "on any screen, no notice covers the list, presses a button or keeps a team
     }
 
     expect bibs_saved(relay, tab) == [1, 2, 3, 4, 5, 6, 7, 8, 9, 10, 30]
+    if trouble is :failed_save {
+      wait(1s)
+      left = tab.bounding_box(css("#notices"))
+      expect (left.y + left.height).round() == F64(height)  // The list has gone from under it.
+    }
   })
 }
 

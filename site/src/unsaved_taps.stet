@@ -5,6 +5,12 @@ import ./taps { Tap }
 import ./wording
 
 pub view UnsavedTaps() {
+  task lower_notices {
+    run while taps.unsaved.is_empty()
+
+    lift_notices(0.0)
+  }
+
   if not taps.unsaved.is_empty() { <Notice/> }
 }
 
@@ -23,7 +29,7 @@ view Notice() {
     <aside
       class="unsaved-taps stack"
       aria-label="Times not saved yet"
-      on.mount={share_height(element)}
+      on.mount={follow_height(element)}
     >
       for tap in taps.unsaved key tap.key() {
         if not tap.is_waiting() { <TapRow tap={tap}/> }
@@ -41,11 +47,12 @@ view Notice() {
 }
 
 // The style sheet puts Stet's own notices above the list, and they're drawn outside it.
-fn share_height(list: HTMLElement) {
-  ResizeObserver(_ => {
-    height = list.get_bounding_client_rect().height
-    document.document_element.style.set_property("--unsaved-taps-height", "{height}px")
-  }).observe(list)
+fn lift_notices(height: F64) {
+  document.document_element.style.set_property("--unsaved-taps-height", "{height}px")
+}
+
+fn follow_height(list: HTMLElement) {
+  ResizeObserver(_ => lift_notices(list.get_bounding_client_rect().height)).observe(list)
 }
 
 view TapRow(tap: Tap) {

@@ -120,6 +120,28 @@ test "a bib that's entered before the start isn't joined to the first runner's" 
   })
 }
 
+test "each refusal of a bib says why, and goes when one is recorded" {
+  play(() => {
+    set_clock("05:59:50")
+    relay = new_relay()
+    _ = relay.enter_teams(2)
+    tab = relay.marshal("fay", relay.ford).0.open_tab(relay.page("/points/{relay.ford}"))
+    tab.click("Bib")
+    for key in ["1", "enter"] { tab.press(key) }
+    expect tab.texts(css(".by-bib .field-error")) == ["The race hasn't started."]
+
+    wait(15s)
+    for (keys, why) in [("1x", "Enter the number on the bib."), ("0", "No team has bib 0.")] {
+      press_keys(tab, keys)
+      tab.press("enter")
+      expect tab.texts(css(".by-bib .field-error")) == [why]
+    }
+
+    for key in ["0", "2", "enter"] { tab.press(key) }
+    expect tab.count(css(".by-bib .field-error")) == 0 and bibs_saved(relay, tab) == [2]
+  })
+}
+
 test "a bib that's been entered doesn't come back after a reload" {
   set_time_limit(2m)
   play(() => {

@@ -197,6 +197,35 @@ test "moving a wave or a team is logged, and stops a sign-off that's under way" 
   })
 }
 
+test "a sign-off is stopped by a wave or a team that's moved and put back, but not by a new name" {
+  play(() => {
+    relay = new_relay()
+    (director, otters, _) = (copy relay.director, relay.enter(1, "Otters"), relay.enter(2, "Hares"))
+    (mo, _) = relay.marshal("mo", relay.mill)
+    mo.send(Server.times.record(relay.id, arrival(relay.mill, otters), at("06:55:00")))
+    fast = director.send(relay.adding_wave("Fast", "06:30:00"))
+
+    before_the_wave = finalizing(relay)
+    for starts in ["06:31:00", "06:30:00"] { _ = director.send(relay.moving_wave("Fast", starts)) }
+    expect director.send(before_the_wave) fails e and e.code == "changed_elsewhere"
+
+    before_the_team = finalizing(relay)
+    for name in ["Fast", "Main"] { _ = director.send(relay.rewaving(1, relay.wave(name).id)) }
+    expect director.send(before_the_team) fails e and e.code == "changed_elsewhere"
+
+    before_the_names = finalizing(relay)
+    (wave, team) = (relay.wave("Fast").details, rows.TeamDetails { bib: 1, name: "Otters" })
+    quick = Edit.of(wave, rows.WaveDetails { ..wave, name: "Quick" })
+    sea_otters = Edit.of(team, rows.TeamDetails { ..team, name: "Sea Otters" })
+    _ = director.send(Server.waves.update(relay.id, fast, quick))
+    _ = director.send(Server.teams.update(relay.id, otters, sea_otters))
+    director.send(before_the_names)
+    expect director.send(Server.review.log(relay.id)).map(it => it.title) == [
+      "Wave for Otters", "Wave for Otters", "Start of Fast", "Start of Fast", "Sea Otters at Mill",
+    ]
+  })
+}
+
 test "those moves are logged once the race has a time, and outlast the wave and the team" {
   play(() => {
     race = new_wave_relay()

@@ -56,6 +56,14 @@ test "a race that was final keeps its results, until it's reopened" {
   })
 }
 
+test "the review of a race that keeps its results still lists the send-off that's missing" {
+  play(() => {
+    relay = saved_relay("Final")
+    expect relay.results() == ["1 Otters 2:40:00 +0:00", "2 Hares 2:45:00 +0:00"]
+    expect relay.doubts() == ["Send-off at Mill: no_send_off"]
+  })
+}
+
 test "a race that was open now lacks its send-off" {
   play(() => {
     relay = saved_relay("Open")

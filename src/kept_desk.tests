@@ -12,17 +12,24 @@ with scenarios, test_tabs
 
 const notice = "No signal. This may be out of date."
 
-data Post { relay: Relay, otters: Text, fay: TestClient, fay_id: Text, tab: BrowserTab }
+data Post {
+  relay: Relay,
+  otters: Text,
+  hares: Text,
+  fay: TestClient,
+  fay_id: Text,
+  tab: BrowserTab,
+}
 
 // Fay has the desk at Ford open. Its cutoff is 09:30.
 fn open_desk(time_of_day: Str = "09:01:00") -> Post {
   relay = new_relay()
-  (otters, _) = (relay.enter(1, "Otters"), relay.enter(2, "Hares"))
+  (otters, hares) = (relay.enter(1, "Otters"), relay.enter(2, "Hares"))
   (fay, fay_id) = relay.marshal("fay", relay.ford)
   scenarios.wait(at(time_of_day) - Clock.now())
   tab = fay.open_tab(relay.page("/points/{relay.ford}"))
   tab.set_allowed(:dialogs, true)
-  Post { relay, otters, fay, fay_id, tab }
+  Post { relay, otters, hares, fay, fay_id, tab }
 }
 
 pub fn reload_with_no_signal(tab: BrowserTab) {
@@ -184,17 +191,47 @@ test "with or without a signal, a desk marks a team until its wave goes, and sti
   })
 }
 
-test "a desk that an earlier release kept still opens" {
+// ## What an earlier release left on a phone
+//
+// Commit ed97998 stored these, with ids in place of the words in capitals. The Otters have a time
+// at Ford, and the Hares' tap is unsent.
+
+const stored_desk: Str = embed "../test/left_on_a_phone/desk.json"
+const stored_tap: Str = embed "../test/left_on_a_phone/tap.json"
+
+fn Post.with_ids(self, stored: Str) -> Text {
+  stored
+    .replace("RACE", @relay.id)
+    .replace("FORD", @relay.ford)
+    .replace("OTTERS", @otters)
+    .replace("HARES", @hares)
+}
+
+// The releases before that one stored less.
+fn without_newer_fields(stored: Str) -> Text {
+  (starts, latest) =
+    (`"deficit":0,"starts":"2027-03-01T06:00:00.000Z"`, `,"latest":"2027-03-01T08:50:00.000Z"`)
+  expect stored.contains(starts) and stored.contains(latest)
+  stored.replace(starts, `"deficit":0`).replace(latest, "")
+}
+
+test "a desk that an earlier release kept still opens, and the tap that it left is sent" {
   set_time_limit(2m)
   play(() => {
-    tab = open_desk().tab
-    key = tab.stored_keys(:local).first_where(it => it.contains("desk ")) else panic("it's kept")
-    (stored, field) =
-      (tab.stored(:local, key) else "", `"deficit":0,"starts":"2027-03-01T06:00:00.000Z"`)
-    latest = `,"latest":"2027-03-01T06:00:00.000Z"`
-    expect stored.contains(field) and stored.contains(latest)
-    tab.store(:local, key, stored.replace(field, `"deficit":0`).replace(latest, ""))
+    post = open_desk("09:02:00")
+    (relay, tab) = (post.relay, post.tab)
+    tab.set_network(:offline)
+    stored = if each(false, true) { without_newer_fields(stored_desk) } else { Text(stored_desk) }
+    tab.store(:local, post.with_ids("desk RACE FORD"), post.with_ids(stored))
     reload_with_no_signal(tab)
-    expect tab.is_visible(notice) and tab.is_enabled("1 Otters arrived")
+    expect tab.is_visible(notice) and tab.is_enabled("2 Hares arrived")
+    expect tab.texts(css(".tile.saved > *")) == ["1", "Otters", "8:50:00 AM"]
+
+    tap_key = post.with_ids("tap 2027-03-01T09:01:03.064892Z RACE FORD HARES")
+    tab.store(:unsent, tap_key, post.with_ids(stored_tap), is_heard: false)
+    reload_with_no_signal(tab)
+    expect tab.texts(css(".tile.unsaved > *")) == ["2", "Hares", "9:01:03 AM"]
+    tab.set_network(:ok)
+    expect becomes_true(1m, () => logged(relay) == [("Hares at Ford", some(at("09:01:03")))])
   })
 }

@@ -3,10 +3,11 @@ import tasks
 import test_tabs { becomes_true, css }
 import server/scenarios { TestClient, anonymous }
 import server/two_worlds
-import ./fixtures { Relay, Teams, arrival, at, mark, run_relay, send_off }
+import ./fixtures { Relay, Teams, arrival, at, mark, new_relay, run_relay, send_off }
 import ./main { play }
 import ./people { invited }
 import ./review
+import ./splits
 import ./standings
 import ./teams
 
@@ -114,6 +115,50 @@ test "a director's own reason for a correction outlasts their answer to the quer
   })
 }
 
+data QueriedTap { relay: Relay, otters: Text, mo: TestClient, cat: TestClient, id: QueryId }
+
+// The race's only time is Mo's tap for the Otters at Mill, at 06:55:00, which Cat has queried.
+fn queried_tap() -> QueriedTap {
+  (relay, (cat, cat_id)) = (new_relay(), invited("cat"))
+  (otters, (mo, _)) = (relay.enter(1, "Otters", cat_id), relay.marshal("mo", relay.mill))
+  slot = arrival(relay.mill, otters)
+  mo.send(Server.times.record(relay.id, slot, at("06:55:00")))
+  cat.send(Server.queries.raise(relay.id, otters, slot, none, "Misread"))
+  id = copy cat.send(Server.queries.list(relay.id))[0].id
+  QueriedTap { relay, otters, mo, cat, id }
+}
+
+test "an answer adds nothing to a time that a director has already corrected to it and confirmed" {
+  play(() => {
+    QueriedTap { relay, otters, cat, id, .. } = queried_tap()
+    (slot, director, right) = (arrival(relay.mill, otters), copy relay.director, mark("06:52:00"))
+    director.send(
+      Server.times.correct(relay.id, slot, Seen.of(some(mark("06:55:00"))), right, "Photo")
+    )
+    director.send(relay.confirming(slot, at("06:52:00")))
+    director.send(Server.queries.answer(id, Seen.of(some(right)), :corrected(right), "Done"))
+
+    expect cat.send(Server.queries.list(relay.id))[0].answer?.verdict == some(:corrected(right))
+    leg = copy cat.send(Server.splits.get(relay.id, otters)).splits[0]
+    expect leg.arrival.is_confirmed and leg.arrival.correction == "Photo"
+    expect leg.arrival_history.size == 3 and director.send(Server.review.log(relay.id)).size == 3
+  })
+}
+
+test "an answer can take a time away, and the review lists it if a marshal puts one back" {
+  play(() => {
+    QueriedTap { relay, otters, mo, cat, id } = queried_tap()
+    relay.director.send(
+      Server.queries.answer(id, Seen.of(some(mark("06:55:00"))), :corrected(none), "Wrong team")
+    )
+    line = copy cat.send(Server.splits.get(relay.id, otters)).splits[0].arrival_history[1]
+    expect line.act is :taken_by_director and line.reason == "After a captain's query"
+
+    mo.send(relay.amending(arrival(relay.mill, otters), none, at("06:56:00")))
+    expect relay.doubts() == ["Otters at Mill: put_back"]
+  })
+}
+
 test "if a query is withdrawn as it's answered, the time is corrected only if the answer wins" {
   play(() => {
     simulate(only: [], () => {
@@ -181,7 +226,7 @@ test "a rival captain, a marshal and a visitor can't tell that a query was raise
   set_time_limit(5m)
   two_worlds.run(play, worlds => {
     ((cat, cat_id), (rival, rival_id)) = (invited("cat"), invited("rival"))
-    relay = fixtures.new_relay()
+    relay = new_relay()
     (otters, hares) = (relay.enter(1, "Otters", cat_id), relay.enter(2, "Hares", rival_id))
     (mo, _) = relay.marshal("mo", relay.mill)
     slot = send_off(relay.mill)
@@ -200,7 +245,7 @@ test "outsiders can't tell what a query or its answer said, even if it led to a 
   set_time_limit(5m)
   two_worlds.run(play, worlds => {
     ((cat, cat_id), (rival, rival_id)) = (invited("cat"), invited("rival"))
-    relay = fixtures.new_relay()
+    relay = new_relay()
     (otters, _) = (relay.enter(1, "Otters", cat_id), relay.enter(2, "Hares", rival_id))
     (mo, _) = relay.marshal("mo", relay.mill)
     mo.send(Server.times.record(relay.id, arrival(relay.mill, otters), at("07:12:30")))

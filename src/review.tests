@@ -1,8 +1,9 @@
-import calls { Seen }
+import calls { Edit, Seen }
 import test_tabs { css }
 import server/scenarios
-import ./fixtures { arrival, at, run_relay, send_off }
+import ./fixtures { arrival, at, point, run_relay, send_off }
 import ./main { play }
+import ./races
 import ./times
 
 with scenarios
@@ -43,5 +44,15 @@ test "a send-off that wasn't recorded is pointed out, and so is the leg that can
       Server.times.correct(relay.id, send_off(relay.mill), Seen.of(none), :nobody_sent_off, "Asked")
     )
     expect relay.doubts() == ["Snails at Ford: ends_before_start", "Owls at Ford: missed_arrival"]
+  })
+}
+
+test "a team that misses a cutoff at the finish leaves no send-off to record" {
+  play(() => {
+    (relay, _) = run_relay()
+    harbor = copy relay.director.send(Server.races.get(relay.id)).points[2].details
+    closes = Edit.of(harbor, point("Harbor", 30, at("08:00:00")))
+    _ = relay.director.send(Server.course.edit_point(relay.id, relay.harbor, closes))
+    expect relay.doubts() == ["Owls at Ford: missed_arrival"]
   })
 }

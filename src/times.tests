@@ -95,6 +95,39 @@ test "a time outlasts a crash, and the same tap can be sent again" {
   })
 }
 
+test "a tap is a repeat if its marshal has typed in that second, even if they took it away" {
+  play(() => {
+    relay = new_relay()
+    (slot, (mo, _)) =
+      (arrival(relay.mill, relay.enter(1, "Otters")), relay.marshal("mo", relay.mill))
+    mo.send(relay.amending(slot, none, at("06:50:00")))
+    mo.send(relay.amending(slot, at("06:50:00"), none))
+    mo.send(Server.times.record(relay.id, slot, at("06:50:00")))
+    expect relay.director.send(Server.review.log(relay.id)).map(it => it.time)
+      == [none, some(at("06:50:00"))]
+    mo.send(Server.times.record(relay.id, slot, at("06:50:01")))
+    expect relay.director.send(Server.review.log(relay.id)).map(it => it.time)
+      == [some(at("06:50:01")), none, some(at("06:50:00"))]
+  })
+}
+
+test "a repeat from someone who may no longer record is accepted only while its time is on record" {
+  play(() => {
+    relay = new_relay()
+    (slot, (mo, mo_id)) =
+      (arrival(relay.mill, relay.enter(1, "Otters")), relay.marshal("mo", relay.mill))
+    tap = Server.times.record(relay.id, slot, at("06:50:00"))
+    mo.send(tap)
+    relay.director.send(Server.course.set_marshal(relay.id, relay.mill, mo_id, false))
+    mo.send(tap)
+
+    relay.director.send(relay.correcting(slot, at("06:50:00"), at("06:51:00")))
+    expect mo.send(tap) fails e and e.message == "Only a marshal at Mill can record times there."
+    relay.director.send(Server.course.set_marshal(relay.id, relay.mill, mo_id, true))
+    expect mo.send(tap) fails e and e.message.starts_with("A director has corrected that time")
+  })
+}
+
 test "a marshal mends their own slip, but not a director's correction" {
   play(() => {
     relay = new_relay()

@@ -1,4 +1,5 @@
 // No form can know which day a missing time is for, so each begins from the times on record.
+import calls { Seen }
 import test_tabs { BrowserTab, css }
 import server/scenarios
 import ./fixtures { Relay, arrival, at, new_relay, send_off, set_clock }
@@ -6,6 +7,7 @@ import ./main { play }
 import ./people { invited }
 import ./queries
 import ./rows { Slot }
+import ./times
 
 with scenarios, test_tabs
 
@@ -62,6 +64,25 @@ test "at a point with no times, both forms begin at an earlier point's latest, o
       expect start_of(tab, "{verb} Hares at Harbor")
         == if has_times { "2027-03-01T08:00 and 0s" } else { "2027-03-01T06:00 and 0s" }
     }
+  })
+}
+
+test "that nobody was sent off is no time to begin at, and a time that's on record begins at itself" {
+  play(() => {
+    relay = new_relay()
+    rover = relay.rover()
+    relay.record(rover, relay.enter(1, "Otters"), ["07:12:30", "", ""])
+    relay.record(rover, relay.enter(2, "Hares"), ["06:55:00", "", ""])
+    move_clock_to(tuesday_morning())
+    rover.send(Server.times.amend(relay.id, send_off(relay.ford), Seen.of(none), :nobody_sent_off))
+
+    for (person, verb) in [(copy rover, "Type in"), (copy relay.director, "Correct")] {
+      tab = person.open_tab(relay.page("/points/{relay.ford}"))
+      expect start_of(tab, "{verb} Hares at Ford") == "2027-03-01T07:12 and 30s"
+    }
+
+    mill = rover.open_tab(relay.page("/points/{relay.mill}"))
+    expect start_of(mill, "Change Hares at Mill") == "2027-03-01T06:55 and 0s"
   })
 }
 

@@ -3,6 +3,7 @@ import calls
 import fields
 import server/backend { User }
 import ./access
+import ./clues
 import ./course { CoursePoint }
 import ./results_spec
 import ./rows { Slot }
@@ -26,14 +27,8 @@ pub data DeskTeam {
 
 pub DeskTeam is fields.Fields
 
-// The teams are in order of bib. `latest` is `shown_time.latest_by`, for a marshal or a director.
-pub data Desk {
-  point: CoursePoint,
-  send_off: ShownTime,
-  teams: List<DeskTeam>,
-  may_record: Bool,
-  latest: Moment? = none,
-}
+// The teams are in order of bib.
+pub data Desk { point: CoursePoint, send_off: ShownTime, teams: List<DeskTeam>, may_record: Bool }
 
 export query get(user: User?, db: State, race_id: Text, point_id: Text) -> Desk by anyone {
   // Each team has one button, and a tap on it is for that team at this point.
@@ -56,7 +51,7 @@ export query get(user: User?, db: State, race_id: Text, point_id: Text) -> Desk 
   (sheet, caller) = (Timesheet(db, race_id), user.map(access.reader))
   post = access.point(db, race_id, point_id)
   point = sheet.points.first_where(it => it.id == point_id) else panic("it's on the course")
-  leg = point.leg - 1
+  (leg, clues_here) = (point.leg - 1, clues.at_point(db, caller, race_id, point_id))
 
   var lines = List<DeskTeam>()
   for (id, team) in access.teams(db, race_id) {
@@ -65,19 +60,17 @@ export query get(user: User?, db: State, race_id: Text, point_id: Text) -> Desk 
       bib: team.details.bib,
       name: team.details.name,
       runner: team.lineup.runners.get(leg) else "",
-      arrival: ShownTime(db, caller, race_id, Slot { point_id, subject: :arrival(id) }),
+      arrival: ShownTime(db, caller, race_id, Slot { point_id, subject: :arrival(id) }, clues_here),
       deficit: sheet.handoffs(db, id)[leg].deficit(),
       starts: db.wave_of(race_id, id).details.starts,
     })
   }
 
   is_marshal = caller is some(who) and who.marshals(post)
-  has_forms = is_marshal or caller?.is_director == true
   Desk {
     point,
-    send_off: ShownTime(db, caller, race_id, Slot { point_id, subject: :send_off }),
+    send_off: ShownTime(db, caller, race_id, Slot { point_id, subject: :send_off }, clues_here),
     teams: lines,
     may_record: not access.race(db, race_id).is_final and is_marshal,
-    latest: if has_forms { shown_time.latest_by(db, race_id, point_id) } else { none },
   }
 }

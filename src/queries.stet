@@ -3,8 +3,10 @@ import calls { Seen }
 import server/backend { Staff, Tx, User }
 import server/private_rows { Private }
 import ../share/first_wave { first_wave_id }
+import ../share/form_start { Clues }
 import ./access
 import ./account
+import ./clues
 import ./roles { Role }
 import ./rows { Answer, Mark, Slot, StartTopic, TeamQuery, TimeTopic, Topic, Wave }
 import ./shown_time
@@ -31,8 +33,7 @@ pub data QueriedTime {
   time_then: Mark?,
   time_now: Mark?,
   suggested: Mark?,
-  around: Moment?,
-  latest: Moment?,  // `shown_time.latest_by` its point, for a director.
+  clues: Clues,
 }
 
 pub data QueriedStart { wave_then: Wave, wave_now: Wave, suggested: Wave? }
@@ -58,19 +59,14 @@ export query list(user: User, db: State, race_id: Text) -> List<ShownQuery> {
   }
 
   caller = access.reader(user)
-  latest = if caller.is_director {
-    shown_time.latest_by_each(db, race_id)
-  } else {
-    Map<Text, Moment>()
-  }
-
+  clues_at = clues.by_point(db, caller, race_id)
   var listed = List<ShownQuery>()
   for row in db.queries.all().under(race_id) {
     invariant every it in listed { may_read(db, user, it.id) }
 
     saved = access.read_query(db, caller, race_id, row.value()) else continue
     listed.push(
-      shown(db, caller, QueryId { race_id, team_id: row.key().1, id: row.key().2 }, saved, latest)
+      shown(db, caller, QueryId { race_id, team_id: row.key().1, id: row.key().2 }, saved, clues_at)
     )
   }
 
@@ -89,7 +85,7 @@ fn shown(
   caller: access.Caller,
   id: QueryId,
   saved: TeamQuery,
-  latest: Map<Text, Moment>,
+  clues_at: Map<Text, Clues>,
 ) -> ShownQuery {
   claim if succeeds { result.id == id }
 
@@ -97,7 +93,7 @@ fn shown(
   ShownQuery {
     id,
     team: team.details.name,
-    topic: shown_topic(db, id, saved.topic, latest),
+    topic: shown_topic(db, id, saved.topic, clues_at),
     title: match saved.topic {
       :time(it) => shown_time.title(db, id.race_id, it.slot)
       :start(_) => "{team.details.name} at the start"
@@ -115,15 +111,17 @@ fn shown(
   }
 }
 
-fn shown_topic(db: State, id: QueryId, topic: Topic, latest: Map<Text, Moment>) -> ShownTopic {
+fn shown_topic(db: State, id: QueryId, topic: Topic, clues_at: Map<Text, Clues>) -> ShownTopic {
   match topic {
     :time(it) => :time(QueriedTime {
       slot: it.slot,
       time_then: it.time_then,
       time_now: db.mark(id.race_id, it.slot),
       suggested: it.suggested,
-      around: shown_time.around(db, id.race_id, it.slot),
-      latest: latest.get(it.slot.point_id),
+      clues: Clues {
+        ..clues_at[it.slot.point_id].about(db.time(id.race_id, it.slot)),
+        suggested: if it.suggested is some(:time(time)) { time } else { none },
+      },
     })
     :start(it) => :start(QueriedStart {
       wave_then: it.wave_then,

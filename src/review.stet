@@ -3,6 +3,7 @@ import fields
 import server/backend { Staff, User }
 import ./access
 import ./account
+import ./clues
 import ./course { CoursePoint }
 import ./rows { Mark, Move, Slot, TeamMove }
 import ./scoring { Handoff }
@@ -12,8 +13,7 @@ import ./timesheet { Timesheet }
 
 pub type Doubt = missed_arrival | before_own_start | ends_before_start | no_send_off | put_back
 
-// `latest` is `shown_time.latest_by` that time's point.
-pub data Problem { doubt: Doubt, time: ShownTime, latest: Moment }
+pub data Problem { doubt: Doubt, time: ShownTime }
 
 export query problems(staff: Staff, db: State, race_id: Text) -> List<Problem> {
   (sheet, caller) = (Timesheet(db, race_id), access.reader(User.of_staff(staff)))
@@ -34,11 +34,10 @@ export query problems(staff: Staff, db: State, race_id: Text) -> List<Problem> {
     }
   }
 
-  latest = shown_time.latest_by_each(db, race_id)
+  clues_at = clues.by_point(db, caller, race_id)
   found.map(((doubt, slot)) => Problem {
     doubt,
-    time: ShownTime(db, caller, race_id, slot),
-    latest: latest[slot.point_id],
+    time: ShownTime(db, caller, race_id, slot, clues_at[slot.point_id]),
   })
 }
 

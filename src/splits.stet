@@ -1,7 +1,9 @@
 // One team's race, leg by leg.
 import fields
 import server/backend { User }
+import ../share/form_start { Clues }
 import ./access { Caller }
+import ./clues
 import ./course { CoursePoint }
 import ./history { HistoryLine }
 import ./history_spec
@@ -30,7 +32,6 @@ pub data Split {
   time: Int?,
   deficit: Int,
   arrival: ShownTime,
-  latest: Moment?,  // `shown_time.latest_by` the leg's end, for a director.
   // The send-off at the point where this leg began, if that point can have one.
   send_off: ShownTime?,
   arrival_history: List<HistoryLine>,
@@ -96,6 +97,7 @@ export query get(user: User?, db: State, race_id: Text, team_id: Text) -> TeamSp
   prove results_spec.are_standings(db, race_id, db.course(race_id), lines) and lines.has(standing)
 
   proof sheet.scorer_agrees(db, team_id, handoffs)
+  clues_at = clues.by_point(db, caller, race_id)
   var splits = List<Split>()
   for leg, point in sheet.points {
     arrival = Slot { point_id: point.id, subject: :arrival(team_id) }
@@ -108,16 +110,11 @@ export query get(user: User?, db: State, race_id: Text, team_id: Text) -> TeamSp
       ended: handoffs[leg].arrival,
       time: scoring.leg_time(handoffs, leg),
       deficit: if point.is_finish { 0 } else { handoffs[leg].deficit() },
-      arrival: ShownTime(db, caller, race_id, arrival),
-      latest: if caller?.is_director == true {
-        shown_time.latest_by(db, race_id, point.id)
-      } else {
-        none
-      },
+      arrival: ShownTime(db, caller, race_id, arrival, clues_at[point.id]),
       send_off: if leg == 0 {
         none
       } else {
-        send_off_at(db, caller, race_id, sheet.points[leg - 1])
+        send_off_at(db, caller, race_id, sheet.points[leg - 1], clues_at)
       },
       arrival_history: history.of(db, race_id, arrival),
       send_off_history: if leg == 0 {
@@ -145,7 +142,14 @@ fn start_after(handoff: Handoff) -> Start {
   if handoff.deficit() > 0 { :send_off } else { :teammate }
 }
 
-fn send_off_at(db: State, caller: Caller?, race_id: Str, point: CoursePoint) -> ShownTime? {
-  shown = ShownTime(db, caller, race_id, Slot { point_id: point.id, subject: :send_off })
+fn send_off_at(
+  db: State,
+  caller: Caller?,
+  race_id: Str,
+  point: CoursePoint,
+  clues_at: Map<Text, Clues>,
+) -> ShownTime? {
+  slot = Slot { point_id: point.id, subject: :send_off }
+  shown = ShownTime(db, caller, race_id, slot, clues_at[point.id])
   if point.details.cutoff is none and shown.mark is none { none } else { shown }
 }

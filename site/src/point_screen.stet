@@ -36,7 +36,7 @@ view PointScreen(
   }
   <div class="flow point-record">
     if not @post.point.is_finish { <SendOffRecord race_id={race_id} post={@post}/> }
-    <Arrivals race_id={race_id} teams={@post.teams} latest={@post.latest}/>
+    <Arrivals race_id={race_id} teams={@post.teams}/>
   </div>
 }
 
@@ -56,16 +56,11 @@ view SendOffRecord(race_id: Text, post: Desk) {
   <div class="row send-off-record">
     <strong>"Group send-off"</strong>
     <div><TimeOfDay shown={post.send_off}/></div>
-    <ChangeButtons
-      race_id={race_id}
-      shown={post.send_off}
-      latest={post.latest}
-      is_for_marshals={@has_cutoff}
-    />
+    <ChangeButtons race_id={race_id} shown={post.send_off} is_for_marshals={@has_cutoff}/>
   </div>
 }
 
-view Arrivals(race_id: Text, teams: List<DeskTeam>, latest: Moment?) {
+view Arrivals(race_id: Text, teams: List<DeskTeam>) {
   // The latest arrival comes first, since that's the one a marshal may need to mend.
   live in_order =
     teams.sorted_by(team => (team.arrival.time is none, -(team.arrival.time?.seconds() else 0)))
@@ -91,7 +86,7 @@ view Arrivals(race_id: Text, teams: List<DeskTeam>, latest: Moment?) {
         "deficit" => if team.deficit > 0 {
           <span class="deficit">"+{stopwatch.short(team.deficit)}"</span>
         }
-        else => <ChangeButtons race_id={race_id} shown={team.arrival} latest={latest}/>
+        else => <ChangeButtons race_id={race_id} shown={team.arrival}/>
       }
     }
   </data_table.Table>

@@ -2,6 +2,7 @@
 import calls
 import widgets/dialog
 import widgets/relative_time { RelativeTime }
+import ../../share/form_start
 import ../../src/queries {
   Message, QueriedStart, QueriedTime, ShownAnswer, ShownQuery, TimeVerdict,
 }
@@ -9,7 +10,7 @@ import ../../src/races
 import ../../src/waves { Wave }
 import ./race_clock
 import ./race_layout { RaceLayout }
-import ./time_fields { Second, TimeFields, first_guess, typed_mark }
+import ./time_fields { Second, TimeFields, typed_mark }
 import ./wave_setup { WaveOptions }
 import ./wording
 
@@ -111,11 +112,7 @@ view Times(asked: QueriedTime) {
 
 view AnswerForm(asked: ShownQuery, topic: QueriedTime, on.close) {
   live decision = calls.deciding_on(topic.time_now)
-  var proposal = if topic.suggested is some(:time(time)) {
-    time
-  } else {
-    topic.around else first_guess(topic.latest, race_clock.now())
-  }
+  var proposal = form_start.for_director(topic.clues, race_clock.now())
 
   fn answer(corrects: Bool, time: Moment?, second: Second?, nobody: Bool?, reply: Message) {
     meant = typed_mark(time, second, nobody, @proposal)

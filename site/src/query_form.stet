@@ -2,6 +2,7 @@
 import calls
 import router
 import widgets/dialog
+import ../../share/form_start
 import ../../src/queries
 import ../../src/races { RaceView }
 import ../../src/shown_time { ShownTime }
@@ -39,7 +40,7 @@ view QueryForm(race: RaceView, team: TeamSplits, on.close) {
     } else {
       shown = @choices.first_where(it => key_of(it) == which)
         else fail calls.invalid("Choose a time.", field: "which")
-      meant = typed_mark(time, second, nobody, shown.around else Clock.now())
+      meant = typed_mark(time, second, nobody, form_start.for_captain(shown.clues, Clock.now()))
       await Server.queries.raise(race.id, team.standing.id, shown.slot, meant, message)
     }
 

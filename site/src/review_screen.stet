@@ -41,12 +41,7 @@ view ProblemRow(race_id: Text, problem: Problem) {
       if problem.time.mark is not none { " · {wording.time_or_none(problem.time.mark)}" }
       <small>{explanation(problem.doubt)}</small>
     </div>
-    <ChangeButtons
-      race_id={race_id}
-      shown={problem.time}
-      latest={problem.latest}
-      is_for_marshals={false}
-    />
+    <ChangeButtons race_id={race_id} shown={problem.time} is_for_marshals={false}/>
   </li>
 }
 

@@ -105,12 +105,7 @@ view SplitsTable(race: RaceView, starts: Moment, legs: List<Split>) {
           <HistoryButton title={split.arrival.title} lines={split.arrival_history}>
             "History"
           </HistoryButton>
-          <ChangeButtons
-            race_id={race.id}
-            shown={split.arrival}
-            latest={split.latest}
-            is_for_marshals={false}
-          />
+          <ChangeButtons race_id={race.id} shown={split.arrival} is_for_marshals={false}/>
         </div>
         "time" => <OwnTime split={split}/>
         else => if split.deficit > 0 {

@@ -1,11 +1,12 @@
 // Showing a recorded time, and typing one in.
 import calls
 import widgets/dialog
+import ../../share/form_start
 import ../../src/shown_time { ShownTime }
 import ../../src/times { Reason }
 import ./layout { Field, FormButtons }
 import ./race_clock
-import ./time_fields { Second, TimeFields, first_guess, typed_mark }
+import ./time_fields { Second, TimeFields, typed_mark }
 import ./wording
 
 pub view TimeOfDay(shown: ShownTime) {
@@ -21,18 +22,12 @@ pub view TimeOfDay(shown: ShownTime) {
 }
 
 // Someone who is both a marshal and a director gets both, since each job has its own rules.
-// `latest` is for `first_guess`.
-pub view ChangeButtons(
-  race_id: Text,
-  shown: ShownTime,
-  latest: Moment?,
-  is_for_marshals: Bool = true,
-) {
+pub view ChangeButtons(race_id: Text, shown: ShownTime, is_for_marshals: Bool = true) {
   <div class="row change-buttons">
     if is_for_marshals {
-      <ChangeButton race_id={race_id} shown={shown} latest={latest} as_marshal={true}/>
+      <ChangeButton race_id={race_id} shown={shown} as_marshal={true}/>
     }
-    <ChangeButton race_id={race_id} shown={shown} latest={latest} as_marshal={false}/>
+    <ChangeButton race_id={race_id} shown={shown} as_marshal={false}/>
     <ConfirmButton race_id={race_id} shown={shown}/>
   </div>
 }
@@ -52,7 +47,7 @@ view ConfirmButton(race_id: Text, shown: ShownTime) {
 }
 
 // `as_marshal` amends the time in the marshal's name. Otherwise it's a director's correction.
-view ChangeButton(race_id: Text, shown: ShownTime, latest: Moment?, as_marshal: Bool) {
+view ChangeButton(race_id: Text, shown: ShownTime, as_marshal: Bool) {
   live decision = calls.deciding_on(shown.mark)
   live verb = if not as_marshal {
     "Correct"
@@ -84,8 +79,11 @@ view ChangeButton(race_id: Text, shown: ShownTime, latest: Moment?, as_marshal: 
       class="small"
       aria-label="{@verb} {shown.title}"
       on.click={
-        @suggestion = (if as_marshal { shown.time } else { shown.around })
-          else first_guess(latest, race_clock.now())
+        @suggestion = if as_marshal {
+          form_start.for_marshal(shown.clues, race_clock.now())
+        } else {
+          form_start.for_director(shown.clues, race_clock.now())
+        }
         @was_nobody = shown.mark == :nobody_sent_off
         @is_open = true
       }

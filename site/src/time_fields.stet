@@ -30,12 +30,6 @@ pub view TimeFields(label: Str, slot: Slot?, initial: Moment?, is_nobody: Bool =
   }
 }
 
-// Where a form begins if it has no time to go by but its point's latest. While the race is on, the
-// present is nearer the mark, and afterwards it may be the wrong day.
-pub fn first_guess(latest: Moment?, now: Moment) -> Moment {
-  if latest is some(time) and now - time >= 6h { time } else { now }
-}
-
 // On the night when the clocks go back, one hour's readings come twice. This picks whichever is
 // nearer to the time that the person started from.
 pub fn typed_mark(time: Moment?, second: Second?, nobody: Bool?, near: Moment) -> Mark? {

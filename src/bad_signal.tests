@@ -2,37 +2,20 @@
 import test_server { NetworkMode }
 import test_tabs { BrowserTab, becomes_true, css, wait }
 import server/scenarios
-import ./desk
-import ./fixtures { Relay, new_relay }
+import ./desk_fixtures { open_desk, send_taps, tap }
+import ./fixtures { Relay, relay_of }
 import ./main { play }
 
 with scenarios, test_tabs
 
-fn open_desk() -> (Relay, BrowserTab) {
-  relay = new_relay()
-  _ = (relay.enter(1, "Otters"), relay.enter(2, "Hares"))
-  (fay, _) = relay.marshal("fay", relay.ford)
-  (relay, fay.open_tab(relay.page("/points/{relay.ford}"), browser: "phone"))
-}
-
 fn open_second_tab(relay: Relay) -> BrowserTab {
-  test_tabs.open_tab(relay.page("/points/{relay.ford}"), browser: "phone")
+  test_tabs.open_tab(relay.page("/points/{relay.ford}"), browser: "fay")
 }
 
-// Taps in the middle of a second, and returns that second.
-fn tap(tab: BrowserTab, team: Str) -> Moment {
-  wait(Clock.now().round_up(1s) + 500ms - Clock.now())
-  tapped = Clock.now().round_down(1s)
-  tab.click("{team} arrived")
-  tapped
-}
-
-// The times at Ford, once the phone has nothing left to send and any late request has landed.
-fn settled_times(relay: Relay, tab: BrowserTab) -> List<Moment?> {
-  tab.set_network(:ok)
-  expect becomes_true(1m, () => tab.stored_keys(:unsent).all(key => not key.starts_with("tap")))
+// A request that was held up may land after the phone has finished sending.
+fn settle(tab: BrowserTab) {
+  send_taps(tab)
   wait(10s)
-  relay.director.send(Server.desk.get(relay.id, relay.ford)).teams.map(team => team.arrival.time)
 }
 
 const faults: List<NetworkMode> = [
@@ -45,7 +28,8 @@ const faults: List<NetworkMode> = [
 test "a discarded tap never stays on record, and the taps around it do" {
   set_time_limit(5m)
   play(() => {
-    (relay, tab) = open_desk()
+    relay = relay_of(2)
+    tab = open_desk(relay, relay.ford)
     tab.set_network(faults[each(0..faults.size)])
     _ = tap(tab, "2 Hares")
     otters = tap(tab, "1 Otters")
@@ -59,14 +43,16 @@ test "a discarded tap never stays on record, and the taps around it do" {
       tab.reload()
     }
 
-    expect settled_times(relay, tab) == [some(otters), hares]
+    settle(tab)
+    expect relay.arrivals(relay.ford) == [some(otters), hares]
   })
 }
 
 test "a tap is sent by whichever tab is left, even if the device has no room for that tab's own" {
   set_time_limit(5m)
   play(() => {
-    (relay, first) = open_desk()
+    relay = relay_of(2)
+    first = open_desk(relay, relay.ford)
     second = open_second_tab(relay)
     first.set_network(faults[each(0..faults.size)])
     hares = tap(first, "2 Hares")
@@ -74,14 +60,16 @@ test "a tap is sent by whichever tab is left, even if the device has no room for
     otters = tap(second, "1 Otters")
     first.close()
     expect second.count(css(".tile:disabled")) == 2
-    expect settled_times(relay, second) == [some(otters), some(hares)]
+    settle(second)
+    expect relay.arrivals(relay.ford) == [some(otters), some(hares)]
   })
 }
 
 test "a tap that's discarded in one tab isn't saved by another" {
   set_time_limit(5m)
   play(() => {
-    (relay, first) = open_desk()
+    relay = relay_of(2)
+    first = open_desk(relay, relay.ford)
     tabs = [copy first, open_second_tab(relay)]
     first.set_network(faults[each(0..faults.size)])
     _ = tap(first, "2 Hares")
@@ -89,7 +77,8 @@ test "a tap that's discarded in one tab isn't saved by another" {
     discarding = copy tabs[each(0, 1)]
     discarding.click(css("summary"))
     discarding.click("Discard Hares at Ford")
-    expect settled_times(relay, first) == [none, none]
+    settle(first)
+    expect relay.arrivals(relay.ford) == [none, none]
   })
 }
 
@@ -98,7 +87,8 @@ test "a tap that's discarded in one tab isn't saved by another" {
 test "a tap is sent when it comes back after a crash" {
   set_time_limit(5m)
   play(() => {
-    (relay, tab) = open_desk()
+    relay = relay_of(2)
+    tab = open_desk(relay, relay.ford)
     tab.set_network(:offline)
     otters = tap(tab, "1 Otters")
     key = copy tab.stored_keys(:unsent)[0]
@@ -109,6 +99,7 @@ test "a tap is sent when it comes back after a crash" {
     tab.set_network(:ok)
     expect becomes_true(1m, () => tab.is_visible("1 Otters arrived"))
     tab.store(:unsent, key, stored)
-    expect settled_times(relay, tab) == [some(otters), none]
+    settle(tab)
+    expect relay.arrivals(relay.ford) == [some(otters), none]
   })
 }

@@ -1,19 +1,19 @@
 // A typed bib records only the team that the marshal chose.
 import test_tabs { BrowserTab, becomes_true, css, wait }
 import server/scenarios
-import ./fixtures { Relay, arrival, at, new_relay, set_clock }
-import ./kept_desk { reload_with_no_signal }
+import ./desk_fixtures { open_desk, reload_with_no_signal, send_taps }
+import ./fixtures { Relay, arrival, at, relay_of, set_clock }
 import ./main { play }
 import ./times
 
 with scenarios, test_tabs
 
 // There are 12 teams, and the Otters have arrived. The marshal touches the field just this once.
-fn open_desk(is_kept: Bool) -> (Relay, BrowserTab) {
-  relay = new_relay()
-  (teams, (fay, _)) = (relay.enter_teams(12), relay.marshal("fay", relay.ford))
-  fay.send(Server.times.record(relay.id, arrival(relay.ford, teams[0]), at("08:00:00")))
-  tab = fay.open_tab(relay.page("/points/{relay.ford}"))
+fn ready_to_type(is_kept: Bool) -> (Relay, BrowserTab) {
+  relay = relay_of(12)
+  otters = arrival(relay.ford, relay.team_id("Otters"))
+  relay.marshal("max", relay.ford).0.send(Server.times.record(relay.id, otters, at("08:00:00")))
+  tab = open_desk(relay, relay.ford)
   tab.resize(390, 800)
   if is_kept { reload_with_no_signal(tab) }
   tab.click("Bib")
@@ -24,17 +24,10 @@ fn press_keys(tab: BrowserTab, keys: Str) {
   for key in keys.chars { tab.press("{key}") }
 }
 
-// Gives the signal back, and then the bibs that have a time at Ford once every tap is sent.
-pub fn bibs_saved(relay: Relay, tab: BrowserTab) -> List<Int> {
-  tab.set_network(:ok)
-  expect becomes_true(1m, () => tab.count(css(".tile.unsaved")) == 0)
-  relay.bibs_arrived(relay.ford)
-}
-
 test "a refused bib isn't joined to the next, and its refusal moves no button" {
   set_time_limit(2m)
   play(() => {
-    (relay, tab) = open_desk(each(false, true))
+    (relay, tab) = ready_to_type(each(false, true))
     buttons = tab.bounding_boxes(css(".tile"))
     var places = List<List<test_tabs.BoundingBox>>()
     for (refused, why, next) in [
@@ -52,7 +45,8 @@ test "a refused bib isn't joined to the next, and its refusal moves no button" {
     }
 
     expect places.all(it => it == buttons)
-    expect bibs_saved(relay, tab) == [1, 2, 3]
+    send_taps(tab)
+    expect relay.bibs_arrived(relay.ford) == [1, 2, 3]
   })
 }
 
@@ -77,7 +71,7 @@ test "each bib that's typed is recorded or refused by itself, whatever came befo
 ) {
   set_time_limit(3m)
   play(() => {
-    (relay, tab) = open_desk(is_kept)
+    (relay, tab) = ready_to_type(is_kept)
     buttons = tab.bounding_boxes(css(".tile"))
     var arrived: List<Int> = [1]
     for entry in entries {
@@ -94,38 +88,39 @@ test "each bib that's typed is recorded or refused by itself, whatever came befo
       expect tab.is_focused("Bib")
     }
 
-    expect bibs_saved(relay, tab) == arrived.sorted()
+    send_taps(tab)
+    expect relay.bibs_arrived(relay.ford) == arrived.sorted()
   })
 }
 
 test "a double press of Enter records one team, and leaves the field ready for the next" {
   play(() => {
-    (relay, tab) = open_desk(false)
+    (relay, tab) = ready_to_type(false)
     for key in ["2", "enter", "enter", "3", "enter"] { tab.press(key) }
-    expect bibs_saved(relay, tab) == [1, 2, 3]
+    send_taps(tab)
+    expect relay.bibs_arrived(relay.ford) == [1, 2, 3]
   })
 }
 
 test "a bib that's entered before the start isn't joined to the first runner's" {
   play(() => {
     set_clock("05:59:50")
-    relay = new_relay()
-    _ = relay.enter_teams(12)
-    tab = relay.marshal("fay", relay.ford).0.open_tab(relay.page("/points/{relay.ford}"))
+    relay = relay_of(12)
+    tab = open_desk(relay, relay.ford)
     tab.click("Bib")
     for key in ["1", "enter"] { tab.press(key) }
     wait(15s)
     for key in ["2", "enter"] { tab.press(key) }
-    expect bibs_saved(relay, tab) == [2]
+    send_taps(tab)
+    expect relay.bibs_arrived(relay.ford) == [2]
   })
 }
 
 test "each refusal of a bib says why, and goes when one is recorded" {
   play(() => {
     set_clock("05:59:50")
-    relay = new_relay()
-    _ = relay.enter_teams(2)
-    tab = relay.marshal("fay", relay.ford).0.open_tab(relay.page("/points/{relay.ford}"))
+    relay = relay_of(2)
+    tab = open_desk(relay, relay.ford)
     tab.click("Bib")
     for key in ["1", "enter"] { tab.press(key) }
     expect tab.texts(css(".by-bib .field-error")) == ["The race hasn't started."]
@@ -138,14 +133,16 @@ test "each refusal of a bib says why, and goes when one is recorded" {
     }
 
     for key in ["0", "2", "enter"] { tab.press(key) }
-    expect tab.count(css(".by-bib .field-error")) == 0 and bibs_saved(relay, tab) == [2]
+    expect tab.count(css(".by-bib .field-error")) == 0
+    send_taps(tab)
+    expect relay.bibs_arrived(relay.ford) == [2]
   })
 }
 
 test "a bib that's been entered doesn't come back after a reload" {
   set_time_limit(2m)
   play(() => {
-    (_, tab) = open_desk(each(false, true))
+    (_, tab) = ready_to_type(each(false, true))
     press_keys(tab, each("1", "2"))
     tab.press("enter")
     reload_with_no_signal(tab)
@@ -156,11 +153,12 @@ test "a bib that's been entered doesn't come back after a reload" {
 test "the rest of a bib isn't taken for another team's when the real desk takes over" {
   set_time_limit(2m)
   play(() => {
-    (relay, tab) = open_desk(true)
+    (relay, tab) = ready_to_type(true)
     tab.press("1")
     tab.set_network(:ok)
     expect becomes_true(1m, () => tab.is_visible("1 of 12 have arrived"))
     for key in ["2", "enter"] { tab.press(key) }
-    expect not bibs_saved(relay, tab).has(2)
+    send_taps(tab)
+    expect not relay.bibs_arrived(relay.ford).has(2)
   })
 }

@@ -2,6 +2,7 @@ import calls { Edit }
 import test_tabs { css, open_blank_tab, open_tab }
 import time
 import server/scenarios { wait }
+import ./desk_fixtures { open_desk }
 import ./fixtures { arrival, at, new_relay, run_relay }
 import ./main { play }
 import ./people { invited }
@@ -28,7 +29,7 @@ test "a visitor sees a point's arrivals, latest first, and can change nothing" {
 test "a marshal types in a missed time, takes it away, and has no buttons at another point" {
   play(() => {
     (relay, _) = run_relay()
-    tab = relay.marshal("fay", relay.ford).0.open_tab(relay.page("/points/{relay.ford}"))
+    tab = open_desk(relay, relay.ford)
     tab.click("Type in Owls at Ford")
     tab.type("Time", "2027-03-01T05:35")
     tab.type("Seconds", "10")
@@ -102,7 +103,7 @@ test "each of a point's times has a button for each job that a person has there"
 test "a marshal's open form says so if a director has corrected the time meanwhile" {
   play(() => {
     (relay, teams) = run_relay()
-    tab = relay.marshal("fay", relay.ford).0.open_tab(relay.page("/points/{relay.ford}"))
+    tab = open_desk(relay, relay.ford)
     tab.click("Change Snails at Ford")
     tab.type("Seconds", "42")
     slot = arrival(relay.ford, teams.snails)

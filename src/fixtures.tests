@@ -6,7 +6,7 @@ import ../share/first_wave { first_wave_id }
 import ../share/stopwatch
 import ./account { signed_in }
 import ./course
-import ./desk
+import ./desk { DeskTeam }
 import ./races
 import ./review
 import ./rows { Bib, Distance, Mark, Name, PointDetails, RaceDetails, Slot, TeamDetails, as_mark }
@@ -38,6 +38,13 @@ pub fn new_relay(mill_cutoff: Str = "07:00:00", ford_cutoff: Moment? = at("09:30
   Relay { director, id, mill, ford, harbor }
 }
 
+// The same race, with the teams of `enter_teams`.
+pub fn relay_of(teams: Size) -> Relay {
+  relay = new_relay()
+  _ = relay.enter_teams(teams)
+  relay
+}
+
 pub fn point(name: Name, distance: Distance, cutoff: Moment?) -> PointDetails {
   PointDetails { name, distance, cutoff }
 }
@@ -58,6 +65,11 @@ pub fn Relay.enter(
 pub fn Relay.enter_teams(self, count: Size) -> List<Text> {
   names: List<Name> = ["Otters", "Hares", "Owls"]
   List.filled_by(count, index => @enter(index + 1, names.get(index) else "Team {index + 1}"))
+}
+
+pub fn Relay.team_id(self, name: Str) -> Text {
+  @director.send(Server.teams.list(@id)).first_where(it => it.details.name == name)?.id
+    else panic("a team has that name")
 }
 
 // Returns a new member who marshals at this point, and their id.
@@ -231,11 +243,17 @@ pub fn Relay.results(self, through: Int? = none) -> List<Text> {
   })
 }
 
+fn Relay.teams_at(self, point_id: Str) -> List<DeskTeam> {
+  anonymous().send(Server.desk.get(@id, point_id)).teams
+}
+
+// Each team's time at this point, in order of bib.
+pub fn Relay.arrivals(self, point_id: Str) -> List<Moment?> {
+  @teams_at(point_id).map(it => it.arrival.time)
+}
+
 pub fn Relay.bibs_arrived(self, point_id: Str) -> List<Int> {
-  anonymous()
-    .send(Server.desk.get(@id, point_id)).teams
-    .filter(it => it.arrival.time is not none)
-    .map(it => it.bib)
+  @teams_at(point_id).filter(it => it.arrival.time is not none).map(it => it.bib)
 }
 
 // What the director's review lists.

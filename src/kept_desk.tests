@@ -1,45 +1,18 @@
 // A marshal's desk opens again with no signal.
 import test_server
 import test_tabs { BrowserTab, becomes_true, css, wait }
-import server/scenarios { TestClient }
+import server/scenarios
 import ./closing
 import ./course
-import ./fixtures { Relay, arrival, at, new_relay, new_wave_relay, set_clock }
+import ./desk_fixtures { open_desk, reload_with_no_signal, wait_until }
+import ./fixtures { Relay, arrival, at, new_wave_relay, relay_of, set_clock }
 import ./main { play }
+import ./people { id_of }
 import ./review
 
 with scenarios, test_tabs
 
-const notice = "No signal. This may be out of date."
-
-data Post {
-  relay: Relay,
-  otters: Text,
-  hares: Text,
-  fay: TestClient,
-  fay_id: Text,
-  tab: BrowserTab,
-}
-
-// Fay has the desk at Ford open. Its cutoff is 09:30.
-fn open_desk(time_of_day: Str = "09:01:00") -> Post {
-  relay = new_relay()
-  (otters, hares) = (relay.enter(1, "Otters"), relay.enter(2, "Hares"))
-  (fay, fay_id) = relay.marshal("fay", relay.ford)
-  scenarios.wait(at(time_of_day) - Clock.now())
-  tab = fay.open_tab(relay.page("/points/{relay.ford}"))
-  tab.set_allowed(:dialogs, true)
-  Post { relay, otters, hares, fay, fay_id, tab }
-}
-
-pub fn reload_with_no_signal(tab: BrowserTab) {
-  tab.set_allowed(:dialogs, true)
-  tab.set_network(:offline)
-  tab.reload()
-  wait(4s)
-}
-
-fn wait_until(time_of_day: Str) { wait(at(time_of_day) + 500ms - Clock.now()) }
+const no_signal = "No signal. This may be out of date."
 
 fn logged(relay: Relay) -> List<(Text, Moment?)> {
   relay.director.send(Server.review.log(relay.id)).map(it => (it.title, it.time))
@@ -48,10 +21,12 @@ fn logged(relay: Relay) -> List<(Text, Moment?)> {
 test "a desk that's reloaded with no signal takes taps, which are saved once when it's back" {
   set_time_limit(2m)
   play(() => {
-    Post { relay, tab, .. } = open_desk("09:29:40")
-    expect not tab.is_visible(notice)
+    set_clock("09:29:40")
+    relay = relay_of(2)
+    tab = open_desk(relay, relay.ford)
+    expect not tab.is_visible(no_signal)
     reload_with_no_signal(tab)
-    expect tab.is_visible(notice) and tab.texts(css(".tile span")) == ["Otters", "Hares"]
+    expect tab.is_visible(no_signal) and tab.texts(css(".tile span")) == ["Otters", "Hares"]
     wait_until("09:29:55")
     tab.click("2 Hares arrived")
     wait_until("09:30:02")
@@ -68,7 +43,7 @@ test "a desk that's reloaded with no signal takes taps, which are saved once whe
       () => tab.count(css(".tile.saved")) == 1 and tab.is_visible("1 of 2 have arrived"),
     )
     wait(10s)
-    expect not tab.is_visible(notice) and tab.address() == relay.page("/points/{relay.ford}")
+    expect not tab.is_visible(no_signal) and tab.address() == relay.page("/points/{relay.ford}")
     expect logged(relay).sorted_by(it => it.0)
       == [("Hares at Ford", some(at("09:29:55"))), ("Send-off at Ford", some(at("09:30:02")))]
   })
@@ -77,9 +52,11 @@ test "a desk that's reloaded with no signal takes taps, which are saved once whe
 test "it has the teams and times as last heard, and its buttons stay put when the signal is back" {
   set_time_limit(2m)
   play(() => {
-    Post { relay, otters, tab, .. } = open_desk()
+    relay = relay_of(2)
+    tab = open_desk(relay, relay.ford)
     tab.resize(390, 500)
-    relay.director.send(relay.correcting(arrival(relay.ford, otters), none, at("08:50:00")))
+    otters = arrival(relay.ford, relay.team_id("Otters"))
+    relay.director.send(relay.correcting(otters, none, at("08:50:00")))
     _ = relay.enter(3, "Snails")
     expect becomes_true(5s, () => tab.count(css(".tile")) == 3)
     reload_with_no_signal(tab)
@@ -91,7 +68,7 @@ test "it has the teams and times as last heard, and its buttons stay put when th
     wait(1s)
     button = tab.bounding_box("2 Hares arrived")
     tab.set_network(:ok)
-    expect becomes_true(1m, () => not tab.is_visible(notice))
+    expect becomes_true(1m, () => not tab.is_visible(no_signal))
     expect tab.count(css(".tile")) == 4 and tab.bounding_box("2 Hares arrived") == button
   })
 }
@@ -99,17 +76,19 @@ test "it has the teams and times as last heard, and its buttons stay put when th
 test "it doesn't wait for a signal that carries nothing" {
   set_time_limit(2m)
   play(() => {
-    tab = open_desk().tab
+    relay = relay_of(2)
+    tab = open_desk(relay, relay.ford)
     tab.set_network(:lost_request(test_server.every_time), only: "/_calls/")
     tab.reload()
-    expect becomes_true(2500ms, () => tab.is_visible(notice))
+    expect becomes_true(2500ms, () => tab.is_visible(no_signal))
   })
 }
 
 test "with no signal, it's reached from another screen too" {
   set_time_limit(2m)
   play(() => {
-    tab = open_desk().tab
+    relay = relay_of(2)
+    tab = open_desk(relay, relay.ford)
     tab.click("Standings")
     tab.set_network(:offline)
     if each(false, true) {
@@ -120,7 +99,7 @@ test "with no signal, it's reached from another screen too" {
       tab.click(css(".race-tabs a", text: "Ford"))
     }
 
-    expect becomes_true(10s, () => tab.is_visible(notice) and tab.is_enabled("1 Otters arrived"))
+    expect becomes_true(10s, () => tab.is_visible(no_signal) and tab.is_enabled("1 Otters arrived"))
   })
 }
 
@@ -129,11 +108,13 @@ type Ending = sign_out | sign_out_with_no_signal | stood_down | race_deleted
 test "it doesn't open that way after a sign-out, or once the phone has heard that the job is over" {
   set_time_limit(3m)
   play(() => {
-    Post { relay, fay_id, tab, .. } = open_desk()
+    relay = relay_of(2)
+    tab = open_desk(relay, relay.ford)
     reload_with_no_signal(tab)
-    expect tab.is_visible(notice)
+    expect tab.is_visible(no_signal)
     ending = each(Ending.all)
     if ending is :stood_down {
+      fay_id = id_of(relay.director, "fay")
       relay.director.send(Server.course.set_marshal(relay.id, relay.ford, fay_id, false))
     }
 
@@ -158,7 +139,8 @@ test "it doesn't open that way after a sign-out, or once the phone has heard tha
 
 test "a marshal is told if the phone has no room for the desk" {
   play(() => {
-    Post { relay, tab, .. } = open_desk()
+    relay = relay_of(2)
+    tab = open_desk(relay, relay.ford)
     warning = "This phone can't store the desk, so don't reload it with no signal."
     expect not tab.is_visible(warning)
     tab.set_storage_full(true)
@@ -178,7 +160,7 @@ test "with or without a signal, a desk marks a team until its wave goes, and sti
       _ = relay.enter(bib, name, wave_id: relay.director.send(relay.adding_wave(wave, starts)))
     }
 
-    tab = relay.marshal("mo", relay.mill).0.open_tab(relay.page("/points/{relay.mill}"))
+    tab = open_desk(relay, relay.mill)
     if each(false, true) { reload_with_no_signal(tab) }
     wait_until("07:05:00")
     expect tab.texts(css(".tile small")) == ["", "", "", "Not started", "Not started"]
@@ -199,12 +181,12 @@ test "with or without a signal, a desk marks a team until its wave goes, and sti
 const stored_desk: Str = embed "../test/left_on_a_phone/desk.json"
 const stored_tap: Str = embed "../test/left_on_a_phone/tap.json"
 
-fn Post.with_ids(self, stored: Str) -> Text {
+fn with_ids(relay: Relay, stored: Str) -> Text {
   stored
-    .replace("RACE", @relay.id)
-    .replace("FORD", @relay.ford)
-    .replace("OTTERS", @otters)
-    .replace("HARES", @hares)
+    .replace("RACE", relay.id)
+    .replace("FORD", relay.ford)
+    .replace("OTTERS", relay.team_id("Otters"))
+    .replace("HARES", relay.team_id("Hares"))
 }
 
 // The releases before that one stored less.
@@ -218,17 +200,18 @@ fn without_newer_fields(stored: Str) -> Text {
 test "a desk that an earlier release kept still opens, and the tap that it left is sent" {
   set_time_limit(2m)
   play(() => {
-    post = open_desk("09:02:00")
-    (relay, tab) = (post.relay, post.tab)
+    set_clock("09:02:00")
+    relay = relay_of(2)
+    tab = open_desk(relay, relay.ford)
     tab.set_network(:offline)
     stored = if each(false, true) { without_newer_fields(stored_desk) } else { Text(stored_desk) }
-    tab.store(:local, post.with_ids("desk RACE FORD"), post.with_ids(stored))
+    tab.store(:local, with_ids(relay, "desk RACE FORD"), with_ids(relay, stored))
     reload_with_no_signal(tab)
-    expect tab.is_visible(notice) and tab.is_enabled("2 Hares arrived")
+    expect tab.is_visible(no_signal) and tab.is_enabled("2 Hares arrived")
     expect tab.texts(css(".tile.saved > *")) == ["1", "Otters", "8:50:00 AM"]
 
-    tap_key = post.with_ids("tap 2027-03-01T09:01:03.064892Z RACE FORD HARES")
-    tab.store(:unsent, tap_key, post.with_ids(stored_tap), is_heard: false)
+    tap_key = with_ids(relay, "tap 2027-03-01T09:01:03.064892Z RACE FORD HARES")
+    tab.store(:unsent, tap_key, with_ids(relay, stored_tap), is_heard: false)
     reload_with_no_signal(tab)
     expect tab.texts(css(".tile.unsaved > *")) == ["2", "Hares", "9:01:03 AM"]
     tab.set_network(:ok)

@@ -3,36 +3,27 @@ import test_server
 import test_tabs { BrowserTab, becomes_true, css, wait }
 import server/scenarios { kill, start }
 import ./course
-import ./desk
-import ./fixtures { Relay, arrival, at, new_relay }
+import ./desk_fixtures { open_desk, wait_until }
+import ./fixtures { Relay, arrival, at, relay_of, set_clock }
 import ./main { play }
-import ./standings
+import ./people { id_of }
 import ./times
 
 with scenarios, test_tabs
 
-// Opens the desk at Ford, whose cutoff is 09:30, half a minute before that.
-fn at_ford(relay: Relay) -> BrowserTab {
-  _ = (relay.enter(1, "Otters"), relay.enter(2, "Hares"), relay.enter(3, "Snails"))
-  (fay, _) = relay.marshal("fay", relay.ford)
-  scenarios.wait(at("09:29:25") - Clock.now())  // An open desk would draw each of these seconds.
-  tab = fay.open_tab(relay.page("/points/{relay.ford}"))
+// Three teams are still out at Ford, and its cutoff at 09:30 is half a minute away.
+fn nearly_cutoff() -> (Relay, BrowserTab) {
+  set_clock("09:29:25")
+  relay = relay_of(3)
+  tab = open_desk(relay, relay.ford)
   wait_until("09:29:30")
-  tab
-}
-
-// The page's clock is a little behind the server's, so this goes just past the second.
-fn wait_until(time_of_day: Str) { wait(at(time_of_day) + 300ms - Clock.now()) }
-
-fn arrivals(relay: Relay) -> List<Moment?> {
-  relay.director.send(Server.desk.get(relay.id, relay.ford)).teams.map(team => team.arrival.time)
+  (relay, tab)
 }
 
 test "a marshal taps arrivals, waits for the cutoff, and sends off the rest" {
   set_time_limit(2m)
   play(() => {
-    relay = new_relay()
-    tab = at_ford(relay)
+    (relay, tab) = nearly_cutoff()
     expect tab.texts(css(".clock > *")) == ["9:29:30 AM", "Race time 3:29:30"]
     expect tab.is_visible("Cutoff in 0:30") and tab.is_disabled("Send off 3 runners")
     tab.click("2 Hares arrived")
@@ -53,7 +44,7 @@ test "a marshal taps arrivals, waits for the cutoff, and sends off the rest" {
     tab.type("Bib", "1")
     wait_until("09:30:25")
     tab.click("Arrived")
-    expect arrivals(relay) == [some(at("09:30:25")), some(at("09:29:30")), none]
+    expect relay.arrivals(relay.ford) == [some(at("09:30:25")), some(at("09:29:30")), none]
     expect tab.texts(css(".deficit")) == ["+0:20"]
     expect tab.is_visible("1 runner still to arrive")
   })
@@ -62,12 +53,11 @@ test "a marshal taps arrivals, waits for the cutoff, and sends off the rest" {
 test "a tap keeps its time through a lost request or a lost reply" {
   set_time_limit(2m)
   play(() => {
-    relay = new_relay()
-    tab = at_ford(relay)
+    (relay, tab) = nearly_cutoff()
     tab.set_network(each(:lost_request(2), :lost_reply(2)))
     tab.click("1 Otters arrived")
     wait(20s)
-    expect arrivals(relay) == [some(at("09:29:30")), none, none]
+    expect relay.arrivals(relay.ford) == [some(at("09:29:30")), none, none]
     expect tab.count(css(".unsaved-taps")) == 0 and tab.count(css(".tile.saved")) == 1
   })
 }
@@ -75,17 +65,16 @@ test "a tap keeps its time through a lost request or a lost reply" {
 test "taps that are made with no signal outlast a reload and a restart of the server" {
   set_time_limit(2m)
   play(() => {
-    relay = new_relay()
-    tab = at_ford(relay)
+    (relay, tab) = nearly_cutoff()
     tab.set_network(:offline)
     tab.click("1 Otters arrived")
     wait_until("09:29:40")
-    tab.click("3 Snails arrived")
+    tab.click("3 Owls arrived")
     tab.click("2 Hares arrived")  // This one is a slip.
     wait(45s)
     tab.click(css("summary", text: "3 times are kept on this device until saved."))
     tab.click("Discard Hares at Ford")
-    expect tab.count(css(".tile.unsaved")) == 2 and arrivals(relay) == [none, none, none]
+    expect tab.count(css(".tile.unsaved")) == 2 and relay.arrivals(relay.ford) == [none, none, none]
 
     kill()
     start([])
@@ -93,15 +82,14 @@ test "taps that are made with no signal outlast a reload and a restart of the se
     tab.reload()
     tab.set_network(:ok)
     expect becomes_true(1m, () => tab.count(css(".tile.saved")) == 2)
-    expect arrivals(relay) == [some(at("09:29:30")), none, some(at("09:29:40"))]
+    expect relay.arrivals(relay.ford) == [some(at("09:29:30")), none, some(at("09:29:40"))]
   })
 }
 
 test "a tap that's left by a tab that has closed is sent by one that's still open" {
   set_time_limit(2m)
   play(() => {
-    relay = new_relay()
-    _ = relay.enter(1, "Otters")
+    relay = relay_of(1)
     (fay, _) = relay.marshal("fay", relay.ford)
     standings_tab = fay.open_tab(relay.page(""), browser: "phone")
     desk_tab = test_tabs.open_tab(relay.page("/points/{relay.ford}"), browser: "phone")
@@ -109,15 +97,14 @@ test "a tap that's left by a tab that has closed is sent by one that's still ope
     desk_tab.click("1 Otters arrived")
     desk_tab.close()
     standings_tab.set_network(:ok)
-    expect becomes_true(1m, () => arrivals(relay) == [some(at("09:00:00"))])
+    expect becomes_true(1m, () => relay.arrivals(relay.ford) == [some(at("09:00:00"))])
   })
 }
 
 test "a slip that's discarded with no signal isn't saved when the signal comes back" {
   set_time_limit(2m)
   play(() => {
-    relay = new_relay()
-    tab = at_ford(relay)
+    (relay, tab) = nearly_cutoff()
     tab.set_network(:offline)
     tab.click("2 Hares arrived")
     wait(3s)
@@ -125,38 +112,35 @@ test "a slip that's discarded with no signal isn't saved when the signal comes b
     tab.click("Discard Hares at Ford")
     tab.set_network(:ok)
     wait(20s)
-    expect arrivals(relay) == [none, none, none]
+    expect relay.arrivals(relay.ford) == [none, none, none]
   })
 }
 
 test "a marshal is told when a slip was saved and they may no longer take it back" {
   set_time_limit(2m)
   play(() => {
-    relay = new_relay()
-    tab = at_ford(relay)
+    (relay, tab) = nearly_cutoff()
     tab.set_network(:lost_reply(test_server.every_time))
     tab.click("2 Hares arrived")
     wait(3s)
     tab.click(css("summary"))
     tab.click("Discard Hares at Ford")
-    fay_id = copy relay.director.send(Server.course.with_marshals(relay.id))[1].marshal_ids[0]
+    fay_id = id_of(relay.director, "fay")
     relay.director.send(Server.course.set_marshal(relay.id, relay.ford, fay_id, false))
     tab.set_network(:ok)
     told = "Hares at Ford, Mon 9:29:30 AM, was saved, and couldn't be taken back. Only a marshal at Ford can record times there."
     expect becomes_true(1m, () => tab.is_visible(told))
     wait(1s)
     tab.click("Leave Hares at Ford")
-    expect not tab.is_visible(told) and arrivals(relay)[1] == at("09:29:30")
+    expect not tab.is_visible(told) and relay.arrivals(relay.ford)[1] == at("09:29:30")
   })
 }
 
 test "a marshal is told when a colleague's time for the same runner got there first" {
   set_time_limit(2m)
   play(() => {
-    relay = new_relay()
-    (max, _) = relay.marshal("max", relay.ford)
-    tab = at_ford(relay)
-    otters = copy relay.director.send(Server.standings.get(relay.id, none)).teams[0].id
+    (relay, tab) = nearly_cutoff()
+    ((max, _), otters) = (relay.marshal("max", relay.ford), relay.team_id("Otters"))
     tab.set_network(:offline)
     tab.click("1 Otters arrived")
     max.send(Server.times.record(relay.id, arrival(relay.ford, otters), at("09:29:28")))
@@ -165,6 +149,6 @@ test "a marshal is told when a colleague's time for the same runner got there fi
     expect becomes_true(1m, () => tab.is_visible(told))
     wait(1s)
     tab.click("Discard Otters at Ford")
-    expect not tab.is_visible(told) and arrivals(relay)[0] == at("09:29:28")
+    expect not tab.is_visible(told) and relay.arrivals(relay.ford)[0] == at("09:29:28")
   })
 }

@@ -2,11 +2,9 @@
 import test_server
 import test_tabs { BoundingBox, BrowserTab, css, wait }
 import server/scenarios
-import ./bibs { bibs_saved }
-import ./fixtures { Relay, new_relay, set_clock }
-import ./kept_desk { reload_with_no_signal }
+import ./desk_fixtures { open_on_touch_screen, reload_with_no_signal, send_taps }
+import ./fixtures { Relay, relay_of, set_clock }
 import ./main { play }
-import ./still_buttons { open_on_touch_screen }
 
 with scenarios, test_tabs
 
@@ -15,8 +13,7 @@ fn list() -> Text { css(".unsaved-taps") }
 
 // There are 30 teams, and the first three are tapped with no signal.
 fn tap_three(width: Int) -> (Relay, BrowserTab) {
-  relay = new_relay()
-  _ = relay.enter_teams(30)
+  relay = relay_of(30)
   (fay, _) = relay.marshal("fay", relay.ford)
   tab = open_on_touch_screen(fay, relay.page("/points/{relay.ford}"), width)
   tab.set_network(:offline)
@@ -64,7 +61,8 @@ test "touches on the notice that the page is waiting discard no time, and record
 
     tab.tap("30 Team 30 arrived")
     expect tab.is_visible(notice())
-    expect bibs_saved(relay, tab) == [1, 2, 3, 30]
+    send_taps(tab)
+    expect relay.bibs_arrived(relay.ford) == [1, 2, 3, 30]
   })
 }
 
@@ -123,7 +121,8 @@ test "on any screen, no notice covers the list, presses a button or keeps a team
       expect tab.texts(css(".tile.unsaved strong")) == before + ["{bib}"]
     }
 
-    expect bibs_saved(relay, tab) == [1, 2, 3, 4, 5, 6, 7, 8, 9, 10, 30]
+    send_taps(tab)
+    expect relay.bibs_arrived(relay.ford) == [1, 2, 3, 4, 5, 6, 7, 8, 9, 10, 30]
     if trouble is :failed_save {
       wait(1s)
       left = tab.bounding_box(css("#notices"))

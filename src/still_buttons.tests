@@ -1,26 +1,17 @@
 // On an open desk, only scrolling, resizing or a change to the setup moves a team's button.
 import calls { Seen }
 import test_tabs { BoundingBox, BrowserTab, becomes_true, css, wait }
-import server/scenarios { TestClient }
+import server/scenarios
 import ./course
 import ./desk
-import ./fixtures { arrival, new_relay, send_off, set_clock }
-import ./kept_desk { reload_with_no_signal }
+import ./desk_fixtures { open_desk, open_on_touch_screen, reload_with_no_signal }
+import ./fixtures { arrival, new_relay, relay_of, send_off, set_clock }
 import ./main { play }
 import ./people { invited }
 import ./queries
 import ./times
 
 with scenarios, test_tabs
-
-pub fn open_on_touch_screen(person: TestClient, page: Str, width: Int) -> BrowserTab {
-  person.open_tab("/", browser: "phone").close()
-  tab = test_tabs.open_blank_tab(browser: "phone")
-  tab.add_touch_screen()
-  tab.resize(width, 800)
-  tab.visit(page)
-  tab
-}
 
 fn buttons(tab: BrowserTab) -> List<BoundingBox> { tab.bounding_boxes(css(".tile")) }
 
@@ -50,9 +41,8 @@ test "no button moves when the signal comes back, whatever the marshal's other j
 test "no button moves as the runners come in and are sent off" {
   set_time_limit(3m)
   play(() => {
-    relay = new_relay()
-    _ = relay.enter_teams(12)
-    tab = relay.marshal("mo", relay.mill).0.open_tab(relay.page("/points/{relay.mill}"))
+    relay = relay_of(12)
+    tab = open_desk(relay, relay.mill)
 
     // It's tall enough that no step has to scroll.
     tab.resize(each(820, 320, 360, 390, 768, 1280), 1400)
@@ -153,9 +143,8 @@ test "nothing that happens in a race moves a button, at any width" {
 test "no button that's in view moves when the desk is scrolled to its end" {
   set_time_limit(3m)
   play(() => {
-    relay = new_relay()
-    _ = relay.enter_teams(each(3, 30))
-    tab = relay.marshal("fay", relay.ford).0.open_tab(relay.page("/points/{relay.ford}"))
+    relay = relay_of(each(3, 30))
+    tab = open_desk(relay, relay.ford)
     tab.resize(each(390, 1280), 800)
     if each(true, false) { reload_with_no_signal(tab) } else { tab.set_network(:offline) }
     for bib in 1..=3 { tab.click(css(".tile:nth-child({bib})")) }

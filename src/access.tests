@@ -144,7 +144,7 @@ fn set_up_and_delete_a_race() {
   director.send(Server.waves.remove(id, Seen.of(spare.wave("Fast"))))
   _ = spare.enter(1, "Snails")
   director.send(Server.teams.remove(id, Seen.of(director.send(Server.teams.list(id))[0])))
-  director.send(Server.closing.make_final(id, Seen.of(director.send(Server.closing.readiness(id)))))
+  director.send(spare.finalizing())
   director.send(Server.closing.reopen(id))
   director.send(Server.closing.delete(id, "Spare"))
 }

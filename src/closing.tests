@@ -17,24 +17,17 @@ import ./teams
 
 with scenarios
 
-pub fn finalizing(relay: Relay) -> calls.ExportCall<()> {
-  Server.closing.make_final(
-    relay.id,
-    Seen.of(relay.director.send(Server.closing.readiness(relay.id))),
-  )
-}
-
 test "results can't be made final while a query is open, or if a time has changed unseen" {
   play(() => {
     (relay, teams, cat, id) = queried_relay()
-    expect relay.director.send(finalizing(relay)) fails e and e.message.contains("open queries")
+    expect relay.director.send(relay.finalizing()) fails e and e.message.contains("open queries")
     cat.send(Server.queries.withdraw(id))
-    stale = finalizing(relay)
+    stale = relay.finalizing()
     relay.director.send(
       relay.correcting(arrival(relay.mill, teams.hares), at("06:55:00"), at("06:56:00"))
     )
     expect relay.director.send(stale) fails e and e.code == "changed_elsewhere"
-    expect cat.send(finalizing(relay)) fails e and e.kind is :forbidden
+    expect cat.send(relay.finalizing()) fails e and e.kind is :forbidden
   })
 }
 
@@ -43,7 +36,7 @@ test "while the results are final, nobody can change anything" {
     (relay, teams, cat, id) = queried_relay()
     (fay, fay_id) = relay.marshal("fay", relay.ford)
     cat.send(Server.queries.withdraw(id))
-    relay.director.send(finalizing(relay))
+    relay.director.send(relay.finalizing())
 
     missed = arrival(relay.ford, teams.owls)
     for (person, change) in [
@@ -129,7 +122,7 @@ test "moving the start or a cutoff is logged, and stops a sign-off that's under 
 test "a sign-off is stopped even if the start or the cutoff has been put back as it was" {
   play(() => {
     relay = run_relay().0
-    stale = finalizing(relay)
+    stale = relay.finalizing()
     if each(true, false) {
       for starts in [at("06:05:00"), at("06:00:00")] {
         _ = relay.director.send(relay.moving_start(starts))
@@ -141,7 +134,7 @@ test "a sign-off is stopped even if the start or the cutoff has been put back as
     }
 
     expect relay.director.send(stale) fails e and e.code == "changed_elsewhere"
-    relay.director.send(finalizing(relay))
+    relay.director.send(relay.finalizing())
   })
 }
 
@@ -205,15 +198,15 @@ test "a sign-off is stopped by a wave or a team that's moved and put back, but n
     mo.send(Server.times.record(relay.id, arrival(relay.mill, otters), at("06:55:00")))
     fast = director.send(relay.adding_wave("Fast", "06:30:00"))
 
-    before_the_wave = finalizing(relay)
+    before_the_wave = relay.finalizing()
     for starts in ["06:31:00", "06:30:00"] { _ = director.send(relay.moving_wave("Fast", starts)) }
     expect director.send(before_the_wave) fails e and e.code == "changed_elsewhere"
 
-    before_the_team = finalizing(relay)
+    before_the_team = relay.finalizing()
     for name in ["Fast", "Main"] { _ = director.send(relay.rewaving(1, relay.wave(name).id)) }
     expect director.send(before_the_team) fails e and e.code == "changed_elsewhere"
 
-    before_the_names = finalizing(relay)
+    before_the_names = relay.finalizing()
     (wave, team) = (relay.wave("Fast").details, rows.TeamDetails { bib: 1, name: "Otters" })
     quick = Edit.of(wave, rows.WaveDetails { ..wave, name: "Quick" })
     sea_otters = Edit.of(team, rows.TeamDetails { ..team, name: "Sea Otters" })

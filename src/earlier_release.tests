@@ -1,11 +1,7 @@
-// The server, started on data that commit 9e56049 wrote. That has three copies of the race in
-// `fixtures.run_duel`, run on 2027-01-02. "Final" was made final, and "Open" wasn't. In "Queried":
-//
-// - The Otters' time at Mill was queried and corrected, and their query about Ford is open.
-// - Mill's send-off was let stand empty, and then recorded.
-// - The Hares' time at Harbor was taken away, and then put back.
+// The server, started on the data that each of three earlier releases saved.
 import calls { Seen }
 import test_tabs
+import time
 import server/scenarios { anonymous, kill, start }
 import ./account { signed_in }
 import ./closing
@@ -16,17 +12,19 @@ import ./races
 import ./review
 import ./rows { Mark }
 import ./waves
-import ./teams
 import ./history
 import ./splits
 
 with scenarios
 
-const header: [u8] = embed "../test/earlier_release/state.0"
-const journal: [u8] = embed "../test/earlier_release/state.1"
+const before_missing_send_offs = embed "../test/earlier_release/"
+const before_waves = embed "../test/release_before_waves/"
+const before_histories = embed "../test/release_before_histories/"
 
-fn play(scene: fn()) {
-  play_on(run_server, scene, files: [("data/state.0", header), ("data/state.1", journal)])
+fn play_from(saved: [(Str, [u8])], scene: fn()) {
+  paths = saved.map(((name, _)) => "data/{name}")
+  files = List.filled_by(saved.size, index => (paths[index][..], saved[index].1))
+  play_on(run_server, scene, files: files)
 }
 
 fn saved_relay(name: Str) -> Relay {
@@ -37,10 +35,24 @@ fn saved_relay(name: Str) -> Relay {
   Relay { director, id, mill: points[0].id, ford: points[1].id, harbor: points[2].id }
 }
 
-fn mark(time_of_day: Str) -> Mark? { :time(fixtures.at(time_of_day) - 58 * 24h) }
+// These races were run on 2 January, and not on the day that scenes begin.
+fn at(time_of_day: Str) -> Moment {
+  time.parse("2027-01-02T{time_of_day}Z") else panic("that isn't a time")
+}
+
+fn mark(time_of_day: Str) -> Mark? { :time(at(time_of_day)) }
+
+// ## The release before a send-off could be missing
+//
+// Commit 9e56049 wrote three copies of the race in `fixtures.run_duel`. "Final" was made final, and
+// "Open" wasn't. In "Queried":
+//
+// - The Otters' time at Mill was queried and corrected, and their query about Ford is open.
+// - Mill's send-off was let stand empty, and then recorded.
+// - The Hares' time at Harbor was taken away, and then put back.
 
 test "a race that was final keeps its results, until it's reopened" {
-  play(() => {
+  play_from(before_missing_send_offs, () => {
     relay = saved_relay("Final")
     kill()
     start([])
@@ -50,14 +62,13 @@ test "a race that was final keeps its results, until it's reopened" {
 
     relay.director.send(Server.closing.reopen(relay.id))
     expect relay.results() == ["1 Hares 2:45:00 +0:00", "Otters incomplete"]
-    ready = relay.director.send(Server.closing.readiness(relay.id))
-    relay.director.send(Server.closing.make_final(relay.id, Seen.of(ready)))
+    relay.director.send(relay.finalizing())
     expect relay.results() == ["1 Hares 2:45:00 +0:00", "Otters incomplete"]
   })
 }
 
 test "the review of a race that keeps its results still lists the send-off that's missing" {
-  play(() => {
+  play_from(before_missing_send_offs, () => {
     relay = saved_relay("Final")
     expect relay.results() == ["1 Otters 2:40:00 +0:00", "2 Hares 2:45:00 +0:00"]
     expect relay.doubts() == ["Send-off at Mill: no_send_off"]
@@ -65,7 +76,7 @@ test "the review of a race that keeps its results still lists the send-off that'
 }
 
 test "a race that was open now lacks its send-off" {
-  play(() => {
+  play_from(before_missing_send_offs, () => {
     relay = saved_relay("Open")
     expect relay.results() == ["1 Hares 2:45:00 +0:00", "Otters incomplete"]
     expect relay.doubts() == ["Send-off at Mill: no_send_off"]
@@ -73,7 +84,7 @@ test "a race that was open now lacks its send-off" {
 }
 
 test "queries and the log read as they did, and the times that were put back are listed" {
-  play(() => {
+  play_from(before_missing_send_offs, () => {
     relay = saved_relay("Queried")
     expect relay.results() == ["1 Hares 2:45:00 +0:00", "2 Otters 2:52:00 +12:00"]
     expect relay.doubts() == ["Send-off at Mill: put_back", "Hares at Harbor: put_back"]
@@ -100,18 +111,8 @@ test "queries and the log read as they did, and the times that were put back are
 // Commit 59c6a98 wrote two copies of a race, "Final" and "Open", whose start was moved to 06:00. In
 // "Open", a query about Mill's send-off was let stand, and one about Ford is open.
 
-const later_header: [u8] = embed "../test/release_before_waves/state.0"
-const later_journal: [u8] = embed "../test/release_before_waves/state.1"
-
-fn play_later(scene: fn()) {
-  play_on(run_server, scene, files: [
-    ("data/state.0", later_header),
-    ("data/state.1", later_journal),
-  ])
-}
-
 test "a race from before waves has just its first, and the very same results and spreadsheet" {
-  play_later(() => {
+  play_from(before_waves, () => {
     relay = saved_relay(each("Final", "Open"))
     expect relay.waves().map(it => it.details.name) == ["Main"]
     expect relay.results()
@@ -127,7 +128,7 @@ test "a race from before waves has just its first, and the very same results and
 }
 
 test "its queries read as they did, and it can be given waves" {
-  play_later(() => {
+  play_from(before_waves, () => {
     relay = saved_relay("Open")
     asked = relay.director.send(Server.queries.list(relay.id))
     expect asked.map(
@@ -139,7 +140,7 @@ test "its queries read as they did, and it can be given waves" {
       ]
     expect relay.director.send(Server.closing.readiness(relay.id)).open_queries == 1
 
-    fast = rows.WaveDetails { name: "Fast", starts: fixtures.at("06:30:00") - 58 * 24h }
+    fast = rows.WaveDetails { name: "Fast", starts: at("06:30:00") }
     _ = relay.director.send(
       relay.moving_teams("1", relay.director.send(Server.waves.add(relay.id, fast)))
     )
@@ -154,17 +155,13 @@ test "its queries read as they did, and it can be given waves" {
 // Commit 6507c7f wrote two copies of a race, "Final" and "Open". The Otters' time at Mill was
 // mended, and their time at Ford was let stand empty and then tapped.
 
-const mended_header: [u8] = embed "../test/release_before_histories/state.0"
-const mended_journal: [u8] = embed "../test/release_before_histories/state.1"
-
 test "a time that was mended before histories has its two lines, and the very same spreadsheet"
     with test_tabs {
-  files: [(Str, [u8])] = [("data/state.0", mended_header), ("data/state.1", mended_journal)]
-  play_on(run_server, files: files, () => {
+  play_from(before_histories, () => {
     (name, tapped, mended) =
       each(("Final", "12:50:35", "12:50:37"), ("Open", "12:50:37", "12:50:39"))
     relay = saved_relay(name)
-    otters = copy relay.director.send(Server.teams.list(relay.id))[0].id
+    otters = relay.team_id("Otters")
     expect history.read_history(relay, otters, "Otters at Mill") == [
       "Sat 7:10:00 AM | Recorded by a marshal | Entered Jan 9, 2027, {tapped} PM",
       "Sat 7:09:30 AM | Mended by a marshal | Entered Jan 9, 2027, {mended} PM",

@@ -1,10 +1,12 @@
 // The race that most scenes use.
 import calls { Edit, ExportCall, Seen }
+import tasks
 import time
 import server/scenarios { TestClient, anonymous }
 import ../share/first_wave { first_wave_id }
 import ../share/stopwatch
 import ./account { signed_in }
+import ./closing
 import ./course
 import ./desk { DeskTeam }
 import ./races
@@ -95,6 +97,24 @@ pub fn Relay.correcting(self, slot: Slot, seen: Moment?, to: Moment?) -> ExportC
 
 pub fn Relay.confirming(self, slot: Slot, seen: Moment?) -> ExportCall<()> {
   Server.times.confirm(@id, slot, Seen.of(as_mark(seen)))
+}
+
+// A sign-off from a screen that's read now, however much later it's sent.
+pub fn Relay.finalizing(self) -> ExportCall<()> {
+  Server.closing.make_final(@id, Seen.of(@director.send(Server.closing.readiness(@id))))
+}
+
+// Two people each send a call at the same instant. Returns the statuses of their replies.
+pub fn at_once<A: Owned, B: Owned>(
+  one: TestClient,
+  ones_call: ExportCall<A>,
+  other: TestClient,
+  others_call: ExportCall<B>,
+) -> List<Int> {
+  tasks.map_index(2, index => {
+    reply = if index == 0 { one.post_call(ones_call) } else { other.post_call(others_call) }
+    reply.status()
+  })
 }
 
 pub data Teams { otters: Text, hares: Text, snails: Text, owls: Text }

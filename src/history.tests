@@ -8,7 +8,6 @@ import ./rows { Name, Reason }
 import ./rulings { let_stand }
 import ./people { invited }
 import ./review
-import ./closing
 import ./splits { Split }
 import ./times
 import ./course
@@ -321,9 +320,7 @@ test "a line goes by the job that was used, and an open history keeps up until i
     expect lines[2]
       == "Mon 8:17:00 AM | Corrected by a director | Video | Entered Mar 1, 2027, 8:32:00 AM"
 
-    ford.send(
-      Server.closing.make_final(relay.id, Seen.of(ford.send(Server.closing.readiness(relay.id))))
-    )
+    ford.send(relay.finalizing())
     expect read_history(relay, otters, "Otters at Ford") == lines
   })
 }

@@ -1,9 +1,8 @@
 import calls { Seen }
-import tasks
 import test_tabs { becomes_true, css }
 import server/scenarios { TestClient, anonymous }
 import server/two_worlds
-import ./fixtures { Relay, Teams, arrival, at, mark, new_relay, run_relay, send_off }
+import ./fixtures { Relay, Teams, arrival, at, at_once, mark, new_relay, run_relay, send_off }
 import ./main { play }
 import ./people { invited }
 import ./review
@@ -164,16 +163,8 @@ test "if a query is withdrawn as it's answered, the time is corrected only if th
     simulate(only: [], () => {
       (relay, _, cat, id) = queried_relay()
       upholding = Server.queries.answer(id, on_record(), :corrected(mark("07:02:30")), "Agreed")
-      saved = tasks.map_index(2, i => {
-        reply = if i == 0 {
-          relay.director.post_call(upholding)
-        } else {
-          cat.post_call(Server.queries.withdraw(id))
-        }
-
-        reply.status() == 200
-      })
-
+      statuses = at_once(relay.director, upholding, cat, Server.queries.withdraw(id))
+      saved = statuses.map(it => it == 200)
       leader = copy cat.send(Server.standings.get(relay.id, none)).teams[0]
       expect saved[0] != saved[1] and leader.name == if saved[0] { "Otters" } else { "Hares" }
     })
@@ -193,16 +184,8 @@ test "if a marshal changes a time as it's upheld, just one of the two is saved" 
         :corrected(:time(mended)),
         "Agreed",
       )
-      saved = tasks.map_index(2, i => {
-        reply = if i == 0 {
-          relay.director.post_call(upholding)
-        } else {
-          mo.post_call(relay.amending(slot, mended, later))
-        }
-
-        reply.status() == 200
-      })
-
+      statuses = at_once(relay.director, upholding, mo, relay.amending(slot, mended, later))
+      saved = statuses.map(it => it == 200)
       shown = copy cat.send(Server.queries.list(relay.id))[0]
       expect saved[0] != saved[1] and (shown.answer is not none) == saved[0]
       expect times_of(shown).time_now == :time(if saved[0] { mended } else { later })

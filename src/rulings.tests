@@ -1,10 +1,9 @@
 // What a director has ruled on is out of the marshals' hands.
 import calls { Seen }
-import tasks
 import test_tabs { becomes_true, css, open_tab, wait }
 import server/scenarios { anonymous }
 import server/two_worlds
-import ./fixtures { Duel, arrival, at, mark, run_duel, send_off }
+import ./fixtures { Duel, arrival, at, at_once, mark, run_duel, send_off }
 import ./main { play }
 import ./queries { times_of }
 import ./rows { Slot }
@@ -143,16 +142,9 @@ test "if a marshal changes a time as it's confirmed, just one of the two is save
     simulate(only: [], () => {
       Duel { relay, otters, mo, .. } = run_duel()
       (slot, was, typed) = (arrival(relay.mill, otters), at("07:12:30"), at("07:02:00"))
-      saved = tasks.map_index(2, i => {
-        reply = if i == 0 {
-          relay.director.post_call(relay.confirming(slot, was))
-        } else {
-          mo.post_call(relay.amending(slot, was, typed))
-        }
-
-        reply.status() == 200
-      })
-
+      statuses =
+        at_once(relay.director, relay.confirming(slot, was), mo, relay.amending(slot, was, typed))
+      saved = statuses.map(it => it == 200)
       shown = copy mo.send(Server.desk.get(relay.id, relay.mill)).teams[0].arrival
       expect saved[0] != saved[1] and shown.is_confirmed == saved[0]
       expect shown.time == if saved[0] { was } else { typed }

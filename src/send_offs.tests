@@ -55,9 +55,8 @@ test "the screens say which send-off is missing" with test_tabs {
 test "making the results final doesn't excuse a missing send-off" {
   play(() => {
     relay = run_duel().relay
-    ready = relay.director.send(Server.closing.readiness(relay.id))
-    relay.director.send(Server.closing.make_final(relay.id, Seen.of(ready)))
-    expect ready.incomplete == 1
+    expect relay.director.send(Server.closing.readiness(relay.id)).incomplete == 1
+    relay.director.send(relay.finalizing())
     expect relay.results() == ["1 Hares 2:45:00 +0:00", "Otters incomplete"]
   })
 }

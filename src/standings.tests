@@ -3,7 +3,6 @@ import server/scenarios
 import ./fixtures {
   WaveRelay, set_clock, arrival, at, new_wave_relay, new_relay, run_relay, run_wave_relay, send_off,
 }
-import ./closing { finalizing }
 import ./main { play }
 
 with scenarios, test_tabs
@@ -172,7 +171,7 @@ test "a team is out on a leg until a later point has seen it, or the race is fin
       "Incomplete · Out on leg 1",
     ]
 
-    relay.director.send(finalizing(relay))
+    relay.director.send(relay.finalizing())
     expect becomes_true(
       5s,
       () => tab.texts(css(".team-status"))[2] == "Incomplete · No time at Mill",

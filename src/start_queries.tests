@@ -4,7 +4,6 @@ import test_tabs { becomes_true, css }
 import server/scenarios { TestClient, anonymous }
 import server/two_worlds
 import ../share/first_wave { first_wave_id }
-import ./closing { finalizing }
 import ./fixtures { WaveRelay, new_wave_relay, run_relay, run_wave_relay, send_off }
 import ./main { play }
 import ./people { invited }
@@ -44,12 +43,12 @@ test "a captain has one open query about their own start, which holds up the res
     cat.send(raising(race))
     expect cat.send(raising(race)) fails e
       and e.message == "Your team already has an open query about its start."
-    expect relay.director.send(finalizing(relay)) fails e and e.message.contains("open queries")
+    expect relay.director.send(relay.finalizing()) fails e and e.message.contains("open queries")
     expect hal.send(Server.queries.list(relay.id)).is_empty()
     expect cat.send(answering(race, race.fast)) fails e and e.kind is :forbidden
 
     cat.send(Server.queries.withdraw(cat.send(Server.queries.list(relay.id))[0].id))
-    relay.director.send(finalizing(relay))
+    relay.director.send(relay.finalizing())
     expect cat.send(raising(race)) fails e and e.message.starts_with("The results are final.")
   })
 }

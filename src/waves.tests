@@ -1,9 +1,7 @@
-import tasks
 import test_tabs { css }
 import server/scenarios { anonymous }
-import ./fixtures { Relay, WaveRelay, arrival, at, run_wave_relay, send_off }
+import ./fixtures { Relay, WaveRelay, arrival, at, at_once, run_wave_relay, send_off }
 import ./main { play }
-import ./closing { finalizing }
 import ./people { invited }
 import ./standings
 import ./splits
@@ -83,16 +81,7 @@ test "if a wave and a cutoff are moved past each other at once, just one of them
       _ = relay.director.send(relay.adding_wave("Fast", "06:30:00"))
       (wave, cutoff) =
         (relay.moving_wave("Fast", "07:10:00"), relay.moving_mills_cutoff(at("07:00:00")))
-      statuses = tasks.map_index(2, i => {
-        reply = if i == 0 {
-          relay.director.post_call(wave)
-        } else {
-          relay.director.post_call(cutoff)
-        }
-
-        reply.status()
-      })
-
+      statuses = at_once(relay.director, wave, relay.director, cutoff)
       expect statuses.sorted() == [200, 400]
     })
   })
@@ -212,7 +201,7 @@ test "a range moves whichever teams are in it, logs each once, and stops a stale
     WaveRelay { relay, fast, .. } = run_wave_relay()
     (director, other) = (copy relay.director, fixtures.new_relay())
     _ = other.enter(1, "Snails")
-    stale = finalizing(relay)
+    stale = relay.finalizing()
     if each(true, false) {
       expect director.send(relay.moving_teams(each("1-2", "1, 1-2, 1"), fast)) == 1
       expect relay.results()
@@ -236,7 +225,7 @@ test "only a director changes a wave or moves a team, and not once the results a
     WaveRelay { relay, fast, .. } = run_wave_relay(otters_captain: cat_id)
     (mo, _) = relay.marshal("mo", relay.mill)
     _ = relay.director.send(relay.adding_wave("Spare", "06:40:00"))
-    relay.director.send(finalizing(relay))
+    relay.director.send(relay.finalizing())
     for (person, why) in [
       (cat, "forbidden"),
       (mo, "forbidden"),
@@ -264,16 +253,8 @@ test "if teams are moved to a wave as it's removed, just one of the two is saved
       relay.director.send(relay.correcting(send_off(relay.mill), none, at("07:00:00")))
       late = relay.director.send(relay.adding_wave("Late", "06:45:00"))
       removing = Server.waves.remove(relay.id, Seen.of(relay.wave("Late")))
-      saved = tasks.map_index(2, i => {
-        reply = if i == 0 {
-          relay.director.post_call(removing)
-        } else {
-          relay.director.post_call(relay.moving_teams("1-3", late))
-        }
-
-        reply.status() == 200
-      })
-
+      statuses = at_once(relay.director, removing, relay.director, relay.moving_teams("1-3", late))
+      saved = statuses.map(it => it == 200)
       expect saved[0] != saved[1]
       expect (relay.waves().size, logged_waves(relay).size)
         == if saved[0] { (1, 0) } else { (2, 2) }

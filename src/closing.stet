@@ -2,14 +2,15 @@
 import calls { Seen }
 import server/backend { Staff }
 import ./access
+import ./race_log
 import ./rows { Race }
 import ./standings
 import ./state { State }
 import ./time_spec
 import ./timesheet { Timesheet }
 
-// What a director is vouching for. Every change to a time, a start, a team's wave or a cutoff adds
-// to `entries`, so the results can't be made final from a screen that has missed one.
+// What a director is vouching for. `entries` is the size of the log, so the results can't be made
+// final from a screen that has missed a change.
 pub data Readiness { teams: Size, incomplete: Size, open_queries: Int, entries: Int }
 
 export query readiness(_: Staff, db: State, race_id: Text) -> Readiness {
@@ -22,11 +23,7 @@ fn readiness_of(db: State, race_id: Str) -> Readiness {
     teams: teams.size,
     incomplete: teams.count(team => team.status is not :complete),
     open_queries: db.queries.count_by(it => it.open, race_id),
-    entries: db.times.all().under(race_id).values().sum(timing => timing.earlier.size + 1)
-      + access.race(db, race_id).start_moves.size
-      + db.points.all().under(race_id).values().sum(point => point.cutoff_moves.size)
-      + db.wave_moves.all().under(race_id).values().sum(moves => moves.size)
-      + db.team_moves.all().under(race_id).values().sum(moves => moves.size),
+    entries: race_log.size(db, race_id),
   }
 }
 

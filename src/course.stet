@@ -2,8 +2,9 @@
 import calls { Edit, Seen }
 import server/backend { Staff, Tx }
 import ./access
+import ./race_log
 import ./results_spec
-import ./rows { Move, Point }
+import ./rows { Point }
 import ./state { State }
 import ./waves
 
@@ -63,11 +64,7 @@ export mutation edit_point(
 ) -> PointDetails {
   var saved = access.point(db, race_id, point_id)
   details = change.over(saved.details)
-  (was, time) = (saved.details.cutoff, details.cutoff)
-  if time != was and db.times.count_under(race_id) > 0 {
-    saved.cutoff_moves.push(Move { was, time, author_id: tx.user_id, entered: tx.now })
-  }
-
+  race_log.note_cutoff(db, tx, race_id, edit saved, details.cutoff)
   save_point(edit db, race_id, point_id, Point { ..saved, details })
   details
 }
@@ -96,7 +93,7 @@ fn save_point(edit db: State, race_id: Str, id: Str, point: Point) {
 }
 
 fn check_is_untimed(db: State, race_id: Str) {
-  if db.times.count_under(race_id) > 0 {
+  if db.has_times(race_id) {
     fail calls.invalid("This race has times, so its points can't be added, removed or reordered.")
   }
 }

@@ -232,7 +232,7 @@ export mutation raise_start(
 }
 
 fn check_is_timed(db: State, race_id: Str) {
-  if db.times.count_under(race_id) == 0 { fail calls.invalid("No times have been recorded yet.") }
+  if not db.has_times(race_id) { fail calls.invalid("No times have been recorded yet.") }
 }
 
 fn file(edit db: State, edit tx: Tx, race_id: Str, team_id: Str, topic: Topic, message: Message) {

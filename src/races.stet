@@ -4,7 +4,8 @@ import server/backend { Staff, Tx, User }
 import ./access
 import ./course { CoursePoint }
 import ./jobs { Jobs }
-import ./rows { Move, Race }
+import ./race_log
+import ./rows { Race }
 import ./rules
 import ./state { State }
 import ./waves { Wave }
@@ -55,7 +56,7 @@ export query get(db: State, race_id: Text) -> RaceView by anyone {
 
 fn stage_of(db: State, id: Str, race: Race) -> Stage {
   if race.is_final { return :final }
-  if db.times.count_under(id) > 0 { :provisional } else { :no_times }
+  if db.has_times(id) { :provisional } else { :no_times }
 }
 
 export mutation create(_: Staff, edit db: State, edit tx: Tx, details: RaceDetails) -> Text {
@@ -80,11 +81,7 @@ export mutation update(
 // Gives the race these details, which may move its first wave.
 pub fn save(edit db: State, tx: Tx, race_id: Str, take race: Race, details: RaceDetails) {
   check_start(db, race_id, details.starts)
-  (was, time) = (race.details.starts, details.starts)
-  if time != was and db.times.count_under(race_id) > 0 {
-    race.start_moves.push(Move { was, time, author_id: tx.user_id, entered: tx.now })
-  }
-
+  race_log.note_start(db, tx, race_id, edit race, details.starts)
   db.races.put(race_id, Race { ..race, details })
 }
 

@@ -1,11 +1,10 @@
 // What a director checks before the results are final: doubtful times, and who entered what.
-import fields
 import server/backend { Staff, User }
 import ./access
-import ./account
 import ./clues
 import ./course { CoursePoint }
-import ./rows { Mark, Move, Slot, TeamMove }
+import ./race_log { LoggedEntry }
+import ./rows { Slot }
 import ./scoring { Handoff }
 import ./shown_time { ShownTime }
 import ./state { State }
@@ -87,95 +86,7 @@ fn lacks_send_off(db: State, race_id: Str, point: CoursePoint, team_ids: [Text])
   })
 }
 
-// A `move` is of a start or a cutoff. A change of wave names both, and its marks are their starts.
-pub type EntryKind = time | confirmation | move | wave(was: Text, now: Text)
-
-pub data LoggedEntry {
-  key id: Text,
-  title: Text,
-  was: Mark?,
-  mark: Mark?,
-  time: Moment?,  // The mark's, for sorting by.
-  correction: Text?,
-  kind: EntryKind,
-  author: Text,
-  entered: Moment,
-}
-
-pub LoggedEntry is fields.Fields
-
 // Every entry that anyone has made in the race, newest first.
 export query log(_: Staff, db: State, race_id: Text) -> List<LoggedEntry> {
-  var lines = List<LoggedEntry>()
-  for row in db.times.all().under(race_id) {
-    (slot, timing) = (Slot.from_key(row.key()), row.value())
-    entries = timing.earlier + [timing.latest]
-    for index, entry in entries {
-      lines.push(LoggedEntry {
-        id: "{row.key().1} {row.key().2} {index}",
-        title: shown_time.title(db, race_id, slot),
-        was: entries.get(index - 1)?.mark,
-        mark: entry.mark,
-        time: entry.time(),
-        correction: entry.reason(),
-        kind: if entry.source is :confirmation { :confirmation } else { :time },
-        author: account.name_of(db, entry.author_id),
-        entered: entry.entered,
-      })
-    }
-  }
-
-  if db.races.get(race_id) is some(race) {
-    lines.append(logged_moves(db, "start", "Race start", race.start_moves))
-  }
-
-  for (key, point) in db.points.all().under(race_id).to_list() {
-    lines.append(
-      logged_moves(db, "{key.1} cutoff", "Cutoff at {point.details.name}", point.cutoff_moves)
-    )
-  }
-
-  for (key, moves) in db.wave_moves.all().under(race_id).to_list() {
-    for index, it in moves {
-      lines.push(logged_move(db, "{key.1} start {index}", "Start of {it.wave}", it.move))
-    }
-  }
-
-  for (key, moves) in db.team_moves.all().under(race_id).to_list() {
-    for index, it in moves { lines.push(logged_wave(db, "{key.1} wave {index}", it)) }
-  }
-
-  lines.sorted_by(line => (line.entered, line.time else line.entered)).reversed()
-}
-
-fn logged_moves(db: State, id: Str, title: Str, moves: [Move]) -> List<LoggedEntry> {
-  List.filled_by(moves.size, index => logged_move(db, "{id} {index}", title, moves[index]))
-}
-
-fn logged_move(db: State, id: Str, title: Str, move: Move) -> LoggedEntry {
-  LoggedEntry {
-    id,
-    title,
-    was: rows.as_mark(move.was),
-    mark: rows.as_mark(move.time),
-    time: move.time,
-    correction: none,
-    kind: :move,
-    author: account.name_of(db, move.author_id),
-    entered: move.entered,
-  }
-}
-
-fn logged_wave(db: State, id: Str, it: TeamMove) -> LoggedEntry {
-  move = Move {
-    was: it.was.starts,
-    time: it.wave.starts,
-    author_id: it.author_id,
-    entered: it.entered,
-  }
-
-  LoggedEntry {
-    ..logged_move(db, id, "Wave for {it.team}", move),
-    kind: :wave(it.was.name, it.wave.name),
-  }
+  race_log.entries(db, race_id)
 }

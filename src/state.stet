@@ -92,6 +92,9 @@ pub fn State.course(self, race_id: Str) -> List<Text> {
   in_order.map(((_, id)) => id)
 }
 
+// Whether a time has ever been entered in the race, even if it's been taken away since.
+pub fn State.has_times(self, race_id: Str) -> Bool { @times.count_under(race_id) > 0 }
+
 pub fn State.has_waves(self, race_id: Str) -> Bool { @waves.count_under(race_id) > 0 }
 
 pub fn State.later_waves(self, race_id: Str) -> List<WaveDetails> {

@@ -5,7 +5,8 @@ import server/backend { Staff, Tx }
 import ./access
 import ./account
 import ./bib_ranges
-import ./rows { Team, TeamMove }
+import ./race_log
+import ./rows { Team }
 import ./rules
 import ./state { State }
 
@@ -85,25 +86,11 @@ fn save(edit db: State, tx: Tx, race_id: Str, id: Str, team: Team) {
   put(edit db, tx, race_id, id, team)
 }
 
-// Every change of wave is saved here, which logs it once the race has a time.
+// Every change of wave is saved here, so that it's logged.
 pub fn put(edit db: State, tx: Tx, race_id: Str, id: Str, team: Team) {
-  key: (Text, Text) = (race_id, id)
   wave = access.wave(db, race_id, team.details.wave_id)
-  if db.teams.get(key)?.details.wave_id is some(old_id)
-      and old_id != wave.id
-      and db.times.count_under(race_id) > 0 {
-    move = TeamMove {
-      team: team.details.name,
-      was: access.wave(db, race_id, old_id).details,
-      wave: wave.details,
-      author_id: tx.user_id,
-      entered: tx.now,
-    }
-
-    db.team_moves.put(key, (db.team_moves.get(key) else []) + [move])
-  }
-
-  db.teams.put(key, team)
+  race_log.note_team_wave(edit db, tx, race_id, id, team.details.name, wave)
+  db.teams.put((race_id, id), team)
 }
 
 // Moves the teams that `bibs` names, as in "1-40, 52". Returns how many were in another wave.

@@ -4,8 +4,9 @@ import unicode
 import server/backend { Staff, Tx }
 import ../share/first_wave { first_wave_id }
 import ./access
+import ./race_log
 import ./races
-import ./rows { LaterWave, Move, Race, RaceDetails, WaveMove, send_off_key }
+import ./rows { LaterWave, Race, RaceDetails, send_off_key }
 import ./rules
 import ./state { State }
 
@@ -71,19 +72,8 @@ fn save(edit db: State, tx: Tx, race_id: Str, id: Str, details: WaveDetails) {
     })
   } else {
     check_later_start(db, race_id, id, details.starts)
-    key: (Text, Text) = (race_id, id)
-    time = details.starts
-    if db.waves.get(key)?.details.starts is some(was)
-        and was != time
-        and db.times.count_under(race_id) > 0 {
-      move = Move { was, time, author_id: tx.user_id, entered: tx.now }
-      db.wave_moves.put(
-        key,
-        (db.wave_moves.get(key) else []) + [WaveMove { wave: details.name, move }],
-      )
-    }
-
-    db.waves.put(key, LaterWave { details })
+    race_log.note_wave_start(edit db, tx, race_id, id, details)
+    db.waves.put((race_id, id), LaterWave { details })
   }
 }
 

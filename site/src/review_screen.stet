@@ -1,7 +1,8 @@
 // Where a director checks the times, and signs off the results.
 import icons { Icon }
 import extra/data_table
-import ../../src/review { Doubt, EntryKind, LoggedEntry, Problem }
+import ../../src/race_log { EntryKind, LoggedEntry }
+import ../../src/review { Doubt, Problem }
 import ./closing_panel { ClosingPanel }
 import ./race_layout { RaceLayout }
 import ./time_editor { ChangeButtons }

@@ -87,22 +87,22 @@ pub fn is_settled(db: State, race_id: Str, slot: Slot) -> Bool {
   entry.source is not :marshal and entry.mark is not none
 }
 
+// A marshal gives a time by a tap or by typing it, and its entry doesn't say which.
+fn Caller.made_as_marshal(self, entry: Entry) -> Bool {
+  entry.source is :marshal and entry.author_id == @id
+}
+
 // Whether the slot has this time because the caller gave it, as a marshal. A director may have
 // confirmed it since.
-pub fn is_own_tap(db: State, caller: Caller, race_id: Str, slot: Slot, time: Moment) -> Bool {
+pub fn is_own_time(db: State, caller: Caller, race_id: Str, slot: Slot, time: Moment) -> Bool {
   entry = db.times.get(slot.key(race_id))?.origin() else return false
-  db.time(race_id, slot) == time and entry.source is :marshal and entry.author_id == caller.id
+  db.time(race_id, slot) == time and caller.made_as_marshal(entry)
 }
 
-// Whether the caller has ever given the slot this time, as a marshal. The history counts too, or a
-// tap that's sent again could bring back a time that was taken away.
-pub fn has_tapped(db: State, caller: Caller, race_id: Str, slot: Slot, time: Moment) -> Bool {
+// Whether the caller has ever given the slot this time, as a marshal, even if it's gone since.
+pub fn has_given(db: State, caller: Caller, race_id: Str, slot: Slot, time: Moment) -> Bool {
   timing = db.times.get(slot.key(race_id)) else return false
-  caller.gave(timing.latest, time) or timing.earlier.any(entry => caller.gave(entry, time))
-}
-
-fn Caller.gave(self, entry: Entry, time: Moment) -> Bool {
-  entry.time() == time and entry.source is :marshal and entry.author_id == @id
+  (timing.earlier + [timing.latest]).any(it => it.time() == time and caller.made_as_marshal(it))
 }
 
 pub fn may_record(db: State, caller: Caller, race_id: Str, slot: Slot) -> Bool {

@@ -2,7 +2,6 @@
 import server/backend { Staff, User }
 import ./access
 import ./clues
-import ./course { CoursePoint }
 import ./race_log { LoggedEntry }
 import ./rows { Slot }
 import ./scoring { Handoff }
@@ -21,7 +20,7 @@ export query problems(staff: Staff, db: State, race_id: Text) -> List<Problem> {
   var found = List<(Doubt, Slot)>()
   for leg, point in sheet.points {
     send_off = Slot { point_id: point.id, subject: :send_off }
-    if lacks_send_off(db, race_id, point, teams.map(((id, _)) => id)) {
+    if not point.is_finish and teams.any(((_, handoffs)) => needs_send_off(handoffs[leg])) {
       found.push((:no_send_off, send_off))
     }
 
@@ -39,6 +38,9 @@ export query problems(staff: Staff, db: State, race_id: Text) -> List<Problem> {
     time: ShownTime(db, caller, race_id, slot, clues_at[slot.point_id]),
   })
 }
+
+// One that's excused is listed too, since its teams will be incomplete if the race is reopened.
+fn needs_send_off(handoff: Handoff) -> Bool { handoff.lacks_send_off or handoff.is_excused }
 
 fn doubt_about(handoffs: [Handoff], leg: Size) -> Doubt? {
   arrival = handoffs[leg].arrival else {
@@ -70,20 +72,6 @@ fn let_stand_empty(db: State, caller: access.Caller, race_id: Str) -> List<Slot>
     } else {
       none
     })
-}
-
-// Until the send-off is recorded, or that there was none, the late teams' next legs have no start.
-fn lacks_send_off(db: State, race_id: Str, point: CoursePoint, team_ids: [Text]) -> Bool {
-  cutoff = point.details.cutoff else return false
-  if point.is_finish
-      or db.mark(race_id, Slot { point_id: point.id, subject: :send_off }) is not none {
-    return false
-  }
-
-  team_ids.any(id => {
-    db.time(race_id, Slot { point_id: point.id, subject: :arrival(id) }) is some(time)
-      and time > cutoff
-  })
 }
 
 // Every entry that anyone has made in the race, newest first.

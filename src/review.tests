@@ -5,6 +5,7 @@ import ./fixtures { arrival, at, point, run_relay, send_off }
 import ./main { play }
 import ./races
 import ./times
+import ./course
 
 with scenarios
 

@@ -8,11 +8,13 @@ pub type Seconds = Int
 pub type RaceTime = Seconds where -(1 << 41) <= it <= 1 << 41
 
 // What's recorded for one team at one point. `lacks_send_off` says that the team missed the cutoff,
-// and that nothing is on record about a send-off.
+// and that nothing is on record about a send-off. In a race that excuses that, `is_excused` says so
+// in its place, and makes no difference to the score.
 pub data Handoff {
   arrival: RaceTime? = none,
   send_off: RaceTime? = none,
   lacks_send_off: Bool = false,
+  is_excused: Bool = false,
 }
 
 // When the outgoing runner left: at their teammate's arrival or the group send-off, whichever came

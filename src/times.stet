@@ -53,12 +53,15 @@ export mutation record(edit db: State, edit tx: Tx, race_id: Text, slot: Slot, t
 
   check_slot(db, race_id, slot)
   (caller, second) = (access.writer(tx), time.round_down(1s))
-  was_saved = access.has_tapped(db, caller, race_id, slot, second)
+  was_given = access.has_given(db, caller, race_id, slot, second)
 
-  // A tap whose reply was lost mustn't be called unsaved because a director has since confirmed it.
-  if was_saved and db.time(race_id, slot) == second { return }
-  access.check_may_record(db, caller, race_id, slot)
-  if was_saved { return }
+  // A tap whose reply was lost mustn't be called unsaved while it's on record, even if a director
+  // has since confirmed it or stood its marshal down.
+  is_on_record = was_given and db.time(race_id, slot) == second
+  if not is_on_record { access.check_may_record(db, caller, race_id, slot) }
+
+  // A repeat saves nothing, or it could bring back a time that was mended or taken away.
+  if was_given { return }
   if db.mark(race_id, slot) is some(mark) {
     what = if mark is :time(_) {
       "already has a time"
@@ -89,7 +92,7 @@ export mutation take_back(edit db: State, edit tx: Tx, race_id: Text, slot: Slot
         and time_spec.marshal_may_give(old db, old tx, race_id, slot, none)))
 
   caller = access.writer(tx)
-  if not access.is_own_tap(db, caller, race_id, slot, time.round_down(1s)) { return }
+  if not access.is_own_time(db, caller, race_id, slot, time.round_down(1s)) { return }
   access.check_may_record(db, caller, race_id, slot)
   enter(edit db, tx, race_id, slot, none, :marshal)
 }

@@ -73,10 +73,12 @@ fn Timesheet.handoff(self, db: State, point: CoursePoint, team_id: Str, starts: 
   send_off = db.mark(@race_id, Slot { point_id: point.id, subject: :send_off })
   is_late =
     arrival is some(time) and since(starts, point.details.cutoff) is some(cutoff) and time > cutoff
+  is_missing = is_late and send_off is none
   Handoff {
     arrival,
     send_off: if send_off is some(:time(time)) { since(starts, time) } else { none },
-    lacks_send_off: is_late and send_off is none and not @excuses_send_offs,
+    lacks_send_off: is_missing and not @excuses_send_offs,
+    is_excused: is_missing and @excuses_send_offs,
   }
 }
 

@@ -251,7 +251,7 @@ export mutation withdraw(edit db: State, edit tx: Tx, id: QueryId) {
 }
 
 // `seen` is the time that was on record when the director decided. A correction is saved in the
-// same change as the answer. Its public reason doesn't quote the reply, which is for the captain.
+// same change as the answer.
 export mutation answer(
   _: Staff,
   edit db: State,
@@ -386,8 +386,11 @@ fn carry_out(
   :stands
 }
 
-// Puts a time on record in a director's name, and returns it as it's saved. If a marshal has
-// already mended it to that, it's entered again, or they could still change it after the answer.
+// This doesn't quote the reply, which is for the captain.
+const public_reason: times.Reason = "After a captain's query"
+
+// Puts a time on record in a director's name, and returns it as it's saved. Someone may have mended
+// it to that since it was queried.
 fn uphold(edit db: State, tx: Tx, race_id: Str, asked: TimeTopic, given: Mark?) -> Mark? {
   claim if succeeds {
     time_spec.timing(db, race_id, asked.slot) is some(saved)
@@ -397,19 +400,15 @@ fn uphold(edit db: State, tx: Tx, race_id: Str, asked: TimeTopic, given: Mark?) 
 
   time = given?.to_the_second()
   is_mended = time == db.mark(race_id, asked.slot) and time != asked.time_then
-  if is_mended and db.times.get(asked.slot.key(race_id))?.origin()?.reason() is not none {
+  if not is_mended {
+    times.enter(edit db, tx, race_id, asked.slot, time, :correction(public_reason))
     return time
   }
 
-  times.enter(
-    edit db,
-    tx,
-    race_id,
-    asked.slot,
-    time,
-    :correction("After a captain's query"),
-    may_repeat: is_mended,
-  )
+  // A marshal's mend is adopted, or they could still change it after the answer. A director's is
+  // left alone, since another entry would replace its reason and undo any confirmation.
+  is_directors = db.times.get(asked.slot.key(race_id))?.origin()?.reason() is not none
+  if not is_directors { times.adopt(edit db, tx, race_id, asked.slot, public_reason) }
   time
 }
 

@@ -169,21 +169,12 @@ export mutation confirm(
 
 // Every new time is saved here. It isn't compared with other points', since the wrong one may be
 // theirs. A leg that can't be right is left untimed instead, for a director to look at.
-// `may_repeat` lets a director adopt the time that a marshal has already given.
-pub fn enter(
-  edit db: State,
-  tx: Tx,
-  race_id: Str,
-  slot: Slot,
-  given: Mark?,
-  source: Source,
-  may_repeat: Bool = false,
-) {
+pub fn enter(edit db: State, tx: Tx, race_id: Str, slot: Slot, given: Mark?, source: Source) {
   _ = access.open_race(db, race_id)
   check_slot(db, race_id, slot)
   key = slot.key(race_id)
   mark = given?.to_the_second()
-  if mark == db.mark(race_id, slot) and not may_repeat {
+  if mark == db.mark(race_id, slot) {
     fail calls.invalid("That wouldn't change anything.", field: "time")
   }
 
@@ -202,11 +193,20 @@ pub fn let_stand(edit db: State, tx: Tx, race_id: Str, slot: Slot) {
   claim if succeeds { time_spec.confirms_just(old db, db, tx, race_id, slot) }
   claim identical(db, State { ..old db, times: db.times })
 
+  enter_again(edit db, tx, race_id, slot, :confirmation)
+}
+
+// The same, but as the director's own correction.
+pub fn adopt(edit db: State, tx: Tx, race_id: Str, slot: Slot, reason: Reason) {
+  enter_again(edit db, tx, race_id, slot, :correction(reason))
+}
+
+fn enter_again(edit db: State, tx: Tx, race_id: Str, slot: Slot, source: Source) {
   _ = access.open_race(db, race_id)
   check_slot(db, race_id, slot)
   mark = db.mark(race_id, slot)
   if mark is some(it) { check_is_possible(db, race_id, slot, it, tx.now) }
-  append(edit db, tx, slot.key(race_id), mark, :confirmation)
+  append(edit db, tx, slot.key(race_id), mark, source)
 }
 
 fn append(edit db: State, tx: Tx, key: (Text, Text, Text), mark: Mark?, source: Source) {

@@ -6,9 +6,11 @@ import ./fixtures { Relay, Teams, arrival, at, at_once, mark, new_relay, run_rel
 import ./main { play }
 import ./people { invited }
 import ./review
+import ./shown_query { QueriedTime }
 import ./splits
 import ./standings
 import ./teams
+import ./times
 
 with scenarios
 

@@ -219,6 +219,10 @@ fn append(edit db: State, tx: Tx, key: (Text, Text, Text), mark: Mark?, source: 
   db.times.put(key, Timing { latest, earlier })
 }
 
+pub fn check_race_has_times(db: State, race_id: Str) {
+  if not db.has_times(race_id) { fail calls.invalid("No times have been recorded yet.") }
+}
+
 pub fn check_slot(db: State, race_id: Str, slot: Slot) {
   _ = access.point(db, race_id, slot.point_id)
   match slot.subject {

@@ -3,10 +3,10 @@ import calls
 import widgets/dialog
 import widgets/relative_time { RelativeTime }
 import ../../share/form_start
-import ../../src/queries {
-  Message, QueriedStart, QueriedTime, ShownAnswer, ShownQuery, TimeVerdict,
-}
+import ../../src/queries { Message }
 import ../../src/races
+import ../../src/shown_query { QueriedStart, QueriedTime, ShownQuery }
+import ../../src/time_queries { TimeVerdict }
 import ../../src/waves { Wave }
 import ./race_clock
 import ./race_layout { RaceLayout }

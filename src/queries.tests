@@ -282,6 +282,10 @@ test "a captain queries a time, the director corrects it, and the order changes"
     office.type("Reply to the captain", "The paper sheet agrees")
     office.click("Correct the time")
     expect becomes_true(5s, () => phone.is_visible("Admin: The paper sheet agrees"))
+    expect phone.texts(css(".query-times :is(dt, dd)")) == [
+      "When queried", "Mon 7:12:30 AM", "Captain says", "Mon 7:02:30 AM", "On record now",
+      "Mon 7:02:30 AM",
+    ]
     expect phone.is_visible("Corrected") and not phone.is_visible("1 open")
 
     phone.click("Standings")

@@ -5,7 +5,7 @@ import widgets/relative_time { RelativeTime }
 import ../../share/form_start
 import ../../src/queries { Message }
 import ../../src/races
-import ../../src/shown_query { QueriedStart, QueriedTime, ShownQuery }
+import ../../src/shown_query { QueriedStart, QueriedTime, ShownQuery, ShownTopic }
 import ../../src/time_queries { TimeVerdict }
 import ../../src/waves { Wave }
 import ./race_clock
@@ -59,10 +59,7 @@ view QueryCard(asked: ShownQuery, waves: List<Wave>) {
       </small>
     </div>
     <p class="message">{asked.message}</p>
-    match asked.topic {
-      :time(topic) => <Times asked={topic}/>
-      :start(topic) => <Waves asked={topic}/>
-    }
+    <Records topic={asked.topic}/>
     if asked.answer is some(answer) {
       <p class="message reply"><strong>"{answer.director}: "</strong>{answer.reply}</p>
     }
@@ -86,8 +83,8 @@ view QueryCard(asked: ShownQuery, waves: List<Wave>) {
     }
     if @is_answering {
       match asked.topic {
-        :time(topic) => <AnswerForm asked={asked} topic={topic} on.close={@is_answering = false}/>
-        :start(topic) => <StartAnswerForm
+        :time(topic) => <TimeAnswer asked={asked} topic={topic} on.close={@is_answering = false}/>
+        :start(topic) => <StartAnswer
           asked={asked}
           topic={topic}
           waves={waves}
@@ -98,98 +95,110 @@ view QueryCard(asked: ShownQuery, waves: List<Wave>) {
   </li>
 }
 
-view Times(asked: QueriedTime) {
+view Records(topic: ShownTopic) {
   <dl class="query-times">
-    <div><dt>"When queried"</dt><dd>{wording.time_or_none(asked.time_then)}</dd></div>
-    if asked.suggested is not none {
-      <div><dt>"Captain says"</dt><dd>{wording.time_or_none(asked.suggested)}</dd></div>
-    }
-    if asked.time_now != asked.time_then {
-      <div><dt>"On record now"</dt><dd>{wording.time_or_none(asked.time_now)}</dd></div>
+    for (label, value) in records_of(topic) key label {
+      if value is some(text) { <div><dt>{label}</dt><dd>{text}</dd></div> }
     }
   </dl>
 }
 
-view AnswerForm(asked: ShownQuery, topic: QueriedTime, on.close) {
-  live decision = calls.deciding_on(topic.time_now)
-  var proposal = form_start.for_director(topic.clues, race_clock.now())
-
-  fn answer(corrects: Bool, time: Moment?, second: Second?, nobody: Bool?, reply: Message) {
-    meant = typed_mark(time, second, nobody, @proposal)
-    verdict: TimeVerdict = if corrects { :corrected(meant) } else { :stands }
-    await Server.queries.answer(asked.id, @decision.seen, verdict, reply)
-    await on.close()
+// What's on record now is only given if it has changed since the query.
+fn records_of(topic: ShownTopic) -> List<(Text, Text?)> {
+  (then, suggested, now, has_changed) = match topic {
+    :time(it) => (
+      wording.time_or_none(it.time_then),
+      it.suggested.map(mark => wording.time_or_none(mark)),
+      wording.time_or_none(it.time_now),
+      it.time_now != it.time_then,
+    )
+    :start(it) => (
+      wording.wave(it.wave_then.details),
+      it.suggested.map(wave => wording.wave(wave.details)),
+      wording.wave(it.wave_now.details),
+      it.wave_now != it.wave_then,
+    )
   }
 
+  [
+    ("When queried", some(then)),
+    ("Captain says", suggested),
+    ("On record now", if has_changed { some(now) } else { none }),
+  ]
+}
+
+// Goes around the fields for either kind of answer, and gives the form `reply` and `changes`.
+// That's true if `action` was pressed, and false for "Let it stand".
+view AnswerDialog(asked: ShownQuery, action: Str, children: view(), on.close, ...form) {
   <dialog.Dialog aria-label="Answer the query" on.close={on.close()}>
     <h2>{asked.title}</h2>
-    // allow(unchecked-edit): The call takes a Seen of the time that it replaces.
-    <form on.submit={await answer(form)}>
-      <Times asked={topic}/>
-      <TimeFields
-        label="Corrected time"
-        slot={topic.slot}
-        initial={@proposal}
-        is_nobody={topic.suggested == :nobody_sent_off}
-      />
+    <form ...>
+      <Records topic={asked.topic}/>
+      children()
       <label>"Reply to the captain" <textarea name="reply" required></textarea></label>
       <footer>
         <button type="button" class="ghost" on.click={on.close()}>"Cancel"</button>
         // Enter presses the first of these, and someone who has typed a time means to use it.
-        <button class="primary" name="corrects" value="true">"Correct the time"</button>
-        <button name="corrects" value="false">"Let it stand"</button>
+        <button class="primary" name="changes" value="true">{action}</button>
+        <button name="changes" value="false">"Let it stand"</button>
       </footer>
     </form>
   </dialog.Dialog>
 }
 
-view Waves(asked: QueriedStart) {
-  <dl class="query-times">
-    <div><dt>"When queried"</dt><dd>{wording.wave(asked.wave_then.details)}</dd></div>
-    if asked.suggested is some(wave) {
-      <div><dt>"Captain says"</dt><dd>{wording.wave(wave.details)}</dd></div>
-    }
-    if asked.wave_now != asked.wave_then {
-      <div><dt>"On record now"</dt><dd>{wording.wave(asked.wave_now.details)}</dd></div>
-    }
-  </dl>
+view TimeAnswer(asked: ShownQuery, topic: QueriedTime, on.close) {
+  live decision = calls.deciding_on(topic.time_now)
+  var proposal = form_start.for_director(topic.clues, race_clock.now())
+
+  fn answer(changes: Bool, time: Moment?, second: Second?, nobody: Bool?, reply: Message) {
+    meant = typed_mark(time, second, nobody, @proposal)
+    verdict: TimeVerdict = if changes { :corrected(meant) } else { :stands }
+    await Server.queries.answer(asked.id, @decision.seen, verdict, reply)
+    await on.close()
+  }
+
+  // allow(unchecked-edit): The call takes a Seen of the time that it replaces.
+  <AnswerDialog
+    asked={asked}
+    action="Correct the time"
+    on.close={on.close()}
+    on.submit={await answer(form)}
+  >
+    <TimeFields
+      label="Corrected time"
+      slot={topic.slot}
+      initial={@proposal}
+      is_nobody={topic.suggested == :nobody_sent_off}
+    />
+  </AnswerDialog>
 }
 
-view StartAnswerForm(asked: ShownQuery, topic: QueriedStart, waves: List<Wave>, on.close) {
+view StartAnswer(asked: ShownQuery, topic: QueriedStart, waves: List<Wave>, on.close) {
   live decision = calls.deciding_on(topic.wave_now)
 
   // The wave that the captain suggested may have been removed since.
   var proposal = waves.first_where(it => it.id == topic.suggested?.id)?.id else ""
 
-  fn answer(moves: Bool, wave_id: Text?, reply: Message) {
-    if moves and wave_id is none { fail calls.invalid("Choose a wave.", field: "wave_id") }
-    await Server.queries.answer_start(
-      asked.id,
-      @decision.seen,
-      if moves { wave_id } else { none },
-      reply,
-    )
+  fn answer(changes: Bool, wave_id: Text?, reply: Message) {
+    if changes and wave_id is none { fail calls.invalid("Choose a wave.", field: "wave_id") }
+    chosen = if changes { wave_id } else { none }
+    await Server.queries.answer_start(asked.id, @decision.seen, chosen, reply)
     await on.close()
   }
 
-  <dialog.Dialog aria-label="Answer the query" on.close={on.close()}>
-    <h2>{asked.title}</h2>
-    // allow(unchecked-edit): The call takes a Seen of the wave that it replaces.
-    <form on.submit={await answer(form)}>
-      <Waves asked={topic}/>
-      <label>
-        "Move to"
-        <select name="wave_id" value={@proposal}>
-          <option value="">"Choose a wave"</option>
-          <WaveOptions waves={waves}/>
-        </select>
-      </label>
-      <label>"Reply to the captain" <textarea name="reply" required></textarea></label>
-      <footer>
-        <button type="button" class="ghost" on.click={on.close()}>"Cancel"</button>
-        <button class="primary" name="moves" value="true">"Move the team"</button>
-        <button name="moves" value="false">"Let it stand"</button>
-      </footer>
-    </form>
-  </dialog.Dialog>
+  // allow(unchecked-edit): The call takes a Seen of the wave that it replaces.
+  <AnswerDialog
+    asked={asked}
+    action="Move the team"
+    on.close={on.close()}
+    on.submit={await answer(form)}
+  >
+    <label>
+      "Move to"
+      <select name="wave_id" value={@proposal}>
+        <option value="">"Choose a wave"</option>
+        <WaveOptions waves={waves}/>
+      </select>
+    </label>
+  </AnswerDialog>
 }

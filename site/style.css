@@ -33,8 +33,9 @@
 .race-heading { display: grid; gap: 0.25rem }
 .race-heading > * { margin: 0 }
 .race-heading h1 { font-weight: 800; letter-spacing: -0.02em }
-.race-heading .race-tabs { display: flex; flex-wrap: wrap; gap: 0 1.5rem; margin-block: 0.5rem; box-shadow: inset 0 -1px var(--border) }
-.race-tabs > * { display: flex; gap: 0.4rem; align-items: center; padding-block: 0.6rem; border-bottom: 2px solid transparent; color: var(--muted-foreground); font-weight: 550; text-decoration: none; white-space: nowrap }
+.race-heading :is(.race-tabs, .last-heard) { display: flex; margin-block: 0.5rem; box-shadow: inset 0 -1px var(--border); color: var(--muted-foreground); font-weight: 550 }
+.race-heading .race-tabs { flex-wrap: wrap; gap: 0 1.5rem }
+.race-tabs a { display: flex; gap: 0.4rem; align-items: center; padding-block: 0.6rem; border-bottom: 2px solid transparent; color: inherit; text-decoration: none; white-space: nowrap }
 .race-tabs a:hover { color: var(--foreground) }
 .race-tabs a[aria-current] { border-color: var(--primary); color: var(--foreground) }
 
@@ -103,17 +104,36 @@ td small.danger { color: var(--destructive) }
 td .change-buttons { justify-content: end }
 td dialog { text-align: start; white-space: normal }
 
-/* A marshal's desk, sized for a cold thumb. So that no team's button moves, nothing above them takes
-   its size from words that can change, and the page is always long enough to stay scrolled. */
+/* A marshal's desk, sized for a cold thumb. Most of its tricks keep the teams' buttons, or tiles,
+   from moving under a finger, which src/still_buttons.tests checks. */
+
+/* A scroll bar that came and went would change the width of every tile. */
 html:has(.tiles) { overflow-y: scroll }
+
+/* The race's status and its tabs each get one row of a fixed height. Otherwise a new query's badge,
+   or a kept desk's other words, could wrap and push the tiles down. */
 main:has(> .tiles) .race-heading { grid-template-columns: minmax(0, 1fr) }
 main:has(> .tiles) .race-heading .row { flex-wrap: nowrap; height: 1lh; overflow: hidden; white-space: nowrap }
-main:has(> .tiles) .race-tabs { flex-wrap: nowrap; height: 2.75rem; max-width: none; overflow: auto hidden; scrollbar-width: thin }
-main:has(> .tiles) .race-tabs > * { padding-block: 0 }
-.race-tabs > span { line-height: 1.2; white-space: normal }
+main:has(> .tiles) :is(.race-tabs, .last-heard) { height: 2.75rem; max-width: none; overflow: auto hidden; scrollbar-width: thin }
+main:has(> .tiles) .race-tabs { flex-wrap: nowrap }
+main:has(> .tiles) .race-tabs a { padding-block: 0 }
+
+/* A kept desk has a sentence where the tabs would be. The padding stands for a tab's underline. */
+.last-heard { align-items: center; padding-bottom: 2px; line-height: 1.2 }
+
+/* A page that gets shorter while it's scrolled to its end slides down. With a whole window's height
+   below the tiles, none is in view by then. */
 .tiles ~ .point-record { min-height: 100vh }
+
+/* A kept desk has nothing below its tiles. This lets the last row scroll clear of the list of unsent
+   times (40dvh at most) and the notices on it (25dvh). It's less than the real desk's 100vh, so the
+   page can stay scrolled as far when that takes over. */
 .kept main { padding-bottom: 70vh }
+
+/* There the list is out of the flow, so opening or closing it doesn't change the page's length. */
 .kept .unsaved-taps { position: fixed; inset-inline: 0 }
+
+/* The clock and the send-off take their widths from the window alone, and cut their words short. */
 .desk-top { display: flex; flex-wrap: wrap; gap: 0.75rem; white-space: nowrap }
 .desk-top > * { min-width: 0; padding: 0.85rem 1.25rem; border-radius: var(--radius) }
 .desk-top :is(strong, span) { overflow: hidden; text-overflow: ellipsis }
@@ -126,10 +146,17 @@ main:has(> .tiles) .race-tabs > * { padding-block: 0 }
 .send-off.due { background: var(--deficit-soft); box-shadow: inset 0 0 0 2px var(--deficit) }
 .send-off .nobody { flex: 1 0 auto; min-height: 2.5rem; padding-inline: 1.5rem; border: 1px solid var(--input); background: var(--card); font-size: 0.875rem }
 .send-off.due .primary { background: #c2410c; color: white }
+
+/* The bib's field */
 .by-bib { display: grid; grid-template-columns: minmax(0, 1fr) 7rem auto; gap: 0.35rem 0.5rem; align-items: center; max-width: none }
 .by-bib > * { margin: 0 }
+
+/* The line for a refusal is always there and one line high, so a refusal moves nothing. A long name
+   is cut short, to leave 11em for the words after it. */
 .by-bib [role=alert] { grid-column: 1 / -1; height: 1.25rem; overflow: hidden; line-height: 1.25rem; text-align: end; white-space: nowrap }
 .by-bib .name { display: inline-block; max-width: calc(100% - 11em); overflow: hidden; text-overflow: ellipsis; vertical-align: top }
+
+/* The tiles. Each one's last line keeps its height, whether it has a runner, a time or nothing. */
 .by-bib + .tiles { margin-top: 0.25rem }
 .tiles { display: grid; grid-template-columns: repeat(auto-fill, minmax(6.75rem, 1fr)); gap: 0.5rem }
 .tile { display: grid; grid-template-columns: minmax(0, 1fr); gap: 0; padding: 0.7rem 0.4rem; border: 2px solid var(--primary); border-radius: var(--radius); background: var(--card); text-align: center; touch-action: manipulation }
@@ -142,14 +169,18 @@ main:has(> .tiles) .race-tabs > * { padding-block: 0 }
 .tile.early small { color: var(--foreground); font-weight: 700 }
 .tile.saved { border-color: transparent; background: var(--success-soft); color: var(--success); opacity: 1 }
 .tile.unsaved { border: 2px dashed var(--warning); background: var(--warning-soft); color: var(--warning); opacity: 1 }
+
+/* The list of unsent times stays at the foot of the window, and scrolls if it would hide much of it. */
 .unsaved-taps { position: sticky; bottom: 0; z-index: 5; max-height: 40dvh; overflow-y: auto; padding: 0.5rem 1rem; border-top: 2px solid var(--warning); background: var(--warning-soft) }
 .unsaved-taps details { border: 0 }
 .unsaved-taps .row { margin-block: 0.25rem }
 
-/* Stet's own notices are a band that sits on the list of unsent times. That keeps to the foot of
-   the window, even on a short screen. */
-#notices { inset: auto 0 var(--unsaved-taps-height, 0px); width: auto; max-width: none; max-height: 25dvh; margin: 0; padding: 0.625rem 1rem; box-sizing: border-box; overflow-y: auto; border-radius: 0; box-shadow: none; transform: none; translate: none }
+/* On a page that's shorter than the window, the list would stop above the foot, under the notices. */
 .shell:not(.kept) > main:has(~ .unsaved-taps) { min-height: 100vh }
+
+/* Stet's own notices are a band that sits on that list, whose height comes from
+   site/src/unsaved_taps.stet. */
+#notices { inset: auto 0 var(--unsaved-taps-height, 0px); width: auto; max-width: none; max-height: 25dvh; margin: 0; padding: 0.625rem 1rem; box-sizing: border-box; overflow-y: auto; border-radius: 0; box-shadow: none; transform: none; translate: none }
 
 /* A browser gives a touch to the nearest button, unless what was touched has a pressed style too.
    It still does near Dismiss, so that's kept a finger's width from the edge. */

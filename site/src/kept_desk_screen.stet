@@ -39,7 +39,7 @@ view KeptDeskScreen(race_id: Text, point_id: Text) at "/races/{race_id}/points/{
           <p class="row">
             <span class="status warning">"No signal. This may be out of date."</span>
           </p>
-          <p class="race-tabs"><span>"Teams and times are as last heard. Keep tapping."</span></p>
+          <p class="last-heard">"Teams and times are as last heard. Keep tapping."</p>
         </div>
         <PointHeading point={last.post.point} unit={last.race.unit}/>
         <MarshalDesk race_id={race_id} starts={last.race.starts} post={@fresh else last.post}/>

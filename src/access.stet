@@ -113,8 +113,8 @@ pub fn may_record(db: State, caller: Caller, race_id: Str, slot: Slot) -> Bool {
 // The rules would all hold if every marshal were refused, so this claims exactly who is let in.
 pub fn check_may_record(db: State, caller: Caller, race_id: Str, slot: Slot) {
   claim succeeds
-    == (db.points.row((race_id, slot.point_id)) is some(post)
-      and post.marshal_ids.has(caller.id)
+    == (db.points.row((race_id, slot.point_id)) is some(saved)
+      and saved.marshal_ids.has(caller.id)
       and not is_settled(db, race_id, slot))
 
   found = point(db, race_id, slot.point_id)

@@ -49,7 +49,7 @@ export query get(user: User?, db: State, race_id: Text, point_id: Text) -> Desk 
   }
 
   (sheet, caller) = (Timesheet(db, race_id), user.map(access.reader))
-  post = access.point(db, race_id, point_id)
+  saved_point = access.point(db, race_id, point_id)
   point = sheet.points.first_where(it => it.id == point_id) else panic("it's on the course")
   (leg, clues_here) = (point.leg - 1, clues.at_point(db, caller, race_id, point_id))
 
@@ -66,7 +66,7 @@ export query get(user: User?, db: State, race_id: Text, point_id: Text) -> Desk 
     })
   }
 
-  is_marshal = caller is some(who) and who.marshals(post)
+  is_marshal = caller is some(who) and who.marshals(saved_point)
   Desk {
     point,
     send_off: ShownTime(db, caller, race_id, Slot { point_id, subject: :send_off }, clues_here),

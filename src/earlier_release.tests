@@ -71,7 +71,7 @@ test "the review of a race that keeps its results still lists the send-off that'
   play_from(before_missing_send_offs, () => {
     relay = saved_relay("Final")
     expect relay.results() == ["1 Otters 2:40:00 +0:00", "2 Hares 2:45:00 +0:00"]
-    expect relay.doubts() == ["Send-off at Mill: no_send_off"]
+    expect relay.problems() == ["Send-off at Mill: no_send_off"]
   })
 }
 
@@ -79,7 +79,7 @@ test "a race that was open now lacks its send-off" {
   play_from(before_missing_send_offs, () => {
     relay = saved_relay("Open")
     expect relay.results() == ["1 Hares 2:45:00 +0:00", "Otters incomplete"]
-    expect relay.doubts() == ["Send-off at Mill: no_send_off"]
+    expect relay.problems() == ["Send-off at Mill: no_send_off"]
   })
 }
 
@@ -87,7 +87,7 @@ test "queries and the log read as they did, and the times that were put back are
   play_from(before_missing_send_offs, () => {
     relay = saved_relay("Queried")
     expect relay.results() == ["1 Hares 2:45:00 +0:00", "2 Otters 2:52:00 +12:00"]
-    expect relay.doubts() == ["Send-off at Mill: put_back", "Hares at Harbor: put_back"]
+    expect relay.problems() == ["Send-off at Mill: put_back", "Hares at Harbor: put_back"]
     expect relay.director.send(Server.review.log(relay.id))[..2]
         .map(it => (it.was, it.mark, it.correction))
       == [(none, mark("08:45:00"), none), (mark("08:45:00"), none, some("Wrong team"))]

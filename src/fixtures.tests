@@ -277,6 +277,6 @@ pub fn Relay.bibs_arrived(self, point_id: Str) -> List<Int> {
 }
 
 // What the director's review lists.
-pub fn Relay.doubts(self) -> List<Text> {
-  @director.send(Server.review.problems(@id)).map(it => "{it.time.title}: {it.doubt.name}")
+pub fn Relay.problems(self) -> List<Text> {
+  @director.send(Server.review.problems(@id)).map(it => "{it.time.title}: {it.kind.name}")
 }

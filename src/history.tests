@@ -118,7 +118,8 @@ test "a correction that answers a query doesn't quote the query or the reply" {
 
 type Step = fill | say_nobody | clear | correct | take_away | confirm | stand
 
-// The model is the ticket's words. It writes a line as each step is accepted, and reads no entry.
+// The model follows NOTES.md's rules on histories. It writes a line as each step is accepted, and
+// reads no entry.
 test "whatever is done to a send-off, its history has a line for each step that's public" (
   steps: [Step; 10],
 ) {
@@ -194,8 +195,8 @@ fn offers_none(relay: Relay, team_id: Str) -> Bool {
   tab.count(css(".arrived")) == 3 and tab.count(css("main button")) == 0
 }
 
-// The ticket's race, with the clock at 07:10:00. Millicent marshals Mill, and Fordyce marshals Ford
-// and is also a director.
+// Two teams are out, and the clock is at 07:10:00. Only Mill has a cutoff, at 07:30. Millicent
+// marshals Mill, and Fordyce marshals Ford and is also a director.
 data Morning { relay: Relay, otters: Text, hares: Text, mill: TestClient, ford: TestClient }
 
 fn morning() -> Morning {

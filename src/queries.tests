@@ -156,7 +156,7 @@ test "an answer can take a time away, and the review lists it if a marshal puts 
     expect line.act is :taken_by_director and line.reason == "After a captain's query"
 
     mo.send(relay.amending(arrival(relay.mill, otters), none, at("06:56:00")))
-    expect relay.doubts() == ["Otters at Mill: put_back"]
+    expect relay.problems() == ["Otters at Mill: put_back"]
   })
 }
 

@@ -1,4 +1,4 @@
-// What a director checks before the results are final: doubtful times, and who entered what.
+// What a director checks before the results are final: times that look wrong, and who entered what.
 import server/backend { Staff, User }
 import ./access
 import ./clues
@@ -9,15 +9,20 @@ import ./shown_time { ShownTime }
 import ./state { State }
 import ./timesheet { Timesheet }
 
-pub type Doubt = missed_arrival | before_own_start | ends_before_start | no_send_off | put_back
+pub type ProblemKind =
+  | missed_arrival
+  | before_own_start
+  | ends_before_start
+  | no_send_off
+  | put_back
 
-pub data Problem { doubt: Doubt, time: ShownTime }
+pub data Problem { kind: ProblemKind, time: ShownTime }
 
 export query problems(staff: Staff, db: State, race_id: Text) -> List<Problem> {
   (sheet, caller) = (Timesheet(db, race_id), access.reader(User.of_staff(staff)))
   teams = access.teams(db, race_id).map(((id, _)) => (id, sheet.handoffs(db, id)))
   stood_empty = let_stand_empty(db, caller, race_id)
-  var found = List<(Doubt, Slot)>()
+  var found = List<(ProblemKind, Slot)>()
   for leg, point in sheet.points {
     send_off = Slot { point_id: point.id, subject: :send_off }
     if not point.is_finish and teams.any(((_, handoffs)) => needs_send_off(handoffs[leg])) {
@@ -27,14 +32,14 @@ export query problems(staff: Staff, db: State, race_id: Text) -> List<Problem> {
     if is_put_back(db, race_id, send_off, stood_empty) { found.push((:put_back, send_off)) }
     for (id, handoffs) in teams {
       slot = Slot { point_id: point.id, subject: :arrival(id) }
-      if doubt_about(handoffs, leg) is some(doubt) { found.push((doubt, slot)) }
+      if problem_with(handoffs, leg) is some(kind) { found.push((kind, slot)) }
       if is_put_back(db, race_id, slot, stood_empty) { found.push((:put_back, slot)) }
     }
   }
 
   clues_at = clues.by_point(db, caller, race_id)
-  found.map(((doubt, slot)) => Problem {
-    doubt,
+  found.map(((kind, slot)) => Problem {
+    kind,
     time: ShownTime(db, caller, race_id, slot, clues_at[slot.point_id]),
   })
 }
@@ -42,7 +47,7 @@ export query problems(staff: Staff, db: State, race_id: Text) -> List<Problem> {
 // One that's excused is listed too, since its teams will be incomplete if the race is reopened.
 fn needs_send_off(handoff: Handoff) -> Bool { handoff.lacks_send_off or handoff.is_excused }
 
-fn doubt_about(handoffs: [Handoff], leg: Size) -> Doubt? {
+fn problem_with(handoffs: [Handoff], leg: Size) -> ProblemKind? {
   arrival = handoffs[leg].arrival else {
     return if handoffs[leg..].any(it => it.arrival is not none) { :missed_arrival } else { none }
   }

@@ -40,11 +40,11 @@ test "a send-off that wasn't recorded is pointed out, and so is the leg that can
   play(() => {
     (relay, _) = run_relay()
     relay.director.send(relay.correcting(send_off(relay.mill), at("07:00:00"), none))
-    expect relay.doubts() == ["Send-off at Mill: no_send_off", "Owls at Ford: missed_arrival"]
+    expect relay.problems() == ["Send-off at Mill: no_send_off", "Owls at Ford: missed_arrival"]
     relay.director.send(
       Server.times.correct(relay.id, send_off(relay.mill), Seen.of(none), :nobody_sent_off, "Asked")
     )
-    expect relay.doubts() == ["Snails at Ford: ends_before_start", "Owls at Ford: missed_arrival"]
+    expect relay.problems() == ["Snails at Ford: ends_before_start", "Owls at Ford: missed_arrival"]
   })
 }
 
@@ -54,6 +54,6 @@ test "a team that misses a cutoff at the finish leaves no send-off to record" {
     harbor = copy relay.director.send(Server.races.get(relay.id)).points[2].details
     closes = Edit.of(harbor, point("Harbor", 30, at("08:00:00")))
     _ = relay.director.send(Server.course.edit_point(relay.id, relay.harbor, closes))
-    expect relay.doubts() == ["Owls at Ford: missed_arrival"]
+    expect relay.problems() == ["Owls at Ford: missed_arrival"]
   })
 }

@@ -161,7 +161,7 @@ test "a time that's put back counts, and the review lists it until it's confirme
     relay.director.send(relay.correcting(slot, at("08:45:00"), none))
     hal.send(relay.amending(slot, none, at("08:45:00")))
     expect relay.results()[0] == "1 Hares 2:45:00 +0:00"
-    expect relay.doubts() == ["Hares at Harbor: put_back"]
+    expect relay.problems() == ["Hares at Harbor: put_back"]
 
     hal.send(relay.amending(slot, at("08:45:00"), at("08:45:01")))
     office = relay.director.open_tab(relay.page("/review"))
@@ -173,7 +173,8 @@ test "a time that's put back counts, and the review lists it until it's confirme
 
 type Step = fill | clear | correct | take_away | confirm | stand
 
-// The model is the ticket's words: who has the slot in hand, and whether a director left it empty.
+// The model follows NOTES.md's rules on times. It tracks only who has the slot in hand, and whether
+// a director left it empty.
 test "whatever is done to a send-off, the marshal and the review go by the last ruling" (
   steps: [Step; 8],
 ) {
@@ -207,7 +208,7 @@ test "whatever is done to a send-off, the marshal and the review go by the last 
       }
 
       expect duel.mo.send(Server.desk.get(relay.id, relay.mill)).send_off.time == time
-      expect relay.doubts().has("Send-off at Mill: put_back")
+      expect relay.problems().has("Send-off at Mill: put_back")
         == (was_left_empty and time is not none)
     }
   })

@@ -73,7 +73,7 @@ test "if nobody was sent off, a late team is complete until that record is taken
     slot = send_off(relay.mill)
     mo.send(amending(relay, slot, none, :nobody_sent_off))
     expect relay.results() == ["1 Otters 2:40:00 +0:00", "2 Hares 2:45:00 +0:00"]
-    expect relay.doubts().is_empty()
+    expect relay.problems().is_empty()
     expect mo.send(Server.times.record(relay.id, slot, at("07:00:00"))) fails e
       and e.message == `Send-off at Mill is on record as "Nobody was sent off", which stands.`
     expect mo.send(amending(relay, slot, none, mark("07:00:00"))) fails e

@@ -142,10 +142,10 @@ test "a team that left with the wrong wave is incomplete and in the review, unti
     expect relay.results()[3] == "Foxes incomplete"
     expect anonymous().send(Server.splits.get(relay.id, foxes)).splits.map(it => it.time)
       == [none, some(55 * 60), some(55 * 60)]
-    expect relay.doubts() == ["Foxes at Mill: before_own_start"]
+    expect relay.problems() == ["Foxes at Mill: before_own_start"]
 
     _ = relay.director.send(relay.rewaving(4, first_wave_id))
-    expect relay.results()[2] == "3 Foxes 2:55:00 +0:00" and relay.doubts().is_empty()
+    expect relay.results()[2] == "3 Foxes 2:55:00 +0:00" and relay.problems().is_empty()
   })
 }
 
@@ -157,7 +157,7 @@ test "a start can be moved past an arrival, but no time is at or before the race
     _ = director.send(relay.rewaving(1, fast))
     expect relay.results() == ["1 Owls 1:57:00 +12:00", "Otters incomplete", "Hares incomplete"]
     director.send(relay.correcting(arrival(relay.ford, hares), at("08:20:00"), at("07:20:00")))
-    expect relay.doubts() == [
+    expect relay.problems() == [
       "Otters at Mill: before_own_start",
       "Hares at Mill: before_own_start",
       "Hares at Ford: before_own_start",

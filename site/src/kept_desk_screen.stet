@@ -16,8 +16,8 @@ view KeptDeskScreen(race_id: Text, point_id: Text) at "/races/{race_id}/points/{
     run while @kept is none or @fresh is not none or @is_gone
 
     if @is_gone { kept_desks.forget(race_id, point_id) }
-    if @kept is some(last) and @fresh is some(post) {
-      _ = kept_desks.keep(KeptDesk { ..last, post })
+    if @kept is some(last) and @fresh is some(desk) {
+      _ = kept_desks.keep(KeptDesk { ..last, desk })
     }
 
     router.replace("/races/{race_id}/points/{point_id}")
@@ -41,8 +41,8 @@ view KeptDeskScreen(race_id: Text, point_id: Text) at "/races/{race_id}/points/{
           </p>
           <p class="last-heard">"Teams and times are as last heard. Keep tapping."</p>
         </div>
-        <PointHeading point={last.post.point} unit={last.race.unit}/>
-        <MarshalDesk race_id={race_id} starts={last.race.starts} post={@fresh else last.post}/>
+        <PointHeading point={last.desk.point} unit={last.race.unit}/>
+        <MarshalDesk race_id={race_id} starts={last.race.starts} desk={@fresh else last.desk}/>
       </main>
       <UnsavedTaps/>
     </div>
@@ -55,10 +55,10 @@ pub view KeptDeskLinks() {
 
   task open_the_copy { kept_desks.fall_back() }
 
-  for it in @desks key (it.race_id, it.post.point.id) {
+  for it in @desks key (it.race_id, it.desk.point.id) {
     <p>
-      <a href="/races/{it.race_id}/points/{it.post.point.id}/kept">
-        "Your desk at {it.post.point.details.name}, in {it.race.name}"
+      <a href="/races/{it.race_id}/points/{it.desk.point.id}/kept">
+        "Your desk at {it.desk.point.details.name}, in {it.race.name}"
       </a>
     </p>
   }

@@ -6,10 +6,11 @@ import router
 import ../../src/desk { Desk }
 import ../../src/races { RaceDetails }
 
-pub data KeptDesk { race_id: Text, race: RaceDetails, post: Desk }
+pub data KeptDesk { race_id: Text, race: RaceDetails, desk: Desk }
 
 // A copy that a later release can't read is ignored, and replaced when the desk is next opened.
-KeptDesk is Json
+// Phones already hold copies in which the desk is named "post".
+KeptDesk is Json { desk as "post" }
 
 const key_prefix = "desk "
 
@@ -29,10 +30,10 @@ pub fn all() -> List<KeptDesk> {
 var has_heard = false
 
 // Takes what the server has just said of a point. Gives false if the device has no room for it.
-pub fn keep(desk: KeptDesk) -> Bool {
+pub fn keep(kept: KeptDesk) -> Bool {
   @has_heard = true
-  text = if desk.post.may_record { some(json.encode(desk)) } else { none }
-  Storage.set(:local, key(desk.race_id, desk.post.point.id), text)
+  text = if kept.desk.may_record { some(json.encode(kept)) } else { none }
+  Storage.set(:local, key(kept.race_id, kept.desk.point.id), text)
 }
 
 pub fn forget(race_id: Str, point_id: Str) { _ = Storage.set(:local, key(race_id, point_id), none) }

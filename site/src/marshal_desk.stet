@@ -11,7 +11,7 @@ import ./race_clock { running_clock }
 import ./taps
 import ./wording
 
-pub view MarshalDesk(race_id: Text, starts: Moment, post: Desk) {
+pub view MarshalDesk(race_id: Text, starts: Moment, desk: Desk) {
   live clock = running_clock()
   live has_started = @clock.shown > starts
   var refusal: Refusal? = none
@@ -28,13 +28,13 @@ pub view MarshalDesk(race_id: Text, starts: Moment, post: Desk) {
   // This has no time to lose, so it isn't a tap, and it needs a signal.
   fn say_nobody() {
     // allow(unchecked-edit): It's only offered while nothing is on record.
-    await Server.times.amend(race_id, post.send_off.slot, calls.Seen.of(none), :nobody_sent_off)
+    await Server.times.amend(race_id, desk.send_off.slot, calls.Seen.of(none), :nobody_sent_off)
   }
 
   fn tap_bib(typed: Str) -> Refusal? {
     if not @has_started { return :too_early }
     bib = bib_form.read_bib(typed) else return :unreadable
-    team = post.teams.first_where(it => it.bib == bib) else return :no_team(bib)
+    team = desk.teams.first_where(it => it.bib == bib) else return :no_team(bib)
     if time_of(team.arrival) is not none { return :has_arrived(team.name) }
     tap(team.arrival)
     none
@@ -49,16 +49,16 @@ pub view MarshalDesk(race_id: Text, starts: Moment, post: Desk) {
         <span>"Starts in {stopwatch.short((starts - @clock.shown).seconds())}"</span>
       }
     </div>
-    if post.point.details.cutoff is some(cutoff) and not post.point.is_finish {
+    if desk.point.details.cutoff is some(cutoff) and not desk.point.is_finish {
       <SendOff
         time_left={cutoff - @clock.shown}
-        sent={time_of(post.send_off)}
-        waiting={post.teams.filter(team => time_of(team.arrival) is none)}
-        has_late_team={post.teams.any(
+        sent={time_of(desk.send_off)}
+        waiting={desk.teams.filter(team => time_of(team.arrival) is none)}
+        has_late_team={desk.teams.any(
           team => time_of(team.arrival) is some(time) and time.round_down(1s) > cutoff
         )}
-        is_nobody={post.send_off.mark == :nobody_sent_off}
-        on.send={tap(post.send_off)}
+        is_nobody={desk.send_off.mark == :nobody_sent_off}
+        on.send={tap(desk.send_off)}
         on.nobody={await say_nobody()}
       />
     }
@@ -74,7 +74,7 @@ pub view MarshalDesk(race_id: Text, starts: Moment, post: Desk) {
 
   // A team keeps its place once it has arrived, so that no button moves under a finger.
   <div class="tiles">
-    for team in post.teams {
+    for team in desk.teams {
       <Tile
         team={team}
         time={time_of(team.arrival)}

@@ -16,27 +16,27 @@ view PointScreen(
   point_id: Text,
 ) at "/races/{race_id}/points/{point_id}" in RaceLayout {
   live race = await Server.races.get(race_id)
-  live post = await Server.desk.get(race_id, point_id)
+  live desk = await Server.desk.get(race_id, point_id)
   var is_kept = true
 
   task stay_in_place { kept_desks.restore_scroll() }
 
   task keep_a_copy {
-    restart on @race, @post
+    restart on @race, @desk
 
-    @is_kept = kept_desks.keep(KeptDesk { race_id, race: @race.details, post: @post })
+    @is_kept = kept_desks.keep(KeptDesk { race_id, race: @race.details, desk: @desk })
   }
 
-  <PointHeading point={@post.point} unit={@race.details.unit}/>
-  if @post.may_record {
-    <MarshalDesk race_id={race_id} starts={@race.details.starts} post={@post}/>
+  <PointHeading point={@desk.point} unit={@race.details.unit}/>
+  if @desk.may_record {
+    <MarshalDesk race_id={race_id} starts={@race.details.starts} desk={@desk}/>
     if not @is_kept {
       <p class="alert">"This phone can't store the desk, so don't reload it with no signal."</p>
     }
   }
   <div class="flow point-record">
-    if not @post.point.is_finish { <SendOffRecord race_id={race_id} post={@post}/> }
-    <Arrivals race_id={race_id} teams={@post.teams}/>
+    if not @desk.point.is_finish { <SendOffRecord race_id={race_id} desk={@desk}/> }
+    <Arrivals race_id={race_id} teams={@desk.teams}/>
   </div>
 }
 
@@ -50,13 +50,13 @@ pub view PointHeading(point: CoursePoint, unit: races.Unit) {
   </header>
 }
 
-view SendOffRecord(race_id: Text, post: Desk) {
-  live has_cutoff = post.point.details.cutoff is not none
+view SendOffRecord(race_id: Text, desk: Desk) {
+  live has_cutoff = desk.point.details.cutoff is not none
 
   <div class="row send-off-record">
     <strong>"Group send-off"</strong>
-    <div><TimeOfDay shown={post.send_off}/></div>
-    <ChangeButtons race_id={race_id} shown={post.send_off} is_for_marshals={@has_cutoff}/>
+    <div><TimeOfDay shown={desk.send_off}/></div>
+    <ChangeButtons race_id={race_id} shown={desk.send_off} is_for_marshals={@has_cutoff}/>
   </div>
 }
 

@@ -2,7 +2,7 @@
 import icons { Icon }
 import extra/data_table
 import ../../src/race_log { EntryKind, LoggedEntry }
-import ../../src/review { Doubt, Problem }
+import ../../src/review { Problem, ProblemKind }
 import ./closing_panel { ClosingPanel }
 import ./race_layout { RaceLayout }
 import ./time_editor { ChangeButtons }
@@ -23,7 +23,7 @@ view ReviewScreen(race_id: Text) at "/races/{race_id}/review" in RaceLayout {
     <p class="status success">"Nothing looks wrong."</p>
   } else {
     <ul class="list problems">
-      for problem in @problems key (problem.time.slot, problem.doubt) {
+      for problem in @problems key (problem.time.slot, problem.kind) {
         <ProblemRow race_id={race_id} problem={problem}/>
       }
     </ul>
@@ -40,13 +40,13 @@ view ProblemRow(race_id: Text, problem: Problem) {
     <div>
       <strong>{problem.time.title}</strong>
       if problem.time.mark is not none { " · {wording.time_or_none(problem.time.mark)}" }
-      <small>{explanation(problem.doubt)}</small>
+      <small>{explanation(problem.kind)}</small>
     </div>
     <ChangeButtons race_id={race_id} shown={problem.time} is_for_marshals={false}/>
   </li>
 }
 
-table explanation(doubt: Doubt) -> Str {
+table explanation(kind: ProblemKind) -> Str {
   :missed_arrival    => "There's no time, though a later runner has arrived. This one was missed, or is still out."
   :before_own_start  => "This isn't after the team's own start. It may have left with another wave. Check its wave, and this time."
   :ends_before_start => "This leg ends before it starts. Check this time, and the arrival and send-off at the point before."

@@ -11,13 +11,13 @@ pub view UnsavedTaps() {
     lift_notices(0.0)
   }
 
-  if not taps.unsaved.is_empty() { <Notice/> }
+  if not taps.unsaved.is_empty() { <TapList/> }
 }
 
-view Notice() {
+view TapList() {
   live waiting = taps.unsaved.filter(tap => tap.is_waiting())
 
-  // Most taps are saved in a moment, and need no notice.
+  // Most taps are saved in a moment, and needn't be listed.
   var is_slow = false
 
   task grow_impatient {

@@ -34,12 +34,6 @@ pub spec fn is_ahead(one: Score, other: Score) -> Bool {
 
 // Teams that tie share a place, and the next place is skipped.
 pub fn place(entrants: [Entrant], score: Score) -> Int {
-  claim if score.is_complete {
-    result == 1 + entrants.count(it => it.score.is_complete and it.score.total < score.total)
-  } else {
-    result > entrants.count(it => it.score.is_complete)
-  }
-
   claim result == 1 + entrants.count(it => is_ahead(it.score, score))
 
   1 + entrants.count(other => true_order(other.score) < true_order(score))
@@ -61,15 +55,6 @@ pub fn road_place(entrants: [Entrant], position: Position) -> Int {
 // Teams that tie stay in the order that they were given.
 pub fn in_true_order(entrants: [Entrant]) -> List<Entrant> {
   claim is_permutation(result, entrants)
-  claim every later in 0..result.size {
-    every earlier in 0..later {
-      if result[later].score.is_complete {
-        result[earlier].score.is_complete
-          and result[earlier].score.total <= result[later].score.total
-      }
-    }
-  }
-
   claim every later in 0..result.size {
     every earlier in 0..later { not is_ahead(result[later].score, result[earlier].score) }
   }

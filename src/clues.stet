@@ -36,7 +36,7 @@ fn last_known(db: State, race_id: Str, point_id: Str) -> Moment {
   points = db.course(race_id)
   position = points.find(point_id) else panic("it's on the course")
   for _, id in reverse points[..position + 1] {
-    times = db.times.all().under((race_id, id)).map(row => row.value().latest.time())
+    times = db.times.all().under((race_id, id)).map(row => row.read(it => it.latest.time()))
     if times.filter_map(it => it).max() is some(time) { return time }
   }
 

@@ -3,6 +3,7 @@
 // team's wave.
 import fields
 import server/backend { Tx }
+import server/store
 import ./access
 import ./account
 import ./rows { Mark, Move, Name, Point, Race, Slot, TeamMove, Timing, Wave, WaveDetails, WaveMove }
@@ -58,9 +59,10 @@ fn is_due<T: Equal>(db: State, race_id: Str, was: T, now: T) -> Bool {
 
 // ## Reading
 
-// All the lines that are about one thing, oldest first.
+// All the lines that are about one thing, oldest first. Times are most of a log, so they stay in
+// their table, and counting them copies nothing.
 type Thread =
-  | time(slot: Slot, timing: Timing)
+  | time(row: store.IterRow<(Text, Text, Text), Timing>)
   | start(moves: List<Move>)
   | cutoff(point_id: Text, point: Point)
   | wave_start(wave_id: Text, moves: List<WaveMove>)
@@ -68,7 +70,7 @@ type Thread =
 
 // Both `size` and `entries` go through this, so a sign-off can't miss a kind of line that's shown.
 fn each_thread<E>(db: State, race_id: Str, visit: fn(Thread) fails E) {
-  for row in db.times.all().under(race_id) { visit(:time(Slot.from_key(row.key()), row.value())) }
+  for row in db.times.all().under(race_id) { visit(:time(row)) }
   if db.races.get(race_id) is some(race) { visit(:start(race.start_moves)) }
   for row in db.points.all().under(race_id) { visit(:cutoff(row.key().1, row.value())) }
   for row in db.wave_moves.all().under(race_id) { visit(:wave_start(row.key().1, row.value())) }
@@ -80,7 +82,7 @@ pub fn size(db: State, race_id: Str) -> Int {
   var total = 0
   each_thread(db, race_id, thread => {
     total += match thread {
-      :time(_, timing) => timing.earlier.size + 1
+      :time(row) => row.read(timing => timing.earlier.size + 1)
       :start(moves) => moves.size
       :cutoff(_, point) => point.cutoff_moves.size
       :wave_start(_, moves) => moves.size
@@ -111,13 +113,13 @@ pub LoggedEntry is fields.Fields
 // Newest first.
 pub fn entries(db: State, race_id: Str) -> List<LoggedEntry> {
   var lines = List<LoggedEntry>()
-  each_thread(db, race_id, thread => lines.append(lines_of(db, race_id, thread)))
+  each_thread(db, race_id, thread => lines.append(lines_of(db, thread)))
   lines.sorted_by(line => (line.entered, line.time else line.entered)).reversed()
 }
 
-fn lines_of(db: State, race_id: Str, thread: Thread) -> List<LoggedEntry> {
+fn lines_of(db: State, thread: Thread) -> List<LoggedEntry> {
   match thread {
-    :time(slot, timing) => logged_times(db, race_id, slot, timing)
+    :time(row) => logged_times(db, row.key(), row.value())
     :start(moves) => logged_moves(db, "start", "Race start", moves)
     :cutoff(id, point) =>
       logged_moves(db, "{id} cutoff", "Cutoff at {point.details.name}", point.cutoff_moves)
@@ -129,13 +131,13 @@ fn lines_of(db: State, race_id: Str, thread: Thread) -> List<LoggedEntry> {
   }
 }
 
-fn logged_times(db: State, race_id: Str, slot: Slot, timing: Timing) -> List<LoggedEntry> {
-  (all, key) = (timing.earlier + [timing.latest], slot.key(race_id))
+fn logged_times(db: State, key: (Text, Text, Text), timing: Timing) -> List<LoggedEntry> {
+  (all, slot) = (timing.earlier + [timing.latest], Slot.from_key(key))
   List.filled_by(all.size, index => {
     entry = all[index]
     LoggedEntry {
       id: "{key.1} {key.2} {index}",
-      title: shown_time.title(db, race_id, slot),
+      title: shown_time.title(db, key.0, slot),
       was: all.get(index - 1)?.mark,
       mark: entry.mark,
       time: entry.time(),

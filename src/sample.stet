@@ -11,7 +11,6 @@ import ./state { State }
 import ./access
 import ./times
 import ./waves
-import ./course
 
 pub type Stage = under_way | finished
 
